@@ -1,0 +1,18 @@
+# Notes
+
+## Open questions
+- **What is "from nothing"?** A circle can't start without its first input, on any reading. But the
+  spec doesn't say whether one that has started may multiply an item. Here it may if it pays for the
+  gain, with a batch cost or an item that it uses up, as farming does. It may not if its recipes all
+  cost 0 and it uses up nothing, as with 1 ingot to 9 nuggets and 8 nuggets to 1 ingot.
+- **Is the "budget" work or money?** It's taken as a limit on the search's work, since the result
+  says whether the search finished. A caller with a limit on money can compare the plan's cost.
+
+## Rules that must always hold
+1. If I buy the shopping list and run the batches in order, I never run short of anything.
+2. At the end I have everything that I wanted, and exactly the leftovers that the plan lists.
+3. A recipe only runs in whole batches.
+4. A circle of recipes never makes an item from nothing.
+5. The plan costs what it says.
+6. If the search says that it finished, no plan is cheaper. If it says "impossible", there's no plan.
+7. The search stops when its budget is spent, and gives me the best plan that it has found.

@@ -1,0 +1,3 @@
+# makeorbuy
+
+A Stet package that searches alternative recipes for a cheap way to obtain wanted items.
