@@ -1,0 +1,47 @@
+import ./terms { items }
+
+fn workshop() -> Request {
+  Request {
+    recipes: [
+      Recipe("saw", [("log", 1)], [("plank", 4), ("sawdust", 1)], cost: 2),
+      Recipe("carve", [("plank", 3), ("knife", 1)], [("plank", 1), ("knife", 1), ("spoon", 1)]),
+    ],
+    prices: Map.of_pairs([("log", 10)]),
+    stock: items([("knife", 1), ("plank", 1)]),
+    wants: items([("spoon", 2)]),
+  }
+}
+
+fn saw(batches: Int) -> Step { Step { recipe: 0, name: "saw", batches } }
+fn carve(batches: Int) -> Step { Step { recipe: 1, name: "carve", batches } }
+
+fn can_follow(bought: [(Str, Int)], steps: [Step]) -> Bool {
+  follow(workshop(), Map.of(bought, ((item, n)) => (item, n)), steps, true) is not none
+}
+
+test "a good plan gets its leftovers and its cost" {
+  plan = follow(workshop(), items([("log", 1)]), [saw(1), carve(2)], true) else panic("it's good")
+  expect plan.leftovers == items([("knife", 1), ("plank", 1), ("sawdust", 1)])
+  expect plan.cost == 12
+}
+
+test "a plan that runs short is refused" {
+  expect not can_follow([("log", 1)], [carve(2), saw(1)])
+
+  // Nine planks would last on paper, but the fifth batch finds one where it needs three.
+  expect can_follow([("log", 2)], [saw(2), carve(4)])
+  expect not can_follow([("log", 2)], [saw(2), carve(5)])
+}
+
+test "a plan that misses a want, or buys what isn't sold, is refused" {
+  expect not can_follow([("log", 1)], [saw(1), carve(1)])
+  expect not can_follow([("spoon", 2)], [])
+}
+
+test "a step has to be at least one batch of a known recipe" {
+  for odd in [saw(0), saw(-1), Step { ..saw(1), recipe: 2 }, Step { ..saw(1), name: "carve" }] {
+    expect not can_follow([("log", 2)], [saw(1), carve(2), odd])
+  }
+}
+
+expect items([("log", 1), ("log", 2)]) == items([("log", 3)])

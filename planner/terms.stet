@@ -1,0 +1,52 @@
+// What a caller asks for, and what it gets back.
+
+pub type Quantity = Int where it >= 0
+
+// Money, time or effort, as a whole number of the caller's smallest unit.
+pub type Cost = Int where it >= 0
+
+// How many there are of each item. An item that isn't listed counts as 0.
+pub type Items = Map<Text, Quantity>
+
+// One batch needs all of its inputs before it gives any output. So a tool, which comes back, is
+// listed on both sides. The name is only a label.
+pub data Recipe { name: Text, inputs: Items, outputs: Items, cost: Cost = 0 }
+
+pub data Request {
+  recipes: List<Recipe> = [],
+  prices: Map<Text, Cost> = Map(),  // The price of one. An item with no price can't be bought.
+  stock: Items = Map(),
+  wants: Items,
+}
+
+// Batches of one recipe, which run one after another.
+pub data Step {
+  recipe: Size,  // The recipe's position in the request.
+  name: Text,
+  batches: Int,
+}
+
+pub data Plan {
+  shopping_list: Items,  // All of it is bought before the first step.
+  steps: List<Step>,
+  leftovers: Items,   // All that's on hand at the end beyond the wants, including untouched stock.
+  cost: Cost,         // The purchases and the batches together. Stock is free.
+  is_finished: Bool,  // Whether the search has ruled out every cheaper plan.
+}
+
+// Builds Items from a list. An item that's listed twice gets the sum.
+pub fn items(pairs: [(Str, Quantity)]) -> Items {
+  var all = Items()
+  for (item, quantity) in pairs { all.get_or_insert(item, 0) += quantity }
+  all
+}
+
+// The usual way to write a recipe: Recipe("saw", [("log", 1)], [("plank", 4)], cost: 2).
+pub fn Recipe.new(
+  name: Str,
+  inputs: [(Str, Quantity)],
+  outputs: [(Str, Quantity)],
+  cost: Cost = 0,
+) -> Recipe {
+  Recipe { name, inputs: items(inputs), outputs: items(outputs), cost }
+}
