@@ -50,3 +50,15 @@ pub fn Recipe.new(
 ) -> Recipe {
   Recipe { name, inputs: items(inputs), outputs: items(outputs), cost }
 }
+
+// Builds a request from lists. An item that's priced twice gets the lower price.
+pub fn Request.new(
+  recipes: [Recipe],
+  wants: [(Str, Quantity)],
+  prices: [(Str, Cost)] = [],
+  stock: [(Str, Quantity)] = [],
+) -> Request {
+  var lowest = Map<Text, Cost>()
+  for (item, price) in prices { lowest[item] = min(price, lowest.get(item) else price) }
+  Request { recipes, prices: lowest, stock: items(stock), wants: items(wants) }
+}

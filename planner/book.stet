@@ -1,0 +1,88 @@
+// A request with numbers in place of names, and without the recipes that can't help with it.
+
+import graph
+import ./terms { Cost, Quantity, Request }
+
+pub data Item { name: Text, price: Cost?, stock: Quantity, wanted: Quantity }
+
+// What one batch does with one item.
+pub data Flow { item: Size, needs: Quantity, gives: Quantity }
+
+pub fn Flow.gain(self) -> Int { Int(@gives) - @needs }
+
+// The position is the recipe's in the request.
+pub data Recipe { position: Size, cost: Cost, flows: List<Flow> }
+
+pub data Book { items: List<Item>, recipes: List<Recipe> }
+
+pub fn Book.new(request: Request) -> Book {
+  var numbers = Map<Text, Size>()
+  for name, _ in request.wants { _ = number_of(edit numbers, name) }
+
+  needed = needed_items(request)
+  var recipes = List<Recipe>()
+  for position, recipe in request.recipes {
+    if gained_items(recipe).any(name => needed.has(name)) {
+      recipes.push(Recipe { position, cost: recipe.cost, flows: flows_of(recipe, edit numbers) })
+    }
+  }
+
+  items = numbers.map((name, _) => Item {
+    name,
+    price: request.prices.get(name),
+    stock: request.stock.get(name) else 0,
+    wanted: request.wants.get(name) else 0,
+  })
+
+  Book { items, recipes }
+}
+
+fn number_of(edit numbers: Map<Text, Size>, name: Str) -> Size {
+  next = numbers.size
+  numbers.get_or_insert(name, next)
+}
+
+fn flows_of(recipe: terms.Recipe, edit numbers: Map<Text, Size>) -> List<Flow> {
+  var flows = List<Flow>()
+  for name in Set.of(recipe.inputs.keys() + recipe.outputs.keys()) {
+    needs = recipe.inputs.get(name) else 0
+    gives = recipe.outputs.get(name) else 0
+    if needs > 0 or gives > 0 {
+      flows.push(Flow { item: number_of(edit numbers, name), needs, gives })
+    }
+  }
+
+  flows
+}
+
+fn gained_items(recipe: terms.Recipe) -> List<Text> {
+  recipe.outputs.filter((name, gives) => gives > (recipe.inputs.get(name) else 0)).keys()
+}
+
+// The wants, and the inputs of any recipe that adds to a needed item.
+fn needed_items(request: Request) -> Set<Text> {
+  var inputs_of = Map<Text, List<Text>>()
+  for recipe in request.recipes {
+    for name in gained_items(recipe) {
+      inputs_of.get_or_insert(name, []).append(recipe.inputs.keys())
+    }
+  }
+
+  graph.reachable(request.wants.keys(), name => inputs_of.get(name) else [])
+}
+
+// Groups the items and recipes that depend on one another, with each group after those that it
+// depends on. A recipe depends on its inputs, and an item on the flows that supply it. The nodes
+// are the items, and then the chosen recipes.
+pub fn Book.components(self, chosen: [Size], is_supply: fn(Flow) -> Bool) -> graph.Components {
+  var sources = List.filled(@items.size + chosen.size, List<Int>())
+  for at, recipe in chosen {
+    node = @items.size + at
+    for flow in @recipes[recipe].flows {
+      if flow.needs > 0 { sources[node].push(flow.item) }
+      if is_supply(flow) { sources[flow.item].push(node) }
+    }
+  }
+
+  graph.Graph.of_lists(sources).strongly_connected_components()
+}

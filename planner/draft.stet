@@ -1,0 +1,100 @@
+// A plan in a Book's numbers. Its shopping list follows from its steps.
+
+import ./book { Book, Flow }
+import ./terms { Cost, Quantity }
+
+pub data Run { recipe: Size, batches: Int }
+
+// The purchases have an entry for each item.
+pub data Draft { runs: List<Run>, bought: List<Quantity>, cost: Cost }
+
+// A quantity or a cost doesn't fit in an Int.
+pub data TooLarge {}
+
+pub fn plus_times(start: Int, count: Int, each: Int) -> Int fails TooLarge {
+  (count.checked_mul(each) else fail TooLarge {}).checked_add(start) else fail TooLarge {}
+}
+
+// Drops the batches that the wants don't need, and buys what the rest lack. Returns none if that
+// includes something that isn't sold.
+pub fn Draft.of(book: Book, runs: [Run]) -> Draft? fails TooLarge {
+  kept = without_spare_batches(book, runs, try purchases(book, runs))
+  bought = try purchases(book, kept)
+  _ = holdings_after(book, bought, kept)  // Fewer batches can leave more of an input.
+
+  var cost = 0
+  for item, quantity in bought {
+    if quantity > 0 {
+      cost = plus_times(cost, quantity, try book.items[item].price)
+    }
+  }
+
+  for run in kept {
+    cost = plus_times(cost, run.batches, book.recipes[run.recipe].cost)
+  }
+
+  Draft { runs: kept, bought, cost }
+}
+
+// Turns what has to be on hand after a run into what has to be on hand before it.
+pub fn step_back(book: Book, edit needed: [Int], run: Run) fails TooLarge {
+  for flow in book.recipes[run.recipe].flows {
+    after = max(needed[flow.item], flow.gives)  // The last batch leaves its outputs.
+    needed[flow.item] = max(plus_times(after, run.batches, -flow.gain()), flow.needs)
+  }
+}
+
+pub fn step_forward(book: Book, edit held: [Int], run: Run) fails TooLarge {
+  for flow in book.recipes[run.recipe].flows {
+    held[flow.item] = plus_times(held[flow.item], run.batches, flow.gain())
+  }
+}
+
+pub fn wanted(book: Book) -> List<Int> { book.items.map(item => Int(item.wanted)) }
+
+fn purchases(book: Book, runs: [Run]) -> List<Quantity>? fails TooLarge {
+  var needed = wanted(book)
+  for run in reverse runs { step_back(book, edit needed, run) }
+
+  var bought = List<Quantity>()
+  for at, item in book.items {
+    if needed[at] > item.stock and item.price is none { return none }
+    bought.push(max(needed[at] - item.stock, 0))
+  }
+
+  bought
+}
+
+fn holdings_after(book: Book, bought: [Quantity], runs: [Run]) -> List<Int> fails TooLarge {
+  var held = List.filled_by(bought.size, item => book.items[item].stock + Int(bought[item]))
+  for run in runs { step_forward(book, edit held, run) }
+  held
+}
+
+// Goes from the last run to the first, and keeps as few batches of each as the later ones need.
+fn without_spare_batches(book: Book, runs: [Run], bought: [Quantity]) -> List<Run> fails TooLarge {
+  var held = holdings_after(book, bought, runs), needed = wanted(book), kept = List<Run>()
+  for run in reverse runs {
+    step_forward(book, edit held, Run { ..run, batches: -run.batches })
+
+    var batches = 0
+    for flow in book.recipes[run.recipe].flows {
+      batches = max(batches, batches_to_gain(flow, needed[flow.item] - held[flow.item]))
+    }
+
+    if batches == 0 { continue }
+    step_back(book, edit needed, Run { ..run, batches })
+    if edit kept.last() is some(next) and next.recipe == run.recipe {
+      next.batches = plus_times(next.batches, batches, 1)
+    } else {
+      kept.push(Run { ..run, batches })
+    }
+  }
+
+  kept.reverse()
+  kept
+}
+
+fn batches_to_gain(flow: Flow, lack: Int) -> Int {
+  if lack > 0 and flow.gain() > 0 { lack.ceil_div(flow.gain()) } else { 0 }
+}
