@@ -21,20 +21,28 @@ pub type Plan = terms.Plan
 pub fn items(pairs: [(Str, Quantity)]) -> Items { terms.items(pairs) }
 
 pub type NoPlan =
+  | impossible     // The search finished, and no plan gets everything that's wanted.
   | out_of_budget  // The search stopped before it found a plan. There may be one.
-  | too_large  // The only plans that it found have a quantity or a cost that doesn't fit in an Int.
+  | too_large      // Any plan would have a quantity or a cost that doesn't fit in an Int.
 
 NoPlan is Shown {
   fn text(self) -> Text {
     match self {
+      :impossible => "no plan gets the wanted items from this stock, these prices and these recipes"
       :out_of_budget => "the search's budget ran out before it found a plan"
       :too_large => "the plan's quantities or costs don't fit in a 64-bit integer"
     }
   }
 }
 
-// Returns the cheapest plan that the search finds.
-pub fn plan(request: Request) -> Plan fails NoPlan {
+// An amount of work for the search, in steps of arithmetic.
+pub type Budget = Int where it >= 0
+
+// About a second's work.
+pub const default_budget: Budget = 50_000_000
+
+// Returns the cheapest plan that the search finds within the budget.
+pub fn plan(request: Request, budget: Budget = default_budget) -> Plan fails NoPlan {
   claim if succeeds {
     promises.never_runs_short(request, result.shopping_list, result.steps)
   }
@@ -43,9 +51,12 @@ pub fn plan(request: Request) -> Plan fails NoPlan {
   claim if succeeds { promises.costs_what_it_says(request, result) }
 
   book = Book(request)
-  outcome = search.cheapest(book)
-  best = outcome.best
-    else fail if outcome.has_overflowed { NoPlan.too_large } else { :out_of_budget }
+  outcome = search.cheapest(book, budget)
+  best = outcome.best else fail match outcome.ending {
+    :finished => NoPlan.impossible
+    :out_of_budget => :out_of_budget
+    :overflowed => :too_large
+  }
 
   var bought = Items()
   for item, quantity in best.bought {
@@ -57,5 +68,6 @@ pub fn plan(request: Request) -> Plan fails NoPlan {
     Step { recipe, name: request.recipes[recipe].name, batches: run.batches }
   })
 
-  ledger.follow(request, bought, steps, false) else panic("the search proposed a bad plan")
+  ledger.follow(request, bought, steps, outcome.ending is :finished)
+    else panic("the search proposed a bad plan")
 }

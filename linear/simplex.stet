@@ -52,14 +52,23 @@ pub fn Tableau.bound(self) -> Whole { @cost.sum.constant.ceil_div(@cost.scale) }
 // Finds the cheapest solution. Returns false if there's none, or if its bound isn't below the
 // limit.
 pub fn Tableau.solve(edit self, limit: Whole?, edit budget: Budget) -> Bool {
+  var pivots = 0
   loop {
     decreases budget.left
 
     budget.spend(1 + @rows.size)
     if limit is some(cost) and not @bound().is_below(cost) { return false }
 
-    // Taking the first row, and the first of the tied terms, is Bland's rule, which never cycles.
-    leaving = @rows.find_where(row => row is some(r) and r.sum.constant.sign() < 0) else return true
+    // Short rows keep the others short, which is several times faster. But that rule may go round
+    // in a circle, so in the end it gives way to Bland's, which takes the first row and never does.
+    broken = if pivots < 4 * @rows.size {
+      @shortest_broken_row()
+    } else {
+      @rows.find_where(is_broken)
+    }
+
+    leaving = broken else return true
+    pivots += 1
     row = copy (@rows[leaving] else panic("it was just found"))
     entering = @cheapest_term(row.sum, edit budget) else return false
     @pivot(leaving, row.value, entering, edit budget)
@@ -79,6 +88,20 @@ pub fn Tableau.scaled_solution(self, count: Size) -> List<Whole> {
   @rows[..count].map(
     row => row.map(r => r.sum.constant.times(multiple).floor_div(r.scale)) else zero
   )
+}
+
+fn is_broken(row: Frozen<Row>?) -> Bool { row is some(known) and known.sum.constant.sign() < 0 }
+
+fn Tableau.shortest_broken_row(self) -> Size? {
+  var best: Size? = none, shortest = Int.max_value()
+  for variable, row in @rows {
+    if row is some(known) and is_broken(row) and known.sum.terms.size < shortest {
+      best = variable
+      shortest = known.sum.terms.size
+    }
+  }
+
+  best
 }
 
 // The term that raises a row's value at the least cost, if any term does.

@@ -86,5 +86,11 @@ pub fn Sum.divide(edit self, divisor: Whole) {
   @constant = @constant.floor_div(divisor)
 }
 
+// A constraint that the same whole numbers meet, but fewer fractions: 4x >= 5 becomes x >= 2.
+pub fn Sum.tightened(take self) -> Sum {
+  if not @terms.is_empty() { @divide(@common_divisor(zero)) }
+  self
+}
+
 // About how much work it is to go through the terms.
 pub fn Sum.effort(self) -> Int { 8 + @terms.sum(term => term.factor.effort()) }

@@ -34,7 +34,26 @@ pub fn Book.new(request: Request) -> Book {
     wanted: request.wants.get(name) else 0,
   })
 
-  Book { items, recipes }
+  Book { items, recipes }.with_last_steps_first()
+}
+
+// The search rounds the recipes in order, and rounding one changes what's needed of its suppliers.
+fn Book.with_last_steps_first(take self) -> Book {
+  ranks = @ranks()[@items.size..]
+  order = numbers_below(@recipes.size).sorted_by(recipe => -Int(ranks[recipe]))
+  Book { items: @items, recipes: order.map(recipe => @recipes[recipe]) }
+}
+
+// A rank for each item and then for each recipe, which is no lower than those that it's made from.
+pub fn Book.ranks(self) -> List<u32> {
+  @components(numbers_below(@recipes.size), flow => flow.gain() > 0).labels
+}
+
+pub fn numbers_below(count: Size) -> List<Size> { List.filled_by(count, number => Size(number)) }
+
+// About how much work it is to go through the book a few times.
+pub fn Book.effort(self) -> Int {
+  20 * (@items.size + @recipes.size) + @recipes.sum(recipe => recipe.flows.size)
 }
 
 fn number_of(edit numbers: Map<Text, Size>, name: Str) -> Size {

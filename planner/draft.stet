@@ -50,6 +50,10 @@ pub fn step_forward(book: Book, edit held: [Int], run: Run) fails TooLarge {
   }
 }
 
+pub fn undo(book: Book, edit held: [Int], run: Run) fails TooLarge {
+  step_forward(book, edit held, Run { ..run, batches: -run.batches })
+}
+
 pub fn wanted(book: Book) -> List<Int> { book.items.map(item => Int(item.wanted)) }
 
 fn purchases(book: Book, runs: [Run]) -> List<Quantity>? fails TooLarge {
@@ -75,7 +79,7 @@ fn holdings_after(book: Book, bought: [Quantity], runs: [Run]) -> List<Int> fail
 fn without_spare_batches(book: Book, runs: [Run], bought: [Quantity]) -> List<Run> fails TooLarge {
   var held = holdings_after(book, bought, runs), needed = wanted(book), kept = List<Run>()
   for run in reverse runs {
-    step_forward(book, edit held, Run { ..run, batches: -run.batches })
+    undo(book, edit held, run)
 
     var batches = 0
     for flow in book.recipes[run.recipe].flows {

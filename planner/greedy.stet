@@ -37,8 +37,7 @@ pub fn runs(book: Book) -> List<Run> fails TooLarge {
 // Settles one item at a time, as Dijkstra's algorithm does. A recipe only makes offers once all of
 // its inputs are settled, so the result has each item after its inputs, and has no circles.
 fn best_offers(book: Book) -> Map<Size, Offer> {
-  all = List.filled_by(book.recipes.size, recipe => Size(recipe))
-  ranks = book.components(all, flow => flow.gain() > 0).labels
+  ranks = book.ranks()
 
   var users = List.filled(book.items.size, List<Size>())
   var waiting = book.recipes.map(recipe => recipe.flows.count(flow => flow.needs > 0))

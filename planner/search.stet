@@ -1,24 +1,148 @@
-// Finds a cheap draft.
+// Finds the cheapest draft by branch and bound.
+//
+// A branch is the linear program with some more constraints. If its solution isn't a real plan, the
+// branch is split by a list of constraints that the solution breaks, and of which every real plan
+// meets at least one. A branch is dropped once its bound shows that it can't beat the best plan.
 
+import /linear/budget { Budget, Spent }
+import /linear/simplex { Tableau }
+import /linear/sum { Sum, Term }
+import /linear/whole { Whole, one, zero }
+import ./balance
 import ./book { Book }
-import ./draft { Draft, Run }
+import ./draft { Draft, Run, TooLarge }
 import ./greedy
+import ./schedule
 
-pub data Outcome {
+pub type Ending =
+  | finished
+  | out_of_budget
+  | overflowed  // All is searched, but a plan that may be cheaper has numbers that are too large.
+
+pub data Outcome { best: Draft?, ending: Ending }
+
+data Branch { constraints: List<Frozen<Sum>>, bound: Whole }
+
+type Search {
+  budget: Budget,
   best: Draft? = none,
-  // Whether a plan was passed over because its numbers were too large.
+  waiting: Heap<Branch> = Heap(),
   has_overflowed: Bool = false,
+  has_skipped: Bool = false,
 }
 
-pub fn cheapest(book: Book) -> Outcome {
-  var outcome = Outcome {}
-  { outcome.consider(book, []) } catch _ { outcome.has_overflowed = true }
-  { outcome.consider(book, greedy.runs(book)) } catch _ { outcome.has_overflowed = true }
-  outcome
+pub fn cheapest(book: Book, work: Int) -> Outcome {
+  var search = Search { budget: Budget(work) }
+
+  // If these guesses are too large, the search will meet any such plan that matters.
+  { search.consider(book, []) } catch TooLarge(_) {}
+  { search.consider(book, greedy.runs(book)) } catch TooLarge(_) {}
+
+  search.explore(book) catch Spent(_) {
+    return Outcome { best: search.best, ending: :out_of_budget }
+  }
+
+  if search.has_skipped { return Outcome { best: search.best, ending: :out_of_budget } }
+  Outcome { best: search.best, ending: if search.has_overflowed { :overflowed } else { :finished } }
 }
 
-fn Outcome.consider(edit self, book: Book, runs: [Run]) {
+fn Search.consider(edit self, book: Book, runs: [Run]) {
   found = Draft.of(book, runs) else return
-  if @best is some(best) and best.cost <= found.cost { return }
-  @best = found
+  if @can_improve(Whole(found.cost)) { @best = found }
+}
+
+fn Search.cost_to_beat(self) -> Whole? { @best.map(best => Whole(best.cost)) }
+
+fn Search.can_improve(self, bound: Whole) -> Bool {
+  bound.is_below(@cost_to_beat() else return true)
+}
+
+fn is_sooner(a: Branch, b: Branch) -> Bool { a.bound.is_below(b.bound) }
+
+fn Search.explore(edit self, book: Book) {
+  if not @can_improve(zero) { return }
+
+  var root = balance.tableau(book, edit @budget)
+  if not root.solve(@cost_to_beat(), edit @budget) { return }
+  @waiting.push(Branch { constraints: [], bound: root.bound() }, is_sooner)
+  while @waiting.pop(is_sooner) is some(branch) {
+    if not @can_improve(branch.bound) { continue }
+    @dive(book, root, branch.constraints) catch TooLarge(_) { @has_overflowed = true }
+  }
+}
+
+// Follows the first choice of each split, and leaves the others waiting.
+fn Search.dive(edit self, book: Book, take tableau: Tableau, take constraints: List<Frozen<Sum>>) {
+  for constraint in constraints { tableau.add(constraint.value, edit @budget) }
+  for _ in 0..balance.variable_count(book) + 1 {
+    if not tableau.solve(@cost_to_beat(), edit @budget) { return }
+    choices = if fraction_split(book, tableau) is some(found) {
+      found
+    } else {
+      @try_solution(book, tableau)
+    }
+
+    first = choices.first() else return
+    @postpone_others(constraints, choices, tableau.bound())
+    tableau.add(first, edit @budget)
+    constraints.push(Frozen.of(first))
+  }
+
+  @waiting.push(Branch { constraints, bound: tableau.bound() }, is_sooner)
+}
+
+// Each choice is given the opposites of those before it, so that no plan is searched for twice.
+fn Search.postpone_others(
+  edit self,
+  take constraints: List<Frozen<Sum>>,
+  choices: [Sum],
+  bound: Whole,
+) {
+  for at in 1..choices.size {
+    @budget.spend(constraints.size + choices[at].effort())
+    opposite = choices[at - 1].opposite()
+    if opposite != choices[at] { constraints.push(Frozen.of(opposite)) }
+    @waiting.push(Branch { constraints: constraints + [Frozen.of(choices[at])], bound }, is_sooner)
+  }
+}
+
+fn fraction_split(book: Book, tableau: Tableau) -> List<Sum>? {
+  for variable in 0..balance.variable_count(book) {
+    if tableau.rows[variable] is some(row) and not row.is_whole() {
+      var terms: List<Term> = [Term { variable, factor: one }]
+      for term in row.sum.terms {
+        if term.factor.floor_mod(row.scale) == zero {
+          terms.push(Term { ..term, factor: term.factor.floor_div(row.scale).negated() })
+        }
+      }
+
+      up = Sum(terms, row.floor().plus(one).negated())
+      return [up, up.opposite()]
+    }
+  }
+
+  none
+}
+
+// Turns a solution in whole numbers into a plan, or returns the split that rules it out.
+fn Search.try_solution(edit self, book: Book, tableau: Tableau) -> List<Sum> {
+  @budget.spend(book.effort())
+  totals = balance.totals(book, tableau)
+
+  var held = List<Int>(), runs = List<Run>()
+  for at, item in book.items {
+    held.push(draft.plus_times(item.stock, totals.bought[at], 1))
+  }
+
+  for group in schedule.groups(book, totals.used_recipes()) {
+    order = schedule.eager_order(book, group, totals.batches, edit held, edit @budget) else {
+      @has_skipped = true
+      return []
+    }
+
+    runs.extend(order)
+  }
+
+  @consider(book, runs)
+  []
 }

@@ -1,0 +1,58 @@
+// A request as a linear program, which asks only that each item's totals cover the wants. It knows
+// nothing of whole batches or of their order, so no real plan is cheaper than its solution.
+//
+// Its first variables are the batches of each recipe, and the next are the purchases of each item.
+
+import /linear/budget { Budget }
+import /linear/simplex { Tableau }
+import /linear/sum { Sum, Term }
+import /linear/whole { Whole, one, zero }
+import ./book { Book, numbers_below }
+import ./draft { TooLarge }
+
+pub fn variable_count(book: Book) -> Size { book.recipes.size + book.items.size }
+
+// An item's stock, plus what's bought.
+pub fn starting_amount(book: Book, item: Size) -> Sum {
+  purchase = Term { variable: book.recipes.size + item, factor: one }
+  Sum(if book.items[item].price is none { [] } else { [purchase] }, Whole(book.items[item].stock))
+}
+
+// Among solutions that cost the same, it prefers the fewest batches.
+pub fn tableau(book: Book, edit budget: Budget) -> Tableau {
+  costs = book.recipes.map(recipe => recipe.cost) + book.items.map(item => item.price else 0)
+  var tableau = Tableau(
+    variable_count(book),
+    Sum(List.filled_by(costs.size, variable => Term { variable, factor: Whole(costs[variable]) })),
+    Sum(List.filled_by(book.recipes.size, variable => Term { variable, factor: one })),
+  )
+
+  var gains = List.filled(book.items.size, List<Term>())
+  for variable, recipe in book.recipes {
+    for flow in recipe.flows {
+      gains[flow.item].push(Term { variable, factor: Whole(flow.gain()) })
+    }
+  }
+
+  for item in 0..book.items.size {
+    made = Sum(gains[item], Whole(-book.items[item].wanted))
+    tableau.add(sum.combine(one, starting_amount(book, item), one, made).tightened(), edit budget)
+  }
+
+  tableau
+}
+
+// A solution in whole numbers.
+pub data Totals { batches: List<Int>, bought: List<Int> }
+
+pub fn totals(book: Book, tableau: Tableau) -> Totals fails TooLarge {
+  values = tableau.rows[..variable_count(book)].map(row => {
+    (row?.floor() else zero).to_int() else fail TooLarge {}
+  })
+
+  Totals { batches: values[..book.recipes.size], bought: values[book.recipes.size..] }
+}
+
+pub fn Totals.used_recipes(self) -> List<Size> {
+  numbers_below(@batches.size).filter(recipe => @batches[recipe] > 0)
+}

@@ -1,0 +1,66 @@
+// Puts a number of batches of each recipe in an order that can be followed.
+
+import /linear/budget { Budget }
+import ./book { Book }
+import ./draft { Run }
+
+// What a run is charged. It's high enough that the budget also limits the size of a plan.
+const run_effort = 50
+
+// Recipes that feed one another, and the items that go around among them. A recipe that isn't on a
+// circle is a group by itself, with no items.
+pub data Group { recipes: List<Size>, items: List<Size> }
+
+// Each group comes after all that supply it, so nothing is lost by finishing one before the next.
+pub fn groups(book: Book, chosen: [Size]) -> List<Group> {
+  first_recipe = book.items.size
+  book.components(chosen, flow => flow.gives > 0).to_lists().filter_map(nodes => {
+    recipes = nodes.filter(node => node >= first_recipe).map(node => chosen[node - first_recipe])
+    items = nodes.filter(node => node < first_recipe).map(node => Size(node))
+    if recipes.is_empty() { none } else { Group { recipes: recipes.sorted(), items } }
+  })
+}
+
+// Goes around the group, and runs as much of each recipe as it can. If that gets stuck, it returns
+// none and leaves the holdings as they were.
+pub fn eager_order(
+  book: Book,
+  group: Group,
+  batches: [Int],
+  edit held: [Int],
+  edit budget: Budget,
+) -> List<Run>? {
+  var left = group.recipes.map(recipe => batches[recipe]), runs = List<Run>()
+  while left.any(count => count > 0) {
+    decreases budget.left
+
+    budget.spend(1 + group.recipes.sum(recipe => book.recipes[recipe].flows.size))
+    before = runs.size
+    for at, recipe in group.recipes {
+      run = Run { recipe, batches: possible_batches(book, recipe, held, left[at]) }
+      if run.batches == 0 { continue }
+      budget.spend(run_effort)
+      draft.step_forward(book, edit held, run)
+      left[at] -= run.batches
+      runs.push(run)
+    }
+
+    if runs.size == before {
+      for run in reverse runs { draft.undo(book, edit held, run) }
+      return none
+    }
+  }
+
+  runs
+}
+
+fn possible_batches(book: Book, recipe: Size, held: [Int], limit: Int) -> Int {
+  var batches = limit
+  for flow in book.recipes[recipe].flows {
+    spare = held[flow.item] - flow.needs
+    if spare < 0 { return 0 }
+    if flow.gain() < 0 { batches = min(batches, spare / -flow.gain() + 1) }
+  }
+
+  batches
+}
