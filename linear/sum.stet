@@ -22,6 +22,11 @@ pub fn Sum.new(terms: [Term], constant: Whole = zero) -> Sum {
   Sum { terms: merged, constant }
 }
 
+// The first variables, added up.
+pub fn total(count: Size) -> Sum {
+  Sum { terms: List.filled_by(count, variable => Term { variable, factor: one }), constant: zero }
+}
+
 pub fn at_least(variable: Size, limit: Whole) -> Sum {
   Sum { terms: [Term { variable, factor: one }], constant: limit.negated() }
 }

@@ -24,7 +24,7 @@ pub fn tableau(book: Book, edit budget: Budget) -> Tableau {
   var tableau = Tableau(
     variable_count(book),
     Sum(List.filled_by(costs.size, variable => Term { variable, factor: Whole(costs[variable]) })),
-    Sum(List.filled_by(book.recipes.size, variable => Term { variable, factor: one })),
+    sum.total(book.recipes.size),
   )
 
   var gains = List.filled(book.items.size, List<Term>())

@@ -10,6 +10,7 @@ import /linear/sum { Sum, Term }
 import /linear/whole { Whole, one, zero }
 import ./balance
 import ./book { Book }
+import ./deadlock
 import ./draft { Draft, Run, TooLarge }
 import ./greedy
 import ./schedule
@@ -136,6 +137,10 @@ fn Search.try_solution(edit self, book: Book, tableau: Tableau) -> List<Sum> {
 
   for group in schedule.groups(book, totals.used_recipes()) {
     order = schedule.eager_order(book, group, totals.batches, edit held, edit @budget) else {
+      if deadlock.split(book, group, totals.batches, held, edit @budget) is some(choices) {
+        return choices
+      }
+
       @has_skipped = true
       return []
     }

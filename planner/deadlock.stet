@@ -1,0 +1,161 @@
+// Explains why a circle's batches can't be put in order, with constraints that the search can split
+// a branch by.
+//
+// Of any set of recipes, either none runs or one runs first. That one has to get its inputs without
+// the help of the others, which is why a circle needs a seed and a tool has to be obtained. The
+// shortage may be of a weighted total, such as the buckets that are either empty or full. With time
+// reversed, the same goes for the outputs of the one that runs last.
+
+import /linear/budget { Budget }
+import /linear/simplex { Tableau }
+import /linear/sum { Sum, Term }
+import /linear/whole { Whole, one, zero }
+import ./balance
+import ./book { Book, Flow, Recipe }
+import ./draft { Run }
+import ./schedule { Group }
+
+type End = first | last
+
+// The weights are those of some of the items, and none is negative.
+data Shortage { weights: Map<Size, Whole>, needed: Whole }
+
+// The holdings are those from before the group runs. Returns none if both ends look possible.
+pub fn split(
+  book: Book,
+  group: Group,
+  batches: [Int],
+  held: [Int],
+  edit budget: Budget,
+) -> List<Sum>? {
+  budget.spend(held.size)
+
+  var after = copy held
+  for recipe in group.recipes {
+    draft.step_forward(book, edit after, Run { recipe, batches: batches[recipe] })
+  }
+
+  split_at(book, group, :first, held, edit budget)
+    else split_at(book, group, :last, after, edit budget)
+}
+
+fn split_at(book: Book, group: Group, end: End, held: [Int], edit budget: Budget) -> List<Sum>? {
+  stuck = stuck_recipes(book, group, end, held, edit budget)
+  if stuck.is_empty() { return none }
+
+  var choices = List<Sum>()
+  for _, shortage in stuck {
+    budget.spend(book.effort())
+    choices.push_unique(enough(book, shortage, stuck, end))
+  }
+
+  none_runs = Sum(stuck.map((variable, _) => Term { variable, factor: Whole(-1) }))
+  choices + [none_runs]
+}
+
+// The recipes that can't be the first (or last) of them to run, however often the others do.
+fn stuck_recipes(
+  book: Book,
+  group: Group,
+  end: End,
+  held: [Int],
+  edit budget: Budget,
+) -> Map<Size, Shortage> {
+  var free = Set<Size>()
+  loop {
+    decreases group.recipes.size - free.size
+
+    before = free.size
+    var stuck = Map<Size, Shortage>()
+    for recipe in group.recipes {
+      if free.has(recipe) { continue }
+      match shortage_of(book, group, book.recipes[recipe], free, end, held, edit budget) {
+        some(shortage) => stuck[recipe] = shortage
+        none => free.add(recipe)
+      }
+    }
+
+    if free.size == before { return stuck }
+  }
+}
+
+// Looks for weights by which the recipe needs more than is held, and no free recipe adds anything.
+fn shortage_of(
+  book: Book,
+  group: Group,
+  recipe: Recipe,
+  free: Set<Size>,
+  end: End,
+  held: [Int],
+  edit budget: Budget,
+) -> Shortage? {
+  count = group.items.size
+  budget.spend(10 * count + recipe.flows.size)
+  holdings = Sum(
+    List.filled_by(count, at => Term { variable: at, factor: Whole(held[group.items[at]]) }),
+    one,
+  )
+  needs = by_item(group, recipe, flow => required(flow, end))
+
+  var weights = Tableau(count, sum.total(count))
+  weights.add(sum.combine(one, needs, Whole(-1), holdings), edit budget)
+  if not weights.solve(none, edit budget) { return none }
+  for other in free {
+    loss = by_item(group, book.recipes[other], flow => if end is :first {
+      -flow.gain()
+    } else {
+      flow.gain()
+    })
+
+    weights.add(loss, edit budget)
+  }
+
+  if not weights.solve(none, edit budget) { return none }
+  solution = weights.scaled_solution(count)
+  by_number = Map.of_pairs(List.filled_by(count, at => (group.items[at], solution[at])))
+  Shortage { weights: by_number, needed: weighted(by_number, recipe, flow => required(flow, end)) }
+}
+
+// What's on hand just before a recipe's first batch, or just after its last.
+fn required(flow: Flow, end: End) -> Int {
+  if end is :first { flow.needs } else { flow.gives }
+}
+
+// A sum whose variables are the positions of the group's items.
+fn by_item(group: Group, recipe: Recipe, amount: fn(Flow) -> Int) -> Sum {
+  Sum(recipe.flows.filter_map(flow => Term {
+    variable: try group.items.find(flow.item),
+    factor: Whole(amount(flow)),
+  }))
+}
+
+fn weighted(weights: Map<Size, Whole>, recipe: Recipe, amount: fn(Flow) -> Int) -> Whole {
+  var total = zero
+  for flow in recipe.flows {
+    if weights.get(flow.item) is some(weight) {
+      total = total.plus(weight.times(Whole(amount(flow))))
+    }
+  }
+
+  total
+}
+
+// Says that the most that could be on hand at that end covers the shortage. By then the stuck
+// recipes have run either not at all or in full, and any other may have run just if it helps.
+fn enough(book: Book, shortage: Shortage, stuck: Map<Size, Shortage>, end: End) -> Sum {
+  var terms = List<Term>()
+  for variable, recipe in book.recipes {
+    factor = weighted(shortage.weights, recipe, flow => flow.gain())
+    has_run = if stuck.has(variable) { end is :last } else { factor.sign() > 0 }
+    if has_run { terms.push(Term { variable, factor }) }
+  }
+
+  var total = Sum(terms, shortage.needed.negated())
+  for item, weight in shortage.weights {
+    if weight != zero {
+      total = sum.combine(one, total, weight, balance.starting_amount(book, item))
+    }
+  }
+
+  total.tightened()
+}

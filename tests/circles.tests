@@ -1,0 +1,69 @@
+import makeorbuy { Recipe, Request, items, plan }
+import ./helpers { summary }
+
+const sow = Recipe("sow", [("seed", 1)], [("plant", 1)], cost: 1)
+const reap = Recipe("reap", [("plant", 1)], [("seed", 3)], cost: 1)
+
+test "a circle can't start from nothing" {
+  expect plan(Request([sow, reap], [("seed", 10)])) fails :impossible
+  expect plan(Request([sow, reap], [("plant", 1)], stock: [("stone", 5)])) fails :impossible
+}
+
+test "a circle's first input is bought in its cheapest form" {
+  found = plan(Request([sow, reap], [("seed", 9)], [("seed", 100), ("plant", 70)]))
+  expect summary(found) == "buy 1 plant, reap x1, sow x3, reap x3" and found.is_finished
+}
+
+test "a circle that multiplies takes few steps" {
+  found = plan(Request([sow, reap], [("seed", 1_000_000_001)], stock: [("seed", 1)]))
+  expect found.cost == 1_000_000_000 and found.steps.size < 50 and found.is_finished
+}
+
+test "a tool is only obtained if it pays for itself" {
+  recipes = [
+    Recipe("by hand", [("iron", 1)], [("plate", 1)], cost: 3),
+    Recipe("press", [("iron", 1), ("press", 1)], [("plate", 1), ("press", 1)], cost: 1),
+    Recipe("build", [("plate", 10)], [("press", 1)], cost: 5),
+  ]
+
+  few = plan(Request(recipes, [("plate", 22)], [("iron", 1)]))
+  expect summary(few) == "buy 22 iron, by hand x22" and few.is_finished
+
+  many = plan(Request(recipes, [("plate", 23)], [("iron", 1)]))
+  expect summary(many) == "buy 33 iron, by hand x10, build x1, press x23" and many.is_finished
+}
+
+test "what the last batch gives back can't be used by earlier ones" {
+  refine = Recipe("refine", [("oil", 3)], [("oil", 2), ("wax", 1)])
+  expect plan(Request([refine], [("wax", 3)], stock: [("oil", 4)])) fails :impossible
+
+  found = plan(Request([refine], [("wax", 300)], [("oil", 1)]))
+  expect summary(found) == "buy 302 oil, refine x300" and found.is_finished
+}
+
+test "containers go around, once there are enough of them for a batch" {
+  recipes = [
+    Recipe("milk", [("bucket", 1)], [("milk", 1)], cost: 1),
+    Recipe("bake", [("milk", 3), ("egg", 1)], [("cake", 1), ("bucket", 3)]),
+  ]
+
+  found = plan(Request(recipes, [("cake", 500)], [("bucket", 900), ("egg", 1)], [("bucket", 1)]))
+  expect found.shopping_list == items([("bucket", 2), ("egg", 500)]) and found.is_finished
+  expect found.steps.size == 1000
+}
+
+const pack = Recipe("pack", [("ingot", 9)], [("block", 1)])
+const unpack = Recipe("unpack", [("block", 1)], [("ingot", 9)])
+
+test "packing and unpacking don't keep the search going" {
+  found = plan(Request([pack, unpack], [("ingot", 14)], [("ingot", 10), ("block", 60)]))
+  expect summary(found) == "buy 1 block, buy 5 ingot, unpack x1" and found.is_finished
+
+  short = Request([pack, unpack], [("ingot", 1), ("block", 1)], stock: [("ingot", 9)])
+  expect plan(short) fails :impossible
+}
+
+test "packing and unpacking don't count as a supply" {
+  cast = Recipe("cast", [("ingot", 10)], [("ingot", 10), ("mold", 1)], cost: 1)
+  expect plan(Request([pack, unpack, cast], [("mold", 1)], stock: [("ingot", 9)])) fails :impossible
+}
