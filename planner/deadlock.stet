@@ -39,14 +39,41 @@ pub fn split(
     else split_at(book, group, :last, after, edit budget)
 }
 
+// For batches that no order can run, though both ends look possible. A real plan has to bring more
+// of some item to the circle, or run some recipe a different number of times.
+pub fn any_change(
+  book: Book,
+  group: Group,
+  batches: [Int],
+  held: [Int],
+  edit budget: Budget,
+) -> List<Sum> {
+  budget.spend(group.items.size * book.effort())
+
+  members = Set.of(group.recipes)
+  more_items = group.items.map(item => {
+    shortage = Shortage {
+      weights: Map.of_pairs([(item, one)]),
+      needed: Whole(held[item]).plus(one),
+    }
+
+    enough(book, shortage, members, :first)
+  })
+
+  more_items
+    + group.recipes.map(recipe => sum.at_most(recipe, Whole(batches[recipe] - 1)))
+    + group.recipes.map(recipe => sum.at_least(recipe, Whole(batches[recipe]).plus(one)))
+}
+
 fn split_at(book: Book, group: Group, end: End, held: [Int], edit budget: Budget) -> List<Sum>? {
   stuck = stuck_recipes(book, group, end, held, edit budget)
   if stuck.is_empty() { return none }
 
+  members = Set.of(stuck.keys())
   var choices = List<Sum>()
   for _, shortage in stuck {
     budget.spend(book.effort())
-    choices.push_unique(enough(book, shortage, stuck, end))
+    choices.push_unique(enough(book, shortage, members, end))
   }
 
   none_runs = Sum(stuck.map((variable, _) => Term { variable, factor: Whole(-1) }))
@@ -142,7 +169,7 @@ fn weighted(weights: Map<Size, Whole>, recipe: Recipe, amount: fn(Flow) -> Int) 
 
 // Says that the most that could be on hand at that end covers the shortage. By then the stuck
 // recipes have run either not at all or in full, and any other may have run just if it helps.
-fn enough(book: Book, shortage: Shortage, stuck: Map<Size, Shortage>, end: End) -> Sum {
+fn enough(book: Book, shortage: Shortage, stuck: Set<Size>, end: End) -> Sum {
   var terms = List<Term>()
   for variable, recipe in book.recipes {
     factor = weighted(shortage.weights, recipe, flow => flow.gain())

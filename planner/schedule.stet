@@ -54,6 +54,47 @@ pub fn eager_order(
   runs
 }
 
+// Tries every order, one batch at a time. If none works, it leaves the holdings as they were.
+pub fn any_order(
+  book: Book,
+  group: Group,
+  batches: [Int],
+  edit held: [Int],
+  edit budget: Budget,
+) -> List<Run>? {
+  var left = group.recipes.map(recipe => batches[recipe])
+  var seen = Set<List<Int>>()  // The holdings follow from what's left, whatever the order was.
+  var path = List<Size>(), next = 0
+  while left.any(count => count > 0) {
+    decreases budget.left
+
+    budget.spend(run_effort + left.size)
+    if next == left.size {
+      last = try path.pop()
+      draft.undo(book, edit held, Run { recipe: group.recipes[last], batches: 1 })
+      left[last] += 1
+      next = last + 1
+      continue
+    }
+
+    at = next
+    next += 1
+    if possible_batches(book, group.recipes[at], held, left[at]) == 0 { continue }
+
+    left[at] -= 1
+    if seen.has(left) {
+      left[at] += 1
+    } else {
+      seen.add(left)
+      draft.step_forward(book, edit held, Run { recipe: group.recipes[at], batches: 1 })
+      path.push(at)
+      next = 0
+    }
+  }
+
+  path.map(at => Run { recipe: group.recipes[at], batches: 1 })
+}
+
 fn possible_batches(book: Book, recipe: Size, held: [Int], limit: Int) -> Int {
   var batches = limit
   for flow in book.recipes[recipe].flows {

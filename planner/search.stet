@@ -29,7 +29,6 @@ type Search {
   best: Draft? = none,
   waiting: Heap<Branch> = Heap(),
   has_overflowed: Bool = false,
-  has_skipped: Bool = false,
 }
 
 pub fn cheapest(book: Book, work: Int) -> Outcome {
@@ -43,7 +42,6 @@ pub fn cheapest(book: Book, work: Int) -> Outcome {
     return Outcome { best: search.best, ending: :out_of_budget }
   }
 
-  if search.has_skipped { return Outcome { best: search.best, ending: :out_of_budget } }
   Outcome { best: search.best, ending: if search.has_overflowed { :overflowed } else { :finished } }
 }
 
@@ -129,6 +127,7 @@ fn fraction_split(book: Book, tableau: Tableau) -> List<Sum>? {
 fn Search.try_solution(edit self, book: Book, tableau: Tableau) -> List<Sum> {
   @budget.spend(book.effort())
   totals = balance.totals(book, tableau)
+  batches = totals.batches
 
   var held = List<Int>(), runs = List<Run>()
   for at, item in book.items {
@@ -136,16 +135,17 @@ fn Search.try_solution(edit self, book: Book, tableau: Tableau) -> List<Sum> {
   }
 
   for group in schedule.groups(book, totals.used_recipes()) {
-    order = schedule.eager_order(book, group, totals.batches, edit held, edit @budget) else {
-      if deadlock.split(book, group, totals.batches, held, edit @budget) is some(choices) {
+    var order = schedule.eager_order(book, group, batches, edit held, edit @budget)
+    if order is none {
+      if deadlock.split(book, group, batches, held, edit @budget) is some(choices) {
         return choices
       }
 
-      @has_skipped = true
-      return []
+      order = schedule.any_order(book, group, batches, edit held, edit @budget)
     }
 
-    runs.extend(order)
+    found = order else return deadlock.any_change(book, group, batches, held, edit @budget)
+    runs.extend(found)
   }
 
   @consider(book, runs)

@@ -67,3 +67,16 @@ test "packing and unpacking don't count as a supply" {
   cast = Recipe("cast", [("ingot", 10)], [("ingot", 10), ("mold", 1)], cost: 1)
   expect plan(Request([pack, unpack, cast], [("mold", 1)], stock: [("ingot", 9)])) fails :impossible
 }
+
+test "an order is found even when running all that's possible gets stuck" {
+  recipes = [
+    Recipe("melt", [("coin", 1)], [("ore", 1), ("slag", 1)], cost: 1),
+    Recipe("show", [("coin", 2)], [("coin", 2), ("fame", 1)], cost: 1),
+    Recipe("mint", [("ore", 2), ("fame", 1)], [("coin", 1)], cost: 1),
+  ]
+
+  for order in [recipes[..], recipes.reversed()[..]] {
+    found = plan(Request(order, [("coin", 1), ("slag", 2)], stock: [("coin", 2)]))
+    expect summary(found) == "show x1, melt x2, mint x1" and found.is_finished
+  }
+}

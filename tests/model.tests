@@ -1,0 +1,159 @@
+// Compares the planner with trying everything, in worlds of three items.
+
+import makeorbuy { Plan, Recipe, Request, plan }
+import random
+
+const names: List<Text> = ["a", "b", "c"]
+
+// The model never holds more than this of an item. So it may miss a plan, but all of its own are
+// real.
+const most_held = 10
+
+type Few = Int where 0 <= it <= 3
+type Counts = [Few; 3]
+
+data Rule { inputs: Counts, outputs: Counts, cost: Few }
+data World { rules: [Rule?; 4], prices: [Few?; 3], stock: Counts, wants: Counts }
+
+fn World.all_rules(self) -> List<Rule> { @rules.filter_map(rule => rule) }
+
+fn named(counts: Counts) -> makeorbuy.Items {
+  Map.of_pairs(List.filled_by(3, item => (names[item], makeorbuy.Quantity(counts[item]))))
+}
+
+fn World.request(self) -> Request {
+  var request = Request { stock: named(@stock), wants: named(@wants) }
+  for rule in @all_rules() {
+    request.recipes.push(Recipe {
+      name: "",
+      inputs: named(rule.inputs),
+      outputs: named(rule.outputs),
+      cost: rule.cost,
+    })
+  }
+
+  for item, price in @prices {
+    if price is some(few) { request.prices[names[item]] = 3 * few }
+  }
+
+  request
+}
+
+fn after_batch(held: [Int; 3], rule: Rule) -> [Int; 3]? {
+  var next = held
+  for item in 0..3 {
+    if held[item] < rule.inputs[item] { return none }
+    next[item] = held[item] - rule.inputs[item] + rule.outputs[item]
+  }
+
+  next
+}
+
+// Dijkstra's algorithm, where a move is one purchase or one batch.
+fn World.least_cost(self, rules: [Rule]) -> Int? {
+  var queue = Heap<(Int, [Int; 3])>(), seen = Set<[Int; 3]>()
+  queue.push((0, [@stock[0], @stock[1], @stock[2]]), (a, b) => a.0 < b.0)
+  while queue.pop((a, b) => a.0 < b.0) is some((cost, held)) {
+    if seen.has(held) or held.any(count => count > most_held) { continue }
+    seen.add(held)
+    if [0, 1, 2].all(item => held[item] >= @wants[item]) { return cost }
+
+    for rule in rules {
+      if after_batch(held, rule) is some(next) {
+        queue.push((cost + rule.cost, next), (a, b) => a.0 < b.0)
+      }
+    }
+
+    for item, price in @prices {
+      var next = held
+      next[item] += 1
+      if price is some(few) { queue.push((cost + 3 * few, next), (a, b) => a.0 < b.0) }
+    }
+  }
+
+  none
+}
+
+// Follows the plan one batch at a time.
+fn World.expect_sound(self, found: Plan) {
+  var held = [0; 3], cost = 0
+  for item, name in names {
+    bought = Int(found.shopping_list.get(name) else 0)
+    held[item] = bought + @stock[item]
+    if bought > 0 {
+      cost += bought * 3 * (@prices[item] else panic("it isn't sold"))
+    }
+  }
+
+  for step in found.steps {
+    rule = @all_rules()[step.recipe]
+    for _ in 0..step.batches {
+      held = after_batch(held, rule) else panic("the stock went below zero")
+      cost += rule.cost
+    }
+  }
+
+  expect found.cost == cost
+  for item, name in names {
+    expect held[item] - @wants[item] == (found.leftovers.get(name) else 0)
+  }
+}
+
+// Returns whether the search finished.
+fn World.expect_agreement(self) -> Bool {
+  least = @least_cost(@all_rules())
+  found = plan(@request(), budget: 300_000) catch e {
+    expect e is :out_of_budget or (e is :impossible and least is none)
+    return e is :impossible
+  }
+
+  @expect_sound(found)
+  if found.is_finished and least is some(cost) { expect found.cost <= cost }
+  found.is_finished
+}
+
+test "no plan is cheaper than that of a finished search" (world: World) {
+  _ = world.expect_agreement()
+}
+
+fn random_counts(edit rng: random.Rng) -> Counts {
+  var counts: Counts = [0; 3]
+  for edit count in counts {
+    count = if rng.below(2) == 0 { 0 } else { 1 + rng.below(3) }
+  }
+
+  counts
+}
+
+// Most of these have circles, since every recipe has an input.
+fn random_world(edit rng: random.Rng) -> World {
+  var world = World {
+    rules: [none; 4],
+    prices: [none; 3],
+    stock: random_counts(edit rng),
+    wants: random_counts(edit rng),
+  }
+
+  for edit rule in world.rules {
+    var inputs = random_counts(edit rng)
+    inputs[rng.below(3)] = 1 + rng.below(3)
+    rule = Rule { inputs, outputs: random_counts(edit rng), cost: rng.below(3) }
+  }
+
+  for edit price in world.prices {
+    if rng.below(3) == 0 { price = 1 + rng.below(3) }
+  }
+
+  world
+}
+
+test "the search agrees in tangled worlds, and nearly always finishes" {
+  set_time_limit(120s)
+
+  var rng = random.new(1), unfinished = 0
+  for _ in 0..3000 {
+    if not random_world(edit rng).expect_agreement() { unfinished += 1 }
+  }
+
+  expect unfinished <= 10
+}
