@@ -53,6 +53,7 @@ pub fn totals(book: Book, tableau: Tableau) -> Totals fails TooLarge {
   Totals { batches: values[..book.recipes.size], bought: values[book.recipes.size..] }
 }
 
-pub fn Totals.used_recipes(self) -> List<Size> {
-  numbers_below(@batches.size).filter(recipe => @batches[recipe] > 0)
+pub fn used_recipes(book: Book, tableau: Tableau) -> List<Size> {
+  numbers_below(book.recipes.size)
+    .filter(recipe => tableau.rows[recipe] is some(row) and row.sum.constant != zero)
 }

@@ -9,9 +9,10 @@ import /linear/simplex { Tableau }
 import /linear/sum { Sum, Term }
 import /linear/whole { Whole, one, zero }
 import ./balance
-import ./book { Book }
+import ./book { Book, numbers_below }
 import ./deadlock
 import ./draft { Draft, Run, TooLarge }
+import ./free_circle
 import ./greedy
 import ./schedule
 
@@ -28,6 +29,7 @@ type Search {
   budget: Budget,
   best: Draft? = none,
   waiting: Heap<Branch> = Heap(),
+  has_free_circle: Bool = false,  // Most books have none, and then no solution needs a check.
   has_overflowed: Bool = false,
 }
 
@@ -36,13 +38,21 @@ pub fn cheapest(book: Book, work: Int) -> Outcome {
 
   // If these guesses are too large, the search will meet any such plan that matters.
   { search.consider(book, []) } catch TooLarge(_) {}
-  { search.consider(book, greedy.runs(book)) } catch TooLarge(_) {}
+  { search.consider_guess(book, greedy.runs(book)) } catch TooLarge(_) {}
 
   search.explore(book) catch Spent(_) {
     return Outcome { best: search.best, ending: :out_of_budget }
   }
 
   Outcome { best: search.best, ending: if search.has_overflowed { :overflowed } else { :finished } }
+}
+
+// The first plans don't count against the budget, so their check has a small one of its own.
+fn Search.consider_guess(edit self, book: Book, runs: [Run]) {
+  var allowance = Budget(100 * book.effort())
+  recipes = Set.of(runs.map(run => run.recipe)).keys()
+  circle = free_circle.find(book, recipes, edit allowance) catch Spent(_) { return }
+  if circle is none { @consider(book, runs) }
 }
 
 fn Search.consider(edit self, book: Book, runs: [Run]) {
@@ -61,6 +71,8 @@ fn is_sooner(a: Branch, b: Branch) -> Bool { a.bound.is_below(b.bound) }
 fn Search.explore(edit self, book: Book) {
   if not @can_improve(zero) { return }
 
+  @has_free_circle =
+    free_circle.find(book, numbers_below(book.recipes.size), edit @budget) is not none
   var root = balance.tableau(book, edit @budget)
   if not root.solve(@cost_to_beat(), edit @budget) { return }
   @waiting.push(Branch { constraints: [], bound: root.bound() }, is_sooner)
@@ -75,12 +87,7 @@ fn Search.dive(edit self, book: Book, take tableau: Tableau, take constraints: L
   for constraint in constraints { tableau.add(constraint.value, edit @budget) }
   for _ in 0..balance.variable_count(book) + 1 {
     if not tableau.solve(@cost_to_beat(), edit @budget) { return }
-    choices = if fraction_split(book, tableau) is some(found) {
-      found
-    } else {
-      @try_solution(book, tableau)
-    }
-
+    choices = @split(book, tableau)
     first = choices.first() else return
     @postpone_others(constraints, choices, tableau.bound())
     tableau.add(first, edit @budget)
@@ -88,6 +95,16 @@ fn Search.dive(edit self, book: Book, take tableau: Tableau, take constraints: L
   }
 
   @waiting.push(Branch { constraints, bound: tableau.bound() }, is_sooner)
+}
+
+// Returns no choices if the solution is a plan.
+fn Search.split(edit self, book: Book, tableau: Tableau) -> List<Sum> {
+  if @has_free_circle {
+    circle = free_circle.find(book, balance.used_recipes(book, tableau), edit @budget)
+    if circle is some(recipes) { return recipes.map(recipe => sum.at_most(recipe, zero)) }
+  }
+
+  fraction_split(book, tableau) else @try_solution(book, tableau)
 }
 
 // Each choice is given the opposites of those before it, so that no plan is searched for twice.
@@ -134,7 +151,7 @@ fn Search.try_solution(edit self, book: Book, tableau: Tableau) -> List<Sum> {
     held.push(draft.plus_times(item.stock, totals.bought[at], 1))
   }
 
-  for group in schedule.groups(book, totals.used_recipes()) {
+  for group in schedule.groups(book, balance.used_recipes(book, tableau)) {
     var order = schedule.eager_order(book, group, batches, edit held, edit @budget)
     if order is none {
       if deadlock.split(book, group, batches, held, edit @budget) is some(choices) {

@@ -80,3 +80,32 @@ test "an order is found even when running all that's possible gets stuck" {
     expect summary(found) == "show x1, melt x2, mint x1" and found.is_finished
   }
 }
+
+const shred = Recipe("shred", [("ingot", 1)], [("nugget", 9)])
+const fuse = Recipe("fuse", [("nugget", 8)], [("ingot", 1)])
+
+test "a circle that costs nothing and uses up nothing can't multiply its seed" {
+  expect plan(Request([shred, fuse], [("ingot", 2)], stock: [("ingot", 1)])) fails :impossible
+
+  found = plan(Request([shred, fuse], [("ingot", 100)], [("ingot", 5)], [("ingot", 1)]))
+  expect summary(found) == "buy 99 ingot" and found.is_finished
+}
+
+test "either half of such a circle can be used" {
+  expect summary(plan(Request([shred, fuse], [("nugget", 9)], stock: [("ingot", 1)]))) == "shred x1"
+  expect summary(plan(Request([shred, fuse], [("ingot", 1)], stock: [("nugget", 8)]))) == "fuse x1"
+}
+
+test "one recipe can be a circle, and it has to pay in cost or in items" {
+  lay = Recipe("lay", [("hen", 1)], [("hen", 1), ("egg", 1)])
+  request = Request([lay], [("egg", 6)], stock: [("hen", 1), ("corn", 6)])
+  expect plan(request) fails :impossible
+  expect plan(request, budget: 0) fails :out_of_budget
+
+  for paid in [
+    Recipe { ..lay, cost: 1 },
+    Recipe { ..lay, inputs: items([("hen", 1), ("corn", 1)]) },
+  ] {
+    expect summary(plan(Request { ..request, recipes: [paid] }, each(0, 100_000))) == "lay x6"
+  }
+}

@@ -74,6 +74,43 @@ fn World.least_cost(self, rules: [Rule]) -> Int? {
   none
 }
 
+// Rules can't gain from nothing exactly if the items can be given positive weights, such that no
+// costless rule with inputs adds weight. Fourier and Motzkin's method says whether those exist.
+fn gains_from_nothing(rules: [Rule]) -> Bool {
+  // A row [a, b, c, d] says that a, b and c times the weights come to at least d.
+  var rows: List<List<Int>> = [[1, 0, 0, 1], [0, 1, 0, 1], [0, 0, 1, 1]]
+  for rule in rules {
+    if rule.cost == 0 and rule.inputs.any(count => count > 0) {
+      rows.push([0, 1, 2].map(item => Int(rule.inputs[item]) - rule.outputs[item]) + [0])
+    }
+  }
+
+  for item in 0..3 {
+    var next = rows.filter(row => row[item] == 0)
+    for low in rows.filter(row => row[item] > 0) {
+      for high in rows.filter(row => row[item] < 0) {
+        next.push(List.filled_by(4, at => low[item] * high[at] - high[item] * low[at]))
+      }
+    }
+
+    rows = next
+  }
+
+  rows.any(row => row[3] > 0)
+}
+
+fn World.least_honest_cost(self) -> Int? {
+  rules = @all_rules()
+  if not gains_from_nothing(rules) { return @least_cost(rules) }
+
+  var subsets: List<List<Rule>> = [[]]
+  for rule in rules { subsets.append(subsets.map(subset => subset + [rule])) }
+  subsets
+    .filter(subset => not gains_from_nothing(subset))
+    .filter_map(subset => @least_cost(subset))
+    .min()
+}
+
 // Follows the plan one batch at a time.
 fn World.expect_sound(self, found: Plan) {
   var held = [0; 3], cost = 0
@@ -93,6 +130,7 @@ fn World.expect_sound(self, found: Plan) {
     }
   }
 
+  expect not gains_from_nothing(found.steps.map(step => @all_rules()[step.recipe]))
   expect found.cost == cost
   for item, name in names {
     expect held[item] - @wants[item] == (found.leftovers.get(name) else 0)
@@ -101,7 +139,7 @@ fn World.expect_sound(self, found: Plan) {
 
 // Returns whether the search finished.
 fn World.expect_agreement(self) -> Bool {
-  least = @least_cost(@all_rules())
+  least = @least_honest_cost()
   found = plan(@request(), budget: 300_000) catch e {
     expect e is :out_of_budget or (e is :impossible and least is none)
     return e is :impossible
