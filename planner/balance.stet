@@ -42,15 +42,19 @@ pub fn tableau(book: Book, edit budget: Budget) -> Tableau {
   tableau
 }
 
-// A solution in whole numbers.
-pub data Totals { batches: List<Int>, bought: List<Int> }
+// A solution, rounded down. The holdings are the stock and the purchases.
+pub data Totals { batches: List<Int>, held: List<Int> }
 
 pub fn totals(book: Book, tableau: Tableau) -> Totals fails TooLarge {
   values = tableau.rows[..variable_count(book)].map(row => {
     (row?.floor() else zero).to_int() else fail TooLarge {}
   })
 
-  Totals { batches: values[..book.recipes.size], bought: values[book.recipes.size..] }
+  held = List.filled_by(book.items.size, item => {
+    values[book.recipes.size + item].checked_add(book.items[item].stock) else fail TooLarge {}
+  })
+
+  Totals { batches: values[..book.recipes.size], held }
 }
 
 pub fn used_recipes(book: Book, tableau: Tableau) -> List<Size> {

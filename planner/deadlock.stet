@@ -116,19 +116,18 @@ fn shortage_of(
   held: [Int],
   edit budget: Budget,
 ) -> Shortage? {
-  count = group.items.size
+  items = group.items.keys()
+  count = items.size
   budget.spend(10 * count + recipe.flows.size)
-  holdings = Sum(
-    List.filled_by(count, at => Term { variable: at, factor: Whole(held[group.items[at]]) }),
-    one,
-  )
-  needs = by_item(group, recipe, flow => required(flow, end))
+  holdings =
+    Sum(List.filled_by(count, at => Term { variable: at, factor: Whole(held[items[at]]) }), one)
+  needs = by_item(items, recipe, flow => required(flow, end))
 
   var weights = Tableau(count, sum.total(count))
   weights.add(sum.combine(one, needs, Whole(-1), holdings), edit budget)
   if not weights.solve(none, edit budget) { return none }
   for other in free {
-    loss = by_item(group, book.recipes[other], flow => if end is :first {
+    loss = by_item(items, book.recipes[other], flow => if end is :first {
       -flow.gain()
     } else {
       flow.gain()
@@ -139,7 +138,7 @@ fn shortage_of(
 
   if not weights.solve(none, edit budget) { return none }
   solution = weights.scaled_solution(count)
-  by_number = Map.of_pairs(List.filled_by(count, at => (group.items[at], solution[at])))
+  by_number = Map.of_pairs(List.filled_by(count, at => (items[at], solution[at])))
   Shortage { weights: by_number, needed: weighted(by_number, recipe, flow => required(flow, end)) }
 }
 
@@ -148,10 +147,10 @@ fn required(flow: Flow, end: End) -> Int {
   if end is :first { flow.needs } else { flow.gives }
 }
 
-// A sum whose variables are the positions of the group's items.
-fn by_item(group: Group, recipe: Recipe, amount: fn(Flow) -> Int) -> Sum {
+// A sum whose variables are the positions of the items.
+fn by_item(items: [Size], recipe: Recipe, amount: fn(Flow) -> Int) -> Sum {
   Sum(recipe.flows.filter_map(flow => Term {
-    variable: try group.items.find(flow.item),
+    variable: try items.find(flow.item),
     factor: Whole(amount(flow)),
   }))
 }

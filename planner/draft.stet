@@ -5,6 +5,8 @@ import ./terms { Cost, Quantity }
 
 pub data Run { recipe: Size, batches: Int }
 
+pub fn recipes_of(runs: [Run]) -> List<Size> { Set.of(runs.map(run => run.recipe)).keys() }
+
 // The purchases have an entry for each item.
 pub data Draft { runs: List<Run>, bought: List<Quantity>, cost: Cost }
 
@@ -54,12 +56,17 @@ pub fn undo(book: Book, edit held: [Int], run: Run) fails TooLarge {
   step_forward(book, edit held, Run { ..run, batches: -run.batches })
 }
 
-pub fn wanted(book: Book) -> List<Int> { book.items.map(item => Int(item.wanted)) }
-
-fn purchases(book: Book, runs: [Run]) -> List<Quantity>? fails TooLarge {
+// What has to be on hand at the start, for the runs to end with the wants.
+pub fn needed_before(book: Book, runs: [Run]) -> List<Int> fails TooLarge {
   var needed = wanted(book)
   for run in reverse runs { step_back(book, edit needed, run) }
+  needed
+}
 
+fn wanted(book: Book) -> List<Int> { book.items.map(item => Int(item.wanted)) }
+
+fn purchases(book: Book, runs: [Run]) -> List<Quantity>? fails TooLarge {
+  needed = needed_before(book, runs)
   var bought = List<Quantity>()
   for at, item in book.items {
     if needed[at] > item.stock and item.price is none { return none }
@@ -69,8 +76,12 @@ fn purchases(book: Book, runs: [Run]) -> List<Quantity>? fails TooLarge {
   bought
 }
 
+pub fn starting_holdings(book: Book, bought: [Quantity]) -> List<Int> {
+  List.filled_by(bought.size, item => book.items[item].stock + Int(bought[item]))
+}
+
 fn holdings_after(book: Book, bought: [Quantity], runs: [Run]) -> List<Int> fails TooLarge {
-  var held = List.filled_by(bought.size, item => book.items[item].stock + Int(bought[item]))
+  var held = starting_holdings(book, bought)
   for run in runs { step_forward(book, edit held, run) }
   held
 }

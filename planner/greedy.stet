@@ -10,11 +10,11 @@ type Reliance = unlimited | made_from_stock | stock_only
 // A way to get an item. With no recipe, it's bought or taken from stock.
 data Offer { item: Size, recipe: Size? = none, reliance: Reliance, unit_cost: F64 }
 
-// Returns runs that may lack inputs, since stock can run out.
-pub fn runs(book: Book) -> List<Run> fails TooLarge {
-  offers = best_offers(book)
-  var needed = draft.wanted(book), chosen = List<Run>()
-  for offer in reverse offers.values() {
+// Puts the runs that supply what's lacking in front of the given ones. The result may still lack
+// inputs, since stock can run out.
+pub fn supplied(book: Book, runs: [Run]) -> List<Run> fails TooLarge {
+  var needed = draft.needed_before(book, runs), chosen = List<Run>()
+  for offer in reverse best_offers(book).values() {
     recipe = offer.recipe else continue
     item = book.items[offer.item]
     lack = needed[offer.item] - item.stock
@@ -30,8 +30,7 @@ pub fn runs(book: Book) -> List<Run> fails TooLarge {
     chosen.push(Run { recipe, batches })
   }
 
-  chosen.reverse()
-  chosen
+  chosen.reversed() + runs
 }
 
 // Settles one item at a time, as Dijkstra's algorithm does. A recipe only makes offers once all of

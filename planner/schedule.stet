@@ -9,14 +9,14 @@ const run_effort = 50
 
 // Recipes that feed one another, and the items that go around among them. A recipe that isn't on a
 // circle is a group by itself, with no items.
-pub data Group { recipes: List<Size>, items: List<Size> }
+pub data Group { recipes: List<Size>, items: Set<Size> }
 
 // Each group comes after all that supply it, so nothing is lost by finishing one before the next.
 pub fn groups(book: Book, chosen: [Size]) -> List<Group> {
   first_recipe = book.items.size
   book.components(chosen, flow => flow.gives > 0).to_lists().filter_map(nodes => {
     recipes = nodes.filter(node => node >= first_recipe).map(node => chosen[node - first_recipe])
-    items = nodes.filter(node => node < first_recipe).map(node => Size(node))
+    items = Set.of(nodes.filter(node => node < first_recipe).map(node => Size(node)))
     if recipes.is_empty() { none } else { Group { recipes: recipes.sorted(), items } }
   })
 }
@@ -30,14 +30,49 @@ pub fn eager_order(
   edit held: [Int],
   edit budget: Budget,
 ) -> List<Run>? {
+  var left = group.recipes.map(recipe => batches[recipe])
+  runs = run_until_stuck(book, group, edit left, edit held, edit budget)
+  if left.all(count => count == 0) { return runs }
+  for run in reverse runs { draft.undo(book, edit held, run) }
+  none
+}
+
+// Like eager_order, but whenever it's stuck it borrows the inputs of a batch, for the caller to
+// supply.
+pub fn borrowing_order(
+  book: Book,
+  group: Group,
+  batches: [Int],
+  edit held: [Int],
+  edit budget: Budget,
+) -> List<Run> {
   var left = group.recipes.map(recipe => batches[recipe]), runs = List<Run>()
-  while left.any(count => count > 0) {
+  loop {
+    decreases budget.left
+
+    runs.append(run_until_stuck(book, group, edit left, edit held, edit budget))
+    stuck = left.find_where(count => count > 0) else return runs
+    for flow in book.recipes[group.recipes[stuck]].flows {
+      held[flow.item] = max(held[flow.item], flow.needs)
+    }
+  }
+}
+
+fn run_until_stuck(
+  book: Book,
+  group: Group,
+  edit left: [Int],
+  edit held: [Int],
+  edit budget: Budget,
+) -> List<Run> {
+  var runs = List<Run>()
+  loop {
     decreases budget.left
 
     budget.spend(1 + group.recipes.sum(recipe => book.recipes[recipe].flows.size))
     before = runs.size
     for at, recipe in group.recipes {
-      run = Run { recipe, batches: possible_batches(book, recipe, held, left[at]) }
+      run = Run { recipe, batches: possible_batches(book, group, recipe, held, left[at]) }
       if run.batches == 0 { continue }
       budget.spend(run_effort)
       draft.step_forward(book, edit held, run)
@@ -45,13 +80,8 @@ pub fn eager_order(
       runs.push(run)
     }
 
-    if runs.size == before {
-      for run in reverse runs { draft.undo(book, edit held, run) }
-      return none
-    }
+    if runs.size == before { return runs }
   }
-
-  runs
 }
 
 // Tries every order, one batch at a time. If none works, it leaves the holdings as they were.
@@ -79,7 +109,7 @@ pub fn any_order(
 
     at = next
     next += 1
-    if possible_batches(book, group.recipes[at], held, left[at]) == 0 { continue }
+    if possible_batches(book, group, group.recipes[at], held, left[at]) == 0 { continue }
 
     left[at] -= 1
     if seen.has(left) {
@@ -95,9 +125,11 @@ pub fn any_order(
   path.map(at => Run { recipe: group.recipes[at], batches: 1 })
 }
 
-fn possible_batches(book: Book, recipe: Size, held: [Int], limit: Int) -> Int {
+// Items from outside the group are all made before it starts, so only their totals matter.
+fn possible_batches(book: Book, group: Group, recipe: Size, held: [Int], limit: Int) -> Int {
   var batches = limit
   for flow in book.recipes[recipe].flows {
+    if not group.items.has(flow.item) { continue }
     spare = held[flow.item] - flow.needs
     if spare < 0 { return 0 }
     if flow.gain() < 0 { batches = min(batches, spare / -flow.gain() + 1) }

@@ -14,6 +14,7 @@ import ./deadlock
 import ./draft { Draft, Run, TooLarge }
 import ./free_circle
 import ./greedy
+import ./rounding
 import ./schedule
 
 pub type Ending =
@@ -30,6 +31,7 @@ type Search {
   best: Draft? = none,
   waiting: Heap<Branch> = Heap(),
   has_free_circle: Bool = false,  // Most books have none, and then no solution needs a check.
+  next_rounding: Int = Int.max_value(),  // How much of the budget will be left by then.
   has_overflowed: Bool = false,
 }
 
@@ -38,7 +40,7 @@ pub fn cheapest(book: Book, work: Int) -> Outcome {
 
   // If these guesses are too large, the search will meet any such plan that matters.
   { search.consider(book, []) } catch TooLarge(_) {}
-  { search.consider_guess(book, greedy.runs(book)) } catch TooLarge(_) {}
+  { search.consider_guess(book, greedy.supplied(book, [])) } catch TooLarge(_) {}
 
   search.explore(book) catch Spent(_) {
     return Outcome { best: search.best, ending: :out_of_budget }
@@ -47,11 +49,11 @@ pub fn cheapest(book: Book, work: Int) -> Outcome {
   Outcome { best: search.best, ending: if search.has_overflowed { :overflowed } else { :finished } }
 }
 
-// The first plans don't count against the budget, so their check has a small one of its own.
+// A guess may lack inputs or use a free circle. The first is made even with no budget, so the check
+// has a small one of its own.
 fn Search.consider_guess(edit self, book: Book, runs: [Run]) {
   var allowance = Budget(100 * book.effort())
-  recipes = Set.of(runs.map(run => run.recipe)).keys()
-  circle = free_circle.find(book, recipes, edit allowance) catch Spent(_) { return }
+  circle = free_circle.find(book, draft.recipes_of(runs), edit allowance) catch Spent(_) { return }
   if circle is none { @consider(book, runs) }
 }
 
@@ -89,6 +91,7 @@ fn Search.dive(edit self, book: Book, take tableau: Tableau, take constraints: L
     if not tableau.solve(@cost_to_beat(), edit @budget) { return }
     choices = @split(book, tableau)
     first = choices.first() else return
+    @try_rounding(book, tableau)
     @postpone_others(constraints, choices, tableau.bound())
     tableau.add(first, edit @budget)
     constraints.push(Frozen.of(first))
@@ -140,17 +143,24 @@ fn fraction_split(book: Book, tableau: Tableau) -> List<Sum>? {
   none
 }
 
+// Rounding goes through the whole book, so it's given only a share of the work.
+fn Search.try_rounding(edit self, book: Book, tableau: Tableau) {
+  before = @budget.left
+  if before > @next_rounding { return }
+  {
+    @consider_guess(book, rounding.runs(book, tableau, edit @budget))
+  } catch TooLarge(_) {}
+
+  @next_rounding = @budget.left - 8 * (before - @budget.left)
+}
+
 // Turns a solution in whole numbers into a plan, or returns the split that rules it out.
 fn Search.try_solution(edit self, book: Book, tableau: Tableau) -> List<Sum> {
   @budget.spend(book.effort())
   totals = balance.totals(book, tableau)
   batches = totals.batches
 
-  var held = List<Int>(), runs = List<Run>()
-  for at, item in book.items {
-    held.push(draft.plus_times(item.stock, totals.bought[at], 1))
-  }
-
+  var held = totals.held, runs = List<Run>()
   for group in schedule.groups(book, balance.used_recipes(book, tableau)) {
     var order = schedule.eager_order(book, group, batches, edit held, edit @budget)
     if order is none {
