@@ -10,6 +10,7 @@ import ./whole { Whole, one, zero }
 pub data Row { sum: Sum, scale: Whole = one }
 
 pub fn Row.floor(self) -> Whole { @sum.constant.floor_div(@scale) }
+pub fn Row.ceiling(self) -> Whole { @sum.constant.ceil_div(@scale) }
 pub fn Row.is_whole(self) -> Bool { @sum.constant.floor_mod(@scale) == zero }
 
 pub type Tableau {

@@ -57,6 +57,24 @@ pub fn totals(book: Book, tableau: Tableau) -> Totals fails TooLarge {
   Totals { batches: values[..book.recipes.size], held }
 }
 
+// At least as much of each item as a solution has in stock, buys and makes, before any is used.
+pub fn supplies(book: Book, tableau: Tableau) -> List<Whole> {
+  values = tableau.rows[..variable_count(book)].map(row => row?.ceiling() else zero)
+  var supply = List.filled_by(
+    book.items.size,
+    item => values[book.recipes.size + item].plus(Whole(book.items[item].stock)),
+  )
+  for recipe in used_recipes(book, tableau) {
+    for flow in book.recipes[recipe].flows {
+      if flow.gain() > 0 {
+        supply[flow.item] = supply[flow.item].plus(values[recipe].times(Whole(flow.gain())))
+      }
+    }
+  }
+
+  supply
+}
+
 pub fn used_recipes(book: Book, tableau: Tableau) -> List<Size> {
   numbers_below(book.recipes.size)
     .filter(recipe => tableau.rows[recipe] is some(row) and row.sum.constant != zero)

@@ -11,7 +11,7 @@ import /linear/simplex { Tableau }
 import /linear/sum { Sum, Term }
 import /linear/whole { Whole, one, zero }
 import ./balance
-import ./book { Book, Flow, Recipe }
+import ./book { Book, Flow, Recipe, numbers_below }
 import ./draft { Run }
 import ./schedule { Group }
 
@@ -19,6 +19,24 @@ type End = first | last
 
 // The weights are those of some of the items, and none is negative.
 data Shortage { weights: Map<Size, Whole>, needed: Whole }
+
+// The commonest case, which is quick to see even in a solution with fractions: it uses a tool that
+// it never obtains. Splitting on that first saves finding it again under each way of rounding.
+pub fn tool_split(book: Book, tableau: Tableau, edit budget: Budget) -> List<Sum>? {
+  supply = balance.supplies(book, tableau)
+  flows = balance.used_recipes(book, tableau).flat_map(recipe => book.recipes[recipe].flows)
+  budget.spend(supply.size + flows.size)
+  tool =
+    try flows.first_where(flow => flow.gives > 0 and supply[flow.item].is_below(Whole(flow.needs)))
+
+  budget.spend(book.effort())
+  users = Set.of(numbers_below(book.recipes.size).filter(recipe => {
+    book.recipes[recipe].flows.any(flow => flow.item == tool.item and flow.needs >= tool.needs)
+  }))
+
+  shortage = Shortage { weights: Map.of_pairs([(tool.item, one)]), needed: Whole(tool.needs) }
+  [enough(book, shortage, users, :first), none_runs(users)]
+}
 
 // The holdings are those from before the group runs. Returns none if both ends look possible.
 pub fn split(
@@ -76,8 +94,11 @@ fn split_at(book: Book, group: Group, end: End, held: [Int], edit budget: Budget
     choices.push_unique(enough(book, shortage, members, end))
   }
 
-  none_runs = Sum(stuck.map((variable, _) => Term { variable, factor: Whole(-1) }))
-  choices + [none_runs]
+  choices + [none_runs(members)]
+}
+
+fn none_runs(recipes: Set<Size>) -> Sum {
+  Sum(recipes.map(variable => Term { variable, factor: Whole(-1) }))
 }
 
 // The recipes that can't be the first (or last) of them to run, however often the others do.

@@ -107,7 +107,9 @@ fn Search.split(edit self, book: Book, tableau: Tableau) -> List<Sum> {
     if circle is some(recipes) { return recipes.map(recipe => sum.at_most(recipe, zero)) }
   }
 
-  fraction_split(book, tableau) else @try_solution(book, tableau)
+  deadlock.tool_split(book, tableau, edit @budget)
+    else fraction_split(book, tableau)
+    else @try_solution(book, tableau)
 }
 
 // Each choice is given the opposites of those before it, so that no plan is searched for twice.

@@ -12,3 +12,7 @@ test "a factory that's too large to finish still gets a better plan than the gre
   found = plan(request, budget: 5_000_000)
   expect not found.is_finished and found.cost < plan(request, budget: 0).cost
 }
+
+test "a factory with tools is searched to the end" {
+  expect plan(factory(each(0..5), 40, 10, tool_count: 5), budget: 5_000_000).is_finished
+}
