@@ -19,9 +19,11 @@ pub fn Book.new(request: Request) -> Book {
   var numbers = Map<Text, Size>()
   for name, _ in request.wants { _ = number_of(edit numbers, name) }
 
-  needed = needed_items(request)
+  usable = usable_recipes(request)
+  needed = needed_items(request, usable)
   var recipes = List<Recipe>()
-  for position, recipe in request.recipes {
+  for position in usable {
+    recipe = request.recipes[position]
     if gained_items(recipe).any(name => needed.has(name)) {
       recipes.push(Recipe { position, cost: recipe.cost, flows: flows_of(recipe, edit numbers) })
     }
@@ -78,12 +80,42 @@ fn gained_items(recipe: terms.Recipe) -> List<Text> {
   recipe.outputs.filter((name, gives) => gives > (recipe.inputs.get(name) else 0)).keys()
 }
 
+fn required_items(recipe: terms.Recipe) -> List<Text> {
+  recipe.inputs.filter((_, needs) => needs > 0).keys()
+}
+
+// The positions of the recipes whose inputs can all be traced back to the stock or a shop. That
+// leaves out any circle with no seed.
+fn usable_recipes(request: Request) -> List<Size> {
+  var waiting = List<Int>(), users = Map<Text, List<Size>>()
+  var found = request.prices.keys() + request.stock.filter((_, count) => count > 0).keys()
+  for position, recipe in request.recipes {
+    inputs = required_items(recipe)
+    waiting.push(inputs.size)
+    for name in inputs { users.get_or_insert(name, []).push(position) }
+    if inputs.is_empty() { found.append(gained_items(recipe)) }
+  }
+
+  _ = graph.reachable(found, name => {
+    var made = List<Text>()
+    for user in users.swap_remove(name) else [] {
+      waiting[user] -= 1
+      if waiting[user] == 0 { made.append(gained_items(request.recipes[user])) }
+    }
+
+    made
+  })
+
+  numbers_below(waiting.size).filter(position => waiting[position] == 0)
+}
+
 // The wants, and the inputs of any recipe that adds to a needed item.
-fn needed_items(request: Request) -> Set<Text> {
+fn needed_items(request: Request, usable: [Size]) -> Set<Text> {
   var inputs_of = Map<Text, List<Text>>()
-  for recipe in request.recipes {
+  for position in usable {
+    recipe = request.recipes[position]
     for name in gained_items(recipe) {
-      inputs_of.get_or_insert(name, []).append(recipe.inputs.keys())
+      inputs_of.get_or_insert(name, []).append(required_items(recipe))
     }
   }
 

@@ -109,3 +109,9 @@ test "one recipe can be a circle, and it has to pay in cost or in items" {
     expect summary(plan(Request { ..request, recipes: [paid] }, each(0, 100_000))) == "lay x6"
   }
 }
+
+test "a circle with no seed is ruled out without a long search" {
+  recipes =
+    List.filled_by(500, at => Recipe("turn", [("{at}", 7)], [("{(at + 1) % 500}", 9)], cost: 1))
+  expect plan(Request(recipes, [("0", 10)]), budget: 1000) fails :impossible
+}
