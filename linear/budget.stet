@@ -19,3 +19,14 @@ pub fn Budget.spend(edit self, work: Int) fails Spent {
 
   @left -= work
 }
+
+// Gives a job part of the budget, and takes back what it leaves. If the job fails, it's all spent.
+pub fn Budget.share<R, E>(edit self, work: Int, job: fn(edit Budget) -> R fails E) -> R fails E {
+  require 0 <= work <= @left
+
+  @left -= work
+  var portion = Budget(work)
+  answer = job(edit portion)
+  @left += portion.left
+  answer
+}

@@ -24,7 +24,14 @@ pub type Ending =
 
 pub data Outcome { best: Draft?, ending: Ending }
 
-data Branch { constraints: List<Frozen<Sum>>, bound: Whole }
+data Branch {
+  constraints: List<Frozen<Sum>>,
+  bound: Whole,
+  // Its batches are slow to put in order, so it waits until all else is done.
+  is_slow: Bool = false,
+}
+
+data SlowToOrder {}
 
 type Search {
   budget: Budget,
@@ -32,21 +39,22 @@ type Search {
   waiting: Heap<Branch> = Heap(),
   has_free_circle: Bool = false,  // Most books have none, and then no solution needs a check.
   next_rounding: Int = Int.max_value(),  // How much of the budget will be left by then.
-  has_overflowed: Bool = false,
+  oversized: List<Whole> = [],  // The bounds of the branches whose plans don't fit in Ints.
 }
 
 pub fn cheapest(book: Book, work: Int) -> Outcome {
   var search = Search { budget: Budget(work) }
 
   // If these guesses are too large, the search will meet any such plan that matters.
-  { search.consider(book, []) } catch TooLarge(_) {}
+  { search.consider_guess(book, []) } catch TooLarge(_) {}
   { search.consider_guess(book, greedy.supplied(book, [])) } catch TooLarge(_) {}
 
   search.explore(book) catch Spent(_) {
     return Outcome { best: search.best, ending: :out_of_budget }
   }
 
-  Outcome { best: search.best, ending: if search.has_overflowed { :overflowed } else { :finished } }
+  has_overflowed = search.oversized.any(bound => search.can_improve(bound))
+  Outcome { best: search.best, ending: if has_overflowed { :overflowed } else { :finished } }
 }
 
 // A guess may lack inputs or use a free circle. The first is made even with no budget, so the check
@@ -54,11 +62,10 @@ pub fn cheapest(book: Book, work: Int) -> Outcome {
 fn Search.consider_guess(edit self, book: Book, runs: [Run]) {
   var allowance = Budget(100 * book.effort())
   circle = free_circle.find(book, draft.recipes_of(runs), edit allowance) catch Spent(_) { return }
-  if circle is none { @consider(book, runs) }
+  if circle is none and Draft.of(book, runs) is some(found) { @keep_if_better(found) }
 }
 
-fn Search.consider(edit self, book: Book, runs: [Run]) {
-  found = Draft.of(book, runs) else return
+fn Search.keep_if_better(edit self, take found: Draft) {
   if @can_improve(Whole(found.cost)) { @best = found }
 }
 
@@ -68,7 +75,9 @@ fn Search.can_improve(self, bound: Whole) -> Bool {
   bound.is_below(@cost_to_beat() else return true)
 }
 
-fn is_sooner(a: Branch, b: Branch) -> Bool { a.bound.is_below(b.bound) }
+fn is_sooner(a: Branch, b: Branch) -> Bool {
+  if a.is_slow != b.is_slow { b.is_slow } else { a.bound.is_below(b.bound) }
+}
 
 fn Search.explore(edit self, book: Book) {
   if not @can_improve(zero) { return }
@@ -79,17 +88,29 @@ fn Search.explore(edit self, book: Book) {
   if not root.solve(@cost_to_beat(), edit @budget) { return }
   @waiting.push(Branch { constraints: [], bound: root.bound() }, is_sooner)
   while @waiting.pop(is_sooner) is some(branch) {
-    if not @can_improve(branch.bound) { continue }
-    @dive(book, root, branch.constraints) catch TooLarge(_) { @has_overflowed = true }
+    if @can_improve(branch.bound) { @dive(book, root, branch) }
   }
 }
 
 // Follows the first choice of each split, and leaves the others waiting.
-fn Search.dive(edit self, book: Book, take tableau: Tableau, take constraints: List<Frozen<Sum>>) {
+fn Search.dive(edit self, book: Book, take tableau: Tableau, branch: Branch) {
+  var constraints = branch.constraints
   for constraint in constraints { tableau.add(constraint.value, edit @budget) }
   for _ in 0..balance.variable_count(book) + 1 {
     if not tableau.solve(@cost_to_beat(), edit @budget) { return }
-    choices = @split(book, tableau)
+    choices = @split(book, tableau, branch.is_slow) catch e {
+      match e {
+        TooLarge(_) => @oversized.push(tableau.bound())
+        SlowToOrder(_) => {
+          @try_rounding(book, tableau)
+          @waiting.push(Branch { constraints, bound: tableau.bound(), is_slow: true }, is_sooner)
+        }
+        Spent(spent) => fail spent
+      }
+
+      return
+    }
+
     first = choices.first() else return
     @try_rounding(book, tableau)
     @postpone_others(constraints, choices, tableau.bound())
@@ -101,7 +122,7 @@ fn Search.dive(edit self, book: Book, take tableau: Tableau, take constraints: L
 }
 
 // Returns no choices if the solution is a plan.
-fn Search.split(edit self, book: Book, tableau: Tableau) -> List<Sum> {
+fn Search.split(edit self, book: Book, tableau: Tableau, is_patient: Bool) -> List<Sum> {
   if @has_free_circle {
     circle = free_circle.find(book, balance.used_recipes(book, tableau), edit @budget)
     if circle is some(recipes) { return recipes.map(recipe => sum.at_most(recipe, zero)) }
@@ -109,7 +130,7 @@ fn Search.split(edit self, book: Book, tableau: Tableau) -> List<Sum> {
 
   deadlock.tool_split(book, tableau, edit @budget)
     else fraction_split(book, tableau)
-    else @try_solution(book, tableau)
+    else @try_solution(book, tableau, is_patient)
 }
 
 // Each choice is given the opposites of those before it, so that no plan is searched for twice.
@@ -157,7 +178,7 @@ fn Search.try_rounding(edit self, book: Book, tableau: Tableau) {
 }
 
 // Turns a solution in whole numbers into a plan, or returns the split that rules it out.
-fn Search.try_solution(edit self, book: Book, tableau: Tableau) -> List<Sum> {
+fn Search.try_solution(edit self, book: Book, tableau: Tableau, is_patient: Bool) -> List<Sum> {
   @budget.spend(book.effort())
   totals = balance.totals(book, tableau)
   batches = totals.batches
@@ -170,13 +191,25 @@ fn Search.try_solution(edit self, book: Book, tableau: Tableau) -> List<Sum> {
         return choices
       }
 
-      order = schedule.any_order(book, group, batches, edit held, edit @budget)
+      allowed = if is_patient { @budget.left } else { min(@budget.left, 50 * book.effort()) }
+      order = @budget.share(
+        allowed,
+        (edit share) => schedule.any_order(
+          book,
+          group,
+          batches,
+          edit held,
+          edit share,
+        ) catch Spent(_) {
+          fail SlowToOrder {}
+        },
+      )
     }
 
     found = order else return deadlock.any_change(book, group, batches, held, edit @budget)
     runs.extend(found)
   }
 
-  @consider(book, runs)
+  @keep_if_better(Draft.of(book, runs) else panic("a solution only buys what's sold"))
   []
 }

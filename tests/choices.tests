@@ -68,3 +68,13 @@ test "a cheaper plan whose numbers are too large leaves the search unfinished" {
   found = plan(Request([sift], [("gold", 1 << 40)], [("sand", 0), ("gold", 1)]))
   expect found.shopping_list == items([("gold", 1 << 40)]) and not found.is_finished
 }
+
+test "a dearer plan whose numbers are too large doesn't" {
+  recipes = [
+    Recipe("sift", [("sand", 1 << 62)], [("gold", 4)], cost: 9),
+    Recipe("pan", [], [("gold", 3)], cost: 7),
+  ]
+
+  found = plan(Request(recipes, [("gold", 9)], [("sand", 0)]))
+  expect summary(found) == "pan x3" and found.is_finished
+}

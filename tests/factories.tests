@@ -16,3 +16,10 @@ test "a factory that's too large to finish still gets a better plan than the gre
 test "a factory with tools is searched to the end" {
   expect plan(factory(each(0..5), 40, 10, tool_count: 5), budget: 5_000_000).is_finished
 }
+
+test "a circle that's slow to put in order doesn't use up the rest of the search" {
+  set_time_limit(120s)
+
+  // While one such circle could take the whole budget, this was stuck at 129,844.
+  expect plan(factory(5, 30, 1000, tool_count: 5), budget: 20_000_000).cost < 129_844
+}
