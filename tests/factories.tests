@@ -23,3 +23,12 @@ test "a circle that's slow to put in order doesn't use up the rest of the search
   // While one such circle could take the whole budget, this was stuck at 129,844.
   expect plan(factory(5, 30, 1000, tool_count: 5), budget: 20_000_000).cost < 129_844
 }
+
+test "the order of the recipes doesn't change the least cost" {
+  set_time_limit(120s)
+
+  request = factory(each(0..20), 25, 7, tool_count: each(0, 3))
+  forward = plan(request)
+  backward = plan(makeorbuy.Request { ..request, recipes: request.recipes.reversed() })
+  expect forward.is_finished and backward.is_finished and forward.cost == backward.cost
+}
