@@ -48,7 +48,7 @@ fn Book.with_last_steps_first(take self) -> Book {
 
 // A rank for each item and then for each recipe, which is no lower than those that it's made from.
 pub fn Book.ranks(self) -> List<u32> {
-  @components(numbers_below(@recipes.size), flow => flow.gain() > 0).labels
+  @components(numbers_below(@recipes.size), flow => flow.needs > 0, flow => flow.gain() > 0).labels
 }
 
 pub fn numbers_below(count: Size) -> List<Size> { List.filled_by(count, number => Size(number)) }
@@ -123,14 +123,19 @@ fn needed_items(request: Request, usable: [Size]) -> Set<Text> {
 }
 
 // Groups the items and recipes that depend on one another, with each group after those that it
-// depends on. A recipe depends on its inputs, and an item on the flows that supply it. The nodes
-// are the items, and then the chosen recipes.
-pub fn Book.components(self, chosen: [Size], is_supply: fn(Flow) -> Bool) -> graph.Components {
+// depends on. A recipe depends on the items that it draws on, and an item on the recipes that
+// supply it. The nodes are the items, and then the chosen recipes.
+pub fn Book.components(
+  self,
+  chosen: [Size],
+  is_draw: fn(Flow) -> Bool,
+  is_supply: fn(Flow) -> Bool,
+) -> graph.Components {
   var sources = List.filled(@items.size + chosen.size, List<Int>())
   for at, recipe in chosen {
     node = @items.size + at
     for flow in @recipes[recipe].flows {
-      if flow.needs > 0 { sources[node].push(flow.item) }
+      if is_draw(flow) { sources[node].push(flow.item) }
       if is_supply(flow) { sources[flow.item].push(node) }
     }
   }

@@ -139,16 +139,17 @@ fn shortage_of(
 ) -> Shortage? {
   items = group.items.keys()
   count = items.size
-  budget.spend(10 * count + recipe.flows.size)
+  positions = Map.of(numbers_below(count), at => (items[at], at))
+  budget.spend(20 * count + recipe.flows.size)
   holdings =
     Sum(List.filled_by(count, at => Term { variable: at, factor: Whole(held[items[at]]) }), one)
-  needs = by_item(items, recipe, flow => required(flow, end))
+  needs = by_item(positions, recipe, flow => required(flow, end))
 
   var weights = Tableau(count, sum.total(count))
   weights.add(sum.combine(one, needs, Whole(-1), holdings), edit budget)
   if not weights.solve(none, edit budget) { return none }
   for other in free {
-    loss = by_item(items, book.recipes[other], flow => if end is :first {
+    loss = by_item(positions, book.recipes[other], flow => if end is :first {
       -flow.gain()
     } else {
       flow.gain()
@@ -169,9 +170,9 @@ fn required(flow: Flow, end: End) -> Int {
 }
 
 // A sum whose variables are the positions of the items.
-fn by_item(items: [Size], recipe: Recipe, amount: fn(Flow) -> Int) -> Sum {
+fn by_item(positions: Map<Size, Size>, recipe: Recipe, amount: fn(Flow) -> Int) -> Sum {
   Sum(recipe.flows.filter_map(flow => Term {
-    variable: try items.find(flow.item),
+    variable: try positions.get(flow.item),
     factor: Whole(amount(flow)),
   }))
 }

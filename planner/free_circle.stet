@@ -8,16 +8,28 @@ import /linear/simplex { Tableau }
 import /linear/sum { Sum, Term }
 import /linear/whole { Whole, zero }
 import ./book { Book, numbers_below }
-import ./schedule
 
 // Returns the recipes of one such circle, if there is one among these.
 pub fn find(book: Book, recipes: [Size], edit budget: Budget) -> List<Size>? {
   budget.spend(book.effort())
 
   costless = recipes.filter(recipe => book.recipes[recipe].cost == 0)
-  for group in schedule.groups(book, costless) {
-    if group.items.is_empty() { continue }
-    if gainful_mix(book, group.recipes, edit budget) is some(circle) { return circle }
+
+  // Each recipe in a book gains something, so one that loses nothing is a circle by itself.
+  for recipe in costless {
+    flows = book.recipes[recipe].flows
+    if flows.any(flow => flow.needs > 0) and flows.all(flow => flow.gain() >= 0) { return [recipe] }
+  }
+
+  // Any other circle passes along items that are used up. Ignoring the tools keeps the groups
+  // small.
+  first_recipe = book.items.size
+  for nodes in book
+      .components(costless, flow => flow.gain() < 0, flow => flow.gain() > 0)
+      .to_lists() {
+    if nodes.size == 1 { continue }
+    group = nodes.filter(node => node >= first_recipe).map(node => costless[node - first_recipe])
+    if gainful_mix(book, group, edit budget) is some(circle) { return circle }
   }
 
   none

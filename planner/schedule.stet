@@ -14,11 +14,14 @@ pub data Group { recipes: List<Size>, items: Set<Size> }
 // Each group comes after all that supply it, so nothing is lost by finishing one before the next.
 pub fn groups(book: Book, chosen: [Size]) -> List<Group> {
   first_recipe = book.items.size
-  book.components(chosen, flow => flow.gives > 0).to_lists().filter_map(nodes => {
-    recipes = nodes.filter(node => node >= first_recipe).map(node => chosen[node - first_recipe])
-    items = Set.of(nodes.filter(node => node < first_recipe).map(node => Size(node)))
-    if recipes.is_empty() { none } else { Group { recipes: recipes.sorted(), items } }
-  })
+  book
+    .components(chosen, flow => flow.needs > 0, flow => flow.gives > 0)
+    .to_lists()
+    .filter_map(nodes => {
+      recipes = nodes.filter(node => node >= first_recipe).map(node => chosen[node - first_recipe])
+      items = Set.of(nodes.filter(node => node < first_recipe).map(node => Size(node)))
+      if recipes.is_empty() { none } else { Group { recipes: recipes.sorted(), items } }
+    })
 }
 
 // Goes around the group, and runs as much of each recipe as it can. If that gets stuck, it returns

@@ -45,9 +45,8 @@ type Search {
 pub fn cheapest(book: Book, work: Int) -> Outcome {
   var search = Search { budget: Budget(work) }
 
-  // If these guesses are too large, the search will meet any such plan that matters.
-  { search.consider_guess(book, []) } catch TooLarge(_) {}
-  { search.consider_guess(book, greedy.supplied(book, [])) } catch TooLarge(_) {}
+  search.keep_if_better(first_guess(book, () => []))
+  search.keep_if_better(first_guess(book, () => greedy.supplied(book, [])))
 
   search.explore(book) catch Spent(_) {
     return Outcome { best: search.best, ending: :out_of_budget }
@@ -57,16 +56,21 @@ pub fn cheapest(book: Book, work: Int) -> Outcome {
   Outcome { best: search.best, ending: if has_overflowed { :overflowed } else { :finished } }
 }
 
-// A guess may lack inputs or use a free circle. The first is made even with no budget, so the check
-// has a small one of its own.
-fn Search.consider_guess(edit self, book: Book, runs: [Run]) {
+// These are made even with no budget, so they have a small one of their own. If one is too large,
+// the search will meet any such plan that matters.
+fn first_guess(book: Book, guess: fn() -> List<Run> fails TooLarge) -> Draft? {
   var allowance = Budget(100 * book.effort())
-  circle = free_circle.find(book, draft.recipes_of(runs), edit allowance) catch Spent(_) { return }
-  if circle is none and Draft.of(book, runs) is some(found) { @keep_if_better(found) }
+  vetted(book, guess(), edit allowance) catch _ { none }
 }
 
-fn Search.keep_if_better(edit self, take found: Draft) {
-  if @can_improve(Whole(found.cost)) { @best = found }
+// A guess may use a free circle, or lack something that isn't sold.
+fn vetted(book: Book, runs: [Run], edit budget: Budget) -> Draft? {
+  if free_circle.find(book, draft.recipes_of(runs), edit budget) is not none { return none }
+  Draft.of(book, runs)
+}
+
+fn Search.keep_if_better(edit self, take candidate: Draft?) {
+  if candidate is some(found) and @can_improve(Whole(found.cost)) { @best = candidate }
 }
 
 fn Search.cost_to_beat(self) -> Whole? { @best.map(best => Whole(best.cost)) }
@@ -171,7 +175,8 @@ fn Search.try_rounding(edit self, book: Book, tableau: Tableau) {
   before = @budget.left
   if before > @next_rounding { return }
   {
-    @consider_guess(book, rounding.runs(book, tableau, edit @budget))
+    runs = rounding.runs(book, tableau, edit @budget)
+    @keep_if_better(vetted(book, runs, edit @budget))
   } catch TooLarge(_) {}
 
   @next_rounding = @budget.left - 8 * (before - @budget.left)
@@ -210,6 +215,7 @@ fn Search.try_solution(edit self, book: Book, tableau: Tableau, is_patient: Bool
     runs.extend(found)
   }
 
-  @keep_if_better(Draft.of(book, runs) else panic("a solution only buys what's sold"))
+  found = Draft.of(book, runs) else panic("a solution only buys what's sold")
+  @keep_if_better(found)
   []
 }

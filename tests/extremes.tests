@@ -61,3 +61,11 @@ test "a long chain of recipes doesn't need a deep stack" {
   found = plan(Request(recipes, [("30000", 2)], [("0", 5)]), budget: 0)
   expect found.steps.size == 30_000 and found.cost == 60_010
 }
+
+test "many costless recipes that share a tool still get a first plan" {
+  recipes = List.filled_by(
+    2000,
+    at => Recipe("step", [("{at}", 1), ("table", 1)], [("{at + 1}", 1), ("table", 1)]),
+  )
+  expect plan(Request(recipes, [("2000", 2)], [("0", 5), ("table", 7)]), budget: 0).cost == 17
+}
