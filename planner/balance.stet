@@ -3,10 +3,10 @@
 //
 // Its first variables are the batches of each recipe, and the next are the purchases of each item.
 
-import /linear/budget { Budget }
-import /linear/simplex { Tableau }
-import /linear/sum { Sum, Term }
-import /linear/whole { Whole, one, zero }
+import ../linear/budget { Budget }
+import ../linear/simplex { Tableau }
+import ../linear/sum { Sum, Term }
+import ../linear/whole { Whole, one, zero }
 import ./book { Book, numbers_below }
 import ./draft { TooLarge }
 

@@ -6,10 +6,10 @@
 // shortage may be of a weighted total, such as the buckets that are either empty or full. With time
 // reversed, the same goes for the outputs of the one that runs last.
 
-import /linear/budget { Budget }
-import /linear/simplex { Tableau }
-import /linear/sum { Sum, Term }
-import /linear/whole { Whole, one, zero }
+import ../linear/budget { Budget }
+import ../linear/simplex { Tableau }
+import ../linear/sum { Sum, Term }
+import ../linear/whole { Whole, one, zero }
 import ./balance
 import ./book { Book, Flow, Recipe, numbers_below }
 import ./draft { Run }

@@ -3,10 +3,10 @@
 // once it has a seed, so the order of the steps doesn't rule it out. A plan may use only part of
 // one.
 
-import /linear/budget { Budget }
-import /linear/simplex { Tableau }
-import /linear/sum { Sum, Term }
-import /linear/whole { Whole, zero }
+import ../linear/budget { Budget }
+import ../linear/simplex { Tableau }
+import ../linear/sum { Sum, Term }
+import ../linear/whole { Whole, zero }
 import ./book { Book, numbers_below }
 
 // Returns the recipes of one such circle, if there is one among these.

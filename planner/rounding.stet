@@ -1,8 +1,8 @@
 // Makes a plan out of a solution with fractions. In a large book, that finds a good plan long
 // before the search has split its way down to whole numbers.
 
-import /linear/budget { Budget }
-import /linear/simplex { Tableau }
+import ../linear/budget { Budget }
+import ../linear/simplex { Tableau }
 import ./balance
 import ./book { Book }
 import ./draft { Draft, Run }

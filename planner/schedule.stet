@@ -1,6 +1,6 @@
 // Puts a number of batches of each recipe in an order that can be followed.
 
-import /linear/budget { Budget }
+import ../linear/budget { Budget }
 import ./book { Book }
 import ./draft { Run }
 

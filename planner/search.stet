@@ -4,10 +4,10 @@
 // branch is split by a list of constraints that the solution breaks, and of which every real plan
 // meets at least one. A branch is dropped once its bound shows that it can't beat the best plan.
 
-import /linear/budget { Budget, Spent }
-import /linear/simplex { Tableau }
-import /linear/sum { Sum, Term }
-import /linear/whole { Whole, one, zero }
+import ../linear/budget { Budget, Spent }
+import ../linear/simplex { Tableau }
+import ../linear/sum { Sum, Term }
+import ../linear/whole { Whole, one, zero }
 import ./balance
 import ./book { Book, numbers_below }
 import ./deadlock
@@ -152,6 +152,9 @@ fn Search.postpone_others(
   }
 }
 
+// Splits on the first fraction, by rounding it up or down. The variables that move it only in whole
+// steps are part of the split. Otherwise packing and unpacking could pass the fraction back and
+// forth forever.
 fn fraction_split(book: Book, tableau: Tableau) -> List<Sum>? {
   for variable in 0..balance.variable_count(book) {
     if tableau.rows[variable] is some(row) and not row.is_whole() {

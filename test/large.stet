@@ -2,7 +2,7 @@
 // Both have to stop at the default budget, with a plan.
 
 import makeorbuy { Recipe, Request, plan }
-import /bench/factories { factory }
+import ../bench/factories { factory }
 
 fn main() -> u8 {
   cakes = Request(

@@ -1,5 +1,5 @@
 import makeorbuy { plan }
-import /bench/factories { factory }
+import ../bench/factories { factory }
 
 test "a small factory is searched to the end" {
   expect plan(factory(each(0..5), 30, each(1, 1000)), budget: 5_000_000).is_finished
