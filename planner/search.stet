@@ -200,18 +200,11 @@ fn Search.try_solution(edit self, book: Book, tableau: Tableau, is_patient: Bool
       }
 
       allowed = if is_patient { @budget.left } else { min(@budget.left, 50 * book.effort()) }
-      order = @budget.share(
-        allowed,
-        (edit share) => schedule.any_order(
-          book,
-          group,
-          batches,
-          edit held,
-          edit share,
-        ) catch Spent(_) {
-          fail SlowToOrder {}
-        },
-      )
+      order = @budget.share(allowed, (edit share) => {
+        schedule.any_order(book, group, batches, edit held, edit share)
+      }) catch Spent(_) {
+        fail SlowToOrder {}
+      }
     }
 
     found = order else return deadlock.any_change(book, group, batches, held, edit @budget)
