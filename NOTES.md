@@ -16,3 +16,13 @@
 5. The plan costs what it says.
 6. If the search says that it finished, no plan is cheaper. If it says "impossible", there's no plan.
 7. The search stops when its budget is spent, and gives me the best plan that it has found.
+
+## Other rules
+- Stock counts toward the wants, and stock that isn't touched is listed among the leftovers.
+- In the lists that build a request or a recipe, a repeated item gets the sum of its quantities, or the
+  lower of its prices.
+- A recipe's name is only a label, and may repeat. A step also gives the recipe's position.
+- Among plans that cost the same, no particular one is promised.
+- The greedy plan, and buying everything, are tried even with a budget of 0.
+- If a plan that might be cheaper has numbers beyond 64 bits, the search doesn't count as finished.
+- A negative quantity, price, cost or budget is the caller's mistake, and the types refuse it.

@@ -1,3 +1,78 @@
 # makeorbuy
 
-A Stet package that searches alternative recipes for a cheap way to obtain wanted items.
+A Stet package that finds a cheap way to obtain the items you want. Give it recipes, prices and your
+stock. It returns a shopping list, batches to run in order, the leftovers, and whether it has ruled
+out every cheaper plan. It mixes recipes, shares intermediate items and reuses byproducts.
+
+Add it with `stet add DIR you/makeorbuy`, where DIR is this folder, and then:
+
+```stet
+import you/makeorbuy { Recipe, Request, plan }
+
+fn main() {
+  found = plan(Request(
+    recipes: [Recipe("saw", [("log", 1)], [("plank", 4), ("sawdust", 1)], cost: 1)],
+    wants: [("plank", 10)],
+    prices: [("log", 8), ("plank", 4)],
+    stock: [("plank", 1)],
+  ))
+
+  for item, quantity in found.shopping_list { Console.print("buy {quantity} {item}") }
+  for step in found.steps { Console.print("{step.name} x{step.batches}") }
+  for item, quantity in found.leftovers { Console.print("{quantity} {item} left") }
+  Console.print("cost {found.cost}, finished: {found.is_finished}")
+}
+```
+```
+buy 1 plank
+buy 2 log
+saw x2
+2 sawdust left
+cost 22, finished: true
+```
+
+demo/main.stet is a larger example. Build it with `stet build demo/main.stet -o tmp/demo`.
+
+## Using it
+- **Quantities and costs** are whole numbers from 0 up, so give money in cents. A plan's cost is its
+  purchases plus its batches. Stock is free, and leftovers are worth nothing.
+- **An item with a price** can be bought one at a time, in any amount. To sell one in packs, write a
+  recipe with no inputs.
+- **A tool or a container** is both an input and an output. The plan obtains it if it's worth having.
+- **A step's batches** run one after another, and all the shopping comes before the first step.
+- **Circles of recipes** work once they have a seed, as with seeds and plants. But a plan never uses
+  all of a circle that gains items while it costs 0 and uses nothing up. That includes a single
+  recipe such as `hen -> hen + egg`, so give that one a cost or some feed.
+- **`plan(request, budget: n)`** limits the search's work. The same request and budget always get the
+  same answer. When the budget runs out you get the best plan so far, and `is_finished` is false.
+
+| `plan` fails with | When |
+|-|-|
+| `:impossible` | The search finished, and no plan gets everything that's wanted |
+| `:out_of_budget` | The search stopped before it found a plan. There may be one |
+| `:too_large` | The only plans that it found have a quantity or a cost beyond 64 bits |
+
+## How far it gets
+It starts from a greedy plan, and then runs branch and bound over an exact linear program. The default
+budget is about a second's work. On the made-up factories in bench/main.stet, that finishes with 150
+recipes, improves on the greedy plan with 1,500, and only returns the greedy plan with 5,000. Recipes
+that can't help with the wants are set aside first.
+
+Each step of a plan takes some budget, so a cheapest plan that has millions of steps, such as one that
+refills the same bucket, is out of reach by default. With some tangled circles the search never
+finishes, whatever its budget.
+
+## What's proved, and what's tested
+**Checked on every call.** Each plan is followed by a ledger before you get it, and a bad one would
+panic. That ledger is proved to pass only plans of which all this is true (planner/promises.stet):
+- Every step is a whole number of batches of one of your recipes, and each batch finds its inputs on
+  hand. So no stock goes below zero.
+- At the end you hold exactly the wants plus the leftovers.
+- Only items with a price are bought, and the cost is that of the purchases and the batches.
+
+**Proved.** Such a plan never gets anything from a circle that has no seed (proved.stet).
+
+**Only tested.** The search itself: that it finds a plan, that "finished" means that none is cheaper,
+that "impossible" means that there's none, and that it never multiplies a seed with a circle that costs
+nothing. These are compared with an exhaustive model in thousands of small worlds. That it stops at its
+budget, and doesn't panic on huge numbers, is also only tested.
