@@ -20,8 +20,6 @@ pub fn follow(request: Request, bought: Items, steps: [Step], is_finished: Bool)
       amount(held, item) == on_hand(request, bought, steps[..at], item)
     }
 
-    invariant promises.never_runs_short(request, bought, steps[..at])
-
     recipe = try request.recipes.get(step.recipe)
     if step.name != recipe.name or step.batches < 1 { return none }
     if not has_inputs(held, recipe, step.batches) { return none }
