@@ -1,0 +1,24 @@
+#!/bin/sh
+# Adds the package to an empty project, as a user would, and runs the README's example there. Some
+# mistakes only show that way, such as an import that starts at the project's root.
+set -eu
+
+package=$PWD
+project=$(mktemp -d)
+trap 'rm -rf "$project"' EXIT
+cd "$project"
+
+# The lines of the README's nth fenced block.
+readme_block() {
+  awk -v n="$1" '/^```/ { fences++; next } fences == 2 * n - 1' "$package/README.md"
+}
+
+head -n 1 "$package/package.stet" > package.stet
+mkdir src
+readme_block 1 > src/main.stet
+readme_block 2 > expected.txt
+
+stet add "$package" you/makeorbuy
+stet build src/main.stet --dev -o example
+./example > printed.txt
+diff expected.txt printed.txt
