@@ -2,6 +2,7 @@
 
 import makeorbuy { Plan, Recipe, Request, plan }
 import random
+import ./oracle { Tally, truth_of }
 
 const names: List<Text> = ["a", "b", "c"]
 
@@ -21,17 +22,13 @@ fn named(counts: Counts) -> makeorbuy.Items {
   Map.of_pairs(List.filled_by(3, item => (names[item], makeorbuy.Quantity(counts[item]))))
 }
 
-fn World.request(self) -> Request {
-  var request = Request { stock: named(@stock), wants: named(@wants) }
-  for rule in @all_rules() {
-    request.recipes.push(Recipe {
-      name: "",
-      inputs: named(rule.inputs),
-      outputs: named(rule.outputs),
-      cost: rule.cost,
-    })
-  }
+fn Rule.recipe(self) -> Recipe {
+  Recipe { name: "", inputs: named(@inputs), outputs: named(@outputs), cost: @cost }
+}
 
+fn World.request(self) -> Request {
+  recipes = @all_rules().map(rule => rule.recipe())
+  var request = Request { recipes, stock: named(@stock), wants: named(@wants) }
   for item, price in @prices {
     if price is some(few) { request.prices[names[item]] = 3 * few }
   }
@@ -74,29 +71,8 @@ fn World.least_cost(self, rules: [Rule]) -> Int? {
   none
 }
 
-// Rules can't gain from nothing exactly if the items can be given positive weights, such that no
-// costless rule with inputs adds weight. Fourier and Motzkin's method says whether those exist.
 fn gains_from_nothing(rules: [Rule]) -> Bool {
-  // A row [a, b, c, d] says that a, b and c times the weights come to at least d.
-  var rows: List<List<Int>> = [[1, 0, 0, 1], [0, 1, 0, 1], [0, 0, 1, 1]]
-  for rule in rules {
-    if rule.cost == 0 and rule.inputs.any(count => count > 0) {
-      rows.push([0, 1, 2].map(item => Int(rule.inputs[item]) - rule.outputs[item]) + [0])
-    }
-  }
-
-  for item in 0..3 {
-    var next = rows.filter(row => row[item] == 0)
-    for low in rows.filter(row => row[item] > 0) {
-      for high in rows.filter(row => row[item] < 0) {
-        next.push(List.filled_by(4, at => low[item] * high[at] - high[item] * low[at]))
-      }
-    }
-
-    rows = next
-  }
-
-  rows.any(row => row[3] > 0)
+  oracle.gains_from_nothing(rules.map(rule => rule.recipe()))
 }
 
 fn World.least_honest_cost(self) -> Int? {
@@ -194,4 +170,41 @@ test "the search agrees in tangled worlds, and nearly always finishes" {
   }
 
   expect unfinished <= 10
+}
+
+test "the oracle, which searches backward, agrees with this model" {
+  set_time_limit(120s)
+
+  var rng = random.new(3), same = 0
+  for _ in 0..1000 {
+    world = random_world(edit rng)
+    truth = truth_of(world.request())
+    if world.least_honest_cost() is some(cost) {
+      // The oracle may do better, by holding more than the model can.
+      expect truth is :least(least) and least <= cost
+      if truth == :least(cost) { same += 1 }
+    } else if truth is :impossible {
+      same += 1
+    }
+  }
+
+  expect same >= 995
+}
+
+test "the answers are right at every budget" (world: World) {
+  var tally = Tally {}
+  tally.compare(world.request(), truth_of(world.request()))
+}
+
+test "the answers are right at every budget in tangled worlds" {
+  set_time_limit(120s)
+
+  var rng = random.new(4), tally = Tally {}
+  for _ in 0..1000 {
+    request = random_world(edit rng).request()
+    tally.compare(request, truth_of(request))
+  }
+
+  expect tally.unknown == 0 and tally.unfinished <= 3
+  expect tally.cheapest > 500 and tally.impossible > 300 and tally.interim > 20
 }
