@@ -28,21 +28,25 @@ pub fn gains_from_nothing(recipes: [Recipe]) -> Bool {
     names.map(name => amount(recipe.inputs, name) - amount(recipe.outputs, name)) + [0]
   })
 
-  var rows = (positive + losses).map(row => row.map(n => Integer.from_int(n)))
+  // Each row is filed under the first rows that it came from. By Chernikov's rule, one that came
+  // from too many of them adds nothing.
+  var rows = Map<List<Int>, List<Integer>>()
+  for at, row in positive + losses { rows[[at]] = row.map(n => Integer.from_int(n)) }
   for item in 0..count {
-    var next = rows.filter(row => row[item].sign() == 0)
-    for low in rows.filter(row => row[item].sign() > 0) {
-      for high in rows.filter(row => row[item].sign() < 0) {
-        next.push_unique(List.filled_by(count + 1, at => {
-          low[item].mul(high[at]).sub(high[item].mul(low[at]))
-        }))
+    var next = rows.filter((_, row) => row[item].sign() == 0)
+    for low_origins, low in rows.filter((_, row) => row[item].sign() > 0) {
+      for high_origins, high in rows.filter((_, row) => row[item].sign() < 0) {
+        origins = Set.of(low_origins + high_origins).keys().sorted()
+        if origins.size > item + 2 { continue }
+        next[origins] =
+          List.filled_by(count + 1, at => { low[item].mul(high[at]).sub(high[item].mul(low[at])) })
       }
     }
 
     rows = next
   }
 
-  rows.any(row => row[count].sign() > 0)
+  rows.any((_, row) => row[count].sign() > 0)
 }
 
 // Lists of recipes that can't gain from nothing. Every allowed plan keeps to one of them.

@@ -1,0 +1,95 @@
+// Compares the planner with the oracle at every budget, in worlds that are too large for the model.
+
+import random
+import ./oracle { Tally, gains_from_nothing, truth_of }
+import ./worlds { Shape }
+
+const costless = Shape {
+  items: 5,
+  recipes: 7,
+  most_in_batch: 4,
+  most_wanted: 8,
+  costs: [0, 0, 0, 2],
+  most_price: 20,
+}
+
+const large_batches = Shape {
+  items: 3,
+  recipes: 4,
+  most_in_batch: 64,
+  most_wanted: 200,
+  costs: [0, 7, 20, 45, 100],
+  most_price: 12,
+}
+
+const many_batches = Shape {
+  items: 3,
+  recipes: 4,
+  most_in_batch: 4,
+  most_wanted: 70,
+  costs: [0, 1, 2, 5],
+  most_price: 12,
+}
+
+const many_items = Shape {
+  items: 7,
+  recipes: 9,
+  most_in_batch: 3,
+  most_wanted: 6,
+  costs: [0, 1, 2, 3, 5],
+  most_price: 30,
+}
+
+fn tally_of(shape: Shape, seed: u64, count: Int) -> Tally {
+  var rng = random.new(seed), tally = Tally {}
+  for _ in 0..count {
+    request = shape.draw(edit rng)
+    tally.compare(request, truth_of(request))
+  }
+
+  tally
+}
+
+// Most worlds have to be settled, and with each kind of answer, or the comparison shows little.
+fn expect_agreement(shape: Shape) {
+  tally = tally_of(shape, 1, 2000)
+  expect tally.cheapest > 1400 and tally.impossible > 300 and tally.interim > 250
+  expect tally.unfinished < 30 and tally.unknown < 200
+}
+
+test "the answers are right when most recipes cost nothing" {
+  set_time_limit(120s)
+
+  expect_agreement(costless)
+
+  var rng = random.new(1)
+  expect List
+      .filled_by(2000, _ => costless.draw(edit rng))
+      .count(request => gains_from_nothing(request.recipes))
+    > 1000
+}
+
+test "the answers are right when a batch takes and gives dozens" {
+  set_time_limit(120s)
+
+  expect_agreement(large_batches)
+}
+
+test "the answers are right when the wants take dozens of batches" {
+  set_time_limit(120s)
+
+  expect_agreement(many_batches)
+}
+
+test "the answers are right with seven items and nine recipes" {
+  set_time_limit(120s)
+
+  expect_agreement(many_items)
+}
+
+// `stet test --for 5m` keeps trying new seeds.
+test "the answers are right in fresh worlds" (seed: u64) {
+  set_time_limit(120s)
+
+  for shape in [costless, large_batches, many_batches, many_items] { _ = tally_of(shape, seed, 1) }
+}

@@ -1,0 +1,50 @@
+// Draws requests whose recipes are tangled together at random.
+
+import makeorbuy { Items, Recipe, Request }
+import random { Rng }
+
+pub data Shape {
+  items: Int,
+  recipes: Int,
+  most_in_batch: Int,  // Of one input or output.
+  most_wanted: Int,    // Of one want, or one item in stock.
+  costs: List<Int>,    // A batch's cost is one of these.
+  most_price: Int,
+}
+
+pub fn name(item: Int) -> Text { "item {item}" }
+
+// From 1 to the limit.
+pub fn up_to(edit rng: Rng, most: Int) -> Int { 1 + rng.below(most) }
+
+// One or two of the items.
+fn Shape.some_items(self, edit rng: Rng, most: Int) -> Items {
+  var chosen = Items()
+  for _ in 0..up_to(edit rng, 2) { chosen[name(rng.below(@items))] = up_to(edit rng, most) }
+  chosen
+}
+
+pub fn Shape.draw(self, edit rng: Rng) -> Request {
+  var request = Request {
+    stock: @some_items(edit rng, @most_wanted),
+    wants: @some_items(edit rng, @most_wanted),
+  }
+
+  for item in 0..@items {
+    if rng.below(2) == 0 { request.prices[name(item)] = up_to(edit rng, @most_price) }
+  }
+
+  for _ in 0..@recipes {
+    inputs = if rng.below(12) == 0 { Items() } else { @some_items(edit rng, @most_in_batch) }
+    var outputs = @some_items(edit rng, @most_in_batch)
+    if inputs.size == 2 and rng.below(4) == 0 {
+      tool = inputs.keys()[0]
+      outputs[tool] = inputs[tool]
+    }
+
+    cost = @costs[rng.below(@costs.size)]
+    request.recipes.push(Recipe { name: "", inputs, outputs, cost })
+  }
+
+  request
+}
