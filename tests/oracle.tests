@@ -106,7 +106,7 @@ fn search_backward(request: Request, most_needs: Int) -> Truth {
   best
 }
 
-fn is_within(a: [i128], b: [i128]) -> Bool {
+pub fn is_within<T: Ordered>(a: [T], b: [T]) -> Bool {
   for at, count in a {
     if count > b[at] { return false }
   }
