@@ -50,7 +50,7 @@ demo/main.stet is a larger example. Build it with `stet build demo/main.stet -o 
 |-|-|
 | `:impossible` | The search finished, and no plan gets everything that's wanted |
 | `:out_of_budget` | The search stopped before it found a plan. There may be one |
-| `:too_large` | The only plans that it found have a quantity or a cost beyond 64 bits |
+| `:too_large` | Any plan would have a cost beyond 64 bits, or that much of some item, counting all that's in stock, bought and made |
 
 ## How far it gets
 It starts from a greedy plan, and then runs branch and bound over an exact linear program. The default

@@ -75,6 +75,24 @@ pub fn supplies(book: Book, tableau: Tableau) -> List<Whole> {
   supply
 }
 
+// Limits an item's supply to what an Int holds, if the solution has more of some item than that.
+pub fn supply_limit(book: Book, tableau: Tableau) -> Sum? {
+  item = try supplies(book, tableau).find_where(supply => supply.to_int() is none)
+
+  var gains = List<Term>()
+  for variable, recipe in book.recipes {
+    if recipe.flows.first_where(flow => flow.item == item and flow.gain() > 0) is some(flow) {
+      gains.push(Term { variable, factor: Whole(flow.gain()) })
+    }
+  }
+
+  excess = sum.combine(one, starting_amount(book, item), one, Sum(gains, too_much().negated()))
+  excess.opposite().tightened()
+}
+
+// The least number that's beyond an Int.
+pub fn too_much() -> Whole { Whole(Int.max_value()).plus(one) }
+
 pub fn used_recipes(book: Book, tableau: Tableau) -> List<Size> {
   numbers_below(book.recipes.size)
     .filter(recipe => tableau.rows[recipe] is some(row) and row.sum.constant != zero)

@@ -39,7 +39,7 @@ type Search {
   waiting: Heap<Branch> = Heap(),
   has_free_circle: Bool = false,  // Most books have none, and then no solution needs a check.
   next_rounding: Int = Int.max_value(),  // How much of the budget will be left by then.
-  oversized: List<Whole> = [],  // The bounds of the branches whose plans don't fit in Ints.
+  oversized: List<Whole> = [],  // The costs of the solutions that don't fit in Ints.
 }
 
 pub fn cheapest(book: Book, work: Int) -> Outcome {
@@ -52,7 +52,8 @@ pub fn cheapest(book: Book, work: Int) -> Outcome {
     return Outcome { best: search.best, ending: :out_of_budget }
   }
 
-  has_overflowed = search.oversized.any(bound => search.can_improve(bound))
+  has_overflowed =
+    search.oversized.any(cost => cost.is_below(Whole(search.best?.cost else return true)))
   Outcome { best: search.best, ending: if has_overflowed { :overflowed } else { :finished } }
 }
 
@@ -73,7 +74,12 @@ fn Search.keep_if_better(edit self, take candidate: Draft?) {
   if candidate is some(found) and @can_improve(Whole(found.cost)) { @best = candidate }
 }
 
-fn Search.cost_to_beat(self) -> Whole? { @best.map(best => Whole(best.cost)) }
+// A solution that costs too much for an Int only shows that the request isn't impossible, so one
+// oversized solution is enough.
+fn Search.cost_to_beat(self) -> Whole? {
+  if @best is some(best) { return Whole(best.cost) }
+  if @oversized.is_empty() { none } else { balance.too_much() }
+}
 
 fn Search.can_improve(self, bound: Whole) -> Bool {
   bound.is_below(@cost_to_beat() else return true)
@@ -104,15 +110,14 @@ fn Search.dive(edit self, book: Book, take tableau: Tableau, branch: Branch) {
     if not tableau.solve(@cost_to_beat(), edit @budget) { return }
     choices = @split(book, tableau, branch.is_slow) catch e {
       match e {
-        TooLarge(_) => @oversized.push(tableau.bound())
+        TooLarge(_) => @split_oversized(book, tableau)
         SlowToOrder(_) => {
           @try_rounding(book, tableau)
           @waiting.push(Branch { constraints, bound: tableau.bound(), is_slow: true }, is_sooner)
+          return
         }
         Spent(spent) => fail spent
       }
-
-      return
     }
 
     first = choices.first() else return
@@ -135,6 +140,14 @@ fn Search.split(edit self, book: Book, tableau: Tableau, is_patient: Bool) -> Li
   deadlock.tool_split(book, tableau, edit @budget)
     else fraction_split(book, tableau)
     else @try_solution(book, tableau, is_patient)
+}
+
+// Sets aside a solution in whole numbers that doesn't fit in Ints, and keeps the rest of its
+// branch. If only the cost is too large, so is that of the rest, and there are no choices.
+fn Search.split_oversized(edit self, book: Book, tableau: Tableau) -> List<Sum> {
+  @oversized.push(tableau.bound())
+  @budget.spend(book.effort())
+  [balance.supply_limit(book, tableau) else return []]
 }
 
 // Each choice is given the opposites of those before it, so that no plan is searched for twice.

@@ -66,7 +66,11 @@ test "a larger budget never gives a worse plan, and only a finished search says 
 test "a cheaper plan whose numbers are too large leaves the search unfinished" {
   sift = Recipe("sift", [("sand", 1 << 40)], [("gold", 1)])
   found = plan(Request([sift], [("gold", 1 << 40)], [("sand", 0), ("gold", 1)]))
-  expect found.shopping_list == items([("gold", 1 << 40)]) and not found.is_finished
+
+  // It sifts as much sand as an Int can count, and buys the rest of the gold.
+  sifted = Int.max_value() / (1 << 40)
+  expect found.shopping_list == items([("gold", (1 << 40) - sifted), ("sand", sifted << 40)])
+  expect not found.is_finished
 }
 
 test "a dearer plan whose numbers are too large doesn't" {

@@ -1,7 +1,10 @@
-// The planner has to answer or refuse, and never panic, however large the numbers are.
+// The planner has to give the right answer, and never panic, however large the numbers are.
 
 import makeorbuy { Cost, Quantity, Recipe, Request, items, plan }
 import random
+import ./helpers { summary }
+import ./leaps
+import ./oracle
 
 const names: List<Text> = ["a", "b", "c", "d"]
 
@@ -28,32 +31,73 @@ fn some_items(edit rng: random.Rng) -> makeorbuy.Items {
   chosen
 }
 
-test "huge numbers get a plan or a refusal" {
-  set_time_limit(120s)
-
-  var rng = random.new(2), plans = 0
-  for _ in 0..3000 {
-    var request = Request { stock: some_items(edit rng), wants: some_items(edit rng) }
-    for item, price in some_items(edit rng) { request.prices[item] = Cost(price) }
-    for _ in 0..rng.below(6) {
-      (inputs, outputs) = (some_items(edit rng), some_items(edit rng))
-      request.recipes.push(Recipe {
-        name: "",
-        inputs,
-        outputs,
-        cost: amounts[rng.below(amounts.size)],
-      })
-    }
-
-    _ = plan(request, budget: 50_000) catch _ { continue }
-    plans += 1
+fn huge_request(edit rng: random.Rng) -> Request {
+  var request = Request { stock: some_items(edit rng), wants: some_items(edit rng) }
+  for item, price in some_items(edit rng) { request.prices[item] = Cost(price) }
+  for _ in 0..rng.below(6) {
+    (inputs, outputs) = (some_items(edit rng), some_items(edit rng))
+    request.recipes.push(Recipe {
+      name: "",
+      inputs,
+      outputs,
+      cost: amounts[rng.below(amounts.size)],
+    })
   }
 
-  expect plans > 1000
+  request
 }
 
-test "any request gets a plan or a refusal" (request: Request) {
-  _ = plan(request, budget: 50_000) catch _ { return }
+// Compares the answer with the oracle's, and with the plans of a few huge steps. Returns what kind
+// of answer it was, with a question mark if they couldn't settle the request.
+fn checked_answer(request: Request) -> Text {
+  truth = oracle.truth_of(request, most_needs: 60)
+  fitting = leaps.least_cost(request)
+  found = plan(request, budget: 50_000) catch e {
+    expect e is :out_of_budget or fitting is none
+    if e is :impossible { expect truth is not :least(_) }
+    return if truth is :unknown { "{e.name}?" } else { e.name }
+  }
+
+  oracle.expect_sound(request, found)
+  expect truth is not :impossible
+  if not found.is_finished { return "unfinished" }
+  if fitting is some(cost) { expect found.cost <= cost }
+  if truth is :least(cost) { expect found.cost == cost }
+  if truth is :least(_) or fitting == found.cost { "finished" } else { "finished?" }
+}
+
+test "huge numbers get the right plan or the right refusal" {
+  set_time_limit(120s)
+
+  var rng = random.new(2), answers = Map<Text, Int>()
+  for _ in 0..30_000 { answers.increment(checked_answer(huge_request(edit rng))) }
+
+  expect answers["finished"] > 14_000
+    and answers["impossible"] > 9000
+    and answers["too_large"] > 2000
+  expect answers["unfinished"] + answers["out_of_budget"] + answers["out_of_budget?"] < 400
+}
+
+test "any request gets a sound plan or a refusal" (request: Request) {
+  oracle.expect_sound(request, plan(request, budget: 50_000) catch _ { return })
+}
+
+test "any request of up to five recipes gets the right answer" (request: Request) {
+  _ = checked_answer(Request { ..request, recipes: request.recipes.first_items(5) })
+}
+
+test "a plan that fits is found, even if a cheaper one is too large" {
+  recipes = [
+    Recipe("sift", [("sand", 1 << 40)], [("gold", 1)]),
+    Recipe("pan", [], [("gold", 1)], cost: 1),
+  ]
+
+  found = plan(Request(recipes, [("gold", 1 << 40)], [("sand", 0)]))
+  expect found.cost == (1 << 40) - Int.max_value() / (1 << 40) and not found.is_finished
+
+  dig = Recipe("dig", [], [("sand", 1 << 62), ("gold", 1)])
+  request = Request([dig], [("gold", 2), ("sand", 1)], [("gold", 1000), ("sand", Int.max_value())])
+  expect summary(plan(request)) == "buy 1 gold, dig x1"
 }
 
 test "a long chain of recipes doesn't need a deep stack" {

@@ -114,12 +114,16 @@ pub fn is_within<T: Ordered>(a: [T], b: [T]) -> Bool {
   true
 }
 
-// Returns none if something that isn't sold is lacking.
-fn shopping_cost(request: Request, names: [Text], needs: [i128]) -> i128? {
+// Returns none if something that isn't sold is lacking. Costs that are beyond an Int needn't
+// be told apart, so they're cut short to fit in an i128.
+pub fn shopping_cost(request: Request, names: [Text], needs: [i128]) -> i128? {
+  beyond = i128(Int.max_value()) + 1
   var total = i128(0)
   for at, name in names {
     lack = needs[at] - amount(request.stock, name)
-    if lack > 0 { total += lack * try request.prices.get(name) }
+    if lack > 0 {
+      total += min(min(lack, beyond) * try request.prices.get(name), beyond)
+    }
   }
 
   total
