@@ -8,7 +8,6 @@ import ../linear/simplex { Tableau }
 import ../linear/sum { Sum, Term }
 import ../linear/whole { Whole, one, zero }
 import ./book { Book, numbers_below }
-import ./draft { TooLarge }
 
 pub fn variable_count(book: Book) -> Size { book.recipes.size + book.items.size }
 
@@ -43,15 +42,12 @@ pub fn tableau(book: Book, edit budget: Budget) -> Tableau {
 }
 
 // A solution, rounded down. The holdings are the stock and the purchases.
-pub data Totals { batches: List<Int>, held: List<Int> }
+pub data Totals { batches: List<Whole>, held: List<Whole> }
 
-pub fn totals(book: Book, tableau: Tableau) -> Totals fails TooLarge {
-  values = tableau.rows[..variable_count(book)].map(row => {
-    (row?.floor() else zero).to_int() else fail TooLarge {}
-  })
-
+pub fn totals(book: Book, tableau: Tableau) -> Totals {
+  values = tableau.rows[..variable_count(book)].map(row => row?.floor() else zero)
   held = List.filled_by(book.items.size, item => {
-    values[book.recipes.size + item].checked_add(book.items[item].stock) else fail TooLarge {}
+    values[book.recipes.size + item].plus(Whole(book.items[item].stock))
   })
 
   Totals { batches: values[..book.recipes.size], held }

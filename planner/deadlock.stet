@@ -12,8 +12,7 @@ import ../linear/sum { Sum, Term }
 import ../linear/whole { Whole, one, zero }
 import ./balance
 import ./book { Book, Flow, Recipe, numbers_below }
-import ./draft { Run }
-import ./schedule { Group }
+import ./schedule { Group, Turn }
 
 type End = first | last
 
@@ -42,15 +41,15 @@ pub fn tool_split(book: Book, tableau: Tableau, edit budget: Budget) -> List<Sum
 pub fn split(
   book: Book,
   group: Group,
-  batches: [Int],
-  held: [Int],
+  batches: [Whole],
+  held: [Whole],
   edit budget: Budget,
 ) -> List<Sum>? {
   budget.spend(held.size)
 
   var after = copy held
   for recipe in group.recipes {
-    draft.step_forward(book, edit after, Run { recipe, batches: batches[recipe] })
+    schedule.step_forward(book, edit after, Turn { recipe, batches: batches[recipe] })
   }
 
   split_at(book, group, :first, held, edit budget)
@@ -62,28 +61,25 @@ pub fn split(
 pub fn any_change(
   book: Book,
   group: Group,
-  batches: [Int],
-  held: [Int],
+  batches: [Whole],
+  held: [Whole],
   edit budget: Budget,
 ) -> List<Sum> {
   budget.spend(group.items.size * book.effort())
 
   members = Set.of(group.recipes)
   more_items = group.items.map(item => {
-    shortage = Shortage {
-      weights: Map.of_pairs([(item, one)]),
-      needed: Whole(held[item]).plus(one),
-    }
+    shortage = Shortage { weights: Map.of_pairs([(item, one)]), needed: held[item].plus(one) }
 
     enough(book, shortage, members, :first)
   })
 
   more_items
-    + group.recipes.map(recipe => sum.at_most(recipe, Whole(batches[recipe] - 1)))
-    + group.recipes.map(recipe => sum.at_least(recipe, Whole(batches[recipe]).plus(one)))
+    + group.recipes.map(recipe => sum.at_most(recipe, batches[recipe].minus(one)))
+    + group.recipes.map(recipe => sum.at_least(recipe, batches[recipe].plus(one)))
 }
 
-fn split_at(book: Book, group: Group, end: End, held: [Int], edit budget: Budget) -> List<Sum>? {
+fn split_at(book: Book, group: Group, end: End, held: [Whole], edit budget: Budget) -> List<Sum>? {
   stuck = stuck_recipes(book, group, end, held, edit budget)
   if stuck.is_empty() { return none }
 
@@ -106,7 +102,7 @@ fn stuck_recipes(
   book: Book,
   group: Group,
   end: End,
-  held: [Int],
+  held: [Whole],
   edit budget: Budget,
 ) -> Map<Size, Shortage> {
   var free = Set<Size>()
@@ -134,15 +130,14 @@ fn shortage_of(
   recipe: Recipe,
   free: Set<Size>,
   end: End,
-  held: [Int],
+  held: [Whole],
   edit budget: Budget,
 ) -> Shortage? {
   items = group.items.keys()
   count = items.size
   positions = Map.of(numbers_below(count), at => (items[at], at))
   budget.spend(20 * count + recipe.flows.size)
-  holdings =
-    Sum(List.filled_by(count, at => Term { variable: at, factor: Whole(held[items[at]]) }), one)
+  holdings = Sum(List.filled_by(count, at => Term { variable: at, factor: held[items[at]] }), one)
   needs = by_item(positions, recipe, flow => required(flow, end))
 
   var weights = Tableau(count, sum.total(count))

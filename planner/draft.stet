@@ -13,7 +13,7 @@ pub data Draft { runs: List<Run>, bought: List<Quantity>, cost: Cost }
 // A quantity or a cost doesn't fit in an Int.
 pub data TooLarge {}
 
-pub fn plus_times(start: Int, count: Int, each: Int) -> Int fails TooLarge {
+fn plus_times(start: Int, count: Int, each: Int) -> Int fails TooLarge {
   (count.checked_mul(each) else fail TooLarge {}).checked_add(start) else fail TooLarge {}
 }
 
@@ -46,13 +46,13 @@ pub fn step_back(book: Book, edit needed: [Int], run: Run) fails TooLarge {
   }
 }
 
-pub fn step_forward(book: Book, edit held: [Int], run: Run) fails TooLarge {
+fn step_forward(book: Book, edit held: [Int], run: Run) fails TooLarge {
   for flow in book.recipes[run.recipe].flows {
     held[flow.item] = plus_times(held[flow.item], run.batches, flow.gain())
   }
 }
 
-pub fn undo(book: Book, edit held: [Int], run: Run) fails TooLarge {
+fn undo(book: Book, edit held: [Int], run: Run) fails TooLarge {
   step_forward(book, edit held, Run { ..run, batches: -run.batches })
 }
 

@@ -1,8 +1,10 @@
-// Puts a number of batches of each recipe in an order that can be followed.
+// Puts a number of batches of each recipe in an order that can be followed. The numbers are
+// exact, so that a solution with no order isn't mistaken for a plan that's too large.
 
 import ../linear/budget { Budget }
+import ../linear/whole { Whole, one, zero }
 import ./book { Book }
-import ./draft { Run }
+import ./draft { Run, TooLarge }
 
 // What a run is charged. It's high enough that the budget also limits the size of a plan.
 const run_effort = 50
@@ -10,6 +12,26 @@ const run_effort = 50
 // Recipes that feed one another, and the items that go around among them. A recipe that isn't on a
 // circle is a group by itself, with no items.
 pub data Group { recipes: List<Size>, items: Set<Size> }
+
+// A Run of any size.
+pub data Turn { recipe: Size, batches: Whole }
+
+pub fn as_runs(turns: [Turn]) -> List<Run> fails TooLarge {
+  turns.map(turn => Run {
+    recipe: turn.recipe,
+    batches: turn.batches.to_int() else fail TooLarge {},
+  })
+}
+
+pub fn step_forward(book: Book, edit held: [Whole], turn: Turn) {
+  for flow in book.recipes[turn.recipe].flows {
+    held[flow.item] = held[flow.item].plus(turn.batches.times(Whole(flow.gain())))
+  }
+}
+
+fn undo(book: Book, edit held: [Whole], turn: Turn) {
+  step_forward(book, edit held, Turn { ..turn, batches: turn.batches.negated() })
+}
 
 // Each group comes after all that supply it, so nothing is lost by finishing one before the next.
 pub fn groups(book: Book, chosen: [Size]) -> List<Group> {
@@ -29,14 +51,14 @@ pub fn groups(book: Book, chosen: [Size]) -> List<Group> {
 pub fn eager_order(
   book: Book,
   group: Group,
-  batches: [Int],
-  edit held: [Int],
+  batches: [Whole],
+  edit held: [Whole],
   edit budget: Budget,
-) -> List<Run>? {
+) -> List<Turn>? {
   var left = group.recipes.map(recipe => batches[recipe])
-  runs = run_until_stuck(book, group, edit left, edit held, edit budget)
-  if left.all(count => count == 0) { return runs }
-  for run in reverse runs { draft.undo(book, edit held, run) }
+  turns = run_until_stuck(book, group, edit left, edit held, edit budget)
+  if left.all(count => count == zero) { return turns }
+  for turn in reverse turns { undo(book, edit held, turn) }
   none
 }
 
@@ -45,18 +67,18 @@ pub fn eager_order(
 pub fn borrowing_order(
   book: Book,
   group: Group,
-  batches: [Int],
-  edit held: [Int],
+  batches: [Whole],
+  edit held: [Whole],
   edit budget: Budget,
-) -> List<Run> {
-  var left = group.recipes.map(recipe => batches[recipe]), runs = List<Run>()
+) -> List<Turn> {
+  var left = group.recipes.map(recipe => batches[recipe]), turns = List<Turn>()
   loop {
     decreases budget.left
 
-    runs.append(run_until_stuck(book, group, edit left, edit held, edit budget))
-    stuck = left.find_where(count => count > 0) else return runs
+    turns.append(run_until_stuck(book, group, edit left, edit held, edit budget))
+    stuck = left.find_where(count => count != zero) else return turns
     for flow in book.recipes[group.recipes[stuck]].flows {
-      held[flow.item] = max(held[flow.item], flow.needs)
+      if held[flow.item].is_below(Whole(flow.needs)) { held[flow.item] = Whole(flow.needs) }
     }
   }
 }
@@ -64,26 +86,26 @@ pub fn borrowing_order(
 fn run_until_stuck(
   book: Book,
   group: Group,
-  edit left: [Int],
-  edit held: [Int],
+  edit left: [Whole],
+  edit held: [Whole],
   edit budget: Budget,
-) -> List<Run> {
-  var runs = List<Run>()
+) -> List<Turn> {
+  var turns = List<Turn>()
   loop {
     decreases budget.left
 
     budget.spend(1 + group.recipes.sum(recipe => book.recipes[recipe].flows.size))
-    before = runs.size
+    before = turns.size
     for at, recipe in group.recipes {
-      run = Run { recipe, batches: possible_batches(book, group, recipe, held, left[at]) }
-      if run.batches == 0 { continue }
+      turn = Turn { recipe, batches: possible_batches(book, group, recipe, held, left[at]) }
+      if turn.batches == zero { continue }
       budget.spend(run_effort)
-      draft.step_forward(book, edit held, run)
-      left[at] -= run.batches
-      runs.push(run)
+      step_forward(book, edit held, turn)
+      left[at] = left[at].minus(turn.batches)
+      turns.push(turn)
     }
 
-    if runs.size == before { return runs }
+    if turns.size == before { return turns }
   }
 }
 
@@ -91,51 +113,56 @@ fn run_until_stuck(
 pub fn any_order(
   book: Book,
   group: Group,
-  batches: [Int],
-  edit held: [Int],
+  batches: [Whole],
+  edit held: [Whole],
   edit budget: Budget,
-) -> List<Run>? {
-  var left = group.recipes.map(recipe => batches[recipe])
-  var seen = Set<List<Int>>()  // The holdings follow from what's left, whatever the order was.
-  var path = List<Size>(), next = 0
-  while left.any(count => count > 0) {
+) -> List<Turn>? {
+  var done = List.filled(group.recipes.size, 0)
+  var seen = Set<List<Int>>()  // The holdings follow from what's done, whatever the order was.
+  var path = List<Size>(), next = 0, total = zero
+  for recipe in group.recipes { total = total.plus(batches[recipe]) }
+  while Whole(path.size) != total {
     decreases budget.left
 
-    budget.spend(run_effort + left.size)
-    if next == left.size {
+    budget.spend(run_effort + done.size)
+    if next == done.size {
       last = try path.pop()
-      draft.undo(book, edit held, Run { recipe: group.recipes[last], batches: 1 })
-      left[last] += 1
+      undo(book, edit held, Turn { recipe: group.recipes[last], batches: one })
+      done[last] -= 1
       next = last + 1
       continue
     }
 
-    at = next
+    (at, recipe) = (next, group.recipes[next])
     next += 1
-    if possible_batches(book, group, group.recipes[at], held, left[at]) == 0 { continue }
+    if Whole(done[at]) == batches[recipe] { continue }
+    if possible_batches(book, group, recipe, held, one) == zero { continue }
 
-    left[at] -= 1
-    if seen.has(left) {
-      left[at] += 1
+    done[at] += 1
+    if seen.has(done) {
+      done[at] -= 1
     } else {
-      seen.add(left)
-      draft.step_forward(book, edit held, Run { recipe: group.recipes[at], batches: 1 })
+      seen.add(done)
+      step_forward(book, edit held, Turn { recipe, batches: one })
       path.push(at)
       next = 0
     }
   }
 
-  path.map(at => Run { recipe: group.recipes[at], batches: 1 })
+  path.map(at => Turn { recipe: group.recipes[at], batches: one })
 }
 
 // Items from outside the group are all made before it starts, so only their totals matter.
-fn possible_batches(book: Book, group: Group, recipe: Size, held: [Int], limit: Int) -> Int {
+fn possible_batches(book: Book, group: Group, recipe: Size, held: [Whole], limit: Whole) -> Whole {
   var batches = limit
   for flow in book.recipes[recipe].flows {
     if not group.items.has(flow.item) { continue }
-    spare = held[flow.item] - flow.needs
-    if spare < 0 { return 0 }
-    if flow.gain() < 0 { batches = min(batches, spare / -flow.gain() + 1) }
+    spare = held[flow.item].minus(Whole(flow.needs))
+    if spare.sign() < 0 { return zero }
+    if flow.gain() < 0 {
+      most = spare.floor_div(Whole(-flow.gain())).plus(one)
+      if most.is_below(batches) { batches = most }
+    }
   }
 
   batches

@@ -15,7 +15,7 @@ import ./draft { Draft, Run, TooLarge }
 import ./free_circle
 import ./greedy
 import ./rounding
-import ./schedule
+import ./schedule { Turn }
 
 pub type Ending =
   | finished
@@ -39,7 +39,7 @@ type Search {
   waiting: Heap<Branch> = Heap(),
   has_free_circle: Bool = false,  // Most books have none, and then no solution needs a check.
   next_rounding: Int = Int.max_value(),  // How much of the budget will be left by then.
-  oversized: List<Whole> = [],  // The costs of the solutions that don't fit in Ints.
+  oversized: List<Whole> = [],  // The costs of the plans that don't fit in Ints.
 }
 
 pub fn cheapest(book: Book, work: Int) -> Outcome {
@@ -74,8 +74,8 @@ fn Search.keep_if_better(edit self, take candidate: Draft?) {
   if candidate is some(found) and @can_improve(Whole(found.cost)) { @best = candidate }
 }
 
-// A solution that costs too much for an Int only shows that the request isn't impossible, so one
-// oversized solution is enough.
+// A plan that costs too much for an Int only shows that the request isn't impossible, so one
+// oversized plan is enough.
 fn Search.cost_to_beat(self) -> Whole? {
   if @best is some(best) { return Whole(best.cost) }
   if @oversized.is_empty() { none } else { balance.too_much() }
@@ -142,7 +142,7 @@ fn Search.split(edit self, book: Book, tableau: Tableau, is_patient: Bool) -> Li
     else @try_solution(book, tableau, is_patient)
 }
 
-// Sets aside a solution in whole numbers that doesn't fit in Ints, and keeps the rest of its
+// Sets aside a plan that doesn't fit in Ints, and keeps the rest of its
 // branch. If only the cost is too large, so is that of the rest, and there are no choices.
 fn Search.split_oversized(edit self, book: Book, tableau: Tableau) -> List<Sum> {
   @oversized.push(tableau.bound())
@@ -204,7 +204,7 @@ fn Search.try_solution(edit self, book: Book, tableau: Tableau, is_patient: Bool
   totals = balance.totals(book, tableau)
   batches = totals.batches
 
-  var held = totals.held, runs = List<Run>()
+  var held = totals.held, turns = List<Turn>()
   for group in schedule.groups(book, balance.used_recipes(book, tableau)) {
     var order = schedule.eager_order(book, group, batches, edit held, edit @budget)
     if order is none {
@@ -221,10 +221,10 @@ fn Search.try_solution(edit self, book: Book, tableau: Tableau, is_patient: Bool
     }
 
     found = order else return deadlock.any_change(book, group, batches, held, edit @budget)
-    runs.extend(found)
+    turns.extend(found)
   }
 
-  found = Draft.of(book, runs) else panic("a solution only buys what's sold")
+  found = Draft.of(book, schedule.as_runs(turns)) else panic("a solution only buys what's sold")
   @keep_if_better(found)
   []
 }

@@ -55,6 +55,7 @@ fn checked_answer(request: Request) -> Text {
   found = plan(request, budget: 50_000) catch e {
     expect e is :out_of_budget or fitting is none
     if e is :impossible { expect truth is not :least(_) }
+    if e is :too_large { expect truth is not :impossible }
     return if truth is :unknown { "{e.name}?" } else { e.name }
   }
 
@@ -98,6 +99,37 @@ test "a plan that fits is found, even if a cheaper one is too large" {
   dig = Recipe("dig", [], [("sand", 1 << 62), ("gold", 1)])
   request = Request([dig], [("gold", 2), ("sand", 1)], [("gold", 1000), ("sand", Int.max_value())])
   expect summary(plan(request)) == "buy 1 gold, dig x1"
+}
+
+test "a request that no plan meets is impossible, even if its totals would be too large" {
+  breed = Recipe("breed", [("cow", 2)], [("cow", 3)], cost: 4)
+  wants: List<(Str, Quantity)> = [("cow", Int.max_value())]
+  expect plan(Request([breed], wants, stock: [("cow", 1)])) fails :impossible
+  expect plan(Request([breed], wants, stock: [("cow", 2)])) fails :too_large
+
+  // The only egg has to go for food before it can hatch, so the batches have no order.
+  recipes = [
+    Recipe("hatch", [("egg", 1), ("food", 1)], [("egg", Int.max_value())], cost: 2),
+    Recipe("trade", [("egg", 1)], [("food", 1000), ("shell", 1)]),
+  ]
+
+  request = Request(recipes, [("egg", 1000)], stock: [("egg", 1), ("shell", Int.max_value())])
+  expect plan(request) fails :impossible
+}
+
+test "a circle that can start and end, but has no order, isn't called too large" {
+  most = Int.max_value()
+  recipes = [
+    Recipe("", [("a", 1), ("b", 1)], [("a", most)], cost: 2),
+    Recipe("", [("a", 1)], [("d", 1 << 62), ("b", 1000)]),
+    Recipe("", [("d", most), ("b", 3)], [("b", most - 1), ("d", 3), ("c", 2)], cost: 2),
+  ]
+
+  request = Request(recipes, [("a", 1000)], [("d", 1 << 31)], [("c", 1), ("a", 1)])
+  expect oracle.truth_of(request) == :impossible
+
+  // The search rules out its batch counts one by one, so it's one of those that never finish.
+  expect plan(request, budget: 50_000) fails :out_of_budget
 }
 
 test "a long chain of recipes doesn't need a deep stack" {
