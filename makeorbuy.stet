@@ -59,15 +59,15 @@ pub fn plan(request: Request, budget: Budget = default_budget) -> Plan fails NoP
   }
 
   var bought = Items()
-  for item, quantity in best.bought {
+  for item, quantity in best.draft.bought {
     if quantity > 0 { bought[book.items[item].name] = quantity }
   }
 
-  steps = best.runs.map(run => {
+  steps = best.draft.runs.map(run => {
     recipe = book.recipes[run.recipe].position
     Step { recipe, name: request.recipes[recipe].name, batches: run.batches }
   })
 
-  ledger.follow(request, bought, steps, outcome.ending is :finished)
+  ledger.follow(request, bought, steps, best.worths.appraisal(book), outcome.ending is :finished)
     else panic("the search proposed a bad plan")
 }

@@ -91,6 +91,21 @@ pub fn Tableau.scaled_solution(self, count: Size) -> List<Whole> {
   )
 }
 
+// Shows why there's no solution, once solve has found none. These variables are at least 0 and
+// their factors are positive, but by the constraints' definitions they add up to less than 0.
+pub fn Tableau.contradiction(self) -> Sum? {
+  for variable, row in @rows {
+    if row is some(known)
+        and is_broken(row)
+        and known.sum.terms.all(term => term.factor.sign() < 0) {
+      others = known.sum.terms.map(term => Term { ..term, factor: term.factor.negated() })
+      return Sum(others + [Term { variable, factor: known.scale }])
+    }
+  }
+
+  none
+}
+
 fn is_broken(row: Frozen<Row>?) -> Bool { row is some(known) and known.sum.constant.sign() < 0 }
 
 fn Tableau.shortest_broken_row(self) -> Size? {

@@ -25,6 +25,16 @@ test "it stops at the limit, at a contradiction and at the end of the budget" {
   expect solved([1, 1], diet(), work: 30) fails Spent {}
 }
 
+test "a contradiction says how many of each constraint add up to the impossible" {
+  var tableau = Tableau(2, linear([1, 1])), budget = Budget(1000)
+  for constraint in diet() + [linear([-1, -1], 2)] { tableau.add(constraint, edit budget) }
+  expect not tableau.solve(none, edit budget)
+
+  // 2(x + 2y - 4) + (3x + y - 6) + 5(2 - x - y) is -4.
+  expect tableau.contradiction() == linear([0, 0, 2, 1, 5])
+  expect solved([1, 1], diet())?.contradiction() is none
+}
+
 test "the tiebreak chooses among the cheapest solutions" {
   var tableau = Tableau(3, linear([1, 1, 2]), linear([1, 0, 0])), budget = Budget(1000)
   tableau.add(linear([1, 1, 1], -5), edit budget)

@@ -20,7 +20,7 @@ fn from_big(take n: Integer) -> Whole {
   :large(Frozen.of(n))
 }
 
-fn Whole.to_big(self) -> Integer {
+pub fn Whole.to_big(self) -> Integer {
   match self {
     :small(n) => Integer.from_int(n)
     :large(n) => n.value

@@ -6,11 +6,25 @@
 import ../linear/budget { Budget }
 import ../linear/simplex { Tableau }
 import ../linear/sum { Sum, Term }
-import ../linear/whole { Whole, zero }
+import ../linear/whole { Whole, one, zero }
+import ./appraisal { Appraisal, Worth }
 import ./book { Book, numbers_below }
 
-// Returns the recipes of one such circle, if there is one among these.
-pub fn find(book: Book, recipes: [Size], edit budget: Budget) -> List<Size>? {
+// An Appraisal in a Book's numbers. An item with no weight listed weighs 1.
+pub data Worths { ranks: List<u32>, weights: Map<Size, Whole> }
+
+pub fn Worths.appraisal(self, book: Book) -> Appraisal {
+  Map.of(numbers_below(book.items.size), item => {
+    weight = @weights.get(item) else one
+    (book.items[item].name, Worth { rank: Size(@ranks[item]), weight: weight.to_big() })
+  })
+}
+
+pub type Finding =
+  | circle(List<Size>)       // The recipes of one such circle.
+  | cleared(Frozen<Worths>)  // There's none, and this is the evidence for the ledger.
+
+pub fn find(book: Book, recipes: [Size], edit budget: Budget) -> Finding {
   budget.spend(book.effort())
 
   costless = recipes.filter(recipe => book.recipes[recipe].cost == 0)
@@ -18,25 +32,35 @@ pub fn find(book: Book, recipes: [Size], edit budget: Budget) -> List<Size>? {
   // Each recipe in a book gains something, so one that loses nothing is a circle by itself.
   for recipe in costless {
     flows = book.recipes[recipe].flows
-    if flows.any(flow => flow.needs > 0) and flows.all(flow => flow.gain() >= 0) { return [recipe] }
+    if flows.any(flow => flow.needs > 0) and flows.all(flow => flow.gain() >= 0) {
+      return :circle([recipe])
+    }
   }
 
   // Any other circle passes along items that are used up. Ignoring the tools keeps the groups
   // small.
   first_recipe = book.items.size
-  for nodes in book
-      .components(costless, flow => flow.gain() < 0, flow => flow.gain() > 0)
-      .to_lists() {
+  components = book.components(costless, flow => flow.gain() < 0, flow => flow.gain() > 0)
+  var weights = Map<Size, Whole>()
+  for nodes in components.to_lists() {
     if nodes.size == 1 { continue }
     group = nodes.filter(node => node >= first_recipe).map(node => costless[node - first_recipe])
-    if gainful_mix(book, group, edit budget) is some(circle) { return circle }
+    match gainful_mix(book, group, edit budget) {
+      :found(circle) => return :circle(circle)
+      :ruled_out(by_item) => for node in nodes {
+        if node < first_recipe { weights[node] = by_item[node] }
+      }
+    }
   }
 
-  none
+  :cleared(Frozen.of(Worths { ranks: components.labels[..first_recipe], weights }))
 }
 
+// Either the recipes of a gainful mix, or positive weights by which no recipe adds anything.
+type Mix = found(List<Size>) | ruled_out(Map<Size, Whole>)
+
 // Looks for proportions in which no item is lost, and at least one is gained.
-fn gainful_mix(book: Book, recipes: [Size], edit budget: Budget) -> List<Size>? {
+fn gainful_mix(book: Book, recipes: [Size], edit budget: Budget) -> Mix {
   var gains = Map<Size, List<Term>>()
   for variable, recipe in recipes {
     for flow in book.recipes[recipe].flows {
@@ -47,8 +71,18 @@ fn gainful_mix(book: Book, recipes: [Size], edit budget: Budget) -> List<Size>? 
   var mix = Tableau(recipes.size, sum.total(recipes.size))
   for _, terms in gains { mix.add(Sum(terms), edit budget) }
   mix.add(Sum(gains.values().flat_map(terms => terms), Whole(-1)), edit budget)
-  if not mix.solve(none, edit budget) { return none }
+  if mix.solve(none, edit budget) {
+    batches = mix.scaled_solution(recipes.size)
+    return :found(
+      numbers_below(recipes.size).filter(at => batches[at] != zero).map(at => recipes[at])
+    )
+  }
 
-  batches = mix.scaled_solution(recipes.size)
-  numbers_below(recipes.size).filter(at => batches[at] != zero).map(at => recipes[at])
+  // An item counts in its own constraint and in the last one (Farkas's lemma).
+  factors = mix.contradiction() else panic("it has no solution")
+  shared = factors.factor_of(recipes.size + gains.size)
+  items = gains.keys()
+  :ruled_out(Map.of(numbers_below(items.size), at => {
+    (items[at], shared.plus(factors.factor_of(recipes.size + at)))
+  }))
 }

@@ -1,17 +1,26 @@
 // Follows a proposed plan step by step. Every plan that a caller gets is built here, so the
 // promises hold whatever the search does. It shares no code with the search.
 
+import ./appraisal { Appraisal }
 import ./promises { amount, gain, on_hand }
 import ./terms { Cost, Items, Plan, Recipe, Request, Step }
 
-// Works out the leftovers and the cost. Returns none if the plan can't be followed, or doesn't meet
-// the wants. The totals have to fit in an Int.
-pub fn follow(request: Request, bought: Items, steps: [Step], is_finished: Bool) -> Plan? {
+// Works out the leftovers and the cost. Returns none if the plan can't be followed, doesn't meet
+// the wants, or isn't cleared of free circles by the appraisal. The totals have to fit in an Int.
+pub fn follow(
+  request: Request,
+  bought: Items,
+  steps: [Step],
+  worths: Appraisal,
+  is_finished: Bool,
+) -> Plan? {
   claim if result is some(plan) {
     promises.never_runs_short(request, plan.shopping_list, plan.steps)
       and promises.ends_with_wants_and_leftovers(request, plan)
       and promises.costs_what_it_says(request, plan)
   }
+
+  if not appraisal.clears(worths, request, steps) { return none }
 
   var held = copy request.stock
   add(edit held, bought)

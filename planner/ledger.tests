@@ -1,3 +1,5 @@
+import big { Integer }
+import ./appraisal { Worth }
 import ./terms { items }
 
 fn workshop() -> Request {
@@ -15,12 +17,31 @@ fn workshop() -> Request {
 fn saw(batches: Int) -> Step { Step { recipe: 0, name: "saw", batches } }
 fn carve(batches: Int) -> Step { Step { recipe: 1, name: "carve", batches } }
 
+// Ranks the items in this order.
+fn ranked(names: [Text]) -> Appraisal {
+  Map.of_pairs(
+    List.filled_by(names.size, rank => (names[rank], Worth { rank, weight: Integer.from_int(1) }))
+  )
+}
+
 fn can_follow(bought: [(Str, Int)], steps: [Step]) -> Bool {
-  follow(workshop(), Map.of(bought, ((item, n)) => (item, n)), steps, true) is not none
+  follow(
+    workshop(),
+    Map.of(bought, ((item, n)) => (item, n)),
+    steps,
+    ranked(["plank", "spoon"]),
+    true,
+  ) is not none
 }
 
 test "a good plan gets its leftovers and its cost" {
-  plan = follow(workshop(), items([("log", 1)]), [saw(1), carve(2)], true) else panic("it's good")
+  plan = follow(
+    workshop(),
+    items([("log", 1)]),
+    [saw(1), carve(2)],
+    ranked(["plank", "spoon"]),
+    true,
+  ) else panic("it's good")
   expect plan.leftovers == items([("knife", 1), ("plank", 1), ("sawdust", 1)])
   expect plan.cost == 12
 }
@@ -42,6 +63,22 @@ test "a step has to be at least one batch of a known recipe" {
   for odd in [saw(0), saw(-1), Step { ..saw(1), recipe: 2 }, Step { ..saw(1), name: "carve" }] {
     expect not can_follow([("log", 2)], [saw(1), carve(2), odd])
   }
+}
+
+test "a plan that multiplies its seed for free is refused, though it never runs short" {
+  steps = [
+    Step { recipe: 0, name: "shred", batches: 1 },
+    Step { recipe: 1, name: "fuse", batches: 1 },
+  ]
+  worths = ranked(each(["ingot", "nugget"], ["nugget", "ingot"]))
+  cost = each(0, 1)
+  recipes = [
+    Recipe("shred", [("ingot", 1)], [("nugget", 9)], cost),
+    Recipe("fuse", [("nugget", 8)], [("ingot", 1)], cost),
+  ]
+
+  request = Request(recipes, [("ingot", 1), ("nugget", 1)], stock: [("ingot", 1)])
+  expect (follow(request, Items(), steps, worths, true) is none) == (cost == 0)
 }
 
 expect items([("log", 1), ("log", 2)]) == items([("log", 3)])

@@ -12,7 +12,7 @@ import ./balance
 import ./book { Book, numbers_below }
 import ./deadlock
 import ./draft { Draft, Run, TooLarge }
-import ./free_circle
+import ./free_circle { Worths }
 import ./greedy
 import ./rounding
 import ./schedule { Turn }
@@ -22,7 +22,10 @@ pub type Ending =
   | out_of_budget
   | overflowed  // All is searched, but a plan that may be cheaper has numbers that are too large.
 
-pub data Outcome { best: Draft?, ending: Ending }
+// A draft, and the evidence that it has no free circle.
+pub data Vetted { draft: Draft, worths: Frozen<Worths> }
+
+pub data Outcome { best: Vetted?, ending: Ending }
 
 data Branch {
   constraints: List<Frozen<Sum>>,
@@ -35,11 +38,12 @@ data SlowToOrder {}
 
 type Search {
   budget: Budget,
-  best: Draft? = none,
+  best: Vetted? = none,
   waiting: Heap<Branch> = Heap(),
-  has_free_circle: Bool = false,  // Most books have none, and then no solution needs a check.
+  // Most books have no free circle. Then these clear every solution, and none needs a check.
+  book_worths: Frozen<Worths>? = none,
   next_rounding: Int = Int.max_value(),  // How much of the budget will be left by then.
-  oversized: List<Whole> = [],  // The costs of the plans that don't fit in Ints.
+  oversized: List<Whole> = [],           // The costs of the plans that don't fit in Ints.
 }
 
 pub fn cheapest(book: Book, work: Int) -> Outcome {
@@ -53,31 +57,31 @@ pub fn cheapest(book: Book, work: Int) -> Outcome {
   }
 
   has_overflowed =
-    search.oversized.any(cost => cost.is_below(Whole(search.best?.cost else return true)))
+    search.oversized.any(cost => cost.is_below(Whole(search.best?.draft.cost else return true)))
   Outcome { best: search.best, ending: if has_overflowed { :overflowed } else { :finished } }
 }
 
 // These are made even with no budget, so they have a small one of their own. If one is too large,
 // the search will meet any such plan that matters.
-fn first_guess(book: Book, guess: fn() -> List<Run> fails TooLarge) -> Draft? {
+fn first_guess(book: Book, guess: fn() -> List<Run> fails TooLarge) -> Vetted? {
   var allowance = Budget(100 * book.effort())
   vetted(book, guess(), edit allowance) catch _ { none }
 }
 
 // A guess may use a free circle, or lack something that isn't sold.
-fn vetted(book: Book, runs: [Run], edit budget: Budget) -> Draft? {
-  if free_circle.find(book, draft.recipes_of(runs), edit budget) is not none { return none }
-  Draft.of(book, runs)
+fn vetted(book: Book, runs: [Run], edit budget: Budget) -> Vetted? {
+  :cleared(worths) = free_circle.find(book, draft.recipes_of(runs), edit budget) else return none
+  Vetted { draft: try Draft.of(book, runs), worths }
 }
 
-fn Search.keep_if_better(edit self, take candidate: Draft?) {
-  if candidate is some(found) and @can_improve(Whole(found.cost)) { @best = candidate }
+fn Search.keep_if_better(edit self, take candidate: Vetted?) {
+  if candidate is some(found) and @can_improve(Whole(found.draft.cost)) { @best = candidate }
 }
 
 // A plan that costs too much for an Int only shows that the request isn't impossible, so one
 // oversized plan is enough.
 fn Search.cost_to_beat(self) -> Whole? {
-  if @best is some(best) { return Whole(best.cost) }
+  if @best is some(best) { return Whole(best.draft.cost) }
   if @oversized.is_empty() { none } else { balance.too_much() }
 }
 
@@ -92,8 +96,10 @@ fn is_sooner(a: Branch, b: Branch) -> Bool {
 fn Search.explore(edit self, book: Book) {
   if not @can_improve(zero) { return }
 
-  @has_free_circle =
-    free_circle.find(book, numbers_below(book.recipes.size), edit @budget) is not none
+  if free_circle.find(book, numbers_below(book.recipes.size), edit @budget) is :cleared(worths) {
+    @book_worths = worths
+  }
+
   var root = balance.tableau(book, edit @budget)
   if not root.solve(@cost_to_beat(), edit @budget) { return }
   @waiting.push(Branch { constraints: [], bound: root.bound() }, is_sooner)
@@ -132,14 +138,15 @@ fn Search.dive(edit self, book: Book, take tableau: Tableau, branch: Branch) {
 
 // Returns no choices if the solution is a plan.
 fn Search.split(edit self, book: Book, tableau: Tableau, is_patient: Bool) -> List<Sum> {
-  if @has_free_circle {
-    circle = free_circle.find(book, balance.used_recipes(book, tableau), edit @budget)
-    if circle is some(recipes) { return recipes.map(recipe => sum.at_most(recipe, zero)) }
-  }
+  worths = @book_worths
+    else match free_circle.find(book, balance.used_recipes(book, tableau), edit @budget) {
+      :circle(recipes) => return recipes.map(recipe => sum.at_most(recipe, zero))
+      :cleared(found) => found
+    }
 
   deadlock.tool_split(book, tableau, edit @budget)
     else fraction_split(book, tableau)
-    else @try_solution(book, tableau, is_patient)
+    else @try_solution(book, tableau, worths, is_patient)
 }
 
 // Sets aside a plan that doesn't fit in Ints, and keeps the rest of its
@@ -199,7 +206,13 @@ fn Search.try_rounding(edit self, book: Book, tableau: Tableau) {
 }
 
 // Turns a solution in whole numbers into a plan, or returns the split that rules it out.
-fn Search.try_solution(edit self, book: Book, tableau: Tableau, is_patient: Bool) -> List<Sum> {
+fn Search.try_solution(
+  edit self,
+  book: Book,
+  tableau: Tableau,
+  worths: Frozen<Worths>,
+  is_patient: Bool,
+) -> List<Sum> {
   @budget.spend(book.effort())
   totals = balance.totals(book, tableau)
   batches = totals.batches
@@ -225,6 +238,6 @@ fn Search.try_solution(edit self, book: Book, tableau: Tableau, is_patient: Bool
   }
 
   found = Draft.of(book, schedule.as_runs(turns)) else panic("a solution only buys what's sold")
-  @keep_if_better(found)
+  @keep_if_better(Vetted { draft: found, worths })
   []
 }

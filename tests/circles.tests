@@ -115,3 +115,16 @@ test "a circle with no seed is ruled out without a long search" {
     List.filled_by(500, at => Recipe("turn", [("{at}", 7)], [("{(at + 1) % 500}", 9)], cost: 1))
   expect plan(Request(recipes, [("0", 10)]), budget: 1000) fails :impossible
 }
+
+test "coins can be changed for free, even if the largest is worth 2^160 of the smallest" {
+  down = List.filled_by(4, at => Recipe("split", [("{at}", 1)], [("{at + 1}", 1 << 40)]))
+  up = List.filled_by(4, at => Recipe("join", [("{at + 1}", 1 << 40)], [("{at}", 1)]))
+  found = plan(Request(down + up, [("4", 1)], stock: [("0", 1)]))
+  expect summary(found) == "split x1, split x1, split x1, split x1" and found.is_finished
+}
+
+test "a free circle that gains nothing can be used in full" {
+  stamp = Recipe("stamp", [("block", 1)], [("block", 1), ("mark", 1)], cost: 1)
+  request = Request([pack, stamp, unpack], [("ingot", 9), ("mark", 1)], stock: [("ingot", 9)])
+  expect summary(plan(request)) == "pack x1, stamp x1, unpack x1"
+}

@@ -138,6 +138,11 @@ test "a long chain of recipes doesn't need a deep stack" {
   expect found.steps.size == 30_000 and found.cost == 60_010
 }
 
+test "a long chain of free recipes that multiply doesn't need huge weights" {
+  recipes = List.filled_by(30_000, at => Recipe("step", [("{at}", 1)], [("{at + 1}", 1 << 62)]))
+  expect plan(Request(recipes, [("30000", 2)], [("0", 5)]), budget: 0).steps.size == 30_000
+}
+
 test "many costless recipes that share a tool still get a first plan" {
   recipes = List.filled_by(
     2000,
