@@ -49,6 +49,7 @@ pub fn plan(request: Request, budget: Budget = default_budget) -> Plan fails NoP
 
   claim if succeeds { promises.ends_with_wants_and_leftovers(request, result) }
   claim if succeeds { promises.costs_what_it_says(request, result) }
+  claim if succeeds { promises.gains_nothing_for_free(request, result.steps) }
 
   book = Book(request)
   outcome = search.cheapest(book, budget)

@@ -1,6 +1,6 @@
 // This file is only here for its proofs, and the package's users can't import it.
 
-import ./planner/promises { amount, never_runs_short, on_hand }
+import ./planner/promises { amount, mix_gain, never_runs_short, on_hand }
 import ./planner/terms { Items, Request, Step }
 
 // Take any items of which none is in stock or bought, and which are only made from one another, as
@@ -26,4 +26,41 @@ pub proof fn no_circle_starts_from_nothing(
   if steps.size > 0 {
     no_circle_starts_from_nothing(request, bought, steps[..steps.size - 1], circle)
   }
+}
+
+// Take any stretch of a plan whose recipes all have inputs and cost 0. If it leaves me with no less
+// of anything, then it leaves me with no more of anything.
+pub proof fn no_free_stretch_multiplies_a_seed(
+  request: Request,
+  bought: Items,
+  steps: [Step],
+  start: Int,
+  end: Int,
+) {
+  require never_runs_short(request, bought, steps), promises.gains_nothing_for_free(request, steps)
+  require 0 <= start <= end <= steps.size
+  require every step in steps[start..end] {
+    request.recipes.get(step.recipe) is some(recipe) and promises.is_free(recipe)
+  }
+
+  require every item: Text {
+    on_hand(request, bought, steps[..end], item) >= on_hand(request, bought, steps[..start], item)
+  }
+
+  claim every item: Text {
+    on_hand(request, bought, steps[..end], item) == on_hand(request, bought, steps[..start], item)
+  }
+
+  stretch_is_a_mix(request, bought, steps, start, end)
+  prove promises.is_free_mix(request, steps, steps[start..end])
+}
+
+proof fn stretch_is_a_mix(request: Request, bought: Items, steps: [Step], start: Int, end: Int) {
+  require 0 <= start <= end <= steps.size
+  claim every item: Text {
+    on_hand(request, bought, steps[..end], item)
+      == on_hand(request, bought, steps[..start], item) + mix_gain(request, steps[start..end], item)
+  }
+
+  if end > start { stretch_is_a_mix(request, bought, steps, start, end - 1) }
 }

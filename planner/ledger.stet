@@ -18,6 +18,7 @@ pub fn follow(
     promises.never_runs_short(request, plan.shopping_list, plan.steps)
       and promises.ends_with_wants_and_leftovers(request, plan)
       and promises.costs_what_it_says(request, plan)
+      and promises.gains_nothing_for_free(request, plan.steps)
   }
 
   if not appraisal.clears(worths, request, steps) { return none }

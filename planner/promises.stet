@@ -56,3 +56,37 @@ pub spec fn costs_what_it_says(request: Request, plan: Plan) -> Bool {
   (every item, _ in plan.shopping_list { request.prices.has(item) })
     and plan.cost == shopping_cost(request, plan.shopping_list) + batch_cost(request, plan.steps)
 }
+
+// Whether a recipe turns inputs into outputs at no cost.
+pub spec fn is_free(recipe: Recipe) -> Bool {
+  recipe.cost == 0 and any _, needed in recipe.inputs { needed > 0 }
+}
+
+// A mix is any number of batches of each of some free recipes that the steps use. It needn't be in
+// the plan's own proportions, and it may list a recipe more than once.
+pub spec fn is_free_mix(request: Request, steps: [Step], mix: [Step]) -> Bool {
+  every part in mix {
+    part.batches >= 0
+      and (any step in steps { step.recipe == part.recipe })
+      and request.recipes.get(part.recipe) is some(recipe)
+      and is_free(recipe)
+  }
+}
+
+pub spec fn part_gain(request: Request, part: Step, item: Text) -> Int {
+  recipe = request.recipes.get(part.recipe) else return 0
+  part.batches * gain(recipe, item)
+}
+
+pub spec fn mix_gain(request: Request, mix: [Step], item: Text) -> Int {
+  mix.sum(part => part_gain(request, part, item))
+}
+
+// A mix that uses nothing up gains nothing.
+pub spec fn gains_nothing_for_free(request: Request, steps: [Step]) -> Bool {
+  every mix: List<Step> {
+    if is_free_mix(request, steps, mix) and every item: Text { mix_gain(request, mix, item) >= 0 } {
+      every item: Text { mix_gain(request, mix, item) == 0 }
+    }
+  }
+}
