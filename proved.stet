@@ -52,7 +52,6 @@ pub proof fn no_free_stretch_multiplies_a_seed(
   }
 
   stretch_is_a_mix(request, bought, steps, start, end)
-  prove promises.is_free_mix(request, steps, steps[start..end])
 }
 
 proof fn stretch_is_a_mix(request: Request, bought: Items, steps: [Step], start: Int, end: Int) {

@@ -34,21 +34,6 @@ pub spec fn is_positive(appraisal: Appraisal) -> Bool {
   every _, worth in appraisal { worth.weight.value() > 0 }
 }
 
-// A sum whose terms are all 0, apart from that of one key.
-proof fn sum_of_one_key<V: Any>(
-  entries: [MapEntry<Text, V>],
-  key: Text,
-  f: fn(MapEntry<Text, V>) -> Int,
-) {
-  require entries.all_distinct(entry => entry.key)
-  require every entry in entries { entry.key == key or f(entry) == 0 }
-  claim every entry in entries {
-    if entry.key == key { entries.sum(f) == f(entry) }
-  }
-
-  claim if every entry in entries { entry.key != key } { entries.sum(f) == 0 }
-}
-
 spec fn cell(rank: Int, held: MapEntry<Text, terms.Quantity>, entry: MapEntry<Text, Worth>) -> Int {
   if held.key == entry.key { weight_at(entry.value, rank) * held.value } else { 0 }
 }
@@ -58,39 +43,13 @@ proof fn total_weight_by_appraisal(appraisal: Appraisal, rank: Int, items: Items
   claim total_weight(appraisal, rank, items)
     == appraisal.entry_list().sum(entry => weight_at(entry.value, rank) * amount(items, entry.key))
 
-  rows = items.entry_list()
-  columns = appraisal.entry_list()
-  prove every held in rows {
-    item_weight(appraisal, rank, held.key) * held.value
-      == columns.sum(entry => cell(rank, held, entry))
-  } by {
-    sum_of_one_key(columns, held.key, entry => cell(rank, held, entry))
-  }
-
-  prove every entry in columns {
-    weight_at(entry.value, rank) * amount(items, entry.key)
-      == rows.sum(held => cell(rank, held, entry))
-  } by {
-    sum_of_one_key(rows, entry.key, held => cell(rank, held, entry))
-  }
-
   sum_by_rows_or_columns(
-    rows,
-    columns,
+    items.entry_list(),
+    appraisal.entry_list(),
     (held, entry) => cell(rank, held, entry),
     held => item_weight(appraisal, rank, held.key) * held.value,
     entry => weight_at(entry.value, rank) * amount(items, entry.key),
   )
-}
-
-proof fn sum_of_differences<T: Exact>(
-  xs: [T],
-  f: fn(T) -> Int,
-  g: fn(T) -> Int,
-  difference: fn(T) -> Int,
-) {
-  require every x in xs { difference(x) == f(x) - g(x) }
-  claim xs.sum(difference) == xs.sum(f) - xs.sum(g)
 }
 
 pub proof fn added_is_outputs_less_inputs(appraisal: Appraisal, rank: Int, recipe: Recipe) {
@@ -99,12 +58,6 @@ pub proof fn added_is_outputs_less_inputs(appraisal: Appraisal, rank: Int, recip
 
   total_weight_by_appraisal(appraisal, rank, recipe.outputs)
   total_weight_by_appraisal(appraisal, rank, recipe.inputs)
-  sum_of_differences(
-    appraisal.entry_list(),
-    entry => weight_at(entry.value, rank) * amount(recipe.outputs, entry.key),
-    entry => weight_at(entry.value, rank) * amount(recipe.inputs, entry.key),
-    entry => weight_at(entry.value, rank) * gain(recipe, entry.key),
-  )
 }
 
 pub proof fn untouched_rank_adds_nothing(appraisal: Appraisal, rank: Int, recipe: Recipe) {
@@ -135,18 +88,6 @@ proof fn added_by_parts_or_items(appraisal: Appraisal, rank: Int, request: Reque
         entry => weight_at(entry.value, rank) * part_gain(request, part, entry.key),
       )
     }
-  }
-
-  prove every entry in entries {
-    weight_at(entry.value, rank) * mix_gain(request, mix, entry.key)
-      == mix.sum(part => weight_at(entry.value, rank) * part_gain(request, part, entry.key))
-  } by {
-    sum_scaled(
-      mix,
-      weight_at(entry.value, rank),
-      part => part_gain(request, part, entry.key),
-      part => weight_at(entry.value, rank) * part_gain(request, part, entry.key),
-    )
   }
 
   sum_by_rows_or_columns(
