@@ -6,16 +6,16 @@ import random { Rng }
 import ./oracle { Tally, Truth, amount, is_within, truth_of }
 import ./worlds { name, up_to }
 
-const knife = "knife"
+const mold = "mold"
 
 // Each item is made from the one before it, in one or two ways. A recipe may also take an earlier
-// item, need a knife, or give some of the next item too. There are no other circles than the
-// knife's.
+// item, need a mold for each piece, or give some of the next item too. There are no other circles
+// than the molds'.
 fn chain(edit rng: Rng, length: Int, most_in_batch: Int, most_wanted: Int) -> Request {
   var request = Request { wants: Items() }
   request.wants[name(length)] = up_to(edit rng, most_wanted)
   request.wants[name(rng.below(length))] = rng.below(most_wanted)
-  request.prices[knife] = up_to(edit rng, 20 * most_wanted)
+  request.prices[mold] = up_to(edit rng, 20 * most_wanted / most_in_batch)
   if rng.below(2) == 0 {
     request.prices[name(0)] = up_to(edit rng, 5)
   } else {
@@ -32,7 +32,7 @@ fn chain(edit rng: Rng, length: Int, most_in_batch: Int, most_wanted: Int) -> Re
       match rng.below(8) {
         0 if item > 1 => recipe.inputs[name(item - 2)] = up_to(edit rng, size)
         1 if item < length => recipe.outputs[name(item + 1)] = up_to(edit rng, size)
-        2 => (recipe.inputs[knife], recipe.outputs[knife]) = (1, 1)
+        2 => (recipe.inputs[mold], recipe.outputs[mold]) = (size, size)
         else => {}
       }
 
