@@ -50,7 +50,7 @@ demo/main.stet is a larger example. Build it with `stet build demo/main.stet -o 
 |-|-|
 | `:impossible` | The search finished, and no plan gets everything that's wanted |
 | `:out_of_budget` | The search stopped before it found a plan. There may be one |
-| `:too_large` | Any plan would have a cost beyond 64 bits, or that much of some item, counting all that's in stock, bought and made |
+| `:too_large` | There's a plan, but each one has a cost or a total of some item (in stock, bought and made) beyond 64 bits |
 
 ## How far it gets
 It starts from a greedy plan, and then runs branch and bound over an exact linear program. The default
@@ -69,10 +69,31 @@ panic. That ledger is proved to pass only plans of which all this is true (plann
   hand. So no stock goes below zero.
 - At the end you hold exactly the wants plus the leftovers.
 - Only items with a price are bought, and the cost is that of the purchases and the batches.
+- No mix of the plan's costless recipes, in any proportions, gives back all that it takes and more.
+  A recipe with no inputs is a source, and doesn't count toward such a mix.
 
-**Proved.** Such a plan never gets anything from a circle that has no seed (proved.stet).
+**Proved** of any plan that passes (proved.stet):
+- It never gets anything from a circle that has no seed.
+- If a stretch of it only runs costless recipes that have inputs, and leaves you with no less of
+  anything, then it leaves you with no more of anything.
 
-**Only tested.** The search itself: that it finds a plan, that "finished" means that none is cheaper,
-that "impossible" means that there's none, and that it never multiplies a seed with a circle that costs
-nothing. These are compared with an exhaustive model in thousands of small worlds. That it stops at its
-budget, and doesn't panic on huge numbers, is also only tested.
+The proofs stop at the ledger. They'd still hold if `plan` refused every request, or returned a dear
+plan, and they say nothing of `is_finished`.
+
+**Only tested.** The search itself: that it finds a plan which the ledger passes, that "finished" means
+that none is cheaper, and that "impossible" and "too large" are true. Its answers are compared with
+these, which share no code with it:
+
+| Compared with | On | Budgets |
+|-|-|-|
+| A forward search of every holding (tests/model.tests) | 3 items, 4 recipes and quantities up to 3 | One |
+| An exact backward search (tests/oracle.tests) | Those, and tangled circles of up to 7 items and 9 recipes, with batches of dozens or dozens of batches | From 0 up |
+| Counting every useful number of batches (tests/chains.tests) | Chains of 15 intermediates, or of 8 in batches of dozens | From 0 up |
+| The backward search, and plans of up to three huge steps (tests/leaps.tests) | 4 items and 5 recipes, with numbers up to 2^63 | One |
+
+The backward search gives up on under a tenth of the tangled requests, and on more of the huge ones.
+There a plan is still followed, but a wrong "finished" or a wrong refusal could go unseen. Nothing
+independent says what's cheapest in a book of hundreds of recipes.
+
+It's also only tested that the search stops at its budget, that a larger budget never gives a worse
+plan, and that the example above works in a project that adds this package (test/added.sh).

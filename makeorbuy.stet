@@ -23,7 +23,7 @@ pub fn items(pairs: [(Str, Quantity)]) -> Items { terms.items(pairs) }
 pub type NoPlan =
   | impossible     // The search finished, and no plan gets everything that's wanted.
   | out_of_budget  // The search stopped before it found a plan. There may be one.
-  | too_large      // Any plan would have a cost, or a total of some item, that's beyond an Int.
+  | too_large      // There's a plan, but each has a cost or a total of some item beyond an Int.
 
 NoPlan is Shown {
   fn text(self) -> Text {
