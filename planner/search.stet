@@ -149,8 +149,8 @@ fn Search.split(edit self, book: Book, tableau: Tableau, is_patient: Bool) -> Li
     else @try_solution(book, tableau, worths, is_patient)
 }
 
-// Sets aside a plan that doesn't fit in Ints, and keeps the rest of its
-// branch. If only the cost is too large, so is that of the rest, and there are no choices.
+// Sets aside a plan that doesn't fit in Ints, and keeps the rest of its branch. If only the cost is
+// too large, so is that of the rest, and there are no choices.
 fn Search.split_oversized(edit self, book: Book, tableau: Tableau) -> List<Sum> {
   @oversized.push(tableau.bound())
   @budget.spend(book.effort())
