@@ -32,3 +32,23 @@ test "the order of the recipes doesn't change the least cost" {
   backward = plan(makeorbuy.Request { ..request, recipes: request.recipes.reversed() })
   expect forward.is_finished and backward.is_finished and forward.cost == backward.cost
 }
+
+test "the order of the wants doesn't change the plan" {
+  request = factory(1, 100, 10, tool_count: 5)
+  wants = Map.of(request.wants.keys().reversed(), item => (item, request.wants[item]))
+  reversed = makeorbuy.Request { ..request, wants }
+  expect reversed == request
+  expect plan(reversed, budget: 1_000_000).cost == plan(request, budget: 1_000_000).cost
+}
+
+test "wanting 0 of everything else doesn't use up the budget" {
+  var request = makeorbuy.Request {
+    ..factory(1, 1000, 1),
+    wants: makeorbuy.items([("item 0", 10)]),
+  }
+
+  expect plan(request, budget: 10_000).is_finished
+
+  for item in 0..1000 { _ = request.wants.get_or_insert("item {item}", 0) }
+  expect plan(request, budget: 10_000).is_finished
+}
