@@ -1,0 +1,59 @@
+// Requests that mean the same have to get the same answer, down to the steps, at every budget.
+
+import makeorbuy { Items, NoPlan, Plan, Request, plan }
+import random { Rng }
+import ./oracle { item_names }
+import ./worlds { Shape }
+
+const shape = Shape {
+  items: 8,
+  recipes: 9,
+  most_in_batch: 3,
+  most_wanted: 6,
+  costs: [0, 1, 2],
+  most_price: 10,
+}
+
+type Answer = planned(Plan) | refused(NoPlan)
+
+fn answer(request: Request, budget: Int) -> Answer {
+  :planned(plan(request, budget) catch e { return :refused(e) })
+}
+
+fn expect_same_answers(request: Request, other: Request) {
+  for budget in [0, 1000, 3000, 10_000, 100_000] {
+    expect answer(other, budget) == answer(request, budget)
+  }
+}
+
+fn shuffled<V: Plain>(items: Map<Text, V>, edit rng: Rng) -> Map<Text, V> {
+  var names = items.keys()
+  rng.shuffle(edit names)
+  Map.of(names, name => (name, items[name]))
+}
+
+// The same quantities in another order, with some of the absent items listed as 0.
+fn respelled(take items: Items, names: [Text], edit rng: Rng) -> Items {
+  for name in names {
+    if not items.has(name) and rng.below(2) == 0 { items[name] = 0 }
+  }
+
+  shuffled(items, edit rng)
+}
+
+test "neither the order of the items nor a quantity of 0 changes the answer" (seed: u64) {
+  var rng = random.new(seed)
+  request = shape.draw(edit rng)
+  names = item_names(request)
+
+  var other = copy request
+  other.prices = shuffled(request.prices, edit rng)
+  other.stock = respelled(request.stock, names, edit rng)
+  other.wants = respelled(request.wants, names, edit rng)
+  for edit recipe in other.recipes {
+    recipe.inputs = respelled(recipe.inputs, names, edit rng)
+    recipe.outputs = respelled(recipe.outputs, names, edit rng)
+  }
+
+  expect_same_answers(request, other)
+}
