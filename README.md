@@ -44,7 +44,8 @@ demo/main.stet is a larger example. Build it with `stet build demo/main.stet -o 
   all of a circle that gains items while it costs 0 and uses nothing up. That includes a single
   recipe such as `hen -> hen + egg`, so give that one a cost or some feed.
 - **`plan(request, budget: n)`** limits the search's work. The same request and budget always get the
-  same answer. When the budget runs out you get the best plan so far, and `is_finished` is false.
+  same answer, in whatever order you list the items. When the budget runs out you get the best plan
+  so far, and `is_finished` is false.
 
 | `plan` fails with | When |
 |-|-|

@@ -1,7 +1,7 @@
 // A request with numbers in place of names, and without the recipes that can't help with it.
 
 import graph
-import ./terms { Cost, Quantity, Request }
+import ./terms { Cost, Items, Quantity, Request }
 
 pub data Item { name: Text, price: Cost?, stock: Quantity, wanted: Quantity }
 
@@ -17,7 +17,7 @@ pub data Book { items: List<Item>, recipes: List<Recipe> }
 
 pub fn Book.new(request: Request) -> Book {
   var numbers = Map<Text, Size>()
-  for name, _ in request.wants { _ = number_of(edit numbers, name) }
+  for name in names_in(request.wants) { _ = number_of(edit numbers, name) }
 
   usable = usable_recipes(request)
   needed = needed_items(request, usable)
@@ -58,6 +58,9 @@ pub fn Book.effort(self) -> Int {
   20 * (@items.size + @recipes.size) + @recipes.sum(recipe => recipe.flows.size)
 }
 
+// The items' numbers steer the search, so they mustn't depend on how the caller filled a map.
+fn names_in(items: Items) -> List<Text> { items.filter((_, count) => count > 0).keys().sorted() }
+
 fn number_of(edit numbers: Map<Text, Size>, name: Str) -> Size {
   next = numbers.size
   numbers.get_or_insert(name, next)
@@ -65,12 +68,10 @@ fn number_of(edit numbers: Map<Text, Size>, name: Str) -> Size {
 
 fn flows_of(recipe: terms.Recipe, edit numbers: Map<Text, Size>) -> List<Flow> {
   var flows = List<Flow>()
-  for name in Set.of(recipe.inputs.keys() + recipe.outputs.keys()) {
+  for name in Set.of(names_in(recipe.inputs) + names_in(recipe.outputs)) {
     needs = recipe.inputs.get(name) else 0
     gives = recipe.outputs.get(name) else 0
-    if needs > 0 or gives > 0 {
-      flows.push(Flow { item: number_of(edit numbers, name), needs, gives })
-    }
+    flows.push(Flow { item: number_of(edit numbers, name), needs, gives })
   }
 
   flows
@@ -80,17 +81,13 @@ fn gained_items(recipe: terms.Recipe) -> List<Text> {
   recipe.outputs.filter((name, gives) => gives > (recipe.inputs.get(name) else 0)).keys()
 }
 
-fn required_items(recipe: terms.Recipe) -> List<Text> {
-  recipe.inputs.filter((_, needs) => needs > 0).keys()
-}
-
 // The positions of the recipes whose inputs can all be traced back to the stock or a shop. That
 // leaves out any circle with no seed.
 fn usable_recipes(request: Request) -> List<Size> {
   var waiting = List<Int>(), users = Map<Text, List<Size>>()
-  var found = request.prices.keys() + request.stock.filter((_, count) => count > 0).keys()
+  var found = request.prices.keys() + names_in(request.stock)
   for position, recipe in request.recipes {
-    inputs = required_items(recipe)
+    inputs = names_in(recipe.inputs)
     waiting.push(inputs.size)
     for name in inputs { users.get_or_insert(name, []).push(position) }
     if inputs.is_empty() { found.append(gained_items(recipe)) }
@@ -115,11 +112,11 @@ fn needed_items(request: Request, usable: [Size]) -> Set<Text> {
   for position in usable {
     recipe = request.recipes[position]
     for name in gained_items(recipe) {
-      inputs_of.get_or_insert(name, []).append(required_items(recipe))
+      inputs_of.get_or_insert(name, []).append(names_in(recipe.inputs))
     }
   }
 
-  graph.reachable(request.wants.keys(), name => inputs_of.get(name) else [])
+  graph.reachable(names_in(request.wants), name => inputs_of.get(name) else [])
 }
 
 // Groups the items and recipes that depend on one another, with each group after those that it

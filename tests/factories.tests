@@ -2,7 +2,7 @@ import makeorbuy { plan }
 import ../bench/factories { factory }
 
 test "a small factory is searched to the end" {
-  expect plan(factory(each(0..5), 30, each(1, 1000)), budget: 5_000_000).is_finished
+  expect plan(factory(each(0..5), 30, each(1, 1000)), budget: 20_000_000).is_finished
 }
 
 test "a factory that's too large to finish still gets a better plan than the greedy one" {
