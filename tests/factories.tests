@@ -52,3 +52,12 @@ test "wanting 0 of everything else doesn't use up the budget" {
   for item in 0..1000 { _ = request.wants.get_or_insert("item {item}", 0) }
   expect plan(request, budget: 10_000).is_finished
 }
+
+test "a recipe that no plan may use doesn't cost a large factory its plan" {
+  var request = factory(1, 1000, 10, tool_count: 5)
+  (request.stock["hen"], request.prices["egg"], request.wants["egg"]) = (1, 1, 1)
+  usual = plan(request, budget: 1_000_000)
+
+  request.recipes.push(makeorbuy.Recipe("lay", [("hen", 1)], [("hen", 1), ("egg", 1)]))
+  expect plan(request, budget: 1_000_000).cost == usual.cost
+}
