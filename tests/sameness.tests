@@ -1,8 +1,8 @@
 // Requests that mean the same have to get the same answer, down to the steps, at every budget.
 
-import makeorbuy { Items, NoPlan, Plan, Request, plan }
+import makeorbuy { Items, NoPlan, Plan, Recipe, Request, plan }
 import random { Rng }
-import ./oracle { item_names }
+import ./oracle { amount, gains_from_nothing, item_names }
 import ./worlds { Shape }
 
 const shape = Shape {
@@ -56,4 +56,30 @@ test "neither the order of the items nor a quantity of 0 changes the answer" (se
   }
 
   expect_same_answers(request, other)
+}
+
+// Nothing gives a moon, and nothing needs dust.
+fn is_useless(recipe: Recipe) -> Bool {
+  gains_from_nothing([recipe])
+    or amount(recipe.inputs, "moon") > 0
+    or recipe.outputs.all((name, gives) => name == "dust" or gives <= amount(recipe.inputs, name))
+}
+
+test "recipes that can't help don't change the answer" (seed: u64) {
+  var rng = random.new(seed)
+  request = shape.draw(edit rng)
+
+  var extras = shape.draw(edit rng).recipes
+  for edit extra in extras {
+    if rng.below(2) == 0 {
+      for name, needs in extra.inputs { extra.outputs[name] = needs }
+    }
+
+    if rng.below(4) == 0 { extra.outputs.retain((name, _) => extra.inputs.has(name)) }
+    if rng.below(4) == 0 { extra.outputs["dust"] = 1 }
+    if rng.below(4) == 0 { extra.inputs["moon"] = 1 }
+  }
+
+  recipes = request.recipes + extras.filter(is_useless)
+  expect_same_answers(request, Request { ..request, recipes })
 }
