@@ -81,14 +81,22 @@ fn gained_items(recipe: terms.Recipe) -> List<Text> {
   recipe.outputs.filter((name, gives) => gives > (recipe.inputs.get(name) else 0)).keys()
 }
 
-// The positions of the recipes whose inputs can all be traced back to the stock or a shop. That
-// leaves out any circle with no seed.
+// Such as hen -> hen + egg at no cost. Whatever it gains comes from nothing, so no plan may use it.
+fn is_free_circle(recipe: terms.Recipe) -> Bool {
+  recipe.cost == 0
+    and recipe.inputs.any((_, needs) => needs > 0)
+    and recipe.inputs.all((name, needs) => needs <= (recipe.outputs.get(name) else 0))
+}
+
+// The positions of the allowed recipes whose inputs can all be traced back to the stock or a shop.
+// That leaves out any circle with no seed.
 fn usable_recipes(request: Request) -> List<Size> {
-  var waiting = List<Int>(), users = Map<Text, List<Size>>()
+  var waiting = Map<Size, Int>(), users = Map<Text, List<Size>>()
   var found = request.prices.keys() + names_in(request.stock)
   for position, recipe in request.recipes {
+    if is_free_circle(recipe) { continue }
     inputs = names_in(recipe.inputs)
-    waiting.push(inputs.size)
+    waiting[position] = inputs.size
     for name in inputs { users.get_or_insert(name, []).push(position) }
     if inputs.is_empty() { found.append(gained_items(recipe)) }
   }
@@ -103,7 +111,7 @@ fn usable_recipes(request: Request) -> List<Size> {
     made
   })
 
-  numbers_below(waiting.size).filter(position => waiting[position] == 0)
+  waiting.filter((_, lacking) => lacking == 0).keys()
 }
 
 // The wants, and the inputs of any recipe that adds to a needed item.

@@ -29,16 +29,8 @@ pub fn find(book: Book, recipes: [Size], edit budget: Budget) -> Finding {
 
   costless = recipes.filter(recipe => book.recipes[recipe].cost == 0)
 
-  // Each recipe in a book gains something, so one that loses nothing is a circle by itself.
-  for recipe in costless {
-    flows = book.recipes[recipe].flows
-    if flows.any(flow => flow.needs > 0) and flows.all(flow => flow.gain() >= 0) {
-      return :circle([recipe])
-    }
-  }
-
-  // Any other circle passes along items that are used up. Ignoring the tools keeps the groups
-  // small.
+  // No recipe in a book is such a circle by itself, so any circle passes along items that are used
+  // up. Ignoring the tools keeps the groups small.
   first_recipe = book.items.size
   components = book.components(costless, flow => flow.gain() < 0, flow => flow.gain() > 0)
   var weights = Map<Size, Whole>()
