@@ -2,6 +2,7 @@
 
 import makeorbuy { Cost, Quantity, Recipe, Request, items, plan }
 import random
+import tasks
 import ./helpers { summary }
 import ./leaps
 import ./oracle
@@ -149,4 +150,13 @@ test "many costless recipes that share a tool still get a first plan" {
     at => Recipe("step", [("{at}", 1), ("table", 1)], [("{at + 1}", 1), ("table", 1)]),
   )
   expect plan(Request(recipes, [("2000", 2)], [("0", 5), ("table", 7)]), budget: 0).cost == 17
+}
+
+test "a recipe with thousands of inputs and outputs needs little memory" {
+  parts = Map.of_pairs(List.filled_by(3000, at => ("part {at}", Quantity(1))))
+  goods = Map.of_pairs(List.filled_by(3000, at => ("good {at}", Quantity(1))))
+  recipe = Recipe { name: "trade", inputs: parts, outputs: goods }
+  request = Request { recipes: [recipe], stock: parts, wants: items([("good 0", 1)]) }
+  found = tasks.isolated(limits: tasks.Limits { memory: 32 << 20 }, () => plan(request, budget: 0))
+  expect summary(found) == "trade x1"
 }
