@@ -19,15 +19,10 @@ pub fn Book.new(request: Request) -> Book {
   var numbers = Map<Text, Size>()
   for name in names_in(request.wants) { _ = number_of(edit numbers, name) }
 
-  usable = usable_recipes(request)
-  needed = needed_items(request, usable)
-  var recipes = List<Recipe>()
-  for position in usable {
+  recipes = helpful_recipes(request, usable_recipes(request)).map(position => {
     recipe = request.recipes[position]
-    if gained_items(recipe).any(name => needed.has(name)) {
-      recipes.push(Recipe { position, cost: recipe.cost, flows: flows_of(recipe, edit numbers) })
-    }
-  }
+    Recipe { position, cost: recipe.cost, flows: flows_of(recipe, edit numbers) }
+  })
 
   items = numbers.map((name, _) => Item {
     name,
@@ -114,17 +109,22 @@ fn usable_recipes(request: Request) -> List<Size> {
   waiting.filter((_, lacking) => lacking == 0).keys()
 }
 
-// The wants, and the inputs of any recipe that adds to a needed item.
-fn needed_items(request: Request, usable: [Size]) -> Set<Text> {
-  var inputs_of = Map<Text, List<Text>>()
+// The positions of the recipes that add to a want, or to an input of another such recipe.
+fn helpful_recipes(request: Request, usable: [Size]) -> List<Size> {
+  var makers = Map<Text, List<Size>>()
   for position in usable {
-    recipe = request.recipes[position]
-    for name in gained_items(recipe) {
-      inputs_of.get_or_insert(name, []).append(names_in(recipe.inputs))
+    for name in gained_items(request.recipes[position]) {
+      makers.get_or_insert(name, []).push(position)
     }
   }
 
-  graph.reachable(names_in(request.wants), name => inputs_of.get(name) else [])
+  // An item's makers are taken out as they're reached, so that none is gone through twice.
+  last_steps = names_in(request.wants).flat_map(name => makers.swap_remove(name) else [])
+  helpful = graph.reachable(last_steps, position => {
+    names_in(request.recipes[position].inputs).flat_map(name => makers.swap_remove(name) else [])
+  })
+
+  helpful.keys().sorted()
 }
 
 // Groups the items and recipes that depend on one another, with each group after those that it
