@@ -14,18 +14,22 @@ data Offer { item: Size, recipe: Size? = none, reliance: Reliance, unit_cost: F6
 // inputs, since stock can run out.
 pub fn supplied(book: Book, runs: [Run]) -> List<Run> fails TooLarge {
   var needed = draft.needed_before(book, runs), chosen = List<Run>()
-  for offer in reverse best_offers(book).values() {
-    recipe = offer.recipe else continue
-    item = book.items[offer.item]
-    lack = needed[offer.item] - item.stock
-    if lack <= 0 { continue }
+  offers = best_offers(book)
+  for recipe in reverse Set.of(offers.filter_map((_, offer) => offer.recipe)).keys() {
+    var batches = 0
+    for flow in book.recipes[recipe].flows {
+      offer = offers[flow.item]
+      item = book.items[flow.item]
+      lack = needed[flow.item] - item.stock
+      if offer.recipe != recipe or lack <= 0 { continue }
 
-    flow = book.recipes[recipe].flows.first_where(flow => flow.item == offer.item)
-      else panic("an offer's recipe makes its item")
+      enough = lack.ceil_div(flow.gain())
+      making_cost = F64(enough) * F64(flow.gain()) * offer.unit_cost
+      if item.price is some(price) and F64(lack) * F64(price) <= making_cost { continue }
+      batches = max(batches, enough)
+    }
 
-    batches = lack.ceil_div(flow.gain())
-    making_cost = F64(batches) * F64(flow.gain()) * offer.unit_cost
-    if item.price is some(price) and F64(lack) * F64(price) <= making_cost { continue }
+    if batches == 0 { continue }
     draft.step_back(book, edit needed, Run { recipe, batches })
     chosen.push(Run { recipe, batches })
   }
