@@ -128,3 +128,17 @@ test "a free circle that gains nothing can be used in full" {
   request = Request([pack, stamp, unpack], [("ingot", 9), ("mark", 1)], stock: [("ingot", 9)])
   expect summary(plan(request)) == "pack x1, stamp x1, unpack x1"
 }
+
+test "a circle that's stuck after one batch doesn't keep the search going" {
+  recipes = [
+    Recipe("leaven", [("flour", 2), ("dough", 1)], [("dough", 3)]),
+    Recipe("dry", [("dough", 3)], [("flour", 3)]),
+  ]
+
+  var request = Request(recipes, [("dough", 4)], stock: [("dough", 3), ("flour", 1)])
+  expect plan(request) fails :impossible
+
+  request.prices["dough"] = 1
+  found = plan(request)
+  expect summary(found) == "buy 1 dough" and found.is_finished
+}
