@@ -40,6 +40,15 @@ const many_items = Shape {
   most_price: 30,
 }
 
+const tiny = Shape {
+  items: 3,
+  recipes: 3,
+  most_in_batch: 3,
+  most_wanted: 4,
+  costs: [0, 0, 1, 2],
+  most_price: 20,
+}
+
 fn tally_of(shape: Shape, seed: u64, count: Int) -> Tally {
   var rng = random.new(seed), tally = Tally {}
   for _ in 0..count {
@@ -85,6 +94,13 @@ test "the answers are right with seven items and nine recipes" {
   set_time_limit(120s)
 
   expect_agreement(many_items)
+}
+
+test "every one of thousands of tiny requests is settled" {
+  set_time_limit(120s)
+
+  tally = tally_of(tiny, 1, 20_000)
+  expect tally.unfinished == 0 and tally.unknown == 0
 }
 
 // `stet test --for 5m` keeps trying new seeds.
