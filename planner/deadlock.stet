@@ -12,7 +12,7 @@ import ../linear/sum { Sum, Term }
 import ../linear/whole { Whole, one, zero }
 import ./balance
 import ./book { Book, Flow, Recipe, numbers_below }
-import ./schedule { Group, Turn }
+import ./schedule { Group, Impasse, Turn }
 
 type End = first | last
 
@@ -34,7 +34,7 @@ pub fn tool_split(book: Book, tableau: Tableau, edit budget: Budget) -> List<Sum
   }))
 
   shortage = Shortage { weights: Map.of_pairs([(tool.item, one)]), needed: Whole(tool.needs) }
-  [enough(book, shortage, users, :first), none_runs(users)]
+  [enough(book, shortage, users, :first), runs_at_most(users, 0)]
 }
 
 // The holdings are those from before the group runs. Returns none if both ends look possible.
@@ -57,10 +57,12 @@ pub fn split(
 }
 
 // For batches that no order can run, though both ends look possible. A real plan has to bring more
-// of some item to the circle, or run some recipe a different number of times.
-pub fn any_change(
+// of some item to the circle, or stop before it's stuck, or go on with a recipe whose batches were
+// used up. More batches of any other recipe would never get their turn.
+pub fn ways_around(
   book: Book,
   group: Group,
+  impasse: Impasse,
   batches: [Whole],
   held: [Whole],
   edit budget: Budget,
@@ -75,8 +77,8 @@ pub fn any_change(
   })
 
   more_items
-    + group.recipes.map(recipe => sum.at_most(recipe, batches[recipe].minus(one)))
-    + group.recipes.map(recipe => sum.at_least(recipe, batches[recipe].plus(one)))
+    + [runs_at_most(members, impasse.most_batches)]
+    + impasse.used_up.map(recipe => sum.at_least(recipe, batches[recipe].plus(one)))
 }
 
 fn split_at(book: Book, group: Group, end: End, held: [Whole], edit budget: Budget) -> List<Sum>? {
@@ -90,11 +92,11 @@ fn split_at(book: Book, group: Group, end: End, held: [Whole], edit budget: Budg
     choices.push_unique(enough(book, shortage, members, end))
   }
 
-  choices + [none_runs(members)]
+  choices + [runs_at_most(members, 0)]
 }
 
-fn none_runs(recipes: Set<Size>) -> Sum {
-  Sum(recipes.map(variable => Term { variable, factor: Whole(-1) }))
+fn runs_at_most(recipes: Set<Size>, batches: Int) -> Sum {
+  Sum(recipes.map(variable => Term { variable, factor: Whole(-1) }), Whole(batches))
 }
 
 // The recipes that can't be the first (or last) of them to run, however often the others do.

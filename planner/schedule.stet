@@ -109,6 +109,14 @@ fn run_until_stuck(
   }
 }
 
+// How far a group gets, when no order runs all of its batches.
+pub data Impasse {
+  most_batches: Int,   // No order runs more than this many of them.
+  used_up: Set<Size>,  // The recipes that could have gone on in some order, given more batches.
+}
+
+pub type Ordering = found(List<Turn>) | stuck(Impasse)
+
 // Tries every order, one batch at a time. If none works, it leaves the holdings as they were.
 pub fn any_order(
   book: Book,
@@ -116,7 +124,8 @@ pub fn any_order(
   batches: [Whole],
   edit held: [Whole],
   edit budget: Budget,
-) -> List<Turn>? {
+) -> Ordering {
+  var impasse = Impasse { most_batches: 0, used_up: Set() }
   var done = List.filled(group.recipes.size, 0)
   var seen = Set<List<Int>>()  // The holdings follow from what's done, whatever the order was.
   var path = List<Size>(), next = 0, total = zero
@@ -126,7 +135,7 @@ pub fn any_order(
 
     budget.spend(run_effort + done.size)
     if next == done.size {
-      last = try path.pop()
+      last = path.pop() else return :stuck(impasse)
       undo(book, edit held, Turn { recipe: group.recipes[last], batches: one })
       done[last] -= 1
       next = last + 1
@@ -135,8 +144,11 @@ pub fn any_order(
 
     (at, recipe) = (next, group.recipes[next])
     next += 1
-    if Whole(done[at]) == batches[recipe] { continue }
     if possible_batches(book, group, recipe, held, one) == zero { continue }
+    if Whole(done[at]) == batches[recipe] {
+      impasse.used_up.add(recipe)
+      continue
+    }
 
     done[at] += 1
     if seen.has(done) {
@@ -145,11 +157,12 @@ pub fn any_order(
       seen.add(done)
       step_forward(book, edit held, Turn { recipe, batches: one })
       path.push(at)
+      impasse.most_batches = max(impasse.most_batches, path.size)
       next = 0
     }
   }
 
-  path.map(at => Turn { recipe: group.recipes[at], batches: one })
+  :found(path.map(at => Turn { recipe: group.recipes[at], batches: one }))
 }
 
 // Items from outside the group are all made before it starts, so only their totals matter.

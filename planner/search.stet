@@ -219,22 +219,25 @@ fn Search.try_solution(
 
   var held = totals.held, turns = List<Turn>()
   for group in schedule.groups(book, balance.used_recipes(book, tableau)) {
-    var order = schedule.eager_order(book, group, batches, edit held, edit @budget)
-    if order is none {
-      if deadlock.split(book, group, batches, held, edit @budget) is some(choices) {
-        return choices
-      }
-
-      allowed = if is_patient { @budget.left } else { min(@budget.left, 50 * book.effort()) }
-      order = @budget.share(allowed, (edit share) => {
-        schedule.any_order(book, group, batches, edit held, edit share)
-      }) catch Spent(_) {
-        fail SlowToOrder {}
-      }
+    if schedule.eager_order(book, group, batches, edit held, edit @budget) is some(order) {
+      turns.extend(order)
+      continue
     }
 
-    found = order else return deadlock.any_change(book, group, batches, held, edit @budget)
-    turns.extend(found)
+    if deadlock.split(book, group, batches, held, edit @budget) is some(choices) { return choices }
+
+    allowed = if is_patient { @budget.left } else { min(@budget.left, 50 * book.effort()) }
+    ordering = @budget.share(allowed, (edit share) => {
+      schedule.any_order(book, group, batches, edit held, edit share)
+    }) catch Spent(_) {
+      fail SlowToOrder {}
+    }
+
+    match ordering {
+      :found(order) => turns.extend(order)
+      :stuck(impasse) =>
+        return deadlock.ways_around(book, group, impasse, batches, held, edit @budget)
+    }
   }
 
   found = Draft.of(book, schedule.as_runs(turns)) else panic("a solution only buys what's sold")
