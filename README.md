@@ -67,14 +67,16 @@ finishes, whatever its budget.
 **Checked on every call.** Each plan is followed by a ledger before you get it, and a bad one would
 panic. That ledger is proved to pass only plans of which all this is true (planner/promises.stet):
 - Every step is a whole number of batches of one of your recipes, and each batch finds its inputs on
-  hand. So no stock goes below zero.
+  hand.
 - At the end you hold exactly the wants plus the leftovers.
 - Only items with a price are bought, and the cost is that of the purchases and the batches.
 - No mix of the plan's costless recipes, in any proportions, gives back all that it takes and more.
   A recipe with no inputs is a source, and doesn't count toward such a mix.
 
 **Proved** of any plan that passes (proved.stet):
-- It never gets anything from a circle that has no seed.
+- No stock is below zero after any batch.
+- If none of some items is in stock or bought, and it only makes them from one another, then it never
+  holds one or runs a recipe that needs one. So it gets nothing from a circle that has no seed.
 - If a stretch of it only runs costless recipes that have inputs, and leaves you with no less of
   anything, then it leaves you with no more of anything.
 

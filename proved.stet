@@ -3,8 +3,31 @@
 import ./planner/promises { amount, mix_gain, never_runs_short, on_hand }
 import ./planner/terms { Items, Request, Step }
 
-// Take any items of which none is in stock or bought, and which are only made from one another, as
-// on a circle with no seed. A plan that never runs short never holds any of them.
+// However many of a step's batches I've run, I don't hold less than 0 of anything.
+pub proof fn no_stock_goes_below_zero(
+  request: Request,
+  bought: Items,
+  steps: [Step],
+  at: Int,
+  done: Int,
+) {
+  require never_runs_short(request, bought, steps)
+  require 0 <= at < steps.size, 1 <= done <= steps[at].batches
+
+  claim every item: Text {
+    on_hand(request, bought, steps[..at] + [Step { ..steps[at], batches: done }], item) >= 0
+  }
+
+  recipe = request.recipes[steps[at].recipe]
+  prove every item: Text {
+    on_hand(request, bought, steps[..at], item) + (done - 1) * promises.gain(recipe, item)
+      >= amount(recipe.inputs, item)
+  }
+}
+
+// Take any items of which none is in stock or bought, and which the plan only makes from one
+// another, as on a circle with no seed. It never holds any of them, and never runs a recipe that
+// needs one.
 pub proof fn no_circle_starts_from_nothing(
   request: Request,
   bought: Items,
@@ -16,12 +39,16 @@ pub proof fn no_circle_starts_from_nothing(
     amount(request.stock, item) == 0 and amount(bought, item) == 0
   }
 
-  require every recipe in request.recipes {
+  require every step in steps {
+    recipe = request.recipes[step.recipe]
     (every item in circle { amount(recipe.outputs, item) == 0 })
       or any item in circle { amount(recipe.inputs, item) > 0 }
   }
 
   claim every item in circle { on_hand(request, bought, steps, item) == 0 }
+  claim every step in steps {
+    every item in circle { amount(request.recipes[step.recipe].inputs, item) == 0 }
+  }
 
   if steps.size > 0 {
     no_circle_starts_from_nothing(request, bought, steps[..steps.size - 1], circle)
