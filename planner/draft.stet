@@ -21,13 +21,14 @@ fn plus_times(start: Int, count: Int, each: Int) -> Int fails TooLarge {
 // includes something that isn't sold.
 pub fn Draft.of(book: Book, runs: [Run]) -> Draft? fails TooLarge {
   kept = without_spare_batches(book, runs, try purchases(book, runs))
-  bought = try purchases(book, kept)
+  bought = purchases(book, kept) else panic("spare batches supply nothing that's needed")
   _ = holdings_after(book, bought, kept)  // Fewer batches can leave more of an input.
 
   var cost = 0
   for item, quantity in bought {
     if quantity > 0 {
-      cost = plus_times(cost, quantity, try book.items[item].price)
+      price = book.items[item].price else panic("only what's sold is bought")
+      cost = plus_times(cost, quantity, price)
     }
   }
 
