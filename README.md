@@ -91,12 +91,13 @@ these, which share no code with it:
 |-|-|-|
 | A forward search of every holding (tests/model.tests) | 3 items, 4 recipes and quantities up to 3 | One |
 | An exact backward search (tests/oracle.tests) | Those, and tangled circles of up to 7 items and 9 recipes, with batches of dozens or dozens of batches | From 0 up |
+| The sum of its answers (tests/tangles.tests) | Dozens of tiny jobs that share no items, as one request of one or two hundred recipes | One |
 | Counting every useful number of batches (tests/chains.tests) | Chains of 15 intermediates, or of 8 in batches of dozens | From 0 up |
 | The backward search, and plans of up to three huge steps (tests/leaps.tests) | 4 items and 5 recipes, with numbers up to 2^63 | One |
 
 The backward search gives up on under a tenth of the tangled requests, and on more of the huge ones.
 There a plan is still followed, but a wrong "finished" or a wrong refusal could go unseen. Nothing
-independent says what's cheapest in a book of hundreds of recipes.
+independent says what's cheapest among hundreds of recipes that depend on one another.
 
 It's also only tested that the search stops at its budget, that a larger budget never gives a worse
 plan, and that the example above works in a project that adds this package (test/added.sh).

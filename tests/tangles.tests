@@ -1,5 +1,6 @@
 // Compares the planner with the oracle at every budget, in worlds that are too large for the model.
 
+import makeorbuy { Items, Recipe, Request, plan }
 import random
 import ./oracle { Tally, gains_from_nothing, truth_of }
 import ./worlds { Shape }
@@ -101,6 +102,50 @@ test "every one of thousands of tiny requests is settled" {
 
   tally = tally_of(tiny, 1, 20_000)
   expect tally.unfinished == 0 and tally.unknown == 0
+}
+
+fn for_job(job: Int, items: Items) -> Items {
+  Map.of(items.keys(), name => ("{job}/{name}", items[name]))
+}
+
+// Tiny jobs that share no items, as one request. Its least cost is the sum of theirs.
+fn side_by_side(count: Int, edit rng: random.Rng) -> (Request, i128) {
+  var all = Request { wants: Items() }, total = i128(0)
+  for job in 0..count {
+    request = tiny.draw(edit rng)
+    :least(cost) = truth_of(request) else continue
+    total += cost
+    for name, price in request.prices { all.prices["{job}/{name}"] = price }
+    for name, held in for_job(job, request.stock) { all.stock[name] = held }
+    for name, wanted in for_job(job, request.wants) { all.wants[name] = wanted }
+    for recipe in request.recipes {
+      (inputs, outputs) = (for_job(job, recipe.inputs), for_job(job, recipe.outputs))
+      all.recipes.push(Recipe { ..recipe, inputs, outputs })
+    }
+  }
+
+  (all, total)
+}
+
+test "the answers are right with one or two hundred recipes" {
+  set_time_limit(120s)
+
+  var rng = random.new(1), finished = 0, unplanned = 0
+  for count in 50..=100 {
+    (request, least) = side_by_side(count, edit rng)
+    found = plan(request, budget: 20_000_000) catch :out_of_budget {
+      unplanned += 1
+      continue
+    }
+
+    expect found.cost >= least
+    if found.is_finished {
+      expect found.cost == least
+      finished += 1
+    }
+  }
+
+  expect finished >= 12 and unplanned <= 4
 }
 
 // `stet test --for 5m` keeps trying new seeds.
