@@ -8,6 +8,11 @@
   that it uses up counts even if that item is free, such as water from a recipe with no inputs.
 - **Is the "budget" work or money?** It's taken as a limit on the search's work, since the result
   says whether the search finished. A caller with a limit on money can compare the plan's cost.
+- **Must it find some plan whenever one exists?** It doesn't promise to. Scarce stock or tangled circles
+  can use up the budget first (README.md, "How far it gets"). The alternative is a second search, for
+  any plan at any cost, which would take a share of the budget.
+- **Should listing an item twice fail if the sum is beyond 64 bits?** It panics, as the caller's mistake.
+  A failure would suit untrusted lists, but then every `Recipe(…)` and `Request(…)` could fail.
 
 ## Rules that must always hold
 1. If I buy the shopping list and run the batches in order, I never run short of anything.
@@ -22,7 +27,8 @@
 ## Other rules
 - Stock counts toward the wants, and stock that isn't touched is listed among the leftovers.
 - In the lists that build a request or a recipe, a repeated item gets the sum of its quantities, or the
-  lower of its prices. A sum beyond 64 bits is the caller's mistake, and panics.
+  lower of its prices.
+- A quantity of 0 is the same as leaving the item out.
 - A recipe's name is only a label, and may repeat. A step also gives the recipe's position.
 - Among plans that cost the same, no particular one is promised.
 - The greedy plan, and buying everything, are tried even with a budget of 0.

@@ -59,9 +59,14 @@ budget is about a second's work. On the made-up factories in bench/main.stet, th
 recipes, improves on the greedy plan with 1,500, and only returns the greedy plan with 5,000. Recipes
 that can't help with the wants are set aside first.
 
+Those sizes aren't a promise. A few factories of 50 recipes don't finish. And the greedy plan fails if
+it counts on more stock than there is, of something that isn't sold. Then you may get `:out_of_budget`
+though a plan exists: with 5,000 recipes after one such shortage, and sometimes with 150 after dozens.
+Jobs that share no items are much quicker to plan one at a time.
+
 Each step of a plan takes some budget, so a cheapest plan that has millions of steps, such as one that
-refills the same bucket, is out of reach by default. With some tangled circles the search never
-finishes, whatever its budget.
+refills the same bucket, is out of reach by default. With some tangled circles, even of a few recipes,
+the search never finishes, and may miss every plan. So don't give it a budget that you can't wait for.
 
 ## What's proved, and what's tested
 **Checked on every call.** Each plan is followed by a ledger before you get it, and a bad one would
