@@ -105,4 +105,5 @@ There a plan is still followed, but a wrong "finished" or a wrong refusal could 
 independent says what's cheapest among hundreds of recipes that depend on one another.
 
 It's also only tested that the search stops at its budget, that a larger budget never gives a worse
-plan, and that the example above works in a project that adds this package (test/added.sh).
+plan, that the order of the items doesn't change the answer, that wide recipes take time and memory in
+proportion, and that the example above works in a project that adds this package (test/added.sh).

@@ -144,6 +144,7 @@ pub fn any_order(
 
     (at, recipe) = (next, group.recipes[next])
     next += 1
+    budget.spend(book.recipes[recipe].flows.size)
     if possible_batches(book, group, recipe, held, one) == zero { continue }
     if Whole(done[at]) == batches[recipe] {
       impasse.used_up.add(recipe)
