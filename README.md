@@ -36,16 +36,18 @@ demo/main.stet is a larger example. Build it with `stet build demo/main.stet -o 
 ## Using it
 - **Quantities and costs** are whole numbers from 0 up, so give money in cents. A plan's cost is its
   purchases plus its batches. Stock is free, and leftovers are worth nothing.
+- **An item that's listed twice** gets the sum of its quantities. A sum beyond 64 bits is the caller's
+  mistake, and panics.
 - **An item with a price** can be bought one at a time, in any amount. To sell one in packs, write a
   recipe with no inputs.
 - **A tool or a container** is both an input and an output. The plan obtains it if it's worth having.
 - **A step's batches** run one after another, and all the shopping comes before the first step.
 - **Circles of recipes** work once they have a seed, as with seeds and plants. But a plan never uses
   all of a circle that gains items while it costs 0 and uses nothing up. That includes a single
-  recipe such as `hen -> hen + egg`, so give that one a cost or some feed.
-- **`plan(request, budget: n)`** limits the search's work. The same request and budget always get the
-  same answer, in whatever order you list the items. When the budget runs out you get the best plan
-  so far, and `is_finished` is false.
+  recipe such as `hen -> hen + egg`, so give that one a cost or some feed. Even feed that's free will do.
+- **`plan(request, budget: n)`** limits the search's work, and never the money. The same request and
+  budget always get the same answer, in whatever order you list the items. When the budget runs out
+  you get the best plan so far, and `is_finished` is false.
 
 | `plan` fails with | When |
 |-|-|

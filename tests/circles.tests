@@ -110,6 +110,26 @@ test "one recipe can be a circle, and it has to pay in cost or in items" {
   }
 }
 
+test "a circle that has its seed may gain by using up something that's free" {
+  recipes = [
+    Recipe("draw", [], [("water", 1)]),
+    Recipe("swell", [("ingot", 1), ("water", 1)], [("ingot", 2)]),
+  ]
+
+  found = plan(Request(recipes, [("ingot", 1000)], stock: [("ingot", 1)]))
+  expect found.cost == 0 and found.is_finished
+  expect plan(Request(recipes, [("ingot", 1000)])) fails :impossible
+}
+
+test "a well only gives water if drawing it has a cost" {
+  draw = Recipe("draw", [("well", 1)], [("well", 1), ("water", 1)])
+  request = Request([draw], [("water", 2)], stock: [("well", 1)])
+  expect plan(request) fails :impossible
+
+  found = plan(Request { ..request, recipes: [Recipe { ..draw, cost: 1 }] })
+  expect found.cost == 2 and found.is_finished
+}
+
 test "a circle with no seed is ruled out without a long search" {
   recipes =
     List.filled_by(500, at => Recipe("turn", [("{at}", 7)], [("{(at + 1) % 500}", 9)], cost: 1))

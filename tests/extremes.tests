@@ -2,6 +2,7 @@
 
 import makeorbuy { Cost, Quantity, Recipe, Request, items, plan }
 import random
+import sim
 import tasks
 import ./helpers { summary }
 import ./leaps
@@ -131,6 +132,14 @@ test "a circle that can start and end, but has no order, isn't called too large"
 
   // The search rules out its batch counts one by one, so it's one of those that never finish.
   expect plan(request, budget: 50_000) fails :out_of_budget
+}
+
+test "an item that's listed twice panics if its sum is beyond an Int" {
+  most = Int.max_value()
+  expect items([("log", most - 1), ("log", 1)]) == items([("log", most)])
+
+  sim.allow_panics(1)
+  expect tasks.isolated(() => items([("log", most), ("log", 1)])) fails tasks.StopReport { .. }
 }
 
 test "a long chain of recipes doesn't need a deep stack" {
