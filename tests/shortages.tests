@@ -2,7 +2,11 @@
 // ways.
 
 import makeorbuy { Quantity, Recipe, Request, items, plan }
+import random { Rng }
+import ../bench/factories { factory }
 import ./helpers { summary }
+import ./oracle
+import ./worlds { up_to }
 
 fn handles(wanted: Quantity, steel: Quantity = 0) -> Request {
   recipes = [
@@ -48,4 +52,49 @@ test "nor does one whose recipes share an input with the rest" {
   set_time_limit(120s)
 
   expect 150_042 <= plan(with_parts(handles(5, steel: 1))).cost <= 150_045
+}
+
+// Adds a want that has two to four ways, each a chain of recipes from a wood of its own. There's
+// just enough stock for the batches that are drawn, and the want is all that they give.
+fn add_scarce_want(edit request: Request, name: Str, most_batches: Int, edit rng: Rng) {
+  for way in 0..2 + rng.below(3) {
+    var made: Text = name, lack = 0
+    for depth in 0..up_to(edit rng, 3) {
+      (input, needs, gives) = ("{name} {way}/{depth}", up_to(edit rng, 5), up_to(edit rng, 5))
+      request.recipes.push(Recipe("", [(input, needs)], [(made, gives)], rng.below(10)))
+      if depth == 0 {
+        lack = gives * up_to(edit rng, most_batches)
+        request.wants.get_or_insert(name, 0) += lack
+      }
+
+      (made, lack) = (input, lack.ceil_div(gives) * needs)
+    }
+
+    request.stock[made] = lack
+  }
+}
+
+test "every way of making an item is used if need be, even with a budget of 0" {
+  var rng = random.new(1)
+  most_batches = each(3, 1000, 1_000_000_000)
+  for _ in 0..1000 {
+    var request = Request([], [])
+    add_scarce_want(edit request, "handle", most_batches, edit rng)
+    oracle.expect_sound(request, plan(request, budget: 0))
+  }
+}
+
+test "shortages neither lose a large order nor make the rest of it dearer" {
+  set_time_limit(120s)
+
+  var rng = random.new(1), scarce = Request([], [])
+  var order = factory(each(0..3), 3000, each(1, 1000), tool_count: 5)
+  rest = plan(order, budget: 0).cost
+  for at in 0..each(1, 200) {
+    var same = copy rng
+    add_scarce_want(edit scarce, "handle {at}", 1000, edit rng)
+    add_scarce_want(edit order, "handle {at}", 1000, edit same)
+  }
+
+  expect plan(order, budget: 0).cost <= rest + plan(scarce, budget: 0).cost
 }
