@@ -1,6 +1,7 @@
 // Books without circles in which nothing is sold, so that the wants compete for the stock.
 
 import makeorbuy { Quantity, Recipe, Request, plan }
+import ../bench/workshops { Choice, Workshop }
 import ./oracle
 
 fn game(item_count: Int, raw_count: Int, held: Quantity) -> Request {
@@ -21,4 +22,17 @@ test "a player who can buy nothing gets a plan" {
 
   request = each(game(120, 20, 37), game(240, 40, 40))
   oracle.expect_sound(request, plan(request))
+}
+
+test "a book gets a plan if its stock is a fifth more than some plan uses" {
+  set_time_limit(120s)
+
+  workshop = Workshop {
+    recipe_count: each(200, 400, 800),
+    most_wanted: each(1, 1000),
+    choice: each(Choice.all),
+  }
+
+  // A larger budget never does worse, and would only be spent on making the plans cheaper.
+  for seed in 0..20 { _ = plan(workshop.draw(seed), budget: 100_000) }
 }
