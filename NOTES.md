@@ -23,7 +23,9 @@ None.
 - A quantity of 0 is the same as leaving the item out.
 - A recipe's name is only a label, and may repeat. A step also gives the recipe's position.
 - Among plans that cost the same, no particular one is promised.
-- The greedy plan, and buying everything, are tried even with a budget of 0.
+- Finding some plan comes before finding a cheaper one, and may take a share of the budget.
+- The greedy plan, and buying everything, are tried even with a budget of 0. So are an item's other
+  ways, when the stock for one of them runs out.
 - If a plan that might be cheaper has numbers beyond 64 bits, the search doesn't count as finished.
   It still looks for the cheapest plan that fits.
 - A negative quantity, price, cost or budget is the caller's mistake, and the types refuse it.

@@ -47,7 +47,7 @@ pub fn step_back(book: Book, edit needed: [Int], run: Run) fails TooLarge {
   }
 }
 
-fn step_forward(book: Book, edit held: [Int], run: Run) fails TooLarge {
+pub fn step_forward(book: Book, edit held: [Int], run: Run) fails TooLarge {
   for flow in book.recipes[run.recipe].flows {
     held[flow.item] = plus_times(held[flow.item], run.batches, flow.gain())
   }

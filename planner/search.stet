@@ -8,6 +8,7 @@ import ../linear/budget { Budget, Spent }
 import ../linear/simplex { Tableau }
 import ../linear/sum { Sum, Term }
 import ../linear/whole { Whole, one, zero }
+import ./auction
 import ./balance
 import ./book { Book, numbers_below }
 import ./deadlock
@@ -50,7 +51,7 @@ pub fn cheapest(book: Book, work: Int) -> Outcome {
   var search = Search { budget: Budget(work) }
 
   search.keep_if_better(first_guess(book, () => []))
-  search.keep_if_better(first_guess(book, () => greedy.supplied(book, [])))
+  search.keep_if_better(first_guess(book, () => greedy.supplied(book, [])) else mended_guess(book))
 
   search.explore(book) catch Spent(_) {
     return Outcome { best: search.best, ending: :out_of_budget }
@@ -66,6 +67,15 @@ pub fn cheapest(book: Book, work: Int) -> Outcome {
 fn first_guess(book: Book, guess: fn() -> List<Run> fails TooLarge) -> Vetted? {
   var allowance = Budget(100 * book.effort())
   vetted(book, guess(), edit allowance) catch _ { none }
+}
+
+// For when the greedy plan runs out of stock. Most auctions that end take under a third of this
+// allowance, and one that has no plan to find may take it all.
+fn mended_guess(book: Book) -> Vetted? {
+  var allowance = Budget(30 * book.effort())
+  start = greedy.supplied(book, []) catch TooLarge(_) { [] }
+  runs = auction.mended(book, start, edit allowance) catch _ { return none }
+  first_guess(book, () => runs)
 }
 
 // A guess may use a free circle, or lack something that isn't sold.

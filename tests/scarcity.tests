@@ -34,5 +34,7 @@ test "a book gets a plan if its stock is a fifth more than some plan uses" {
   }
 
   // A larger budget never does worse, and would only be spent on making the plans cheaper.
-  for seed in 0..20 { _ = plan(workshop.draw(seed), budget: 100_000) }
+  for seed in 0..20 {
+    expect plan(workshop.draw(seed), budget: 100_000).shopping_list.is_empty()
+  }
 }

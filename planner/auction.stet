@@ -1,0 +1,156 @@
+// Mends a plan that counts on more stock than there is.
+//
+// An item that's lacking is covered by making more of it, or by running less of what uses it,
+// whichever leaves the least lacking elsewhere. Then it outbids the items that it passed its lack
+// to, by counting as a little scarcer than them. So a shortage isn't passed back and forth for
+// long, and moves on until it reaches a way that has stock to spare.
+//
+// This may miss a plan, and never shows that there's none.
+
+import ../linear/budget { Budget }
+import ../linear/whole { Whole }
+import ./book { Book, Flow, numbers_below }
+import ./draft { Run, TooLarge }
+import ./schedule { Group, Turn }
+
+// A smaller one takes more moves, and a larger one misses more plans when stock is tight.
+const markup = 1.2
+
+// If there's no plan, scarcities rise for ever. Up to here, a move's harm still fits in an F64.
+const most_scarcity = 1e250
+
+// A recipe, and what it does with one item.
+data Use { recipe: Size, flow: Flow }
+
+// More or fewer batches of a recipe. The harm is the lack that it adds to other items, weighted by
+// their scarcity. That and the cost are for each unit of lack that it covers.
+data Move { use: Use, change: Int, harm: F64, cost: F64 }
+
+pub data GaveUp {}
+
+// The batches are for each recipe, and the other lists are for each item.
+type Auction {
+  batches: List<Int>,
+  uses: List<List<Use>>,
+  held: List<Int>,  // At the end of the plan, without any purchases. It may be negative.
+  scarcity: List<F64>,
+  waiting: Set<Size>,  // The items that may be lacking.
+}
+
+// The result may have batches to spare, for a Draft to drop.
+pub fn mended(book: Book, runs: [Run], edit budget: Budget) -> List<Run> {
+  var auction = Auction(book)
+  for run in runs { auction.add(book, run) }
+  auction.settle(book, edit budget)
+  auction.in_order(book, runs, edit budget)
+}
+
+fn Auction.new(book: Book) -> Auction {
+  var uses = List.filled(book.items.size, List<Use>())
+  for number, recipe in book.recipes {
+    for flow in recipe.flows { uses[flow.item].push(Use { recipe: number, flow }) }
+  }
+
+  Auction {
+    batches: List.filled(book.recipes.size, 0),
+    uses,
+    held: book.items.map(item => Int(item.stock)),
+    scarcity: List.filled(book.items.size, 1.0),
+    waiting: Set.of(numbers_below(book.items.size)),
+  }
+}
+
+// What's sold is never lacking.
+fn Auction.lack(self, book: Book, item: Size) -> Int fails TooLarge {
+  if book.items[item].price is not none { return 0 }
+  max(Int(book.items[item].wanted).checked_sub(@held[item]) else fail TooLarge {}, 0)
+}
+
+// A run with a negative number of batches takes them away.
+fn Auction.add(edit self, book: Book, run: Run) fails TooLarge {
+  @batches[run.recipe] = @batches[run.recipe].checked_add(run.batches) else fail TooLarge {}
+  draft.step_forward(book, edit @held, run)
+  for flow in book.recipes[run.recipe].flows {
+    if @lack(book, flow.item) > 0 { @waiting.add(flow.item) }
+  }
+}
+
+fn Auction.settle(edit self, book: Book, edit budget: Budget) {
+  while not @waiting.is_empty() {
+    for item in replace(edit @waiting, Set()) {
+      if @lack(book, item) > 0 { @cover(book, item, edit budget) }
+    }
+  }
+}
+
+// Thousands of recipes may have to give up one item, so they're all ranked in one go.
+fn Auction.cover(edit self, book: Book, item: Size, edit budget: Budget) {
+  budget.spend(10 + @uses[item].size)
+
+  var moves = Heap.of(@uses[item].filter_map(use => @move(book, use, edit budget)), is_better)
+  if moves.peek() is none or @scarcity[item] > most_scarcity { fail GaveUp {} }
+  while @lack(book, item) > 0 and moves.pop(is_better) is some(best) {
+    move = @move(book, best.use, edit budget) else continue  // Less may be lacking by now.
+    @scarcity[item] = max(@scarcity[item], move.harm * markup)
+    @add(book, Run { recipe: move.use.recipe, batches: move.change })
+  }
+}
+
+fn is_better(a: Move, b: Move) -> Bool { (a.harm, a.cost, a.change) < (b.harm, b.cost, b.change) }
+
+// Covers as much of an item's lack as one recipe can.
+fn Auction.move(self, book: Book, use: Use, edit budget: Budget) -> Move? {
+  (lack, gain) = (@lack(book, use.flow.item), use.flow.gain())
+  if gain == 0 { return none }
+
+  change = if gain > 0 {
+    lack.ceil_div(gain)
+  } else {
+    -min(lack.ceil_div(-gain), @batches[use.recipe])
+  }
+
+  if change == 0 { return none }
+
+  recipe = book.recipes[use.recipe]
+  budget.spend(5 + recipe.flows.size)
+  var harm = 0.0, cost = F64(change) * F64(recipe.cost)
+  for flow in recipe.flows {
+    if book.items[flow.item].price is some(price) {
+      cost -= F64(change) * F64(flow.gain()) * F64(price)
+    } else if flow.item != use.flow.item {
+      harm += @scarcity[flow.item] * @added_lack(book, flow, change)
+    }
+  }
+
+  covered = min(F64(lack), F64(change) * F64(gain))
+  Move { use, change, harm: harm / covered, cost: cost / covered }
+}
+
+// It's negative if the change supplies something that's lacking.
+fn Auction.added_lack(self, book: Book, flow: Flow, change: Int) -> F64 {
+  before = F64(book.items[flow.item].wanted) - F64(@held[flow.item])
+  max(before - F64(change) * F64(flow.gain()), 0.0) - max(before, 0.0)
+}
+
+// Within a circle, the recipes take turns in the order that the first plan had, and never wait for
+// something that's sold.
+fn Auction.in_order(self, book: Book, first_plan: [Run], edit budget: Budget) -> List<Run> {
+  budget.spend(book.effort())
+
+  var places = List.filled(book.recipes.size, 0)
+  for at, run in first_plan { places[run.recipe] = at + 1 }
+
+  batches = @batches.map(count => Whole(count))
+  used = numbers_below(batches.size).filter(recipe => @batches[recipe] > 0)
+  var held = book.items.map(item => Whole(item.stock)), turns = List<Turn>()
+  for found in schedule.groups(book, used) {
+    group = Group {
+      recipes: found.recipes.sorted_by(recipe => places[recipe]),
+      items: found.items.filter(item => book.items[item].price is none),
+    }
+
+    turns.append(schedule.borrowing_order(book, group, batches, edit held, edit budget))
+  }
+
+  schedule.as_runs(turns)
+}
