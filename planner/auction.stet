@@ -26,6 +26,11 @@ data Use { recipe: Size, flow: Flow }
 // their scarcity. That and the cost are for each unit of lack that it covers.
 data Move { use: Use, change: Int, harm: F64, cost: F64 }
 
+// The recipes in the plan that need an item and give it back, as they do a tool. They can share it.
+data Loans { borrowers: Int = 0, largest: Int = 0 }
+
+fn borrowed(flow: Flow) -> Int { min(flow.needs, flow.gives) }
+
 pub data GaveUp {}
 
 // The batches are for each recipe, and the other lists are for each item.
@@ -33,6 +38,7 @@ type Auction {
   batches: List<Int>,
   uses: List<List<Use>>,
   held: List<Int>,  // At the end of the plan, without any purchases. It may be negative.
+  loans: List<Loans>,
   scarcity: List<F64>,
   waiting: Set<Size>,  // The items that may be lacking.
 }
@@ -55,22 +61,35 @@ fn Auction.new(book: Book) -> Auction {
     batches: List.filled(book.recipes.size, 0),
     uses,
     held: book.items.map(item => Int(item.stock)),
+    loans: List.filled(book.items.size, Loans {}),
     scarcity: List.filled(book.items.size, 1.0),
     waiting: Set.of(numbers_below(book.items.size)),
   }
 }
 
+// What has to be held at the end, since all that's borrowed comes back.
+fn Auction.kept(self, book: Book, item: Size) -> Int {
+  max(book.items[item].wanted, @loans[item].largest)
+}
+
 // What's sold is never lacking.
 fn Auction.lack(self, book: Book, item: Size) -> Int fails TooLarge {
   if book.items[item].price is not none { return 0 }
-  max(Int(book.items[item].wanted).checked_sub(@held[item]) else fail TooLarge {}, 0)
+  max(@kept(book, item).checked_sub(@held[item]) else fail TooLarge {}, 0)
 }
 
 // A run with a negative number of batches takes them away.
 fn Auction.add(edit self, book: Book, run: Run) fails TooLarge {
-  @batches[run.recipe] = @batches[run.recipe].checked_add(run.batches) else fail TooLarge {}
+  before = @batches[run.recipe]
+  @batches[run.recipe] = before.checked_add(run.batches) else fail TooLarge {}
   draft.step_forward(book, edit @held, run)
   for flow in book.recipes[run.recipe].flows {
+    if borrowed(flow) > 0 {
+      edit loans = @loans[flow.item]
+      loans.borrowers += @batches[run.recipe].sign() - before.sign()
+      loans.largest = if loans.borrowers == 0 { 0 } else { max(loans.largest, borrowed(flow)) }
+    }
+
     if @lack(book, flow.item) > 0 { @waiting.add(flow.item) }
   }
 }
@@ -98,18 +117,24 @@ fn Auction.cover(edit self, book: Book, item: Size, edit budget: Budget) {
 
 fn is_better(a: Move, b: Move) -> Bool { (a.harm, a.cost, a.change) < (b.harm, b.cost, b.change) }
 
-// Covers as much of an item's lack as one recipe can.
-fn Auction.move(self, book: Book, use: Use, edit budget: Budget) -> Move? {
-  (lack, gain) = (@lack(book, use.flow.item), use.flow.gain())
-  if gain == 0 { return none }
-
-  change = if gain > 0 {
-    lack.ceil_div(gain)
-  } else {
-    -min(lack.ceil_div(-gain), @batches[use.recipe])
+// The change in one recipe's batches that covers the most of an item's lack, and how much that is.
+fn Auction.remedy(self, book: Book, use: Use) -> (Int, F64) fails TooLarge {
+  (item, gain, running) = (use.flow.item, use.flow.gain(), @batches[use.recipe])
+  lack = @lack(book, item)
+  if gain != 0 {
+    change = if gain > 0 { lack.ceil_div(gain) } else { -min(lack.ceil_div(-gain), running) }
+    return (change, min(F64(lack), F64(change) * F64(gain)))
   }
 
-  if change == 0 { return none }
+  // A tool is needed until all of its borrowers stop, so each of them counts for a share.
+  if running == 0 { return (0, 0.0) }
+  lent = @kept(book, item) - book.items[item].wanted
+  (-running, F64(min(lack, lent)) / F64(@loans[item].borrowers))
+}
+
+fn Auction.move(self, book: Book, use: Use, edit budget: Budget) -> Move? {
+  (change, covered) = @remedy(book, use)
+  if covered == 0.0 { return none }
 
   recipe = book.recipes[use.recipe]
   budget.spend(5 + recipe.flows.size)
@@ -122,14 +147,16 @@ fn Auction.move(self, book: Book, use: Use, edit budget: Budget) -> Move? {
     }
   }
 
-  covered = min(F64(lack), F64(change) * F64(gain))
   Move { use, change, harm: harm / covered, cost: cost / covered }
 }
 
-// It's negative if the change supplies something that's lacking.
+// It's negative if the change supplies something that's lacking. A tool that isn't there counts
+// against each recipe that would borrow it.
 fn Auction.added_lack(self, book: Book, flow: Flow, change: Int) -> F64 {
-  before = F64(book.items[flow.item].wanted) - F64(@held[flow.item])
-  max(before - F64(change) * F64(flow.gain()), 0.0) - max(before, 0.0)
+  before = F64(@kept(book, flow.item)) - F64(@held[flow.item])
+  after = before - F64(change) * F64(flow.gain())
+  unlent = if change > 0 { max(borrowed(flow) - max(@held[flow.item], 0), 0) } else { 0 }
+  max(after, 0.0) - max(before, 0.0) + F64(unlent)
 }
 
 // Within a circle, the recipes take turns in the order that the first plan had, and never wait for

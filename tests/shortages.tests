@@ -98,3 +98,43 @@ test "shortages neither lose a large order nor make the rest of it dearer" {
 
   expect plan(order, budget: 0).cost <= rest + plan(scarce, budget: 0).cost
 }
+
+// Turning is cheaper than carving, but it needs a lathe, which has to be built of iron.
+fn with_lathe(iron: Quantity, carvable: Int) -> Request {
+  var request = Request(
+    recipes: [Recipe("build", [("iron", 5)], [("lathe", 1)], cost: 1)],
+    wants: [],
+    stock: [("iron", iron), ("oak", 100)],
+  )
+
+  for at in 0..100 {
+    leg = "leg {at}"
+    request.wants[leg] = 1
+    request.recipes.push(Recipe("turn", [("oak", 1), ("lathe", 1)], [(leg, 1), ("lathe", 1)], 1))
+    if at < carvable {
+      request.recipes.push(Recipe("carve", [("oak", 1)], [(leg, 1)], 3))
+    }
+  }
+
+  request
+}
+
+test "a way is given up if the stock for its tool runs out" {
+  expect plan(with_lathe(iron: 4, carvable: 100), budget: 0).cost == 300
+}
+
+test "a tool keeps its stock if some want has no way without it" {
+  var request = with_lathe(iron: 5, carvable: 99)
+  request.recipes.push(Recipe("iron hook", [("iron", 1)], [("hook", 1)], cost: 1))
+  request.recipes.push(Recipe("tin hook", [("tin", 1)], [("hook", 1)], cost: 2))
+  (request.stock["tin"], request.wants["hook"]) = (1, 1)
+  expect plan(request, budget: 0).leftovers == items([("lathe", 1)])
+}
+
+test "the next way gets the tool that it needs" {
+  var request = handles(5)
+  (request.recipes[1].inputs["lathe"], request.recipes[1].outputs["lathe"]) = (1, 1)
+  request.recipes.push(Recipe("build", [("iron", 5)], [("lathe", 1)], cost: 10))
+  request.stock["iron"] = 5
+  expect 17 <= plan(request, budget: 0).cost <= 20
+}
