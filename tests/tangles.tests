@@ -130,14 +130,10 @@ fn side_by_side(count: Int, edit rng: random.Rng) -> (Request, i128) {
 test "the answers are right with one or two hundred recipes" {
   set_time_limit(120s)
 
-  var rng = random.new(1), finished = 0, unplanned = 0
+  var rng = random.new(1), finished = 0
   for count in 50..=100 {
     (request, least) = side_by_side(count, edit rng)
-    found = plan(request, budget: 20_000_000) catch :out_of_budget {
-      unplanned += 1
-      continue
-    }
-
+    found = plan(request, budget: 20_000_000)
     expect found.cost >= least
     if found.is_finished {
       expect found.cost == least
@@ -145,7 +141,7 @@ test "the answers are right with one or two hundred recipes" {
     }
   }
 
-  expect finished >= 12 and unplanned <= 4
+  expect finished >= 12
 }
 
 // `stet test --for 5m` keeps trying new seeds.
