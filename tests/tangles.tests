@@ -2,6 +2,7 @@
 
 import makeorbuy { Items, Recipe, Request, plan }
 import random
+import ../bench/factories { factory }
 import ./oracle { Tally, gains_from_nothing, truth_of }
 import ./worlds { Shape }
 
@@ -108,6 +109,16 @@ fn for_job(job: Int, items: Items) -> Items {
   Map.of(items.keys(), name => ("{job}/{name}", items[name]))
 }
 
+fn add_job(edit all: Request, job: Int, request: Request) {
+  for name, price in request.prices { all.prices["{job}/{name}"] = price }
+  for name, held in for_job(job, request.stock) { all.stock[name] = held }
+  for name, wanted in for_job(job, request.wants) { all.wants[name] = wanted }
+  for recipe in request.recipes {
+    (inputs, outputs) = (for_job(job, recipe.inputs), for_job(job, recipe.outputs))
+    all.recipes.push(Recipe { ..recipe, inputs, outputs })
+  }
+}
+
 // Tiny jobs that share no items, as one request. Its least cost is the sum of theirs.
 fn side_by_side(count: Int, edit rng: random.Rng) -> (Request, i128) {
   var all = Request { wants: Items() }, total = i128(0)
@@ -115,13 +126,7 @@ fn side_by_side(count: Int, edit rng: random.Rng) -> (Request, i128) {
     request = tiny.draw(edit rng)
     :least(cost) = truth_of(request) else continue
     total += cost
-    for name, price in request.prices { all.prices["{job}/{name}"] = price }
-    for name, held in for_job(job, request.stock) { all.stock[name] = held }
-    for name, wanted in for_job(job, request.wants) { all.wants[name] = wanted }
-    for recipe in request.recipes {
-      (inputs, outputs) = (for_job(job, recipe.inputs), for_job(job, recipe.outputs))
-      all.recipes.push(Recipe { ..recipe, inputs, outputs })
-    }
+    add_job(edit all, job, request)
   }
 
   (all, total)
@@ -142,6 +147,34 @@ test "the answers are right with one or two hundred recipes" {
   }
 
   expect finished >= 12
+}
+
+// Every batch also burns coal. It's sold, so the jobs don't compete for it.
+fn with_coal(take request: Request) -> Request {
+  request.prices["coal"] = 1
+  for edit recipe in request.recipes { recipe.inputs["coal"] = 1 }
+  request
+}
+
+fn has_plan(request: Request) -> Bool {
+  _ = plan(request, budget: 20_000) catch _ { return false }
+  true
+}
+
+test "jobs that each get a plan get one together, even in a large order" {
+  set_time_limit(120s)
+
+  var rng = random.new(1), all = factory(1, 3000, 10, tool_count: 5)
+  shape = each(tiny, costless, large_batches, many_batches, many_items)
+  shares_coal = each(false, true)
+  for job in 0..500 {
+    request = shape.draw(edit rng)
+    if has_plan(if shares_coal { with_coal(request) } else { request }) {
+      add_job(edit all, job, request)
+    }
+  }
+
+  expect plan(if shares_coal { with_coal(all) } else { all }, budget: 2_000_000).cost > 0
 }
 
 // `stet test --for 5m` keeps trying new seeds.
