@@ -15,6 +15,7 @@ import ./deadlock
 import ./draft { Draft, Run, TooLarge }
 import ./free_circle { Worths }
 import ./greedy
+import ./jobs
 import ./rounding
 import ./schedule { Turn }
 
@@ -39,6 +40,7 @@ data SlowToOrder {}
 
 type Search {
   budget: Budget,
+  stops_at_first_plan: Bool = false,
   best: Vetted? = none,
   waiting: Heap<Branch> = Heap(),
   // Most books have no free circle. Then these clear every solution, and none needs a check.
@@ -49,17 +51,74 @@ type Search {
 
 pub fn cheapest(book: Book, work: Int) -> Outcome {
   var search = Search { budget: Budget(work) }
-
-  search.keep_if_better(first_guess(book, () => []))
-  search.keep_if_better(first_guess(book, () => greedy.supplied(book, [])) else mended_guess(book))
-
-  search.explore(book) catch Spent(_) {
-    return Outcome { best: search.best, ending: :out_of_budget }
+  if not search.try_greedy(book) and search.plan_each_job(book) is some(ending) {
+    return Outcome { best: search.best, ending }
   }
 
-  has_overflowed =
-    search.oversized.any(cost => cost.is_below(Whole(search.best?.draft.cost else return true)))
-  Outcome { best: search.best, ending: if has_overflowed { :overflowed } else { :finished } }
+  search.run(book)
+}
+
+fn Search.run(edit self, book: Book) -> Outcome {
+  @explore(book) catch Spent(_) { return Outcome { best: @best, ending: :out_of_budget } }
+
+  has_overflowed = @oversized.any(cost => cost.is_below(Whole(@best?.draft.cost else return true)))
+  Outcome { best: @best, ending: if has_overflowed { :overflowed } else { :finished } }
+}
+
+// Tries buying everything too. Returns whether the greedy plan works.
+fn Search.try_greedy(edit self, book: Book) -> Bool {
+  @keep_if_better(first_guess(book, () => []))
+  @keep_if_better(first_guess(book, () => greedy.supplied(book, [])) else return false)
+  true
+}
+
+// Finds some plan for each job by itself, since a search of them all would meet one job's dead ends
+// again under every choice for the others. Returns an ending if there's no more to search for.
+fn Search.plan_each_job(edit self, book: Book) -> Ending? {
+  all = jobs.split(book)
+  var runs = List<Run>(), unplanned = Deque<(Size, Int)>()
+  for at, job in all {
+    match quick_plan(job.book) {
+      some(found) => runs.append(job.in_whole_book(found.draft.runs))
+      none if all.size == 1 => return none
+      none => unplanned.push_back((at, 100 * job.book.effort()))
+    }
+  }
+
+  // The jobs take turns, so that one that never ends can't hide another that's impossible. A turn's
+  // length doesn't depend on the budget, or a larger budget could give a worse plan.
+  while unplanned.pop_front() is some((at, turn)) {
+    work = if unplanned.is_empty() { @budget.left } else { min(turn, @budget.left) }
+    is_last_turn = work == @budget.left
+    outcome = @budget.share(work, (edit share) => first_plan(all[at].book, edit share))
+    if outcome.best is some(found) {
+      runs.append(all[at].in_whole_book(found.draft.runs))
+      continue
+    }
+
+    match outcome.ending {
+      :finished => return :finished
+      :overflowed => return none
+      :out_of_budget if is_last_turn => return :out_of_budget
+      :out_of_budget => unplanned.push_back((at, 2 * turn))
+    }
+  }
+
+  @keep_if_better(first_guess(book, () => runs))
+  none
+}
+
+fn quick_plan(book: Book) -> Vetted? {
+  var search = Search { budget: Budget(0) }
+  if not search.try_greedy(book) { search.keep_if_better(mended_guess(book)) }
+  search.best
+}
+
+fn first_plan(book: Book, edit budget: Budget) -> Outcome {
+  var search = Search { budget, stops_at_first_plan: true }
+  outcome = search.run(book)
+  budget = search.budget
+  outcome
 }
 
 // These are made even with no budget, so they have a small one of their own. If one is too large,
@@ -91,7 +150,10 @@ fn Search.keep_if_better(edit self, take candidate: Vetted?) {
 // A plan that costs too much for an Int only shows that the request isn't impossible, so one
 // oversized plan is enough.
 fn Search.cost_to_beat(self) -> Whole? {
-  if @best is some(best) { return Whole(best.draft.cost) }
+  if @best is some(best) {
+    return if @stops_at_first_plan { zero } else { Whole(best.draft.cost) }
+  }
+
   if @oversized.is_empty() { none } else { balance.too_much() }
 }
 

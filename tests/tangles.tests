@@ -3,7 +3,7 @@
 import makeorbuy { Items, Recipe, Request, plan }
 import random
 import ../bench/factories { factory }
-import ./oracle { Tally, gains_from_nothing, truth_of }
+import ./oracle { Tally, Truth, gains_from_nothing, truth_of }
 import ./worlds { Shape }
 
 const costless = Shape {
@@ -149,6 +149,28 @@ test "the answers are right with one or two hundred recipes" {
   expect finished >= 12
 }
 
+test "the answers are right at every budget for a few jobs, of which some may be impossible" {
+  set_time_limit(120s)
+
+  var rng = random.new(1), tally = Tally {}
+  for _ in 0..1000 {
+    var all = Request { wants: Items() }, total = Truth.least(0)
+    for job in 0..3 {
+      request = many_batches.draw(edit rng)
+      add_job(edit all, job, request)
+      total = match (total, truth_of(request)) {
+        (:least(a), :least(b)) => :least(a + b)
+        (:impossible, _) | (_, :impossible) => :impossible
+        else => :unknown
+      }
+    }
+
+    tally.compare(all, total)
+  }
+
+  expect tally.cheapest > 400 and tally.impossible > 400 and tally.unfinished == 0
+}
+
 // Every batch also burns coal. It's sold, so the jobs don't compete for it.
 fn with_coal(take request: Request) -> Request {
   request.prices["coal"] = 1
@@ -175,6 +197,25 @@ test "jobs that each get a plan get one together, even in a large order" {
   }
 
   expect plan(if shares_coal { with_coal(all) } else { all }, budget: 2_000_000).cost > 0
+}
+
+test "a job that's never settled doesn't hide another that's impossible" {
+  // This circle's plan has millions of steps.
+  long = Request(
+    recipes: [
+      Recipe("milk", [("bucket", 1)], [("milk", 1)], cost: 1),
+      Recipe("bake", [("milk", 3)], [("cake", 1), ("bucket", 3)], cost: 1),
+    ],
+    wants: [("cake", 1_000_000)],
+    stock: [("bucket", 3)],
+  )
+
+  var all = Request { wants: Items() }
+  add_job(edit all, 1, long)
+  expect plan(all, budget: 100_000) fails :out_of_budget
+
+  add_job(edit all, each(0, 2), Request([], [("moon", 1)]))
+  expect plan(all, budget: 100_000) fails :impossible
 }
 
 // `stet test --for 5m` keeps trying new seeds.
