@@ -76,14 +76,23 @@ fn Search.try_greedy(edit self, book: Book) -> Bool {
 // again under every choice for the others. Returns an ending if there's no more to search for.
 fn Search.plan_each_job(edit self, book: Book) -> Ending? {
   all = jobs.split(book)
+
+  // The auctions may do this much before they draw on the budget, so that a plain shortage needs
+  // none.
+  free_work = 1_000_000 + 5 * book.effort()
+  var bidding = Budget(Int(@budget.left).saturating_add(free_work))
   var runs = List<Run>(), unplanned = Deque<(Size, Int)>()
   for at, job in all {
-    match quick_plan(job.book) {
+    match quick_plan(job.book, edit bidding) {
       some(found) => runs.append(job.in_whole_book(found.draft.runs))
-      none if all.size == 1 => return none
       none => unplanned.push_back((at, 100 * job.book.effort()))
     }
+
+    if bidding.left == 0 { return :out_of_budget }
   }
+
+  @budget = Budget(min(@budget.left, bidding.left))
+  if all.size == 1 and not unplanned.is_empty() { return none }
 
   // The jobs take turns, so that one that never ends can't hide another that's impossible. A turn's
   // length doesn't depend on the budget, or a larger budget could give a worse plan.
@@ -108,9 +117,9 @@ fn Search.plan_each_job(edit self, book: Book) -> Ending? {
   none
 }
 
-fn quick_plan(book: Book) -> Vetted? {
+fn quick_plan(book: Book, edit budget: Budget) -> Vetted? {
   var search = Search { budget: Budget(0) }
-  if not search.try_greedy(book) { search.keep_if_better(mended_guess(book)) }
+  if not search.try_greedy(book) { search.keep_if_better(mended_guess(book, edit budget)) }
   search.best
 }
 
@@ -128,12 +137,14 @@ fn first_guess(book: Book, guess: fn() -> List<Run> fails TooLarge) -> Vetted? {
   vetted(book, guess(), edit allowance) catch _ { none }
 }
 
-// For when the greedy plan runs out of stock. Most auctions that end take under a third of this
-// allowance, and one that has no plan to find may take it all.
-fn mended_guess(book: Book) -> Vetted? {
-  var allowance = Budget(30 * book.effort())
+// For when the greedy plan runs out of stock. An auction that has no plan to find takes all that
+// it's allowed, so that's limited by the book's size.
+fn mended_guess(book: Book, edit budget: Budget) -> Vetted? {
   start = greedy.supplied(book, []) catch TooLarge(_) { [] }
-  runs = auction.mended(book, start, edit allowance) catch _ { return none }
+  runs = try budget.share(min(budget.left, 100 * book.effort()), (edit share) => {
+    some(auction.mended(book, start, edit share)) catch _ { none }
+  })
+
   first_guess(book, () => runs)
 }
 

@@ -38,3 +38,22 @@ test "a book gets a plan if its stock is a fifth more than some plan uses" {
     expect plan(workshop.draw(seed), budget: 100_000).shopping_list.is_empty()
   }
 }
+
+test "with tighter stock, a larger budget finds more plans, and never a worse one" {
+  set_time_limit(120s)
+
+  tight = Workshop { recipe_count: 800, most_wanted: 1, choice: :thriftiest, spare_percent: 5 }
+  no_plan = Int.max_value()
+  var gained = 0
+  for seed in 0..10 {
+    request = tight.draw(seed)
+    costs = [2_000_000, 500_000, 0].map(budget => {
+      Int(plan(request, budget).cost) catch :out_of_budget { no_plan }
+    })
+
+    expect costs.is_sorted()
+    if costs[0] < no_plan and costs[2] == no_plan { gained += 1 }
+  }
+
+  expect gained > 0
+}
