@@ -39,6 +39,19 @@ test "a book gets a plan if its stock is a fifth more than some plan uses" {
   }
 }
 
+test "it still gets one if every item can be packed and unpacked" {
+  set_time_limit(120s)
+
+  workshop = Workshop { recipe_count: 800, most_wanted: 3, choice: :thriftiest }
+  var request = workshop.draw(each(0..10))
+  for item in oracle.item_names(request) {
+    request.recipes.push(Recipe("pack", [(item, 9)], [("box of {item}", 1)]))
+    request.recipes.push(Recipe("unpack", [("box of {item}", 1)], [(item, 9)]))
+  }
+
+  expect plan(request, budget: 2_000_000).shopping_list.is_empty()
+}
+
 test "with tighter stock, a larger budget finds more plans, and never a worse one" {
   set_time_limit(120s)
 

@@ -99,6 +99,31 @@ test "shortages neither lose a large order nor make the rest of it dearer" {
   expect plan(order, budget: 0).cost <= rest + plan(scarce, budget: 0).cost
 }
 
+test "nor is a large order lost if all of its own raw items are scarce" {
+  set_time_limit(120s)
+
+  var order = factory(each(0..3), 3000, each(1, 1000), tool_count: 5)
+  for at in 0..600 {
+    (raw, oak, ash) = ("item {at}", "oak {at}", "ash {at}")
+    _ = order.prices.swap_remove(raw)
+    order.recipes.push(Recipe("oak", [(oak, 1)], [(raw, 1)], cost: 1))
+    order.recipes.push(Recipe("ash", [(ash, 1)], [(raw, 1)], cost: 2))
+    (order.stock[oak], order.stock[ash]) = (3, 1_000_000_000)
+  }
+
+  expect plan(order, budget: 0).steps.any(step => step.name == "ash")
+}
+
+test "an item gets a plan that needs 500 of its 1,000 ways" {
+  var request = Request([], [("coin", 1000)])
+  for at in 0..1000 {
+    request.recipes.push(Recipe("sell", [("trinket {at}", 1)], [("coin", 1)], cost: at))
+    request.stock["trinket {at}"] = 2
+  }
+
+  expect plan(request).cost == 499 * 500
+}
+
 // Turning is cheaper than carving, but it needs a lathe, which has to be built of iron.
 fn with_lathe(iron: Quantity, carvable: Int) -> Request {
   var request = Request(
