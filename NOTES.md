@@ -25,7 +25,7 @@ None.
 - Among plans that cost the same, no particular one is promised.
 - Finding some plan comes before finding a cheaper one, and may take a share of the budget.
 - The greedy plan, and buying everything, are tried even with a budget of 0. So are an item's other
-  ways, when the stock for one of them runs out.
+  ways, when the stock for one of them runs out, though a hard shortage needs some budget.
 - If a plan that might be cheaper has numbers beyond 64 bits, the search doesn't count as finished.
   It still looks for the cheapest plan that fits.
 - A negative quantity, price, cost or budget is the caller's mistake, and the types refuse it.

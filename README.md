@@ -61,14 +61,33 @@ budget is about a second's work. On the made-up factories in bench/main.stet, th
 recipes, improves on the greedy plan with 1,500, and only returns the greedy plan with 5,000. Recipes
 that can't help with the wants are set aside first.
 
-Those sizes aren't a promise. A few factories of 50 recipes don't finish. And the greedy plan fails if
-it counts on more stock than there is, of something that isn't sold. Then you may get `:out_of_budget`
-though a plan exists: with 5,000 recipes after one such shortage, and sometimes with 150 after dozens.
-Jobs that share no items are much quicker to plan one at a time.
+Those sizes aren't a promise. A few factories of 50 recipes don't finish, and jobs that share no items
+finish much sooner if you plan them one at a time.
 
 Each step of a plan takes some budget, so a cheapest plan that has millions of steps, such as one that
 refills the same bucket, is out of reach by default. With some tangled circles, even of a few recipes,
 the search never finishes, and may miss every plan. So don't give it a budget that you can't wait for.
+
+### When stock is scarce
+If the greedy plan runs out of something that isn't sold, finding some plan comes before finding a
+cheaper one. The planner goes on to the item's other ways, and does so for each job by itself where
+jobs compete for nothing. That may take a share of the budget, but a plain shortage is mended even with
+a budget of 0.
+
+bench/limits.stet draws books that have no circles and nothing for sale, and stocks them from a known
+plan. If that plan picks each item's recipe at random, every book below gets a plan. It's harder if it
+picks the recipe that takes the fewest raw items. Then this many of 20 get one at the default budget:
+
+| Stock, beside what the known plan uses | About 200 recipes | 400 | 800 | 5,000 | 80,000 |
+|-|-|-|-|-|-|
+| A fifth more | 20 | 20 | 20 | 20 | 20 |
+| A tenth more | 20 | 20 | 18 | 1 | 0 |
+| No more | 19 | 15 | 6 | 0 | 0 |
+
+The rest get `:out_of_budget`. So may an item that has thousands of ways, each with a little stock: one
+that needs half of its 1,000 ways gets a plan, and one that needs half of 5,000 doesn't. With tens of
+thousands of recipes, looking for a plan can take the whole default budget, and leave none to show that
+a request is impossible.
 
 ## What's proved, and what's tested
 **Checked on every call.** Each plan is followed by a ledger before you get it, and a bad one would
@@ -99,12 +118,17 @@ these, which share no code with it:
 | A forward search of every holding (tests/model.tests) | 3 items, 4 recipes and quantities up to 3 | One |
 | An exact backward search (tests/oracle.tests) | Those, and tangled circles of up to 7 items and 9 recipes, with batches of dozens or dozens of batches | From 0 up |
 | The sum of its answers (tests/tangles.tests) | Dozens of tiny jobs that share no items, as one request of one or two hundred recipes | One |
+| The same sum | Three tangled jobs as one request, of which some may be impossible | From 0 up |
 | Counting every useful number of batches (tests/chains.tests) | Chains of 15 intermediates, or of 8 in batches of dozens | From 0 up |
 | The backward search, and plans of up to three huge steps (tests/leaps.tests) | 4 items and 5 recipes, with numbers up to 2^63 | One |
 
 The backward search gives up on under a tenth of the tangled requests, and on more of the huge ones.
 There a plan is still followed, but a wrong "finished" or a wrong refusal could go unseen. Nothing
 independent says what's cheapest among hundreds of recipes that depend on one another.
+
+That scarce stock gets a plan is only tested, on drawn books of 200 to 800 recipes with a fifth to spare
+(tests/scarcity.tests), and on drawn shortages, alone and in orders of 5,000 recipes
+(tests/shortages.tests). Those tests allow no misses.
 
 It's also only tested that the search stops at its budget, that a larger budget never gives a worse
 plan, that the order of the items doesn't change the answer, that wide recipes take time and memory in
