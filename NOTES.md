@@ -13,7 +13,12 @@ None.
 5. The plan costs what it says.
 6. If the search says that it finished, no plan is cheaper. If it says "impossible", there's no plan.
    If it says "too large", there's a plan, but none whose cost and item totals fit in 64 bits.
-7. The search stops when its budget is spent, and gives me the best plan that it has found.
+7. The search stops when its budget is spent, and gives me the best plan that it has found. That
+   goes for `fill` and `lack` too, which give me their best answer, and never fail.
+8. An earlier line never loses to a later one. If `fill` finished, no plan gives a line more without
+   giving an earlier line less.
+9. What `fill` and `lack` tell me is enough, finished or not. The plan can be followed from my stock,
+   plus any list of what I lack, and ends with all that the answer promises. Rules 1 to 5 hold of it.
 
 ## Other rules
 - The budget is the search's work, and never money.
@@ -29,3 +34,23 @@ None.
 - If a plan that might be cheaper has numbers beyond 64 bits, the search doesn't count as finished.
   It still looks for the cheapest plan that fits.
 - A negative quantity, price, cost or budget is the caller's mistake, and the types refuse it.
+
+### What I can fill, and what I lack
+- A line gets at most its quantity, and an all-or-nothing line gets that or 0. Everything is handed
+  over at the end, so a tool that's ordered can be used first.
+- The best filling gives the first line the most, then the second, and so on. Cost breaks the last tie.
+- The best list has the fewest units that I can't find, then the least total effort, and then the
+  cheapest plan. Effort is no part of a plan's cost.
+- If I name nothing that I could find, it's the raw items, at effort 1. An item is raw if no recipe
+  gives more of it than it takes. A recipe that no plan may use still counts for that.
+- An item that's named twice as one that I could find gets the lower effort.
+- The plan's `is_finished` speaks for the whole answer, and means that no answer is better. If one
+  that might be better has numbers beyond 64 bits, the search is unfinished. Total effort is such a
+  number. Among equally good answers, no particular one is promised.
+- Something that's sold is only listed as lacking if buying it would take the cost beyond 64 bits.
+- Where `plan` finds a plan with half the budget, every line is filled, nothing is lacking, and the
+  plan is no dearer.
+- Equal questions get equal answers, and a larger budget never gives a worse one.
+- A first guess is made even with a budget of 0. Its work is limited by the size of the question.
+- Lines of one item whose sum is beyond 64 bits are the caller's mistake, and panic. An effort below
+  1 is one too, and the types refuse it.
