@@ -4,9 +4,10 @@
 pub module
 
 import ./planner/book { Book }
+import ./planner/filling { Filling }
 import ./planner/ledger
 import ./planner/promises
-import ./planner/search
+import ./planner/search { Vetted }
 import ./planner/terms
 
 pub type Quantity = terms.Quantity
@@ -16,6 +17,9 @@ pub type Recipe = terms.Recipe
 pub type Request = terms.Request
 pub type Step = terms.Step
 pub type Plan = terms.Plan
+pub type Line = terms.Line
+pub type Order = terms.Order
+pub type Filled = terms.Filled
 
 // Builds Items from a list. An item that's listed twice gets the sum.
 pub fn items(pairs: [(Str, Quantity)]) -> Items { terms.items(pairs) }
@@ -59,6 +63,34 @@ pub fn plan(request: Request, budget: Budget = default_budget) -> Plan fails NoP
     :overflowed => :too_large
   }
 
+  followed(request, book, best, outcome.ending is :finished)
+}
+
+// Gives the first line as much as any plan can, then the second, and so on. Cost only breaks the
+// last tie. If the budget runs out, it returns the best answer so far, and its plan is unfinished.
+pub fn fill(order: Order, budget: Budget = default_budget) -> Filled {
+  claim promises.keeps_to_lines(order.lines, result.amounts)
+  claim promises.is_sound(order.request(result.amounts), result.plan)
+
+  quantities = order.lines.map(line => line.quantity)
+  book = Book(order.request(quantities))
+  whole = search.cheapest(book, Int(budget).ceil_div(2))
+  (amounts, best, is_finished) = match whole.best {
+    some(found) => (quantities, found, whole.ending is :finished)
+    none => {
+      filling = Filling(book, order.lines)
+      (filling.amounts(order.lines), filling.best.plan, false)
+    }
+  }
+
+  if not ledger.accepts(order.lines, amounts) { panic("the search proposed bad amounts") }
+  Filled { amounts, plan: followed(order.request(amounts), book, best, is_finished) }
+}
+
+// Puts a plan in the caller's terms, and has the ledger follow it.
+fn followed(request: Request, book: Book, best: Vetted, is_finished: Bool) -> Plan {
+  claim promises.is_sound(request, result)
+
   var bought = Items()
   for item, quantity in best.draft.bought {
     if quantity > 0 { bought[book.items[item].name] = quantity }
@@ -69,6 +101,6 @@ pub fn plan(request: Request, budget: Budget = default_budget) -> Plan fails NoP
     Step { recipe, name: request.recipes[recipe].name, batches: run.batches }
   })
 
-  ledger.follow(request, bought, steps, best.worths.appraisal(book), outcome.ending is :finished)
+  ledger.follow(request, bought, steps, best.worths.appraisal(book), is_finished)
     else panic("the search proposed a bad plan")
 }

@@ -34,6 +34,12 @@ pub fn Book.new(request: Request) -> Book {
   Book { items, recipes }.with_last_steps_first()
 }
 
+// The same book, with the same numbers, but with these wants.
+pub fn Book.wanting(self, wanted: [Quantity]) -> Book {
+  items = List.filled_by(@items.size, at => Item { ..@items[at], wanted: wanted[at] })
+  Book { items, recipes: @recipes }
+}
+
 // The search rounds the recipes in order, and rounding one changes what's needed of its suppliers.
 fn Book.with_last_steps_first(take self) -> Book {
   ranks = @ranks()[@items.size..]

@@ -24,6 +24,10 @@ pub fn Draft.of(book: Book, runs: [Run]) -> Draft? fails TooLarge {
   bought = purchases(book, kept) else panic("spare batches supply nothing that's needed")
   _ = holdings_after(book, bought, kept)  // Fewer batches can leave more of an input.
 
+  Draft { runs: kept, bought, cost: cost_of(book, kept, bought) }
+}
+
+pub fn cost_of(book: Book, runs: [Run], bought: [Quantity]) -> Cost fails TooLarge {
   var cost = 0
   for item, quantity in bought {
     if quantity > 0 {
@@ -32,11 +36,11 @@ pub fn Draft.of(book: Book, runs: [Run]) -> Draft? fails TooLarge {
     }
   }
 
-  for run in kept {
+  for run in runs {
     cost = plus_times(cost, run.batches, book.recipes[run.recipe].cost)
   }
 
-  Draft { runs: kept, bought, cost }
+  cost
 }
 
 // Turns what has to be on hand after a run into what has to be on hand before it.
@@ -66,7 +70,7 @@ pub fn needed_before(book: Book, runs: [Run]) -> List<Int> fails TooLarge {
 
 fn wanted(book: Book) -> List<Int> { book.items.map(item => Int(item.wanted)) }
 
-fn purchases(book: Book, runs: [Run]) -> List<Quantity>? fails TooLarge {
+pub fn purchases(book: Book, runs: [Run]) -> List<Quantity>? fails TooLarge {
   needed = needed_before(book, runs)
   var bought = List<Quantity>()
   for at, item in book.items {
@@ -81,7 +85,7 @@ pub fn starting_holdings(book: Book, bought: [Quantity]) -> List<Int> {
   List.filled_by(bought.size, item => book.items[item].stock + Int(bought[item]))
 }
 
-fn holdings_after(book: Book, bought: [Quantity], runs: [Run]) -> List<Int> fails TooLarge {
+pub fn holdings_after(book: Book, bought: [Quantity], runs: [Run]) -> List<Int> fails TooLarge {
   var held = starting_holdings(book, bought)
   for run in runs { step_forward(book, edit held, run) }
   held

@@ -13,6 +13,11 @@ import ./book { Book, numbers_below }
 // An Appraisal in a Book's numbers. An item with no weight listed weighs 1.
 pub data Worths { ranks: List<u32>, weights: Map<Size, Whole> }
 
+// The evidence for a plan that runs nothing.
+pub fn Worths.of_no_recipes(book: Book) -> Worths {
+  Worths { ranks: List.filled(book.items.size, u32(0)), weights: Map() }
+}
+
 pub fn Worths.appraisal(self, book: Book) -> Appraisal {
   Map.of(numbers_below(book.items.size), item => {
     weight = @weights.get(item) else one

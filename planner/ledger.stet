@@ -3,7 +3,7 @@
 
 import ./appraisal { Appraisal }
 import ./promises { amount, gain, on_hand }
-import ./terms { Cost, Items, Plan, Recipe, Request, Step }
+import ./terms { Cost, Items, Line, Plan, Quantity, Recipe, Request, Step }
 
 // Works out the leftovers and the cost. Returns none if the plan can't be followed, doesn't meet
 // the wants, or isn't cleared of free circles by the appraisal. The totals have to fit in an Int.
@@ -43,6 +43,19 @@ pub fn follow(
     cost: try total_cost(request, bought, steps),
     is_finished,
   }
+}
+
+// Whether each line has an amount that it can accept.
+pub fn accepts(lines: [Line], amounts: [Quantity]) -> Bool {
+  claim result == promises.keeps_to_lines(lines, amounts)
+
+  if amounts.size != lines.size { return false }
+  for at, line in lines {
+    is_split = 0 < amounts[at] < line.quantity
+    if amounts[at] > line.quantity or (line.is_all_or_nothing and is_split) { return false }
+  }
+
+  true
 }
 
 fn add(edit held: Items, more: Items) {

@@ -81,4 +81,10 @@ test "a plan that multiplies its seed for free is refused, though it never runs 
   expect (follow(request, Items(), steps, worths, true) is none) == (cost == 0)
 }
 
+test "a line can't get more than it asks for, or part of all or nothing" {
+  lines = [Line("log", 3), Line("log", 2, is_all_or_nothing: true)]
+  expect accepts(lines, [1, 2]) and accepts(lines, [3, 0])
+  expect not accepts(lines, [4, 0]) and not accepts(lines, [0, 1]) and not accepts(lines, [3])
+}
+
 expect items([("log", 1), ("log", 2)]) == items([("log", 3)])

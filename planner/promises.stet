@@ -1,6 +1,6 @@
 // What a plan promises, in the caller's own terms. None of this is compiled.
 
-import ./terms { Items, Plan, Recipe, Request, Step }
+import ./terms { Items, Line, Plan, Quantity, Recipe, Request, Step }
 
 pub spec fn amount(items: Items, item: Text) -> Int { items.get(item) else 0 }
 
@@ -88,5 +88,27 @@ pub spec fn gains_nothing_for_free(request: Request, steps: [Step]) -> Bool {
     if is_free_mix(request, steps, mix) and every item: Text { mix_gain(request, mix, item) >= 0 } {
       every item: Text { mix_gain(request, mix, item) == 0 }
     }
+  }
+}
+
+// All that a plan promises, apart from being the best.
+pub spec fn is_sound(request: Request, plan: Plan) -> Bool {
+  never_runs_short(request, plan.shopping_list, plan.steps)
+    and ends_with_wants_and_leftovers(request, plan)
+    and costs_what_it_says(request, plan)
+    and gains_nothing_for_free(request, plan.steps)
+}
+
+// How much of an item the first lines get between them.
+pub spec fn handed_over(lines: [Line], amounts: [Quantity], count: Int, item: Text) -> Int {
+  if count <= 0 or count > lines.size or count > amounts.size { return 0 }
+  last = if lines[count - 1].item == item { amounts[count - 1] } else { 0 }
+  handed_over(lines, amounts, count - 1, item) + last
+}
+
+pub spec fn keeps_to_lines(lines: [Line], amounts: [Quantity]) -> Bool {
+  amounts.size == lines.size and every at, line in lines {
+    amounts[at] <= line.quantity
+      and (not line.is_all_or_nothing or amounts[at] == 0 or amounts[at] == line.quantity)
   }
 }

@@ -1,5 +1,7 @@
 // What a caller asks for, and what it gets back.
 
+import ./promises
+
 pub type Quantity = Int where it >= 0
 
 // Money, time or effort, as a whole number of the caller's smallest unit.
@@ -31,7 +33,7 @@ pub data Plan {
   steps: List<Step>,
   leftovers: Items,   // All that's on hand at the end beyond the wants, including untouched stock.
   cost: Cost,         // The purchases and the batches together. Stock is free.
-  is_finished: Bool,  // Whether the search has ruled out every cheaper plan.
+  is_finished: Bool,  // Whether the search has ruled out every better answer.
 }
 
 // Builds Items from a list. An item that's listed twice gets the sum.
@@ -58,7 +60,58 @@ pub fn Request.new(
   prices: [(Str, Cost)] = [],
   stock: [(Str, Quantity)] = [],
 ) -> Request {
-  var lowest = Map<Text, Cost>()
-  for (item, price) in prices { lowest[item] = min(price, lowest.get(item) else price) }
-  Request { recipes, prices: lowest, stock: items(stock), wants: items(wants) }
+  Request { recipes, prices: lowest(prices), stock: items(stock), wants: items(wants) }
+}
+
+// An all-or-nothing line gets its whole quantity, or 0.
+pub data Line { item: Text, quantity: Quantity, is_all_or_nothing: Bool = false }
+
+pub fn Line.new(item: Str, quantity: Quantity, is_all_or_nothing: Bool = false) -> Line {
+  Line { item, quantity, is_all_or_nothing }
+}
+
+// A request whose wants are lines, with the most important first.
+pub data Order {
+  recipes: List<Recipe> = [],
+  prices: Map<Text, Cost> = Map(),
+  stock: Items = Map(),
+  lines: List<Line>,
+}
+
+pub fn Order.new(
+  recipes: [Recipe],
+  lines: [Line],
+  prices: [(Str, Cost)] = [],
+  stock: [(Str, Quantity)] = [],
+) -> Order {
+  Order { recipes, prices: lowest(prices), stock: items(stock), lines }
+}
+
+// The request that wants this amount for each line.
+pub fn Order.request(self, amounts: [Quantity]) -> Request {
+  require amounts.size == @lines.size
+  claim result.recipes == @recipes and result.prices == @prices and result.stock == @stock
+  claim every item: Text {
+    promises.amount(result.wants, item) == promises.handed_over(@lines, amounts, amounts.size, item)
+  }
+
+  var wants = Items()
+  for at, line in @lines {
+    invariant every item: Text {
+      promises.amount(wants, item) == promises.handed_over(@lines, amounts, at, item)
+    }
+
+    wants[line.item] = (wants.get(line.item) else 0) + amounts[at]
+  }
+
+  Request { recipes: @recipes, prices: @prices, stock: @stock, wants }
+}
+
+// An amount for each line of an order, and a plan that wants those amounts.
+pub data Filled { amounts: List<Quantity>, plan: Plan }
+
+fn lowest(pairs: [(Str, Cost)]) -> Map<Text, Cost> {
+  var all = Map<Text, Cost>()
+  for (item, price) in pairs { all[item] = min(price, all.get(item) else price) }
+  all
 }
