@@ -5,6 +5,7 @@ pub module
 
 import ./planner/book { Book }
 import ./planner/filling { Filling }
+import ./planner/inquiry
 import ./planner/ledger
 import ./planner/promises
 import ./planner/search { Vetted }
@@ -74,13 +75,10 @@ pub fn fill(order: Order, budget: Budget = default_budget) -> Filled {
 
   quantities = order.lines.map(line => line.quantity)
   book = Book(order.request(quantities))
-  whole = search.cheapest(book, Int(budget).ceil_div(2))
-  (amounts, best, is_finished) = match whole.best {
-    some(found) => (quantities, found, whole.ending is :finished)
-    none => {
-      filling = Filling(book, order.lines)
-      (filling.amounts(order.lines), filling.best.plan, false)
-    }
+  (reply, is_finished) = inquiry.ask(book, budget, () => Filling(book, order.lines))
+  (amounts, best) = match reply {
+    :ordinary(found) => (quantities, found)
+    :answered(found) => (filling.amounts(order.lines, found), found.plan)
   }
 
   if not ledger.accepts(order.lines, amounts) { panic("the search proposed bad amounts") }

@@ -1,6 +1,7 @@
 // An answer to what I can fill, or to what I lack.
 
 import ../linear/whole { Whole }
+import ./book { numbers_below }
 import ./search { Vetted }
 import ./terms { Cost, Quantity }
 
@@ -9,6 +10,18 @@ pub data Answer {
   plan: Vetted,
   shortfalls: List<Whole>,  // What it gives up, with the most important first.
   is_curtailed: Bool,       // It would buy more, if the cost would still fit in an Int.
+}
+
+pub fn Answer.is_better_than(self, other: Answer) -> Bool {
+  match @first_difference(other) {
+    some(at) => @shortfalls[at].is_below(other.shortfalls[at])
+    none => @plan.draft.cost < other.plan.draft.cost
+  }
+}
+
+// The first shortfall that isn't the same in both.
+pub fn Answer.first_difference(self, other: Answer) -> Size? {
+  numbers_below(@shortfalls.size).first_where(at => @shortfalls[at] != other.shortfalls[at])
 }
 
 // How many of this quantity can be bought, with the cost so far, before the cost is beyond an Int.

@@ -1,18 +1,26 @@
 // Finds how much of each line of an order can be filled.
+//
+// It takes the lines in order, and asks the search for any plan that gives a line more than it has,
+// and the earlier ones as much as they have.
 
+import ../linear/budget { Budget, Spent }
 import ../linear/whole { Whole }
 import ./answer { Answer }
 import ./book { Book, numbers_below }
 import ./draft { Draft, TooLarge }
 import ./free_circle { Worths }
-import ./search { Vetted }
+import ./inquiry { Question }
+import ./search { Ending, Vetted }
 import ./terms { Quantity }
 
 // A line in a Book's numbers.
 data Line { item: Size, quantity: Quantity, is_all_or_nothing: Bool }
 
+// The most that a line might get, while the earlier ones keep their amounts.
+data Ceiling { most: Int, is_for_size: Bool = false }  // It may be that more only overflows.
+
 // The book wants nothing, since that's up to the lines.
-pub type Filling { book: Book, lines: List<Line>, pub readonly best: Answer }
+pub type Filling { book: Book, lines: List<Line>, ceilings: List<Ceiling>, best: Answer }
 
 // The lines for 0 are left out, since the book may not have their items.
 pub fn Filling.new(book: Book, lines: [terms.Line]) -> Filling {
@@ -26,14 +34,14 @@ pub fn Filling.new(book: Book, lines: [terms.Line]) -> Filling {
   Filling.of(wanting(book, [], []), numbered)
 }
 
-// The best amounts so far, for the lines that it was made from.
-pub fn Filling.amounts(self, lines: [terms.Line]) -> List<Quantity> {
-  var amounts = List.filled(lines.size, Quantity(0))
+// An answer's amounts, with the lines for 0 put back.
+pub fn amounts(lines: [terms.Line], best: Answer) -> List<Quantity> {
+  var all = List.filled(lines.size, Quantity(0))
   for at, position in numbers_below(lines.size).filter(line => lines[line].quantity > 0) {
-    amounts[position] = @best.quantities[at]
+    all[position] = best.quantities[at]
   }
 
-  amounts
+  all
 }
 
 fn Filling.of(take book: Book, take lines: List<Line>) -> Filling {
@@ -41,7 +49,76 @@ fn Filling.of(take book: Book, take lines: List<Line>) -> Filling {
     none
   }
 
-  Filling { book, lines, best: best else panic("handing out stock always works") }
+  ceilings = lines.map(line => Ceiling { most: line.quantity })
+  Filling { book, lines, ceilings, best: best else panic("handing out stock always works") }
+}
+
+pub Filling is Question {
+  fn answer(self) -> read Answer { @best }
+  fn effort(self) -> Int { @size() }
+
+  fn refine(edit self, edit budget: Budget) -> Ending {
+    for at in 0..@lines.size {
+      @raise(at, edit budget) catch Spent(_) { return :out_of_budget }
+    }
+
+    if numbers_below(@lines.size).any(at => @might_rise(at)) { return :out_of_budget }
+    if @ceilings.any(ceiling => ceiling.is_for_size) { :overflowed } else { :finished }
+  }
+
+  fn cheapen(edit self, edit budget: Budget) -> Ending {
+    book = wanting(@book, @lines, @best.quantities)
+    outcome = search.improved(book, @best.plan, edit budget) catch Spent(_) {
+      return :out_of_budget
+    }
+
+    if outcome.best is some(found) { @keep_if_better(found.draft.runs, found.worths) }
+    outcome.ending
+  }
+}
+
+fn Filling.size(self) -> Int { @book.effort() + 5 * @lines.size }
+
+fn Filling.might_rise(self, at: Size) -> Bool { @best.quantities[at] < @ceilings[at].most }
+
+// Tries for one more, then two more, and so on, but never past halfway to the ceiling. A try that
+// isn't settled by half of the budget leaves the rest to the later lines.
+fn Filling.raise(edit self, at: Size, edit budget: Budget) fails Spent {
+  line = @lines[at]
+  var step = 1
+  while @might_rise(at) {
+    decreases budget.left
+
+    budget.spend(@size())
+    amount = Int(@best.quantities[at])
+    halfway = (@ceilings[at].most - amount).ceil_div(2)
+    target = if line.is_all_or_nothing { line.quantity } else { amount + min(step, halfway) }
+    book = wanting(@book, @lines, @best.quantities[..at] + [Quantity(target)])
+    outcome = budget.share(budget.left / 2, (edit share) => search.any_plan(book, edit share))
+    match outcome.best {
+      some(found) => @keep_if_better(found.draft.runs, found.worths)
+      none => if outcome.ending is :out_of_budget { return }
+    }
+
+    if @best.quantities[at] < target {
+      @ceilings[at] = Ceiling {
+        most: if line.is_all_or_nothing { 0 } else { target - 1 },
+        is_for_size: outcome.best is not none or outcome.ending is :overflowed,
+      }
+    }
+
+    step = step.saturating_mul(2)
+  }
+}
+
+fn Filling.keep_if_better(edit self, runs: [draft.Run], worths: Frozen<Worths>) {
+  found = (handed_out(@book, @lines, runs, worths) catch TooLarge(_) { none }) else return
+  if not found.is_better_than(@best) { return }
+  if found.first_difference(@best) is some(raised) {
+    for at in raised + 1..@lines.size { @ceilings[at] = Ceiling { most: @lines[at].quantity } }
+  }
+
+  @best = found
 }
 
 // Follows the runs, and gives each line in turn all that's left or can be bought for it. Returns

@@ -27,7 +27,7 @@ pub type Ending =
 // A draft, and the evidence that it has no free circle.
 pub data Vetted { draft: Draft, worths: Frozen<Worths> }
 
-pub data Outcome { best: Vetted?, ending: Ending }
+pub data Outcome { best: Vetted?, ending: Ending, work_left: Int = 0 }
 
 data Branch {
   constraints: List<Frozen<Sum>>,
@@ -52,17 +52,41 @@ type Search {
 pub fn cheapest(book: Book, work: Int) -> Outcome {
   var search = Search { budget: Budget(work) }
   if not search.try_greedy(book) and search.plan_each_job(book) is some(ending) {
-    return Outcome { best: search.best, ending }
+    work_left = if ending is :out_of_budget { 0 } else { search.budget.left }
+    return Outcome { best: search.best, ending, work_left }
   }
 
   search.run(book)
+}
+
+// Stops at the first plan that it finds. Unlike cheapest, it does nothing that it isn't charged
+// for.
+pub fn any_plan(book: Book, edit budget: Budget) -> Outcome fails Spent {
+  best = greedy_plan(book, edit budget) else return first_plan(book, edit budget)
+  Outcome { best, ending: :finished }
+}
+
+// Searches on from a known plan, and is charged for all that it does.
+pub fn improved(book: Book, take start: Vetted, edit budget: Budget) -> Outcome fails Spent {
+  guess = greedy_plan(book, edit budget)
+  var search = Search { budget, best: start }
+  search.keep_if_better(guess)
+  outcome = search.run(book)
+  budget = search.budget
+  outcome
+}
+
+fn greedy_plan(book: Book, edit budget: Budget) -> Vetted? {
+  budget.spend(2 * book.effort())
+  vetted(book, greedy.supplied(book, []), edit budget) catch TooLarge(_) { none }
 }
 
 fn Search.run(edit self, book: Book) -> Outcome {
   @explore(book) catch Spent(_) { return Outcome { best: @best, ending: :out_of_budget } }
 
   has_overflowed = @oversized.any(cost => cost.is_below(Whole(@best?.draft.cost else return true)))
-  Outcome { best: @best, ending: if has_overflowed { :overflowed } else { :finished } }
+  ending: Ending = if has_overflowed { :overflowed } else { :finished }
+  Outcome { best: @best, ending, work_left: @budget.left }
 }
 
 // Tries buying everything too. Returns whether the greedy plan works.

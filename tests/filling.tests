@@ -1,9 +1,57 @@
 // What can I fill?
 
-import makeorbuy { Line, Order, Recipe, Request, fill, items, plan }
+import makeorbuy { Line, Order, Quantity, Recipe, Request, fill, items, plan }
 import sim
 import tasks
-import ./helpers { summary }
+import ./helpers { furniture, nail, nuggets, summary }
+
+// The amounts and the cost of an answer that has to be finished.
+fn best(order: Order) -> (List<Quantity>, Int) {
+  filled = fill(order)
+  expect filled.plan.is_finished
+  (filled.amounts, filled.plan.cost)
+}
+
+fn woodshop(lines: [Line]) -> Order { Order(furniture, lines, [("board", 700)], [("screw", 32)]) }
+
+test "the screws go to the earlier lines" {
+  expect best(woodshop([Line("shelf", 3), Line("stool", 5)])) == ([2, 2], 5600)
+  expect best(woodshop([Line("shelf", 1), Line("stool", 4), Line("shelf", 1)])) == ([1, 4, 0], 5500)
+}
+
+test "a line that gets nothing doesn't block later ones" {
+  order = woodshop([Line("shelf", 3, is_all_or_nothing: true), Line("stool", 5)])
+  expect best(order) == ([0, 5], 4500)
+  expect fill(order).plan.leftovers == items([("screw", 12)])
+}
+
+test "an earlier line is made a dearer way if that gives a later one more" {
+  recipes = [
+    Recipe("gold ring", [("gold", 1)], [("ring", 1)], cost: 1),
+    Recipe("tin ring", [("tin", 1)], [("ring", 1)], cost: 50),
+    Recipe("crown", [("gold", 1)], [("crown", 1)], cost: 5),
+  ]
+
+  stock: List<(Str, Quantity)> = [("gold", 1), ("tin", 1)]
+  expect best(Order(recipes, [Line("ring", 1), Line("crown", 2)], stock: stock)) == ([1, 1], 55)
+  expect best(Order(recipes, [Line("ring", 2), Line("crown", 1)], stock: stock)) == ([2, 0], 51)
+}
+
+test "a tool that's ordered can be used first" {
+  order = Order([nail], [Line("hammer", 1), Line("nail", 5)], stock: [("hammer", 1), ("wire", 3)])
+  expect best(order) == ([1, 3], 3)
+}
+
+test "a circle only fills a line if it may gain" {
+  expect best(Order(nuggets(0), [Line("ingot", 5)], stock: [("ingot", 1)])) == ([1], 0)
+  expect best(Order(nuggets(1), [Line("ingot", 5)], stock: [("ingot", 1)])) == ([5], 32)
+}
+
+test "a line for as many as possible gets them, however many that is" {
+  screws = (1 << 50) + 3
+  order = Order(furniture, [Line("stool", Int.max_value())], [("board", 0)], [("screw", screws)])
+  expect best(order) == ([1 << 48], 200 << 48)
+}
 
 test "an order that has a plan is filled" {
   saw = Recipe("saw", [("log", 1)], [("plank", 4)], cost: 1)
