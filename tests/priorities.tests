@@ -1,0 +1,134 @@
+// Compares what `fill` says at every budget with asking the oracle about each amount of each line.
+
+import makeorbuy { Filled, Items, Line, Order, Quantity, Request, fill, plan }
+import random { Rng }
+import ./oracle { truth_of }
+import ./worlds { Shape, name, up_to }
+
+fn request_for(order: Order, amounts: [Quantity]) -> Request {
+  var wants = Items()
+  for at, amount in amounts { wants.get_or_insert(order.lines[at].item, 0) += amount }
+  Request { recipes: order.recipes, prices: order.prices, stock: order.stock, wants }
+}
+
+// What each line lacks, and then the cost. The lower list is the better answer.
+fn score(order: Order, amounts: [Quantity], cost: i128) -> List<i128> {
+  List.filled_by(amounts.size, at => i128(order.lines[at].quantity - amounts[at])) + [cost]
+}
+
+// Returns none if the oracle gives up.
+fn best_score(order: Order) -> List<i128>? {
+  var amounts = List<Quantity>(), cost = i128(0)
+  for line in order.lines {
+    amounts.push(0)
+    for amount in (if line.is_all_or_nothing { max(line.quantity, 1) } else { 1 })..=line.quantity {
+      match truth_of(request_for(order, amounts[..amounts.size - 1] + [Quantity(amount)])) {
+        :least(least) => (amounts[amounts.size - 1], cost) = (amount, least)
+        :impossible => break
+        :unknown => return none
+      }
+    }
+  }
+
+  score(order, amounts, cost)
+}
+
+// Expects all that holds of an answer whether or not it's finished.
+pub fn expect_enough(order: Order, filled: Filled) {
+  expect filled.amounts.size == order.lines.size
+  oracle.expect_sound(request_for(order, filled.amounts), filled.plan)
+
+  // No line goes short of something that's left over, or that's given to a later line.
+  var spare = copy filled.plan.leftovers
+  for at, line in reverse order.lines {
+    short = line.quantity - filled.amounts[at]
+    if line.is_all_or_nothing {
+      expect short == 0 or (short == line.quantity and oracle.amount(spare, line.item) < short)
+    } else {
+      expect short == 0 or (short > 0 and oracle.amount(spare, line.item) == 0)
+    }
+
+    spare.get_or_insert(line.item, 0) += filled.amounts[at]
+  }
+}
+
+data Tally { full: Int = 0, partial: Int = 0, unfinished: Int = 0, unknown: Int = 0 }
+
+fn Tally.compare(edit self, order: Order) {
+  truth = best_score(order)
+  quantities = order.lines.map(line => line.quantity)
+  var previous: List<i128>? = none
+  for budget in [0, 1000, 3000, 10_000, 30_000, 100_000, 300_000, 3_000_000] {
+    filled = fill(order, budget)
+    expect_enough(order, filled)
+
+    found = score(order, filled.amounts, filled.plan.cost)
+    if previous is some(earlier) { expect found <= earlier }
+    if truth is some(best) { expect found >= best }
+    {
+      whole = plan(request_for(order, quantities), budget / 2)
+      expect found <= score(order, quantities, whole.cost)
+    } catch makeorbuy.NoPlan(_) {}
+
+    previous = found
+    if not filled.plan.is_finished { continue }
+    best = truth else {
+      @unknown += 1
+      return
+    }
+
+    expect found == best
+    if filled.amounts == quantities { @full += 1 } else { @partial += 1 }
+    return
+  }
+
+  @unfinished += 1
+}
+
+// Half of the shape's prices are dropped, and stock is added, so that many lines get only a part.
+pub fn draw_order(shape: Shape, edit rng: Rng) -> Order {
+  var request = shape.draw(edit rng)
+  request.prices.retain((_, _) => rng.below(2) == 0)
+  request.stock[name(rng.below(shape.items))] = up_to(edit rng, shape.most_wanted)
+  lines = List.filled_by(up_to(edit rng, 4), _ => {
+    Line(name(rng.below(shape.items)), rng.below(shape.most_wanted + 1), rng.below(4) == 0)
+  })
+
+  Order { recipes: request.recipes, prices: request.prices, stock: request.stock, lines }
+}
+
+test "no plan gives a line more without giving an earlier line less" {
+  set_time_limit(120s)
+
+  shape = each(
+    Shape {
+      items: 3,
+      recipes: 3,
+      most_in_batch: 3,
+      most_wanted: 5,
+      costs: [0, 1, 2],
+      most_price: 9,
+    },
+    Shape {
+      items: 4,
+      recipes: 5,
+      most_in_batch: 4,
+      most_wanted: 6,
+      costs: [0, 0, 2],
+      most_price: 9,
+    },
+    Shape {
+      items: 8,
+      recipes: 6,
+      most_in_batch: 3,
+      most_wanted: 6,
+      costs: [0, 1, 5],
+      most_price: 9,
+    },
+  )
+
+  var rng = random.new(1), tally = Tally {}
+  for _ in 0..1500 { tally.compare(draw_order(shape, edit rng)) }
+
+  expect tally.full > 400 and tally.partial > 500 and tally.unfinished < 15 and tally.unknown < 40
+}
