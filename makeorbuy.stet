@@ -6,6 +6,7 @@ pub module
 import ./planner/book { Book }
 import ./planner/filling { Filling }
 import ./planner/inquiry
+import ./planner/lacks { Lack }
 import ./planner/ledger
 import ./planner/promises
 import ./planner/search { Vetted }
@@ -21,6 +22,8 @@ pub type Plan = terms.Plan
 pub type Line = terms.Line
 pub type Order = terms.Order
 pub type Filled = terms.Filled
+pub type Effort = terms.Effort
+pub type Lacking = terms.Lacking
 
 // Builds Items from a list. An item that's listed twice gets the sum.
 pub fn items(pairs: [(Str, Quantity)]) -> Items { terms.items(pairs) }
@@ -85,15 +88,32 @@ pub fn fill(order: Order, budget: Budget = default_budget) -> Filled {
   Filled { amounts, plan: followed(order.request(amounts), book, best, is_finished) }
 }
 
+// Lists the fewest units that I can't find, then takes the least effort, and then has the cheapest
+// plan. If nothing is named as findable, the raw items are, at effort 1. If the budget runs out, it
+// returns the best answer so far, and its plan is unfinished.
+pub fn lack(
+  request: Request,
+  findable: [(Str, Effort)] = [],
+  budget: Budget = default_budget,
+) -> Lacking {
+  claim promises.is_sound(request.restocked(result.items), result.plan)
+
+  (narrow, wide) = (Book(request), Book.for_any_stock(request))
+  (reply, is_finished) =
+    inquiry.ask(narrow, budget, () => Lack(wide, request, terms.lowest(findable)))
+  (more, book, best) = match reply {
+    :ordinary(found) => (Items(), narrow, found)
+    :answered(found) => (wide.named(found.quantities), wide, found.plan)
+  }
+
+  Lacking { items: more, plan: followed(request.restocked(more), book, best, is_finished) }
+}
+
 // Puts a plan in the caller's terms, and has the ledger follow it.
 fn followed(request: Request, book: Book, best: Vetted, is_finished: Bool) -> Plan {
   claim promises.is_sound(request, result)
 
-  var bought = Items()
-  for item, quantity in best.draft.bought {
-    if quantity > 0 { bought[book.items[item].name] = quantity }
-  }
-
+  bought = book.named(best.draft.bought)
   steps = best.draft.runs.map(run => {
     recipe = book.recipes[run.recipe].position
     Step { recipe, name: request.recipes[recipe].name, batches: run.batches }

@@ -1,7 +1,7 @@
 // A request with numbers in place of names, and without the recipes that can't help with it.
 
 import graph
-import ./terms { Cost, Items, Quantity, Request }
+import ./terms { Cost, Items, Quantity, Request, gained_items }
 
 pub data Item { name: Text, price: Cost?, stock: Quantity, wanted: Quantity }
 
@@ -10,18 +10,28 @@ pub data Flow { item: Size, needs: Quantity, gives: Quantity }
 
 pub fn Flow.gain(self) -> Int { Int(@gives) - @needs }
 
-// The position is the recipe's in the request.
-pub data Recipe { position: Size, cost: Cost, flows: List<Flow> }
+// The position is the recipe's in the request. A search may be given other costs than the real
+// ones, but it's the real ones that say which circles may gain.
+pub data Recipe { position: Size, cost: Cost, is_costless: Bool, flows: List<Flow> }
 
 pub data Book { items: List<Item>, recipes: List<Recipe> }
 
-pub fn Book.new(request: Request) -> Book {
+pub fn Book.new(request: Request) -> Book { Book.of(request, usable_recipes(request)) }
+
+// It also has the recipes that would help if there were more in stock.
+pub fn Book.for_any_stock(request: Request) -> Book {
+  all = numbers_below(request.recipes.size)
+  Book.of(request, all.filter(position => not is_free_circle(request.recipes[position])))
+}
+
+fn Book.of(request: Request, usable: [Size]) -> Book {
   var numbers = Map<Text, Size>()
   for name in names_in(request.wants) { _ = number_of(edit numbers, name) }
 
-  recipes = helpful_recipes(request, usable_recipes(request)).map(position => {
+  recipes = helpful_recipes(request, usable).map(position => {
     recipe = request.recipes[position]
-    Recipe { position, cost: recipe.cost, flows: flows_of(recipe, edit numbers) }
+    flows = flows_of(recipe, edit numbers)
+    Recipe { position, cost: recipe.cost, is_costless: recipe.cost == 0, flows }
   })
 
   items = numbers.map((name, _) => Item {
@@ -59,6 +69,16 @@ pub fn Book.effort(self) -> Int {
   20 * (@items.size + @recipes.size) + @recipes.sum(recipe => recipe.flows.size)
 }
 
+// Names the items that have a quantity.
+pub fn Book.named(self, quantities: [Quantity]) -> Items {
+  var all = Items()
+  for item, quantity in quantities {
+    if quantity > 0 { all[@items[item].name] = quantity }
+  }
+
+  all
+}
+
 // The items' numbers steer the search, so they mustn't depend on how the caller filled a map.
 fn names_in(items: Items) -> List<Text> { items.filter((_, count) => count > 0).keys().sorted() }
 
@@ -76,10 +96,6 @@ fn flows_of(recipe: terms.Recipe, edit numbers: Map<Text, Size>) -> List<Flow> {
   }
 
   flows
-}
-
-fn gained_items(recipe: terms.Recipe) -> List<Text> {
-  recipe.outputs.filter((name, gives) => gives > (recipe.inputs.get(name) else 0)).keys()
 }
 
 // Such as hen -> hen + egg at no cost. Whatever it gains comes from nothing, so no plan may use it.

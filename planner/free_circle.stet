@@ -32,7 +32,7 @@ pub type Finding =
 pub fn find(book: Book, recipes: [Size], edit budget: Budget) -> Finding {
   budget.spend(book.effort())
 
-  costless = recipes.filter(recipe => book.recipes[recipe].cost == 0)
+  costless = recipes.filter(recipe => book.recipes[recipe].is_costless)
 
   // No recipe in a book is such a circle by itself, so any circle passes along items that are used
   // up. Ignoring the tools keeps the groups small.

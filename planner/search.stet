@@ -66,8 +66,8 @@ pub fn any_plan(book: Book, edit budget: Budget) -> Outcome fails Spent {
   Outcome { best, ending: :finished }
 }
 
-// Searches on from a known plan, and is charged for all that it does.
-pub fn improved(book: Book, take start: Vetted, edit budget: Budget) -> Outcome fails Spent {
+// Searches on from any known plan, and is charged for all that it does.
+pub fn improved(book: Book, take start: Vetted?, edit budget: Budget) -> Outcome fails Spent {
   guess = greedy_plan(book, edit budget)
   var search = Search { budget, best: start }
   search.keep_if_better(guess)

@@ -7,6 +7,9 @@ pub type Quantity = Int where it >= 0
 // Money, time or effort, as a whole number of the caller's smallest unit.
 pub type Cost = Int where it >= 0
 
+// How hard it is to go and find one of an item.
+pub type Effort = Int where it >= 1
+
 // How many there are of each item. An item that isn't listed counts as 0.
 pub type Items = Map<Text, Quantity>
 
@@ -51,6 +54,11 @@ pub fn Recipe.new(
   cost: Cost = 0,
 ) -> Recipe {
   Recipe { name, inputs: items(inputs), outputs: items(outputs), cost }
+}
+
+// The items of which it gives more than it takes.
+pub fn gained_items(recipe: Recipe) -> List<Text> {
+  recipe.outputs.filter((name, gives) => gives > (recipe.inputs.get(name) else 0)).keys()
 }
 
 // Builds a request from lists. An item that's priced twice gets the lower price.
@@ -110,8 +118,25 @@ pub fn Order.request(self, amounts: [Quantity]) -> Request {
 // An amount for each line of an order, and a plan that wants those amounts.
 pub data Filled { amounts: List<Quantity>, plan: Plan }
 
-fn lowest(pairs: [(Str, Cost)]) -> Map<Text, Cost> {
-  var all = Map<Text, Cost>()
-  for (item, price) in pairs { all[item] = min(price, all.get(item) else price) }
+// What to add to the stock, and a plan for the whole request from that larger stock.
+pub data Lacking { items: Items, plan: Plan }
+
+// The same request, with more in stock.
+pub fn Request.restocked(self, more: Items) -> Request {
+  claim result.recipes == @recipes and result.prices == @prices and result.wants == @wants
+  claim every item: Text {
+    promises.amount(result.stock, item)
+      == promises.amount(@stock, item) + promises.amount(more, item)
+  }
+
+  var stock = copy @stock
+  for item, quantity in more { stock[item] = (stock.get(item) else 0) + quantity }
+  Request { ..self, stock }
+}
+
+// An item that's listed twice gets the lower number.
+pub fn lowest<N: Ordered + Plain>(pairs: [(Str, N)]) -> Map<Text, N> {
+  var all = Map<Text, N>()
+  for (item, number) in pairs { all[item] = min(number, all.get(item) else number) }
   all
 }

@@ -1,0 +1,159 @@
+// Finds what to add to the stock, so that a request has a plan.
+//
+// Any runs are an answer, with a list of whatever they're short of. To find the best, it has the
+// search minimize each aim in turn, in a copy of the book whose costs stand for that aim. The
+// earlier aims are held to what they've reached, as stock that finding an item uses up.
+
+import ../linear/budget { Budget, Spent }
+import ../linear/whole { Whole, zero }
+import ./answer { Answer }
+import ./book { Book, Flow, Item, Recipe, numbers_below }
+import ./draft { Draft, Run, TooLarge }
+import ./free_circle { Worths }
+import ./inquiry { Question }
+import ./search { Ending, Vetted }
+import ./terms { Cost, Effort, Items, Quantity, Request }
+
+// What's minimized, in order. The first two are an answer's shortfalls.
+type Aim = unfindable | effort | cost
+
+// What one unit on the list counts against, and for how much.
+data Toll { aim: Aim, each: Effort }
+
+// There's a toll for each item, and an ending for the search for each shortfall.
+pub type Lack { book: Book, tolls: List<Toll>, endings: List<Ending>, best: Answer }
+
+// The book has to include the recipes that the stock can't start.
+pub fn Lack.new(take book: Book, request: Request, findable: Map<Text, Effort>) -> Lack {
+  made = Set.of(request.recipes.flat_map(terms.gained_items))
+  tolls = book.items.map(item => {
+    is_default = findable.is_empty() and not made.has(item.name)
+    match if is_default { Effort(1) } else { findable.get(item.name) } {
+      some(each) => Toll { aim: :effort, each }
+      none => Toll { aim: :unfindable, each: 1 }
+    }
+  })
+
+  Lack.of(book, tolls)
+}
+
+fn Lack.of(take book: Book, take tolls: List<Toll>) -> Lack {
+  best = listed(book, tolls, [], Frozen.of(Worths.of_no_recipes(book))) catch TooLarge(_) {
+    panic("lacking every want always works")
+  }
+
+  Lack { book, tolls, endings: [:out_of_budget, :out_of_budget], best }
+}
+
+pub Lack is Question {
+  fn answer(self) -> read Answer { @best }
+  fn effort(self) -> Int { @book.effort() }
+
+  fn refine(edit self, edit budget: Budget) -> Ending {
+    if @endings[0] is :out_of_budget {
+      @endings[0] =
+        budget.share(budget.left / 2, (edit share) => @minimize(:unfindable, edit share))
+    }
+
+    if @endings[1] is :out_of_budget { @endings[1] = @minimize(:effort, edit budget) }
+    if @endings.has(:out_of_budget) { return :out_of_budget }
+    if @endings.has(:overflowed) { :overflowed } else { :finished }
+  }
+
+  fn cheapen(edit self, edit budget: Budget) -> Ending { @minimize(:cost, edit budget) }
+}
+
+fn Lack.reached(self, aim: Aim) -> Whole {
+  if aim is :cost { Whole(@best.plan.draft.cost) } else { @best.shortfalls[Int(aim)] }
+}
+
+fn Lack.minimize(edit self, aim: Aim, edit budget: Budget) -> Ending {
+  if @reached(aim) == zero { return :finished }
+
+  outcome = {
+    budget.spend(2 * @book.effort())
+    (book, finds) = @book_for(aim) else return :overflowed
+    start = Draft.of(book, finds + @best.plan.draft.runs) catch TooLarge(_) { none }
+    search.improved(book, start.map(draft => Vetted { ..@best.plan, draft }), edit budget)
+  } catch Spent(_) {
+    return :out_of_budget
+  }
+
+  found = outcome.best
+    else return if outcome.ending is :finished { :overflowed } else { outcome.ending }
+  @keep_if_better(found.draft.runs.filter(run => run.recipe < @book.recipes.size), found.worths)
+
+  // The plan may fit in Ints at the aim's costs, but not at the real ones.
+  is_lost = Whole(found.draft.cost).is_below(@reached(aim))
+  if outcome.ending is :finished and is_lost { :overflowed } else { outcome.ending }
+}
+
+// The book in which a plan's cost is the aim, and the runs that find the best answer's list in it.
+// Its first items and recipes are the usual ones. Returns none if an earlier aim is beyond an Int.
+fn Lack.book_for(self, aim: Aim) -> (Book, List<Run>)? {
+  var book = @priced(toll => if toll.aim == aim { toll.each } else { 0 }), finds = List<Run>()
+  if aim is :cost { book = @book }
+  for allowance in @best.shortfalls[..Int(aim)] {
+    book.items.push(Item { name: "", price: none, stock: try allowance.to_int(), wanted: 0 })
+  }
+
+  for item, toll in @tolls {
+    if Int(toll.aim) >= Int(aim) or @book.items[item].price is not none { continue }
+    book.items[item].price = none
+    allowance = @tolls.size + Int(toll.aim)
+    if book.items[allowance].stock < toll.each { continue }
+
+    listed_units = @best.quantities[item]
+    if listed_units > 0 {
+      finds.push(Run { recipe: book.recipes.size, batches: listed_units })
+    }
+
+    flows: List<Flow> = [
+      Flow { item: allowance, needs: toll.each, gives: 0 },
+      Flow { item, needs: 0, gives: 1 },
+    ]
+
+    book.recipes.push(Recipe { position: 0, cost: 0, is_costless: true, flows })
+  }
+
+  (book, finds)
+}
+
+// The book in which money is no object, and what isn't sold has a price that depends on its toll.
+fn Lack.priced(self, price_of: fn(Toll) -> Cost?) -> Book {
+  var book = copy @book
+  for edit recipe in book.recipes { recipe.cost = 0 }
+  for at, toll in @tolls {
+    book.items[at].price = if book.items[at].price is none { price_of(toll) } else { 0 }
+  }
+
+  book
+}
+
+fn Lack.keep_if_better(edit self, runs: [Run], worths: Frozen<Worths>) {
+  found = listed(@book, @tolls, runs, worths) catch TooLarge(_) { return }
+  if not found.is_better_than(@best) { return }
+  if found.first_difference(@best) == 0 { @endings[1] = :out_of_budget }
+  @best = found
+}
+
+// Buys what the runs are short of, and lists what can't be bought.
+fn listed(book: Book, tolls: [Toll], runs: [Run], worths: Frozen<Worths>) -> Answer fails TooLarge {
+  giveaway = Book { ..book, items: book.items.map(item => Item { ..item, price: 0 }) }
+  var found = Draft.of(giveaway, runs) else panic("everything is sold")
+  var lacking = List<Quantity>(), shortfalls: List<Whole> = [zero, zero], is_curtailed = false
+  for at, item in book.items {
+    bought = answer.affordable(found.bought[at], item.price, found.cost)
+    lacking.push(found.bought[at] - bought)
+    found.bought[at] = bought
+    if item.price is some(price) {
+      found.cost += bought * price
+      if lacking[at] > 0 { is_curtailed = true }
+    }
+
+    edit total = shortfalls[Int(tolls[at].aim)]
+    total = total.plus(Whole(lacking[at]).times(Whole(tolls[at].each)))
+  }
+
+  Answer { quantities: lacking, plan: Vetted { draft: found, worths }, shortfalls, is_curtailed }
+}
