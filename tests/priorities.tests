@@ -100,33 +100,7 @@ pub fn draw_order(shape: Shape, edit rng: Rng) -> Order {
 test "no plan gives a line more without giving an earlier line less" {
   set_time_limit(120s)
 
-  shape = each(
-    Shape {
-      items: 3,
-      recipes: 3,
-      most_in_batch: 3,
-      most_wanted: 5,
-      costs: [0, 1, 2],
-      most_price: 9,
-    },
-    Shape {
-      items: 4,
-      recipes: 5,
-      most_in_batch: 4,
-      most_wanted: 6,
-      costs: [0, 0, 2],
-      most_price: 9,
-    },
-    Shape {
-      items: 8,
-      recipes: 6,
-      most_in_batch: 3,
-      most_wanted: 6,
-      costs: [0, 1, 5],
-      most_price: 9,
-    },
-  )
-
+  shape = each(worlds.small_shapes)
   var rng = random.new(1), tally = Tally {}
   for _ in 0..1500 { tally.compare(draw_order(shape, edit rng)) }
 

@@ -12,6 +12,13 @@ pub data Shape {
   most_price: Int,
 }
 
+// Small enough to try every answer to a question.
+pub const small_shapes: List<Shape> = [
+  Shape { items: 3, recipes: 3, most_in_batch: 3, most_wanted: 5, costs: [0, 1, 2], most_price: 9 },
+  Shape { items: 4, recipes: 5, most_in_batch: 4, most_wanted: 6, costs: [0, 0, 2], most_price: 9 },
+  Shape { items: 8, recipes: 6, most_in_batch: 3, most_wanted: 6, costs: [0, 1, 5], most_price: 9 },
+]
+
 pub fn name(item: Int) -> Text { "item {item}" }
 
 // From 1 to the limit.

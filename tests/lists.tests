@@ -1,0 +1,139 @@
+// Compares what `lack` says at every budget with a backward search that tries every plan.
+
+import makeorbuy { Effort, Items, Lacking, Quantity, Request, lack, plan }
+import random { Rng }
+import ./oracle { allowed_sets, amount, is_within, item_names }
+import ./worlds { Shape, name, up_to }
+
+pub data Question { request: Request, findable: Map<Text, Effort> = Map() }
+
+fn Question.ask(self, budget: Int) -> Lacking {
+  lack(@request, @findable.map((item, effort) => (item[..], effort)), budget)
+}
+
+fn Question.effort_of(self, item: Text) -> Effort? {
+  if not @findable.is_empty() { return @findable.get(item) }
+  is_made = @request.recipes.any(made => amount(made.outputs, item) > amount(made.inputs, item))
+  if is_made { none } else { 1 }
+}
+
+// The units that can't be found, the effort and the cost. The lower is the better answer.
+type Score = (i128, i128, i128)
+
+fn Question.score(self, list: Items, cost: i128) -> Score {
+  var units = i128(0), effort = i128(0)
+  for item, quantity in list {
+    match @effort_of(item) {
+      some(each) => effort += i128(quantity) * each
+      none => units += quantity
+    }
+  }
+
+  (units, effort, cost)
+}
+
+// The score of starting with these needs, which are bought if they're sold, and listed if not.
+fn Question.score_of_needs(self, names: [Text], needs: [Int], batch_cost: Int) -> Score {
+  var list = Items(), cost = i128(batch_cost)
+  for at, item in names {
+    short = max(needs[at] - amount(@request.stock, item), 0)
+    match @request.prices.get(item) {
+      some(price) => cost += i128(short) * price
+      none => list[item] = short
+    }
+  }
+
+  @score(list, cost)
+}
+
+// Goes back from the wants one batch at a time, as the oracle does, but never stops early. Returns
+// none if that takes too many lists of needs.
+fn Question.best_score(self) -> Score? {
+  names = item_names(@request)
+  var scores = List<Score>()
+  for recipes in allowed_sets(@request.recipes) {
+    var queue = Heap<(Int, List<Int>)>(), seen = List<List<Int>>()
+    queue.push((0, names.map(item => amount(@request.wants, item))), (a, b) => a < b)
+    while queue.pop((a, b) => a < b) is some((cost, needs)) {
+      if seen.any(earlier => is_within(earlier, needs)) { continue }
+      if seen.size == 600 { return none }
+      seen.push(needs)
+      scores.push(@score_of_needs(names, needs, cost))
+      for recipe in recipes {
+        before = List.filled_by(names.size, at => {
+          max(needs[at] - amount(recipe.outputs, names[at]), 0) + amount(recipe.inputs, names[at])
+        })
+
+        queue.push((cost + recipe.cost, before), (a, b) => a < b)
+      }
+    }
+  }
+
+  scores.min()
+}
+
+// Expects the plan to work from the larger stock, and the list to have nothing that's 0.
+pub fn expect_enough(request: Request, lacking: Lacking) {
+  var stock = copy request.stock
+  for item, quantity in lacking.items {
+    expect quantity > 0
+    stock.get_or_insert(item, 0) += quantity
+  }
+
+  oracle.expect_sound(Request { ..request, stock }, lacking.plan)
+}
+
+data Tally {
+  empty: Int = 0,
+  findable: Int = 0,
+  unfindable: Int = 0,
+  unfinished: Int = 0,
+  unknown: Int = 0,
+}
+
+fn Tally.compare(edit self, question: Question) {
+  truth = question.best_score()
+  var previous: Score? = none
+  for budget in [0, 1000, 3000, 10_000, 30_000, 100_000, 300_000, 3_000_000] {
+    lacking = question.ask(budget)
+    expect_enough(question.request, lacking)
+
+    found = question.score(lacking.items, lacking.plan.cost)
+    if previous is some(earlier) { expect found <= earlier }
+    if truth is some(best) { expect found >= best }
+    {
+      whole = plan(question.request, budget / 2)
+      expect found <= question.score(Items(), whole.cost)
+    } catch makeorbuy.NoPlan(_) {}
+
+    previous = found
+    if not lacking.plan.is_finished { continue }
+    if truth is none { @unknown += 1 } else { expect found == truth }
+    if found.0 > 0 { @unfindable += 1 } else if found.1 > 0 { @findable += 1 } else { @empty += 1 }
+    return
+  }
+
+  @unfinished += 1
+}
+
+// Most of the shape's prices are dropped, and half of the questions name what could be found.
+pub fn draw_question(shape: Shape, edit rng: Rng) -> Question {
+  var question = Question { request: shape.draw(edit rng) }
+  question.request.prices.retain((_, _) => rng.below(3) == 0)
+  for _ in 0..rng.below(2) * up_to(edit rng, 3) {
+    question.findable[name(rng.below(shape.items))] = up_to(edit rng, 6)
+  }
+
+  question
+}
+
+test "no answer is better than a finished one" {
+  set_time_limit(120s)
+
+  shape = each(worlds.small_shapes)
+  var rng = random.new(1), tally = Tally {}
+  for _ in 0..1500 { tally.compare(draw_question(shape, edit rng)) }
+
+  expect tally.empty > 400 and tally.findable > 300 and tally.unfindable > 200
+  expect tally.unfinished < 15 and tally.unknown < 40
+}
