@@ -7,9 +7,10 @@ import ../linear/budget { Budget, Spent }
 import ../linear/whole { Whole }
 import ./answer { Answer }
 import ./book { Book, numbers_below }
-import ./draft { Draft, TooLarge }
+import ./draft { Draft, Run, TooLarge }
 import ./free_circle { Worths }
 import ./inquiry { Question }
+import ./jobs { Job }
 import ./search { Ending, Vetted }
 import ./terms { Quantity }
 
@@ -46,16 +47,33 @@ pub fn amounts(lines: [terms.Line], best: Answer) -> List<Quantity> {
 
 fn Filling.of(take book: Book, take lines: List<Line>) -> Filling {
   best = handed_out(book, lines, [], Frozen.of(Worths.of_no_recipes(book))) catch TooLarge(_) {
-    none
+    panic("handing out stock always works")
   }
 
-  ceilings = lines.map(line => Ceiling { most: line.quantity })
-  Filling { book, lines, ceilings, best: best else panic("handing out stock always works") }
+  Filling { book, lines, ceilings: lines.map(line => Ceiling { most: line.quantity }), best }
 }
 
 pub Filling is Question {
+  fn book(self) -> read Book { @book }
   fn answer(self) -> read Answer { @best }
   fn effort(self) -> Int { @size() }
+
+  // If jobs share a line's item, it's sold, and any of them can have the line.
+  fn split(self, all: [Job]) -> List<Filling> {
+    var homes = Map<Size, (Size, Size)>(), lines = List.filled(all.size, List<Line>())
+    for number, job in all {
+      for place, item in job.items { homes[item] = (number, place) }
+    }
+
+    for line in @lines {
+      (number, item) = homes[line.item]
+      lines[number].push(Line { ..line, item })
+    }
+
+    List.filled_by(all.size, number => Filling.of(all[number].book, lines[number]))
+  }
+
+  fn offer(edit self, runs: [Run], worths: Frozen<Worths>) -> Bool { @keep_if_better(runs, worths) }
 
   fn refine(edit self, edit budget: Budget) -> Ending {
     for at in 0..@lines.size {
@@ -72,7 +90,7 @@ pub Filling is Question {
       return :out_of_budget
     }
 
-    if outcome.best is some(found) { @keep_if_better(found.draft.runs, found.worths) }
+    if outcome.best is some(found) { _ = @keep_if_better(found.draft.runs, found.worths) }
     outcome.ending
   }
 }
@@ -96,7 +114,7 @@ fn Filling.raise(edit self, at: Size, edit budget: Budget) fails Spent {
     book = wanting(@book, @lines, @best.quantities[..at] + [Quantity(target)])
     outcome = budget.share(budget.left / 2, (edit share) => search.any_plan(book, edit share))
     match outcome.best {
-      some(found) => @keep_if_better(found.draft.runs, found.worths)
+      some(found) => _ = @keep_if_better(found.draft.runs, found.worths)
       none => if outcome.ending is :out_of_budget { return }
     }
 
@@ -111,21 +129,25 @@ fn Filling.raise(edit self, at: Size, edit budget: Budget) fails Spent {
   }
 }
 
-fn Filling.keep_if_better(edit self, runs: [draft.Run], worths: Frozen<Worths>) {
-  found = (handed_out(@book, @lines, runs, worths) catch TooLarge(_) { none }) else return
-  if not found.is_better_than(@best) { return }
-  if found.first_difference(@best) is some(raised) {
-    for at in raised + 1..@lines.size { @ceilings[at] = Ceiling { most: @lines[at].quantity } }
+// Returns whether the runs' answer fits in Ints.
+fn Filling.keep_if_better(edit self, runs: [Run], worths: Frozen<Worths>) -> Bool {
+  found = handed_out(@book, @lines, runs, worths) catch TooLarge(_) { return false }
+  if found.is_better_than(@best) {
+    if found.first_difference(@best) is some(raised) {
+      for at in raised + 1..@lines.size { @ceilings[at] = Ceiling { most: @lines[at].quantity } }
+    }
+
+    @best = found
   }
 
-  @best = found
+  not found.is_curtailed
 }
 
-// Follows the runs, and gives each line in turn all that's left or can be bought for it. Returns
-// none if the runs lack something that isn't sold.
-fn handed_out(book: Book, lines: [Line], runs: [draft.Run], worths: Frozen<Worths>) -> Answer?
+// Follows the runs, and gives each line in turn all that's left or can be bought for it. The runs
+// mustn't lack anything that isn't sold.
+fn handed_out(book: Book, lines: [Line], runs: [Run], worths: Frozen<Worths>) -> Answer
     fails TooLarge {
-  bought = try draft.purchases(book, runs)
+  bought = draft.purchases(book, runs) else panic("the runs are a plan's")
   var held = draft.holdings_after(book, bought, runs), cost = Int(draft.cost_of(book, runs, bought))
   var amounts = List<Quantity>(), is_curtailed = false
   for line in lines {

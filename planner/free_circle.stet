@@ -9,6 +9,7 @@ import ../linear/sum { Sum, Term }
 import ../linear/whole { Whole, one, zero }
 import ./appraisal { Appraisal, Worth }
 import ./book { Book, numbers_below }
+import ./jobs { Job }
 
 // An Appraisal in a Book's numbers. An item with no weight listed weighs 1.
 pub data Worths { ranks: List<u32>, weights: Map<Size, Whole> }
@@ -16,6 +17,21 @@ pub data Worths { ranks: List<u32>, weights: Map<Size, Whole> }
 // The evidence for a plan that runs nothing.
 pub fn Worths.of_no_recipes(book: Book) -> Worths {
   Worths { ranks: List.filled(book.items.size, u32(0)), weights: Map() }
+}
+
+// The evidence for each job's plan, put together. Jobs only share items that no recipe gains. Those
+// get the lowest rank, since a recipe that uses one up is on no free circle.
+pub fn Worths.of_jobs(book: Book, all: [Job], parts: [Frozen<Worths>]) -> Worths {
+  var whole = Worths.of_no_recipes(book)
+  for at, job in all {
+    for flow in job.book.recipes.flat_map(recipe => recipe.flows.filter(flow => flow.gain() > 0)) {
+      item = job.items[flow.item]
+      whole.ranks[item] = parts[at].ranks[flow.item] + 1
+      if parts[at].weights.get(flow.item) is some(weight) { whole.weights[item] = weight }
+    }
+  }
+
+  whole
 }
 
 pub fn Worths.appraisal(self, book: Book) -> Appraisal {

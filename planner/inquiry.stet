@@ -4,18 +4,28 @@
 // budget, and one only starts if the budget covers it. So a larger budget does all that a smaller
 // one does, and never gives a worse answer.
 
-import ../linear/budget { Budget }
+import ../linear/budget { Budget, Spent }
 import ../linear/whole { zero }
 import ./answer { Answer }
-import ./book { Book }
+import ./book { Book, numbers_below }
+import ./draft { Run }
+import ./free_circle { Worths }
+import ./jobs { Job }
 import ./search { Ending, Vetted }
 
 // What I can fill, or what I lack. It always has an answer, and only swaps that for a better one.
-pub trait Question {
+pub trait Question: Owned {
+  book(self) -> read Book
   answer(self) -> read Answer
 
   // About how much work it is to go through the question a few times.
   effort(self) -> Int
+
+  // The same question about each job.
+  split(self, all: [Job]) -> List<Self>
+
+  // Keeps the answer that these runs give, if it's better. Returns whether it fits in Ints.
+  offer(edit self, runs: [Run], worths: Frozen<Worths>) -> Bool
 
   // Looks for an answer with smaller shortfalls.
   refine(edit self, edit budget: Budget) -> Ending
@@ -49,18 +59,68 @@ pub fn ask<Q: Question>(book: Book, work: Int, question: fn() -> Q) -> (Reply, B
   (:answered(best), is_finished)
 }
 
-// How many times its effort a question's first round is.
-const first_scale = 20
-
+// The jobs' shortfalls don't depend on one another, so each is refined by itself. Their costs do,
+// since they can share a tool or some stock that's sold, so the question is cheapened as a whole.
 fn pursue<Q: Question>(edit question: Q, edit budget: Budget) -> Bool {
-  first = first_scale * question.effort()
-  refined = in_rounds(first, edit budget, (edit share) => question.refine(edit share))
-  cheapened = in_rounds(first, edit budget, (edit share) => question.cheapen(edit share))
+  all = jobs.split(question.book())
+  var refined = refine_jobs(edit question, all, edit budget)
+
+  // They do all have to fit in one Int of cost.
+  if refined is :overflowed and all.size > 1 {
+    refined = refine_jobs(edit question, [jobs.undivided(question.book())], edit budget)
+  }
+
+  cheapened =
+    in_rounds(question.effort(), edit budget, (edit share) => question.cheapen(edit share))
   refined is :finished and cheapened is :finished
 }
 
-fn in_rounds(first: Int, edit budget: Budget, round: fn(edit Budget) -> Ending) -> Ending {
-  var work = first
+fn refine_jobs<Q: Question>(edit question: Q, all: [Job], edit budget: Budget) -> Ending {
+  var parts = question.split(all), open = numbers_below(all.size), has_overflowed = false
+  in_rounds(question.effort(), edit budget, (edit round) => {
+    for_cost = round.left / 5
+    var still_open = List<Size>()
+    for at, work in portions(open.map(job => parts[job].effort()), round.left - for_cost) {
+      match round.share(work, (edit share) => parts[open[at]].refine(edit share)) {
+        :finished => {}
+        :overflowed => has_overflowed = true
+        :out_of_budget => still_open.push(open[at])
+      }
+    }
+
+    open = still_open
+    if not gather(edit question, all, parts, edit round) { return :overflowed }
+    if open.is_empty() {
+      return if has_overflowed { :overflowed } else { :finished }
+    }
+
+    // It may never finish, and its plan shouldn't be dear on that account.
+    _ = round.share(min(for_cost, round.left), (edit share) => question.cheapen(edit share))
+    :out_of_budget
+  })
+}
+
+// Half of the work is shared out by size, and half equally, since a small job can be hard.
+fn portions(efforts: [Int], work: Int) -> List<Int> {
+  total = efforts.sum()
+  efforts.map(effort => Int(i128(work / 2) * effort / total) + work / 2 / efforts.size)
+}
+
+// Follows the jobs' plans one after another. Returns false if they don't all fit in Ints.
+fn gather<Q: Question>(edit question: Q, all: [Job], parts: [Q], edit budget: Budget) -> Bool {
+  var runs = List<Run>()
+  for at, job in all {
+    runs.append(job.in_whole_book(parts[at].answer().plan.draft.runs))
+  }
+
+  _ = budget.spend(2 * question.effort()) catch Spent(_) {}
+  worths = Worths.of_jobs(question.book(), all, parts.map(part => part.answer().plan.worths))
+  question.offer(runs, Frozen.of(worths))
+}
+
+// Starts with a few times the effort. Once a round is too long, the rest of the budget is forfeit.
+fn in_rounds(effort: Int, edit budget: Budget, round: fn(edit Budget) -> Ending) -> Ending {
+  var work = 5 * effort
   while work <= budget.left {
     ending = budget.share(work, (edit share) => round(edit share))
     if ending is not :out_of_budget { return ending }

@@ -2,11 +2,15 @@
 // does, and theirs can be followed one after another.
 
 import graph
-import ./book { Book, Flow, Recipe }
+import ./book { Book, Flow, Recipe, numbers_below }
 import ./draft { Run }
 
-// The numbers are those that its recipes have in the whole book.
-pub data Job { book: Book, numbers: List<Size> }
+// The numbers are those that its recipes have in the whole book, and likewise for its items.
+pub data Job { book: Book, numbers: List<Size>, items: List<Size> }
+
+pub fn undivided(book: Book) -> Job {
+  Job { book, numbers: numbers_below(book.recipes.size), items: numbers_below(book.items.size) }
+}
 
 pub fn Job.in_whole_book(self, runs: [Run]) -> List<Run> {
   runs.map(run => Run { ..run, recipe: @numbers[run.recipe] })
@@ -41,5 +45,9 @@ fn job_of(book: Book, nodes: [Int]) -> Job {
     Recipe { ..recipe, flows: recipe.flows.map(flow => Flow { ..flow, item: places[flow.item] }) }
   })
 
-  Job { book: Book { items: items.map(item => book.items[item]), recipes }, numbers }
+  Job {
+    book: Book { items: items.map(item => book.items[item]), recipes },
+    numbers,
+    items: items.map(item => Size(item)),
+  }
 }

@@ -11,6 +11,7 @@ import ./book { Book, Flow, Item, Recipe, numbers_below }
 import ./draft { Draft, Run, TooLarge }
 import ./free_circle { Worths }
 import ./inquiry { Question }
+import ./jobs { Job }
 import ./search { Ending, Vetted }
 import ./terms { Cost, Effort, Items, Quantity, Request }
 
@@ -46,8 +47,15 @@ fn Lack.of(take book: Book, take tolls: List<Toll>) -> Lack {
 }
 
 pub Lack is Question {
+  fn book(self) -> read Book { @book }
   fn answer(self) -> read Answer { @best }
   fn effort(self) -> Int { @book.effort() }
+
+  fn split(self, all: [Job]) -> List<Lack> {
+    all.map(job => Lack.of(job.book, job.items.map(item => @tolls[item])))
+  }
+
+  fn offer(edit self, runs: [Run], worths: Frozen<Worths>) -> Bool { @keep_if_better(runs, worths) }
 
   fn refine(edit self, edit budget: Budget) -> Ending {
     if @endings[0] is :out_of_budget {
@@ -81,7 +89,7 @@ fn Lack.minimize(edit self, aim: Aim, edit budget: Budget) -> Ending {
 
   found = outcome.best
     else return if outcome.ending is :finished { :overflowed } else { outcome.ending }
-  @keep_if_better(found.draft.runs.filter(run => run.recipe < @book.recipes.size), found.worths)
+  _ = @keep_if_better(found.draft.runs.filter(run => run.recipe < @book.recipes.size), found.worths)
 
   // The plan may fit in Ints at the aim's costs, but not at the real ones.
   is_lost = Whole(found.draft.cost).is_below(@reached(aim))
@@ -130,11 +138,15 @@ fn Lack.priced(self, price_of: fn(Toll) -> Cost?) -> Book {
   book
 }
 
-fn Lack.keep_if_better(edit self, runs: [Run], worths: Frozen<Worths>) {
-  found = listed(@book, @tolls, runs, worths) catch TooLarge(_) { return }
-  if not found.is_better_than(@best) { return }
-  if found.first_difference(@best) == 0 { @endings[1] = :out_of_budget }
-  @best = found
+// Returns whether the runs' answer fits in Ints.
+fn Lack.keep_if_better(edit self, runs: [Run], worths: Frozen<Worths>) -> Bool {
+  found = listed(@book, @tolls, runs, worths) catch TooLarge(_) { return false }
+  if found.is_better_than(@best) {
+    if found.first_difference(@best) == 0 { @endings[1] = :out_of_budget }
+    @best = found
+  }
+
+  not found.is_curtailed
 }
 
 // Buys what the runs are short of, and lists what can't be bought.

@@ -87,3 +87,9 @@ test "lines of one item panic if their sum is beyond an Int" {
   order = Order([], [Line("apple", Int.max_value()), Line("apple", 1)])
   expect tasks.isolated(() => fill(order)) fails tasks.StopReport { .. }
 }
+
+test "lines that each fit in 64 bits, but not together, are filled in order" {
+  recipes = ["a", "b", "c"].map(item => Recipe(item, [], [(item, 1)], cost: 1 << 61))
+  filled = fill(Order(recipes, [Line("a", 2), Line("b", 3), Line("c", 1)]))
+  expect filled.amounts == [2, 1, 0] and not filled.plan.is_finished
+}

@@ -137,3 +137,23 @@ test "no answer is better than a finished one" {
   expect tally.empty > 400 and tally.findable > 300 and tally.unfindable > 200
   expect tally.unfinished < 15 and tally.unknown < 40
 }
+
+test "hundreds of requests that share no items lack what they'd lack alone" {
+  set_time_limit(120s)
+
+  var rng = random.new(2), all = Question { request: Request([], []) }
+  var units = i128(0), effort = i128(0)
+  for job in 0..300 {
+    question = draw_question(worlds.small_shapes[job % 3], edit rng)
+    best = question.best_score() else continue
+    (units, effort) = (units + best.0, effort + best.1)
+    worlds.add_job(edit all.request, job, question.request)
+    for item in item_names(question.request) {
+      if question.effort_of(item) is some(each) { all.findable["{job}/{item}"] = each }
+    }
+  }
+
+  lacking = all.ask(makeorbuy.default_budget)
+  expect_enough(all.request, lacking)
+  expect all.score(lacking.items, 0) == (units, effort, 0)
+}

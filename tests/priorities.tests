@@ -106,3 +106,21 @@ test "no plan gives a line more without giving an earlier line less" {
 
   expect tally.full > 400 and tally.partial > 500 and tally.unfinished < 15 and tally.unknown < 40
 }
+
+test "hundreds of orders that share no items get what they'd get alone" {
+  set_time_limit(120s)
+
+  var rng = random.new(2), all = Request([], []), lines = List<Line>(), shortfalls = List<i128>()
+  for job in 0..300 {
+    order = draw_order(worlds.small_shapes[job % 3], edit rng)
+    best = best_score(order) else continue
+    worlds.add_job(edit all, job, request_for(order, []))
+    lines.append(order.lines.map(line => Line { ..line, item: "{job}/{line.item}" }))
+    shortfalls.extend(best[..order.lines.size])
+  }
+
+  order = Order { recipes: all.recipes, prices: all.prices, stock: all.stock, lines }
+  filled = fill(order)
+  expect_enough(order, filled)
+  expect score(order, filled.amounts, 0) == shortfalls + [i128(0)]
+}

@@ -4,7 +4,7 @@ import makeorbuy { Items, Recipe, Request, plan }
 import random
 import ../bench/factories { factory }
 import ./oracle { Tally, Truth, gains_from_nothing, truth_of }
-import ./worlds { Shape }
+import ./worlds { Shape, add_job }
 
 const costless = Shape {
   items: 5,
@@ -103,20 +103,6 @@ test "every one of thousands of tiny requests is settled" {
 
   tally = tally_of(tiny, 1, 20_000)
   expect tally.unfinished == 0 and tally.unknown == 0
-}
-
-fn for_job(job: Int, items: Items) -> Items {
-  Map.of(items.keys(), name => ("{job}/{name}", items[name]))
-}
-
-fn add_job(edit all: Request, job: Int, request: Request) {
-  for name, price in request.prices { all.prices["{job}/{name}"] = price }
-  for name, held in for_job(job, request.stock) { all.stock[name] = held }
-  for name, wanted in for_job(job, request.wants) { all.wants[name] = wanted }
-  for recipe in request.recipes {
-    (inputs, outputs) = (for_job(job, recipe.inputs), for_job(job, recipe.outputs))
-    all.recipes.push(Recipe { ..recipe, inputs, outputs })
-  }
 }
 
 // Tiny jobs that share no items, as one request. Its least cost is the sum of theirs.

@@ -55,3 +55,18 @@ pub fn Shape.draw(self, edit rng: Rng) -> Request {
 
   request
 }
+
+fn for_job(job: Int, items: Items) -> Items {
+  Map.of(items.keys(), name => ("{job}/{name}", items[name]))
+}
+
+// Adds a request whose items are renamed, so that it shares none with the rest.
+pub fn add_job(edit all: Request, job: Int, request: Request) {
+  for name, price in request.prices { all.prices["{job}/{name}"] = price }
+  for name, held in for_job(job, request.stock) { all.stock[name] = held }
+  for name, wanted in for_job(job, request.wants) { all.wants[name] = wanted }
+  for recipe in request.recipes {
+    (inputs, outputs) = (for_job(job, recipe.inputs), for_job(job, recipe.outputs))
+    all.recipes.push(Recipe { ..recipe, inputs, outputs })
+  }
+}
