@@ -1,6 +1,6 @@
 // An answer to what I can fill, or to what I lack.
 
-import ../linear/whole { Whole }
+import ../linear/whole { Whole, zero }
 import ./book { numbers_below }
 import ./search { Vetted }
 import ./terms { Cost, Quantity }
@@ -11,6 +11,8 @@ pub data Answer {
   shortfalls: List<Whole>,  // What it gives up, with the most important first.
   is_curtailed: Bool,       // It would buy more, if the cost would still fit in an Int.
 }
+
+pub fn Answer.is_complete(self) -> Bool { @shortfalls.all(short => short == zero) }
 
 pub fn Answer.is_better_than(self, other: Answer) -> Bool {
   match @first_difference(other) {

@@ -33,14 +33,18 @@ fn borrowed(flow: Flow) -> Int { min(flow.needs, flow.gives) }
 
 pub data GaveUp {}
 
+// What a recipe or an item had before a move.
+type Entry = recipe(Run) | item(Size, Int, Loans, F64)
+
 // The batches are for each recipe, and the other lists are for each item.
-type Auction {
+pub type Auction {
   batches: List<Int>,
   uses: List<List<Use>>,
   held: List<Int>,  // At the end of the plan, without any purchases. It may be negative.
   loans: List<Loans>,
   scarcity: List<F64>,
-  waiting: Set<Size>,  // The items that may be lacking.
+  waiting: Set<Size>,            // The items that may be lacking.
+  journal: List<Entry>? = none,  // It's only kept if moves may have to be taken back.
 }
 
 // The result may have batches to spare, for a Draft to drop.
@@ -64,6 +68,41 @@ fn Auction.new(book: Book) -> Auction {
     loans: List.filled(book.items.size, Loans {}),
     scarcity: List.filled(book.items.size, 1.0),
     waiting: Set.of(numbers_below(book.items.size)),
+  }
+}
+
+// Starts from runs that lack nothing.
+pub fn Auction.of_plan(book: Book, runs: [Run]) -> Auction fails TooLarge {
+  var auction = Auction(book)
+  for run in runs { auction.add(book, run) }
+  auction
+}
+
+// Covers a new lack of an item. If that fails, the moves have to be taken back.
+pub fn Auction.try_to_cover(edit self, book: Book, item: Size, edit budget: Budget) -> Bool {
+  (@waiting, @journal) = (Set.of([item]), some([]))
+  @settle(book, edit budget) catch _ { return false }
+  true
+}
+
+// Undoes the last try.
+pub fn Auction.take_back(edit self) {
+  for entry in reverse (@journal.take() else panic("there was a try")) {
+    match entry {
+      :recipe(run) => @batches[run.recipe] = run.batches
+      :item(at, held, loans, scarcity) => {
+        (@held[at], @loans[at], @scarcity[at]) = (held, loans, scarcity)
+      }
+    }
+  }
+}
+
+fn Auction.note(edit self, book: Book, recipe: Size) {
+  if edit @journal is some(entries) {
+    entries.push(:recipe(Run { recipe, batches: @batches[recipe] }))
+    for flow in book.recipes[recipe].flows {
+      entries.push(:item(flow.item, @held[flow.item], @loans[flow.item], @scarcity[flow.item]))
+    }
   }
 }
 
@@ -110,6 +149,7 @@ fn Auction.cover(edit self, book: Book, item: Size, edit budget: Budget) {
   if moves.peek() is none or @scarcity[item] > most_scarcity { fail GaveUp {} }
   while @lack(book, item) > 0 and moves.pop(is_better) is some(best) {
     move = @move(book, best.use, edit budget) else continue  // Less may be lacking by now.
+    @note(book, move.use.recipe)
     @scarcity[item] = max(@scarcity[item], move.harm * markup)
     @add(book, Run { recipe: move.use.recipe, batches: move.change })
   }
@@ -161,7 +201,7 @@ fn Auction.added_lack(self, book: Book, flow: Flow, change: Int) -> F64 {
 
 // Within a circle, the recipes take turns in the order that the first plan had, and never wait for
 // something that's sold.
-fn Auction.in_order(self, book: Book, first_plan: [Run], edit budget: Budget) -> List<Run> {
+pub fn Auction.in_order(self, book: Book, first_plan: [Run], edit budget: Budget) -> List<Run> {
   budget.spend(book.effort())
 
   var places = List.filled(book.recipes.size, 0)

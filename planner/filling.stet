@@ -1,7 +1,8 @@
 // Finds how much of each line of an order can be filled.
 //
 // It takes the lines in order, and asks the search for any plan that gives a line more than it has,
-// and the earlier ones as much as they have.
+// and the earlier ones as much as they have. In a large book that seldom ends, so it first guesses,
+// by serving the lines one at a time.
 
 import ../linear/budget { Budget, Spent }
 import ../linear/whole { Whole }
@@ -11,22 +12,20 @@ import ./draft { Draft, Run, TooLarge }
 import ./free_circle { Worths }
 import ./inquiry { Question }
 import ./jobs { Job }
+import ./rationing { Demand }
 import ./search { Ending, Vetted }
 import ./terms { Quantity }
-
-// A line in a Book's numbers.
-data Line { item: Size, quantity: Quantity, is_all_or_nothing: Bool }
 
 // The most that a line might get, while the earlier ones keep their amounts.
 data Ceiling { most: Int, is_for_size: Bool = false }  // It may be that more only overflows.
 
 // The book wants nothing, since that's up to the lines.
-pub type Filling { book: Book, lines: List<Line>, ceilings: List<Ceiling>, best: Answer }
+pub type Filling { book: Book, lines: List<Demand>, ceilings: List<Ceiling>, best: Answer }
 
 // The lines for 0 are left out, since the book may not have their items.
 pub fn Filling.new(book: Book, lines: [terms.Line]) -> Filling {
   numbers = Map.of(numbers_below(book.items.size), item => (book.items[item].name, item))
-  numbered = lines.filter(line => line.quantity > 0).map(line => Line {
+  numbered = lines.filter(line => line.quantity > 0).map(line => Demand {
     item: numbers[line.item],
     quantity: line.quantity,
     is_all_or_nothing: line.is_all_or_nothing,
@@ -45,7 +44,7 @@ pub fn amounts(lines: [terms.Line], best: Answer) -> List<Quantity> {
   all
 }
 
-fn Filling.of(take book: Book, take lines: List<Line>) -> Filling {
+fn Filling.of(take book: Book, take lines: List<Demand>) -> Filling {
   best = handed_out(book, lines, [], Frozen.of(Worths.of_no_recipes(book))) catch TooLarge(_) {
     panic("handing out stock always works")
   }
@@ -60,20 +59,26 @@ pub Filling is Question {
 
   // If jobs share a line's item, it's sold, and any of them can have the line.
   fn split(self, all: [Job]) -> List<Filling> {
-    var homes = Map<Size, (Size, Size)>(), lines = List.filled(all.size, List<Line>())
+    var homes = Map<Size, (Size, Size)>(), lines = List.filled(all.size, List<Demand>())
     for number, job in all {
       for place, item in job.items { homes[item] = (number, place) }
     }
 
     for line in @lines {
       (number, item) = homes[line.item]
-      lines[number].push(Line { ..line, item })
+      lines[number].push(Demand { ..line, item })
     }
 
     List.filled_by(all.size, number => Filling.of(all[number].book, lines[number]))
   }
 
   fn offer(edit self, runs: [Run], worths: Frozen<Worths>) -> Bool { @keep_if_better(runs, worths) }
+
+  fn guess(edit self, edit budget: Budget) {
+    first = numbers_below(@lines.size).first_where(at => @might_rise(at)) else return
+    (runs, amounts) = (copy @best.plan.draft.runs, copy @best.quantities[..first + 1])
+    @serve_rest(runs, amounts, edit budget) catch _ {}
+  }
 
   fn refine(edit self, edit budget: Budget) -> Ending {
     for at in 0..@lines.size {
@@ -99,6 +104,23 @@ fn Filling.size(self) -> Int { @book.effort() + 5 * @lines.size }
 
 fn Filling.might_rise(self, at: Size) -> Bool { @best.quantities[at] < @ceilings[at].most }
 
+// Starts from runs that can give the first lines these amounts. Serves the rest of the last of
+// those lines, and then the later ones in order.
+fn Filling.serve_rest(edit self, runs: [Run], amounts: [Quantity], edit budget: Budget) {
+  budget.spend(@size())
+  book = wanting(@book, @lines, amounts)
+  start = Draft.of(book, runs) else panic("the runs give these amounts")
+  var demands = copy @lines[amounts.size - 1..]
+  demands[0].quantity -= amounts[amounts.size - 1]
+  @consider(rationing.served(book, start.runs, demands, edit budget), edit budget)
+}
+
+// A guess may use a free circle, or lack something that isn't sold.
+fn Filling.consider(edit self, runs: [Run], edit budget: Budget) {
+  :cleared(worths) = free_circle.find(@book, draft.recipes_of(runs), edit budget) else return
+  if draft.purchases(@book, runs) is not none { _ = @keep_if_better(runs, worths) }
+}
+
 // Tries for one more, then two more, and so on, but never past halfway to the ceiling. A try that
 // isn't settled by half of the budget leaves the rest to the later lines.
 fn Filling.raise(edit self, at: Size, edit budget: Budget) fails Spent {
@@ -111,10 +133,15 @@ fn Filling.raise(edit self, at: Size, edit budget: Budget) fails Spent {
     amount = Int(@best.quantities[at])
     halfway = (@ceilings[at].most - amount).ceil_div(2)
     target = if line.is_all_or_nothing { line.quantity } else { amount + min(step, halfway) }
-    book = wanting(@book, @lines, @best.quantities[..at] + [Quantity(target)])
+    amounts = @best.quantities[..at] + [Quantity(target)]
+    book = wanting(@book, @lines, amounts)
     outcome = budget.share(budget.left / 2, (edit share) => search.any_plan(book, edit share))
     match outcome.best {
-      some(found) => _ = @keep_if_better(found.draft.runs, found.worths)
+      some(found) => {
+        // If the budget ends first, the plan is dropped, since it has nothing for the later lines.
+        @serve_rest(found.draft.runs, amounts, edit budget) catch TooLarge(_) {}
+        _ = @keep_if_better(found.draft.runs, found.worths)
+      }
       none => if outcome.ending is :out_of_budget { return }
     }
 
@@ -145,7 +172,7 @@ fn Filling.keep_if_better(edit self, runs: [Run], worths: Frozen<Worths>) -> Boo
 
 // Follows the runs, and gives each line in turn all that's left or can be bought for it. The runs
 // mustn't lack anything that isn't sold.
-fn handed_out(book: Book, lines: [Line], runs: [Run], worths: Frozen<Worths>) -> Answer
+fn handed_out(book: Book, lines: [Demand], runs: [Run], worths: Frozen<Worths>) -> Answer
     fails TooLarge {
   bought = draft.purchases(book, runs) else panic("the runs are a plan's")
   var held = draft.holdings_after(book, bought, runs), cost = Int(draft.cost_of(book, runs, bought))
@@ -172,7 +199,7 @@ fn handed_out(book: Book, lines: [Line], runs: [Run], worths: Frozen<Worths>) ->
 }
 
 // The book that wants these amounts for the first lines.
-fn wanting(book: Book, lines: [Line], amounts: [Quantity]) -> Book {
+fn wanting(book: Book, lines: [Demand], amounts: [Quantity]) -> Book {
   var wanted = List.filled(book.items.size, Quantity(0))
   for at, amount in amounts { wanted[lines[at].item] += amount }
   book.wanting(wanted)

@@ -5,7 +5,6 @@
 // one does, and never gives a worse answer.
 
 import ../linear/budget { Budget, Spent }
-import ../linear/whole { zero }
 import ./answer { Answer }
 import ./book { Book, numbers_below }
 import ./draft { Run }
@@ -27,7 +26,10 @@ pub trait Question: Owned {
   // Keeps the answer that these runs give, if it's better. Returns whether it fits in Ints.
   offer(edit self, runs: [Run], worths: Frozen<Worths>) -> Bool
 
-  // Looks for an answer with smaller shortfalls.
+  // Looks for an answer with smaller shortfalls, by means that suit a large book but prove nothing.
+  guess(edit self, edit budget: Budget)
+
+  // Searches for an answer with smaller shortfalls.
   refine(edit self, edit budget: Budget) -> Ending
 
   // Looks for a cheaper answer with the same shortfalls.
@@ -52,7 +54,7 @@ pub fn ask<Q: Question>(book: Book, work: Int, question: fn() -> Q) -> (Reply, B
   is_finished = pursue(edit asked, edit budget)
   best = asked.answer()
   if ordinary.best is some(found)
-      and (best.shortfalls.any(short => short != zero) or found.draft.cost < best.plan.draft.cost) {
+      and (not best.is_complete() or found.draft.cost < best.plan.draft.cost) {
     return (:ordinary(found), false)
   }
 
@@ -77,11 +79,21 @@ fn pursue<Q: Question>(edit question: Q, edit budget: Budget) -> Bool {
 
 fn refine_jobs<Q: Question>(edit question: Q, all: [Job], edit budget: Budget) -> Ending {
   var parts = question.split(all), open = numbers_below(all.size), has_overflowed = false
+
+  // The first guesses have a budget of their own, so that a plain question needs none.
+  free_work = 1_000_000 + 15 * question.effort()
+  for at, work in portions(parts.map(part => part.effort()), free_work) {
+    var allowance = Budget(min(work, longest_guess * parts[at].effort()))
+    if not parts[at].answer().is_complete() { parts[at].guess(edit allowance) }
+  }
+
+  if not gather(edit question, all, parts) { return :overflowed }
   in_rounds(question.effort(), edit budget, (edit round) => {
+    round.spend(2 * question.effort()) catch Spent(_) { panic("a round is longer than that") }
     for_cost = round.left / 5
     var still_open = List<Size>()
     for at, work in portions(open.map(job => parts[job].effort()), round.left - for_cost) {
-      match round.share(work, (edit share) => parts[open[at]].refine(edit share)) {
+      match round.share(work, (edit share) => take_turn(edit parts[open[at]], edit share)) {
         :finished => {}
         :overflowed => has_overflowed = true
         :out_of_budget => still_open.push(open[at])
@@ -89,7 +101,7 @@ fn refine_jobs<Q: Question>(edit question: Q, all: [Job], edit budget: Budget) -
     }
 
     open = still_open
-    if not gather(edit question, all, parts, edit round) { return :overflowed }
+    if not gather(edit question, all, parts) { return :overflowed }
     if open.is_empty() {
       return if has_overflowed { :overflowed } else { :finished }
     }
@@ -100,6 +112,18 @@ fn refine_jobs<Q: Question>(edit question: Q, all: [Job], edit budget: Budget) -
   })
 }
 
+// These are multiples of a job's effort. A shorter turn would be spent on setting up, and a longer
+// guess seldom does better.
+const shortest_turn = 20
+const longest_guess = 500
+
+fn take_turn<Q: Question>(edit part: Q, edit budget: Budget) -> Ending {
+  if part.answer().is_complete() { return :finished }
+  if budget.left < shortest_turn * part.effort() { return :out_of_budget }
+  if budget.left <= longest_guess * part.effort() { part.guess(edit budget) }
+  part.refine(edit budget)
+}
+
 // Half of the work is shared out by size, and half equally, since a small job can be hard.
 fn portions(efforts: [Int], work: Int) -> List<Int> {
   total = efforts.sum()
@@ -107,13 +131,12 @@ fn portions(efforts: [Int], work: Int) -> List<Int> {
 }
 
 // Follows the jobs' plans one after another. Returns false if they don't all fit in Ints.
-fn gather<Q: Question>(edit question: Q, all: [Job], parts: [Q], edit budget: Budget) -> Bool {
+fn gather<Q: Question>(edit question: Q, all: [Job], parts: [Q]) -> Bool {
   var runs = List<Run>()
   for at, job in all {
     runs.append(job.in_whole_book(parts[at].answer().plan.draft.runs))
   }
 
-  _ = budget.spend(2 * question.effort()) catch Spent(_) {}
   worths = Worths.of_jobs(question.book(), all, parts.map(part => part.answer().plan.worths))
   question.offer(runs, Frozen.of(worths))
 }

@@ -57,6 +57,8 @@ pub Lack is Question {
 
   fn offer(edit self, runs: [Run], worths: Frozen<Worths>) -> Bool { @keep_if_better(runs, worths) }
 
+  fn guess(edit self, edit _budget: Budget) {}
+
   fn refine(edit self, edit budget: Budget) -> Ending {
     if @endings[0] is :out_of_budget {
       @endings[0] =

@@ -1,21 +1,9 @@
 // Books without circles in which nothing is sold, so that the wants compete for the stock.
 
-import makeorbuy { Quantity, Recipe, Request, plan }
+import makeorbuy { Recipe, plan }
+import ../bench/games { game }
 import ../bench/workshops { Choice, Workshop }
 import ./oracle
-
-fn game(item_count: Int, raw_count: Int, held: Quantity) -> Request {
-  var request = Request([], [])
-  for k in 0..raw_count { request.stock["i{k}"] = held }
-  for k in item_count / 2..item_count { request.wants["i{k}"] = 1 }
-  for k in raw_count..item_count {
-    (plain, bulk) = (k % raw_count, (7 * k + 1) % raw_count)
-    request.recipes.push(Recipe("plain", [("i{k / 2}", 2), ("i{plain}", 3)], [("i{k}", 2)], 5))
-    request.recipes.push(Recipe("bulk", [("i{k / 3}", 3), ("i{bulk}", 5)], [("i{k}", 8)], 1))
-  }
-
-  request
-}
 
 test "a player who can buy nothing gets a plan" {
   set_time_limit(120s)

@@ -4,31 +4,10 @@
 import makeorbuy { Quantity, Recipe, Request, items, plan }
 import random { Rng }
 import ../bench/factories { factory }
+import ../bench/games { handles, with_parts }
 import ./helpers { summary }
 import ./oracle
 import ./worlds { up_to }
-
-fn handles(wanted: Quantity, steel: Quantity = 0) -> Request {
-  recipes = [
-    Recipe("oak", [("oak", 1), ("steel", steel)], [("handle", 1)], cost: 1),
-    Recipe("ash", [("ash", 1), ("steel", steel)], [("handle", 1)], cost: 2),
-  ]
-
-  Request(recipes, [("handle", wanted)], stock: [("oak", 3), ("ash", 10)])
-}
-
-// By themselves, they cost 150,000 at the least.
-fn with_parts(take request: Request) -> Request {
-  (request.prices["steel"], request.prices["brass"]) = (7, 9)
-  for at in 0..2500 {
-    part = "part {at}"
-    request.recipes.push(Recipe("of steel", [("steel", 3)], [(part, 2)], cost: 1))
-    request.recipes.push(Recipe("of brass", [("brass", 2)], [(part, 3)], cost: 2))
-    request.wants[part] = 7
-  }
-
-  request
-}
 
 test "handles are made of ash once the oak runs out" {
   expect 7 <= plan(handles(5), budget: 0).cost <= 10

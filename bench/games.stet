@@ -1,0 +1,39 @@
+// The books of the tickets' larger cases.
+
+import makeorbuy { Quantity, Recipe, Request }
+
+// Nothing is sold, and only the raw items are in stock. One of each of the last half is wanted.
+pub fn game(item_count: Int, raw_count: Int, held: Quantity) -> Request {
+  var request = Request([], [])
+  for k in 0..raw_count { request.stock["i{k}"] = held }
+  for k in item_count / 2..item_count { request.wants["i{k}"] = 1 }
+  for k in raw_count..item_count {
+    (plain, bulk) = (k % raw_count, (7 * k + 1) % raw_count)
+    request.recipes.push(Recipe("plain", [("i{k / 2}", 2), ("i{plain}", 3)], [("i{k}", 2)], 5))
+    request.recipes.push(Recipe("bulk", [("i{k / 3}", 3), ("i{bulk}", 5)], [("i{k}", 8)], 1))
+  }
+
+  request
+}
+
+pub fn handles(wanted: Quantity, steel: Quantity = 0) -> Request {
+  recipes = [
+    Recipe("oak", [("oak", 1), ("steel", steel)], [("handle", 1)], cost: 1),
+    Recipe("ash", [("ash", 1), ("steel", steel)], [("handle", 1)], cost: 2),
+  ]
+
+  Request(recipes, [("handle", wanted)], stock: [("oak", 3), ("ash", 10)])
+}
+
+// By themselves, they cost 150,000 at the least.
+pub fn with_parts(take request: Request) -> Request {
+  (request.prices["steel"], request.prices["brass"]) = (7, 9)
+  for at in 0..2500 {
+    part = "part {at}"
+    request.recipes.push(Recipe("of steel", [("steel", 3)], [(part, 2)], cost: 1))
+    request.recipes.push(Recipe("of brass", [("brass", 2)], [(part, 3)], cost: 2))
+    request.wants[part] = 7
+  }
+
+  request
+}

@@ -1,0 +1,68 @@
+// Asks more and more of a plan, one demand at a time, and has an auction mend it after each. A
+// demand that can't be mended is taken back and tried again smaller, so it costs the later ones
+// nothing but some budget.
+//
+// The auction only looks at totals, so its runs may have no order, or may use a free circle.
+
+import ../linear/budget { Budget }
+import ./auction { Auction }
+import ./book { Book, numbers_below }
+import ./draft { Run }
+import ./terms { Quantity }
+
+pub data Demand { item: Size, quantity: Quantity, is_all_or_nothing: Bool = false }
+
+// The book has the demands that have been met, among its wants.
+type Ration { book: Book, auction: Auction, most_patience: Int, failures: Int = 0 }
+
+// Meets as much of each demand as it can, with about half of the budget. The runs that it starts
+// from have to be a plan for the book.
+pub fn served(take book: Book, runs: [Run], demands: [Demand], edit budget: Budget) -> List<Run> {
+  budget.spend(book.effort())
+
+  var ration = Ration {
+    auction: Auction.of_plan(book, runs),
+    most_patience: 100 * book.effort(),
+    book,
+  }
+
+  budget.share(budget.left / 2, (edit share) => {
+    for demand in demands { ration.serve(demand, edit share) }
+  })
+
+  // The book has its last steps first.
+  likely_order =
+    numbers_below(ration.book.recipes.size).reversed().map(recipe => Run { recipe, batches: 0 })
+  ration.auction.in_order(ration.book, likely_order + runs, edit budget)
+}
+
+// If it can't have it all, it tries 1, and twice as much after each success until one fails. Then
+// it halves. That keeps the failures few, and they're what takes long.
+fn Ration.serve(edit self, demand: Demand, edit budget: Budget) {
+  if demand.quantity == 0 or @attempt(demand.item, demand.quantity, edit budget) { return }
+  if demand.is_all_or_nothing { return }
+
+  var hoped = demand.quantity - 1, step = 1
+  while hoped > 0 {
+    decreases hoped
+
+    units = min(step, hoped.ceil_div(2))
+    hoped = if @attempt(demand.item, units, edit budget) { hoped - units } else { units - 1 }
+    step = step.saturating_mul(2)
+  }
+}
+
+// An auction that has no plan to find takes all that it's allowed, so the more have failed, the
+// less of the budget the next one gets.
+fn Ration.attempt(edit self, item: Size, units: Quantity, edit budget: Budget) -> Bool {
+  patience = min(budget.left / (8 + 4 * @failures), @most_patience)
+  @book.items[item].wanted += units
+  if budget.share(patience, (edit share) => @auction.try_to_cover(@book, item, edit share)) {
+    return true
+  }
+
+  @auction.take_back()
+  @book.items[item].wanted -= units
+  @failures += 1
+  false
+}
