@@ -37,3 +37,12 @@ pub fn with_parts(take request: Request) -> Request {
 
   request
 }
+
+// Adds the stock for just 3 rings. They share an item with the rest, so they're no job by
+// themselves.
+pub fn with_rings(take request: Request) -> Request {
+  request.recipes.push(Recipe("ring", [("gem", 1), ("item 1", 1)], [("ring", 1)]))
+  request.stock["gem"] = 3
+  request.stock.get_or_insert("item 1", 0) += 3
+  request
+}

@@ -5,7 +5,7 @@
 // by serving the lines one at a time.
 
 import ../linear/budget { Budget, Spent }
-import ../linear/whole { Whole }
+import ../linear/whole { Whole, zero }
 import ./answer { Answer }
 import ./book { Book, numbers_below }
 import ./draft { Draft, Run, TooLarge }
@@ -78,6 +78,7 @@ pub Filling is Question {
     first = numbers_below(@lines.size).first_where(at => @might_rise(at)) else return
     (runs, amounts) = (copy @best.plan.draft.runs, copy @best.quantities[..first + 1])
     @serve_rest(runs, amounts, edit budget) catch _ {}
+    @plan_together(edit budget) catch _ {}
   }
 
   fn refine(edit self, edit budget: Budget) -> Ending {
@@ -113,6 +114,27 @@ fn Filling.serve_rest(edit self, runs: [Run], amounts: [Quantity], edit budget: 
   var demands = copy @lines[amounts.size - 1..]
   demands[0].quantity -= amounts[amounts.size - 1]
   @consider(rationing.served(book, start.runs, demands, edit budget), edit budget)
+}
+
+// Serving one line at a time wastes some stock, and pays little heed to cost. So this plans all the
+// lines at once, as if they were a request, apart from those that fall short even by themselves.
+// Those are served afterward.
+fn Filling.plan_together(edit self, edit budget: Budget) {
+  short = numbers_below(@lines.size).filter(at => @best.shortfalls[at] != zero)
+  are_met = budget.share(budget.left / 3, (edit share) => {
+    rationing.are_met_alone(@book, short.map(at => @lines[at]), edit share)
+  })
+
+  var amounts = @lines.map(line => line.quantity), hopeless = List<Demand>()
+  for at, line in short {
+    if are_met[at] { continue }
+    amounts[line] = 0
+    hopeless.push(@lines[line])
+  }
+
+  book = wanting(@book, @lines, amounts)
+  found = search.guessed_plan(book, edit budget) else return
+  @consider(rationing.served(book, found.draft.runs, hopeless, edit budget), edit budget)
 }
 
 // A guess may use a free circle, or lack something that isn't sold.

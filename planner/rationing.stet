@@ -18,14 +18,7 @@ type Ration { book: Book, auction: Auction, most_patience: Int, failures: Int = 
 // Meets as much of each demand as it can, with about half of the budget. The runs that it starts
 // from have to be a plan for the book.
 pub fn served(take book: Book, runs: [Run], demands: [Demand], edit budget: Budget) -> List<Run> {
-  budget.spend(book.effort())
-
-  var ration = Ration {
-    auction: Auction.of_plan(book, runs),
-    most_patience: 100 * book.effort(),
-    book,
-  }
-
+  var ration = Ration(book, runs, edit budget)
   budget.share(budget.left / 2, (edit share) => {
     for demand in demands { ration.serve(demand, edit share) }
   })
@@ -34,6 +27,21 @@ pub fn served(take book: Book, runs: [Run], demands: [Demand], edit budget: Budg
   likely_order =
     numbers_below(ration.book.recipes.size).reversed().map(recipe => Run { recipe, batches: 0 })
   ration.auction.in_order(ration.book, likely_order + runs, edit budget)
+}
+
+// Whether each demand could be met if there were no others.
+pub fn are_met_alone(take book: Book, demands: [Demand], edit budget: Budget) -> List<Bool> {
+  var ration = Ration(book, [], edit budget)
+  demands.map(demand => {
+    is_met = ration.attempt(demand.item, demand.quantity, edit budget)
+    if is_met { ration.take_back(demand.item, demand.quantity) }
+    is_met
+  })
+}
+
+fn Ration.new(take book: Book, runs: [Run], edit budget: Budget) -> Ration {
+  budget.spend(book.effort())
+  Ration { auction: Auction.of_plan(book, runs), most_patience: 100 * book.effort(), book }
 }
 
 // If it can't have it all, it tries 1, and twice as much after each success until one fails. Then
@@ -61,8 +69,12 @@ fn Ration.attempt(edit self, item: Size, units: Quantity, edit budget: Budget) -
     return true
   }
 
-  @auction.take_back()
-  @book.items[item].wanted -= units
+  @take_back(item, units)
   @failures += 1
   false
+}
+
+fn Ration.take_back(edit self, item: Size, units: Quantity) {
+  @auction.take_back()
+  @book.items[item].wanted -= units
 }

@@ -76,6 +76,13 @@ pub fn improved(book: Book, take start: Vetted?, edit budget: Budget) -> Outcome
   outcome
 }
 
+// The greedy plan, which an auction mends if need be.
+pub fn guessed_plan(book: Book, edit budget: Budget) -> Vetted? fails Spent {
+  if greedy_plan(book, edit budget) is some(found) { return found }
+  budget.spend(2 * book.effort())
+  mended_guess(book, edit budget)
+}
+
 fn greedy_plan(book: Book, edit budget: Budget) -> Vetted? {
   budget.spend(2 * book.effort())
   vetted(book, greedy.supplied(book, []), edit budget) catch TooLarge(_) { none }

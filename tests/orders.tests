@@ -1,8 +1,9 @@
 // What can I fill of an order that's too large for the search to finish?
 
-import makeorbuy { Filled, Line, Order, Quantity, Recipe, Request, fill }
-import ../bench/games { game, handles, with_parts }
-import ../bench/workshops { Workshop }
+import makeorbuy { Filled, Line, Order, Request, fill, plan }
+import ../bench/factories { factory }
+import ../bench/games { game, handles, with_parts, with_rings }
+import ../bench/workshops { Choice, Workshop }
 import ./priorities { expect_enough }
 
 // A line for each want, between these.
@@ -49,4 +50,33 @@ test "with too little stock, the lines that it was meant for are filled first" {
   filled = fill(order, budget: 0)
   expect filled.amounts[..again.size] == request.wants.values()
   expect filled.amounts[again.size..].sum() > 0 and short_lines(order, filled).size > 0
+}
+
+test "a hopeless line loses no other, though the stock is tight and they're tied together" {
+  set_time_limit(120s)
+
+  workshop = Workshop { recipe_count: each(200, 5000), most_wanted: 3, choice: each(Choice.all) }
+  var order = order_of(with_rings(workshop.draw(each(0..2))))
+  order.lines.insert(each(0, 1, 2) * order.lines.size / 2, Line("ring", 1000))
+  expect short_lines(order, fill(order)) == [("ring", 3)]
+}
+
+test "nor does a last line for as many as possible" {
+  set_time_limit(120s)
+
+  request = Workshop { recipe_count: 5000, most_wanted: 3, choice: :thriftiest }.draw(1)
+  order = order_of(request, last: [Line("item 2500", Int.max_value() - 3)])
+  expect short_lines(order, fill(order)).map(short => short.0) == ["item 2500"]
+}
+
+test "nor does it leave the rest dearer than the greedy plan" {
+  set_time_limit(120s)
+
+  var request = with_rings(factory(each(0..3), 3000, 10, tool_count: 5))
+  order = order_of(request, first: [Line("ring", 1000)])
+  filled = fill(order)
+  expect short_lines(order, filled) == [("ring", 3)]
+
+  request.wants["ring"] = 3
+  expect filled.plan.cost <= plan(request, budget: 0).cost
 }
