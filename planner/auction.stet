@@ -78,6 +78,9 @@ pub fn Auction.of_plan(book: Book, runs: [Run]) -> Auction fails TooLarge {
   auction
 }
 
+// The book's stock has to change along with it.
+pub fn Auction.restock(edit self, item: Size, change: Int) { @held[item] += change }
+
 // Covers a new lack of an item. If that fails, the moves have to be taken back.
 pub fn Auction.try_to_cover(edit self, book: Book, item: Size, edit budget: Budget) -> Bool {
   (@waiting, @journal) = (Set.of([item]), some([]))

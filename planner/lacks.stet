@@ -3,6 +3,9 @@
 // Any runs are an answer, with a list of whatever they're short of. To find the best, it has the
 // search minimize each aim in turn, in a copy of the book whose costs stand for that aim. The
 // earlier aims are held to what they've reached, as stock that finding an item uses up.
+//
+// In a large book that seldom ends. So it first guesses, by tracing the wants back greedily, and
+// then trying to do without each item on the list.
 
 import ../linear/budget { Budget, Spent }
 import ../linear/whole { Whole, zero }
@@ -10,8 +13,10 @@ import ./answer { Answer }
 import ./book { Book, Flow, Item, Recipe, numbers_below }
 import ./draft { Draft, Run, TooLarge }
 import ./free_circle { Worths }
+import ./greedy
 import ./inquiry { Question }
 import ./jobs { Job }
+import ./rationing { Demand }
 import ./search { Ending, Vetted }
 import ./terms { Cost, Effort, Items, Quantity, Request }
 
@@ -57,7 +62,16 @@ pub Lack is Question {
 
   fn offer(edit self, runs: [Run], worths: Frozen<Worths>) -> Bool { @keep_if_better(runs, worths) }
 
-  fn guess(edit self, edit _budget: Budget) {}
+  fn guess(edit self, edit budget: Budget) {
+    @trace(effort_price, edit budget) catch _ {}
+    if @reached(:unfindable) != zero {
+      @trace(dear_price, edit budget) catch _ {}
+    }
+
+    @do_without(:unfindable, edit budget) catch _ {}
+    @do_without(:effort, edit budget) catch _ {}
+    @replan(edit budget) catch _ {}
+  }
 
   fn refine(edit self, edit budget: Budget) -> Ending {
     if @endings[0] is :out_of_budget {
@@ -75,6 +89,57 @@ pub Lack is Question {
 
 fn Lack.reached(self, aim: Aim) -> Whole {
   if aim is :cost { Whole(@best.plan.draft.cost) } else { @best.shortfalls[Int(aim)] }
+}
+
+// What can't be found isn't to be had, beyond its stock.
+fn effort_price(toll: Toll, _item: Item) -> Cost? {
+  if toll.aim is :effort { toll.each } else { none }
+}
+
+// Or else it's very dear, so that a few units can stand in for many. It's less so if there's stock.
+fn dear_price(toll: Toll, item: Item) -> Cost? {
+  effort_price(toll, item) else Int.max_value() / Int(item.stock).saturating_add(1)
+}
+
+fn Lack.trace(edit self, price_of: fn(Toll, Item) -> Cost?, edit budget: Budget) {
+  budget.spend(2 * @book.effort())
+  @consider(greedy.supplied(@priced(price_of), []), edit budget)
+}
+
+// Adds the list to the stock, and takes back all that it can of the aim's items, with the greatest
+// toll first. To spare what can't be found, any effort is worth it.
+fn Lack.do_without(edit self, aim: Aim, edit budget: Budget) {
+  if @reached(aim) == zero { return }
+
+  budget.spend(@book.effort())
+  book = @restocked(if aim is :unfindable { @priced(effort_price) } else { @book })
+
+  var demands = List<Demand>()
+  for item, quantity in @best.quantities {
+    if quantity > 0 and @tolls[item].aim == aim {
+      demands.push(Demand { item, quantity, is_from_stock: true })
+    }
+  }
+
+  demands.sort_by(demand => -Int(@tolls[demand.item].each))
+  @consider(rationing.served(book, @best.plan.draft.runs, demands, edit budget), edit budget)
+}
+
+// The guesses so far have paid no heed to money.
+fn Lack.replan(edit self, edit budget: Budget) {
+  found = search.guessed_plan(@restocked(@book), edit budget) else return
+  _ = @keep_if_better(found.draft.runs, found.worths)
+}
+
+fn Lack.restocked(self, take book: Book) -> Book {
+  for item, quantity in @best.quantities { book.items[item].stock += quantity }
+  book
+}
+
+// A guess may use a free circle.
+fn Lack.consider(edit self, runs: [Run], edit budget: Budget) {
+  :cleared(worths) = free_circle.find(@book, draft.recipes_of(runs), edit budget) else return
+  _ = @keep_if_better(runs, worths)
 }
 
 fn Lack.minimize(edit self, aim: Aim, edit budget: Budget) -> Ending {
@@ -101,7 +166,7 @@ fn Lack.minimize(edit self, aim: Aim, edit budget: Budget) -> Ending {
 // The book in which a plan's cost is the aim, and the runs that find the best answer's list in it.
 // Its first items and recipes are the usual ones. Returns none if an earlier aim is beyond an Int.
 fn Lack.book_for(self, aim: Aim) -> (Book, List<Run>)? {
-  var book = @priced(toll => if toll.aim == aim { toll.each } else { 0 }), finds = List<Run>()
+  var book = @priced((toll, _) => if toll.aim == aim { toll.each } else { 0 }), finds = List<Run>()
   if aim is :cost { book = @book }
   for allowance in @best.shortfalls[..Int(aim)] {
     book.items.push(Item { name: "", price: none, stock: try allowance.to_int(), wanted: 0 })
@@ -130,11 +195,12 @@ fn Lack.book_for(self, aim: Aim) -> (Book, List<Run>)? {
 }
 
 // The book in which money is no object, and what isn't sold has a price that depends on its toll.
-fn Lack.priced(self, price_of: fn(Toll) -> Cost?) -> Book {
+fn Lack.priced(self, price_of: fn(Toll, Item) -> Cost?) -> Book {
   var book = copy @book
   for edit recipe in book.recipes { recipe.cost = 0 }
   for at, toll in @tolls {
-    book.items[at].price = if book.items[at].price is none { price_of(toll) } else { 0 }
+    item = @book.items[at]
+    book.items[at].price = if item.price is none { price_of(toll, item) } else { 0 }
   }
 
   book

@@ -10,9 +10,15 @@ import ./book { Book, numbers_below }
 import ./draft { Run }
 import ./terms { Quantity }
 
-pub data Demand { item: Size, quantity: Quantity, is_all_or_nothing: Bool = false }
+// It's to end with more of an item, or else to start with less. Those differ for a tool.
+pub data Demand {
+  item: Size,
+  quantity: Quantity,
+  is_all_or_nothing: Bool = false,
+  is_from_stock: Bool = false,
+}
 
-// The book has the demands that have been met, among its wants.
+// The book's wants and stock include the demands that have been met.
 type Ration { book: Book, auction: Auction, most_patience: Int, failures: Int = 0 }
 
 // Meets as much of each demand as it can, with about half of the budget. The runs that it starts
@@ -33,8 +39,8 @@ pub fn served(take book: Book, runs: [Run], demands: [Demand], edit budget: Budg
 pub fn are_met_alone(take book: Book, demands: [Demand], edit budget: Budget) -> List<Bool> {
   var ration = Ration(book, [], edit budget)
   demands.map(demand => {
-    is_met = ration.attempt(demand.item, demand.quantity, edit budget)
-    if is_met { ration.take_back(demand.item, demand.quantity) }
+    is_met = ration.attempt(demand, demand.quantity, edit budget)
+    if is_met { ration.take_back(demand, demand.quantity) }
     is_met
   })
 }
@@ -47,7 +53,7 @@ fn Ration.new(take book: Book, runs: [Run], edit budget: Budget) -> Ration {
 // If it can't have it all, it tries 1, and twice as much after each success until one fails. Then
 // it halves. That keeps the failures few, and they're what takes long.
 fn Ration.serve(edit self, demand: Demand, edit budget: Budget) {
-  if demand.quantity == 0 or @attempt(demand.item, demand.quantity, edit budget) { return }
+  if demand.quantity == 0 or @attempt(demand, demand.quantity, edit budget) { return }
   if demand.is_all_or_nothing { return }
 
   var hoped = demand.quantity - 1, step = 1
@@ -55,26 +61,35 @@ fn Ration.serve(edit self, demand: Demand, edit budget: Budget) {
     decreases hoped
 
     units = min(step, hoped.ceil_div(2))
-    hoped = if @attempt(demand.item, units, edit budget) { hoped - units } else { units - 1 }
+    hoped = if @attempt(demand, units, edit budget) { hoped - units } else { units - 1 }
     step = step.saturating_mul(2)
   }
 }
 
 // An auction that has no plan to find takes all that it's allowed, so the more have failed, the
 // less of the budget the next one gets.
-fn Ration.attempt(edit self, item: Size, units: Quantity, edit budget: Budget) -> Bool {
+fn Ration.attempt(edit self, demand: Demand, units: Quantity, edit budget: Budget) -> Bool {
   patience = min(budget.left / (8 + 4 * @failures), @most_patience)
-  @book.items[item].wanted += units
-  if budget.share(patience, (edit share) => @auction.try_to_cover(@book, item, edit share)) {
+  @tighten(demand, units)
+  if budget.share(patience, (edit share) => @auction.try_to_cover(@book, demand.item, edit share)) {
     return true
   }
 
-  @take_back(item, units)
+  @take_back(demand, units)
   @failures += 1
   false
 }
 
-fn Ration.take_back(edit self, item: Size, units: Quantity) {
+fn Ration.take_back(edit self, demand: Demand, units: Quantity) {
   @auction.take_back()
-  @book.items[item].wanted -= units
+  @tighten(demand, -units)
+}
+
+fn Ration.tighten(edit self, demand: Demand, units: Int) {
+  if demand.is_from_stock {
+    @book.items[demand.item].stock -= units
+    @auction.restock(demand.item, -units)
+  } else {
+    @book.items[demand.item].wanted += units
+  }
 }
