@@ -46,3 +46,14 @@ pub fn with_rings(take request: Request) -> Request {
   request.stock.get_or_insert("item 1", 0) += 3
   request
 }
+
+// Lets each item that's in stock or wanted be packed in boxes of 9. If a box unpacks to more than
+// that, it's a free circle.
+pub fn with_boxes(take request: Request, unpacked: Quantity) -> Request {
+  for item in request.stock.keys() + request.wants.keys() {
+    request.recipes.push(Recipe("pack", [(item, 9)], [("box of {item}", 1)]))
+    request.recipes.push(Recipe("unpack", [("box of {item}", 1)], [(item, unpacked)]))
+  }
+
+  request
+}

@@ -14,6 +14,7 @@ import ./inquiry { Question }
 import ./jobs { Job }
 import ./rationing { Demand }
 import ./search { Ending, Vetted }
+import ./straight
 import ./terms { Quantity }
 
 // The most that a line might get, while the earlier ones keep their amounts.
@@ -113,16 +114,17 @@ fn Filling.serve_rest(edit self, runs: [Run], amounts: [Quantity], edit budget: 
   start = Draft.of(book, runs) else panic("the runs give these amounts")
   var demands = copy @lines[amounts.size - 1..]
   demands[0].quantity -= amounts[amounts.size - 1]
-  @consider(rationing.served(book, start.runs, demands, edit budget), edit budget)
+  @serve(book, start.runs, demands, edit budget)
 }
 
 // Serving one line at a time wastes some stock, and pays little heed to cost. So this plans all the
 // lines at once, as if they were a request, apart from those that fall short even by themselves.
 // Those are served afterward.
 fn Filling.plan_together(edit self, edit budget: Budget) {
+  simple = straight.straightened(@book, [], edit budget) else @book
   short = numbers_below(@lines.size).filter(at => @best.shortfalls[at] != zero)
   are_met = budget.share(budget.left / 3, (edit share) => {
-    rationing.are_met_alone(@book, short.map(at => @lines[at]), edit share)
+    rationing.are_met_alone(simple, [], short.map(at => @lines[at]), edit share)
   })
 
   var amounts = @lines.map(line => line.quantity), hopeless = List<Demand>()
@@ -132,15 +134,16 @@ fn Filling.plan_together(edit self, edit budget: Budget) {
     hopeless.push(@lines[line])
   }
 
-  book = wanting(@book, @lines, amounts)
-  found = search.guessed_plan(book, edit budget) else return
-  @consider(rationing.served(book, found.draft.runs, hopeless, edit budget), edit budget)
+  found = search.guessed_plan(wanting(simple, @lines, amounts), edit budget) else return
+  @serve(wanting(@book, @lines, amounts), found.draft.runs, hopeless, edit budget)
 }
 
-// A guess may use a free circle, or lack something that isn't sold.
-fn Filling.consider(edit self, runs: [Run], edit budget: Budget) {
-  :cleared(worths) = free_circle.find(@book, draft.recipes_of(runs), edit budget) else return
-  if draft.purchases(@book, runs) is not none { _ = @keep_if_better(runs, worths) }
+fn Filling.serve(edit self, book: Book, runs: [Run], demands: [Demand], edit budget: Budget) {
+  rationing.propose(book, runs, demands, edit budget, (proposal, edit rest) => {
+    :cleared(worths) = free_circle.find(@book, draft.recipes_of(proposal), edit rest) else return
+    is_enough = (draft.purchases(@book, proposal) is not none) catch TooLarge(_) { false }
+    if is_enough { _ = @keep_if_better(proposal, worths) }
+  })
 }
 
 // Tries for one more, then two more, and so on, but never past halfway to the ceiling. A try that

@@ -37,6 +37,9 @@ pub fn supplied(book: Book, runs: [Run]) -> List<Run> fails TooLarge {
   chosen.reversed() + runs
 }
 
+// The items that can be had, each after those that its source makes it from.
+pub fn obtained_items(book: Book) -> List<Size> { best_offers(book).keys() }
+
 // Settles one item at a time, as Dijkstra's algorithm does. A recipe only makes offers once all of
 // its inputs are settled, so the result has each item after its inputs, and has no circles.
 fn best_offers(book: Book) -> Map<Size, Offer> {

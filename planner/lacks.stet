@@ -18,6 +18,7 @@ import ./inquiry { Question }
 import ./jobs { Job }
 import ./rationing { Demand }
 import ./search { Ending, Vetted }
+import ./straight
 import ./terms { Cost, Effort, Items, Quantity, Request }
 
 // What's minimized, in order. The first two are an answer's shortfalls.
@@ -70,7 +71,12 @@ pub Lack is Question {
 
     @do_without(:unfindable, edit budget) catch _ {}
     @do_without(:effort, edit budget) catch _ {}
-    @replan(edit budget) catch _ {}
+    budget.share(budget.left / 3 * 2, (edit share) => {
+      @plan_together(edit share) catch _ {}
+    })
+
+    // None of those paid any heed to money.
+    @replan(@list(), edit budget) catch _ {}
   }
 
   fn refine(edit self, edit budget: Budget) -> Ending {
@@ -106,33 +112,52 @@ fn Lack.trace(edit self, price_of: fn(Toll, Item) -> Cost?, edit budget: Budget)
   @consider(greedy.supplied(@priced(price_of), []), edit budget)
 }
 
-// Adds the list to the stock, and takes back all that it can of the aim's items, with the greatest
-// toll first. To spare what can't be found, any effort is worth it.
+// Adds the list to the stock, and takes back all that it can of the aim's items. To spare what
+// can't be found, any effort is worth it.
 fn Lack.do_without(edit self, aim: Aim, edit budget: Budget) {
   if @reached(aim) == zero { return }
 
   budget.spend(@book.effort())
-  book = @restocked(if aim is :unfindable { @priced(effort_price) } else { @book })
-
-  var demands = List<Demand>()
-  for item, quantity in @best.quantities {
-    if quantity > 0 and @tolls[item].aim == aim {
-      demands.push(Demand { item, quantity, is_from_stock: true })
-    }
-  }
-
-  demands.sort_by(demand => -Int(@tolls[demand.item].each))
-  @consider(rationing.served(book, @best.plan.draft.runs, demands, edit budget), edit budget)
+  book = if aim is :unfindable { @priced(effort_price) } else { @book }
+  demands = @list().filter(demand => @tolls[demand.item].aim == aim)
+  runs = copy @best.plan.draft.runs
+  rationing.propose(restocked(book, @list()), runs, demands, edit budget, (proposal, edit rest) => {
+    @consider(proposal, edit rest)
+  })
 }
 
-// The guesses so far have paid no heed to money.
-fn Lack.replan(edit self, edit budget: Budget) {
-  found = search.guessed_plan(@restocked(@book), edit budget) else return
-  _ = @keep_if_better(found.draft.runs, found.worths)
+// Taking back one item at a time can get stuck when stock is tight. So this plans afresh, with only
+// those items of the list that the plan can't do without even when it has all the others.
+fn Lack.plan_together(edit self, edit budget: Budget) {
+  (list, runs) = (@list(), @best.plan.draft.runs)
+  book = restocked(@book, list)
+  simple = straight.straightened(book, runs, edit budget) else book
+  are_spare = budget.share(budget.left / 3, (edit share) => {
+    rationing.are_met_alone(simple, runs, list, edit share)
+  })
+
+  if not are_spare.has(true) { return }
+  @replan(numbers_below(list.size).filter(at => not are_spare[at]).map(at => list[at]), edit budget)
 }
 
-fn Lack.restocked(self, take book: Book) -> Book {
-  for item, quantity in @best.quantities { book.items[item].stock += quantity }
+// Plans as for an ordinary request, with this much more in stock.
+fn Lack.replan(edit self, list: [Demand], edit budget: Budget) {
+  book = restocked(@book, list)
+  simple = straight.straightened(book, [], edit budget) else book
+  found = search.guessed_plan(simple, edit budget) else return
+  @consider(found.draft.runs, edit budget)
+}
+
+// The best answer's list, with the greatest toll first.
+fn Lack.list(self) -> List<Demand> {
+  numbers_below(@tolls.size)
+    .filter(item => @best.quantities[item] > 0)
+    .sorted_by(item => -Int(@tolls[item].each))
+    .map(item => Demand { item, quantity: @best.quantities[item], is_from_stock: true })
+}
+
+fn restocked(take book: Book, list: [Demand]) -> Book {
+  for entry in list { book.items[entry.item].stock += entry.quantity }
   book
 }
 

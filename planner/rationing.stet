@@ -2,12 +2,13 @@
 // demand that can't be mended is taken back and tried again smaller, so it costs the later ones
 // nothing but some budget.
 //
-// The auction only looks at totals, so its runs may have no order, or may use a free circle.
+// The auction only looks at totals, so a proposal may have no order, or may use a free circle.
 
-import ../linear/budget { Budget }
+import ../linear/budget { Budget, Spent }
 import ./auction { Auction }
 import ./book { Book, numbers_below }
 import ./draft { Run }
+import ./straight
 import ./terms { Quantity }
 
 // It's to end with more of an item, or else to start with less. Those differ for a tool.
@@ -21,9 +22,32 @@ pub data Demand {
 // The book's wants and stock include the demands that have been met.
 type Ration { book: Book, auction: Auction, most_patience: Int, failures: Int = 0 }
 
-// Meets as much of each demand as it can, with about half of the budget. The runs that it starts
-// from have to be a plan for the book.
-pub fn served(take book: Book, runs: [Run], demands: [Demand], edit budget: Budget) -> List<Run> {
+// Meets as much of each demand as it can, starting from runs that are a plan for the book. If there
+// are circles it does without them first, so that there's a proposal that works.
+pub fn propose(
+  book: Book,
+  runs: [Run],
+  demands: [Demand],
+  edit budget: Budget,
+  consider: fn([Run], edit Budget) fails Spent,
+) {
+  if straight.straightened(book, runs, edit budget) is some(simpler) {
+    (proposal, are_all_met) = served(simpler, runs, demands, edit budget)
+    consider(proposal, edit budget)
+    if are_all_met { return }
+  }
+
+  (proposal, _) = served(book, runs, demands, edit budget)
+  consider(proposal, edit budget)
+}
+
+// The demands get half of the budget. Returns whether they were all met, too.
+fn served(
+  take book: Book,
+  runs: [Run],
+  demands: [Demand],
+  edit budget: Budget,
+) -> (List<Run>, Bool) {
   var ration = Ration(book, runs, edit budget)
   budget.share(budget.left / 2, (edit share) => {
     for demand in demands { ration.serve(demand, edit share) }
@@ -32,12 +56,17 @@ pub fn served(take book: Book, runs: [Run], demands: [Demand], edit budget: Budg
   // The book has its last steps first.
   likely_order =
     numbers_below(ration.book.recipes.size).reversed().map(recipe => Run { recipe, batches: 0 })
-  ration.auction.in_order(ration.book, likely_order + runs, edit budget)
+  (ration.auction.in_order(ration.book, likely_order + runs, edit budget), ration.failures == 0)
 }
 
 // Whether each demand could be met if there were no others.
-pub fn are_met_alone(take book: Book, demands: [Demand], edit budget: Budget) -> List<Bool> {
-  var ration = Ration(book, [], edit budget)
+pub fn are_met_alone(
+  take book: Book,
+  runs: [Run],
+  demands: [Demand],
+  edit budget: Budget,
+) -> List<Bool> {
+  var ration = Ration(book, runs, edit budget)
   demands.map(demand => {
     is_met = ration.attempt(demand, demand.quantity, edit budget)
     if is_met { ration.take_back(demand, demand.quantity) }

@@ -1,8 +1,8 @@
 // What can I fill of an order that's too large for the search to finish?
 
-import makeorbuy { Filled, Line, Order, Request, fill, plan }
+import makeorbuy { Filled, Line, Order, Recipe, Request, fill, plan }
 import ../bench/factories { factory }
-import ../bench/games { game, handles, with_parts, with_rings }
+import ../bench/games { game, handles, with_boxes, with_parts, with_rings }
 import ../bench/workshops { Choice, Workshop }
 import ./priorities { expect_enough }
 
@@ -79,4 +79,23 @@ test "nor does it leave the rest dearer than the greedy plan" {
 
   request.wants["ring"] = 3
   expect filled.plan.cost <= plan(request, budget: 0).cost
+}
+
+test "circles that no plan may use don't lose an order" {
+  set_time_limit(120s)
+
+  request = Workshop { recipe_count: each(200, 2000), most_wanted: 3, choice: :thriftiest }.draw(1)
+  order = order_of(with_rings(with_boxes(request, each(9, 10))), first: [Line("ring", 1000)])
+  expect short_lines(order, fill(order)) == [("ring", 3)]
+}
+
+test "a large order still gets what only a circle can give it" {
+  set_time_limit(120s)
+
+  var request = with_rings(factory(1, 3000, 10, tool_count: 5))
+  request.recipes.push(Recipe("sow", [("seed", 1), ("item 1", 1)], [("plant", 1)]))
+  request.recipes.push(Recipe("reap", [("plant", 1)], [("seed", 3)]))
+  request.stock["seed"] = 1
+  order = order_of(request, first: [Line("ring", 1000)], last: [Line("seed", 1000)])
+  expect short_lines(order, fill(order)) == [("ring", 3)]
 }

@@ -2,7 +2,7 @@
 
 import makeorbuy { Effort, Items, Recipe, Request, items, lack, plan }
 import ../bench/factories { factory }
-import ../bench/games { game, handles, with_parts, with_rings }
+import ../bench/games { game, handles, with_boxes, with_parts, with_rings }
 import ../bench/workshops { Choice, Workshop }
 import ./lists { expect_enough }
 
@@ -83,4 +83,14 @@ test "a missing gem doesn't leave the rest dearer than the greedy plan" {
 
   request.stock["gem"] = 4
   expect lacking.plan.cost <= plan(request, budget: 0).cost
+}
+
+test "circles that no plan may use don't lengthen the list" {
+  set_time_limit(120s)
+
+  workshop = Workshop { recipe_count: each(200, 2000), most_wanted: 3, choice: :thriftiest }
+  var request = with_rings(with_boxes(workshop.draw(1), each(9, 10)))
+  request.wants["ring"] = 4
+  request.stock["item 1"] += 1
+  expect lack(request).items == items([("gem", 1)])
 }
