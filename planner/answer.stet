@@ -9,7 +9,7 @@ pub data Answer {
   quantities: List<Quantity>,  // What each line gets, or what's lacking of each item.
   plan: Vetted,
   shortfalls: List<Whole>,  // What it gives up, with the most important first.
-  is_curtailed: Bool,       // It would buy more, if the cost would still fit in an Int.
+  is_curtailed: Bool,       // It would buy more, if its numbers would still fit in Ints.
 }
 
 pub fn Answer.is_complete(self) -> Bool { @shortfalls.all(short => short == zero) }

@@ -43,8 +43,10 @@ pub type Auction {
   held: List<Int>,  // At the end of the plan, without any purchases. It may be negative.
   loans: List<Loans>,
   scarcity: List<F64>,
-  waiting: Set<Size>,            // The items that may be lacking.
-  journal: List<Entry>? = none,  // It's only kept if moves may have to be taken back.
+  waiting: Set<Size>,  // The items that may be lacking.
+  // These are only kept by an auction that makes tries, which may have to be taken back.
+  journal: List<Entry>? = none,
+  makers: List<List<Use>> = [],
 }
 
 // The result may have batches to spare, for a Draft to drop.
@@ -75,6 +77,7 @@ fn Auction.new(book: Book) -> Auction {
 pub fn Auction.of_plan(book: Book, runs: [Run]) -> Auction fails TooLarge {
   var auction = Auction(book)
   for run in runs { auction.add(book, run) }
+  auction.makers = auction.uses.map(uses => uses.filter(use => use.flow.gain() > 0))
   auction
 }
 
@@ -86,6 +89,16 @@ pub fn Auction.try_to_cover(edit self, book: Book, item: Size, edit budget: Budg
   (@waiting, @journal) = (Set.of([item]), some([]))
   @settle(book, edit budget) catch _ { return false }
   true
+}
+
+// The batches that the last try added, or took away.
+pub fn Auction.changes(self) -> List<Run> {
+  var before = Map<Size, Int>()
+  for entry in reverse (@journal else panic("there was a try")) {
+    if entry is :recipe(run) { before[run.recipe] = run.batches }
+  }
+
+  before.map((recipe, batches) => Run { recipe, batches: @batches[recipe] - batches })
 }
 
 // Undoes the last try.
@@ -146,9 +159,13 @@ fn Auction.settle(edit self, book: Book, edit budget: Budget) {
 
 // Thousands of recipes may have to give up one item, so they're all ranked in one go.
 fn Auction.cover(edit self, book: Book, item: Size, edit budget: Budget) {
-  budget.spend(10 + @uses[item].size)
+  // Most tries are short, and mustn't each go through all the users of a common ingredient.
+  is_hasty =
+    @journal is some(entries) and entries.size < @uses[item].size and not @makers[item].is_empty()
+  uses = if is_hasty { @makers[item][..] } else { @uses[item][..] }
+  budget.spend(10 + uses.size)
 
-  var moves = Heap.of(@uses[item].filter_map(use => @move(book, use, edit budget)), is_better)
+  var moves = Heap.of(uses.filter_map(use => @move(book, use, edit budget)), is_better)
   if moves.peek() is none or @scarcity[item] > most_scarcity { fail GaveUp {} }
   while @lack(book, item) > 0 and moves.pop(is_better) is some(best) {
     move = @move(book, best.use, edit budget) else continue  // Less may be lacking by now.

@@ -91,6 +91,19 @@ pub fn holdings_after(book: Book, bought: [Quantity], runs: [Run]) -> List<Int> 
   held
 }
 
+// How much more of each item could be bought before its total is beyond an Int.
+pub fn room_to_buy(book: Book, bought: [Quantity], runs: [Run]) -> List<Quantity> {
+  var room = starting_holdings(book, bought).map(held => Quantity(Int.max_value() - held))
+  for run in runs {
+    for flow in book.recipes[run.recipe].flows {
+      made = i128(run.batches) * max(flow.gain(), 0)
+      room[flow.item] = Quantity(max(room[flow.item] - made, 0))
+    }
+  }
+
+  room
+}
+
 // Goes from the last run to the first, and keeps as few batches of each as the later ones need.
 fn without_spare_batches(book: Book, runs: [Run], bought: [Quantity]) -> List<Run> fails TooLarge {
   var held = holdings_after(book, bought, runs), needed = wanted(book), kept = List<Run>()

@@ -201,13 +201,18 @@ fn handed_out(book: Book, lines: [Demand], runs: [Run], worths: Frozen<Worths>) 
     fails TooLarge {
   bought = draft.purchases(book, runs) else panic("the runs are a plan's")
   var held = draft.holdings_after(book, bought, runs), cost = Int(draft.cost_of(book, runs, bought))
-  var amounts = List<Quantity>(), is_curtailed = false
+  var room = draft.room_to_buy(book, bought, runs), amounts = List<Quantity>(), is_curtailed = false
   for line in lines {
     price = book.items[line.item].price
     on_hand = min(held[line.item], line.quantity)
-    affordable = on_hand + answer.affordable(line.quantity - on_hand, price, cost)
+    affordable =
+      on_hand + answer.affordable(min(line.quantity - on_hand, room[line.item]), price, cost)
     amount = if line.is_all_or_nothing and affordable < line.quantity { 0 } else { affordable }
-    if price is some(each) and amount > on_hand { cost += (amount - on_hand) * each }
+    if price is some(each) and amount > on_hand {
+      cost += (amount - on_hand) * each
+      room[line.item] -= amount - on_hand
+    }
+
     if price is not none and amount < line.quantity { is_curtailed = true }
     held[line.item] -= min(amount, on_hand)
     amounts.push(amount)

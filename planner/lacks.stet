@@ -118,8 +118,15 @@ fn Lack.do_without(edit self, aim: Aim, edit budget: Budget) {
   if @reached(aim) == zero { return }
 
   budget.spend(@book.effort())
-  book = if aim is :unfindable { @priced(effort_price) } else { @book }
-  demands = @list().filter(demand => @tolls[demand.item].aim == aim)
+  book = Book {
+    ..@book,
+    items: if aim is :unfindable { @priced(effort_price).items } else { @book.items },
+  }
+
+  demands = @list().filter(entry => {
+    @tolls[entry.item].aim == aim and @book.items[entry.item].price is none
+  })
+
   runs = copy @best.plan.draft.runs
   rationing.propose(restocked(book, @list()), runs, demands, edit budget, (proposal, edit rest) => {
     @consider(proposal, edit rest)
@@ -148,11 +155,11 @@ fn Lack.replan(edit self, list: [Demand], edit budget: Budget) {
   @consider(found.draft.runs, edit budget)
 }
 
-// The best answer's list, with the greatest toll first.
+// The best answer's list, with the greatest toll first, and then the fewest units.
 fn Lack.list(self) -> List<Demand> {
   numbers_below(@tolls.size)
     .filter(item => @best.quantities[item] > 0)
-    .sorted_by(item => -Int(@tolls[item].each))
+    .sorted_by(item => (-Int(@tolls[item].each), @best.quantities[item]))
     .map(item => Demand { item, quantity: @best.quantities[item], is_from_stock: true })
 }
 

@@ -19,8 +19,21 @@ pub data Demand {
   is_from_stock: Bool = false,
 }
 
+// One demand that's too large for an Int would lose the whole proposal, so it's cut short of that.
+// That leaves room for the ordinary ones.
+const most_bulk = 9e18
+const ordinary_bulk = 1e12
+
 // The book's wants and stock include the demands that have been met.
-type Ration { book: Book, auction: Auction, most_patience: Int, failures: Int = 0 }
+type Ration {
+  book: Book,
+  auction: Auction,
+  bulk: F64,
+  most_patience: Int,
+  least_patience: Int = 0,
+  reserved: Int = 0,  // The budget that's kept for the later demands.
+  failures: Int = 0,
+}
 
 // Meets as much of each demand as it can, starting from runs that are a plan for the book. If there
 // are circles it does without them first, so that there's a proposal that works.
@@ -50,6 +63,7 @@ fn served(
 ) -> (List<Run>, Bool) {
   var ration = Ration(book, runs, edit budget)
   budget.share(budget.left / 2, (edit share) => {
+    ration.reserve(demands.size, share)
     for demand in demands { ration.serve(demand, edit share) }
   })
 
@@ -67,21 +81,38 @@ pub fn are_met_alone(
   edit budget: Budget,
 ) -> List<Bool> {
   var ration = Ration(book, runs, edit budget)
+  ration.reserve(demands.size, budget)
   demands.map(demand => {
+    bulk = ration.bulk
+    ration.reserved -= 2 * ration.least_patience
     is_met = ration.attempt(demand, demand.quantity, edit budget)
     if is_met { ration.take_back(demand, demand.quantity) }
+    ration.bulk = bulk
     is_met
   })
 }
 
 fn Ration.new(take book: Book, runs: [Run], edit budget: Budget) -> Ration {
   budget.spend(book.effort())
-  Ration { auction: Auction.of_plan(book, runs), most_patience: 100 * book.effort(), book }
+  Ration {
+    auction: Auction.of_plan(book, runs),
+    most_patience: 100 * book.effort(),
+    bulk: bulk_of(book, runs),
+    book,
+  }
+}
+
+// Half of the budget is kept for two tries at each demand, so that thousands of hopeless ones can't
+// starve an easy one.
+fn Ration.reserve(edit self, count: Size, budget: Budget) {
+  @least_patience = budget.left / (4 * max(count, 1))
+  @reserved = 2 * count * @least_patience
 }
 
 // If it can't have it all, it tries 1, and twice as much after each success until one fails. Then
 // it halves. That keeps the failures few, and they're what takes long.
 fn Ration.serve(edit self, demand: Demand, edit budget: Budget) {
+  @reserved -= 2 * @least_patience
   if demand.quantity == 0 or @attempt(demand, demand.quantity, edit budget) { return }
   if demand.is_all_or_nothing { return }
 
@@ -98,10 +129,15 @@ fn Ration.serve(edit self, demand: Demand, edit budget: Budget) {
 // An auction that has no plan to find takes all that it's allowed, so the more have failed, the
 // less of the budget the next one gets.
 fn Ration.attempt(edit self, demand: Demand, units: Quantity, edit budget: Budget) -> Bool {
-  patience = min(budget.left / (8 + 4 * @failures), @most_patience)
+  spare = max(budget.left - @reserved, 0)
+  patience = min(min(spare, @least_patience + spare / (6 + 3 * @failures)), @most_patience)
   @tighten(demand, units)
   if budget.share(patience, (edit share) => @auction.try_to_cover(@book, demand.item, edit share)) {
-    return true
+    added = bulk_of(@book, @auction.changes())
+    if added < ordinary_bulk or @bulk + added < most_bulk {
+      @bulk += added
+      return true
+    }
   }
 
   @take_back(demand, units)
@@ -121,4 +157,19 @@ fn Ration.tighten(edit self, demand: Demand, units: Int) {
   } else {
     @book.items[demand.item].wanted += units
   }
+}
+
+// No less than these runs' cost if they bought all that they use up, or their total of any item.
+fn bulk_of(book: Book, runs: [Run]) -> F64 {
+  var bulk = 0.0
+  for run in runs {
+    recipe = book.recipes[run.recipe]
+    bulk += F64(run.batches) * F64(recipe.cost)
+    for flow in recipe.flows {
+      each = if flow.gain() < 0 { max(book.items[flow.item].price else 1, 1) } else { 1 }
+      bulk += F64(run.batches) * F64(flow.gain().abs()) * F64(each)
+    }
+  }
+
+  bulk
 }

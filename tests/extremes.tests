@@ -1,12 +1,14 @@
 // The planner has to give the right answer, and never panic, however large the numbers are.
 
-import makeorbuy { Cost, Quantity, Recipe, Request, items, plan }
+import makeorbuy { Cost, Effort, Line, Order, Quantity, Recipe, Request, fill, items, lack, plan }
 import random
 import sim
 import tasks
 import ./helpers { summary }
 import ./leaps
+import ./lists
 import ./oracle
+import ./priorities
 
 const names: List<Text> = ["a", "b", "c", "d"]
 
@@ -168,4 +170,62 @@ test "a recipe with thousands of inputs and outputs needs little memory" {
   request = Request { recipes: [recipe], stock: parts, wants: items([("good 0", 1)]) }
   found = tasks.isolated(limits: tasks.Limits { memory: 32 << 20 }, () => plan(request, budget: 0))
   expect summary(found) == "trade x1"
+}
+
+// A line for each want. The larger ones are split in two.
+fn order_of(request: Request) -> Order {
+  lines = request.wants.map((item, wanted) => Line(item, wanted / 2, wanted % 3 == 0))
+    + request.wants.map((item, wanted) => Line(item, wanted - wanted / 2))
+  Order { recipes: request.recipes, prices: request.prices, stock: request.stock, lines }
+}
+
+// Returns how many of the two answers are finished.
+fn expect_answers(request: Request, findable: [(Str, Effort)]) -> Int {
+  order = order_of(request)
+  (first, filled) = (fill(order, budget: 0), fill(order, budget: 100_000))
+  priorities.expect_enough(order, first)
+  priorities.expect_enough(order, filled)
+  expect filled.amounts >= first.amounts
+
+  lacking = lack(request, findable, budget: 100_000)
+  lists.expect_enough(request, lack(request, findable, budget: 0))
+  lists.expect_enough(request, lacking)
+
+  // If there's a plan, however large, then an answer that falls short isn't the best.
+  if oracle.truth_of(request, most_needs: 60) is :least(_)
+      or leaps.least_cost(request) is not none {
+    expect not lacking.plan.is_finished or lacking.items.is_empty()
+    expect not filled.plan.is_finished or filled.amounts == order.lines.map(line => line.quantity)
+  }
+
+  [filled.plan, lacking.plan].count(found => found.is_finished)
+}
+
+test "both questions get an answer that's enough, however large the numbers are" {
+  set_time_limit(120s)
+
+  var rng = random.new(3), finished = 0
+  for _ in 0..10_000 {
+    request = huge_request(edit rng)
+    efforts = some_items(edit rng).filter((_, effort) => effort > 0)
+    finished += expect_answers(request, efforts.map((item, effort) => (item[..], Effort(effort))))
+  }
+
+  expect finished > 14_000
+}
+
+test "any request gets answers that are enough" (request: Request) {
+  _ = expect_answers(Request { ..request, recipes: request.recipes.first_items(5) }, [])
+}
+
+test "a long chain of recipes is traced back and filled without a deep stack" {
+  set_time_limit(120s)
+
+  recipes = List.filled_by(30_000, at => Recipe("step", [("{at}", 1)], [("{at + 1}", 1)], cost: 1))
+  request = Request(recipes, [("30000", 5)], stock: [("0", 3)])
+  expect lack(request, budget: 0).items == items([("0", 2)])
+
+  // That's too deep to guess at, and each try of the search goes through the whole chain.
+  order = Order(recipes, [Line("30000", 5)], stock: [("0", 3)])
+  expect fill(order, 10 * makeorbuy.default_budget).amounts[0] > 0
 }

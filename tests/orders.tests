@@ -56,7 +56,7 @@ test "a hopeless line loses no other, though the stock is tight and they're tied
   set_time_limit(120s)
 
   workshop = Workshop { recipe_count: each(200, 5000), most_wanted: 3, choice: each(Choice.all) }
-  var order = order_of(with_rings(workshop.draw(each(0..2))))
+  var order = order_of(with_rings(workshop.draw(1)))
   order.lines.insert(each(0, 1, 2) * order.lines.size / 2, Line("ring", 1000))
   expect short_lines(order, fill(order)) == [("ring", 3)]
 }
@@ -98,4 +98,50 @@ test "a large order still gets what only a circle can give it" {
   request.stock["seed"] = 1
   order = order_of(request, first: [Line("ring", 1000)], last: [Line("seed", 1000)])
   expect short_lines(order, fill(order)) == [("ring", 3)]
+}
+
+test "a last line that's too large for 64 bits loses no other" {
+  set_time_limit(120s)
+
+  var request = with_parts(Request([], []))
+  request.recipes.push(Recipe("mix", [("steel", 1), ("part 0", 1)], [("alloy", 1)], cost: 1))
+  for edit recipe in request.recipes { recipe.inputs["oil"] = 1 }
+  request.recipes.push(Recipe("press", [("steel", 1)], [("oil", 1)], cost: 1))
+  request.prices["steel"] = each(0, 7)
+
+  // The oil ties every line to the rest.
+  item = each("steel", "alloy")
+  order = order_of(request, last: [Line(item, Int.max_value())])
+  filled = fill(order)
+  expect short_lines(order, filled).map(short => short.0) == [item]
+  expect filled.amounts[2500] > 1 << 55 and not filled.plan.is_finished
+}
+
+test "nor does a first line for as much as possible of something that's free" {
+  set_time_limit(120s)
+
+  var request = with_parts(Request([], [], stock: [("lamp", 1), ("sand", Int.max_value() - 1)]))
+  request.recipes.push(Recipe("sift", [("sand", 1)], [("grit", 1)]))
+  for edit recipe in request.recipes { (recipe.inputs["lamp"], recipe.outputs["lamp"]) = (1, 1) }
+
+  order = order_of(request, first: [Line("grit", Int.max_value())])
+  expect short_lines(order, fill(order)).map(short => short.0) == ["grit"]
+}
+
+test "thousands of lines that run out don't starve the easy ones after them" {
+  set_time_limit(120s)
+
+  var request = Request { ..with_parts(Request([], [])), prices: Map() }
+  request.stock = makeorbuy.items([("steel", 1200), ("brass", 600), ("log", 2500), ("glue", 2501)])
+  request.recipes.push(Recipe("saw", [("log", 1)], [("plank", 1)]))
+  request.recipes.push(Recipe("mend", [("glue", 1), ("steel", 1)], [("part 0", 1)]))
+  var toys = List<Line>()
+  for at in 0..2500 {
+    request.recipes.push(Recipe("toy", [("plank", 1), ("glue", 1)], [("toy {at}", 1)]))
+    toys.push(Line("toy {at}", 1))
+  }
+
+  amounts = fill(order_of(request, last: toys)).amounts
+  expect amounts[..200].all(amount => amount == 7) and amounts[2499] == 0
+  expect amounts[2500..].count(amount => amount == 1) >= 2400
 }

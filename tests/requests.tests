@@ -94,3 +94,14 @@ test "circles that no plan may use don't lengthen the list" {
   request.stock["item 1"] += 1
   expect lack(request).items == items([("gem", 1)])
 }
+
+test "a want that's too large to trace back doesn't stop the others" {
+  set_time_limit(120s)
+
+  var request = Request { ..with_parts(Request([], [])), prices: Map() }
+  request.recipes.push(Recipe("cast", [("steel", 1000)], [("anvil", 1)]))
+  request.wants["anvil"] = Int.max_value()
+  lacking = lack(request)
+  expect lacking.items.all((item, _) => item is "steel" | "brass" | "anvil")
+  expect not lacking.plan.is_finished
+}
