@@ -80,6 +80,10 @@ pub Lack is Question {
   }
 
   fn refine(edit self, edit budget: Budget) -> Ending {
+    budget.share(budget.left / 3, (edit share) => {
+      @shorten(edit share) catch _ {}
+    })
+
     if @endings[0] is :out_of_budget {
       @endings[0] =
         budget.share(budget.left / 2, (edit share) => @minimize(:unfindable, edit share))
@@ -145,6 +149,25 @@ fn Lack.plan_together(edit self, edit budget: Budget) {
 
   if not are_spare.has(true) { return }
   @replan(numbers_below(list.size).filter(at => not are_spare[at]).map(at => list[at]), edit budget)
+}
+
+// Plans afresh with one less of an item on the list, and twice as much less after each success.
+fn Lack.shorten(edit self, edit budget: Budget) {
+  for item in @list().map(entry => entry.item) {
+    var step = 1
+    while @best.quantities[item] > 0 {
+      decreases budget.left
+
+      budget.spend(@book.effort())
+      before = @best.quantities[item]
+      fewer = before - min(step, before)
+      list = @list()
+        .map(entry => if entry.item == item { Demand { ..entry, quantity: fewer } } else { entry })
+      budget.share(budget.left / 4, (edit share) => @replan(list, edit share))
+      if @best.quantities[item] >= before { break }
+      step = step.saturating_mul(2)
+    }
+  }
 }
 
 // Plans as for an ordinary request, with this much more in stock.

@@ -62,7 +62,8 @@ pub fn cheapest(book: Book, work: Int) -> Outcome {
 // Stops at the first plan that it finds. Unlike cheapest, it does nothing that it isn't charged
 // for.
 pub fn any_plan(book: Book, edit budget: Budget) -> Outcome fails Spent {
-  best = greedy_plan(book, edit budget) else return first_plan(book, edit budget)
+  guess = budget.share(budget.left / 2, (edit share) => guessed_plan(book, edit share))
+  best = guess else return first_plan(book, edit budget)
   Outcome { best, ending: :finished }
 }
 

@@ -1,6 +1,6 @@
 // What can I fill of an order that's too large for the search to finish?
 
-import makeorbuy { Filled, Line, Order, Recipe, Request, fill, plan }
+import makeorbuy { Filled, Line, Order, Quantity, Recipe, Request, fill, plan }
 import ../bench/factories { factory }
 import ../bench/games { game, handles, with_boxes, with_parts, with_rings }
 import ../bench/workshops { Choice, Workshop }
@@ -144,4 +144,20 @@ test "thousands of lines that run out don't starve the easy ones after them" {
   amounts = fill(order_of(request, last: toys)).amounts
   expect amounts[..200].all(amount => amount == 7) and amounts[2499] == 0
   expect amounts[2500..].count(amount => amount == 1) >= 2400
+}
+
+test "in a book of 100 recipes, ordinary planning can't find one more for a short line" {
+  set_time_limit(120s)
+
+  workshop = Workshop { recipe_count: 100, most_wanted: 5, choice: :drawn, spare_percent: -70 }
+  order = order_of(workshop.draw(each(0..5)))
+  amounts = fill(order).amounts
+  for at, line in order.lines {
+    if amounts[at] == line.quantity { continue }
+    more = amounts[..at] + [Quantity(amounts[at] + 1)]
+    expect plan(
+      Order { ..order, lines: order.lines[..at + 1] }.request(more),
+      budget: 200_000,
+    ) fails _
+  }
 }

@@ -105,3 +105,16 @@ test "a want that's too large to trace back doesn't stop the others" {
   expect lacking.items.all((item, _) => item is "steel" | "brass" | "anvil")
   expect not lacking.plan.is_finished
 }
+
+test "in a book of 100 recipes, ordinary planning can't do with one less of what's listed" {
+  set_time_limit(120s)
+
+  workshop = Workshop { recipe_count: 100, most_wanted: 5, choice: :drawn, spare_percent: -70 }
+  request = workshop.draw(each(0..5))
+  list = lack(request).items
+  for item, quantity in list {
+    var shorter = copy list
+    shorter[item] = quantity - 1
+    expect plan(request.restocked(shorter), budget: 200_000) fails _
+  }
+}
