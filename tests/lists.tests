@@ -2,6 +2,8 @@
 
 import makeorbuy { Effort, Items, Lacking, Quantity, Request, lack, plan }
 import random { Rng }
+import ../bench/games { with_boxes }
+import ../bench/workshops { Workshop }
 import ./oracle { allowed_sets, amount, is_within, item_names }
 import ./worlds { Shape, name, up_to }
 
@@ -91,10 +93,9 @@ data Tally {
   unknown: Int = 0,
 }
 
-fn Tally.compare(edit self, question: Question) {
-  truth = question.best_score()
+fn Tally.compare(edit self, question: Question, truth: Score?) {
   var previous: Score? = none
-  for budget in [0, 1000, 3000, 10_000, 30_000, 100_000, 300_000, 3_000_000] {
+  for budget in worlds.budgets {
     lacking = question.ask(budget)
     expect_enough(question.request, lacking)
 
@@ -132,7 +133,10 @@ test "no answer is better than a finished one" {
 
   shape = each(worlds.small_shapes)
   var rng = random.new(1), tally = Tally {}
-  for _ in 0..1500 { tally.compare(draw_question(shape, edit rng)) }
+  for _ in 0..1500 {
+    question = draw_question(shape, edit rng)
+    tally.compare(question, question.best_score())
+  }
 
   expect tally.empty > 400 and tally.findable > 300 and tally.unfindable > 200
   expect tally.unfinished < 15 and tally.unknown < 40
@@ -156,4 +160,14 @@ test "hundreds of requests that share no items lack what they'd lack alone" {
   lacking = all.ask(makeorbuy.default_budget)
   expect_enough(all.request, lacking)
   expect all.score(lacking.items, 0) == (units, effort, 0)
+}
+
+test "a larger budget is never worse in books that are too large for that search" {
+  set_time_limit(120s)
+
+  spare_percent = each(-30, 0)
+  workshop = Workshop { recipe_count: 150, most_wanted: 5, choice: :thriftiest, spare_percent }
+  var request = workshop.draw(each(0..5)), tally = Tally {}
+  if each(false, true) { request = with_boxes(request, 9) }
+  tally.compare(Question { request }, none)
 }

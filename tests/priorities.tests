@@ -2,6 +2,8 @@
 
 import makeorbuy { Filled, Items, Line, Order, Quantity, Request, fill, plan }
 import random { Rng }
+import ../bench/games { with_boxes }
+import ../bench/workshops { Workshop }
 import ./oracle { truth_of }
 import ./worlds { Shape, name, up_to }
 
@@ -54,11 +56,10 @@ pub fn expect_enough(order: Order, filled: Filled) {
 
 data Tally { full: Int = 0, partial: Int = 0, unfinished: Int = 0, unknown: Int = 0 }
 
-fn Tally.compare(edit self, order: Order) {
-  truth = best_score(order)
+fn Tally.compare(edit self, order: Order, truth: List<i128>?) {
   quantities = order.lines.map(line => line.quantity)
   var previous: List<i128>? = none
-  for budget in [0, 1000, 3000, 10_000, 30_000, 100_000, 300_000, 3_000_000] {
+  for budget in worlds.budgets {
     filled = fill(order, budget)
     expect_enough(order, filled)
 
@@ -102,7 +103,10 @@ test "no plan gives a line more without giving an earlier line less" {
 
   shape = each(worlds.small_shapes)
   var rng = random.new(1), tally = Tally {}
-  for _ in 0..1500 { tally.compare(draw_order(shape, edit rng)) }
+  for _ in 0..1500 {
+    order = draw_order(shape, edit rng)
+    tally.compare(order, best_score(order))
+  }
 
   expect tally.full > 400 and tally.partial > 500 and tally.unfinished < 15 and tally.unknown < 40
 }
@@ -123,4 +127,15 @@ test "hundreds of orders that share no items get what they'd get alone" {
   filled = fill(order)
   expect_enough(order, filled)
   expect score(order, filled.amounts, 0) == shortfalls + [i128(0)]
+}
+
+test "a larger budget is never worse in books that are too large for the oracle" {
+  set_time_limit(120s)
+
+  spare_percent = each(-30, 0)
+  workshop = Workshop { recipe_count: 150, most_wanted: 5, choice: :thriftiest, spare_percent }
+  var request = workshop.draw(each(0..5)), tally = Tally {}
+  if each(false, true) { request = with_boxes(request, 9) }
+  lines = request.wants.map((item, wanted) => Line(item, wanted, wanted == 4))
+  tally.compare(Order { recipes: request.recipes, stock: request.stock, lines }, none)
 }

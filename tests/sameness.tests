@@ -1,6 +1,6 @@
 // Requests that mean the same have to get the same answer, down to the steps, at every budget.
 
-import makeorbuy { Items, NoPlan, Plan, Recipe, Request, plan }
+import makeorbuy { Effort, Items, Line, NoPlan, Order, Plan, Recipe, Request, fill, lack, plan }
 import random { Rng }
 import ./oracle { amount, gains_from_nothing, item_names }
 import ./worlds { Shape }
@@ -41,9 +41,7 @@ fn respelled(take items: Items, names: [Text], edit rng: Rng) -> Items {
   shuffled(items, edit rng)
 }
 
-test "neither the order of the items nor a quantity of 0 changes the answer" (seed: u64) {
-  var rng = random.new(seed)
-  request = shape.draw(edit rng)
+fn reworded(request: Request, edit rng: Rng) -> Request {
   names = item_names(request)
 
   var other = copy request
@@ -55,7 +53,27 @@ test "neither the order of the items nor a quantity of 0 changes the answer" (se
     recipe.outputs = respelled(recipe.outputs, names, edit rng)
   }
 
-  expect_same_answers(request, other)
+  other
+}
+
+test "neither the order of the items nor a quantity of 0 changes the answer" (seed: u64) {
+  var rng = random.new(seed)
+  request = shape.draw(edit rng)
+  expect_same_answers(request, reworded(request, edit rng))
+}
+
+test "nor do they change what I can fill, or what I lack" (seed: u64) {
+  var rng = random.new(seed)
+  request = Request { ..shape.draw(edit rng), prices: Map() }
+  other = reworded(request, edit rng)
+  lines = item_names(request).map(item => Line(item, rng.below(6), rng.below(4) == 0))
+  findable: List<(Str, Effort)> = [("item 0", 2), ("item 1", 1), ("item 2", 2)]
+  named = findable.first_items(rng.below(4))
+  for budget in [0, 10_000, 100_000] {
+    expect lack(other, named.reversed(), budget) == lack(request, named, budget)
+    expect fill(Order { recipes: other.recipes, stock: other.stock, lines }, budget)
+      == fill(Order { recipes: request.recipes, stock: request.stock, lines }, budget)
+  }
 }
 
 // Nothing gives a moon, and nothing needs dust.

@@ -19,6 +19,11 @@ pub const small_shapes: List<Shape> = [
   Shape { items: 8, recipes: 6, most_in_batch: 3, most_wanted: 6, costs: [0, 1, 5], most_price: 9 },
 ]
 
+// From those that only get a first guess, up to one that settles nearly every small question.
+pub const budgets: List<Int> = [
+  0, 1000, 3000, 10_000, 30_000, 100_000, 200_000, 500_000, 1_000_000, 2_000_000, 3_000_000,
+]
+
 pub fn name(item: Int) -> Text { "item {item}" }
 
 // From 1 to the limit.
