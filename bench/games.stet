@@ -1,6 +1,6 @@
-// The books of the tickets' larger cases.
+// Large requests with something scarce in them, for tests and timing.
 
-import makeorbuy { Quantity, Recipe, Request }
+import makeorbuy { Line, Order, Quantity, Recipe, Request }
 
 // Nothing is sold, and only the raw items are in stock. One of each of the last half is wanted.
 pub fn game(item_count: Int, raw_count: Int, held: Quantity) -> Request {
@@ -56,4 +56,10 @@ pub fn with_boxes(take request: Request, unpacked: Quantity) -> Request {
   }
 
   request
+}
+
+// A line for each want, between these.
+pub fn order_of(request: Request, first: [Line] = [], last: [Line] = []) -> Order {
+  lines = first + request.wants.map((item, wanted) => Line(item, wanted)) + last
+  Order { recipes: request.recipes, prices: request.prices, stock: request.stock, lines }
 }

@@ -80,8 +80,8 @@ pub fn improved(book: Book, take start: Vetted?, edit budget: Budget) -> Outcome
 // The greedy plan, which an auction mends if need be.
 pub fn guessed_plan(book: Book, edit budget: Budget) -> Vetted? fails Spent {
   if greedy_plan(book, edit budget) is some(found) { return found }
-  budget.spend(2 * book.effort())
-  mended_guess(book, edit budget)
+  budget.spend(book.effort())
+  vetted(book, try mended_runs(book, edit budget), edit budget) catch TooLarge(_) { none }
 }
 
 fn greedy_plan(book: Book, edit budget: Budget) -> Vetted? {
@@ -151,7 +151,10 @@ fn Search.plan_each_job(edit self, book: Book) -> Ending? {
 
 fn quick_plan(book: Book, edit budget: Budget) -> Vetted? {
   var search = Search { budget: Budget(0) }
-  if not search.try_greedy(book) { search.keep_if_better(mended_guess(book, edit budget)) }
+  if not search.try_greedy(book) and mended_runs(book, edit budget) is some(runs) {
+    search.keep_if_better(first_guess(book, () => runs))
+  }
+
   search.best
 }
 
@@ -171,13 +174,11 @@ fn first_guess(book: Book, guess: fn() -> List<Run> fails TooLarge) -> Vetted? {
 
 // For when the greedy plan runs out of stock. An auction that has no plan to find takes all that
 // it's allowed, so that's limited by the book's size.
-fn mended_guess(book: Book, edit budget: Budget) -> Vetted? {
+fn mended_runs(book: Book, edit budget: Budget) -> List<Run>? {
   start = greedy.supplied(book, []) catch TooLarge(_) { [] }
-  runs = try budget.share(min(budget.left, 100 * book.effort()), (edit share) => {
+  budget.share(min(budget.left, 100 * book.effort()), (edit share) => {
     some(auction.mended(book, start, edit share)) catch _ { none }
   })
-
-  first_guess(book, () => runs)
 }
 
 // A guess may use a free circle, or lack something that isn't sold.

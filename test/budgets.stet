@@ -1,9 +1,11 @@
 // Plans hard requests whose recipes have thousands of byproducts. The default budget has to stop
 // each in good time, so no part of the search may go through a recipe without being charged for it.
+// The same goes for both questions, with the shops open and with them shut.
 
-import makeorbuy { Recipe, Request, plan }
+import makeorbuy { Recipe, Request, fill, lack, plan }
 import tasks
 import ../bench/factories { factory }
+import ../bench/games { order_of }
 
 const million = 1_000_000
 
@@ -36,6 +38,11 @@ fn widened(take request: Request, width: Int) -> Request {
   request
 }
 
+fn with_shops_shut(take request: Request) -> Request {
+  for item, _ in request.prices { request.stock[item] = million }
+  Request { ..request, prices: Map() }
+}
+
 fn main() {
   for request in [long, slow_to_order]
       + List.filled_by(3, seed => factory(5 + seed, 30, million, tool_count: 5)) {
@@ -44,6 +51,14 @@ fn main() {
       tasks.isolated(limits: tasks.Limits { cpu: :total(15s) }, () => {
         _ = plan(wide) catch :out_of_budget {}
       })
+
+      for asked in [wide, with_shops_shut(wide)] {
+        tasks.isolated(limits: tasks.Limits { cpu: :total(15s) }, () => {
+          _ = fill(order_of(asked))
+        })
+
+        tasks.isolated(limits: tasks.Limits { cpu: :total(15s) }, () => { _ = lack(asked) })
+      }
     }
   }
 }

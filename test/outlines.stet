@@ -1,8 +1,9 @@
 // Plans requests of about the same size, from many narrow recipes to a few wide ones. The work that
 // no budget limits has to grow with a request's size, and not with the square of any part of it.
 
-import makeorbuy { Cost, Items, Quantity, Recipe, Request, plan }
+import makeorbuy { Cost, Items, Quantity, Recipe, Request, fill, lack, plan }
 import tasks
+import ../bench/games { order_of }
 
 const entries = 100_000
 
@@ -48,6 +49,12 @@ fn main() -> u8 {
       Console.print("{width} wide, {wants.name} wants: {outcome}")
       if outcome != "costs {width * width}" { status = 1 }
     }
+
+    // With nothing for sale, each item of the first stage is lacking, and no line gets anything.
+    unsold = Request { ..chain(width, :rising), prices: Map() }
+    listed = tasks.isolated(limits: limits, () => lack(unsold, budget: 0).items)
+    amounts = tasks.isolated(limits: limits, () => fill(order_of(unsold), budget: 0).amounts)
+    if listed != stage(0, width, _ => width) or amounts.sum() != 0 { status = 1 }
   }
 
   status

@@ -2,15 +2,9 @@
 
 import makeorbuy { Filled, Line, Order, Quantity, Recipe, Request, fill, plan }
 import ../bench/factories { factory }
-import ../bench/games { game, handles, with_boxes, with_parts, with_rings }
+import ../bench/games { game, handles, order_of, with_boxes, with_parts, with_rings }
 import ../bench/workshops { Choice, Workshop }
 import ./priorities { expect_enough }
-
-// A line for each want, between these.
-fn order_of(request: Request, first: [Line] = [], last: [Line] = []) -> Order {
-  lines = first + request.wants.map((item, wanted) => Line(item, wanted)) + last
-  Order { recipes: request.recipes, prices: request.prices, stock: request.stock, lines }
-}
 
 // The items of the lines that aren't full, and what they get.
 fn short_lines(order: Order, filled: Filled) -> List<(Text, Int)> {
