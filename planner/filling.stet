@@ -78,7 +78,7 @@ pub Filling is Question {
   fn guess(edit self, edit budget: Budget) {
     first = numbers_below(@lines.size).first_where(at => @might_rise(at)) else return
     (runs, amounts) = (copy @best.plan.draft.runs, copy @best.quantities[..first + 1])
-    @serve_rest(runs, amounts, edit budget) catch _ {}
+    @serve_after(runs, amounts, @rest(amounts), edit budget) catch _ {}
     @plan_together(edit budget) catch _ {}
   }
 
@@ -106,14 +106,24 @@ fn Filling.size(self) -> Int { @book.effort() + 5 * @lines.size }
 
 fn Filling.might_rise(self, at: Size) -> Bool { @best.quantities[at] < @ceilings[at].most }
 
-// Starts from runs that can give the first lines these amounts. Serves the rest of the last of
-// those lines, and then the later ones in order.
-fn Filling.serve_rest(edit self, runs: [Run], amounts: [Quantity], edit budget: Budget) {
+// What's left of the order, from the last of the lines that have these amounts.
+fn Filling.rest(self, amounts: [Quantity]) -> List<Demand> {
+  var demands = copy @lines[amounts.size - 1..]
+  demands[0].quantity -= amounts[amounts.size - 1]
+  demands
+}
+
+// Starts from runs that can give the first lines these amounts.
+fn Filling.serve_after(
+  edit self,
+  runs: [Run],
+  amounts: [Quantity],
+  demands: [Demand],
+  edit budget: Budget,
+) {
   budget.spend(@size())
   book = wanting(@book, @lines, amounts)
   start = Draft.of(book, runs) else panic("the runs give these amounts")
-  var demands = copy @lines[amounts.size - 1..]
-  demands[0].quantity -= amounts[amounts.size - 1]
   @serve(book, start.runs, demands, edit budget)
 }
 
@@ -162,11 +172,7 @@ fn Filling.raise(edit self, at: Size, edit budget: Budget) fails Spent {
     book = wanting(@book, @lines, amounts)
     outcome = budget.share(budget.left / 2, (edit share) => search.any_plan(book, edit share))
     match outcome.best {
-      some(found) => {
-        // If the budget ends first, the plan is dropped, since it has nothing for the later lines.
-        @serve_rest(found.draft.runs, amounts, edit budget) catch TooLarge(_) {}
-        _ = @keep_if_better(found.draft.runs, found.worths)
-      }
+      some(found) => @adopt(found, amounts, edit budget)
       none => if outcome.ending is :out_of_budget { return }
     }
 
@@ -179,6 +185,26 @@ fn Filling.raise(edit self, at: Size, edit budget: Budget) fails Spent {
 
     step = step.saturating_mul(2)
   }
+}
+
+// The plan gives the first lines these amounts. It has nothing for the later ones, so it's dropped
+// if the budget ends before they've been served.
+fn Filling.adopt(edit self, found: Vetted, amounts: [Quantity], edit budget: Budget) fails Spent {
+  (runs, rest) = (found.draft.runs, @rest(amounts))
+
+  // The rest of the raised line may take too many steps, and then it's left out.
+  for first in 0..2 {
+    budget.share(min(budget.left, 200 * (@size() + runs.size)), (edit share) => {
+      @serve_after(runs, amounts, rest[first..], edit share)
+    }) catch _ {
+      continue
+    }
+
+    break
+  }
+
+  budget.spend(@size())
+  _ = @keep_if_better(runs, found.worths)
 }
 
 // Returns whether the runs' answer fits in Ints.

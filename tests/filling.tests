@@ -93,3 +93,15 @@ test "lines that each fit in 64 bits, but not together, are filled in order" {
   filled = fill(Order(recipes, [Line("a", 2), Line("b", 3), Line("c", 1)]))
   expect filled.amounts == [2, 1, 0] and not filled.plan.is_finished
 }
+
+test "a line whose plan would have millions of steps gets thousands" {
+  recipes = [
+    Recipe("milk", [("bucket", 1)], [("milk", 1)], cost: 1),
+    Recipe("bake", [("milk", 3)], [("cake", 1), ("bucket", 3)], cost: 1),
+    Recipe("water", [("bucket", 1), ("seed", 1)], [("rose", 1), ("bucket", 1)]),
+  ]
+
+  lines = [Line("cake", 1_000_000), Line("rose", 5)]
+  filled = fill(Order(recipes, lines, stock: [("bucket", 4), ("seed", 2)]))
+  expect filled.amounts[0] > 1000 and filled.amounts[1] == 2 and not filled.plan.is_finished
+}
