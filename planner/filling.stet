@@ -97,8 +97,12 @@ pub Filling is Question {
       return :out_of_budget
     }
 
-    if outcome.best is some(found) { _ = @keep_if_better(found.draft.runs, found.worths) }
-    outcome.ending
+    found = outcome.best else panic("it started from a plan")
+    _ = @keep_if_better(found.draft.runs, found.worths)
+
+    // The plan may have a total that leaves no room to buy what the lines get.
+    is_lost = found.draft.cost < @best.plan.draft.cost
+    if outcome.ending is :finished and is_lost { :overflowed } else { outcome.ending }
   }
 }
 
@@ -176,7 +180,8 @@ fn Filling.raise(edit self, at: Size, edit budget: Budget) fails Spent {
       none => if outcome.ending is :out_of_budget { return }
     }
 
-    if @best.quantities[at] < target {
+    // If an earlier line has risen instead, this one starts afresh.
+    if @best.quantities[..at] == amounts[..at] and @best.quantities[at] < target {
       @ceilings[at] = Ceiling {
         most: if line.is_all_or_nothing { 0 } else { target - 1 },
         is_for_size: outcome.best is not none or outcome.ending is :overflowed,

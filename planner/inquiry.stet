@@ -87,7 +87,7 @@ fn refine_jobs<Q: Question>(edit question: Q, all: [Job], edit budget: Budget) -
     if not parts[at].answer().is_complete() { parts[at].guess(edit allowance) }
   }
 
-  if not gather(edit question, all, parts) { return :overflowed }
+  if not gather(edit question, all, parts) and all.size > 1 { return :overflowed }
   in_rounds(question.effort(), edit budget, (edit round) => {
     round.spend(2 * question.effort()) catch Spent(_) { panic("a round is longer than that") }
     for_cost = round.left / 5
@@ -101,9 +101,10 @@ fn refine_jobs<Q: Question>(edit question: Q, all: [Job], edit budget: Budget) -
     }
 
     open = still_open
-    if not gather(edit question, all, parts) { return :overflowed }
+    fits = gather(edit question, all, parts)
+    if not fits and all.size > 1 { return :overflowed }
     if open.is_empty() {
-      return if has_overflowed { :overflowed } else { :finished }
+      return if has_overflowed or not fits { :overflowed } else { :finished }
     }
 
     // It may never finish, and its plan shouldn't be dear on that account.

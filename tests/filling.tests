@@ -105,3 +105,16 @@ test "a line whose plan would have millions of steps gets thousands" {
   filled = fill(Order(recipes, lines, stock: [("bucket", 4), ("seed", 2)]))
   expect filled.amounts[0] > 1000 and filled.amounts[1] == 2 and not filled.plan.is_finished
 }
+
+test "a line that's too dear for 64 bits doesn't stop the search for the others" {
+  // The coin has to be shown before it's melted, which no guess would try.
+  recipes = [
+    Recipe("melt", [("coin", 1)], [("ore", 1), ("slag", 1)], cost: 1),
+    Recipe("show", [("coin", 2)], [("coin", 2), ("fame", 1)], cost: 1),
+    Recipe("mint", [("ore", 2), ("fame", 1)], [("coin", 1)], cost: 1),
+  ]
+
+  lines = [Line("slag", 2), Line("coin", 1), Line("apple", Int.max_value())]
+  filled = fill(Order(recipes, lines, [("apple", 2)], [("coin", 2)]))
+  expect filled.amounts == [2, 1, (Int.max_value() - 4) / 2] and not filled.plan.is_finished
+}
