@@ -78,7 +78,11 @@ pub Filling is Question {
   fn guess(edit self, edit budget: Budget) {
     first = numbers_below(@lines.size).first_where(at => @might_rise(at)) else return
     (runs, amounts) = (copy @best.plan.draft.runs, copy @best.quantities[..first + 1])
-    @serve_after(runs, amounts, @rest(amounts), edit budget) catch _ {}
+    for_together = min(budget.left * 3 / 5, 20 * @size())
+    budget.share(budget.left - for_together, (edit share) => {
+      @serve_after(runs, amounts, @rest(amounts), edit share) catch _ {}
+    })
+
     @plan_together(edit budget) catch _ {}
   }
 

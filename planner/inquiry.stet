@@ -78,13 +78,14 @@ fn pursue<Q: Question>(edit question: Q, edit budget: Budget) -> Bool {
 }
 
 fn refine_jobs<Q: Question>(edit question: Q, all: [Job], edit budget: Budget) -> Ending {
-  var parts = question.split(all), open = numbers_below(all.size), has_overflowed = false
+  var parts = question.split(all), has_overflowed = false
+  var open = numbers_below(all.size).filter(job => not parts[job].answer().is_complete())
 
   // The first guesses have a budget of their own, so that a plain question needs none.
-  free_work = 1_000_000 + 15 * question.effort()
-  for at, work in portions(parts.map(part => part.effort()), free_work) {
-    var allowance = Budget(min(work, longest_guess * parts[at].effort()))
-    if not parts[at].answer().is_complete() { parts[at].guess(edit allowance) }
+  for job in open {
+    effort = parts[job].effort()
+    var allowance = Budget(min(32 * effort + 1_000_000 / open.size, longest_guess * effort))
+    parts[job].guess(edit allowance)
   }
 
   if not gather(edit question, all, parts) and all.size > 1 { return :overflowed }

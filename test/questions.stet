@@ -10,7 +10,7 @@ const limits = tasks.Limits { cpu: :total(20s), memory: 2 << 30 }
 
 fn main() {
   var request =
-    with_rings(Workshop { recipe_count: 80_000, most_wanted: 3, choice: :drawn }.draw(1))
+    with_rings(Workshop { recipe_count: 80_000, most_wanted: 3, choice: :thriftiest }.draw(1))
   order = order_of(request, first: [Line("ring", 1000)])
   amounts = tasks.isolated(limits: limits, () => fill(order).amounts)
   if amounts[0] != 3 or amounts[1..] != request.wants.values() {
