@@ -2,7 +2,8 @@
 
 A Stet package that finds a cheap way to obtain the items you want. Give it recipes, prices and your
 stock. It returns a shopping list, batches to run in order, the leftovers, and whether it has ruled
-out every cheaper plan. It mixes recipes, shares intermediate items and reuses byproducts.
+out every cheaper plan. It mixes recipes, shares intermediate items and reuses byproducts. When an
+order can't be met, it can say [what you can fill, and what you lack](#what-can-i-fill-and-what-do-i-lack).
 
 Add it with `stet add DIR you/makeorbuy`, where DIR is this folder, and then:
 
@@ -55,6 +56,55 @@ demo/main.stet is a larger example. Build it with `stet build demo/main.stet -o 
 | `:out_of_budget` | The search stopped before it found a plan. There may be one |
 | `:too_large` | There's a plan, but each one has a cost or a total of some item (in stock, bought and made) beyond 64 bits |
 
+## What can I fill, and what do I lack?
+```stet
+import you/makeorbuy { Line, Order, Recipe, Request, fill, lack }
+
+fn main() {
+  recipes = [
+    Recipe("shelf", [("screw", 12), ("board", 2)], [("shelf", 1)], cost: 500),
+    Recipe("stool", [("screw", 4), ("board", 1)], [("stool", 1)], cost: 200),
+  ]
+
+  lines = [Line("shelf", 3), Line("stool", 5)]
+  filled = fill(Order(recipes, lines, prices: [("board", 700)], stock: [("screw", 32)]))
+  for at, line in lines { Console.print("{filled.amounts[at]} of {line.quantity} {line.item}") }
+  Console.print("cost {filled.plan.cost}, finished: {filled.plan.is_finished}")
+
+  lacking = lack(Request(recipes, [("shelf", 3), ("stool", 5)], [("board", 700)], [("screw", 32)]))
+  for item, quantity in lacking.items { Console.print("find {quantity} {item}") }
+  Console.print("cost {lacking.plan.cost}, finished: {lacking.plan.is_finished}")
+}
+```
+```
+2 of 3 shelf
+2 of 5 stool
+cost 5600, finished: true
+find 24 screw
+cost 10200, finished: true
+```
+
+**`fill(order, budget: n)`** takes lines by priority. It returns each line's amount, and an ordinary plan
+whose wants are those amounts.
+- The first line gets as much as any plan can give it, then the second, and so on. Cost only breaks the
+  last tie, so an earlier line is made a dearer way if that gives a later one more.
+- `Line("shelf", 3, is_all_or_nothing: true)` gets 3 or 0. A line that gets nothing blocks no other.
+- Everything is handed over at the end, so a tool that's ordered can be used first.
+- An item may be on several lines. If their sum is beyond 64 bits, it panics.
+
+**`lack(request, findable: [("ore", 2), ("iron", 5)], budget: n)`** returns items to add to your stock, and
+an ordinary plan for the whole request from that larger stock.
+- `findable` names what you could go and find, with the effort for one, from 1 up. If you name nothing,
+  it's the raw items at effort 1. An item is raw if no recipe gives more of it than it takes, so name
+  your ore if a recipe unpacks it from a box.
+- The best list has the fewest units that you can't find, then the least effort, and then the cheapest
+  plan. Effort is no part of the plan's cost.
+
+Neither fails. `plan.is_finished` means that no answer is better. It's false if the budget ran out, or if
+an answer that might be better has numbers beyond 64 bits. Wherever `plan` finds a plan with half the
+budget, every line is filled, nothing is lacking, and the plan is no dearer. Equal questions get equal
+answers, and a larger budget never gives a worse one.
+
 ## How far it gets
 It starts from a greedy plan, and then runs branch and bound over an exact linear program. The default
 budget is about a second's work. On the made-up factories in bench/main.stet, that finishes with 150
@@ -89,6 +139,35 @@ that needs half of its 1,000 ways gets a plan, and one that needs half of 5,000 
 thousands of recipes, looking for a plan can take the whole default budget, and leave none to show that
 a request is impossible.
 
+### When an order can't be met
+`fill` and `lack` first give half of the budget to ordinary planning. Then they make a guess, which
+needs no budget and takes time in proportion to the book, and search on from there. Jobs that compete
+for nothing are answered separately, so a small one is still searched in a large order.
+
+bench/questions.stet draws the harder kind of book above, and wants from 1 to 3 of half of its items.
+At the default budget, this many of 20 do as follows:
+
+| | About 20 recipes | 40 | 60 | 100 | 800 | 5,000 | 20,000 | 80,000 |
+|-|-|-|-|-|-|-|-|-|
+| With a quarter too little stock, `fill` finishes | 20 | 20 | 15 | 1 | 0 | 0 | 0 | 0 |
+| And `lack` finishes | 20 | 18 | 6 | 1 | 0 | 0 | 0 | 0 |
+| With a fifth to spare, and a first line that's short of gems, every other line is filled | 20 | 20 | 20 | 20 | 20 | 20 | 20 | 20 |
+| With a fifth to spare, and one gem missing, that's all that's listed | 20 | 20 | 20 | 20 | 20 | 20 | 20 | 20 |
+| With no stock, only raw items are listed, and no more than the known plan uses | 20 | 20 | 20 | 20 | 20 | 20 | 20 | 20 |
+
+A question takes under half a second with up to 5,000 recipes. With 80,000 it takes 1 to 5 seconds, most
+of which is the guess, so a smaller budget saves little.
+
+An unfinished answer is always enough, but a short line might get more, and a list might be shorter.
+These are the weak spots that we know of:
+- **Circles in a large job.** A guess does without them first, and only the search is sure to find an
+  order for them. With 80,000 recipes, tight stock and a free circle on most items, a list that should
+  have had one gem had 16,000 units.
+- **Chains that are thousands of recipes deep** are beyond `fill`'s guess. At 30,000 deep, a short line
+  gets nothing at the default budget.
+- **Plans with millions of steps.** A line for a million cakes, from three buckets that go around, gets
+  about 2,000. For the same want, `lack` lists nearly all of the cakes.
+
 ## What's proved, and what's tested
 **Checked on every call.** Each plan is followed by a ledger before you get it, and a bad one would
 panic. That ledger is proved to pass only plans of which all this is true (planner/promises.stet):
@@ -99,6 +178,11 @@ panic. That ledger is proved to pass only plans of which all this is true (plann
 - No mix of the plan's costless recipes, in any proportions, gives back all that it takes and more.
   A recipe with no inputs is a source, and doesn't count toward such a mix.
 
+The plans from `fill` and `lack` go through the same ledger, finished or not. For `fill`, the wants are
+proved to be the sums of the amounts that you're given. It's also checked on every call that each amount
+is at most its line's quantity, and is 0 or all of an all-or-nothing line. For `lack`, the stock is proved
+to be yours plus the list.
+
 **Proved** of any plan that passes (proved.stet):
 - No stock is below zero after any batch.
 - If none of some items is in stock or bought, and it only makes them from one another, then it never
@@ -107,7 +191,7 @@ panic. That ledger is proved to pass only plans of which all this is true (plann
   anything, then it leaves you with no more of anything.
 
 The proofs stop at the ledger. They'd still hold if `plan` refused every request, or returned a dear
-plan, and they say nothing of `is_finished`.
+plan, or if `fill` filled nothing and `lack` listed every want. They say nothing of `is_finished`.
 
 **Only tested.** The search itself: that it finds a plan which the ledger passes, that "finished" means
 that none is cheaper, and that "impossible" and "too large" are true. Its answers are compared with
@@ -130,6 +214,13 @@ That scarce stock gets a plan is only tested, on drawn books of 200 to 800 recip
 (tests/scarcity.tests), and on drawn shortages, alone and in orders of 5,000 recipes
 (tests/shortages.tests). Those tests allow no misses.
 
-It's also only tested that the search stops at its budget, that a larger budget never gives a worse
-plan, that the order of the items doesn't change the answer, that wide recipes take time and memory in
-proportion, and that the example above works in a project that adds this package (test/added.sh).
+That a finished answer to `fill` or `lack` is the best, so that an earlier line never loses to a later
+one, is only tested. At budgets from 0 up, with up to 8 items and 6 recipes, `fill` is compared with asking
+the backward search about each amount of each line (tests/priorities.tests), and `lack` with trying every
+plan (tests/lists.tests). Those tests also compare both with `plan` at half the budget. That they never
+fail is tested with numbers up to 2^63 (tests/extremes.tests), and that unfinished answers are of use is
+tested on books of up to 80,000 recipes (tests/orders.tests, tests/requests.tests, test/questions.stet).
+
+For all three, it's also only tested that the search stops at its budget, that a larger budget never gives
+a worse answer, that the order of the items doesn't change the answer, that wide recipes take time and
+memory in proportion, and that the examples above work in a project that adds this package (test/added.sh).

@@ -1,5 +1,5 @@
 #!/bin/sh
-# Adds the package to an empty project, as a user would, and runs the README's example there. Some
+# Adds the package to an empty project, as a user would, and runs the README's examples there. Some
 # mistakes only show that way, such as an import that starts at the project's root.
 set -eu
 
@@ -15,10 +15,13 @@ readme_block() {
 
 head -n 1 "$package/package.stet" > package.stet
 mkdir src
-readme_block 1 > src/main.stet
-readme_block 2 > expected.txt
-
 stet add "$package" you/makeorbuy
-stet build src/main.stet --dev -o example
-./example > printed.txt
-diff expected.txt printed.txt
+
+# Each example is followed by what it prints.
+for block in 1 3; do
+  readme_block $block > src/main.stet
+  readme_block $((block + 1)) > expected.txt
+  stet build src/main.stet --dev -o example
+  ./example > printed.txt
+  diff expected.txt printed.txt
+done

@@ -20,8 +20,7 @@ test "one handle too many doesn't lose 2,500 parts" {
   set_time_limit(120s)
 
   order = order_of(with_parts(handles(14, steel: each(0, 1))))
-  expect short_lines(order, fill(order)) == [("handle", 13)]
-  expect short_lines(order, fill(order, budget: 0)).map(short => short.0) == ["handle"]
+  expect short_lines(order, fill(order, each(0, makeorbuy.default_budget))) == [("handle", 13)]
 }
 
 test "a moon that no recipe makes doesn't lose an order that's scarce" {
