@@ -163,10 +163,10 @@ These are the weak spots that we know of:
 - **Circles in a large job.** A guess does without them first, and only the search is sure to find an
   order for them. With 80,000 recipes, tight stock and a free circle on most items, a list that should
   have had one gem had 16,000 units.
-- **Chains that are thousands of recipes deep** are beyond `fill`'s guess. At 30,000 deep, a short line
-  gets nothing at the default budget.
+- **Chains that are thousands of recipes deep** are slow for `fill` to guess at. With 1,000 lines along a
+  chain of 3,000, and stock for the first 500, it fills 288. Along a chain of 1,000 it misses none.
 - **Plans with millions of steps.** A line for a million cakes, from three buckets that go around, gets
-  about 2,000. For the same want, `lack` lists nearly all of the cakes.
+  under 2,000. For the same want, `lack` lists nearly all of the cakes.
 
 ## What's proved, and what's tested
 **Checked on every call.** Each plan is followed by a ledger before you get it, and a bad one would

@@ -52,7 +52,9 @@ fn main() {
         _ = plan(wide) catch :out_of_budget {}
       })
 
-      for asked in [wide, with_shops_shut(wide)] {
+      // There are four of these, so they're narrower.
+      narrower = widened(request, width / 5)
+      for asked in [narrower, with_shops_shut(narrower)] {
         tasks.isolated(limits: tasks.Limits { cpu: :total(15s) }, () => {
           _ = fill(order_of(asked))
         })

@@ -224,8 +224,5 @@ test "a long chain of recipes is traced back and filled without a deep stack" {
   recipes = List.filled_by(30_000, at => Recipe("step", [("{at}", 1)], [("{at + 1}", 1)], cost: 1))
   request = Request(recipes, [("30000", 5)], stock: [("0", 3)])
   expect lack(request, budget: 0).items == items([("0", 2)])
-
-  // That's too deep to guess at, and each try of the search goes through the whole chain.
-  order = Order(recipes, [Line("30000", 5)], stock: [("0", 3)])
-  expect fill(order, 10 * makeorbuy.default_budget).amounts[0] > 0
+  expect fill(Order(recipes, [Line("30000", 5)], stock: [("0", 3)])).amounts == [3]
 }
