@@ -1,7 +1,10 @@
 # Notes
 
 ## Open questions
-None.
+- **How should steps be listed when "each recipe once, in my book's order" can't be followed?** The
+  ticket doesn't say. One seed can't be sown four times at once, and an early recipe may melt the hammer
+  that a later one needs. Rule 1 outranks the listing, so just those plans depart from it, as "The order
+  of the steps" says below. Is that the listing that you'd like for them?
 
 ## Rules that must always hold
 1. If I buy the shopping list and run the batches in order, I never run short of anything.
@@ -34,6 +37,20 @@ None.
 - If a plan that might be cheaper has numbers beyond 64 bits, the search doesn't count as finished.
   It still looks for the cheapest plan that fits.
 - A negative quantity, price, cost or budget is the caller's mistake, and the types refuse it.
+
+### The order of the steps
+- Each recipe that a plan uses is one step. The next step is always the first recipe in my list that's
+  still to do, and whose batches can all run from what's on hand. That goes for `plan`, `fill` and
+  `lack`, at any budget.
+- What's on hand starts as my stock, the shopping and what I lack. Wants are handed over at the end.
+- The listing changes nothing else in an answer, not even the order in which the leftovers are given.
+- If that order would get stuck, the steps of each circle stay together, in the place of its first
+  recipe, and any other recipe that uses up one of the circle's items waits for it. Recipes that share a
+  tool count as a circle if the plan also uses that tool up.
+- Within such a circle the same order applies. If it's stuck there too, the circle's steps are in the
+  order that the search found, and only then may a recipe be listed again.
+- An order also counts as stuck if a step's batches, or what I'd hold of an item, would be beyond 64
+  bits. If keeping circles together doesn't mend that, the whole plan is in the search's order.
 
 ### What I can fill, and what I lack
 - A line gets at most its quantity, and an all-or-nothing line gets that or 0. Everything is handed
