@@ -8,6 +8,7 @@ import ./planner/filling { Filling }
 import ./planner/inquiry
 import ./planner/lacks { Lack }
 import ./planner/ledger
+import ./planner/listing
 import ./planner/promises
 import ./planner/search { Vetted }
 import ./planner/terms
@@ -114,7 +115,11 @@ fn followed(request: Request, book: Book, best: Vetted, is_finished: Bool) -> Pl
   claim promises.is_sound(request, result)
 
   bought = book.named(best.draft.bought)
-  steps = best.draft.runs.map(run => {
+  held = List.filled_by(book.items.size, item => {
+    Int(request.stock.get(book.items[item].name) else 0) + best.draft.bought[item]
+  })
+
+  steps = listing.listed(book, best.draft.runs, held).map(run => {
     recipe = book.recipes[run.recipe].position
     Step { recipe, name: request.recipes[recipe].name, batches: run.batches }
   })

@@ -13,7 +13,7 @@ pub data Draft { runs: List<Run>, bought: List<Quantity>, cost: Cost }
 // A quantity or a cost doesn't fit in an Int.
 pub data TooLarge {}
 
-fn plus_times(start: Int, count: Int, each: Int) -> Int fails TooLarge {
+pub fn plus_times(start: Int, count: Int, each: Int) -> Int fails TooLarge {
   (count.checked_mul(each) else fail TooLarge {}).checked_add(start) else fail TooLarge {}
 }
 

@@ -1,7 +1,7 @@
 // Says what's right for any request, slowly, and with none of the planner's code.
 
 import big { Integer }
-import makeorbuy { Items, Plan, Recipe, Request, plan }
+import makeorbuy { Items, Plan, Recipe, Request, Step, plan }
 
 pub fn amount(items: Items, name: Text) -> Int { items.get(name) else 0 }
 
@@ -157,6 +157,45 @@ pub fn expect_sound(request: Request, found: Plan) {
 
   used = Set.of(found.steps.map(step => step.recipe))
   expect not gains_from_nothing(used.map(recipe => request.recipes[recipe]))
+  if in_book_order(request, found) is some(steps) { expect found.steps == steps }
+}
+
+// Lists a plan's batches by looking from the top of the book after each step. Returns none if that
+// gets stuck, or goes beyond an Int.
+pub fn in_book_order(request: Request, found: Plan) -> List<Step>? {
+  var totals = Map<Size, i128>(), to_do = List<Step>(), steps = List<Step>()
+  for step in found.steps { totals.get_or_insert(step.recipe, 0) += step.batches }
+  for recipe in totals.keys().sorted() {
+    batches = try Int.of(totals[recipe])
+    to_do.push(Step { recipe, name: request.recipes[recipe].name, batches })
+  }
+
+  var held = Map.of(item_names(request), name => {
+    (name, i128(amount(request.stock, name)) + amount(found.shopping_list, name))
+  })
+
+  while not to_do.is_empty() {
+    next = try to_do.find_where(step => can_run(request.recipes[step.recipe], step.batches, held))
+    step = to_do.remove(next)
+    recipe = request.recipes[step.recipe]
+    for name, needs in recipe.inputs { held[name] -= i128(step.batches) * needs }
+    for name, gives in recipe.outputs {
+      held[name] += i128(step.batches) * gives
+      if held[name] > Int.max_value() { return none }
+    }
+
+    steps.push(step)
+  }
+
+  steps
+}
+
+// Whether the first batch and the last both find their inputs.
+fn can_run(recipe: Recipe, batches: Int, held: Map<Text, i128>) -> Bool {
+  recipe.inputs.all((name, needs) => {
+    before_last = held[name] + i128(batches - 1) * (amount(recipe.outputs, name) - needs)
+    held[name] >= needs and before_last >= needs
+  })
 }
 
 // Counts what a test has seen, so that it can't pass by comparing nothing.
