@@ -19,14 +19,13 @@ type Agenda {
   awaited: List<Size?>,  // Which of its flows each task last waited for.
 }
 
-// The holdings have an entry for each item. Returns none if it gets stuck, or would hold more of an
-// item than fits in an Int.
-pub fn in_order(take tasks: List<Task>, held: [Int]) -> List<Run>? {
+// The holdings have an entry for each item. Returns none if it gets stuck.
+pub fn in_order(take tasks: List<Task>, held: [Int]) -> List<Run>? fails TooLarge {
   tasks.sort_by_int(task => task.position)
 
   var agenda = Agenda(tasks, held), runs = List<Run>(), done = 0
   while agenda.to_try.pop(is_sooner) is some(task) {
-    if agenda.run_or_wait(task, tasks[task].flows) catch TooLarge(_) { return none } {
+    if agenda.run_or_wait(task, tasks[task].flows) {
       runs.extend(tasks[task].runs)
       done += 1
     }

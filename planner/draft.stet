@@ -117,15 +117,20 @@ fn without_spare_batches(book: Book, runs: [Run], bought: [Quantity]) -> List<Ru
 
     if batches == 0 { continue }
     step_back(book, edit needed, Run { ..run, batches })
-    if edit kept.last() is some(next) and next.recipe == run.recipe {
-      next.batches = plus_times(next.batches, batches, 1)
-    } else {
-      kept.push(Run { ..run, batches })
-    }
+    join(edit kept, Run { ..run, batches })
   }
 
   kept.reverse()
   kept
+}
+
+// Adds a run, as part of the last one if that's of the same recipe.
+pub fn join(edit runs: List<Run>, run: Run) fails TooLarge {
+  if edit runs.last() is some(last) and last.recipe == run.recipe {
+    last.batches = plus_times(last.batches, run.batches, 1)
+  } else {
+    runs.push(run)
+  }
 }
 
 fn batches_to_gain(flow: Flow, lack: Int) -> Int {

@@ -3,7 +3,7 @@
 
 import ../linear/budget { Budget }
 import ../linear/whole { Whole, one, zero }
-import ./book { Book }
+import ./book { Book, Flow }
 import ./draft { Run, TooLarge }
 
 // What a run is charged. It's high enough that the budget also limits the size of a plan.
@@ -35,15 +35,16 @@ fn undo(book: Book, edit held: [Whole], turn: Turn) {
 
 // Each group comes after all that supply it, so nothing is lost by finishing one before the next.
 pub fn groups(book: Book, chosen: [Size]) -> List<Group> {
+  groups_by(book, chosen, flow => flow.gives > 0)
+}
+
+pub fn groups_by(book: Book, chosen: [Size], is_supply: fn(Flow) -> Bool) -> List<Group> {
   first_recipe = book.items.size
-  book
-    .components(chosen, flow => flow.needs > 0, flow => flow.gives > 0)
-    .to_lists()
-    .filter_map(nodes => {
-      recipes = nodes.filter(node => node >= first_recipe).map(node => chosen[node - first_recipe])
-      items = Set.of(nodes.filter(node => node < first_recipe).map(node => Size(node)))
-      if recipes.is_empty() { none } else { Group { recipes: recipes.sorted(), items } }
-    })
+  book.components(chosen, flow => flow.needs > 0, is_supply).to_lists().filter_map(nodes => {
+    recipes = nodes.filter(node => node >= first_recipe).map(node => chosen[node - first_recipe])
+    items = Set.of(nodes.filter(node => node < first_recipe).map(node => Size(node)))
+    if recipes.is_empty() { none } else { Group { recipes: recipes.sorted(), items } }
+  })
 }
 
 // Goes around the group, and runs as much of each recipe as it can. If that gets stuck, it returns

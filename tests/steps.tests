@@ -85,3 +85,38 @@ test "a chain of 20,000 recipes that's written backward is listed forward" {
   expect summary(found) == recipes.map(recipe => "{recipe.name} x3").join(", ")
   expect found.cost == 60_000
 }
+
+const sow = Recipe("sow", [("seed", 1), ("hammer", 1)], [("plant", 1), ("hammer", 1)], cost: 1)
+const reap = Recipe("reap", [("plant", 1)], [("seed", 3)], cost: 1)
+
+test "a circle that has to go around again leaves the other steps in order, even with one tool" {
+  found = plan(
+    Request(
+      recipes: [gears.recipes[0], nail, reap, saw, hammer, sow, gears.recipes[1]],
+      wants: [("gear", 4), ("nail", 5), ("seed", 9), ("plank", 4)],
+      stock: [("iron", 2), ("scrap", 4), ("wire", 5), ("hammer", 1), ("seed", 1), ("log", 1)],
+    )
+  )
+
+  expect summary(found) == "remelt x2, cast x4, nail x5, sow x1, reap x1, sow x3, reap x3, saw x1"
+}
+
+test "an early recipe doesn't take a circle's seed" {
+  grind = Recipe("grind", [("seed", 1)], [("flour", 1)], cost: 1)
+  wants = items([("flour", 1), ("seed", 2)])
+  stock = items([("seed", 1), ("hammer", 1)])
+  found = plan(Request { recipes: [grind, sow, reap], wants, stock })
+  expect summary(found) == "sow x1, reap x1, grind x1"
+}
+
+test "an early recipe doesn't use up a tool that's still needed" {
+  found = plan(
+    Request(
+      recipes: [Recipe("melt", [("hammer", 1)], [("iron", 2)], cost: 1), saw, nail],
+      wants: [("iron", 2), ("nail", 5), ("plank", 4)],
+      stock: [("hammer", 1), ("wire", 5), ("log", 1)],
+    )
+  )
+
+  expect summary(found) == "saw x1, nail x5, melt x1"
+}
