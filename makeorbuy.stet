@@ -4,6 +4,7 @@
 pub module
 
 import ./planner/book { Book }
+import ./planner/draft { Run }
 import ./planner/filling { Filling }
 import ./planner/inquiry
 import ./planner/lacks { Lack }
@@ -110,20 +111,35 @@ pub fn lack(
   Lacking { items: more, plan: followed(request.restocked(more), book, best, is_finished) }
 }
 
-// Puts a plan in the caller's terms, and has the ledger follow it.
+// Puts a plan in the caller's terms and order, and has the ledger follow it.
 fn followed(request: Request, book: Book, best: Vetted, is_finished: Bool) -> Plan {
   claim promises.is_sound(request, result)
 
-  bought = book.named(best.draft.bought)
+  (bought, worths) = (book.named(best.draft.bought), best.worths.appraisal(book))
+  runs = best.draft.runs
+  searched = ledger.follow(request, bought, steps_of(request, book, runs), worths, is_finished)
+    else panic("the search proposed a bad plan")
+
+  // The request's stock includes what I lack, and the book's doesn't.
   held = List.filled_by(book.items.size, item => {
     Int(request.stock.get(book.items[item].name) else 0) + best.draft.bought[item]
   })
 
-  steps = listing.listed(book, best.draft.runs, held).map(run => {
+  steps = steps_of(request, book, listing.listed(book, runs, held))
+  if steps == searched.steps { return searched }
+  listed = ledger.follow(request, bought, steps, worths, is_finished)
+    else panic("the listed steps can't be followed")
+  if listed.leftovers != searched.leftovers or listed.cost != searched.cost {
+    panic("listing the steps changed the plan")
+  }
+
+  // The two are equal, but the listing shouldn't even change the order of the leftovers.
+  Plan { ..listed, leftovers: searched.leftovers }
+}
+
+fn steps_of(request: Request, book: Book, runs: [Run]) -> List<Step> {
+  runs.map(run => {
     recipe = book.recipes[run.recipe].position
     Step { recipe, name: request.recipes[recipe].name, batches: run.batches }
   })
-
-  ledger.follow(request, bought, steps, best.worths.appraisal(book), is_finished)
-    else panic("the search proposed a bad plan")
 }

@@ -120,3 +120,9 @@ test "an early recipe doesn't use up a tool that's still needed" {
 
   expect summary(found) == "saw x1, nail x5, melt x1"
 }
+
+test "the leftovers keep the search's order when the steps don't" {
+  found = plan(Request([saw, smelt, nails], [("nail", 1), ("plank", 1)], [("log", 8), ("ore", 3)]))
+  expect summary(found) == "buy 1 log, buy 2 ore, saw x1, smelt x1, nails x1"
+  expect found.leftovers.keys() == ["nail", "plank"]
+}
