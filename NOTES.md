@@ -48,7 +48,7 @@
   recipe, and any other recipe that uses up one of the circle's items waits for it. Recipes that share a
   tool count as a circle if the plan also uses that tool up.
 - Within such a circle the same order applies. If it's stuck there too, the circle's steps are in the
-  order that the search found, and only then may a recipe be listed again.
+  order that the search found, and may repeat a recipe.
 - An order also counts as stuck if a step's batches, or what I'd hold of an item, would be beyond 64
   bits. If keeping circles together doesn't mend that, the whole plan is in the search's order.
 

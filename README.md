@@ -56,6 +56,28 @@ demo/main.stet is a larger example. Build it with `stet build demo/main.stet -o 
 | `:out_of_budget` | The search stopped before it found a plan. There may be one |
 | `:too_large` | There's a plan, but each one has a cost or a total of some item (in stock, bought and made) beyond 64 bits |
 
+### The order of the steps
+List your recipes in the order in which you like to work. Every plan is then listed like this, whether
+it's from `plan`, `fill` or `lack`, and at any budget:
+- Each recipe that the plan uses is one step, with all of its batches. Two that share a name are separate.
+- The next step is the first recipe in your list that's still to do, and whose batches can all run, one
+  after another, from what's on hand. After each step, it looks again from the top.
+- What's on hand starts as your stock, the shopping and anything that you're told you lack. It includes
+  the items that you've ordered, since they're handed over at the end.
+
+**The exception is a plan that would get stuck that way.** One seed can't be sown four times at once, and
+an early recipe might melt the hammer that a later one needs. Never running short comes first, so in such
+a plan:
+- The steps of each circle stay together, in the place of its first recipe. Recipes that share a tool
+  count as a circle if the plan also uses that tool up.
+- Any other recipe that uses up one of a circle's items waits for that circle. Apart from that, the order
+  above still holds, both among the other steps and within each circle.
+- If it gets stuck within a circle too, that circle's steps are in the order that the search found, and
+  may repeat a recipe, as in sow x1, reap x1, sow x3, reap x3.
+
+An order also counts as stuck if a step's batches, or what you'd hold of an item, would be beyond 64 bits.
+If keeping circles together doesn't mend that, all the steps are in the search's order.
+
 ## What can I fill, and what do I lack?
 ```stet
 import you/makeorbuy { Line, Order, Recipe, Request, fill, lack }
@@ -117,6 +139,10 @@ finish much sooner if you plan them one at a time.
 Each step of a plan takes some budget, so a cheapest plan that has millions of steps, such as one that
 refills the same bucket, is out of reach by default. With some tangled circles, even of a few recipes,
 the search never finishes, and may miss every plan. So don't give it a budget that you can't wait for.
+
+Listing the steps takes no budget, and about a hundredth of a second for 20,000 of them. The slowest case
+that we know of has 30,000 recipes that all wait for the same two items, which 60,000 later ones give by
+turns (test/crowds.stet). That adds about a second.
 
 ### When stock is scarce
 If the greedy plan runs out of something that isn't sold, finding some plan comes before finding a
@@ -220,6 +246,12 @@ the backward search about each amount of each line (tests/priorities.tests), and
 plan (tests/lists.tests). Those tests also compare both with `plan` at half the budget. That they never
 fail is tested with numbers up to 2^63 (tests/extremes.tests), and that unfinished answers are of use is
 tested on books of up to 80,000 recipes (tests/orders.tests, tests/requests.tests, test/questions.stet).
+
+The order of the steps is only tested. The ledger follows them both as the search found them and as
+they're listed, and it's checked on every call that the cost and the leftovers are the same. Drawn plans
+from all three calls are compared with looking from the top after each step, wherever that doesn't get
+stuck (tests/oracle.tests). Drawn steps, stuck or not, are tested to keep each recipe's total of batches
+(planner/listing.tests). The order in a stuck plan is tested by a few examples (tests/steps.tests).
 
 For all three, it's also only tested that the search stops at its budget, that a larger budget never gives
 a worse answer, that the order of the items doesn't change the answer, that wide recipes take time and

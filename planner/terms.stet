@@ -33,9 +33,9 @@ pub data Step {
 
 pub data Plan {
   shopping_list: Items,  // All of it is bought before the first step.
-  steps: List<Step>,
-  leftovers: Items,   // All that's on hand at the end beyond the wants, including untouched stock.
-  cost: Cost,         // The purchases and the batches together. Stock is free.
+  steps: List<Step>,  // In the order of the recipes, as far as what's on hand allows.
+  leftovers: Items,  // All that's on hand at the end beyond the wants, including untouched stock.
+  cost: Cost,  // The purchases and the batches together. Stock is free.
   is_finished: Bool,  // Whether the search has ruled out every better answer.
 }
 
