@@ -195,29 +195,30 @@ These are the weak spots that we know of:
   under 2,000. For the same want, `lack` lists nearly all of the cakes.
 
 ## What's proved, and what's tested
-**Checked on every call.** Each plan is followed by a ledger before you get it, and a bad one would
-panic. That ledger is proved to pass only plans of which all this is true (planner/promises.stet):
+**Checked on every call.** A checker, the ledger, follows each plan before you get it, and a bad one would
+panic. That goes for `plan`, `fill` and `lack`, finished or not. The ledger is proved to pass only plans of
+which all this is true (planner/promises.stet):
 - Every step is a whole number of batches of one of your recipes, and each batch finds its inputs on
-  hand.
-- At the end you hold exactly the wants plus the leftovers.
+  hand. For `lack`, your stock includes what you're told to find.
+- At the end you hold exactly the wants plus the leftovers. For `fill`, the wants are the amounts that
+  you're given.
 - Only items with a price are bought, and the cost is that of the purchases and the batches.
 - No mix of the plan's costless recipes, in any proportions, gives back all that it takes and more.
-  A recipe with no inputs is a source, and doesn't count toward such a mix.
+  A recipe with no inputs doesn't count toward such a mix, so a circle may gain by using up free water.
 
-The plans from `fill` and `lack` go through the same ledger, finished or not. For `fill`, the wants are
-proved to be the sums of the amounts that you're given. It's also checked on every call that each amount
-is at most its line's quantity, and is 0 or all of an all-or-nothing line. For `lack`, the stock is proved
-to be yours plus the list.
+It's also checked on every call that `fill` gives no line more than its quantity, and never splits an
+all-or-nothing line.
 
 **Proved** of any plan that passes (proved.stet):
 - No stock is below zero after any batch.
-- If none of some items is in stock or bought, and it only makes them from one another, then it never
-  holds one or runs a recipe that needs one. So it gets nothing from a circle that has no seed.
-- If a stretch of it only runs costless recipes that have inputs, and leaves you with no less of
-  anything, then it leaves you with no more of anything.
+- A circle can't start without a seed. If the plan only makes some items from one another, and you start
+  with none of them and buy none, then you never hold one, and no step needs one.
+- Steps in a row that all have inputs and cost nothing can't leave you with more of one item, unless they
+  leave you with less of another.
 
 The proofs stop at the ledger. They'd still hold if `plan` refused every request, or returned a dear
-plan, or if `fill` filled nothing and `lack` listed every want. They say nothing of `is_finished`.
+plan, or if `fill` filled nothing and `lack` listed every want. They say nothing of `is_finished`, or of
+how your lists become a request, such as adding up an item that's listed twice.
 
 **Only tested.** The search itself: that it finds a plan which the ledger passes, that "finished" means
 that none is cheaper, and that "impossible" and "too large" are true. Its answers are compared with
@@ -240,12 +241,15 @@ That scarce stock gets a plan is only tested, on drawn books of 200 to 800 recip
 (tests/scarcity.tests), and on drawn shortages, alone and in orders of 5,000 recipes
 (tests/shortages.tests). Those tests allow no misses.
 
-That a finished answer to `fill` or `lack` is the best, so that an earlier line never loses to a later
-one, is only tested. At budgets from 0 up, with up to 8 items and 6 recipes, `fill` is compared with asking
-the backward search about each amount of each line (tests/priorities.tests), and `lack` with trying every
-plan (tests/lists.tests). Those tests also compare both with `plan` at half the budget. That they never
-fail is tested with numbers up to 2^63 (tests/extremes.tests), and that unfinished answers are of use is
-tested on books of up to 80,000 recipes (tests/orders.tests, tests/requests.tests, test/questions.stet).
+That a finished answer to `fill` or `lack` is the best is only tested. At budgets from 0 up, with up to 8
+items and 6 recipes, `fill` is compared with asking the backward search about each amount of each line
+(tests/priorities.tests), and `lack` with trying every plan (tests/lists.tests). Those tests also compare
+both with `plan` at half the budget. That they never fail is tested with numbers up to 2^63
+(tests/extremes.tests).
+
+That unfinished answers are of use is tested on some books of up to 80,000 recipes (tests/orders.tests,
+tests/requests.tests, test/questions.stet). But an unfinished `fill` can give a later line what an earlier
+one needed (REVIEWS.md), so check `plan.is_finished` before you rely on the priorities.
 
 The order of the steps is only tested. The ledger follows them both as the search found them and as
 they're listed, and it's checked on every call that the cost and the leftovers are the same. Drawn plans
