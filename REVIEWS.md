@@ -50,3 +50,53 @@ README.md or NOTES.md names each of these gaps, but they could hurt a user.
    at 1, I have the hammer, and I want 1 iron and 2 of each part. Melting last works, but `plan` gives
    `:out_of_budget`. Likewise, take an item with 5,000 ways, of which the kth costs k and has stock for
    one unit. A line of 10,000 gets 22, where 5,000 can be made.
+
+## 2027-01-08, second review, at f813255
+As above, each batch costs 1, nothing has a price unless it's given one, and the budget is the default.
+
+### What I tried
+I looked between the first review's tiny and huge books: at middling ones, with bulk quantities and many lines.
+- 4,000 orders from two books modeled on real games, and 15,000 from drawn books. I checked `plan`, `fill`
+  and `lack` against one another, and with recipes shuffled or removed. None panicked, and no "finished" or
+  "impossible" was contradicted. With circles, some unfinished lists had twice what's needed of an item.
+- 1,104 orders of up to 2,000 lines, on books of 20 to 2,000 recipes with one way to make each item, against
+  an exact model. Every finished answer was right. Many unfinished ones weren't, which is the bug below.
+- 6,000 questions at 40 budgets each. More budget was never worse. At four of those budgets I compared
+  them with 325419d, from before the steps were reordered, and only the listing had changed.
+- Ordinary books of up to 16,000 items with tools, byproducts and circles, and one hopeless line. `fill`
+  filled the rest in 478 of 480, and `lack` listed just that line in 475. The misses all had circles.
+- 200,000 lines, 50,000 equal recipes, 90,000 free exchanges, long plans of wide recipes, and crowds that
+  wait for 32 pairs of items. No call took over 3 seconds.
+
+### Bug
+**1. One hopeless line can spoil most of an order in a book of 80 recipes, even when nothing is scarce.**
+- *Input.* A recipe turns 1 of item 0 into 1 of item 1. For each k from 2 to 80, a recipe turns 1 of item
+  k - 1 and 1 of item k - 2 into 2 of item k. Item 0 sells at 1. I ask `fill` for 10,000 of each item from
+  80 down to 1, and last for 1 moon, which nothing makes.
+- *Right answer.* 10,000 on each of the 80 lines, and 0 moons. `plan` makes all of those with a budget of
+  0, and the moon shares nothing with them.
+- *What it did.* 10,000, 10,000, 10,000, 2,352, 1, 0, 1, 0 and so on, unfinished. That's 52,358 of 800,000.
+- *Why I count it.* The ticket that asked for `fill` says "One hopeless line mustn't spoil a large order".
+  This is like the first review's bug, but that took 5,000 recipes and limited stock. This book has no
+  circles or choices, and README.md only warns of chains that are thousands of recipes deep.
+- *With ten lines.* Take 15 tiers of 10 parts, numbered 0 to 9. Each part of tier 1 takes 1 ore, which
+  sells at 1. In later tiers, part k takes 1 of part k and 2 of part (k + 1) mod 10 from the tier below.
+  Each recipe gives 1. Lines of 1,000 of each top part are all filled, and finished. Add the moon, first or
+  last, and they get 1,000, 999 and eight 0s. Four times the budget mends that, and `lack` is right.
+- *In drawn books.* With 100 to 2,000 recipes in 20 tiers, 100 lines of up to 1,000, ten times the stock
+  that they need, and a first line that's one gem short, 32 of 36 orders weren't filled as they could be.
+  With a quarter too little stock, a line got less than it should in books as small as 40 recipes, and in
+  larger ones as shallow as 5 tiers.
+
+### For the owner to decide
+README.md names both gaps, and both plans are marked unfinished, but they could cost a user dearly.
+1. **Should a large order buy what its stock could replace?** Each of 2,500 parts has two recipes: 3 steel
+   give 2, or 2 brass give 3 at a cost of 2. Steel sells at 7 and brass at 9. A ring takes 1 gold, or else
+   1 platinum, which sells at 100,000. I have 100 gold, and want 7 of each part and 10 rings. The plan buys
+   10 platinum and leaves all the gold, so it costs 1,150,010 where 150,010 would do. The rings share nothing
+   with the parts. Such an order also buys a tool for 10,000,000 to save 1. With 500 parts, both are right.
+2. **Should a circle that's out of reach lose the plain plan too?** Smelt turns 8 ore into 1 iron. Sort
+   turns 2 scrap into 1 iron and 2 ore. Shred turns 4 pipes into 12 scrap. Cast turns 1 scrap, 12 iron and
+   4 ore into 8 pipes. Pipes sell at 100, I have 900,000 ore, and I want 100,000 pipes. The plan buys them
+   all, for 10,000,000. Delete sort from the book, and it costs 3,217,750. With all four recipes, a tenth
+   of the order from a tenth of the ore costs 57,841.
