@@ -55,6 +55,8 @@
 ### What I can fill, and what I lack
 - A line gets at most its quantity, and an all-or-nothing line gets that or 0. Everything is handed
   over at the end, so a tool that's ordered can be used first.
+- A line for an item that isn't stocked, sold or given by any recipe gets 0, and the rest of the answer
+  is as it would be without that line. So does one whose recipes all need such an item.
 - The best filling gives the first line the most, then the second, and so on. Cost breaks the last tie.
 - The best list has the fewest units that I can't find, then the least total effort, and then the
   cheapest plan. Effort is no part of a plan's cost.

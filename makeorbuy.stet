@@ -78,12 +78,11 @@ pub fn fill(order: Order, budget: Budget = default_budget) -> Filled {
   claim promises.keeps_to_lines(order.lines, result.amounts)
   claim promises.is_sound(order.request(result.amounts), result.plan)
 
-  quantities = order.lines.map(line => line.quantity)
-  book = Book(order.request(quantities))
-  (reply, is_finished) = inquiry.ask(book, budget, () => Filling(book, order.lines))
+  (book, lines) = filling.without_hopeless_lines(order)
+  (reply, is_finished) = inquiry.ask(book, budget, () => Filling(book, lines))
   (amounts, best) = match reply {
-    :ordinary(found) => (quantities, found)
-    :answered(found) => (filling.amounts(order.lines, found), found.plan)
+    :ordinary(found) => (lines.map(line => line.quantity), found)
+    :answered(found) => (filling.amounts(lines, found), found.plan)
   }
 
   if not ledger.accepts(order.lines, amounts) { panic("the search proposed bad amounts") }

@@ -69,6 +69,18 @@ pub fn Book.effort(self) -> Int {
   20 * (@items.size + @recipes.size) + @recipes.sum(recipe => recipe.flows.size)
 }
 
+// Names the items that aren't in stock, sold or made.
+pub fn Book.sourceless_items(self) -> Set<Text> {
+  var has_source = @items.map(item => item.stock > 0 or item.price is not none)
+  for recipe in @recipes {
+    for flow in recipe.flows {
+      if flow.gain() > 0 { has_source[flow.item] = true }
+    }
+  }
+
+  Set.of(numbers_below(@items.size).filter(at => not has_source[at]).map(at => @items[at].name))
+}
+
 // Names the items that have a quantity.
 pub fn Book.named(self, quantities: [Quantity]) -> Items {
   var all = Items()

@@ -15,13 +15,27 @@ import ./jobs { Job }
 import ./rationing { Demand }
 import ./search { Ending, Vetted }
 import ./straight
-import ./terms { Quantity }
+import ./terms { Order, Quantity }
 
 // The most that a line might get, while the earlier ones keep their amounts.
 data Ceiling { most: Int, is_for_size: Bool = false }  // It may be that more only overflows.
 
 // The book wants nothing, since that's up to the lines.
 pub type Filling { book: Book, lines: List<Demand>, ceilings: List<Ceiling>, best: Answer }
+
+// The order's book and lines, as if it had asked for 0 of each item that there's no way to get.
+pub fn without_hopeless_lines(order: Order) -> (Book, List<terms.Line>) {
+  book = Book(order.request(order.lines.map(line => line.quantity)))
+  hopeless = book.sourceless_items()
+  if hopeless.is_empty() { return (book, order.lines) }
+
+  var lines = copy order.lines
+  for edit line in lines {
+    if hopeless.has(line.item) { line.quantity = 0 }
+  }
+
+  (Book(order.request(lines.map(line => line.quantity))), lines)
+}
 
 // The lines for 0 are left out, since the book may not have their items.
 pub fn Filling.new(book: Book, lines: [terms.Line]) -> Filling {
