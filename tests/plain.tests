@@ -1,0 +1,61 @@
+// What can I fill from a plain book? That's one with no circles or tools, in which each recipe
+// gives one kind of item, and no item has two recipes.
+
+import makeorbuy { Line, Order, Quantity, Recipe, fill }
+import ../bench/assemblies { machine, ore_for_top, part, tiers, tree }
+
+fn amounts_of(order: Order) -> List<Quantity> {
+  fill(order, each(0, makeorbuy.default_budget)).amounts
+}
+
+test "a line that's one gem short doesn't spoil the lines after it" {
+  set_time_limit(120s)
+
+  var order = tiers()
+  (order.prices["ore"], order.stock["gem"]) = (1, 4)
+  order.recipes.push(Recipe("", [("gem", 1), (part(15, 0), 1)], [("crown", 1)], cost: 1))
+  order.lines.insert(0, Line("crown", 5))
+  expect amounts_of(order) == [4, 1000, 1000, 1000, 1000, 1000, 1000, 1000, 1000, 1000, 1000]
+}
+
+test "the ore of a deep book goes to the earlier lines" {
+  set_time_limit(120s)
+
+  var order = tiers()
+  order.stock["ore"] = 7500 * ore_for_top
+  expect amounts_of(order) == [1000, 1000, 1000, 1000, 1000, 1000, 1000, 500, 0, 0]
+
+  order.lines[7].is_all_or_nothing = true
+  expect amounts_of(order) == [1000, 1000, 1000, 1000, 1000, 1000, 1000, 0, 500, 0]
+}
+
+test "so does scrap that spare recipes can use in its place" {
+  set_time_limit(120s)
+
+  var order = tiers()
+  (order.stock["ore"], order.stock["scrap"]) = (5000 * ore_for_top, 2500 * ore_for_top)
+  for k in 0..10 {
+    order.recipes.push(Recipe("", [("scrap", 1)], [(part(1, k), 1)], cost: 2))
+  }
+
+  expect amounts_of(order)[..7] == [1000, 1000, 1000, 1000, 1000, 1000, 1000]
+}
+
+test "a nail doesn't take the ore from a product of 5,000 recipes" {
+  set_time_limit(120s)
+
+  expect amounts_of(tree(2500, ore: 7500, lines: [Line("part 1", 3), Line("nail", 1)])) == [3, 0]
+}
+
+test "a machine of 5,000 parts gets the ore before the nails do" {
+  set_time_limit(120s)
+
+  lines = [Line("machine", 1), Line("nail", 15_000)]
+  expect amounts_of(machine(5000, ore: 15_000, lines: lines)) == [1, 10_000]
+}
+
+test "asking for one machine too many doesn't lose the others" {
+  set_time_limit(120s)
+
+  expect amounts_of(machine(5000, ore: 15_000, lines: [Line("machine", 4)])) == [3]
+}
