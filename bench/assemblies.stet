@@ -1,6 +1,7 @@
 // Deep and wide books that have one way to make each item, for tests and timing.
 
 import makeorbuy { Line, Order, Quantity, Recipe }
+import random { Rng }
 
 // What a part of the top tier takes.
 pub const ore_for_top = 4_782_969
@@ -48,4 +49,113 @@ pub fn machine(parts: Int, ore: Quantity, lines: [Line]) -> Order {
   }
 
   order
+}
+
+// The size of a drawn order.
+pub data Assembly {
+  recipe_count: Size,
+  tier_count: Size,
+  line_count: Size = 100,
+  most_wanted: Quantity = 10_000,
+  stock_percent: Int = 75,  // Of the raw items that the whole order would take.
+}
+
+fn Assembly.width(self) -> Int { @recipe_count / @tier_count }
+
+fn Assembly.any_part(self, tier: Int, edit rng: Rng) -> Text { part(tier, rng.below(@width())) }
+
+// Tier 0 is raw. Any item may be stocked, sold or ordered, and the recipes are in order of tier.
+pub fn Assembly.draw(self, edit rng: Rng) -> Order {
+  var order = Order([], [])
+  for tier in 0..=@tier_count {
+    for k in 0..@width() {
+      item = part(tier, k)
+      if tier > 0 { order.recipes.push(@recipe_for(item, tier, edit rng)) }
+      if rng.below(10) == 0 { order.prices[item] = rng.below(1000) }
+      if rng.below(5) == 0 { order.stock[item] = rng.below(@most_wanted) }
+    }
+  }
+
+  for _ in 0..@line_count {
+    tier = if rng.below(2) == 0 { @tier_count } else { rng.below(@tier_count + 1) }
+    item = @any_part(tier, edit rng)
+    order.lines.push(Line(item, 1 + rng.below(@most_wanted), rng.below(5) == 0))
+  }
+
+  needed = needs(order, order.lines.map(line => line.quantity))
+  for k in 0..@width() {
+    order.stock[part(0, k)] = (needed.get(part(0, k)) else 0) * @stock_percent / 100
+  }
+
+  order
+}
+
+// Most of its inputs are from the tier just below.
+fn Assembly.recipe_for(self, item: Text, tier: Int, edit rng: Rng) -> Recipe {
+  var recipe = Recipe("", [], [(item, 1 + rng.below(6))], rng.below(10))
+  for _ in 0..1 + rng.below(3) {
+    lower = if rng.below(5) == 0 { rng.below(tier) } else { tier - 1 }
+    recipe.inputs[@any_part(lower, edit rng)] = 1 + rng.below(3)
+  }
+
+  recipe
+}
+
+pub type Spare = second_way | from_scrap | with_tool | with_byproduct | recycling
+
+// Puts one more recipe anywhere in a drawn book, which is then no longer plain.
+pub fn Assembly.add_spare(self, edit order: Order, kind: Spare, edit rng: Rng) {
+  tier = 1 + rng.below(@tier_count)
+  var recipe = @recipe_for(@any_part(tier, edit rng), tier, edit rng)
+  match kind {
+    :second_way => {}
+    :from_scrap => {
+      recipe.inputs = makeorbuy.items([("scrap", 1)])
+      order.stock["scrap"] = 1 + rng.below(10 * @most_wanted)
+    }
+    :with_tool => (recipe.inputs["jig"], recipe.outputs["jig"], order.stock["jig"]) = (1, 1, 1)
+    :with_byproduct => recipe.outputs[@any_part(rng.below(@tier_count + 1), edit rng)] = 1
+    :recycling => recipe = Recipe { ..recipe, inputs: recipe.outputs, outputs: recipe.inputs }
+  }
+
+  order.recipes.insert(rng.below(order.recipes.size + 1), recipe)
+}
+
+// The best amounts for a plain book that lists each recipe after those that supply it. This is a
+// slow model, which shares no code with the planner.
+pub fn best_amounts(order: Order) -> List<Quantity> {
+  made = Set.of(order.recipes.flat_map(recipe => recipe.outputs.keys()))
+  var amounts = List<Quantity>()
+  for line in order.lines {
+    var least = 0, most = Int(line.quantity)
+    while least < most {
+      amount = if line.is_all_or_nothing { most } else { (least + most + 1) / 2 }
+      has_plan = needs(order, amounts + [Quantity(amount)]).all((item, needed) => {
+        made.has(item) or order.prices.has(item) or needed <= (order.stock.get(item) else 0)
+      })
+
+      if has_plan { least = amount } else { most = if line.is_all_or_nothing { 0 } else { amount - 1 } }
+    }
+
+    amounts.push(least)
+  }
+
+  amounts
+}
+
+// How much of each item it takes to give the first lines these amounts, if all that's sold is bought.
+fn needs(order: Order, amounts: [Quantity]) -> Map<Text, Int> {
+  var needed = Map<Text, Int>()
+  for at, amount in amounts { needed.get_or_insert(order.lines[at].item, 0) += amount }
+  for recipe in reverse order.recipes {
+    for item, gives in recipe.outputs {
+      short = (needed.get(item) else continue) - (order.stock.get(item) else 0)
+      if short <= 0 or order.prices.has(item) { continue }
+      for input, takes in recipe.inputs {
+        needed.get_or_insert(input, 0) += short.ceil_div(gives) * takes
+      }
+    }
+  }
+
+  needed
 }

@@ -2,7 +2,10 @@
 // gives one kind of item, and no item has two recipes.
 
 import makeorbuy { Line, Order, Quantity, Recipe, fill }
-import ../bench/assemblies { machine, ore_for_top, part, tiers, tree }
+import random
+import ../bench/assemblies {
+  Assembly, Spare, best_amounts, machine, ore_for_top, part, tiers, tree,
+}
 
 fn amounts_of(order: Order) -> List<Quantity> {
   fill(order, each(0, makeorbuy.default_budget)).amounts
@@ -58,4 +61,50 @@ test "asking for one machine too many doesn't lose the others" {
   set_time_limit(120s)
 
   expect amounts_of(machine(5000, ore: 15_000, lines: [Line("machine", 4)])) == [3]
+}
+
+test "small plain books get the best amounts at any budget" {
+  set_time_limit(120s)
+
+  var rng = random.new(1), partial = 0
+  for _ in 0..1000 {
+    order = Assembly {
+      recipe_count: 12,
+      tier_count: 1 + rng.below(12),
+      line_count: 1 + rng.below(8),
+      most_wanted: [5, 100, 1_000_000][rng.below(3)],
+      stock_percent: rng.below(110),
+    }.draw(edit rng)
+
+    best = best_amounts(order)
+    for budget in [0, 3000, 100_000] { expect fill(order, budget).amounts == best }
+    if 0 < best.sum() < order.lines.sum(line => line.quantity) { partial += 1 }
+  }
+
+  expect partial > 500
+}
+
+test "so do large ones, however their recipes are listed" {
+  set_time_limit(120s)
+
+  var rng = random.new(1)
+  assembly = Assembly { recipe_count: each(40, 400, 6000), tier_count: each(2, 5, 20, 40) }
+  var order = assembly.draw(edit rng)
+  best = best_amounts(order)
+  rng.shuffle(edit order.recipes)
+  expect fill(order, budget: 0).amounts == best
+}
+
+test "a few spare recipes never leave an order worse off than it is in the plain book" {
+  set_time_limit(120s)
+
+  var rng = random.new(1)
+  assembly = Assembly { recipe_count: 400, tier_count: each(5, 20), line_count: 20 }
+  kind = each(Spare.all)
+  for _ in 0..10 {
+    var order = assembly.draw(edit rng)
+    plain = best_amounts(order)
+    for _ in 0..5 { assembly.add_spare(edit order, kind, edit rng) }
+    expect fill(order, budget: 0).amounts >= plain
+  }
 }
