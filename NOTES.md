@@ -19,7 +19,9 @@
 7. The search stops when its budget is spent, and gives me the best plan that it has found. That
    goes for `fill` and `lack` too, which give me their best answer, and never fail.
 8. An earlier line never loses to a later one. If `fill` finished, no plan gives a line more without
-   giving an earlier line less.
+   giving an earlier line less. The same goes for a plain book, finished or not, wherever the numbers
+   fit in 64 bits, and at least up to 6,000 ordinary recipes with 100 lines of up to 10,000 units. A book
+   is plain if it has no circles or tools, each recipe gives one kind of item, and no item has two recipes.
 9. What `fill` and `lack` tell me is enough, finished or not. The plan can be followed from my stock,
    plus any list of what I lack, and ends with all that the answer promises. Rules 1 to 5 hold of it.
 

@@ -11,7 +11,10 @@ pub fn part(tier: Int, number: Int) -> Text { "part {tier}/{number}" }
 // Has 15 tiers of 10 parts, and a line for 1,000 of each top part. There's no ore yet.
 pub fn tiers() -> Order {
   var order = Order([], List.filled_by(10, k => Line(part(15, k), 1000)))
-  for k in 0..10 { order.recipes.push(Recipe("", [("ore", 1)], [(part(1, k), 1)], cost: 1)) }
+  for k in 0..10 {
+    order.recipes.push(Recipe("", [("ore", 1)], [(part(1, k), 1)], cost: 1))
+  }
+
   for tier in 2..=15 {
     for k in 0..10 {
       (same, next) = (part(tier - 1, k), part(tier - 1, (k + 1) % 10))
@@ -134,7 +137,11 @@ pub fn best_amounts(order: Order) -> List<Quantity> {
         made.has(item) or order.prices.has(item) or needed <= (order.stock.get(item) else 0)
       })
 
-      if has_plan { least = amount } else { most = if line.is_all_or_nothing { 0 } else { amount - 1 } }
+      if has_plan {
+        least = amount
+      } else {
+        most = if line.is_all_or_nothing { 0 } else { amount - 1 }
+      }
     }
 
     amounts.push(least)
@@ -143,7 +150,8 @@ pub fn best_amounts(order: Order) -> List<Quantity> {
   amounts
 }
 
-// How much of each item it takes to give the first lines these amounts, if all that's sold is bought.
+// How much of each item it takes to give the first lines these amounts, if all that's sold is
+// bought.
 fn needs(order: Order, amounts: [Quantity]) -> Map<Text, Int> {
   var needed = Map<Text, Int>()
   for at, amount in amounts { needed.get_or_insert(order.lines[at].item, 0) += amount }

@@ -2,7 +2,8 @@
 //
 // It takes the lines in order, and asks the search for any plan that gives a line more than it has,
 // and the earlier ones as much as they have. In a large book that seldom ends, so it first guesses,
-// by serving the lines one at a time.
+// by serving the lines one at a time. Tracing does that exactly in a plain book, and an auction
+// does better where there are many choices.
 
 import ../linear/budget { Budget, Spent }
 import ../linear/whole { Whole, zero }
@@ -16,12 +17,22 @@ import ./rationing { Demand }
 import ./search { Ending, Vetted }
 import ./straight
 import ./terms { Order, Quantity }
+import ./tracing
 
 // The most that a line might get, while the earlier ones keep their amounts.
 data Ceiling { most: Int, is_for_size: Bool = false }  // It may be that more only overflows.
 
 // The book wants nothing, since that's up to the lines.
-pub type Filling { book: Book, lines: List<Demand>, ceilings: List<Ceiling>, best: Answer }
+pub type Filling {
+  book: Book,
+  lines: List<Demand>,
+  ceilings: List<Ceiling>,
+  best: Answer,
+  free_work: Int?,  // What the first guess may spend on tracing, until it has been made.
+}
+
+// That's enough to bisect 100 lines of 10,000, even if each one needs all of 6,000 recipes.
+const least_free_work = 40_000_000
 
 // The order's book and lines, as if it had asked for 0 of each item that there's no way to get.
 pub fn without_hopeless_lines(order: Order) -> (Book, List<terms.Line>) {
@@ -46,7 +57,7 @@ pub fn Filling.new(book: Book, lines: [terms.Line]) -> Filling {
     is_all_or_nothing: line.is_all_or_nothing,
   })
 
-  Filling.of(wanting(book, [], []), numbered)
+  Filling.of(wanting(book, [], []), numbered, least_free_work + 10 * book.effort())
 }
 
 // An answer's amounts, with the lines for 0 put back.
@@ -59,12 +70,13 @@ pub fn amounts(lines: [terms.Line], best: Answer) -> List<Quantity> {
   all
 }
 
-fn Filling.of(take book: Book, take lines: List<Demand>) -> Filling {
+fn Filling.of(take book: Book, take lines: List<Demand>, free_work: Int) -> Filling {
   best = handed_out(book, lines, [], Frozen.of(Worths.of_no_recipes(book))) catch TooLarge(_) {
     panic("handing out stock always works")
   }
 
-  Filling { book, lines, ceilings: lines.map(line => Ceiling { most: line.quantity }), best }
+  ceilings = lines.map(line => Ceiling { most: line.quantity })
+  Filling { book, lines, ceilings, best, free_work }
 }
 
 pub Filling is Question {
@@ -84,20 +96,22 @@ pub Filling is Question {
       lines[number].push(Demand { ..line, item })
     }
 
-    List.filled_by(all.size, number => Filling.of(all[number].book, lines[number]))
+    free_work = @free_work else panic("only the parts make guesses")
+    total = all.sum(job => job.book.effort())
+    List.filled_by(all.size, number => {
+      book = all[number].book
+      Filling.of(book, lines[number], Int(i128(free_work) * book.effort() / total))
+    })
   }
 
   fn offer(edit self, runs: [Run], worths: Frozen<Worths>) -> Bool { @keep_if_better(runs, worths) }
 
   fn guess(edit self, edit budget: Budget) {
-    first = numbers_below(@lines.size).first_where(at => @might_rise(at)) else return
-    (runs, amounts) = (copy @best.plan.draft.runs, copy @best.quantities[..first + 1])
-    for_together = min(budget.left * 3 / 5, 20 * @size())
-    budget.share(budget.left - for_together, (edit share) => {
-      @serve_after(runs, amounts, @rest(amounts), edit share) catch _ {}
-    })
-
-    @plan_together(edit budget) catch _ {}
+    if @free_work.take() is some(work) {
+      @first_guess(work, edit budget)
+    } else {
+      @bid(edit budget)
+    }
   }
 
   fn refine(edit self, edit budget: Budget) -> Ending {
@@ -127,6 +141,44 @@ pub Filling is Question {
 fn Filling.size(self) -> Int { @book.effort() + 5 * @lines.size }
 
 fn Filling.might_rise(self, at: Size) -> Bool { @best.quantities[at] < @ceilings[at].most }
+
+fn Filling.first_guess(edit self, free_work: Int, edit budget: Budget) {
+  var allowance = Budget(free_work)
+  traced = tracing.served(@book, @lines, edit allowance) catch Spent(_) { return @bid(edit budget) }
+
+  allowance = Budget(10 * @size())
+  @consider(traced.runs, edit allowance) catch Spent(_) {}
+  for at in 0..traced.exact_count {
+    if @best.quantities[at] != traced.amounts[at] { break }
+    @ceilings[at] = Ceiling { most: traced.amounts[at] }
+  }
+
+  amounts = copy @best.quantities
+  @bid(edit budget)
+  if @best.quantities == amounts {
+    @replan(edit allowance) catch Spent(_) {}
+  }
+}
+
+// Tracing pays no heed to cost, so this plans the same amounts as an ordinary request.
+fn Filling.replan(edit self, edit budget: Budget) {
+  book = wanting(@book, @lines, @best.quantities)
+  simple = straight.straightened(book, [], edit budget) else book
+  found = search.guessed_plan(simple, edit budget) else return
+  @consider(found.draft.runs, edit budget)
+}
+
+// Guesses by auction, from the first line that might get more.
+fn Filling.bid(edit self, edit budget: Budget) {
+  first = numbers_below(@lines.size).first_where(at => @might_rise(at)) else return
+  (runs, amounts) = (copy @best.plan.draft.runs, copy @best.quantities[..first + 1])
+  for_together = min(budget.left * 3 / 5, 20 * @size())
+  budget.share(budget.left - for_together, (edit share) => {
+    @serve_after(runs, amounts, @rest(amounts), edit share) catch _ {}
+  })
+
+  @plan_together(edit budget) catch _ {}
+}
 
 // What's left of the order, from the last of the lines that have these amounts.
 fn Filling.rest(self, amounts: [Quantity]) -> List<Demand> {
@@ -172,10 +224,15 @@ fn Filling.plan_together(edit self, edit budget: Budget) {
 
 fn Filling.serve(edit self, book: Book, runs: [Run], demands: [Demand], edit budget: Budget) {
   rationing.propose(book, runs, demands, edit budget, (proposal, edit rest) => {
-    :cleared(worths) = free_circle.find(@book, draft.recipes_of(proposal), edit rest) else return
-    is_enough = (draft.purchases(@book, proposal) is not none) catch TooLarge(_) { false }
-    if is_enough { _ = @keep_if_better(proposal, worths) }
+    @consider(proposal, edit rest)
   })
+}
+
+// A guess may use a free circle, or lack something that isn't sold.
+fn Filling.consider(edit self, runs: [Run], edit budget: Budget) {
+  :cleared(worths) = free_circle.find(@book, draft.recipes_of(runs), edit budget) else return
+  is_enough = (draft.purchases(@book, runs) is not none) catch TooLarge(_) { false }
+  if is_enough { _ = @keep_if_better(runs, worths) }
 }
 
 // Tries for one more, then two more, and so on, but never past halfway to the ceiling. A try that
