@@ -59,6 +59,8 @@
   over at the end, so a tool that's ordered can be used first.
 - A line for an item that isn't stocked, sold or given by any recipe gets 0, and the rest of the answer
   is as it would be without that line. So does one whose recipes all need such an item.
+- Any other book than a plain one may get a guess, but a few spare recipes shouldn't make an earlier
+  line lose with stock to spare.
 - The best filling gives the first line the most, then the second, and so on. Cost breaks the last tie.
 - The best list has the fewest units that I can't find, then the least total effort, and then the
   cheapest plan. Effort is no part of a plan's cost.

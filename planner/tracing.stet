@@ -1,12 +1,13 @@
 // Serves demands one at a time, by tracing each back to the stock. In a plain book, that gives each
-// as much as any plan could. In another, it's a guess.
+// as much as any plan could. In another it's a guess, which turns to an item's other ways when a
+// demand falls short.
 //
 // A try goes once through the part of the book that it changes, so unlike an auction's, its work
 // doesn't multiply with the depth of the book, and a failure takes no longer than a success.
 
 import bitset { BitSet }
 import ../linear/budget { Budget, Spent }
-import ./book { Book, Flow }
+import ./book { Book, Flow, numbers_below }
 import ./draft { Run }
 import ./rationing { Demand }
 import ./terms { Quantity }
@@ -22,14 +23,15 @@ pub data Traced {
 // Tracing's steps are much quicker than the search's.
 const steps_per_unit = 4
 
-// What an item needs, and how that's met. Its main way covers whatever the others leave.
+// The batches that an item asks of each of its ways. The main one covers whatever the others leave.
+data Mix { asked: List<Int>, main: Size = 0 }
+
 data Account {
   place: Size = 0,
   wanted: Int,
   used: i128 = 0,
   loans: Map<Int, Int> = Map(),  // How many running recipes borrow each quantity, as a tool.
-  asked: List<Int>,              // The batches of each of its ways.
-  main: Size = 0,
+  mix: Mix,
 }
 
 // A recipe runs as many batches as any one item asks of it.
@@ -43,17 +45,21 @@ type Trace {
   ways: Ways,
   accounts: List<Account>,
   loads: List<Load>,
+  choices: List<Size>,  // The items that have more than one way.
+  has_shifted: Bool = false,
   stale: BitSet = BitSet(),  // The places of what has to be worked out again.
   lacks: Map<Size, i128> = Map(),
   steps: Int = 0,
+  shifting_steps: Int,  // How many more may go to trying other ways.
 }
 
 // The book's stock has to cover its wants.
 pub fn served(book: Book, demands: [Demand], edit budget: Budget) -> Traced fails Spent {
   budget.spend(2 * book.effort())
   most_steps = Int(budget.left).saturating_mul(steps_per_unit)
+  shifting_steps = min(most_steps / 10, 1000 * book.effort())
 
-  var trace = Trace(Ways(book)), amounts = List<Quantity>(), exact_count = 0
+  var trace = Trace(Ways(book), shifting_steps), amounts = List<Quantity>(), exact_count = 0
   is_plain = trace.ways.is_plain()
   for demand in demands {
     if trace.steps >= most_steps { break }
@@ -66,10 +72,11 @@ pub fn served(book: Book, demands: [Demand], edit budget: Budget) -> Traced fail
   Traced { runs: trace.runs(), amounts, exact_count }
 }
 
-fn Trace.new(take ways: Ways) -> Trace {
+fn Trace.new(take ways: Ways, shifting_steps: Int) -> Trace {
   var loads = ways.book.recipes.map(_ => Load {}), accounts = List<Account>()
   for item, of_item in ways.of_item {
-    accounts.push(Account { wanted: ways.book.items[item].wanted, asked: of_item.map(_ => 0) })
+    mix = Mix { asked: of_item.map(_ => 0) }
+    accounts.push(Account { wanted: ways.book.items[item].wanted, mix })
     for at, way in of_item { loads[way.recipe].askers.push((item, at)) }
   }
 
@@ -80,7 +87,8 @@ fn Trace.new(take ways: Ways) -> Trace {
     }
   }
 
-  Trace { ways, accounts, loads }
+  choices = numbers_below(accounts.size).filter(item => ways.of_item[item].size > 1)
+  Trace { ways, accounts, loads, choices, shifting_steps }
 }
 
 fn Trace.runs(self) -> List<Run> {
@@ -91,19 +99,121 @@ fn Trace.runs(self) -> List<Run> {
   })
 }
 
-// Also returns whether it's full, or is short for want of stock, and not only of room in an Int.
+// Also returns whether the main ways decided that, by their stock and not by what fits in an Int.
 fn Trace.serve(edit self, demand: Demand) -> (Quantity, Bool) {
-  before = @accounts[demand.item].wanted
+  item = demand.item
+  before = @accounts[item].wanted
   lot = if demand.is_all_or_nothing { max(demand.quantity, 1) } else { 1 }
+  is_exact = @raise(item, demand.quantity / lot, lot) and not @has_shifted
+
+  // It tries for one more lot by other ways, and for twice as many after each success.
+  var ceiling = before + demand.quantity, step = 1
+  while @accounts[item].wanted < ceiling and @shifting_steps > 0 {
+    decreases @shifting_steps
+
+    (wanted, last_step) = (@accounts[item].wanted, @steps + @shifting_steps)
+    target = wanted + lot * min(step, ((ceiling - wanted) / lot).ceil_div(2))
+    if @reach_by_other_ways(item, target, last_step) {
+      _ = @raise(item, (ceiling - target) / lot, lot)
+    } else {
+      ceiling = target - lot
+    }
+
+    step = step.saturating_mul(2)
+    @shifting_steps = last_step - @steps
+  }
+
+  (@accounts[item].wanted - before, is_exact)
+}
+
+// Wants as many more lots as the main ways can give. Returns false if an Int is all that limits
+// them.
+fn Trace.raise(edit self, item: Size, most_lots: Int, lot: Int) -> Bool {
+  before = @accounts[item].wanted
   var is_exact = true
-  amount = lot * most_that_works(demand.quantity / lot, lots => {
-    @want(demand.item, before + lots * lot)
+  lots = most_that_works(most_lots, tried => {
+    @want(item, before + tried * lot)
     if not @lacks.is_empty() { is_exact = @is_out_of_stock() }
     @lacks.is_empty()
   })
 
-  @want(demand.item, before + amount)
-  (amount, is_exact)
+  @want(item, before + lots * lot)
+  is_exact
+}
+
+// Shifts batches between ways until nothing is lacking. If that fails, it takes it all back.
+fn Trace.reach_by_other_ways(edit self, wanted_item: Size, target: Int, last_step: Int) -> Bool {
+  before = @accounts[wanted_item].wanted
+  @want(wanted_item, target)
+
+  var journal = List<(Size, Mix)>()
+  loop {
+    decreases last_step - @steps
+
+    shifts = journal.size
+    for at in 0..@choices.size {
+      if @lacks.is_empty() or @steps >= last_step { break }
+      item = @choices[at]
+      mix = copy @accounts[item].mix
+      if @shift_any(item, last_step) { journal.push((item, mix)) }
+    }
+
+    if journal.size == shifts { break }
+  }
+
+  if @lacks.is_empty() {
+    @has_shifted = true
+    return true
+  }
+
+  for (item, mix) in reverse journal { @remix(item, mix) }
+  @want(wanted_item, before)
+  false
+}
+
+fn Trace.shift_any(edit self, item: Size, last_step: Int) -> Bool {
+  count = @ways.of_item[item].size
+  @steps += count
+  for from in 0..count {
+    is_purchase = @ways.of_item[item][from].recipe >= @ways.first_purchase
+    if @accounts[item].mix.asked[from] == 0 { continue }
+    if is_purchase and not @lacks.has(@ways.money()) { continue }
+    for to in 0..count {
+      if @steps >= last_step { return false }
+      if to != from and @shift(item, from, to) { return true }
+    }
+  }
+
+  false
+}
+
+// Has one way take over as many of another's batches as it can without adding to any lack. If that
+// doesn't lessen one either, it takes them back and returns false.
+fn Trace.shift(edit self, item: Size, from: Size, to: Size) -> Bool {
+  (mix, lacks) = (copy @accounts[item].mix, copy @lacks)
+  moved = most_that_works(mix.asked[from], batches => {
+    @remix(item, mix.shifted(from, to, batches))
+    @steps += lacks.size
+    @lacks_no_more_than(lacks)
+  })
+
+  if moved > 0 {
+    @remix(item, mix.shifted(from, to, moved))
+    if @lacks != lacks { return true }
+  }
+
+  @remix(item, mix)
+  false
+}
+
+fn Mix.shifted(take self, from: Size, to: Size, batches: Int) -> Mix {
+  @asked[from] -= batches
+  @main = to
+  self
+}
+
+fn Trace.lacks_no_more_than(self, lacks: Map<Size, i128>) -> Bool {
+  @lacks.all((item, lack) => lack <= (lacks.get(item) else 0))
 }
 
 fn Trace.is_out_of_stock(self) -> Bool {
@@ -127,6 +237,12 @@ fn most_that_works(limit: Int, works: fn(Int) -> Bool) -> Int {
 
 fn Trace.want(edit self, item: Size, wanted: Int) {
   @accounts[item].wanted = wanted
+  @settle(item)
+}
+
+fn Trace.remix(edit self, item: Size, take mix: Mix) {
+  @accounts[item].mix = mix
+  for way in @ways.of_item[item] { @stale.add(@loads[way.recipe].place) }
   @settle(item)
 }
 
@@ -162,13 +278,13 @@ fn Trace.cover(edit self, item: Size) {
 
   needed = account.used + kept
   for at, way in ways {
-    if at != account.main { supply += account.asked[at] * way.gain }
+    if at != account.mix.main { supply += account.mix.asked[at] * way.gain }
   }
 
-  if ways.get(account.main) is some(way) {
+  if ways.get(account.mix.main) is some(way) {
     room = Int.max_value() - supply
     batches = min(Int(min(max(needed - supply, 0), room)).ceil_div(way.gain), room / way.gain)
-    if replace(edit account.asked[account.main], batches) != batches {
+    if replace(edit account.mix.asked[account.mix.main], batches) != batches {
       @stale.add(@loads[way.recipe].place)
     }
 
@@ -181,7 +297,10 @@ fn Trace.cover(edit self, item: Size) {
 // Passes a change in a recipe's batches on to its inputs.
 fn Trace.load(edit self, recipe: Size) {
   var batches = 0
-  for (item, way) in @loads[recipe].askers { batches = max(batches, @accounts[item].asked[way]) }
+  for (item, way) in @loads[recipe].askers {
+    batches = max(batches, @accounts[item].mix.asked[way])
+  }
+
   before = replace(edit @loads[recipe].batches, batches)
 
   flows = @ways.book.recipes[recipe].flows

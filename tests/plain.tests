@@ -41,7 +41,7 @@ test "so does scrap that spare recipes can use in its place" {
     order.recipes.push(Recipe("", [("scrap", 1)], [(part(1, k), 1)], cost: 2))
   }
 
-  expect amounts_of(order)[..7] == [1000, 1000, 1000, 1000, 1000, 1000, 1000]
+  expect amounts_of(order) == [1000, 1000, 1000, 1000, 1000, 1000, 1000, 500, 0, 0]
 }
 
 test "a nail doesn't take the ore from a product of 5,000 recipes" {
@@ -61,6 +61,29 @@ test "asking for one machine too many doesn't lose the others" {
   set_time_limit(120s)
 
   expect amounts_of(machine(5000, ore: 15_000, lines: [Line("machine", 4)])) == [3]
+}
+
+test "nor does a spare recipe for a few of its parts, which makes up for missing ore" {
+  set_time_limit(120s)
+
+  var order = machine(5000, ore: 14_996, lines: [Line("machine", 4), Line("nail", 9)])
+  order.stock["scrap"] = 5
+  for k in 0..3 {
+    order.recipes.push(Recipe("", [("scrap", 1)], [("part {k}", 1)]))
+  }
+
+  expect amounts_of(order) == [3, 1]
+}
+
+test "an item is made if buying it would cost more than 64 bits" {
+  set_time_limit(120s)
+
+  var order = tiers()
+  (order.stock["ore"], order.stock["gem"]) = (20_000 * ore_for_top, 4)
+  for k in 0..10 { order.prices[part(2, k)] = 1 << 50 }
+  order.recipes.push(Recipe("", [("gem", 1), (part(15, 0), 1)], [("crown", 1)], cost: 1))
+  order.lines.insert(0, Line("crown", 5))
+  expect amounts_of(order) == [4, 1000, 1000, 1000, 1000, 1000, 1000, 1000, 1000, 1000, 1000]
 }
 
 test "small plain books get the best amounts at any budget" {
@@ -95,7 +118,7 @@ test "so do large ones, however their recipes are listed" {
   expect fill(order, budget: 0).amounts == best
 }
 
-test "a few spare recipes never leave an order worse off than it is in the plain book" {
+test "a few spare recipes don't leave an order worse off than it is in the plain book" {
   set_time_limit(120s)
 
   var rng = random.new(1)
