@@ -28,11 +28,16 @@ pub type Filling {
   lines: List<Demand>,
   ceilings: List<Ceiling>,
   best: Answer,
-  free_work: Int?,  // What the first guess may spend on tracing, until it has been made.
+  // Tracing is part of the guess, so it has a budget of its own.
+  tracing_budget: Budget,
+  has_guessed: Bool = false,
 }
 
 // That's enough to bisect 100 lines of 10,000, even if each one needs all of 6,000 recipes.
-const least_free_work = 40_000_000
+const least_tracing_work = 40_000_000
+
+// Less is left after the first guess. In a book with many choices, more would only take time.
+const least_retracing_work = 3_000_000
 
 // The order's book and lines, as if it had asked for 0 of each item that there's no way to get.
 pub fn without_hopeless_lines(order: Order) -> (Book, List<terms.Line>) {
@@ -57,7 +62,7 @@ pub fn Filling.new(book: Book, lines: [terms.Line]) -> Filling {
     is_all_or_nothing: line.is_all_or_nothing,
   })
 
-  Filling.of(wanting(book, [], []), numbered, least_free_work + 10 * book.effort())
+  Filling.of(wanting(book, [], []), numbered, least_tracing_work + 5 * book.effort())
 }
 
 // An answer's amounts, with the lines for 0 put back.
@@ -70,13 +75,13 @@ pub fn amounts(lines: [terms.Line], best: Answer) -> List<Quantity> {
   all
 }
 
-fn Filling.of(take book: Book, take lines: List<Demand>, free_work: Int) -> Filling {
+fn Filling.of(take book: Book, take lines: List<Demand>, tracing_work: Int) -> Filling {
   best = handed_out(book, lines, [], Frozen.of(Worths.of_no_recipes(book))) catch TooLarge(_) {
     panic("handing out stock always works")
   }
 
   ceilings = lines.map(line => Ceiling { most: line.quantity })
-  Filling { book, lines, ceilings, best, free_work }
+  Filling { book, lines, ceilings, best, tracing_budget: Budget(tracing_work) }
 }
 
 pub Filling is Question {
@@ -96,29 +101,30 @@ pub Filling is Question {
       lines[number].push(Demand { ..line, item })
     }
 
-    free_work = @free_work else panic("only the parts make guesses")
     total = all.sum(job => job.book.effort())
     List.filled_by(all.size, number => {
       book = all[number].book
-      Filling.of(book, lines[number], Int(i128(free_work) * book.effort() / total))
+      Filling.of(book, lines[number], Int(i128(@tracing_budget.left) * book.effort() / total))
     })
   }
 
   fn offer(edit self, runs: [Run], worths: Frozen<Worths>) -> Bool { @keep_if_better(runs, worths) }
 
   fn guess(edit self, edit budget: Budget) {
-    if @free_work.take() is some(work) {
-      @first_guess(work, edit budget)
-    } else {
-      @bid(edit budget)
-    }
+    if not replace(edit @has_guessed, true) { return @first_guess(edit budget) }
+
+    before = copy @best.quantities
+    @bid(edit budget)
+    @retrace(before)
   }
 
   fn refine(edit self, edit budget: Budget) -> Ending {
+    before = copy @best.quantities
     for at in 0..@lines.size {
-      @raise(at, edit budget) catch Spent(_) { return :out_of_budget }
+      @raise(at, edit budget) catch Spent(_) { break }
     }
 
+    @retrace(before)
     if numbers_below(@lines.size).any(at => @might_rise(at)) { return :out_of_budget }
     if @ceilings.any(ceiling => ceiling.is_for_size) { :overflowed } else { :finished }
   }
@@ -142,30 +148,42 @@ fn Filling.size(self) -> Int { @book.effort() + 5 * @lines.size }
 
 fn Filling.might_rise(self, at: Size) -> Bool { @best.quantities[at] < @ceilings[at].most }
 
-fn Filling.first_guess(edit self, free_work: Int, edit budget: Budget) {
-  var allowance = Budget(free_work)
-  traced = tracing.served(@book, @lines, edit allowance) catch Spent(_) { return @bid(edit budget) }
+fn Filling.first_guess(edit self, edit budget: Budget) {
+  traced = tracing.served(@book, @lines, edit @tracing_budget) catch Spent(_) {
+    return @bid(edit budget)
+  }
 
-  allowance = Budget(10 * @size())
-  @consider(traced.runs, edit allowance) catch Spent(_) {}
+  @tracing_budget = Budget(min(@tracing_budget.left, least_retracing_work + 4 * @size()))
+
+  // The auction only builds on a trace that's exact, since its own choices are often better.
+  if traced.exact_count == 0 {
+    @bid(edit budget)
+    if @best.quantities >= traced.amounts { return @retrace(traced.amounts) }
+  }
+
+  @consider_traced(traced.runs) catch Spent(_) {}
   for at in 0..traced.exact_count {
     if @best.quantities[at] != traced.amounts[at] { break }
     @ceilings[at] = Ceiling { most: traced.amounts[at] }
   }
 
-  amounts = copy @best.quantities
-  @bid(edit budget)
-  if @best.quantities == amounts {
-    @replan(edit allowance) catch Spent(_) {}
-  }
+  @replan() catch Spent(_) {}
+  if traced.exact_count > 0 { @bid(edit budget) }
+}
+
+// Tracing may have spent all of its budget, and what it found shouldn't be lost for that.
+fn Filling.consider_traced(edit self, runs: [Run]) {
+  var allowance = Budget(10 * @size())
+  @consider(runs, edit allowance)
 }
 
 // Tracing pays no heed to cost, so this plans the same amounts as an ordinary request.
-fn Filling.replan(edit self, edit budget: Budget) {
+fn Filling.replan(edit self) {
+  var allowance = Budget(10 * @size())
   book = wanting(@book, @lines, @best.quantities)
-  simple = straight.straightened(book, [], edit budget) else book
-  found = search.guessed_plan(simple, edit budget) else return
-  @consider(found.draft.runs, edit budget)
+  simple = straight.straightened(book, [], edit allowance) else book
+  found = search.guessed_plan(simple, edit allowance) else return
+  @consider(found.draft.runs, edit allowance)
 }
 
 // Guesses by auction, from the first line that might get more.
@@ -178,6 +196,34 @@ fn Filling.bid(edit self, edit budget: Budget) {
   })
 
   @plan_together(edit budget) catch _ {}
+}
+
+// Whatever raised a line above these amounts may have served the later ones badly, so this traces
+// them from what it leaves. If that does worse by some line, it starts again after that one.
+fn Filling.retrace(edit self, take amounts: List<Quantity>) {
+  for _ in 0..3 {
+    raised =
+      numbers_below(amounts.size).first_where(at => amounts[at] != @best.quantities[at]) else return
+    if amounts[raised] > @best.quantities[raised] { return }  // The traced plan was no use.
+    first = numbers_below(@lines.size)[raised..].first_where(at => @might_rise(at)) else return
+    amounts = @trace_after(@best.quantities[..first + 1]) catch _ { return }
+  }
+}
+
+// Keeps as much of the best plan as gives the first lines these amounts. Returns what the lines
+// get.
+fn Filling.trace_after(edit self, take amounts: List<Quantity>) -> List<Quantity> {
+  @tracing_budget.spend(3 * @size())
+  var book = wanting(@book, @lines, amounts)
+  start = Draft.of(book, @best.plan.draft.runs) else panic("the runs give these amounts")
+  for item, held in draft.holdings_after(book, start.bought, start.runs) {
+    book.items[item].stock = held
+  }
+
+  traced = tracing.served(book, @rest(amounts), edit @tracing_budget)
+  @consider_traced(start.runs + traced.runs)
+  amounts[amounts.size - 1] += traced.amounts.first() else return amounts
+  amounts + traced.amounts[1..]
 }
 
 // What's left of the order, from the last of the lines that have these amounts.

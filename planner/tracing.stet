@@ -57,7 +57,7 @@ type Trace {
 pub fn served(book: Book, demands: [Demand], edit budget: Budget) -> Traced fails Spent {
   budget.spend(2 * book.effort())
   most_steps = Int(budget.left).saturating_mul(steps_per_unit)
-  shifting_steps = min(most_steps / 10, 1000 * book.effort())
+  shifting_steps = min(most_steps / 20, 1000 * book.effort())
 
   var trace = Trace(Ways(book), shifting_steps), amounts = List<Quantity>(), exact_count = 0
   is_plain = trace.ways.is_plain()
@@ -193,7 +193,7 @@ fn Trace.shift(edit self, item: Size, from: Size, to: Size) -> Bool {
   (mix, lacks) = (copy @accounts[item].mix, copy @lacks)
   moved = most_that_works(mix.asked[from], batches => {
     @remix(item, mix.shifted(from, to, batches))
-    @steps += lacks.size
+    @steps += 4 * lacks.size
     @lacks_no_more_than(lacks)
   })
 
@@ -241,6 +241,7 @@ fn Trace.want(edit self, item: Size, wanted: Int) {
 }
 
 fn Trace.remix(edit self, item: Size, take mix: Mix) {
+  @steps += 20 + mix.asked.size
   @accounts[item].mix = mix
   for way in @ways.of_item[item] { @stale.add(@loads[way.recipe].place) }
   @settle(item)

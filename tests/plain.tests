@@ -11,14 +11,30 @@ fn amounts_of(order: Order) -> List<Quantity> {
   fill(order, each(0, makeorbuy.default_budget)).amounts
 }
 
+// Puts a line for 5 crowns first.
+fn with_crowns(take order: Order, gems: Quantity) -> Order {
+  order.recipes.push(Recipe("", [("gem", 1), (part(15, 0), 1)], [("crown", 1)], cost: 1))
+  order.lines.insert(0, Line("crown", 5))
+  order.stock["gem"] = gems
+  order
+}
+
 test "a line that's one gem short doesn't spoil the lines after it" {
   set_time_limit(120s)
 
-  var order = tiers()
-  (order.prices["ore"], order.stock["gem"]) = (1, 4)
-  order.recipes.push(Recipe("", [("gem", 1), (part(15, 0), 1)], [("crown", 1)], cost: 1))
-  order.lines.insert(0, Line("crown", 5))
+  var order = with_crowns(tiers(), gems: 4)
+  order.prices["ore"] = 1
   expect amounts_of(order) == [4, 1000, 1000, 1000, 1000, 1000, 1000, 1000, 1000, 1000, 1000]
+}
+
+test "nor does one whose gems have to be grown in a circle" {
+  set_time_limit(120s)
+
+  var order = with_crowns(tiers(), gems: 1)
+  (order.stock["ore"], order.stock["brine"]) = (7504 * ore_for_top, 3)
+  order.recipes.push(Recipe("", [("gem", 1), ("brine", 1)], [("cluster", 1)], cost: 1))
+  order.recipes.push(Recipe("", [("cluster", 1)], [("gem", 2)], cost: 1))
+  expect fill(order).amounts == [4, 1000, 1000, 1000, 1000, 1000, 1000, 1000, 500, 0, 0]
 }
 
 test "the ore of a deep book goes to the earlier lines" {
@@ -63,7 +79,7 @@ test "asking for one machine too many doesn't lose the others" {
   expect amounts_of(machine(5000, ore: 15_000, lines: [Line("machine", 4)])) == [3]
 }
 
-test "nor does a spare recipe for a few of its parts, which makes up for missing ore" {
+test "spare recipes for a few of its parts make up for missing ore" {
   set_time_limit(120s)
 
   var order = machine(5000, ore: 14_996, lines: [Line("machine", 4), Line("nail", 9)])
@@ -78,11 +94,9 @@ test "nor does a spare recipe for a few of its parts, which makes up for missing
 test "an item is made if buying it would cost more than 64 bits" {
   set_time_limit(120s)
 
-  var order = tiers()
-  (order.stock["ore"], order.stock["gem"]) = (20_000 * ore_for_top, 4)
+  var order = with_crowns(tiers(), gems: 4)
+  order.stock["ore"] = 20_000 * ore_for_top
   for k in 0..10 { order.prices[part(2, k)] = 1 << 50 }
-  order.recipes.push(Recipe("", [("gem", 1), (part(15, 0), 1)], [("crown", 1)], cost: 1))
-  order.lines.insert(0, Line("crown", 5))
   expect amounts_of(order) == [4, 1000, 1000, 1000, 1000, 1000, 1000, 1000, 1000, 1000, 1000]
 }
 
