@@ -1,7 +1,11 @@
 // A small job is planned as cheaply in a large order that shares none of its items as it is alone.
 
-import makeorbuy { Quantity, Recipe, Request, fill, lack, plan }
-import ../bench/games { order_of, with_parts }
+import makeorbuy { Plan, Quantity, Recipe, Request, fill, lack, plan }
+import random
+import ../bench/factories { factory }
+import ../bench/games { handles, order_of, with_parts }
+import ../bench/workshops { Workshop }
+import ./worlds { add_job }
 
 fn expect_cost(request: Request, cost: Int) {
   expect plan(request).cost == cost
@@ -31,4 +35,65 @@ test "nor does such an order buy a press to save 1" {
 
   pin = Request(recipes, [("pin", 1)], [("wire", 1), ("press", 10_000_000)])
   expect_cost(with_parts(pin), 150_003)
+}
+
+type Call = plan | fill | lack
+
+fn plan_from(call: Call, request: Request, budget: Int) -> Plan? {
+  match call {
+    :plan => plan(request, budget) catch _ { return none }
+    :fill => fill(order_of(request), budget).plan
+    :lack => lack(request, budget: budget).plan
+  }
+}
+
+// What a plan spends on the items that add_job named for a job.
+fn cost_of_job(request: Request, found: Plan, job: Int) -> Int {
+  var cost = 0
+  for item, quantity in found.shopping_list {
+    if item.starts_with("{job}/") { cost += quantity * request.prices[item] }
+  }
+
+  for step in found.steps {
+    recipe = request.recipes[step.recipe]
+    if recipe.outputs.any((item, _) => item.starts_with("{job}/")) {
+      cost += step.batches * recipe.cost
+    }
+  }
+
+  cost
+}
+
+// The first two have a plan, and the others fall short.
+fn large_order(kind: Int) -> Request {
+  match kind {
+    0 => with_parts(Request([], []))
+    1 => factory(1, 3000, 10, tool_count: 5)
+    2 => with_parts(handles(14))
+    else => Workshop {
+      recipe_count: 5000,
+      most_wanted: 3,
+      choice: :thriftiest,
+      spare_percent: -25,
+    }.draw(1)
+  }
+}
+
+test "drawn jobs that finish quickly alone cost the same in any large order" {
+  set_time_limit(120s)
+
+  call = each(Call.all)
+  var all = large_order(each(0..if call is :plan { 2 } else { 4 }))
+  var rng = random.new(1), costs = Map<Int, Int>()
+  for job in 0..60 {
+    request = worlds.small_shapes[job % 3].draw(edit rng)
+    alone = plan_from(call, request, budget: 30_000) else continue
+    if not alone.is_finished { continue }
+    add_job(edit all, job, request)
+    costs[job] = alone.cost
+  }
+
+  together = plan_from(call, all, makeorbuy.default_budget) else panic("each job has a plan")
+  for job, cost in costs { expect cost_of_job(all, together, job) == cost }
+  expect costs.size > 30
 }
