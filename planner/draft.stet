@@ -21,10 +21,16 @@ pub fn plus_times(start: Int, count: Int, each: Int) -> Int fails TooLarge {
 // includes something that isn't sold.
 pub fn Draft.of(book: Book, runs: [Run]) -> Draft? fails TooLarge {
   kept = without_spare_batches(book, runs, try purchases(book, runs))
-  bought = purchases(book, kept) else panic("spare batches supply nothing that's needed")
-  _ = holdings_after(book, bought, kept)  // Fewer batches can leave more of an input.
+  found = Draft.with_all(book, kept) else panic("spare batches supply nothing that's needed")
+  _ = holdings_after(book, found.bought, found.runs)  // Fewer batches can leave more of an input.
 
-  Draft { runs: kept, bought, cost: cost_of(book, kept, bought) }
+  found
+}
+
+// The same, but it keeps every batch.
+pub fn Draft.with_all(book: Book, take runs: List<Run>) -> Draft? fails TooLarge {
+  bought = try purchases(book, runs)
+  Draft { cost: cost_of(book, runs, bought), runs, bought }
 }
 
 pub fn cost_of(book: Book, runs: [Run], bought: [Quantity]) -> Cost fails TooLarge {

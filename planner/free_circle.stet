@@ -34,6 +34,16 @@ pub fn Worths.of_jobs(book: Book, all: [Job], parts: [Frozen<Worths>]) -> Worths
   whole
 }
 
+// The evidence for one job's part of a plan.
+pub fn Worths.of_job(self, job: Job) -> Worths {
+  var part = Worths { ranks: job.items.map(item => @ranks[item]), weights: Map() }
+  for at, item in job.items {
+    if @weights.get(item) is some(weight) { part.weights[at] = weight }
+  }
+
+  part
+}
+
 pub fn Worths.appraisal(self, book: Book) -> Appraisal {
   Map.of(numbers_below(book.items.size), item => {
     weight = @weights.get(item) else one

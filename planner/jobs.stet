@@ -3,7 +3,10 @@
 
 import graph
 import ./book { Book, Flow, Recipe, numbers_below }
-import ./draft { Run }
+import ./draft { Draft, Run, TooLarge }
+import ./free_circle { Worths }
+import ./search { Vetted }
+import ./terms { Quantity }
 
 // The numbers are those that its recipes have in the whole book, and likewise for its items.
 pub data Job { book: Book, numbers: List<Size>, items: List<Size> }
@@ -25,12 +28,46 @@ pub fn split(book: Book) -> List<Job> {
     }
   }
 
-  // The nodes are the items, and then the recipes.
+  linked_nodes(book, is_link).map(nodes => job_of(book, nodes))
+}
+
+// Splits it into fewer jobs, whose costs don't depend on one another either. They only share items
+// that each of them has to pay for. Any want of those goes to a last job, which has no recipes.
+pub fn split_for_cost(book: Book) -> List<Job> {
+  var is_link = book.items.map(item => item.stock > 0 or (item.price else 0) == 0)
+  for recipe in book.recipes {
+    for flow in recipe.flows {
+      if flow.gives > 0 { is_link[flow.item] = true }
+    }
+  }
+
+  var all = List<Job>(), loose = List<Int>()
+  for nodes in linked_nodes(book, is_link) {
+    if nodes.all(node => node < book.items.size) {
+      loose.extend(nodes)
+      continue
+    }
+
+    var job = job_of(book, nodes)
+    if job.numbers.size == book.recipes.size and job.items.size == book.items.size { return [job] }
+    for at, item in job.items {
+      if not is_link[item] { job.book.items[at].wanted = 0 }
+    }
+
+    all.push(job)
+  }
+
+  if not loose.is_empty() { all.push(job_of(book, loose)) }
+  all
+}
+
+// The nodes are the items, and then the recipes.
+fn linked_nodes(book: Book, is_link: [Bool]) -> List<List<Int>> {
   links = List.filled(book.items.size, List<Int>()) + book.recipes.map(recipe => {
     recipe.flows.filter(flow => is_link[flow.item]).map(flow => Int(flow.item))
   })
 
-  graph.Graph.of_lists(links).connected_components().to_lists().map(nodes => job_of(book, nodes))
+  graph.Graph.of_lists(links).connected_components().to_lists()
 }
 
 fn job_of(book: Book, nodes: [Int]) -> Job {
@@ -50,4 +87,47 @@ fn job_of(book: Book, nodes: [Int]) -> Job {
     numbers,
     items: items.map(item => Size(item)),
   }
+}
+
+// Takes a plan apart, for jobs that were split for cost.
+pub fn plan_of_each(book: Book, all: [Job], plan: Vetted) -> List<Vetted> {
+  var homes = List.filled(book.recipes.size, (0, 0)), runs = List.filled(all.size, List<Run>())
+  for at, job in all {
+    for place, number in job.numbers { homes[number] = (at, place) }
+  }
+
+  for run in plan.draft.runs {
+    (at, recipe) = homes[run.recipe]
+    runs[at].push(Run { ..run, recipe })
+  }
+
+  List.filled_by(all.size, at => {
+    found = Draft.with_all(all[at].book, runs[at]) catch TooLarge(_) { none }
+    worths = Frozen.of(plan.worths.of_job(all[at]))
+    Vetted { draft: found else panic("it's part of a plan"), worths }
+  })
+}
+
+// Puts such jobs' plans together. What they share isn't free, so it fits in an Int if its cost
+// does.
+pub fn joined(book: Book, all: [Job], plans: [Vetted]) -> Vetted fails TooLarge {
+  var whole = Draft { runs: [], bought: List.filled(book.items.size, Quantity(0)), cost: 0 }
+  for at, job in all {
+    part = plans[at].draft
+    whole.cost = draft.plus_times(whole.cost, part.cost, 1)
+    whole.runs.append(job.in_whole_book(part.runs))
+    for place, item in job.items { whole.bought[item] += part.bought[place] }
+  }
+
+  Vetted {
+    draft: whole,
+    worths: Frozen.of(Worths.of_jobs(book, all, plans.map(plan => plan.worths))),
+  }
+}
+
+// One job's part of some work. Half is shared out by size, and half equally, since a small job can
+// be hard.
+pub fn portion(work: Int, effort: Int, total_effort: Int, job_count: Int) -> Int {
+  equal_part = total_effort / job_count
+  Int(i128(work) * (effort + equal_part) / (2 * total_effort))
 }

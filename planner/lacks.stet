@@ -90,8 +90,7 @@ pub Lack is Question {
     }
 
     if @endings[1] is :out_of_budget { @endings[1] = @minimize(:effort, edit budget) }
-    if @endings.has(:out_of_budget) { return :out_of_budget }
-    if @endings.has(:overflowed) { :overflowed } else { :finished }
+    search.overall(@endings)
   }
 
   fn cheapen(edit self, edit budget: Budget) -> Ending { @minimize(:cost, edit budget) }

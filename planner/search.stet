@@ -18,11 +18,18 @@ import ./greedy
 import ./jobs
 import ./rounding
 import ./schedule { Turn }
+import ./separately
 
 pub type Ending =
   | finished
   | out_of_budget
   | overflowed  // All is searched, but a plan that may be cheaper has numbers that are too large.
+
+// How several searches ended, between them.
+pub fn overall(endings: [Ending]) -> Ending {
+  if endings.has(:out_of_budget) { return :out_of_budget }
+  if endings.has(:overflowed) { :overflowed } else { :finished }
+}
 
 // A draft, and the evidence that it has no free circle.
 pub data Vetted { draft: Draft, worths: Frozen<Worths> }
@@ -56,6 +63,19 @@ pub fn cheapest(book: Book, work: Int) -> Outcome {
     return Outcome { best: search.best, ending, work_left }
   }
 
+  if search.budget.left > 0 and search.best is some(start) {
+    all = jobs.split_for_cost(book)
+    if all.size > 1 {
+      return separately.cheapest(book, all, start, search.budget.left)
+    }
+  }
+
+  search.run(book)
+}
+
+// Searches on from a known plan, without making a guess.
+pub fn cheaper_than(book: Book, take start: Vetted, work: Int) -> Outcome {
+  var search = Search { budget: Budget(work), best: start }
   search.run(book)
 }
 
