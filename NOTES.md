@@ -34,6 +34,9 @@
 - A recipe's name is only a label, and may repeat. A step also gives the recipe's position.
 - Among plans that cost the same, no particular one is promised.
 - Finding some plan comes before finding a cheaper one, and may take a share of the budget.
+- If a small job's search finishes quickly alone, it's planned just as cheaply in a large order that
+  shares none of its items. That goes for `fill` and `lack` too. If the budget can't cover every job,
+  the dearest go first.
 - The greedy plan, and buying everything, are tried even with a budget of 0. So are an item's other
   ways, when the stock for one of them runs out, though a hard shortage needs some budget.
 - If a plan that might be cheaper has numbers beyond 64 bits, the search doesn't count as finished.

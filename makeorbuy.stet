@@ -3,10 +3,10 @@
 
 pub module
 
+import ./planner/asking
 import ./planner/book { Book }
 import ./planner/draft { Run }
 import ./planner/filling { Filling }
-import ./planner/inquiry
 import ./planner/lacks { Lack }
 import ./planner/ledger
 import ./planner/listing
@@ -79,7 +79,7 @@ pub fn fill(order: Order, budget: Budget = default_budget) -> Filled {
   claim promises.is_sound(order.request(result.amounts), result.plan)
 
   (book, lines) = filling.without_hopeless_lines(order)
-  (reply, is_finished) = inquiry.ask(book, budget, () => Filling(book, lines))
+  (reply, is_finished) = asking.ask(book, budget, () => Filling(book, lines))
   (amounts, best) = match reply {
     :ordinary(found) => (lines.map(line => line.quantity), found)
     :answered(found) => (filling.amounts(lines, found), found.plan)
@@ -101,7 +101,7 @@ pub fn lack(
 
   (narrow, wide) = (Book(request), Book.for_any_stock(request))
   (reply, is_finished) =
-    inquiry.ask(narrow, budget, () => Lack(wide, request, terms.lowest(findable)))
+    asking.ask(narrow, budget, () => Lack(wide, request, terms.lowest(findable)))
   (more, book, best) = match reply {
     :ordinary(found) => (Items(), narrow, found)
     :answered(found) => (wide.named(found.quantities), wide, found.plan)

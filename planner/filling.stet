@@ -89,13 +89,9 @@ pub Filling is Question {
   fn answer(self) -> read Answer { @best }
   fn effort(self) -> Int { @size() }
 
-  // If jobs share a line's item, it's sold, and any of them can have the line.
   fn split(self, all: [Job]) -> List<Filling> {
-    var homes = Map<Size, (Size, Size)>(), lines = List.filled(all.size, List<Demand>())
-    for number, job in all {
-      for place, item in job.items { homes[item] = (number, place) }
-    }
-
+    homes = homes_of_items(all)
+    var lines = List.filled(all.size, List<Demand>())
     for line in @lines {
       (number, item) = homes[line.item]
       lines[number].push(Demand { ..line, item })
@@ -106,6 +102,18 @@ pub Filling is Question {
       book = all[number].book
       Filling.of(book, lines[number], Int(i128(@tracing_budget.left) * book.effort() / total))
     })
+  }
+
+  fn joined(self, all: [Job], answers: [Answer], take plan: Vetted) -> Answer {
+    homes = homes_of_items(all)
+    var counts = List.filled(all.size, 0), amounts = List<Quantity>()
+    for line in @lines {
+      job = homes[line.item].0
+      amounts.push(answers[job].quantities[counts[job]])
+      counts[job] += 1
+    }
+
+    answer_of(@lines, amounts, plan, answers.any(found => found.is_curtailed))
   }
 
   fn offer(edit self, runs: [Run], worths: Frozen<Worths>) -> Bool { @keep_if_better(runs, worths) }
@@ -142,6 +150,16 @@ pub Filling is Question {
     is_lost = found.draft.cost < @best.plan.draft.cost
     if outcome.ending is :finished and is_lost { :overflowed } else { outcome.ending }
   }
+}
+
+// Each item's job, and its number there. If jobs share an item, it's sold, and any of them will do.
+fn homes_of_items(all: [Job]) -> Map<Size, (Size, Size)> {
+  var homes = Map<Size, (Size, Size)>()
+  for number, job in all {
+    for place, item in job.items { homes[item] = (number, place) }
+  }
+
+  homes
 }
 
 fn Filling.size(self) -> Int { @book.effort() + 5 * @lines.size }
@@ -372,12 +390,17 @@ fn handed_out(book: Book, lines: [Demand], runs: [Run], worths: Frozen<Worths>) 
 
   found =
     Draft.of(wanting(book, lines, amounts), runs) else panic("the lines only get what's there")
-  Answer {
-    shortfalls: List.filled_by(lines.size, at => Whole(lines[at].quantity - amounts[at])),
-    quantities: amounts,
-    plan: Vetted { draft: found, worths },
-    is_curtailed,
-  }
+  answer_of(lines, amounts, Vetted { draft: found, worths }, is_curtailed)
+}
+
+fn answer_of(
+  lines: [Demand],
+  take amounts: List<Quantity>,
+  take plan: Vetted,
+  is_curtailed: Bool,
+) -> Answer {
+  shortfalls = List.filled_by(lines.size, at => Whole(lines[at].quantity - amounts[at]))
+  Answer { quantities: amounts, plan, shortfalls, is_curtailed }
 }
 
 // The book that wants these amounts for the first lines.

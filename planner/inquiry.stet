@@ -1,4 +1,4 @@
-// Shares a budget out among the searches that answer a question.
+// Works toward the best answer to a question.
 //
 // The work is done in rounds, each twice as long as the last. No round's length depends on the
 // budget, and one only starts if the budget covers it. So a larger budget does all that a smaller
@@ -23,6 +23,10 @@ pub trait Question: Owned {
   // The same question about each job.
   split(self, all: [Job]) -> List<Self>
 
+  // The answer that the jobs' answers add up to, if they were split for cost and this is their
+  // plan.
+  joined(self, all: [Job], answers: [Answer], take plan: Vetted) -> Answer
+
   // Keeps the answer that these runs give, if it's better. Returns whether it fits in Ints.
   offer(edit self, runs: [Run], worths: Frozen<Worths>) -> Bool
 
@@ -36,82 +40,100 @@ pub trait Question: Owned {
   cheapen(edit self, edit budget: Budget) -> Ending
 }
 
-pub type Reply =
-  | ordinary(Vetted)  // A plan for the whole request, as it stands.
-  | answered(Answer)
-
-// Ordinary planning has the first half of the budget. Returns whether no reply is better.
-pub fn ask<Q: Question>(book: Book, work: Int, question: fn() -> Q) -> (Reply, Bool) {
-  half = work.ceil_div(2)
-  ordinary = search.cheapest(book, half)
-  if ordinary.ending is :finished and ordinary.best is some(found) {
-    return (:ordinary(found), true)
-  }
-
-  // This goes on even if there's a plan, since with a smaller budget it may have found a cheaper
-  // one.
-  var asked = question(), budget = Budget(work - half + ordinary.work_left)
-  is_finished = pursue(edit asked, edit budget)
-  best = asked.answer()
-  if ordinary.best is some(found)
-      and (not best.is_complete() or found.draft.cost < best.plan.draft.cost) {
-    return (:ordinary(found), false)
-  }
-
-  (:answered(best), is_finished)
-}
-
-// The jobs' shortfalls don't depend on one another, so each is refined by itself. Their costs do,
+// The jobs' shortfalls don't depend on one another, so each is refined by itself. Their costs may,
 // since they can share a tool or some stock that's sold, so the question is cheapened as a whole.
-fn pursue<Q: Question>(edit question: Q, edit budget: Budget) -> Bool {
-  all = jobs.split(question.book())
-  var refined = refine_jobs(edit question, all, edit budget)
-
-  // They do all have to fit in one Int of cost.
-  if refined is :overflowed and all.size > 1 {
-    refined = refine_jobs(edit question, [jobs.undivided(question.book())], edit budget)
-  }
-
-  cheapened =
-    in_rounds(question.effort(), edit budget, (edit share) => question.cheapen(edit share))
-  refined is :finished and cheapened is :finished
+pub type Inquiry<Q: Question> {
+  pub readonly question: Q,
+  pub readonly effort: Int,
+  pub readonly next_round: Int,
+  pub readonly refined: Ending = :out_of_budget,
+  pub readonly cheapened: Ending = :out_of_budget,
+  first_round: Int,
+  spare_work: Int,  // What the first guesses may do between them, beyond what their sizes allow.
+  all: List<Job> = [],
+  parts: List<Q> = [],
+  open: List<Size> = [],
+  has_overflowed: Bool = false,
 }
 
-fn refine_jobs<Q: Question>(edit question: Q, all: [Job], edit budget: Budget) -> Ending {
-  var parts = question.split(all), has_overflowed = false
-  var open = numbers_below(all.size).filter(job => not parts[job].answer().is_complete())
+pub fn Inquiry.new(take question: Q, first_round: Int, spare_work: Int) -> Inquiry<Q> {
+  (effort, all) = (question.effort(), jobs.split(question.book()))
+  var inquiry = Inquiry { question, effort, next_round: first_round, first_round, spare_work }
+  inquiry.start(all)
+  inquiry
+}
 
-  // The first guesses have a budget of their own, so that a plain question needs none.
-  for job in open {
-    effort = parts[job].effort()
-    var allowance = Budget(min(32 * effort + 1_000_000 / open.size, longest_guess * effort))
-    parts[job].guess(edit allowance)
+// The first guesses have a budget of their own, so that a plain question needs none.
+fn Inquiry.start(edit self, take all: List<Job>) {
+  @parts = @question.split(all)
+  @open = numbers_below(all.size).filter(job => not @parts[job].answer().is_complete())
+  (@all, @has_overflowed) = (all, false)
+  for job in @open {
+    effort = @parts[job].effort()
+    var allowance = Budget(min(32 * effort + @spare_work / @open.size, longest_guess * effort))
+    @parts[job].guess(edit allowance)
   }
 
-  if not gather(edit question, all, parts) and all.size > 1 { return :overflowed }
-  in_rounds(question.effort(), edit budget, (edit round) => {
-    round.spend(2 * question.effort()) catch Spent(_) { panic("a round is longer than that") }
-    for_cost = round.left / 5
-    var still_open = List<Size>()
-    for at, work in portions(open.map(job => parts[job].effort()), round.left - for_cost) {
-      match round.share(work, (edit share) => take_turn(edit parts[open[at]], edit share)) {
-        :finished => {}
-        :overflowed => has_overflowed = true
-        :out_of_budget => still_open.push(open[at])
-      }
-    }
+  @gather()
+}
 
-    open = still_open
-    fits = gather(edit question, all, parts)
-    if not fits and all.size > 1 { return :overflowed }
-    if open.is_empty() {
-      return if has_overflowed or not fits { :overflowed } else { :finished }
-    }
+pub fn Inquiry.is_finished(self) -> Bool { @refined is :finished and @cheapened is :finished }
 
-    // It may never finish, and its plan shouldn't be dear on that account.
-    _ = round.share(min(for_cost, round.left), (edit share) => question.cheapen(edit share))
-    :out_of_budget
+pub fn Inquiry.run_round(edit self, edit budget: Budget) {
+  require @next_round <= budget.left
+
+  work = replace(edit @next_round, @next_round.saturating_mul(2))
+  budget.share(work, (edit round) => {
+    if @refined is :out_of_budget {
+      @refine(edit round)
+    } else {
+      @cheapened = @question.cheapen(edit round)
+    }
   })
+}
+
+fn Inquiry.refine(edit self, edit round: Budget) {
+  round.spend(2 * @effort) catch Spent(_) { panic("a round is longer than that") }
+  for_cost = round.left / 5
+  (work, total) = (round.left - for_cost, @open.sum(job => @parts[job].effort()))
+  var still_open = List<Size>()
+  for job in @open {
+    portion = jobs.portion(work, @parts[job].effort(), total, @open.size)
+    match round.share(portion, (edit share) => take_turn(edit @parts[job], edit share)) {
+      :finished => {}
+      :overflowed => @has_overflowed = true
+      :out_of_budget => still_open.push(job)
+    }
+  }
+
+  @open = still_open
+  @gather()
+
+  // It may never finish, and its plan shouldn't be dear on that account.
+  if @refined is :out_of_budget {
+    _ = round.share(min(for_cost, round.left), (edit share) => @question.cheapen(edit share))
+  }
+}
+
+// Follows the jobs' plans one after another, and sees whether the refining is over.
+fn Inquiry.gather(edit self) {
+  var runs = List<Run>()
+  for at, job in @all {
+    runs.append(job.in_whole_book(@parts[at].answer().plan.draft.runs))
+  }
+
+  worths = Worths.of_jobs(@question.book(), @all, @parts.map(part => part.answer().plan.worths))
+  fits = @question.offer(runs, Frozen.of(worths))
+  is_too_large = not fits or (@open.is_empty() and @has_overflowed)
+
+  // The jobs do all have to fit in one Int of cost.
+  if is_too_large and @all.size > 1 {
+    @next_round = @first_round
+    @start([jobs.undivided(@question.book())])
+  } else if @open.is_empty() {
+    @next_round = @first_round
+    @refined = if is_too_large { :overflowed } else { :finished }
+  }
 }
 
 // These are multiples of a job's effort. A shorter turn would be spent on setting up, and a longer
@@ -124,34 +146,4 @@ fn take_turn<Q: Question>(edit part: Q, edit budget: Budget) -> Ending {
   if budget.left < shortest_turn * part.effort() { return :out_of_budget }
   if budget.left <= longest_guess * part.effort() { part.guess(edit budget) }
   part.refine(edit budget)
-}
-
-// Half of the work is shared out by size, and half equally, since a small job can be hard.
-fn portions(efforts: [Int], work: Int) -> List<Int> {
-  total = efforts.sum()
-  efforts.map(effort => Int(i128(work / 2) * effort / total) + work / 2 / efforts.size)
-}
-
-// Follows the jobs' plans one after another. Returns false if they don't all fit in Ints.
-fn gather<Q: Question>(edit question: Q, all: [Job], parts: [Q]) -> Bool {
-  var runs = List<Run>()
-  for at, job in all {
-    runs.append(job.in_whole_book(parts[at].answer().plan.draft.runs))
-  }
-
-  worths = Worths.of_jobs(question.book(), all, parts.map(part => part.answer().plan.worths))
-  question.offer(runs, Frozen.of(worths))
-}
-
-// Starts with a few times the effort. Once a round is too long, the rest of the budget is forfeit.
-fn in_rounds(effort: Int, edit budget: Budget, round: fn(edit Budget) -> Ending) -> Ending {
-  var work = 5 * effort
-  while work <= budget.left {
-    ending = budget.share(work, (edit share) => round(edit share))
-    if ending is not :out_of_budget { return ending }
-    work = work.saturating_mul(2)
-  }
-
-  budget = Budget(0)
-  :out_of_budget
 }

@@ -108,13 +108,13 @@ pub fn plan_of_each(book: Book, all: [Job], plan: Vetted) -> List<Vetted> {
   })
 }
 
-// Puts such jobs' plans together. What they share isn't free, so it fits in an Int if its cost
-// does.
-pub fn joined(book: Book, all: [Job], plans: [Vetted]) -> Vetted fails TooLarge {
+// Puts such jobs' plans together. Their costs have to fit in one Int, and then so does all that
+// they share, since none of it is free.
+pub fn joined(book: Book, all: [Job], plans: [Vetted]) -> Vetted {
   var whole = Draft { runs: [], bought: List.filled(book.items.size, Quantity(0)), cost: 0 }
   for at, job in all {
     part = plans[at].draft
-    whole.cost = draft.plus_times(whole.cost, part.cost, 1)
+    whole.cost += part.cost
     whole.runs.append(job.in_whole_book(part.runs))
     for place, item in job.items { whole.bought[item] += part.bought[place] }
   }

@@ -61,6 +61,16 @@ pub Lack is Question {
     all.map(job => Lack.of(job.book, job.items.map(item => @tolls[item])))
   }
 
+  fn joined(self, all: [Job], answers: [Answer], take plan: Vetted) -> Answer {
+    var quantities = List.filled(@tolls.size, Quantity(0)), shortfalls: List<Whole> = [zero, zero]
+    for at, found in answers {
+      for place, item in all[at].items { quantities[item] += found.quantities[place] }
+      for aim, short in found.shortfalls { shortfalls[aim] = shortfalls[aim].plus(short) }
+    }
+
+    Answer { quantities, plan, shortfalls, is_curtailed: answers.any(found => found.is_curtailed) }
+  }
+
   fn offer(edit self, runs: [Run], worths: Frozen<Worths>) -> Bool { @keep_if_better(runs, worths) }
 
   fn guess(edit self, edit budget: Budget) {

@@ -4,7 +4,6 @@
 // work. So a larger budget never gives a worse plan.
 
 import ./book { Book, numbers_below }
-import ./draft { TooLarge }
 import ./jobs { Job }
 import ./search { Ending, Outcome, Vetted }
 
@@ -41,10 +40,7 @@ pub fn cheapest(book: Book, all: [Job], start: Vetted, work: Int) -> Outcome {
     }
   }
 
-  best = jobs.joined(book, all, parts.map(part => part.best)) catch TooLarge(_) {
-    panic("it's no dearer than the plan that it started from")
-  }
-
+  best = jobs.joined(book, all, parts.map(part => part.best))
   ending = search.overall(parts.map(part => part.ending))
   Outcome { best, ending, work_left: if ending is :out_of_budget { 0 } else { left } }
 }

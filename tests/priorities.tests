@@ -111,6 +111,28 @@ test "no plan gives a line more without giving an earlier line less" {
   expect tally.full > 400 and tally.partial > 500 and tally.unfinished < 15 and tally.unknown < 40
 }
 
+test "a few orders that share no items are answered rightly together, at every budget" {
+  set_time_limit(120s)
+
+  var rng = random.new(3), tally = Tally {}
+  for _ in 0..300 {
+    var all = Request([], []), lines = List<Line>(), shortfalls = List<i128>(), cost = i128(0)
+    for job in 0..3 {
+      order = draw_order(worlds.small_shapes[job], edit rng)
+      best = best_score(order) else continue
+      worlds.add_job(edit all, job, request_for(order, []))
+      lines.append(order.lines.map(line => Line { ..line, item: "{job}/{line.item}" }))
+      shortfalls.extend(best[..order.lines.size])
+      cost += best[order.lines.size]
+    }
+
+    order = Order { recipes: all.recipes, prices: all.prices, stock: all.stock, lines }
+    tally.compare(order, shortfalls + [cost])
+  }
+
+  expect tally.partial > 200 and tally.unfinished < 10
+}
+
 test "hundreds of orders that share no items get what they'd get alone" {
   set_time_limit(120s)
 

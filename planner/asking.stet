@@ -1,0 +1,117 @@
+// Shares a budget out among the searches that answer a question.
+
+import ../linear/budget { Budget }
+import ./answer { Answer }
+import ./book { Book }
+import ./inquiry { Inquiry, Question }
+import ./jobs { Job }
+import ./rota { Rota, Slot }
+import ./search { Vetted }
+
+pub type Reply =
+  | ordinary(Vetted)  // A plan for the whole request, as it stands.
+  | answered(Answer)
+
+// Ordinary planning has the first half of the budget. Returns whether no reply is better.
+pub fn ask<Q: Question>(book: Book, work: Int, question: fn() -> Q) -> (Reply, Bool) {
+  half = work.ceil_div(2)
+  ordinary = search.cheapest(book, half)
+  if ordinary.ending is :finished and ordinary.best is some(found) {
+    return (:ordinary(found), true)
+  }
+
+  // This goes on even if there's a plan, since with a smaller budget it may have found a cheaper
+  // one.
+  var budget = Budget(work - half + ordinary.work_left)
+  (best, is_finished) = pursue(question(), edit budget)
+  if ordinary.best is some(found)
+      and (not best.is_complete() or found.draft.cost < best.plan.draft.cost) {
+    return (:ordinary(found), false)
+  }
+
+  (:answered(best), is_finished)
+}
+
+// What the first guesses may do between them, beyond what their sizes allow.
+const spare_work = 1_000_000
+
+// Jobs whose costs don't depend on one another are answered separately, for as long as those costs
+// fit in one Int.
+fn pursue<Q: Question>(take question: Q, edit budget: Budget) -> (Answer, Bool) {
+  all = jobs.split_for_cost(question.book())
+  var fitting: Answer? = none
+  if all.size > 1 {
+    match pursue_each(question, all, edit budget) {
+      :answered(found, is_finished) => return (found, is_finished)
+      :too_large(last) => fitting = last
+    }
+  }
+
+  first_round = 5 * question.effort()
+  var whole = Inquiry(question, first_round, spare_work)
+  while whole.cheapened is :out_of_budget and whole.next_round <= budget.left {
+    whole.run_round(edit budget)
+  }
+
+  if fitting is some(found) and found.is_better_than(whole.question.answer()) {
+    return (found, false)
+  }
+
+  (whole.question.answer(), whole.is_finished())
+}
+
+type Pursuit =
+  | answered(Answer, Bool)
+  | too_large(Answer?)  // This is the last answer that did fit.
+
+fn pursue_each<Q: Question>(question: Q, all: [Job], edit budget: Budget) -> Pursuit {
+  var inquiries = inquiries_into(question, all)
+  var answers = inquiries.map(inquiry => copy inquiry.question.answer()), cost = i128(0)
+  for found in answers { cost += found.plan.draft.cost }
+  if cost > Int.max_value() { return :too_large(none) }
+
+  var rota = Rota(inquiries.map(inquiry => inquiry.effort))
+  for job, inquiry in inquiries { rota.add(slot_of(job, inquiry)) }
+  while rota.next() is some(job) and inquiries[job].next_round <= budget.left {
+    edit inquiry = inquiries[job]
+    before = budget.left
+    inquiry.run_round(edit budget)
+    rota.charge(before - budget.left)
+
+    cost += Int(inquiry.question.answer().plan.draft.cost) - answers[job].plan.draft.cost
+    if cost > Int.max_value() { return :too_large(joined(question, all, answers)) }
+    answers[job] = inquiry.question.answer()
+    if inquiry.cheapened is :out_of_budget { rota.add(slot_of(job, inquiry)) }
+  }
+
+  :answered(joined(question, all, answers), inquiries.all(inquiry => inquiry.is_finished()))
+}
+
+// In a large order, a small job's first round is long enough that it seldom needs a second.
+fn inquiries_into<Q: Question>(question: Q, all: [Job]) -> List<Inquiry<Q>> {
+  parts = question.split(all)
+  short_count = max(parts.count(part => not part.answer().is_complete()), 1)
+  least_effort = min(question.effort(), 2000)
+
+  var inquiries = List<Inquiry<Q>>()
+  for part in take parts {
+    first_round = 5 * max(part.effort(), least_effort)
+    inquiries.push(Inquiry(part, first_round, spare_work / short_count))
+  }
+
+  inquiries
+}
+
+fn slot_of<Q: Question>(job: Size, inquiry: Inquiry<Q>) -> Slot {
+  Slot {
+    job,
+    work: inquiry.next_round,
+    cost: inquiry.question.answer().plan.draft.cost,
+    is_refined: inquiry.refined is not :out_of_budget,
+  }
+}
+
+fn joined<Q: Question>(question: Q, all: [Job], answers: [Answer]) -> Answer {
+  plan = jobs.joined(question.book(), all, answers.map(found => found.plan))
+  question.joined(all, answers, plan)
+}
