@@ -37,6 +37,8 @@
 - If a small job's search finishes quickly alone, it's planned just as cheaply in a large order that
   shares none of its items. That goes for `fill` and `lack` too. If the budget can't cover every job,
   the dearest go first.
+- When a cheaper plan has too many steps for the budget, the search goes on to shorter ones. The best
+  of those isn't promised.
 - The greedy plan, and buying everything, are tried even with a budget of 0. So are an item's other
   ways, when the stock for one of them runs out, though a hard shortage needs some budget.
 - If a plan that might be cheaper has numbers beyond 64 bits, the search doesn't count as finished.

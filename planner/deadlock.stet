@@ -81,6 +81,43 @@ pub fn ways_around(
     + impasse.used_up.map(recipe => sum.at_least(recipe, batches[recipe].plus(one)))
 }
 
+// For batches that are slow to put in order. A plan may go around just this many times if it runs
+// less of one recipe, or brings more of one item to the circle. Other plans meet none of these.
+pub fn shortcuts(
+  book: Book,
+  group: Group,
+  batches: [Whole],
+  held: [Whole],
+  rounds: Int,
+  edit budget: Budget,
+) -> List<Sum> {
+  budget.spend(group.items.size * book.effort())
+
+  var used = Map.of(group.items.keys(), item => (item, zero))
+  for recipe in group.recipes {
+    for flow in book.recipes[recipe].flows {
+      if edit used.get(flow.item) is some(total) {
+        total = total.plus(batches[recipe].times(Whole(max(-flow.gain(), 0))))
+      }
+    }
+  }
+
+  fewer_batches = group.recipes.map(recipe => {
+    sum.at_most(recipe, if Whole(rounds).is_below(batches[recipe]) { Whole(rounds) } else { zero })
+  })
+
+  fewer_batches + used.filter_map((item, total) => {
+    needed = total.ceil_div(Whole(rounds))
+    if not held[item].is_below(needed) { return none }
+    enough(
+      book,
+      Shortage { weights: Map.of_pairs([(item, one)]), needed },
+      Set.of(group.recipes),
+      :first,
+    )
+  })
+}
+
 fn split_at(book: Book, group: Group, end: End, held: [Whole], edit budget: Budget) -> List<Sum>? {
   stuck = stuck_recipes(book, group, end, held, edit budget)
   if stuck.is_empty() { return none }

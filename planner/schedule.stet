@@ -110,6 +110,11 @@ fn run_until_stuck(
   }
 }
 
+// About how many times this much work goes around a group.
+pub fn rounds_within(book: Book, group: Group, work: Int) -> Int {
+  work / group.recipes.sum(recipe => run_effort + book.recipes[recipe].flows.size)
+}
+
 // How far a group gets, when no order runs all of its batches.
 pub data Impasse {
   most_batches: Int,   // No order runs more than this many of them.

@@ -3,6 +3,10 @@
 // A branch is the linear program with some more constraints. If its solution isn't a real plan, the
 // branch is split by a list of constraints that the solution breaks, and of which every real plan
 // meets at least one. A branch is dropped once its bound shows that it can't beat the best plan.
+//
+// Putting one long plan in order can take all of the budget. But steps are charged for far more
+// than their work, so half of what long plans are charged pays for a second, hasty search. That one
+// looks for shorter plans first.
 
 import ../linear/budget { Budget, Spent }
 import ../linear/simplex { Tableau }
@@ -17,7 +21,7 @@ import ./free_circle { Worths }
 import ./greedy
 import ./jobs
 import ./rounding
-import ./schedule { Turn }
+import ./schedule { Group, Turn }
 import ./separately
 
 pub type Ending =
@@ -34,20 +38,26 @@ pub fn overall(endings: [Ending]) -> Ending {
 // A draft, and the evidence that it has no free circle.
 pub data Vetted { draft: Draft, worths: Frozen<Worths> }
 
-pub data Outcome { best: Vetted?, ending: Ending, work_left: Int = 0 }
+pub data Outcome { best: Vetted?, ending: Ending, work_left: Int = 0, long_work: Int = 0 }
 
 data Branch {
   constraints: List<Frozen<Sum>>,
   bound: Whole,
-  // Its batches are slow to put in order, so it waits until all else is done.
-  is_slow: Bool = false,
+  // How often its batches have been too slow to put in order. It waits for all that have fewer.
+  delays: Int = 0,
 }
 
-data SlowToOrder {}
+data OutOfPatience {}
+
+// A plan that meets one of these constraints may be shorter.
+data SlowToOrder { shortcuts: List<Sum> }
 
 type Search {
   budget: Budget,
   stops_at_first_plan: Bool = false,
+  is_hasty: Bool = false,
+  short_work: Int = 0,  // A plan is long if it takes this much to put in order.
+  long_work: Int = 0,   // What has been charged for putting long plans in order.
   best: Vetted? = none,
   waiting: Heap<Branch> = Heap(),
   // Most books have no free circle. Then these clear every solution, and none needs a check.
@@ -109,12 +119,29 @@ fn greedy_plan(book: Book, edit budget: Budget) -> Vetted? {
   vetted(book, greedy.supplied(book, []), edit budget) catch TooLarge(_) { none }
 }
 
+// The hasty search doesn't start from what the patient one found, since that depends on the budget,
+// and a larger budget could then give a worse plan.
 fn Search.run(edit self, book: Book) -> Outcome {
-  @explore(book) catch Spent(_) { return Outcome { best: @best, ending: :out_of_budget } }
+  var hasty = Search { ..self, is_hasty: true }
+  ending = @ending_of(book)
+  is_settled = ending is :finished and (@best is none or not @stops_at_first_plan)
+  if @long_work > 0 and not is_settled {
+    hasty.budget = Budget(@long_work / 2)
+    _ = hasty.ending_of(book)
+    if hasty.best is some(found)
+        and (@best is not some(best) or found.draft.cost < best.draft.cost) {
+      @best = found
+    }
+  }
+
+  Outcome { best: @best, ending, work_left: @budget.left, long_work: @long_work }
+}
+
+fn Search.ending_of(edit self, book: Book) -> Ending {
+  @explore(book) catch Spent(_) { return :out_of_budget }
 
   has_overflowed = @oversized.any(cost => cost.is_below(Whole(@best?.draft.cost else return true)))
-  ending: Ending = if has_overflowed { :overflowed } else { :finished }
-  Outcome { best: @best, ending, work_left: @budget.left }
+  if has_overflowed { :overflowed } else { :finished }
 }
 
 // Tries buying everything too. Returns whether the greedy plan works.
@@ -226,11 +253,12 @@ fn Search.can_improve(self, bound: Whole) -> Bool {
 }
 
 fn is_sooner(a: Branch, b: Branch) -> Bool {
-  if a.is_slow != b.is_slow { b.is_slow } else { a.bound.is_below(b.bound) }
+  if a.delays != b.delays { a.delays < b.delays } else { a.bound.is_below(b.bound) }
 }
 
 fn Search.explore(edit self, book: Book) {
   if not @can_improve(zero) { return }
+  @short_work = 50 * book.effort()
 
   if free_circle.find(book, numbers_below(book.recipes.size), edit @budget) is :cleared(worths) {
     @book_worths = worths
@@ -246,16 +274,20 @@ fn Search.explore(edit self, book: Book) {
 
 // Follows the first choice of each split, and leaves the others waiting.
 fn Search.dive(edit self, book: Book, take tableau: Tableau, branch: Branch) {
+  delays = if @is_hasty { branch.delays } else { 0 }
   var constraints = branch.constraints
   for constraint in constraints { tableau.add(constraint.value, edit @budget) }
   for _ in 0..balance.variable_count(book) + 1 {
     if not tableau.solve(@cost_to_beat(), edit @budget) { return }
-    choices = @split(book, tableau, branch.is_slow) catch e {
+    choices = @split(book, tableau, branch.delays) catch e {
       match e {
         TooLarge(_) => @split_oversized(book, tableau)
-        SlowToOrder(_) => {
+        SlowToOrder(slow) => {
           @try_rounding(book, tableau)
-          @waiting.push(Branch { constraints, bound: tableau.bound(), is_slow: true }, is_sooner)
+          @delay(
+            Branch { constraints, bound: tableau.bound(), delays: branch.delays },
+            slow.shortcuts,
+          )
           return
         }
         Spent(spent) => fail spent
@@ -264,16 +296,27 @@ fn Search.dive(edit self, book: Book, take tableau: Tableau, branch: Branch) {
 
     first = choices.first() else return
     @try_rounding(book, tableau)
-    @postpone_others(constraints, choices, tableau.bound())
+    @postpone_others(constraints, choices, tableau.bound(), delays)
     tableau.add(first, edit @budget)
     constraints.push(Frozen.of(first))
   }
 
-  @waiting.push(Branch { constraints, bound: tableau.bound() }, is_sooner)
+  @waiting.push(Branch { constraints, bound: tableau.bound(), delays }, is_sooner)
+}
+
+// The shortcuts are only parts of the branch, so all of it still has to be tried again.
+fn Search.delay(edit self, branch: Branch, shortcuts: [Sum]) {
+  @waiting.push(Branch { ..branch, delays: branch.delays + 1 }, is_sooner)
+  first = shortcuts.first() else return
+  @waiting.push(
+    Branch { ..branch, constraints: branch.constraints + [Frozen.of(first)] },
+    is_sooner,
+  )
+  @postpone_others(branch.constraints, shortcuts, branch.bound, branch.delays)
 }
 
 // Returns no choices if the solution is a plan.
-fn Search.split(edit self, book: Book, tableau: Tableau, is_patient: Bool) -> List<Sum> {
+fn Search.split(edit self, book: Book, tableau: Tableau, delays: Int) -> List<Sum> {
   worths = @book_worths
     else match free_circle.find(book, balance.used_recipes(book, tableau), edit @budget) {
       :circle(recipes) => return recipes.map(recipe => sum.at_most(recipe, zero))
@@ -282,7 +325,7 @@ fn Search.split(edit self, book: Book, tableau: Tableau, is_patient: Bool) -> Li
 
   deadlock.tool_split(book, tableau, edit @budget)
     else fraction_split(book, tableau)
-    else @try_solution(book, tableau, worths, is_patient)
+    else @try_solution(book, tableau, worths, delays)
 }
 
 // Sets aside a plan that doesn't fit in Ints, and keeps the rest of its branch. If only the cost is
@@ -299,12 +342,16 @@ fn Search.postpone_others(
   take constraints: List<Frozen<Sum>>,
   choices: [Sum],
   bound: Whole,
+  delays: Int,
 ) {
   for at in 1..choices.size {
     @budget.spend(constraints.size + choices[at].effort())
     opposite = choices[at - 1].opposite()
     if opposite != choices[at] { constraints.push(Frozen.of(opposite)) }
-    @waiting.push(Branch { constraints: constraints + [Frozen.of(choices[at])], bound }, is_sooner)
+    @waiting.push(
+      Branch { constraints: constraints + [Frozen.of(choices[at])], bound, delays },
+      is_sooner,
+    )
   }
 }
 
@@ -334,9 +381,9 @@ fn Search.try_rounding(edit self, book: Book, tableau: Tableau) {
   before = @budget.left
   if before > @next_rounding { return }
   {
-    runs = rounding.runs(book, tableau, edit @budget)
+    runs = @order(@patience(0), (edit share) => rounding.runs(book, tableau, edit share))
     @keep_if_better(vetted(book, runs, edit @budget))
-  } catch TooLarge(_) {}
+  } catch TooLarge(_) | OutOfPatience(_) {}
 
   @next_rounding = @budget.left - 8 * (before - @budget.left)
 }
@@ -347,36 +394,100 @@ fn Search.try_solution(
   book: Book,
   tableau: Tableau,
   worths: Frozen<Worths>,
-  is_patient: Bool,
+  delays: Int,
 ) -> List<Sum> {
   @budget.spend(book.effort())
   totals = balance.totals(book, tableau)
   batches = totals.batches
 
-  var held = totals.held, turns = List<Turn>()
+  var held = copy totals.held, turns = List<Turn>()
   for group in schedule.groups(book, balance.used_recipes(book, tableau)) {
-    if schedule.eager_order(book, group, batches, edit held, edit @budget) is some(order) {
-      turns.extend(order)
-      continue
+    choices = @order_group(
+      book,
+      group,
+      batches,
+      edit held,
+      edit turns,
+      delays,
+    ) catch OutOfPatience(_) {
+      if not @is_hasty { fail SlowToOrder { shortcuts: [] } }
+      var before = totals.held
+      for turn in turns { schedule.step_forward(book, edit before, turn) }
+      rounds = schedule.rounds_within(book, group, @patience(delays) / 2)
+      fail SlowToOrder {
+        shortcuts: deadlock.shortcuts(book, group, batches, before, rounds, edit @budget),
+      }
     }
 
-    if deadlock.split(book, group, batches, held, edit @budget) is some(choices) { return choices }
-
-    allowed = if is_patient { @budget.left } else { min(@budget.left, 50 * book.effort()) }
-    ordering = @budget.share(allowed, (edit share) => {
-      schedule.any_order(book, group, batches, edit held, edit share)
-    }) catch Spent(_) {
-      fail SlowToOrder {}
-    }
-
-    match ordering {
-      :found(order) => turns.extend(order)
-      :stuck(impasse) =>
-        return deadlock.ways_around(book, group, impasse, batches, held, edit @budget)
-    }
+    if choices is some(split) { return split }
   }
 
   found = Draft.of(book, schedule.as_runs(turns)) else panic("a solution only buys what's sold")
   @keep_if_better(Vetted { draft: found, worths })
   []
+}
+
+// Adds the group's turns, or returns the split that rules it out.
+fn Search.order_group(
+  edit self,
+  book: Book,
+  group: Group,
+  batches: [Whole],
+  edit held: [Whole],
+  edit turns: List<Turn>,
+  delays: Int,
+) -> List<Sum>? {
+  patience = @patience(delays)
+  eager = @order(patience, (edit share) => {
+    schedule.eager_order(book, group, batches, edit held, edit share)
+  })
+
+  if eager is some(order) {
+    turns.extend(order)
+    return none
+  }
+
+  if deadlock.split(book, group, batches, held, edit @budget) is some(choices) { return choices }
+
+  ordering = @order(if delays == 0 { @short_work } else { patience }, (edit share) => {
+    schedule.any_order(book, group, batches, edit held, edit share)
+  })
+
+  match ordering {
+    :found(order) => turns.extend(order)
+    :stuck(impasse) =>
+      return deadlock.ways_around(book, group, impasse, batches, held, edit @budget)
+  }
+
+  none
+}
+
+// How much work it will give to putting a solution in order.
+fn Search.patience(self, delays: Int) -> Int {
+  if not @is_hasty { return Int.max_value() }
+
+  var work = @short_work
+  for _ in 0..delays { work = work.saturating_mul(4) }
+  work
+}
+
+// Puts batches in order within a limit, and notes the work if that took long.
+fn Search.order<R>(edit self, limit: Int, job: fn(edit Budget) -> R fails Spent | TooLarge) -> R {
+  allowed = min(limit, @budget.left)
+  var share = Budget(allowed)
+  answer = job(edit share) catch e {
+    @charge_for_order(allowed - share.left)
+    match e {
+      Spent(_) => fail OutOfPatience {}
+      TooLarge(too_large) => fail too_large
+    }
+  }
+
+  @charge_for_order(allowed - share.left)
+  answer
+}
+
+fn Search.charge_for_order(edit self, work: Int) {
+  @budget.spend(work)
+  if work >= @short_work { @long_work += work }
 }

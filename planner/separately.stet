@@ -10,7 +10,13 @@ import ./search { Ending, Outcome, Vetted }
 // Every job is offered the first of these before any gets the second, and so on.
 const quick_tries = [10_000, 100_000, 1_000_000]
 
-data Part { effort: Int, start: Vetted, best: Vetted, ending: Ending = :out_of_budget }
+data Part {
+  effort: Int,
+  start: Vetted,
+  best: Vetted,
+  ending: Ending = :out_of_budget,
+  paid: Int = 0,
+}
 
 // The jobs' costs mustn't depend on one another.
 pub fn cheapest(book: Book, all: [Job], start: Vetted, work: Int) -> Outcome {
@@ -49,9 +55,13 @@ fn open_parts(parts: [Part]) -> List<Size> {
   numbers_below(parts.size).filter(at => parts[at].ending is :out_of_budget)
 }
 
-// Returns how much of the work it used.
+// Returns how much of the work it used. A long plan's steps are only paid for once, or starting
+// again would put it out of reach.
 fn Part.search(edit self, book: Book, work: Int) -> Int {
-  outcome = search.cheaper_than(book, @start, work)
+  if work == 0 { return 0 }
+
+  outcome = search.cheaper_than(book, @start, work + @paid)
+  @paid = max(@paid, outcome.long_work)
   found = outcome.best else panic("it started from a plan")
   if found.draft.cost < @best.draft.cost { @best = found }
   @ending = outcome.ending

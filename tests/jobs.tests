@@ -48,7 +48,7 @@ fn plan_from(call: Call, request: Request, budget: Int) -> Plan? {
 }
 
 // What a plan spends on the items that add_job named for a job.
-fn cost_of_job(request: Request, found: Plan, job: Int) -> Int {
+pub fn cost_of_job(request: Request, found: Plan, job: Int) -> Int {
   var cost = 0
   for item, quantity in found.shopping_list {
     if item.starts_with("{job}/") { cost += quantity * request.prices[item] }

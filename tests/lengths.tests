@@ -1,8 +1,11 @@
 // When a cheaper plan has too many steps for the budget, the search goes on to shorter ones.
 
-import makeorbuy { Quantity, Recipe, Request, plan }
+import makeorbuy { Quantity, Recipe, Request, fill, lack, plan }
 import random { Rng }
-import ./worlds { up_to }
+import ../bench/games { order_of }
+import ./jobs { cost_of_job }
+import ./oracle { Tally }
+import ./worlds { Shape, add_job, up_to }
 
 fn pipes(wanted: Quantity) -> Request {
   recipes = [
@@ -63,4 +66,82 @@ test "adding cheap circles that are out of reach never makes a plan dearer" {
 
     expect short.is_finished and plan(request, budget: 3_000_000).cost <= short.cost
   }
+}
+
+const million = 1_000_000
+
+fn cakes(wanted: Quantity) -> Request {
+  recipes = [
+    Recipe("milk", [("bucket", 1)], [("milk", 1)], cost: 1),
+    Recipe("bake", [("milk", 3)], [("cake", 1), ("bucket", 3)], cost: 1),
+  ]
+
+  Request(recipes, [("cake", wanted)], stock: [("bucket", 3)])
+}
+
+test "more buckets are made if three would have to go around too often" {
+  set_time_limit(120s)
+
+  var request = cakes(million)
+  request.recipes.push(Recipe("forge", [("iron", 1)], [("bucket", 1)], cost: 1))
+  iron = each(3000, 10 * million)
+  request.stock["iron"] = iron
+  if each(false, true) { request.prices["cake"] = 100 }
+  expect plan(request).cost <= 4 * million + min(iron, 10_000)
+}
+
+test "a plan of thousands of steps is found if the cheapest has millions" {
+  set_time_limit(120s)
+
+  var request = cakes(million)
+  request.recipes.push(Recipe("fill", [("vat", 1)], [("batter", 1)], cost: 1))
+  request.recipes.push(Recipe("pour", [("batter", 1)], [("cake", 100), ("vat", 1)], cost: 999))
+  request.stock["vat"] = 1
+  expect plan(request).cost <= 10 * million
+  expect fill(order_of(request)).amounts == [million] and lack(request).items.is_empty()
+}
+
+test "a job whose plan is too long doesn't cost another its long plan" {
+  set_time_limit(120s)
+
+  var all = Request([], [])
+  first = each(0, 1)
+  add_job(edit all, first, pipes(100_000))
+  add_job(edit all, 1 - first, pipes(10_000))
+  expect cost_of_job(all, plan(all), 1 - first) == 57_841
+}
+
+test "two jobs' long plans are both finished if the budget covers their steps" {
+  set_time_limit(120s)
+
+  var all = Request([], [])
+  for job, wanted in each([340_000, 100_000], [100_000, 340_000]) {
+    add_job(edit all, job, Request { ..cakes(wanted), prices: Map.of_pairs([("cake", 100)]) })
+  }
+
+  expect plan(all).is_finished
+}
+
+test "a larger budget is never worse, as long plans come within reach" {
+  set_time_limit(120s)
+
+  shape = Shape {
+    items: 4,
+    recipes: 5,
+    most_in_batch: 6,
+    most_wanted: 5,
+    costs: [1, 2],
+    most_price: 300,
+  }
+
+  var rng = random.new(1), tally = Tally {}
+  for _ in 0..150 {
+    var all = Request([], [])
+    for job in 0..up_to(edit rng, 2) { add_job(edit all, job, shape.draw(edit rng)) }
+    for item in all.wants.keys() { all.wants[item] *= 1000 }
+    tally.compare(all, :unknown, most_budget: 500_000)
+  }
+
+  tally.compare(pipes(1000), :unknown)
+  expect tally.interim > 50
 }
