@@ -43,6 +43,18 @@ pub fn tree(leaves: Int, ore: Quantity, lines: [Line]) -> Order {
   order
 }
 
+// The most work for its size: each line needs a whole tree, and has gems for just 5,001 of 10,000.
+pub fn short_crowns(recipe_count: Int, line_count: Int) -> Order {
+  var order = tree(recipe_count / 2, ore: 1 << 50, lines: [])
+  for k in 0..line_count {
+    order.recipes.push(Recipe("", [("part 1", 1), ("gem {k}", 1)], [("crown {k}", 1)], cost: 1))
+    order.stock["gem {k}"] = 5001
+    order.lines.push(Line("crown {k}", 10_000))
+  }
+
+  order
+}
+
 // A machine takes one of each part, and each part takes 1 ore. So does a nail.
 pub fn machine(parts: Int, ore: Quantity, lines: [Line]) -> Order {
   var order = Order([Recipe("", [], [("machine", 1)], cost: 1), nail], lines, stock: [("ore", ore)])

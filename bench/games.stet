@@ -25,10 +25,10 @@ pub fn handles(wanted: Quantity, steel: Quantity = 0) -> Request {
   Request(recipes, [("handle", wanted)], stock: [("oak", 3), ("ash", 10)])
 }
 
-// By themselves, they cost 150,000 at the least.
-pub fn with_parts(take request: Request) -> Request {
+// Each costs 60 at the least, so 2,500 cost 150,000.
+pub fn with_parts(take request: Request, count: Int = 2500) -> Request {
   (request.prices["steel"], request.prices["brass"]) = (7, 9)
-  for at in 0..2500 {
+  for at in 0..count {
     part = "part {at}"
     request.recipes.push(Recipe("of steel", [("steel", 3)], [(part, 2)], cost: 1))
     request.recipes.push(Recipe("of brass", [("brass", 2)], [(part, 3)], cost: 2))
@@ -62,4 +62,32 @@ pub fn with_boxes(take request: Request, unpacked: Quantity) -> Request {
 pub fn order_of(request: Request, first: [Line] = [], last: [Line] = []) -> Order {
   lines = first + request.wants.map((item, wanted) => Line(item, wanted)) + last
   Order { recipes: request.recipes, prices: request.prices, stock: request.stock, lines }
+}
+
+// The greedy plan buys platinum, since gold could run out.
+pub fn rings(gold: Quantity) -> Request {
+  recipes = ["gold", "platinum"].map(metal => Recipe(metal, [(metal, 1)], [("ring", 1)], cost: 1))
+  Request(recipes, [("ring", 10)], [("platinum", 100_000)], [("gold", gold)])
+}
+
+// Its cheapest plan has over two steps for each pipe.
+pub fn pipes(wanted: Quantity) -> Request {
+  recipes = [
+    Recipe("smelt", [("ore", 8)], [("iron", 1)], cost: 1),
+    Recipe("sort", [("scrap", 2)], [("iron", 1), ("ore", 2)], cost: 1),
+    Recipe("shred", [("pipe", 4)], [("scrap", 12)], cost: 1),
+    Recipe("cast", [("scrap", 1), ("iron", 12), ("ore", 4)], [("pipe", 8)], cost: 1),
+  ]
+
+  Request(recipes, [("pipe", wanted)], [("pipe", 100)], [("ore", 9 * wanted)])
+}
+
+// Its only plan has two steps for each cake.
+pub fn cakes(wanted: Quantity) -> Request {
+  recipes = [
+    Recipe("milk", [("bucket", 1)], [("milk", 1)], cost: 1),
+    Recipe("bake", [("milk", 3)], [("cake", 1), ("bucket", 3)], cost: 1),
+  ]
+
+  Request(recipes, [("cake", wanted)], stock: [("bucket", 3)])
 }

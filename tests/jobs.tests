@@ -1,9 +1,9 @@
 // A small job is planned as cheaply in a large order that shares none of its items as it is alone.
 
-import makeorbuy { Plan, Quantity, Recipe, Request, fill, lack, plan }
+import makeorbuy { Plan, Recipe, Request, fill, lack, plan }
 import random
 import ../bench/factories { factory }
-import ../bench/games { handles, order_of, with_parts }
+import ../bench/games { handles, order_of, rings, with_parts }
 import ../bench/workshops { Workshop }
 import ./worlds { add_job }
 
@@ -11,11 +11,6 @@ fn expect_cost(request: Request, cost: Int) {
   expect plan(request).cost == cost
   expect fill(order_of(request)).plan.cost == cost
   expect lack(request).plan.cost == cost
-}
-
-fn rings(gold: Quantity) -> Request {
-  recipes = ["gold", "platinum"].map(metal => Recipe(metal, [(metal, 1)], [("ring", 1)], cost: 1))
-  Request(recipes, [("ring", 10)], [("platinum", 100_000)], [("gold", gold)])
 }
 
 test "rings are made from my gold, though they're ordered with 2,500 parts" {

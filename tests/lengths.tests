@@ -1,22 +1,11 @@
 // When a cheaper plan has too many steps for the budget, the search goes on to shorter ones.
 
-import makeorbuy { Quantity, Recipe, Request, fill, lack, plan }
+import makeorbuy { Recipe, Request, fill, lack, plan }
 import random { Rng }
-import ../bench/games { order_of }
+import ../bench/games { cakes, order_of, pipes }
 import ./jobs { cost_of_job }
 import ./oracle { Tally }
 import ./worlds { Shape, add_job, up_to }
-
-fn pipes(wanted: Quantity) -> Request {
-  recipes = [
-    Recipe("smelt", [("ore", 8)], [("iron", 1)], cost: 1),
-    Recipe("sort", [("scrap", 2)], [("iron", 1), ("ore", 2)], cost: 1),
-    Recipe("shred", [("pipe", 4)], [("scrap", 12)], cost: 1),
-    Recipe("cast", [("scrap", 1), ("iron", 12), ("ore", 4)], [("pipe", 8)], cost: 1),
-  ]
-
-  Request(recipes, [("pipe", wanted)], [("pipe", 100)], [("ore", 9 * wanted)])
-}
 
 test "pipes are still made when the cheapest plan for them is too long" {
   set_time_limit(120s)
@@ -69,15 +58,6 @@ test "adding cheap circles that are out of reach never makes a plan dearer" {
 }
 
 const million = 1_000_000
-
-fn cakes(wanted: Quantity) -> Request {
-  recipes = [
-    Recipe("milk", [("bucket", 1)], [("milk", 1)], cost: 1),
-    Recipe("bake", [("milk", 3)], [("cake", 1), ("bucket", 3)], cost: 1),
-  ]
-
-  Request(recipes, [("cake", wanted)], stock: [("bucket", 3)])
-}
 
 test "more buckets are made if three would have to go around too often" {
   set_time_limit(120s)
