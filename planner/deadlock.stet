@@ -102,9 +102,9 @@ pub fn shortcuts(
     }
   }
 
-  fewer_batches = group.recipes.map(recipe => {
-    sum.at_most(recipe, if Whole(rounds).is_below(batches[recipe]) { Whole(rounds) } else { zero })
-  })
+  fewer_batches = group.recipes
+    .filter(recipe => Whole(rounds).is_below(batches[recipe]))
+    .map(recipe => sum.at_most(recipe, Whole(rounds)))
 
   fewer_batches + used.filter_map((item, total) => {
     needed = total.ceil_div(Whole(rounds))

@@ -5,15 +5,16 @@
 // meets at least one. A branch is dropped once its bound shows that it can't beat the best plan.
 //
 // Putting one long plan in order can take all of the budget. But steps are charged for far more
-// than their work, so half of what long plans are charged pays for a second, hasty search. That one
-// looks for shorter plans first.
+// than their work, so half of what long plans are charged pays for a search for shorter ones.
+
+part shorter
 
 import ../linear/budget { Budget, Spent }
 import ../linear/simplex { Tableau }
 import ../linear/sum { Sum, Term }
 import ../linear/whole { Whole, one, zero }
 import ./auction
-import ./balance
+import ./balance { Totals }
 import ./book { Book, numbers_below }
 import ./deadlock
 import ./draft { Draft, Run, TooLarge }
@@ -43,27 +44,25 @@ pub data Outcome { best: Vetted?, ending: Ending, work_left: Int = 0, long_work:
 data Branch {
   constraints: List<Frozen<Sum>>,
   bound: Whole,
-  // How often its batches have been too slow to put in order. It waits for all that have fewer.
-  delays: Int = 0,
+  // Its batches are slow to put in order, so it waits until all else is done.
+  is_slow: Bool = false,
 }
 
-data OutOfPatience {}
-
-// A plan that meets one of these constraints may be shorter.
-data SlowToOrder { shortcuts: List<Sum> }
+data SlowToOrder {}
 
 type Search {
   budget: Budget,
   stops_at_first_plan: Bool = false,
-  is_hasty: Bool = false,
-  short_work: Int = 0,  // A plan is long if it takes this much to put in order.
-  long_work: Int = 0,   // What has been charged for putting long plans in order.
   best: Vetted? = none,
   waiting: Heap<Branch> = Heap(),
   // Most books have no free circle. Then these clear every solution, and none needs a check.
   book_worths: Frozen<Worths>? = none,
   next_rounding: Int = Int.max_value(),  // How much of the budget will be left by then.
   oversized: List<Whole> = [],           // The costs of the plans that don't fit in Ints.
+  short_work: Int = 0,                   // A plan is long if it takes this much to put in order.
+  long_work: Int = 0,                    // What long plans have been charged.
+  patience: Int = Int.max_value(),       // The most that one may take. It's lower in a region.
+  long_circle: LongCircle? = none,       // The first that was too slow.
 }
 
 pub fn cheapest(book: Book, work: Int) -> Outcome {
@@ -119,16 +118,16 @@ fn greedy_plan(book: Book, edit budget: Budget) -> Vetted? {
   vetted(book, greedy.supplied(book, []), edit budget) catch TooLarge(_) { none }
 }
 
-// The hasty search doesn't start from what the patient one found, since that depends on the budget,
-// and a larger budget could then give a worse plan.
+// The second search doesn't start from what the first one found. That depends on the budget, so a
+// larger budget could then give a worse plan.
 fn Search.run(edit self, book: Book) -> Outcome {
-  var hasty = Search { ..self, is_hasty: true }
+  var second = copy self
   ending = @ending_of(book)
   is_settled = ending is :finished and (@best is none or not @stops_at_first_plan)
   if @long_work > 0 and not is_settled {
-    hasty.budget = Budget(@long_work / 2)
-    _ = hasty.ending_of(book)
-    if hasty.best is some(found)
+    second.budget = Budget(@long_work / 2)
+    second.explore_regions(book) catch Spent(_) {}
+    if second.best is some(found)
         and (@best is not some(best) or found.draft.cost < best.draft.cost) {
       @best = found
     }
@@ -253,41 +252,47 @@ fn Search.can_improve(self, bound: Whole) -> Bool {
 }
 
 fn is_sooner(a: Branch, b: Branch) -> Bool {
-  if a.delays != b.delays { a.delays < b.delays } else { a.bound.is_below(b.bound) }
+  if a.is_slow != b.is_slow { b.is_slow } else { a.bound.is_below(b.bound) }
 }
 
 fn Search.explore(edit self, book: Book) {
-  if not @can_improve(zero) { return }
-  @short_work = 50 * book.effort()
+  @branch_from(book, @root(book) else return, Int.max_value())
+}
 
+// The whole book's program, solved. Returns none if it can't beat the best plan.
+fn Search.root(edit self, book: Book) -> Tableau? {
+  if not @can_improve(zero) { return none }
+
+  @short_work = 50 * book.effort()
   if free_circle.find(book, numbers_below(book.recipes.size), edit @budget) is :cleared(worths) {
     @book_worths = worths
   }
 
   var root = balance.tableau(book, edit @budget)
-  if not root.solve(@cost_to_beat(), edit @budget) { return }
+  if root.solve(@cost_to_beat(), edit @budget) { root } else { none }
+}
+
+// It starts no more branches once it has done this much work.
+fn Search.branch_from(edit self, book: Book, root: Tableau, work: Int) {
+  last = @budget.left - work
   @waiting.push(Branch { constraints: [], bound: root.bound() }, is_sooner)
-  while @waiting.pop(is_sooner) is some(branch) {
+  while @budget.left >= last and @waiting.pop(is_sooner) is some(branch) {
     if @can_improve(branch.bound) { @dive(book, root, branch) }
   }
 }
 
 // Follows the first choice of each split, and leaves the others waiting.
 fn Search.dive(edit self, book: Book, take tableau: Tableau, branch: Branch) {
-  delays = if @is_hasty { branch.delays } else { 0 }
   var constraints = branch.constraints
   for constraint in constraints { tableau.add(constraint.value, edit @budget) }
   for _ in 0..balance.variable_count(book) + 1 {
     if not tableau.solve(@cost_to_beat(), edit @budget) { return }
-    choices = @split(book, tableau, branch.delays) catch e {
+    choices = @split(book, tableau, branch.is_slow) catch e {
       match e {
         TooLarge(_) => @split_oversized(book, tableau)
-        SlowToOrder(slow) => {
+        SlowToOrder(_) => {
           @try_rounding(book, tableau)
-          @delay(
-            Branch { constraints, bound: tableau.bound(), delays: branch.delays },
-            slow.shortcuts,
-          )
+          @waiting.push(Branch { constraints, bound: tableau.bound(), is_slow: true }, is_sooner)
           return
         }
         Spent(spent) => fail spent
@@ -296,27 +301,16 @@ fn Search.dive(edit self, book: Book, take tableau: Tableau, branch: Branch) {
 
     first = choices.first() else return
     @try_rounding(book, tableau)
-    @postpone_others(constraints, choices, tableau.bound(), delays)
+    @postpone_others(constraints, choices, tableau.bound())
     tableau.add(first, edit @budget)
     constraints.push(Frozen.of(first))
   }
 
-  @waiting.push(Branch { constraints, bound: tableau.bound(), delays }, is_sooner)
-}
-
-// The shortcuts are only parts of the branch, so all of it still has to be tried again.
-fn Search.delay(edit self, branch: Branch, shortcuts: [Sum]) {
-  @waiting.push(Branch { ..branch, delays: branch.delays + 1 }, is_sooner)
-  first = shortcuts.first() else return
-  @waiting.push(
-    Branch { ..branch, constraints: branch.constraints + [Frozen.of(first)] },
-    is_sooner,
-  )
-  @postpone_others(branch.constraints, shortcuts, branch.bound, branch.delays)
+  @waiting.push(Branch { constraints, bound: tableau.bound() }, is_sooner)
 }
 
 // Returns no choices if the solution is a plan.
-fn Search.split(edit self, book: Book, tableau: Tableau, delays: Int) -> List<Sum> {
+fn Search.split(edit self, book: Book, tableau: Tableau, is_patient: Bool) -> List<Sum> {
   worths = @book_worths
     else match free_circle.find(book, balance.used_recipes(book, tableau), edit @budget) {
       :circle(recipes) => return recipes.map(recipe => sum.at_most(recipe, zero))
@@ -325,7 +319,7 @@ fn Search.split(edit self, book: Book, tableau: Tableau, delays: Int) -> List<Su
 
   deadlock.tool_split(book, tableau, edit @budget)
     else fraction_split(book, tableau)
-    else @try_solution(book, tableau, worths, delays)
+    else @try_solution(book, tableau, worths, is_patient)
 }
 
 // Sets aside a plan that doesn't fit in Ints, and keeps the rest of its branch. If only the cost is
@@ -342,16 +336,12 @@ fn Search.postpone_others(
   take constraints: List<Frozen<Sum>>,
   choices: [Sum],
   bound: Whole,
-  delays: Int,
 ) {
   for at in 1..choices.size {
     @budget.spend(constraints.size + choices[at].effort())
     opposite = choices[at - 1].opposite()
     if opposite != choices[at] { constraints.push(Frozen.of(opposite)) }
-    @waiting.push(
-      Branch { constraints: constraints + [Frozen.of(choices[at])], bound, delays },
-      is_sooner,
-    )
+    @waiting.push(Branch { constraints: constraints + [Frozen.of(choices[at])], bound }, is_sooner)
   }
 }
 
@@ -381,9 +371,9 @@ fn Search.try_rounding(edit self, book: Book, tableau: Tableau) {
   before = @budget.left
   if before > @next_rounding { return }
   {
-    runs = @order(@patience(0), (edit share) => rounding.runs(book, tableau, edit share))
+    runs = @order(@patience, (edit share) => rounding.runs(book, tableau, edit share))
     @keep_if_better(vetted(book, runs, edit @budget))
-  } catch TooLarge(_) | OutOfPatience(_) {}
+  } catch TooLarge(_) | SlowToOrder(_) {}
 
   @next_rounding = @budget.left - 8 * (before - @budget.left)
 }
@@ -394,29 +384,23 @@ fn Search.try_solution(
   book: Book,
   tableau: Tableau,
   worths: Frozen<Worths>,
-  delays: Int,
+  is_patient: Bool,
 ) -> List<Sum> {
   @budget.spend(book.effort())
   totals = balance.totals(book, tableau)
-  batches = totals.batches
 
   var held = copy totals.held, turns = List<Turn>()
   for group in schedule.groups(book, balance.used_recipes(book, tableau)) {
     choices = @order_group(
       book,
       group,
-      batches,
+      totals.batches,
       edit held,
       edit turns,
-      delays,
-    ) catch OutOfPatience(_) {
-      if not @is_hasty { fail SlowToOrder { shortcuts: [] } }
-      var before = totals.held
-      for turn in turns { schedule.step_forward(book, edit before, turn) }
-      rounds = schedule.rounds_within(book, group, @patience(delays) / 2)
-      fail SlowToOrder {
-        shortcuts: deadlock.shortcuts(book, group, batches, before, rounds, edit @budget),
-      }
+      is_patient,
+    ) catch SlowToOrder(slow) {
+      if @long_circle is none { @long_circle = LongCircle(book, group, totals, turns) }
+      fail slow
     }
 
     if choices is some(split) { return split }
@@ -435,10 +419,9 @@ fn Search.order_group(
   batches: [Whole],
   edit held: [Whole],
   edit turns: List<Turn>,
-  delays: Int,
+  is_patient: Bool,
 ) -> List<Sum>? {
-  patience = @patience(delays)
-  eager = @order(patience, (edit share) => {
+  eager = @order(@patience, (edit share) => {
     schedule.eager_order(book, group, batches, edit held, edit share)
   })
 
@@ -449,7 +432,7 @@ fn Search.order_group(
 
   if deadlock.split(book, group, batches, held, edit @budget) is some(choices) { return choices }
 
-  ordering = @order(if delays == 0 { @short_work } else { patience }, (edit share) => {
+  ordering = @order(if is_patient { @patience } else { @short_work }, (edit share) => {
     schedule.any_order(book, group, batches, edit held, edit share)
   })
 
@@ -462,15 +445,6 @@ fn Search.order_group(
   none
 }
 
-// How much work it will give to putting a solution in order.
-fn Search.patience(self, delays: Int) -> Int {
-  if not @is_hasty { return Int.max_value() }
-
-  var work = @short_work
-  for _ in 0..delays { work = work.saturating_mul(4) }
-  work
-}
-
 // Puts batches in order within a limit, and notes the work if that took long.
 fn Search.order<R>(edit self, limit: Int, job: fn(edit Budget) -> R fails Spent | TooLarge) -> R {
   allowed = min(limit, @budget.left)
@@ -478,7 +452,7 @@ fn Search.order<R>(edit self, limit: Int, job: fn(edit Budget) -> R fails Spent 
   answer = job(edit share) catch e {
     @charge_for_order(allowed - share.left)
     match e {
-      Spent(_) => fail OutOfPatience {}
+      Spent(_) => fail SlowToOrder {}
       TooLarge(too_large) => fail too_large
     }
   }

@@ -1,7 +1,8 @@
 // When a cheaper plan has too many steps for the budget, the search goes on to shorter ones.
 
-import makeorbuy { Recipe, Request, fill, lack, plan }
+import makeorbuy { Recipe, Request, fill, items, lack, plan }
 import random { Rng }
+import ../bench/factories { factory }
 import ../bench/games { cakes, order_of, pipes }
 import ./jobs { cost_of_job }
 import ./oracle { Tally }
@@ -11,6 +12,18 @@ test "pipes are still made when the cheapest plan for them is too long" {
   set_time_limit(120s)
 
   expect plan(pipes(100_000)).cost <= 3_217_750
+}
+
+test "that holds however the book is listed, and whatever sorting gives" {
+  set_time_limit(120s)
+
+  var rng = random.new(1)
+  for _ in 0..40 {
+    var request = pipes(10_000_000)
+    request.recipes[1].outputs = items([("iron", up_to(edit rng, 8)), ("ore", up_to(edit rng, 8))])
+    rng.shuffle(edit request.recipes)
+    expect plan(request, budget: 5_000_000).cost <= 321_775_000
+  }
 }
 
 test "a tenth as many still get the cheapest plan" {
@@ -79,6 +92,19 @@ test "a plan of thousands of steps is found if the cheapest has millions" {
   request.stock["vat"] = 1
   expect plan(request).cost <= 10 * million
   expect fill(order_of(request)).amounts == [million] and lack(request).items.is_empty()
+}
+
+test "a slow circle doesn't leave a factory of 500 recipes with its greedy plan" {
+  set_time_limit(120s)
+
+  var request = factory(1, 300, 1000)
+  (request.stock["bucket"], request.prices["cake"], request.wants["cake"]) = (3, 5, million)
+  without = plan(request, budget: 5_000_000).cost
+
+  // A byproduct ties the circle to the rest.
+  request.recipes.append(cakes(0).recipes)
+  request.recipes[request.recipes.size - 1].outputs["item 0"] = 1
+  expect plan(request).cost <= without < plan(request, budget: 0).cost
 }
 
 test "a job whose plan is too long doesn't cost another its long plan" {
