@@ -16,7 +16,7 @@ import ./jobs { Job }
 import ./rationing { Demand }
 import ./search { Ending, Vetted }
 import ./straight
-import ./terms { Order, Quantity }
+import ./terms { Cost, Order, Quantity }
 import ./tracing
 
 // The most that a line might get, while the earlier ones keep their amounts.
@@ -31,6 +31,8 @@ pub type Filling {
   // Tracing is part of the guess, so it has a budget of its own.
   tracing_budget: Budget,
   has_guessed: Bool = false,
+  // A plain book's best amounts, if tracing found no plan for them whose cost fits in an Int.
+  ideal: List<Quantity>? = none,
 }
 
 // That's enough to bisect 100 lines of 10,000, even if each one needs all of 6,000 recipes.
@@ -128,6 +130,10 @@ pub Filling is Question {
 
   fn refine(edit self, edit budget: Budget) -> Ending {
     before = copy @best.quantities
+    budget.share(budget.left / 2, (edit share) => {
+      @plan_ideal(edit share) catch Spent(_) {}
+    })
+
     for at in 0..@lines.size {
       @raise(at, edit budget) catch Spent(_) { break }
     }
@@ -171,6 +177,14 @@ fn Filling.first_guess(edit self, edit budget: Budget) {
     return @bid(edit budget)
   }
 
+  if traced.is_plain and traced.exact_count < traced.amounts.size {
+    @ideal = some(
+      tracing.served(for_free(@book), @lines, edit @tracing_budget).amounts
+    ) catch Spent(_) {
+      none
+    }
+  }
+
   @tracing_budget = Budget(min(@tracing_budget.left, least_retracing_work + 4 * @size()))
 
   // The auction only builds on a trace that's exact, since its own choices are often better.
@@ -202,6 +216,18 @@ fn Filling.replan(edit self) {
   simple = straight.straightened(book, [], edit allowance) else book
   found = search.guessed_plan(simple, edit allowance) else return
   @consider(found.draft.runs, edit allowance)
+}
+
+fn for_free(take book: Book) -> Book {
+  for edit item in book.items { item.price = item.price.map(_ => Cost(0)) }
+  for edit recipe in book.recipes { recipe.cost = 0 }
+  book
+}
+
+fn Filling.plan_ideal(edit self, edit budget: Budget) {
+  outcome = search.any_plan(wanting(@book, @lines, @ideal else return), edit budget)
+  if outcome.best is some(found) { _ = @keep_if_better(found.draft.runs, found.worths) }
+  if outcome.ending is not :out_of_budget { @ideal = none }
 }
 
 // Guesses by auction, from the first line that might get more.

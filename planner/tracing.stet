@@ -18,6 +18,7 @@ pub data Traced {
   runs: List<Run>,
   amounts: List<Quantity>,  // For as many of the demands as the budget allowed.
   exact_count: Size,        // No plan does better by this many of the first demands.
+  is_plain: Bool,
 }
 
 // Tracing's steps are much quicker than the search's.
@@ -69,7 +70,7 @@ pub fn served(book: Book, demands: [Demand], edit budget: Budget) -> Traced fail
   }
 
   budget.spend(min(trace.steps / steps_per_unit, budget.left))
-  Traced { runs: trace.runs(), amounts, exact_count }
+  Traced { runs: trace.runs(), amounts, exact_count, is_plain }
 }
 
 fn Trace.new(take ways: Ways, shifting_steps: Int) -> Trace {

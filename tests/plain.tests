@@ -1,7 +1,7 @@
 // What can I fill from a plain book? That's one with no circles or tools, in which each recipe
 // gives one kind of item, and no item has two recipes.
 
-import makeorbuy { Line, Order, Quantity, Recipe, fill }
+import makeorbuy { Line, Order, Quantity, Recipe, fill, plan }
 import random
 import ../bench/assemblies {
   Assembly, Spare, best_amounts, machine, ore_for_top, part, tiers, tree,
@@ -130,6 +130,26 @@ test "so do large ones, however their recipes are listed" {
   best = best_amounts(order)
   rng.shuffle(edit order.recipes)
   expect fill(order, budget: 0).amounts == best
+}
+
+test "so do books with such prices that only some plans cost less than 64 bits" {
+  set_time_limit(120s)
+
+  var rng = random.new(1), fitting = 0
+  for at in 0..400 {
+    recipe_count = [20, 100, 600][at % 3]
+    var order = Assembly { recipe_count, tier_count: 10, line_count: 10 }.draw(edit rng)
+    for item in order.prices.keys() {
+      if rng.below(2) == 0 { order.prices[item] = 1 << (44 + rng.below(18)) }
+    }
+
+    best = best_amounts(order)
+    _ = plan(order.request(best), budget: 300_000) catch _ { continue }
+    expect fill(order, budget: 0).amounts == best or fill(order).amounts == best
+    fitting += 1
+  }
+
+  expect fitting > 100
 }
 
 test "a few spare recipes don't leave an order worse off than it is in the plain book" {
