@@ -79,3 +79,14 @@ test "what would cost more than 64 bits is listed, and the answer is unfinished"
   lacking = lack(Request([], [("apple", Int.max_value())], [("apple", 2)]))
   expect lacking.items == items([("apple", 1 << 62)]) and not lacking.plan.is_finished
 }
+
+test "recycling scrap stops iron from being raw" {
+  recipes = [
+    Recipe("frame", [("iron", 4)], [("frame", 1), ("scrap", 1)], cost: 1),
+    Recipe("remelt", [("scrap", 2)], [("iron", 1)], cost: 1),
+  ]
+
+  frames = Request(recipes, [("frame", 3)])
+  expect best(frames) == (items([("frame", 3)]), 0)
+  expect best(frames, [("iron", 1)]) == (items([("iron", 11)]), 4)
+}

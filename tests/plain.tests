@@ -4,7 +4,7 @@
 import makeorbuy { Line, Order, Quantity, Recipe, fill, plan }
 import random
 import ../bench/assemblies {
-  Assembly, Spare, best_amounts, machine, ore_for_top, part, tiers, tree,
+  Assembly, Spare, best_amounts, machine, ore_for_top, part, short_crowns, tiers, tree,
 }
 
 fn amounts_of(order: Order) -> List<Quantity> {
@@ -98,6 +98,12 @@ test "an item is made if buying it would cost more than 64 bits" {
   order.stock["ore"] = 20_000 * ore_for_top
   for k in 0..10 { order.prices[part(2, k)] = 1 << 50 }
   expect amounts_of(order) == [4, 1000, 1000, 1000, 1000, 1000, 1000, 1000, 1000, 1000, 1000]
+}
+
+test "100 short lines are all exact, though each needs all of 6,000 recipes" {
+  set_time_limit(120s)
+
+  expect fill(short_crowns(6000, 100), budget: 0).amounts == List.filled(100, Quantity(5001))
 }
 
 test "small plain books get the best amounts at any budget" {
