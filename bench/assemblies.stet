@@ -140,12 +140,13 @@ pub fn Assembly.add_spare(self, edit order: Order, kind: Spare, edit rng: Rng) {
 // slow model, which shares no code with the planner.
 pub fn best_amounts(order: Order) -> List<Quantity> {
   made = Set.of(order.recipes.flat_map(recipe => recipe.outputs.keys()))
-  var amounts = List<Quantity>()
-  for line in order.lines {
+  var amounts = order.lines.map(_ => Quantity(0))
+  for at, line in order.lines {
     var least = 0, most = Int(line.quantity)
     while least < most {
       amount = if line.is_all_or_nothing { most } else { (least + most + 1) / 2 }
-      has_plan = needs(order, amounts + [Quantity(amount)]).all((item, needed) => {
+      amounts[at] = amount
+      has_plan = needs(order, amounts).all((item, needed) => {
         made.has(item) or order.prices.has(item) or needed <= (order.stock.get(item) else 0)
       })
 
@@ -156,13 +157,13 @@ pub fn best_amounts(order: Order) -> List<Quantity> {
       }
     }
 
-    amounts.push(least)
+    amounts[at] = least
   }
 
   amounts
 }
 
-// How much of each item it takes to give the first lines these amounts, if all that's sold is
+// How much of each item it takes to give the lines these amounts, if all that's sold is
 // bought.
 fn needs(order: Order, amounts: [Quantity]) -> Map<Text, Int> {
   var needed = Map<Text, Int>()

@@ -21,8 +21,11 @@ pub data Traced {
   is_plain: Bool,
 }
 
-// Tracing's steps are much quicker than the search's.
-const steps_per_unit = 4
+// Tracing's steps are much quicker than the search's, until the book outgrows the processor's
+// cache.
+fn steps_per_unit(book: Book) -> Int {
+  if book.recipes.size <= 25_000 { 4 } else { 1 }
+}
 
 // The batches that an item asks of each of its ways. The main one covers whatever the others leave.
 data Mix { asked: List<Int>, main: Size = 0 }
@@ -57,7 +60,7 @@ type Trace {
 // The book's stock has to cover its wants.
 pub fn served(book: Book, demands: [Demand], edit budget: Budget) -> Traced fails Spent {
   budget.spend(2 * book.effort())
-  most_steps = Int(budget.left).saturating_mul(steps_per_unit)
+  most_steps = Int(budget.left).saturating_mul(steps_per_unit(book))
   shifting_steps = min(most_steps / 20, 1000 * book.effort())
 
   var trace = Trace(Ways(book), shifting_steps), amounts = List<Quantity>(), exact_count = 0
@@ -69,7 +72,7 @@ pub fn served(book: Book, demands: [Demand], edit budget: Budget) -> Traced fail
     amounts.push(amount)
   }
 
-  budget.spend(min(trace.steps / steps_per_unit, budget.left))
+  budget.spend(min(trace.steps / steps_per_unit(book), budget.left))
   Traced { runs: trace.runs(), amounts, exact_count, is_plain }
 }
 
