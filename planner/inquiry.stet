@@ -60,6 +60,7 @@ pub fn Inquiry.new(take question: Q, first_round: Int, spare_work: Int) -> Inqui
   (effort, all) = (question.effort(), jobs.split(question.book()))
   var inquiry = Inquiry { question, effort, next_round: first_round, first_round, spare_work }
   inquiry.start(all)
+  inquiry.sum_up()
   inquiry
 }
 
@@ -73,8 +74,6 @@ fn Inquiry.start(edit self, take all: List<Job>) {
     var allowance = Budget(min(32 * effort + @spare_work / @open.size, longest_guess * effort))
     @parts[job].guess(edit allowance)
   }
-
-  @gather()
 }
 
 pub fn Inquiry.is_finished(self) -> Bool { @refined is :finished and @cheapened is :finished }
@@ -107,7 +106,7 @@ fn Inquiry.refine(edit self, edit round: Budget) {
   }
 
   @open = still_open
-  @gather()
+  @sum_up()
 
   // It may never finish, and its plan shouldn't be dear on that account.
   if @refined is :out_of_budget {
@@ -115,25 +114,32 @@ fn Inquiry.refine(edit self, edit round: Budget) {
   }
 }
 
-// Follows the jobs' plans one after another, and sees whether the refining is over.
-fn Inquiry.gather(edit self) {
+// Gathers the jobs' answers, and sees whether the refining is over.
+fn Inquiry.sum_up(edit self) {
+  var is_too_large = not @gather() or (@open.is_empty() and @has_overflowed)
+
+  // The jobs do all have to fit in one Int of cost.
+  if is_too_large and @all.size > 1 {
+    @next_round = @first_round
+    @start([jobs.undivided(@question.book())])
+    is_too_large = not @gather()
+  }
+
+  if @open.is_empty() {
+    @next_round = @first_round
+    @refined = if is_too_large { :overflowed } else { :finished }
+  }
+}
+
+// Follows the jobs' plans one after another. Returns false if they don't all fit in Ints.
+fn Inquiry.gather(edit self) -> Bool {
   var runs = List<Run>()
   for at, job in @all {
     runs.append(job.in_whole_book(@parts[at].answer().plan.draft.runs))
   }
 
   worths = Worths.of_jobs(@question.book(), @all, @parts.map(part => part.answer().plan.worths))
-  fits = @question.offer(runs, Frozen.of(worths))
-  is_too_large = not fits or (@open.is_empty() and @has_overflowed)
-
-  // The jobs do all have to fit in one Int of cost.
-  if is_too_large and @all.size > 1 {
-    @next_round = @first_round
-    @start([jobs.undivided(@question.book())])
-  } else if @open.is_empty() {
-    @next_round = @first_round
-    @refined = if is_too_large { :overflowed } else { :finished }
-  }
+  @question.offer(runs, Frozen.of(worths))
 }
 
 // These are multiples of a job's effort. A shorter turn would be spent on setting up, and a longer

@@ -85,7 +85,6 @@ fn Region.around(self, book: Book, long: LongCircle, edit budget: Budget) -> Lis
   all
 }
 
-fn Region.narrowed(take self, limit: Sum) -> Region {
-  @limits.push(Frozen.of(limit))
-  self
+fn Region.narrowed(self, limit: Sum) -> Region {
+  Region { ..self, limits: @limits + [Frozen.of(limit)] }
 }

@@ -141,10 +141,11 @@ test "so do large ones, however their recipes are listed" {
 test "so do books with such prices that only some plans cost less than 64 bits" {
   set_time_limit(120s)
 
-  var rng = random.new(1), fitting = 0
-  for at in 0..400 {
-    recipe_count = [20, 100, 600][at % 3]
-    var order = Assembly { recipe_count, tier_count: 10, line_count: 10 }.draw(edit rng)
+  // In the first few, making what's too dear for one line takes the stock that a later one needs.
+  var fitting = 0
+  for seed in [10_618, 20_301, 26_383] + List.filled_by(400, seed => seed) {
+    var rng = random.new(u64(seed))
+    var order = Assembly { recipe_count: 100, tier_count: 10, line_count: 10 }.draw(edit rng)
     for item in order.prices.keys() {
       if rng.below(2) == 0 { order.prices[item] = 1 << (44 + rng.below(18)) }
     }
