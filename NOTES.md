@@ -1,10 +1,7 @@
 # Notes
 
 ## Open questions
-- **How should steps be listed when "each recipe once, in my book's order" can't be followed?** The
-  ticket doesn't say. One seed can't be sown four times at once, and an early recipe may melt the hammer
-  that a later one needs. Rule 1 outranks the listing, so just those plans depart from it, as "The order
-  of the steps" says below. Is that the listing that you'd like for them?
+None.
 
 ## Rules that must always hold
 1. If I buy the shopping list and run the batches in order, I never run short of anything.
@@ -39,6 +36,8 @@
   the dearest go first.
 - When a cheaper plan has too many steps for the budget, the search goes on to shorter ones. The best
   of those isn't promised.
+- Very long plans, thousands of ways to make one item, and thousands of recipes whose shared tool is
+  also used up may be out of reach.
 - The greedy plan, and buying everything, are tried even with a budget of 0. So are an item's other
   ways, when the stock for one of them runs out, though a hard shortage needs some budget.
 - If a plan that might be cheaper has numbers beyond 64 bits, the search doesn't count as finished.
@@ -51,6 +50,7 @@
   `lack`, at any budget.
 - What's on hand starts as my stock, the shopping and what I lack. Wants are handed over at the end.
 - The listing changes nothing else in an answer, not even the order in which the leftovers are given.
+- Never running short outranks that order, even where another would list each recipe once.
 - If that order would get stuck, the steps of each circle stay together, in the place of its first
   recipe, and any other recipe that uses up one of the circle's items waits for it. Recipes that share a
   tool count as a circle if the plan also uses that tool up.
@@ -70,7 +70,7 @@
 - The best list has the fewest units that I can't find, then the least total effort, and then the
   cheapest plan. Effort is no part of a plan's cost.
 - If I name nothing that I could find, it's the raw items, at effort 1. An item is raw if no recipe
-  gives more of it than it takes. A recipe that no plan may use still counts for that.
+  gives more of it than it takes. Recycling counts for that, and so does a recipe that no plan may use.
 - An item that's named twice as one that I could find gets the lower effort.
 - The plan's `is_finished` speaks for the whole answer, and means that no answer is better. If one
   that might be better has numbers beyond 64 bits, the search is unfinished. Total effort is such a

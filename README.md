@@ -111,6 +111,11 @@ whose wants are those amounts.
 - The first line gets as much as any plan can give it, then the second, and so on. Cost only breaks the
   last tie, so an earlier line is made a dearer way if that gives a later one more.
 - `Line("shelf", 3, is_all_or_nothing: true)` gets 3 or 0. A line that gets nothing blocks no other.
+- A line for an item that isn't stocked, sold or given by any recipe gets 0, and the rest of the answer is
+  as it would be without that line.
+- In a plain book the amounts are the best even if the answer is unfinished, up to
+  [the sizes below](#plain-books). A book is plain if it has no circles or tools, each recipe gives one kind
+  of item, and no item has two recipes.
 - Everything is handed over at the end, so a tool that's ordered can be used first.
 - An item may be on several lines. If their sum is beyond 64 bits, it panics.
 
@@ -119,6 +124,9 @@ an ordinary plan for the whole request from that larger stock.
 - `findable` names what you could go and find, with the effort for one, from 1 up. If you name nothing,
   it's the raw items at effort 1. An item is raw if no recipe gives more of it than it takes, so name
   your ore if a recipe unpacks it from a box.
+- **Recycling scrap stops iron from being raw.** Say that a frame takes 4 iron and leaves 1 scrap, and
+  2 scrap remelt into 1 iron. With no stock, a request for 3 frames lacks 3 frames. Name iron as findable,
+  and it lacks 11 iron.
 - The best list has the fewest units that you can't find, then the least effort, and then the cheapest
   plan. Effort is no part of the plan's cost.
 
@@ -133,16 +141,42 @@ budget is about a second's work. On the made-up factories in bench/main.stet, th
 recipes, improves on the greedy plan with 1,500, and only returns the greedy plan with 5,000. Recipes
 that can't help with the wants are set aside first.
 
-Those sizes aren't a promise. A few factories of 50 recipes don't finish, and jobs that share no items
-finish much sooner if you plan them one at a time.
-
-Each step of a plan takes some budget, so a cheapest plan that has millions of steps, such as one that
-refills the same bucket, is out of reach by default. With some tangled circles, even of a few recipes,
-the search never finishes, and may miss every plan. So don't give it a budget that you can't wait for.
+Those sizes aren't a promise, and a few factories of 50 recipes don't finish. With some tangled circles,
+even of a few recipes, the search never finishes, and may miss every plan. So don't give it a budget that
+you can't wait for.
 
 Listing the steps takes no budget, and about a hundredth of a second for 20,000 of them. The slowest case
 that we know of has 30,000 recipes that all wait for the same two items, which 60,000 later ones give by
 turns (test/crowds.stet). That adds about a second.
+
+The limits below are for the default budget. Most are from bench/reach.stet, to within a twentieth.
+
+### Small jobs in large orders
+Jobs that share no items are searched separately, by all three calls. They may share an item that has a
+price above 0, if it isn't in stock and no recipe gives it. Each job gets a quick try before any gets a long
+one, and the dearest go first.
+
+This is how many parts, each with two recipes, an order can have while one more job still gets its
+cheapest plan:
+
+| The job | `plan` | `fill`, if the order falls short | `lack`, if it does |
+|-|-|-|-|
+| Ten rings, which finish within a budget of 1,000 | 40,000 or more | 40,000 or more | 40,000 or more |
+| A factory of 52 recipes, which takes 190,000 | 18,000 | 15,000 | 12,000 |
+
+The rings are also right beside one job of 80,000 recipes. But a job may miss its turn if the other jobs'
+quick tries take the whole budget, or if finding any plan for the order does.
+
+### Long plans
+Each step of a plan takes some budget. Three buckets that go around make a cake in two steps, and `plan`
+reaches about 460,000 cakes, or 920,000 steps. `fill` and `lack` reach half of that. Just beyond it, a line
+of 250,000 cakes gets only about 2,000, and `lack` lists about 2,000 more buckets.
+
+When a cheaper plan is too long, the search goes on to shorter ones, which run less of a circle or bring
+more to it. The pipes in bench/games.stet get a short plan in orders of 100,000 and of 10^12. It needn't be
+the best of the shorter plans: in one book of four recipes, it cost over 30 times as much as a plan of 9,000
+steps. If the only other plan is long too, `plan` finds it at up to 70,000 steps, and the questions at up to
+44,000.
 
 ### When stock is scarce
 If the greedy plan runs out of something that isn't sold, finding some plan comes before finding a
@@ -160,10 +194,14 @@ picks the recipe that takes the fewest raw items. Then this many of 20 get one a
 | A tenth more | 20 | 20 | 18 | 1 | 0 |
 | No more | 19 | 15 | 6 | 0 | 0 |
 
-The rest get `:out_of_budget`. So may an item that has thousands of ways, each with a little stock: one
-that needs half of its 1,000 ways gets a plan, and one that needs half of 5,000 doesn't. With tens of
-thousands of recipes, looking for a plan can take the whole default budget, and leave none to show that
-a request is impossible.
+The rest get `:out_of_budget`. With tens of thousands of recipes, looking for a plan can take the whole
+default budget, and leave none to show that a request is impossible. Two kinds of easy request are also out
+of reach, beyond these sizes:
+
+| | `plan` | `fill` | `lack` |
+|-|-|-|-|
+| Ways to make one item, if each has stock for 1 and all are needed | 2,000 | 1,400 | 1,400 |
+| Recipes that share a tool, if an earlier recipe uses it up | 2,500 | 1,700 | 10,000 or more |
 
 ### When an order can't be met
 `fill` and `lack` first give half of the budget to ordinary planning. Then they make a guess, which
@@ -184,15 +222,29 @@ At the default budget, this many of 20 do as follows:
 A question takes under half a second with up to 5,000 recipes. With 80,000 it takes 1 to 5 seconds, most
 of which is the guess, so a smaller budget saves little.
 
-An unfinished answer is always enough, but a short line might get more, and a list might be shorter.
-These are the weak spots that we know of:
-- **Circles in a large job.** A guess does without them first, and only the search is sure to find an
-  order for them. With 80,000 recipes, tight stock and a free circle on most items, a list that should
-  have had one gem had 16,000 units.
-- **Chains that are thousands of recipes deep** are slow for `fill` to guess at. With 1,000 lines along a
-  chain of 3,000, and stock for the first 500, it fills 288. Along a chain of 1,000 it misses none.
-- **Plans with millions of steps.** A line for a million cakes, from three buckets that go around, gets
-  under 2,000. For the same want, `lack` lists nearly all of the cakes.
+An unfinished answer is always enough, but a short line might get more, and a list might be shorter. Apart
+from the limits above, the weak spot that we know of is circles in a large job. A guess does without them
+first, and only the search is sure to find an order for them. With 80,000 recipes, tight stock and a free
+circle on most items, a list that should have had one gem had 16,000 units.
+
+A line for something that can't be had is set aside before any of this, so that has no limit of size.
+
+### Plain books
+`fill` traces each line back to the stock, which takes no budget, and gives a plain book its best amounts.
+The most work is an order whose lines all fall short of 10,000, and each need every recipe. This many such
+lines are exact, and the later ones get a guess:
+
+| 6,000 recipes | 20,000 | 80,000 |
+|-|-|-|
+| 300 lines | 97 | 8 |
+
+100 such lines take about a second with 6,000 recipes. Ordinary orders reach further: drawn ones were exact
+with 80,000 recipes and 100 lines, and with 2,000 recipes and 2,000 lines. If buying all that's sold would
+cost more than 64 bits, it has to search for a plan that fits, which takes some budget and may miss one.
+
+Any other book gets a guess, in which a line that falls short turns to the items' other recipes. With five
+spare recipes in a drawn book of 2,000, none of 500 orders was worse off than without them. That isn't a
+promise, and in other draws a few were, where the spare recipes recycled a part or had a byproduct.
 
 ## What's proved, and what's tested
 **Checked on every call.** A checker, the ledger, follows each plan before you get it, and a bad one would
@@ -248,8 +300,15 @@ both with `plan` at half the budget. That they never fail is tested with numbers
 (tests/extremes.tests).
 
 That unfinished answers are of use is tested on some books of up to 80,000 recipes (tests/orders.tests,
-tests/requests.tests, test/questions.stet). But an unfinished `fill` can give a later line what an earlier
-one needed (REVIEWS.md), so check `plan.is_finished` before you rely on the priorities.
+tests/requests.tests, test/questions.stet). But unless the book is plain, an unfinished `fill` can give a
+later line what an earlier one needed, so check `plan.is_finished` before you rely on the priorities.
+
+These are only tested too, each on drawn cases:
+- A hopeless line changes nothing else in an answer (tests/hopeless.tests).
+- A plain book of up to 6,000 recipes gets the amounts of an exact model, and spare recipes don't make them
+  worse (tests/plain.tests).
+- A small job costs the same in an order of 5,000 recipes as it does alone (tests/jobs.tests).
+- Circles that are out of reach don't make a plan dearer than a short one without them (tests/lengths.tests).
 
 The order of the steps is only tested. The ledger follows them both as the search found them and as
 they're listed, and it's checked on every call that the cost and the leftovers are the same. Drawn plans
