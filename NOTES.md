@@ -23,62 +23,22 @@ None.
    plus any list of what I lack, and ends with all that the answer promises. Rules 1 to 5 hold of it.
 
 ## Other rules
-- The budget is the search's work, and never money.
+These are the ones that neither SPEC.md nor README.md gives.
 - Stock counts toward the wants, and stock that isn't touched is listed among the leftovers.
-- In the lists that build a request or a recipe, a repeated item gets the sum of its quantities, or the
-  lower of its prices. A sum beyond 64 bits is the caller's mistake, and panics.
 - A quantity of 0 is the same as leaving the item out.
-- A recipe's name is only a label, and may repeat. A step also gives the recipe's position.
-- Among plans that cost the same, no particular one is promised.
-- Finding some plan comes before finding a cheaper one, and may take a share of the budget.
-- If a small job's search finishes quickly alone, it's planned just as cheaply in a large order that
-  shares none of its items. That goes for `fill` and `lack` too. If the budget can't cover every job,
-  the dearest go first.
-- When a cheaper plan has too many steps for the budget, the search goes on to shorter ones. The best
-  of those isn't promised.
-- Very long plans, thousands of ways to make one item, and thousands of recipes whose shared tool is
-  also used up may be out of reach.
-- The greedy plan, and buying everything, are tried even with a budget of 0. So are an item's other
-  ways, when the stock for one of them runs out, though a hard shortage needs some budget.
-- If a plan that might be cheaper has numbers beyond 64 bits, the search doesn't count as finished.
-  It still looks for the cheapest plan that fits.
-- A negative quantity, price, cost or budget is the caller's mistake, and the types refuse it.
-
-### The order of the steps
-- Each recipe that a plan uses is one step. The next step is always the first recipe in my list that's
-  still to do, and whose batches can all run from what's on hand. That goes for `plan`, `fill` and
-  `lack`, at any budget.
-- What's on hand starts as my stock, the shopping and what I lack. Wants are handed over at the end.
-- The listing changes nothing else in an answer, not even the order in which the leftovers are given.
-- Never running short outranks that order, even where another would list each recipe once.
-- If that order would get stuck, the steps of each circle stay together, in the place of its first
-  recipe, and any other recipe that uses up one of the circle's items waits for it. Recipes that share a
-  tool count as a circle if the plan also uses that tool up.
-- Within such a circle the same order applies. If it's stuck there too, the circle's steps are in the
-  order that the search found, and may repeat a recipe.
-- An order also counts as stuck if a step's batches, or what I'd hold of an item, would be beyond 64
-  bits. If keeping circles together doesn't mend that, the whole plan is in the search's order.
-
-### What I can fill, and what I lack
-- A line gets at most its quantity, and an all-or-nothing line gets that or 0. Everything is handed
-  over at the end, so a tool that's ordered can be used first.
-- A line for an item that isn't stocked, sold or given by any recipe gets 0, and the rest of the answer
-  is as it would be without that line. So does one whose recipes all need such an item.
-- Any other book than a plain one may get a guess, but a few spare recipes shouldn't make an earlier
-  line lose with stock to spare.
-- The best filling gives the first line the most, then the second, and so on. Cost breaks the last tie.
-- The best list has the fewest units that I can't find, then the least total effort, and then the
-  cheapest plan. Effort is no part of a plan's cost.
-- If I name nothing that I could find, it's the raw items, at effort 1. An item is raw if no recipe
-  gives more of it than it takes. Recycling counts for that, and so does a recipe that no plan may use.
-- An item that's named twice as one that I could find gets the lower effort.
-- The plan's `is_finished` speaks for the whole answer, and means that no answer is better. If one
-  that might be better has numbers beyond 64 bits, the search is unfinished. Total effort is such a
-  number. Among equally good answers, no particular one is promised.
+- An item that's priced twice gets the lower price, and one that's named twice as findable gets the
+  lower effort.
+- A negative quantity, price, cost or budget, or an effort below 1, is the caller's mistake, and the
+  types refuse it.
+- A recipe's name is only a label, so a step also gives the recipe's position.
+- Among equally good plans or answers, no particular one is promised.
+- The greedy plan, and buying everything, are tried even with a budget of 0.
+- If a plan that might be cheaper is set aside for having numbers beyond 64 bits, `plan` doesn't count
+  as finished. It still looks for the cheapest plan that fits. For `lack`, total effort is such a number.
+- Listing the steps in my order changes nothing else in an answer, not even the order of the leftovers.
+- If my order of the steps gets stuck, a recipe may be repeated even where another order would list
+  each one once.
+- If all of an item's recipes need something that can't be had, a line for it is set aside too.
+- In a book that's plain but for a few spare recipes, an earlier line shouldn't lose with stock to spare.
+- Even a recipe that no plan may use stops the items that it gains from being raw.
 - Something that's sold is only listed as lacking if buying it would take the cost beyond 64 bits.
-- Where `plan` finds a plan with half the budget, every line is filled, nothing is lacking, and the
-  plan is no dearer.
-- Equal questions get equal answers, and a larger budget never gives a worse one.
-- A first guess is made even with a budget of 0. Its work is limited by the size of the question.
-- Lines of one item whose sum is beyond 64 bits are the caller's mistake, and panic. An effort below
-  1 is one too, and the types refuse it.
