@@ -1,4 +1,4 @@
-import makeorbuy { Recipe, Request, items, plan }
+import makeorbuy { NoPlan, Recipe, Request, items, plan }
 import ./helpers { summary }
 
 const saw = Recipe("saw", [("log", 1)], [("plank", 4)], cost: 1)
@@ -58,4 +58,12 @@ test "totals that don't fit in an Int are refused" {
 
 test "an item that's priced twice is bought at the lower price" {
   expect plan(Request([], [("log", 1)], [("log", 5), ("log", 3), ("log", 4)])).cost == 3
+}
+
+test "each of plan's failures is shown as a sentence" {
+  expect NoPlan.all.map(failure => "{failure}") == [
+    "no plan gets the wanted items from this stock, these prices and these recipes",
+    "the search's budget ran out before it found a plan",
+    "the plan's quantities or costs don't fit in a 64-bit integer",
+  ]
 }

@@ -105,6 +105,18 @@ test "a plan that fits is found, even if a cheaper one is too large" {
   expect summary(plan(request)) == "buy 1 gold, dig x1"
 }
 
+test "a plan may make more sand than an Int holds, if it never holds it all at once" {
+  most = Int.max_value()
+  recipes = [
+    Recipe("pack", [("sand", most)], [("brick", 1)], cost: 1),
+    Recipe("crush", [("brick", 1)], [("sand", most), ("gem", 1)], cost: 1),
+  ]
+
+  found = plan(Request(recipes, [("gem", 2)], stock: [("sand", most)]))
+  expect summary(found) == "pack x1, crush x1, pack x1, crush x1"
+  expect found.leftovers == items([("sand", most)]) and found.cost == 4 and found.is_finished
+}
+
 test "a request that no plan meets is impossible, even if its totals would be too large" {
   breed = Recipe("breed", [("cow", 2)], [("cow", 3)], cost: 4)
   wants: List<(Str, Quantity)> = [("cow", Int.max_value())]

@@ -53,8 +53,33 @@ test "a line for as many as possible gets them, however many that is" {
   expect best(order) == ([1 << 48], 200 << 48)
 }
 
+const saw = Recipe("saw", [("log", 1)], [("plank", 4)], cost: 1)
+
+test "lines of planks and of stools share two logs in order, even with a budget of 0" {
+  stool = Recipe("stool", [("plank", 2)], [("stool", 1)], cost: 1)
+  lines = [
+    Line("plank", 3),
+    Line("plank", 6, is_all_or_nothing: true),
+    Line("stool", 2),
+    Line("plank", 9),
+  ]
+
+  filled = fill(Order([stool, saw], lines, stock: [("log", 2)]), each(0, makeorbuy.default_budget))
+  expect filled.amounts == [3, 0, 2, 1] and summary(filled.plan) == "saw x2, stool x2"
+  expect filled.plan.cost == 4 and filled.plan.leftovers.is_empty()
+}
+
+test "in an order's lists, a repeated item gets the sum of its quantities and its lower price" {
+  uneven = Recipe("saw", [("log", 1)], [("plank", 3), ("plank", 1)], cost: 1)
+  filled = fill(
+    Order([uneven], [Line("plank", 7)], [("log", 5), ("log", 8)], [("plank", 1), ("plank", 2)])
+  )
+
+  expect filled.amounts == [7] and summary(filled.plan) == "buy 1 log, saw x1"
+  expect filled.plan.leftovers.is_empty() and filled.plan.cost == 6 and filled.plan.is_finished
+}
+
 test "an order that has a plan is filled" {
-  saw = Recipe("saw", [("log", 1)], [("plank", 4)], cost: 1)
   filled = fill(Order([saw], [Line("plank", 6), Line("plank", 4)], [("log", 8)]))
   expect filled.amounts == [6, 4] and filled.plan.is_finished
   expect filled.plan == plan(Request([saw], [("plank", 10)], [("log", 8)]))

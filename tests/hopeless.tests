@@ -1,12 +1,26 @@
 // A line for something that can't be had gets 0, and makes no difference to the rest.
 
-import makeorbuy { Line, Order, Recipe, fill }
+import makeorbuy { Line, Order, Recipe, fill, items }
 import random
 import ../bench/factories { factory }
 import ../bench/games { order_of }
 import ../bench/workshops { Workshop }
+import ./helpers { summary }
 import ./priorities { draw_order }
 import ./worlds { up_to }
+
+test "a line gets 0 if its recipes lead back to something that can't be had" {
+  recipes = [
+    Recipe("saw", [("log", 1)], [("plank", 4)], cost: 1),
+    Recipe("cut", [("moonrock", 1)], [("gem", 1)], cost: 1),
+    Recipe("wand", [("plank", 1), ("gem", 1)], [("wand", 1)], cost: 1),
+  ]
+
+  filled = fill(Order(recipes, [Line("wand", 2), Line("plank", 6)], [("log", 8)]))
+  expect filled.amounts == [0, 6] and summary(filled.plan) == "buy 2 log, saw x2"
+  expect filled.plan.leftovers == items([("plank", 2)])
+  expect filled.plan.cost == 18 and filled.plan.is_finished
+}
 
 test "a line for the moon doesn't spoil an order from a deep book" {
   set_time_limit(120s)

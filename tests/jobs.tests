@@ -1,10 +1,11 @@
 // A small job is planned as cheaply in a large order that shares none of its items as it is alone.
 
-import makeorbuy { Plan, Recipe, Request, fill, lack, plan }
+import makeorbuy { Plan, Recipe, Request, fill, items, lack, plan }
 import random
 import ../bench/factories { factory }
 import ../bench/games { handles, order_of, rings, with_parts }
 import ../bench/workshops { Workshop }
+import ./helpers { summary }
 import ./worlds { add_job }
 
 fn expect_cost(request: Request, cost: Int) {
@@ -40,6 +41,20 @@ fn plan_from(call: Call, request: Request, budget: Int) -> Plan? {
     :fill => fill(order_of(request), budget).plan
     :lack => lack(request, budget: budget).plan
   }
+}
+
+test "steel that two jobs share, and that's also wanted, is counted once by all three calls" {
+  recipes = [
+    Recipe("bolt", [("steel", 3)], [("bolt", 2)], cost: 1),
+    Recipe("hinge", [("steel", 2)], [("hinge", 2)], cost: 1),
+  ]
+
+  (held, bought, cost) = each((0, 12, 87), (5, 7, 52))
+  request =
+    Request(recipes, [("bolt", 3), ("hinge", 2), ("steel", 4)], [("steel", 7)], [("steel", held)])
+  found = plan_from(each(Call.all), request, makeorbuy.default_budget) else panic("steel is sold")
+  expect summary(found) == "buy {bought} steel, bolt x2, hinge x1"
+  expect found.leftovers == items([("bolt", 1)]) and found.cost == cost and found.is_finished
 }
 
 // What a plan spends on the items that add_job named for a job.

@@ -20,6 +20,14 @@ test "what's sold is bought, and the rest is listed" {
   expect best(request) == (items([("screw", 24)]), 10_200)
 }
 
+test "what's sold is bought, even if it would be easy to find" {
+  shelf = Recipe("shelf", [("screw", 4), ("board", 1)], [("shelf", 1)], cost: 1)
+  lacking = lack(Request([shelf], [("shelf", 2)], [("board", 700)]), [("board", 1), ("screw", 9)])
+  expect lacking.items == items([("screw", 8)])
+  expect lacking.plan.shopping_list == items([("board", 2)])
+  expect lacking.plan.cost == 1402 and lacking.plan.is_finished
+}
+
 test "a tool is listed once" {
   expect best(Request([nail], [("nail", 5)])) == (items([("hammer", 1), ("wire", 5)]), 5)
 }
