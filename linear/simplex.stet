@@ -34,7 +34,7 @@ pub fn Tableau.new(variable_count: Size, take cost: Sum, take tiebreak: Sum = Su
 
 // Adds a constraint. Its value becomes the next variable, which later constraints may use.
 pub fn Tableau.add(edit self, constraint: Sum, edit budget: Budget) {
-  budget.spend(constraint.effort())
+  budget.spend(constraint.work())
 
   var row = Row { sum: constraint }
   for term in constraint.terms {
@@ -122,7 +122,7 @@ fn Tableau.shortest_broken_row(self) -> Size? {
 
 // The term that raises a row's value at the least cost, if any term does.
 fn Tableau.cheapest_term(self, row: Sum, edit budget: Budget) -> Term? {
-  budget.spend(row.effort())
+  budget.spend(row.work())
 
   var best: Term? = none
   for term in row.terms {
@@ -165,7 +165,7 @@ fn Tableau.pivot(edit self, leaving: Size, row: Row, entering: Term, edit budget
 
 // Replaces a variable in a row with its value.
 fn substituted(row: Row, variable: Size, value: Row, edit budget: Budget) -> Row {
-  budget.spend(row.sum.effort() + value.sum.effort())
+  budget.spend(row.sum.work() + value.sum.work())
   factor = row.sum.factor_of(variable)
   common = factor.gcd(value.scale)
   multiple = value.scale.floor_div(common)

@@ -98,4 +98,4 @@ pub fn Sum.tightened(take self) -> Sum {
 }
 
 // About how much work it is to go through the terms.
-pub fn Sum.effort(self) -> Int { 8 + @terms.sum(term => term.factor.effort()) }
+pub fn Sum.work(self) -> Int { 8 + @terms.sum(term => term.factor.work()) }

@@ -83,7 +83,7 @@ pub fn Whole.gcd(self, other: Whole) -> Whole {
 }
 
 // Roughly how long arithmetic on this number takes, compared with a small one.
-pub fn Whole.effort(self) -> Int {
+pub fn Whole.work(self) -> Int {
   match self {
     :small(_) => 1
     :large(n) => 8 * (n.value.magnitude.limbs.size + 1).pow(2)

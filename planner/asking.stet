@@ -47,7 +47,7 @@ fn pursue<Q: Question>(take question: Q, edit budget: Budget) -> (Answer, Bool) 
     }
   }
 
-  first_round = 5 * question.effort()
+  first_round = 5 * question.sweep()
   var whole = Inquiry(question, first_round, spare_work)
   while whole.cheapened is :out_of_budget and whole.next_round <= budget.left {
     whole.run_round(edit budget)
@@ -70,7 +70,7 @@ fn pursue_each<Q: Question>(question: Q, all: [Job], edit budget: Budget) -> Pur
   for found in answers { cost += found.plan.draft.cost }
   if cost > Int.max_value() { return :too_large(none) }
 
-  var rota = Rota(inquiries.map(inquiry => inquiry.effort))
+  var rota = Rota(inquiries.map(inquiry => inquiry.sweep))
   for job, inquiry in inquiries { rota.add(slot_of(job, inquiry)) }
   while rota.next() is some(job) and inquiries[job].next_round <= budget.left {
     edit inquiry = inquiries[job]
@@ -91,11 +91,11 @@ fn pursue_each<Q: Question>(question: Q, all: [Job], edit budget: Budget) -> Pur
 fn inquiries_into<Q: Question>(question: Q, all: [Job]) -> List<Inquiry<Q>> {
   parts = question.split(all)
   short_count = max(parts.count(part => not part.answer().is_complete()), 1)
-  least_effort = min(question.effort(), 2000)
+  least_sweep = min(question.sweep(), 2000)
 
   var inquiries = List<Inquiry<Q>>()
   for part in take parts {
-    first_round = 5 * max(part.effort(), least_effort)
+    first_round = 5 * max(part.sweep(), least_sweep)
     inquiries.push(Inquiry(part, first_round, spare_work / short_count))
   }
 

@@ -222,7 +222,7 @@ fn Auction.added_lack(self, book: Book, flow: Flow, change: Int) -> F64 {
 // Within a circle, the recipes take turns in the order that the first plan had, and never wait for
 // something that's sold.
 pub fn Auction.in_order(self, book: Book, first_plan: [Run], edit budget: Budget) -> List<Run> {
-  budget.spend(book.effort())
+  budget.spend(book.sweep())
 
   var places = List.filled(book.recipes.size, 0)
   for at, run in first_plan { places[run.recipe] = at + 1 }

@@ -64,8 +64,9 @@ pub fn Book.ranks(self) -> List<u32> {
 
 pub fn numbers_below(count: Size) -> List<Size> { List.filled_by(count, number => Size(number)) }
 
-// About how much work it is to go through the book a few times.
-pub fn Book.effort(self) -> Int {
+// About how much work it is to go through the book a few times. Charges and limits that have to
+// grow with the book are counted in these sweeps.
+pub fn Book.sweep(self) -> Int {
   20 * (@items.size + @recipes.size) + @recipes.sum(recipe => recipe.flows.size)
 }
 

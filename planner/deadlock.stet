@@ -28,7 +28,7 @@ pub fn tool_split(book: Book, tableau: Tableau, edit budget: Budget) -> List<Sum
   tool =
     try flows.first_where(flow => flow.gives > 0 and supply[flow.item].is_below(Whole(flow.needs)))
 
-  budget.spend(book.effort())
+  budget.spend(book.sweep())
   users = Set.of(numbers_below(book.recipes.size).filter(recipe => {
     book.recipes[recipe].flows.any(flow => flow.item == tool.item and flow.needs >= tool.needs)
   }))
@@ -67,7 +67,7 @@ pub fn ways_around(
   held: [Whole],
   edit budget: Budget,
 ) -> List<Sum> {
-  budget.spend(group.items.size * book.effort())
+  budget.spend(group.items.size * book.sweep())
 
   members = Set.of(group.recipes)
   more_items = group.items.map(item => {
@@ -91,7 +91,7 @@ pub fn shortcuts(
   rounds: Int,
   edit budget: Budget,
 ) -> List<Sum> {
-  budget.spend(group.items.size * book.effort())
+  budget.spend(group.items.size * book.sweep())
 
   var used = Map.of(group.items.keys(), item => (item, zero))
   for recipe in group.recipes {
@@ -125,7 +125,7 @@ fn split_at(book: Book, group: Group, end: End, held: [Whole], edit budget: Budg
   members = Set.of(stuck.keys())
   var choices = List<Sum>()
   for _, shortage in stuck {
-    budget.spend(book.effort())
+    budget.spend(book.sweep())
     choices.push_unique(enough(book, shortage, members, end))
   }
 

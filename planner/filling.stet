@@ -64,7 +64,7 @@ pub fn Filling.new(book: Book, lines: [terms.Line]) -> Filling {
     is_all_or_nothing: line.is_all_or_nothing,
   })
 
-  Filling.of(wanting(book, [], []), numbered, least_tracing_work + 5 * book.effort())
+  Filling.of(wanting(book, [], []), numbered, least_tracing_work + 5 * book.sweep())
 }
 
 // An answer's amounts, with the lines for 0 put back.
@@ -89,7 +89,7 @@ fn Filling.of(take book: Book, take lines: List<Demand>, tracing_work: Int) -> F
 pub Filling is Question {
   fn book(self) -> read Book { @book }
   fn answer(self) -> read Answer { @best }
-  fn effort(self) -> Int { @size() }
+  fn sweep(self) -> Int { @size() }
 
   fn split(self, all: [Job]) -> List<Filling> {
     homes = homes_of_items(all)
@@ -99,10 +99,10 @@ pub Filling is Question {
       lines[number].push(Demand { ..line, item })
     }
 
-    total = all.sum(job => job.book.effort())
+    total = all.sum(job => job.book.sweep())
     List.filled_by(all.size, number => {
       book = all[number].book
-      Filling.of(book, lines[number], Int(i128(@tracing_budget.left) * book.effort() / total))
+      Filling.of(book, lines[number], Int(i128(@tracing_budget.left) * book.sweep() / total))
     })
   }
 
@@ -168,7 +168,7 @@ fn homes_of_items(all: [Job]) -> Map<Size, (Size, Size)> {
   homes
 }
 
-fn Filling.size(self) -> Int { @book.effort() + 5 * @lines.size }
+fn Filling.size(self) -> Int { @book.sweep() + 5 * @lines.size }
 
 fn Filling.might_rise(self, at: Size) -> Bool { @best.quantities[at] < @ceilings[at].most }
 

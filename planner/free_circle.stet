@@ -56,7 +56,7 @@ pub type Finding =
   | cleared(Frozen<Worths>)  // There's none, and this is the evidence for the ledger.
 
 pub fn find(book: Book, recipes: [Size], edit budget: Budget) -> Finding {
-  budget.spend(book.effort())
+  budget.spend(book.sweep())
 
   costless = recipes.filter(recipe => book.recipes[recipe].is_costless)
 

@@ -18,7 +18,7 @@ pub trait Question: Owned {
   answer(self) -> read Answer
 
   // About how much work it is to go through the question a few times.
-  effort(self) -> Int
+  sweep(self) -> Int
 
   // The same question about each job.
   split(self, all: [Job]) -> List<Self>
@@ -44,7 +44,7 @@ pub trait Question: Owned {
 // since they can share a tool or some stock that's sold, so the question is cheapened as a whole.
 pub type Inquiry<Q: Question> {
   pub readonly question: Q,
-  pub readonly effort: Int,
+  pub readonly sweep: Int,
   pub readonly next_round: Int,
   pub readonly refined: Ending = :out_of_budget,
   pub readonly cheapened: Ending = :out_of_budget,
@@ -57,8 +57,8 @@ pub type Inquiry<Q: Question> {
 }
 
 pub fn Inquiry.new(take question: Q, first_round: Int, spare_work: Int) -> Inquiry<Q> {
-  (effort, all) = (question.effort(), jobs.split(question.book()))
-  var inquiry = Inquiry { question, effort, next_round: first_round, first_round, spare_work }
+  (sweep, all) = (question.sweep(), jobs.split(question.book()))
+  var inquiry = Inquiry { question, sweep, next_round: first_round, first_round, spare_work }
   inquiry.start(all)
   inquiry.sum_up()
   inquiry
@@ -70,8 +70,8 @@ fn Inquiry.start(edit self, take all: List<Job>) {
   @open = numbers_below(all.size).filter(job => not @parts[job].answer().is_complete())
   (@all, @has_overflowed) = (all, false)
   for job in @open {
-    effort = @parts[job].effort()
-    var allowance = Budget(min(32 * effort + @spare_work / @open.size, longest_guess * effort))
+    sweep = @parts[job].sweep()
+    var allowance = Budget(min(32 * sweep + @spare_work / @open.size, longest_guess * sweep))
     @parts[job].guess(edit allowance)
   }
 }
@@ -92,12 +92,12 @@ pub fn Inquiry.run_round(edit self, edit budget: Budget) {
 }
 
 fn Inquiry.refine(edit self, edit round: Budget) {
-  round.spend(2 * @effort) catch Spent(_) { panic("a round is longer than that") }
+  round.spend(2 * @sweep) catch Spent(_) { panic("a round is longer than that") }
   for_cost = round.left / 5
-  (work, total) = (round.left - for_cost, @open.sum(job => @parts[job].effort()))
+  (work, total) = (round.left - for_cost, @open.sum(job => @parts[job].sweep()))
   var still_open = List<Size>()
   for job in @open {
-    portion = jobs.portion(work, @parts[job].effort(), total, @open.size)
+    portion = jobs.portion(work, @parts[job].sweep(), total, @open.size)
     match round.share(portion, (edit share) => take_turn(edit @parts[job], edit share)) {
       :finished => {}
       :overflowed => @has_overflowed = true
@@ -142,14 +142,14 @@ fn Inquiry.gather(edit self) -> Bool {
   @question.offer(runs, Frozen.of(worths))
 }
 
-// These are multiples of a job's effort. A shorter turn would be spent on setting up, and a longer
+// These are multiples of a job's sweep. A shorter turn would be spent on setting up, and a longer
 // guess seldom does better.
 const shortest_turn = 20
 const longest_guess = 500
 
 fn take_turn<Q: Question>(edit part: Q, edit budget: Budget) -> Ending {
   if part.answer().is_complete() { return :finished }
-  if budget.left < shortest_turn * part.effort() { return :out_of_budget }
-  if budget.left <= longest_guess * part.effort() { part.guess(edit budget) }
+  if budget.left < shortest_turn * part.sweep() { return :out_of_budget }
+  if budget.left <= longest_guess * part.sweep() { part.guess(edit budget) }
   part.refine(edit budget)
 }

@@ -127,7 +127,7 @@ pub fn joined(book: Book, all: [Job], plans: [Vetted]) -> Vetted {
 
 // One job's part of some work. Half is shared out by size, and half equally, since a small job can
 // be hard.
-pub fn portion(work: Int, effort: Int, total_effort: Int, job_count: Int) -> Int {
-  equal_part = total_effort / job_count
-  Int(i128(work) * (effort + equal_part) / (2 * total_effort))
+pub fn portion(work: Int, sweep: Int, total_sweep: Int, job_count: Int) -> Int {
+  equal_part = total_sweep / job_count
+  Int(i128(work) * (sweep + equal_part) / (2 * total_sweep))
 }

@@ -55,7 +55,7 @@ fn Lack.of(take book: Book, take tolls: List<Toll>) -> Lack {
 pub Lack is Question {
   fn book(self) -> read Book { @book }
   fn answer(self) -> read Answer { @best }
-  fn effort(self) -> Int { @book.effort() }
+  fn sweep(self) -> Int { @book.sweep() }
 
   fn split(self, all: [Job]) -> List<Lack> {
     all.map(job => Lack.of(job.book, job.items.map(item => @tolls[item])))
@@ -121,7 +121,7 @@ fn dear_price(toll: Toll, item: Item) -> Cost? {
 }
 
 fn Lack.trace(edit self, price_of: fn(Toll, Item) -> Cost?, edit budget: Budget) {
-  budget.spend(2 * @book.effort())
+  budget.spend(2 * @book.sweep())
   @consider(greedy.supplied(@priced(price_of), []), edit budget)
 }
 
@@ -130,7 +130,7 @@ fn Lack.trace(edit self, price_of: fn(Toll, Item) -> Cost?, edit budget: Budget)
 fn Lack.do_without(edit self, aim: Aim, edit budget: Budget) {
   if @reached(aim) == zero { return }
 
-  budget.spend(@book.effort())
+  budget.spend(@book.sweep())
   book = Book {
     ..@book,
     items: if aim is :unfindable { @priced(effort_price).items } else { @book.items },
@@ -167,7 +167,7 @@ fn Lack.shorten(edit self, edit budget: Budget) {
     while @best.quantities[item] > 0 {
       decreases budget.left
 
-      budget.spend(@book.effort())
+      budget.spend(@book.sweep())
       before = @best.quantities[item]
       fewer = before - min(step, before)
       list = @list()
@@ -210,7 +210,7 @@ fn Lack.minimize(edit self, aim: Aim, edit budget: Budget) -> Ending {
   if @reached(aim) == zero { return :finished }
 
   outcome = {
-    budget.spend(2 * @book.effort())
+    budget.spend(2 * @book.sweep())
     (book, finds) = @book_for(aim) else return :overflowed
     start = Draft.of(book, finds + @best.plan.draft.runs) catch TooLarge(_) { none }
     search.improved(book, start.map(draft => Vetted { ..@best.plan, draft }), edit budget)

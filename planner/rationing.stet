@@ -93,10 +93,10 @@ pub fn are_met_alone(
 }
 
 fn Ration.new(take book: Book, runs: [Run], edit budget: Budget) -> Ration {
-  budget.spend(book.effort())
+  budget.spend(book.sweep())
   Ration {
     auction: Auction.of_plan(book, runs),
-    most_patience: 100 * book.effort(),
+    most_patience: 100 * book.sweep(),
     bulk: bulk_of(book, runs),
     book,
   }

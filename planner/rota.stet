@@ -22,11 +22,11 @@ pub type Rota {
   last_queue: Size = 0,
 }
 
-pub fn Rota.new(efforts: [Int]) -> Rota {
-  total = efforts.sum()
+pub fn Rota.new(sweeps: [Int]) -> Rota {
+  total = sweeps.sum()
   Rota {
-    weights: efforts.map(effort => jobs.portion(total, effort, total, efforts.size)),
-    rounds_run: efforts.map(_ => 0),
+    weights: sweeps.map(sweep => jobs.portion(total, sweep, total, sweeps.size)),
+    rounds_run: sweeps.map(_ => 0),
   }
 }
 

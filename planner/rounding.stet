@@ -12,7 +12,7 @@ import ./schedule { Turn }
 
 // Rounds the batches down, and makes up the difference greedily.
 pub fn runs(book: Book, tableau: Tableau, edit budget: Budget) -> List<Run> {
-  budget.spend(5 * book.effort())
+  budget.spend(5 * book.sweep())
   totals = balance.totals(book, tableau)
 
   var held = totals.held, rounded = List<Turn>()

@@ -7,7 +7,7 @@ import ./book { Book, Flow }
 import ./draft { Run, TooLarge }
 
 // What a run is charged. It's high enough that the budget also limits the size of a plan.
-const run_effort = 50
+const run_work = 50
 
 // Recipes that feed one another, and the items that go around among them. A recipe that isn't on a
 // circle is a group by itself, with no items.
@@ -100,7 +100,7 @@ fn run_until_stuck(
     for at, recipe in group.recipes {
       turn = Turn { recipe, batches: possible_batches(book, group, recipe, held, left[at]) }
       if turn.batches == zero { continue }
-      budget.spend(run_effort)
+      budget.spend(run_work)
       step_forward(book, edit held, turn)
       left[at] = left[at].minus(turn.batches)
       turns.push(turn)
@@ -112,7 +112,7 @@ fn run_until_stuck(
 
 // About how many times this much work goes around a group.
 pub fn rounds_within(book: Book, group: Group, work: Int) -> Int {
-  work / group.recipes.sum(recipe => run_effort + book.recipes[recipe].flows.size)
+  work / group.recipes.sum(recipe => run_work + book.recipes[recipe].flows.size)
 }
 
 // How far a group gets, when no order runs all of its batches.
@@ -139,7 +139,7 @@ pub fn any_order(
   while Whole(path.size) != total {
     decreases budget.left
 
-    budget.spend(run_effort + done.size)
+    budget.spend(run_work + done.size)
     if next == done.size {
       last = path.pop() else return :stuck(impasse)
       undo(book, edit held, Turn { recipe: group.recipes[last], batches: one })

@@ -109,12 +109,12 @@ pub fn improved(book: Book, take start: Vetted?, edit budget: Budget) -> Outcome
 // The greedy plan, which an auction mends if need be.
 pub fn guessed_plan(book: Book, edit budget: Budget) -> Vetted? fails Spent {
   if greedy_plan(book, edit budget) is some(found) { return found }
-  budget.spend(book.effort())
+  budget.spend(book.sweep())
   vetted(book, try mended_runs(book, edit budget), edit budget) catch TooLarge(_) { none }
 }
 
 fn greedy_plan(book: Book, edit budget: Budget) -> Vetted? {
-  budget.spend(2 * book.effort())
+  budget.spend(2 * book.sweep())
   vetted(book, greedy.supplied(book, []), edit budget) catch TooLarge(_) { none }
 }
 
@@ -157,13 +157,13 @@ fn Search.plan_each_job(edit self, book: Book) -> Ending? {
 
   // The auctions may do this much before they draw on the budget, so that a plain shortage needs
   // none.
-  free_work = 1_000_000 + 5 * book.effort()
+  free_work = 1_000_000 + 5 * book.sweep()
   var bidding = Budget(Int(@budget.left).saturating_add(free_work))
   var runs = List<Run>(), unplanned = Deque<(Size, Int)>()
   for at, job in all {
     match quick_plan(job.book, edit bidding) {
       some(found) => runs.append(job.in_whole_book(found.draft.runs))
-      none => unplanned.push_back((at, 100 * job.book.effort()))
+      none => unplanned.push_back((at, 100 * job.book.sweep()))
     }
 
     if bidding.left == 0 { return :out_of_budget }
@@ -214,7 +214,7 @@ fn first_plan(book: Book, edit budget: Budget) -> Outcome {
 // These are made even with no budget, so they have a small one of their own. If one is too large,
 // the search will meet any such plan that matters.
 fn first_guess(book: Book, guess: fn() -> List<Run> fails TooLarge) -> Vetted? {
-  var allowance = Budget(100 * book.effort())
+  var allowance = Budget(100 * book.sweep())
   vetted(book, guess(), edit allowance) catch _ { none }
 }
 
@@ -222,7 +222,7 @@ fn first_guess(book: Book, guess: fn() -> List<Run> fails TooLarge) -> Vetted? {
 // it's allowed, so that's limited by the book's size.
 fn mended_runs(book: Book, edit budget: Budget) -> List<Run>? {
   start = greedy.supplied(book, []) catch TooLarge(_) { [] }
-  budget.share(min(budget.left, 100 * book.effort()), (edit share) => {
+  budget.share(min(budget.left, 100 * book.sweep()), (edit share) => {
     some(auction.mended(book, start, edit share)) catch _ { none }
   })
 }
@@ -263,7 +263,7 @@ fn Search.explore(edit self, book: Book) {
 fn Search.root(edit self, book: Book) -> Tableau? {
   if not @can_improve(zero) { return none }
 
-  @short_work = 50 * book.effort()
+  @short_work = 50 * book.sweep()
   if free_circle.find(book, numbers_below(book.recipes.size), edit @budget) is :cleared(worths) {
     @book_worths = worths
   }
@@ -326,7 +326,7 @@ fn Search.split(edit self, book: Book, tableau: Tableau, is_patient: Bool) -> Li
 // too large, so is that of the rest, and there are no choices.
 fn Search.split_oversized(edit self, book: Book, tableau: Tableau) -> List<Sum> {
   @oversized.push(tableau.bound())
-  @budget.spend(book.effort())
+  @budget.spend(book.sweep())
   [balance.supply_limit(book, tableau) else return []]
 }
 
@@ -338,7 +338,7 @@ fn Search.postpone_others(
   bound: Whole,
 ) {
   for at in 1..choices.size {
-    @budget.spend(constraints.size + choices[at].effort())
+    @budget.spend(constraints.size + choices[at].work())
     opposite = choices[at - 1].opposite()
     if opposite != choices[at] { constraints.push(Frozen.of(opposite)) }
     @waiting.push(Branch { constraints: constraints + [Frozen.of(choices[at])], bound }, is_sooner)
@@ -386,7 +386,7 @@ fn Search.try_solution(
   worths: Frozen<Worths>,
   is_patient: Bool,
 ) -> List<Sum> {
-  @budget.spend(book.effort())
+  @budget.spend(book.sweep())
   totals = balance.totals(book, tableau)
 
   var held = copy totals.held, turns = List<Turn>()

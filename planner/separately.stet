@@ -11,7 +11,7 @@ import ./search { Ending, Outcome, Vetted }
 const quick_tries = [10_000, 100_000, 1_000_000]
 
 data Part {
-  effort: Int,
+  sweep: Int,
   start: Vetted,
   best: Vetted,
   ending: Ending = :out_of_budget,
@@ -22,7 +22,7 @@ data Part {
 pub fn cheapest(book: Book, all: [Job], start: Vetted, work: Int) -> Outcome {
   var parts = List<Part>(), left = work
   for at, plan in jobs.plan_of_each(book, all, start) {
-    parts.push(Part { effort: all[at].book.effort(), start: plan, best: plan })
+    parts.push(Part { sweep: all[at].book.sweep(), start: plan, best: plan })
     if plan.draft.cost == 0 or all[at].book.recipes.is_empty() { parts[at].ending = :finished }
   }
 
@@ -31,18 +31,18 @@ pub fn cheapest(book: Book, all: [Job], start: Vetted, work: Int) -> Outcome {
     open = open_parts(parts).sorted_by(at => -Int(parts[at].best.draft.cost))
     if open.size == 1 { break }
     for at in open {
-      if 5 * parts[at].effort <= most { left -= parts[at].search(all[at].book, min(most, left)) }
+      if 5 * parts[at].sweep <= most { left -= parts[at].search(all[at].book, min(most, left)) }
     }
   }
 
   // The rest is shared out, with the largest job last. If that leaves any, it's shared out again.
   for _ in 0..2 {
-    open = open_parts(parts).sorted_by(at => parts[at].effort)
-    var total = open.sum(at => parts[at].effort)
+    open = open_parts(parts).sorted_by(at => parts[at].sweep)
+    var total = open.sum(at => parts[at].sweep)
     for done, at in open {
-      offered = jobs.portion(left, parts[at].effort, total, open.size - done)
+      offered = jobs.portion(left, parts[at].sweep, total, open.size - done)
       left -= parts[at].search(all[at].book, offered)
-      total -= parts[at].effort
+      total -= parts[at].sweep
     }
   }
 

@@ -47,7 +47,7 @@ fn Search.explore_regions(edit self, book: Book) {
 
 // In a large book, the search may never get down to whole numbers.
 fn Search.long_when_rounded(edit self, book: Book, tableau: Tableau) -> LongCircle? {
-  @budget.spend(book.effort())
+  @budget.spend(book.sweep())
   totals = balance.totals(book, tableau)
 
   var held = copy totals.held, turns = List<Turn>()

@@ -10,13 +10,13 @@ import ./greedy
 // gains of items that come no later than its inputs, unless these runs use it. The numbers stay the
 // same, and any plan for the result is one for the book. Returns none if there's no circle.
 pub fn straightened(book: Book, runs: [Run], edit budget: Budget) -> Book? {
-  budget.spend(book.effort() / 2)
+  budget.spend(book.sweep() / 2)
 
   kept = Set.of(draft.recipes_of(runs))
   all = numbers_below(book.recipes.size)
   cut = on_circles(book, all).filter(number => not kept.has(number))
   if cut.is_empty() { return none }
-  budget.spend(book.effort())
+  budget.spend(book.sweep())
 
   var places = List.filled(book.items.size, Int.max_value()), result = copy book
   for place, item in greedy.obtained_items(book) { places[item] = place }

@@ -4,7 +4,7 @@ import ./promises
 
 pub type Quantity = Int where it >= 0
 
-// Money, time or effort, as a whole number of the caller's smallest unit.
+// Money or time, as a whole number of the caller's smallest unit.
 pub type Cost = Int where it >= 0
 
 // How hard it is to go and find one of an item.

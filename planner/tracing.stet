@@ -59,9 +59,9 @@ type Trace {
 
 // The book's stock has to cover its wants.
 pub fn served(book: Book, demands: [Demand], edit budget: Budget) -> Traced fails Spent {
-  budget.spend(2 * book.effort())
+  budget.spend(2 * book.sweep())
   most_steps = Int(budget.left).saturating_mul(steps_per_unit(book))
-  shifting_steps = min(most_steps / 20, 1000 * book.effort())
+  shifting_steps = min(most_steps / 20, 1000 * book.sweep())
 
   var trace = Trace(Ways(book), shifting_steps), amounts = List<Quantity>(), exact_count = 0
   is_plain = trace.ways.is_plain()
