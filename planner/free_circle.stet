@@ -80,10 +80,10 @@ pub fn find(book: Book, recipes: [Size], edit budget: Budget) -> Finding {
 }
 
 // Either the recipes of a gainful mix, or positive weights by which no recipe adds anything.
-type Mix = found(List<Size>) | ruled_out(Map<Size, Whole>)
+type GainfulMix = found(List<Size>) | ruled_out(Map<Size, Whole>)
 
 // Looks for proportions in which no item is lost, and at least one is gained.
-fn gainful_mix(book: Book, recipes: [Size], edit budget: Budget) -> Mix {
+fn gainful_mix(book: Book, recipes: [Size], edit budget: Budget) -> GainfulMix {
   var gains = Map<Size, List<Term>>()
   for variable, recipe in recipes {
     for flow in book.recipes[recipe].flows {

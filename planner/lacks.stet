@@ -4,8 +4,8 @@
 // search minimize each aim in turn, in a copy of the book whose costs stand for that aim. The
 // earlier aims are held to what they've reached, as stock that finding an item uses up.
 //
-// In a large book that seldom ends. So it first guesses, by tracing the wants back greedily, and
-// then trying to do without each item on the list.
+// In a large book that seldom ends. So it first guesses, by making the greedy plan, and then
+// trying to do without each item on the list.
 
 import ../linear/budget { Budget, Spent }
 import ../linear/whole { Whole, zero }
@@ -45,7 +45,7 @@ pub fn Lack.new(take book: Book, request: Request, findable: Map<Text, Effort>) 
 }
 
 fn Lack.of(take book: Book, take tolls: List<Toll>) -> Lack {
-  best = listed(book, tolls, [], Frozen.of(Worths.of_no_recipes(book))) catch TooLarge(_) {
+  best = with_list(book, tolls, [], Frozen.of(Worths.of_no_recipes(book))) catch TooLarge(_) {
     panic("lacking every want always works")
   }
 
@@ -74,9 +74,9 @@ pub Lack is Question {
   fn offer(edit self, runs: [Run], worths: Frozen<Worths>) -> Bool { @keep_if_better(runs, worths) }
 
   fn guess(edit self, edit budget: Budget) {
-    @trace(effort_price, edit budget) catch _ {}
+    @guess_greedily(effort_price, edit budget) catch _ {}
     if @reached(:unfindable) != zero {
-      @trace(dear_price, edit budget) catch _ {}
+      @guess_greedily(dear_price, edit budget) catch _ {}
     }
 
     @do_without(:unfindable, edit budget) catch _ {}
@@ -120,7 +120,7 @@ fn dear_price(toll: Toll, item: Item) -> Cost? {
   effort_price(toll, item) else Int.max_value() / Int(item.stock).saturating_add(1)
 }
 
-fn Lack.trace(edit self, price_of: fn(Toll, Item) -> Cost?, edit budget: Budget) {
+fn Lack.guess_greedily(edit self, price_of: fn(Toll, Item) -> Cost?, edit budget: Budget) {
   budget.spend(2 * @book.sweep())
   @consider(greedy.supplied(@priced(price_of), []), edit budget)
 }
@@ -272,7 +272,7 @@ fn Lack.priced(self, price_of: fn(Toll, Item) -> Cost?) -> Book {
 
 // Returns whether the runs' answer fits in Ints.
 fn Lack.keep_if_better(edit self, runs: [Run], worths: Frozen<Worths>) -> Bool {
-  found = listed(@book, @tolls, runs, worths) catch TooLarge(_) { return false }
+  found = with_list(@book, @tolls, runs, worths) catch TooLarge(_) { return false }
   if found.is_better_than(@best) {
     if found.first_difference(@best) == 0 { @endings[1] = :out_of_budget }
     @best = found
@@ -282,7 +282,8 @@ fn Lack.keep_if_better(edit self, runs: [Run], worths: Frozen<Worths>) -> Bool {
 }
 
 // Buys what the runs are short of, and lists what can't be bought.
-fn listed(book: Book, tolls: [Toll], runs: [Run], worths: Frozen<Worths>) -> Answer fails TooLarge {
+fn with_list(book: Book, tolls: [Toll], runs: [Run], worths: Frozen<Worths>) -> Answer
+    fails TooLarge {
   giveaway = Book { ..book, items: book.items.map(item => Item { ..item, price: 0 }) }
   var found = Draft.of(giveaway, runs) else panic("everything is sold")
   var lacking = List<Quantity>(), shortfalls: List<Whole> = [zero, zero], is_curtailed = false

@@ -28,14 +28,14 @@ fn steps_per_unit(book: Book) -> Int {
 }
 
 // The batches that an item asks of each of its ways. The main one covers whatever the others leave.
-data Mix { asked: List<Int>, main: Size = 0 }
+data Sourcing { asked: List<Int>, main: Size = 0 }
 
 data Account {
   place: Size = 0,
   wanted: Int,
   used: i128 = 0,
   loans: Map<Int, Int> = Map(),  // How many running recipes borrow each quantity, as a tool.
-  mix: Mix,
+  sourcing: Sourcing,
 }
 
 // A recipe runs as many batches as any one item asks of it.
@@ -79,8 +79,8 @@ pub fn served(book: Book, demands: [Demand], edit budget: Budget) -> Traced fail
 fn Trace.new(take ways: Ways, shifting_steps: Int) -> Trace {
   var loads = ways.book.recipes.map(_ => Load {}), accounts = List<Account>()
   for item, of_item in ways.of_item {
-    mix = Mix { asked: of_item.map(_ => 0) }
-    accounts.push(Account { wanted: ways.book.items[item].wanted, mix })
+    sourcing = Sourcing { asked: of_item.map(_ => 0) }
+    accounts.push(Account { wanted: ways.book.items[item].wanted, sourcing })
     for at, way in of_item { loads[way.recipe].askers.push((item, at)) }
   }
 
@@ -150,7 +150,7 @@ fn Trace.reach_by_other_ways(edit self, wanted_item: Size, target: Int, last_ste
   before = @accounts[wanted_item].wanted
   @want(wanted_item, target)
 
-  var journal = List<(Size, Mix)>()
+  var journal = List<(Size, Sourcing)>()
   loop {
     decreases last_step - @steps
 
@@ -158,8 +158,8 @@ fn Trace.reach_by_other_ways(edit self, wanted_item: Size, target: Int, last_ste
     for at in 0..@choices.size {
       if @lacks.is_empty() or @steps >= last_step { break }
       item = @choices[at]
-      mix = copy @accounts[item].mix
-      if @shift_any(item, last_step) { journal.push((item, mix)) }
+      sourcing = copy @accounts[item].sourcing
+      if @shift_any(item, last_step) { journal.push((item, sourcing)) }
     }
 
     if journal.size == shifts { break }
@@ -170,7 +170,7 @@ fn Trace.reach_by_other_ways(edit self, wanted_item: Size, target: Int, last_ste
     return true
   }
 
-  for (item, mix) in reverse journal { @remix(item, mix) }
+  for (item, sourcing) in reverse journal { @set_sourcing(item, sourcing) }
   @want(wanted_item, before)
   false
 }
@@ -180,7 +180,7 @@ fn Trace.shift_any(edit self, item: Size, last_step: Int) -> Bool {
   @steps += count
   for from in 0..count {
     is_purchase = @ways.of_item[item][from].recipe >= @ways.first_purchase
-    if @accounts[item].mix.asked[from] == 0 { continue }
+    if @accounts[item].sourcing.asked[from] == 0 { continue }
     if is_purchase and not @lacks.has(@ways.money()) { continue }
     for to in 0..count {
       if @steps >= last_step { return false }
@@ -194,23 +194,23 @@ fn Trace.shift_any(edit self, item: Size, last_step: Int) -> Bool {
 // Has one way take over as many of another's batches as it can without adding to any lack. If that
 // doesn't lessen one either, it takes them back and returns false.
 fn Trace.shift(edit self, item: Size, from: Size, to: Size) -> Bool {
-  (mix, lacks) = (copy @accounts[item].mix, copy @lacks)
-  moved = most_that_works(mix.asked[from], batches => {
-    @remix(item, mix.shifted(from, to, batches))
+  (sourcing, lacks) = (copy @accounts[item].sourcing, copy @lacks)
+  moved = most_that_works(sourcing.asked[from], batches => {
+    @set_sourcing(item, sourcing.shifted(from, to, batches))
     @steps += 4 * lacks.size
     @lacks_no_more_than(lacks)
   })
 
   if moved > 0 {
-    @remix(item, mix.shifted(from, to, moved))
+    @set_sourcing(item, sourcing.shifted(from, to, moved))
     if @lacks != lacks { return true }
   }
 
-  @remix(item, mix)
+  @set_sourcing(item, sourcing)
   false
 }
 
-fn Mix.shifted(take self, from: Size, to: Size, batches: Int) -> Mix {
+fn Sourcing.shifted(take self, from: Size, to: Size, batches: Int) -> Sourcing {
   @asked[from] -= batches
   @main = to
   self
@@ -244,9 +244,9 @@ fn Trace.want(edit self, item: Size, wanted: Int) {
   @settle(item)
 }
 
-fn Trace.remix(edit self, item: Size, take mix: Mix) {
-  @steps += 20 + mix.asked.size
-  @accounts[item].mix = mix
+fn Trace.set_sourcing(edit self, item: Size, take sourcing: Sourcing) {
+  @steps += 20 + sourcing.asked.size
+  @accounts[item].sourcing = sourcing
   for way in @ways.of_item[item] { @stale.add(@loads[way.recipe].place) }
   @settle(item)
 }
@@ -283,13 +283,13 @@ fn Trace.cover(edit self, item: Size) {
 
   needed = account.used + kept
   for at, way in ways {
-    if at != account.mix.main { supply += account.mix.asked[at] * way.gain }
+    if at != account.sourcing.main { supply += account.sourcing.asked[at] * way.gain }
   }
 
-  if ways.get(account.mix.main) is some(way) {
+  if ways.get(account.sourcing.main) is some(way) {
     room = Int.max_value() - supply
     batches = min(Int(min(max(needed - supply, 0), room)).ceil_div(way.gain), room / way.gain)
-    if replace(edit account.mix.asked[account.mix.main], batches) != batches {
+    if replace(edit account.sourcing.asked[account.sourcing.main], batches) != batches {
       @stale.add(@loads[way.recipe].place)
     }
 
@@ -303,7 +303,7 @@ fn Trace.cover(edit self, item: Size) {
 fn Trace.load(edit self, recipe: Size) {
   var batches = 0
   for (item, way) in @loads[recipe].askers {
-    batches = max(batches, @accounts[item].mix.asked[way])
+    batches = max(batches, @accounts[item].sourcing.asked[way])
   }
 
   before = replace(edit @loads[recipe].batches, batches)
