@@ -138,7 +138,7 @@ fn followed(request: Request, book: Book, best: Vetted, is_finished: Bool) -> Pl
 
 fn steps_of(request: Request, book: Book, runs: [Run]) -> List<Step> {
   runs.map(run => {
-    recipe = book.recipes[run.recipe].position
+    recipe = book.position_of(run.recipe)
     Step { recipe, name: request.recipes[recipe].name, batches: run.batches }
   })
 }

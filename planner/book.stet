@@ -10,9 +10,14 @@ pub data Flow { item: Size, needs: Quantity, gives: Quantity }
 
 pub fn Flow.gain(self) -> Int { Int(@gives) - @needs }
 
-// The position is the recipe's in the request. A search may be given other costs than the real
-// ones, but it's the real ones that say which circles may gain.
-pub data Recipe { position: Size, cost: Cost, is_costless: Bool, flows: List<Flow> }
+pub data Recipe {
+  position: Size?,  // Its place in the request, or none if the planner made it up.
+  cost: Cost,
+  // A search may be given other costs than the real ones, but it's the real ones that say which
+  // circles may gain.
+  is_costless: Bool,
+  flows: List<Flow>,
+}
 
 pub data Book { items: List<Item>, recipes: List<Recipe> }
 
@@ -48,6 +53,25 @@ fn Book.of(request: Request, usable: [Size]) -> Book {
 pub fn Book.wanting(self, wanted: [Quantity]) -> Book {
   items = List.filled_by(@items.size, at => Item { ..@items[at], wanted: wanted[at] })
   Book { items, recipes: @recipes }
+}
+
+// Makes up an item that stands for a limit, such as the money that may be spent. Nothing gives it,
+// so a plan keeps to the limit just by not running out. No caller sees it, so it needs no name.
+pub fn Book.add_allowance(edit self, limit: Quantity) -> Size {
+  @items.push(Item { name: "", price: none, stock: limit, wanted: 0 })
+  @items.size - 1
+}
+
+// Makes up a recipe that stands for buying or finding one of an item, so that doing so can draw on
+// an allowance. Its runs have to be dropped before a plan reaches the caller.
+pub fn Book.add_source(edit self, item: Size, cost: Cost = 0, draws: [Flow] = []) -> Size {
+  flows = draws + [Flow { item, needs: 0, gives: 1 }]
+  @recipes.push(Recipe { position: none, cost, is_costless: cost == 0, flows })
+  @recipes.size - 1
+}
+
+pub fn Book.position_of(self, recipe: Size) -> Size {
+  @recipes[recipe].position else panic("a made-up recipe never reaches the caller")
 }
 
 // The search rounds the recipes in order, and rounding one changes what's needed of its suppliers.

@@ -10,7 +10,7 @@
 import ../linear/budget { Budget, Spent }
 import ../linear/whole { Whole, zero }
 import ./answer { Answer }
-import ./book { Book, Flow, Item, Recipe, numbers_below }
+import ./book { Book, Flow, Item, numbers_below }
 import ./draft { Draft, Run, TooLarge }
 import ./free_circle { Worths }
 import ./greedy
@@ -232,27 +232,21 @@ fn Lack.minimize(edit self, aim: Aim, edit budget: Budget) -> Ending {
 fn Lack.book_for(self, aim: Aim) -> (Book, List<Run>)? {
   var book = @priced((toll, _) => if toll.aim == aim { toll.each } else { 0 }), finds = List<Run>()
   if aim is :cost { book = @book }
-  for allowance in @best.shortfalls[..Int(aim)] {
-    book.items.push(Item { name: "", price: none, stock: try allowance.to_int(), wanted: 0 })
+
+  var allowances = List<Size>()  // There's one for each earlier aim.
+  for reached in @best.shortfalls[..Int(aim)] {
+    allowances.push(book.add_allowance(try reached.to_int()))
   }
 
   for item, toll in @tolls {
     if Int(toll.aim) >= Int(aim) or @book.items[item].price is not none { continue }
     book.items[item].price = none
-    allowance = @tolls.size + Int(toll.aim)
+    allowance = allowances[Int(toll.aim)]
     if book.items[allowance].stock < toll.each { continue }
 
-    listed_units = @best.quantities[item]
-    if listed_units > 0 {
-      finds.push(Run { recipe: book.recipes.size, batches: listed_units })
-    }
-
-    flows: List<Flow> = [
-      Flow { item: allowance, needs: toll.each, gives: 0 },
-      Flow { item, needs: 0, gives: 1 },
-    ]
-
-    book.recipes.push(Recipe { position: 0, cost: 0, is_costless: true, flows })
+    recipe = book.add_source(item, draws: [Flow { item: allowance, needs: toll.each, gives: 0 }])
+    batches = @best.quantities[item]
+    if batches > 0 { finds.push(Run { recipe, batches }) }
   }
 
   (book, finds)

@@ -32,9 +32,8 @@ fn totals(runs: [Run]) -> List<Run> fails TooLarge {
 }
 
 fn task_of(book: Book, run: Run) -> Task fails TooLarge {
-  recipe = book.recipes[run.recipe]
-  flows = recipe.flows.map(flow => repeated(flow, run.batches))
-  Task { position: recipe.position, runs: [run], flows }
+  flows = book.recipes[run.recipe].flows.map(flow => repeated(flow, run.batches))
+  Task { position: book.position_of(run.recipe), runs: [run], flows }
 }
 
 // What some batches do between them, if each can use what the last gave back.
@@ -107,7 +106,7 @@ fn task_of_group(book: Book, group: Group, runs: [Run], permits: Map<Size, Size>
     if flow.gain() < 0 { Flow { item: permit, needs: 1, gives: 1 } } else { none }
   })
 
-  positions = group.recipes.map(recipe => book.recipes[recipe].position)
+  positions = group.recipes.map(recipe => book.position_of(recipe))
   position = positions.min() else panic("a group has a recipe")
   Task { position, runs, flows: flows.values() + permit_flows }
 }

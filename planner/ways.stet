@@ -1,6 +1,6 @@
 // Lists each item's ways without any circles, so that a want can be traced back in one pass.
 
-import ./book { Book, Flow, Item, Recipe, numbers_below }
+import ./book { Book, Flow, Recipe, numbers_below }
 
 // A recipe, and how many of the item one batch gains.
 pub data Way { recipe: Size, gain: Int }
@@ -103,15 +103,14 @@ fn likely_batches(recipe: Recipe, offers: [Offer]) -> F64 {
   1.0 / share
 }
 
+// Tracing only counts items, so this makes money one of them, and each purchase a recipe.
 fn with_money(take book: Book) -> Book {
-  money = book.items.size
-  for item in 0..money {
-    cost = book.items[item].price.take() else continue
-    flows: List<Flow> = [Flow { item, needs: 0, gives: 1 }]
-    book.recipes.push(Recipe { position: 0, cost, is_costless: cost == 0, flows })
+  for item in 0..book.items.size {
+    price = book.items[item].price.take() else continue
+    _ = book.add_source(item, cost: price)
   }
 
-  book.items.push(Item { name: "", price: none, stock: Int.max_value(), wanted: 0 })
+  money = book.add_allowance(Int.max_value())
   for edit recipe in book.recipes {
     if recipe.cost > 0 {
       recipe.flows.push(Flow { item: money, needs: recipe.cost, gives: 0 })
