@@ -4,7 +4,7 @@ import ../linear/budget { Budget }
 import ./answer { Answer }
 import ./book { Book }
 import ./inquiry { Inquiry, Question }
-import ./jobs { Job }
+import ./jobs { CostSplit }
 import ./rota { Rota, Slot }
 import ./search { Vetted }
 
@@ -38,10 +38,10 @@ const spare_work = 1_000_000
 // Jobs whose costs don't depend on one another are answered separately, for as long as those costs
 // fit in one Int.
 fn pursue<Q: Question>(take question: Q, edit budget: Budget) -> (Answer, Bool) {
-  all = jobs.split_for_cost(question.book())
+  split = CostSplit(question.book())
   var fitting: Answer? = none
-  if all.size > 1 {
-    match pursue_each(question, all, edit budget) {
+  if split.jobs.size > 1 {
+    match pursue_each(question, split, edit budget) {
       :answered(found, is_finished) => return (found, is_finished)
       :too_large(last) => fitting = last
     }
@@ -64,8 +64,8 @@ type Pursuit =
   | answered(Answer, Bool)
   | too_large(Answer?)  // This is the last answer that did fit.
 
-fn pursue_each<Q: Question>(question: Q, all: [Job], edit budget: Budget) -> Pursuit {
-  var inquiries = inquiries_into(question, all)
+fn pursue_each<Q: Question>(question: Q, split: CostSplit, edit budget: Budget) -> Pursuit {
+  var inquiries = inquiries_into(question, split)
   var answers = inquiries.map(inquiry => copy inquiry.question.answer()), cost = i128(0)
   for found in answers { cost += found.plan.draft.cost }
   if cost > Int.max_value() { return :too_large(none) }
@@ -79,17 +79,17 @@ fn pursue_each<Q: Question>(question: Q, all: [Job], edit budget: Budget) -> Pur
     rota.charge(before - budget.left)
 
     cost += Int(inquiry.question.answer().plan.draft.cost) - answers[job].plan.draft.cost
-    if cost > Int.max_value() { return :too_large(joined(question, all, answers)) }
+    if cost > Int.max_value() { return :too_large(joined(question, split, answers)) }
     answers[job] = inquiry.question.answer()
     if inquiry.cheapened is :out_of_budget { rota.add(slot_of(job, inquiry)) }
   }
 
-  :answered(joined(question, all, answers), inquiries.all(inquiry => inquiry.is_finished()))
+  :answered(joined(question, split, answers), inquiries.all(inquiry => inquiry.is_finished()))
 }
 
 // In a large order, a small job's first round is long enough that it seldom needs a second.
-fn inquiries_into<Q: Question>(question: Q, all: [Job]) -> List<Inquiry<Q>> {
-  parts = question.split(all)
+fn inquiries_into<Q: Question>(question: Q, split: CostSplit) -> List<Inquiry<Q>> {
+  parts = question.split(split.jobs)
   short_count = max(parts.count(part => not part.answer().is_complete()), 1)
   least_sweep = min(question.sweep(), 2000)
 
@@ -111,7 +111,7 @@ fn slot_of<Q: Question>(job: Size, inquiry: Inquiry<Q>) -> Slot {
   }
 }
 
-fn joined<Q: Question>(question: Q, all: [Job], answers: [Answer]) -> Answer {
-  plan = jobs.joined(question.book(), all, answers.map(found => found.plan))
-  question.joined(all, answers, plan)
+fn joined<Q: Question>(question: Q, split: CostSplit, answers: [Answer]) -> Answer {
+  plan = split.joined(question.book(), answers.map(found => found.plan))
+  question.joined(split, answers, plan)
 }

@@ -12,7 +12,7 @@ import ./book { Book, numbers_below }
 import ./draft { Draft, Run, TooLarge }
 import ./free_circle { Worths }
 import ./inquiry { Question }
-import ./jobs { Job }
+import ./jobs { CostSplit, Job }
 import ./rationing { Demand }
 import ./search { Ending, Vetted }
 import ./straight
@@ -106,9 +106,9 @@ pub Filling is Question {
     })
   }
 
-  fn joined(self, all: [Job], answers: [Answer], take plan: Vetted) -> Answer {
-    homes = homes_of_items(all)
-    var counts = List.filled(all.size, 0), amounts = List<Quantity>()
+  fn joined(self, split: CostSplit, answers: [Answer], take plan: Vetted) -> Answer {
+    homes = homes_of_items(split.jobs)
+    var counts = List.filled(answers.size, 0), amounts = List<Quantity>()
     for line in @lines {
       job = homes[line.item].0
       amounts.push(answers[job].quantities[counts[job]])

@@ -9,7 +9,7 @@ import ./answer { Answer }
 import ./book { Book, numbers_below }
 import ./draft { Run }
 import ./free_circle { Worths }
-import ./jobs { Job }
+import ./jobs { CostSplit, Job }
 import ./search { Ending, Vetted }
 
 // What I can fill, or what I lack. It always has an answer, and only swaps that for a better one.
@@ -23,9 +23,8 @@ pub trait Question: Owned {
   // The same question about each job.
   split(self, all: [Job]) -> List<Self>
 
-  // The answer that the jobs' answers add up to, if they were split for cost and this is their
-  // plan.
-  joined(self, all: [Job], answers: [Answer], take plan: Vetted) -> Answer
+  // The answer that the jobs' answers add up to, if this is their plan.
+  joined(self, split: CostSplit, answers: [Answer], take plan: Vetted) -> Answer
 
   // Keeps the answer that these runs give, if it's better. Returns whether it fits in Ints.
   offer(edit self, runs: [Run], worths: Frozen<Worths>) -> Bool

@@ -31,9 +31,13 @@ pub fn split(book: Book) -> List<Job> {
   linked_nodes(book, is_link).map(nodes => job_of(book, nodes))
 }
 
-// Splits it into fewer jobs, whose costs don't depend on one another either. They only share items
-// that each of them has to pay for. Any want of those goes to a last job, which has no recipes.
-pub fn split_for_cost(book: Book) -> List<Job> {
+// A split into fewer jobs, whose costs don't depend on one another either. They only share items
+// that each of them has to pay for, so a plan's purchases and cost are the sums of its jobs'. That
+// isn't true of the split above, whose jobs may share a tool or some stock that's also sold.
+pub type CostSplit { pub readonly jobs: List<Job> }
+
+// Any want of a shared item goes to a last job, which has no recipes.
+pub fn CostSplit.new(book: Book) -> CostSplit {
   var is_link = book.items.map(item => item.stock > 0 or (item.price else 0) == 0)
   for recipe in book.recipes {
     for flow in recipe.flows {
@@ -49,7 +53,10 @@ pub fn split_for_cost(book: Book) -> List<Job> {
     }
 
     var job = job_of(book, nodes)
-    if job.numbers.size == book.recipes.size and job.items.size == book.items.size { return [job] }
+    if job.numbers.size == book.recipes.size and job.items.size == book.items.size {
+      return CostSplit { jobs: [job] }
+    }
+
     for at, item in job.items {
       if not is_link[item] { job.book.items[at].wanted = 0 }
     }
@@ -58,7 +65,43 @@ pub fn split_for_cost(book: Book) -> List<Job> {
   }
 
   if not loose.is_empty() { all.push(job_of(book, loose)) }
-  all
+  CostSplit { jobs: all }
+}
+
+// Takes the whole book's plan apart.
+pub fn CostSplit.plan_of_each(self, book: Book, plan: Vetted) -> List<Vetted> {
+  var homes = List.filled(book.recipes.size, (0, 0)), runs = List.filled(@jobs.size, List<Run>())
+  for at, job in @jobs {
+    for place, number in job.numbers { homes[number] = (at, place) }
+  }
+
+  for run in plan.draft.runs {
+    (at, recipe) = homes[run.recipe]
+    runs[at].push(Run { ..run, recipe })
+  }
+
+  List.filled_by(@jobs.size, at => {
+    found = Draft.with_all(@jobs[at].book, runs[at]) catch TooLarge(_) { none }
+    worths = Frozen.of(plan.worths.of_job(@jobs[at]))
+    Vetted { draft: found else panic("it's part of a plan"), worths }
+  })
+}
+
+// Puts the jobs' plans together. Their costs have to fit in one Int, and then so does all that
+// they share, since none of it is free.
+pub fn CostSplit.joined(self, book: Book, plans: [Vetted]) -> Vetted {
+  var whole = Draft { runs: [], bought: List.filled(book.items.size, Quantity(0)), cost: 0 }
+  for at, job in @jobs {
+    part = plans[at].draft
+    whole.cost += part.cost
+    whole.runs.append(job.in_whole_book(part.runs))
+    for place, item in job.items { whole.bought[item] += part.bought[place] }
+  }
+
+  Vetted {
+    draft: whole,
+    worths: Frozen.of(Worths.of_jobs(book, @jobs, plans.map(plan => plan.worths))),
+  }
 }
 
 // The nodes are the items, and then the recipes.
@@ -86,42 +129,6 @@ fn job_of(book: Book, nodes: [Int]) -> Job {
     book: Book { items: items.map(item => book.items[item]), recipes },
     numbers,
     items: items.map(item => Size(item)),
-  }
-}
-
-// Takes a plan apart, for jobs that were split for cost.
-pub fn plan_of_each(book: Book, all: [Job], plan: Vetted) -> List<Vetted> {
-  var homes = List.filled(book.recipes.size, (0, 0)), runs = List.filled(all.size, List<Run>())
-  for at, job in all {
-    for place, number in job.numbers { homes[number] = (at, place) }
-  }
-
-  for run in plan.draft.runs {
-    (at, recipe) = homes[run.recipe]
-    runs[at].push(Run { ..run, recipe })
-  }
-
-  List.filled_by(all.size, at => {
-    found = Draft.with_all(all[at].book, runs[at]) catch TooLarge(_) { none }
-    worths = Frozen.of(plan.worths.of_job(all[at]))
-    Vetted { draft: found else panic("it's part of a plan"), worths }
-  })
-}
-
-// Puts such jobs' plans together. Their costs have to fit in one Int, and then so does all that
-// they share, since none of it is free.
-pub fn joined(book: Book, all: [Job], plans: [Vetted]) -> Vetted {
-  var whole = Draft { runs: [], bought: List.filled(book.items.size, Quantity(0)), cost: 0 }
-  for at, job in all {
-    part = plans[at].draft
-    whole.cost += part.cost
-    whole.runs.append(job.in_whole_book(part.runs))
-    for place, item in job.items { whole.bought[item] += part.bought[place] }
-  }
-
-  Vetted {
-    draft: whole,
-    worths: Frozen.of(Worths.of_jobs(book, all, plans.map(plan => plan.worths))),
   }
 }
 

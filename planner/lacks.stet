@@ -15,7 +15,7 @@ import ./draft { Draft, Run, TooLarge }
 import ./free_circle { Worths }
 import ./greedy
 import ./inquiry { Question }
-import ./jobs { Job }
+import ./jobs { CostSplit, Job }
 import ./rationing { Demand }
 import ./search { Ending, Vetted }
 import ./straight
@@ -61,10 +61,10 @@ pub Lack is Question {
     all.map(job => Lack.of(job.book, job.items.map(item => @tolls[item])))
   }
 
-  fn joined(self, all: [Job], answers: [Answer], take plan: Vetted) -> Answer {
+  fn joined(self, split: CostSplit, answers: [Answer], take plan: Vetted) -> Answer {
     var quantities = List.filled(@tolls.size, Quantity(0)), shortfalls: List<Whole> = [zero, zero]
     for at, found in answers {
-      for place, item in all[at].items { quantities[item] += found.quantities[place] }
+      for place, item in split.jobs[at].items { quantities[item] += found.quantities[place] }
       for aim, short in found.shortfalls { shortfalls[aim] = shortfalls[aim].plus(short) }
     }
 

@@ -73,9 +73,9 @@ pub fn cheapest(book: Book, work: Int) -> Outcome {
   }
 
   if search.budget.left > 0 and search.best is some(start) {
-    all = jobs.split_for_cost(book)
-    if all.size > 1 {
-      return separately.cheapest(book, all, start, search.budget.left)
+    split = jobs.CostSplit(book)
+    if split.jobs.size > 1 {
+      return separately.cheapest(book, split, start, search.budget.left)
     }
   }
 

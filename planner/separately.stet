@@ -4,7 +4,7 @@
 // work. So a larger budget never gives a worse plan.
 
 import ./book { Book, numbers_below }
-import ./jobs { Job }
+import ./jobs { CostSplit }
 import ./search { Ending, Outcome, Vetted }
 
 // Every job is offered the first of these before any gets the second, and so on.
@@ -18,12 +18,13 @@ data Part {
   paid: Int = 0,
 }
 
-// The jobs' costs mustn't depend on one another.
-pub fn cheapest(book: Book, all: [Job], start: Vetted, work: Int) -> Outcome {
+pub fn cheapest(book: Book, split: CostSplit, start: Vetted, work: Int) -> Outcome {
   var parts = List<Part>(), left = work
-  for at, plan in jobs.plan_of_each(book, all, start) {
-    parts.push(Part { sweep: all[at].book.sweep(), start: plan, best: plan })
-    if plan.draft.cost == 0 or all[at].book.recipes.is_empty() { parts[at].ending = :finished }
+  for at, plan in split.plan_of_each(book, start) {
+    parts.push(Part { sweep: split.jobs[at].book.sweep(), start: plan, best: plan })
+    if plan.draft.cost == 0 or split.jobs[at].book.recipes.is_empty() {
+      parts[at].ending = :finished
+    }
   }
 
   // The dearest go first, in case there isn't enough for them all.
@@ -31,7 +32,9 @@ pub fn cheapest(book: Book, all: [Job], start: Vetted, work: Int) -> Outcome {
     open = open_parts(parts).sorted_by(at => -Int(parts[at].best.draft.cost))
     if open.size == 1 { break }
     for at in open {
-      if 5 * parts[at].sweep <= most { left -= parts[at].search(all[at].book, min(most, left)) }
+      if 5 * parts[at].sweep <= most {
+        left -= parts[at].search(split.jobs[at].book, min(most, left))
+      }
     }
   }
 
@@ -41,12 +44,12 @@ pub fn cheapest(book: Book, all: [Job], start: Vetted, work: Int) -> Outcome {
     var total = open.sum(at => parts[at].sweep)
     for done, at in open {
       offered = jobs.portion(left, parts[at].sweep, total, open.size - done)
-      left -= parts[at].search(all[at].book, offered)
+      left -= parts[at].search(split.jobs[at].book, offered)
       total -= parts[at].sweep
     }
   }
 
-  best = jobs.joined(book, all, parts.map(part => part.best))
+  best = split.joined(book, parts.map(part => part.best))
   ending = search.overall(parts.map(part => part.ending))
   Outcome { best, ending, work_left: if ending is :out_of_budget { 0 } else { left } }
 }
