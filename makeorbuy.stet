@@ -11,8 +11,9 @@ import ./planner/lacks { Lack }
 import ./planner/ledger
 import ./planner/listing
 import ./planner/promises
-import ./planner/search { Vetted }
+import ./planner/search
 import ./planner/terms
+import ./planner/vetted { Vetted }
 
 pub type Quantity = terms.Quantity
 pub type Cost = terms.Cost

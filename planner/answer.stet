@@ -2,8 +2,8 @@
 
 import ../linear/whole { Whole, zero }
 import ./book { numbers_below }
-import ./search { Vetted }
 import ./terms { Cost, Quantity }
+import ./vetted { Vetted }
 
 pub data Answer {
   quantities: List<Quantity>,  // What each line gets, or what's lacking of each item.

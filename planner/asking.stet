@@ -6,7 +6,8 @@ import ./book { Book }
 import ./inquiry { Inquiry, Question }
 import ./jobs { CostSplit }
 import ./rota { Rota, Slot }
-import ./search { Vetted }
+import ./search
+import ./vetted { Vetted }
 
 pub type Reply =
   | ordinary(Vetted)  // A plan for the whole request, as it stands.

@@ -11,13 +11,15 @@ import ./answer { Answer }
 import ./book { Book, numbers_below }
 import ./draft { Draft, Run, TooLarge }
 import ./free_circle { Worths }
+import ./guess
 import ./inquiry { Question }
 import ./jobs { CostSplit, Job }
 import ./rationing { Demand }
-import ./search { Ending, Vetted }
+import ./search { Ending }
 import ./straight
 import ./terms { Cost, Order, Quantity }
 import ./tracing
+import ./vetted { Vetted }
 
 // The most that a line might get, while the earlier ones keep their amounts.
 data Ceiling { most: Int, is_for_size: Bool = false }  // It may be that more only overflows.
@@ -214,7 +216,7 @@ fn Filling.replan(edit self) {
   var allowance = Budget(10 * @size())
   book = wanting(@book, @lines, @best.quantities)
   simple = straight.straightened(book, [], edit allowance) else book
-  found = search.guessed_plan(simple, edit allowance) else return
+  found = guess.greedily_or_by_auction(simple, edit allowance) else return
   @consider(found.draft.runs, edit allowance)
 }
 
@@ -308,7 +310,7 @@ fn Filling.plan_together(edit self, edit budget: Budget) {
     hopeless.push(@lines[line])
   }
 
-  found = search.guessed_plan(wanting(simple, @lines, amounts), edit budget) else return
+  found = guess.greedily_or_by_auction(wanting(simple, @lines, amounts), edit budget) else return
   @serve(wanting(@book, @lines, amounts), found.draft.runs, hopeless, edit budget)
 }
 

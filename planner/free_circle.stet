@@ -9,6 +9,7 @@ import ../linear/sum { Sum, Term }
 import ../linear/whole { Whole, one, zero }
 import ./appraisal { Appraisal, Worth }
 import ./book { Book, numbers_below }
+import ./draft { Run }
 import ./jobs { Job }
 
 // An Appraisal in a Book's numbers. An item with no weight listed weighs 1.
@@ -77,6 +78,12 @@ pub fn find(book: Book, recipes: [Size], edit budget: Budget) -> Finding {
   }
 
   :cleared(Frozen.of(Worths { ranks: components.labels[..first_recipe], weights }))
+}
+
+// The evidence that these runs use no free circle, or none if they do.
+pub fn clearance(book: Book, runs: [Run], edit budget: Budget) -> Frozen<Worths>? {
+  :cleared(worths) = find(book, draft.recipes_of(runs), edit budget) else return none
+  worths
 }
 
 // Either the recipes of a gainful mix, or positive weights by which no recipe adds anything.

@@ -10,7 +10,8 @@ import ./book { Book, numbers_below }
 import ./draft { Run }
 import ./free_circle { Worths }
 import ./jobs { CostSplit, Job }
-import ./search { Ending, Vetted }
+import ./search { Ending }
+import ./vetted { Vetted }
 
 // What I can fill, or what I lack. It always has an answer, and only swaps that for a better one.
 pub trait Question: Owned {

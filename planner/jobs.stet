@@ -5,8 +5,8 @@ import graph
 import ./book { Book, Flow, Recipe, numbers_below }
 import ./draft { Draft, Run, TooLarge }
 import ./free_circle { Worths }
-import ./search { Vetted }
 import ./terms { Quantity }
+import ./vetted { Vetted }
 
 // The numbers are those that its recipes have in the whole book, and likewise for its items.
 pub data Job { book: Book, numbers: List<Size>, items: List<Size> }

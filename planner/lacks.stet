@@ -14,12 +14,14 @@ import ./book { Book, Flow, Item, numbers_below }
 import ./draft { Draft, Run, TooLarge }
 import ./free_circle { Worths }
 import ./greedy
+import ./guess
 import ./inquiry { Question }
 import ./jobs { CostSplit, Job }
 import ./rationing { Demand }
-import ./search { Ending, Vetted }
+import ./search { Ending }
 import ./straight
-import ./terms { Cost, Effort, Items, Quantity, Request }
+import ./terms { Cost, Effort, Quantity, Request }
+import ./vetted { Vetted }
 
 // What's minimized, in order. The first two are an answer's shortfalls.
 type Aim = unfindable | effort | cost
@@ -183,7 +185,7 @@ fn Lack.shorten(edit self, edit budget: Budget) {
 fn Lack.replan(edit self, list: [Demand], edit budget: Budget) {
   book = restocked(@book, list)
   simple = straight.straightened(book, [], edit budget) else book
-  found = search.guessed_plan(simple, edit budget) else return
+  found = guess.greedily_or_by_auction(simple, edit budget) else return
   @consider(found.draft.runs, edit budget)
 }
 

@@ -13,17 +13,18 @@ import ../linear/budget { Budget, Spent }
 import ../linear/simplex { Tableau }
 import ../linear/sum { Sum, Term }
 import ../linear/whole { Whole, one, zero }
-import ./auction
 import ./balance { Totals }
+import ./baseline { Baseline }
 import ./book { Book, numbers_below }
 import ./deadlock
 import ./draft { Draft, Run, TooLarge }
 import ./free_circle { Worths }
-import ./greedy
+import ./guess
 import ./jobs
 import ./rounding
 import ./schedule { Group, Turn }
 import ./separately
+import ./vetted { Vetted, cheaper }
 
 pub type Ending =
   | finished
@@ -35,9 +36,6 @@ pub fn overall(endings: [Ending]) -> Ending {
   if endings.has(:out_of_budget) { return :out_of_budget }
   if endings.has(:overflowed) { :overflowed } else { :finished }
 }
-
-// A draft, and the evidence that it has no free circle.
-pub data Vetted { draft: Draft, worths: Frozen<Worths> }
 
 pub data Outcome { best: Vetted?, ending: Ending, work_left: Int = 0, long_work: Int = 0 }
 
@@ -66,8 +64,9 @@ type Search {
 }
 
 pub fn cheapest(book: Book, work: Int) -> Outcome {
-  var search = Search { budget: Budget(work) }
-  if not search.try_greedy(book) and search.plan_each_job(book) is some(ending) {
+  Baseline { best, has_greedy_plan } = Baseline(book)
+  var search = Search { budget: Budget(work), best }
+  if not has_greedy_plan and search.plan_each_job(book) is some(ending) {
     work_left = if ending is :out_of_budget { 0 } else { search.budget.left }
     return Outcome { best: search.best, ending, work_left }
   }
@@ -91,31 +90,20 @@ pub fn cheaper_than(book: Book, take start: Vetted, work: Int) -> Outcome {
 // Stops at the first plan that it finds. Unlike cheapest, it does nothing that it isn't charged
 // for.
 pub fn any_plan(book: Book, edit budget: Budget) -> Outcome fails Spent {
-  guess = budget.share(budget.left / 2, (edit share) => guessed_plan(book, edit share))
-  best = guess else return first_plan(book, edit budget)
+  guessed =
+    budget.share(budget.left / 2, (edit share) => guess.greedily_or_by_auction(book, edit share))
+  best = guessed else return first_plan(book, edit budget)
   Outcome { best, ending: :finished }
 }
 
 // Searches on from any known plan, and is charged for all that it does.
 pub fn improved(book: Book, take start: Vetted?, edit budget: Budget) -> Outcome fails Spent {
-  guess = greedy_plan(book, edit budget)
+  guessed = guess.greedily(book, edit budget)
   var search = Search { budget, best: start }
-  search.keep_if_better(guess)
+  search.keep_if_better(guessed)
   outcome = search.run(book)
   budget = search.budget
   outcome
-}
-
-// The greedy plan, which an auction mends if need be.
-pub fn guessed_plan(book: Book, edit budget: Budget) -> Vetted? fails Spent {
-  if greedy_plan(book, edit budget) is some(found) { return found }
-  budget.spend(book.sweep())
-  vetted(book, try mended_runs(book, edit budget), edit budget) catch TooLarge(_) { none }
-}
-
-fn greedy_plan(book: Book, edit budget: Budget) -> Vetted? {
-  budget.spend(2 * book.sweep())
-  vetted(book, greedy.supplied(book, []), edit budget) catch TooLarge(_) { none }
 }
 
 // The second search doesn't start from what the first one found. That depends on the budget, so a
@@ -127,10 +115,7 @@ fn Search.run(edit self, book: Book) -> Outcome {
   if @long_work > 0 and not is_settled {
     second.budget = Budget(@long_work / 2)
     second.explore_regions(book) catch Spent(_) {}
-    if second.best is some(found)
-        and (@best is not some(best) or found.draft.cost < best.draft.cost) {
-      @best = found
-    }
+    @best = cheaper(@best.take(), second.best)
   }
 
   Outcome { best: @best, ending, work_left: @budget.left, long_work: @long_work }
@@ -141,13 +126,6 @@ fn Search.ending_of(edit self, book: Book) -> Ending {
 
   has_overflowed = @oversized.any(cost => cost.is_below(Whole(@best?.draft.cost else return true)))
   if has_overflowed { :overflowed } else { :finished }
-}
-
-// Tries buying everything too. Returns whether the greedy plan works.
-fn Search.try_greedy(edit self, book: Book) -> Bool {
-  @keep_if_better(first_guess(book, () => []))
-  @keep_if_better(first_guess(book, () => greedy.supplied(book, [])) else return false)
-  true
 }
 
 // Finds some plan for each job by itself, since a search of them all would meet one job's dead ends
@@ -161,7 +139,7 @@ fn Search.plan_each_job(edit self, book: Book) -> Ending? {
   var bidding = Budget(Int(@budget.left).saturating_add(free_work))
   var runs = List<Run>(), unplanned = Deque<(Size, Int)>()
   for at, job in all {
-    match quick_plan(job.book, edit bidding) {
+    match mended_baseline(job.book, edit bidding) {
       some(found) => runs.append(job.in_whole_book(found.draft.runs))
       none => unplanned.push_back((at, 100 * job.book.sweep()))
     }
@@ -191,17 +169,15 @@ fn Search.plan_each_job(edit self, book: Book) -> Ending? {
     }
   }
 
-  @keep_if_better(first_guess(book, () => runs))
+  @keep_if_better(baseline.vet(book, runs))
   none
 }
 
-fn quick_plan(book: Book, edit budget: Budget) -> Vetted? {
-  var search = Search { budget: Budget(0) }
-  if not search.try_greedy(book) and mended_runs(book, edit budget) is some(runs) {
-    search.keep_if_better(first_guess(book, () => runs))
-  }
-
-  search.best
+fn mended_baseline(book: Book, edit budget: Budget) -> Vetted? {
+  Baseline { best, has_greedy_plan } = Baseline(book)
+  if has_greedy_plan { return best }
+  runs = guess.auctioned_runs(book, edit budget) else return best
+  cheaper(best, baseline.vet(book, runs))
 }
 
 fn first_plan(book: Book, edit budget: Budget) -> Outcome {
@@ -209,28 +185,6 @@ fn first_plan(book: Book, edit budget: Budget) -> Outcome {
   outcome = search.run(book)
   budget = search.budget
   outcome
-}
-
-// These are made even with no budget, so they have a small one of their own. If one is too large,
-// the search will meet any such plan that matters.
-fn first_guess(book: Book, guess: fn() -> List<Run> fails TooLarge) -> Vetted? {
-  var allowance = Budget(100 * book.sweep())
-  vetted(book, guess(), edit allowance) catch _ { none }
-}
-
-// For when the greedy plan runs out of stock. An auction that has no plan to find takes all that
-// it's allowed, so that's limited by the book's size.
-fn mended_runs(book: Book, edit budget: Budget) -> List<Run>? {
-  start = greedy.supplied(book, []) catch TooLarge(_) { [] }
-  budget.share(min(budget.left, 100 * book.sweep()), (edit share) => {
-    some(auction.mended(book, start, edit share)) catch _ { none }
-  })
-}
-
-// A guess may use a free circle, or lack something that isn't sold.
-fn vetted(book: Book, runs: [Run], edit budget: Budget) -> Vetted? {
-  :cleared(worths) = free_circle.find(book, draft.recipes_of(runs), edit budget) else return none
-  Vetted { draft: try Draft.of(book, runs), worths }
 }
 
 fn Search.keep_if_better(edit self, take candidate: Vetted?) {
@@ -372,7 +326,7 @@ fn Search.try_rounding(edit self, book: Book, tableau: Tableau) {
   if before > @next_rounding { return }
   {
     runs = @order(@patience, (edit share) => rounding.runs(book, tableau, edit share))
-    @keep_if_better(vetted(book, runs, edit @budget))
+    @keep_if_better(Vetted.of(book, runs, edit @budget))
   } catch TooLarge(_) | SlowToOrder(_) {}
 
   @next_rounding = @budget.left - 8 * (before - @budget.left)

@@ -5,7 +5,8 @@
 
 import ./book { Book, numbers_below }
 import ./jobs { CostSplit }
-import ./search { Ending, Outcome, Vetted }
+import ./search { Ending, Outcome }
+import ./vetted { Vetted }
 
 // Every job is offered the first of these before any gets the second, and so on.
 const quick_tries = [10_000, 100_000, 1_000_000]
