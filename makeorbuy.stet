@@ -3,6 +3,7 @@
 
 pub module
 
+import ./linear/budget as metered
 import ./planner/asking
 import ./planner/book { Book }
 import ./planner/draft { Run }
@@ -10,8 +11,8 @@ import ./planner/filling { Filling }
 import ./planner/lacks { Lack }
 import ./planner/ledger
 import ./planner/listing
+import ./planner/planning
 import ./planner/promises
-import ./planner/search
 import ./planner/terms
 import ./planner/vetted { Vetted }
 
@@ -63,7 +64,8 @@ pub fn plan(request: Request, budget: Budget = default_budget) -> Plan fails NoP
   claim if succeeds { promises.gains_nothing_for_free(request, result.steps) }
 
   book = Book(request)
-  outcome = search.cheapest(book, budget)
+  var work = metered.Budget(budget)
+  outcome = planning.plan_request(book, edit work)
   best = outcome.best else fail match outcome.ending {
     :finished => NoPlan.impossible
     :out_of_budget => :out_of_budget
@@ -80,7 +82,8 @@ pub fn fill(order: Order, budget: Budget = default_budget) -> Filled {
   claim promises.is_sound(order.request(result.amounts), result.plan)
 
   (book, lines) = filling.without_hopeless_lines(order)
-  (reply, is_finished) = asking.ask(book, budget, () => Filling(book, lines))
+  var work = metered.Budget(budget)
+  (reply, is_finished) = asking.ask(book, edit work, () => Filling(book, lines))
   (amounts, best) = match reply {
     :ordinary(found) => (lines.map(line => line.quantity), found)
     :answered(found) => (filling.amounts(lines, found), found.plan)
@@ -101,8 +104,9 @@ pub fn lack(
   claim promises.is_sound(request.restocked(result.items), result.plan)
 
   (narrow, wide) = (Book(request), Book.for_any_stock(request))
+  var work = metered.Budget(budget)
   (reply, is_finished) =
-    asking.ask(narrow, budget, () => Lack(wide, request, terms.lowest(findable)))
+    asking.ask(narrow, edit work, () => Lack(wide, request, terms.lowest(findable)))
   (more, book, best) = match reply {
     :ordinary(found) => (Items(), narrow, found)
     :answered(found) => (wide.named(found.quantities), wide, found.plan)

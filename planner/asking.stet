@@ -3,10 +3,11 @@
 import ../linear/budget { Budget }
 import ./answer { Answer }
 import ./book { Book }
-import ./inquiry { Inquiry, Question }
+import ./inquiry { Inquiry }
 import ./jobs { CostSplit }
+import ./planning
+import ./question { Question }
 import ./rota { Rota, Slot }
-import ./search
 import ./vetted { Vetted }
 
 pub type Reply =
@@ -14,16 +15,15 @@ pub type Reply =
   | answered(Answer)
 
 // Ordinary planning has the first half of the budget. Returns whether no reply is better.
-pub fn ask<Q: Question>(book: Book, work: Int, question: fn() -> Q) -> (Reply, Bool) {
-  half = work.ceil_div(2)
-  ordinary = search.cheapest(book, half)
+pub fn ask<Q: Question>(book: Book, edit budget: Budget, question: fn() -> Q) -> (Reply, Bool) {
+  ordinary =
+    budget.share(budget.left.ceil_div(2), (edit half) => planning.plan_request(book, edit half))
   if ordinary.ending is :finished and ordinary.best is some(found) {
     return (:ordinary(found), true)
   }
 
   // This goes on even if there's a plan, since with a smaller budget it may have found a cheaper
   // one.
-  var budget = Budget(work - half + ordinary.work_left)
   (best, is_finished) = pursue(question(), edit budget)
   if ordinary.best is some(found)
       and (not best.is_complete() or found.draft.cost < best.plan.draft.cost) {

@@ -12,10 +12,10 @@ import ./book { Book, numbers_below }
 import ./draft { Draft, Run, TooLarge }
 import ./free_circle { Worths }
 import ./guess
-import ./inquiry { Question }
 import ./jobs { CostSplit, Job }
+import ./question { Question, undercut }
 import ./rationing { Demand }
-import ./search { Ending }
+import ./search { Ending, Outcome }
 import ./straight
 import ./terms { Cost, Order, Quantity }
 import ./tracing
@@ -147,9 +147,7 @@ pub Filling is Question {
 
   fn cheapen(edit self, edit budget: Budget) -> Ending {
     book = wanting(@book, @lines, @best.quantities)
-    outcome = search.improved(book, @best.plan, edit budget) catch Spent(_) {
-      return :out_of_budget
-    }
+    outcome = undercut(book, @best.plan, edit budget) catch Spent(_) { return :out_of_budget }
 
     found = outcome.best else panic("it started from a plan")
     _ = @keep_if_better(found.draft.runs, found.worths)
@@ -226,8 +224,17 @@ fn for_free(take book: Book) -> Book {
   book
 }
 
+// Looks for any plan that gives the first lines these amounts, by a guess and then by the search.
+fn Filling.plan_for(self, amounts: [Quantity], edit budget: Budget) -> Outcome fails Spent {
+  book = wanting(@book, @lines, amounts)
+  guessed =
+    budget.share(budget.left / 2, (edit share) => guess.greedily_or_by_auction(book, edit share))
+  best = guessed else return search.run(book, :any_plan, edit budget)
+  Outcome { best, ending: :finished }
+}
+
 fn Filling.plan_ideal(edit self, edit budget: Budget) {
-  outcome = search.any_plan(wanting(@book, @lines, @ideal else return), edit budget)
+  outcome = @plan_for(@ideal else return, edit budget)
   if outcome.best is some(found) { _ = @keep_if_better(found.draft.runs, found.worths) }
   if outcome.ending is not :out_of_budget { @ideal = none }
 }
@@ -340,8 +347,7 @@ fn Filling.raise(edit self, at: Size, edit budget: Budget) fails Spent {
     halfway = (@ceilings[at].most - amount).ceil_div(2)
     target = if line.is_all_or_nothing { line.quantity } else { amount + min(step, halfway) }
     amounts = @best.quantities[..at] + [Quantity(target)]
-    book = wanting(@book, @lines, amounts)
-    outcome = budget.share(budget.left / 2, (edit share) => search.any_plan(book, edit share))
+    outcome = budget.share(budget.left / 2, (edit share) => @plan_for(amounts, edit share))
     match outcome.best {
       some(found) => @adopt(found, amounts, edit budget)
       none => if outcome.ending is :out_of_budget { return }

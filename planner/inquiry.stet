@@ -5,40 +5,12 @@
 // one does, and never gives a worse answer.
 
 import ../linear/budget { Budget, Spent }
-import ./answer { Answer }
-import ./book { Book, numbers_below }
+import ./book { numbers_below }
 import ./draft { Run }
 import ./free_circle { Worths }
-import ./jobs { CostSplit, Job }
+import ./jobs { Job }
+import ./question { Question }
 import ./search { Ending }
-import ./vetted { Vetted }
-
-// What I can fill, or what I lack. It always has an answer, and only swaps that for a better one.
-pub trait Question: Owned {
-  book(self) -> read Book
-  answer(self) -> read Answer
-
-  // About how much work it is to go through the question a few times.
-  sweep(self) -> Int
-
-  // The same question about each job.
-  split(self, all: [Job]) -> List<Self>
-
-  // The answer that the jobs' answers add up to, if this is their plan.
-  joined(self, split: CostSplit, answers: [Answer], take plan: Vetted) -> Answer
-
-  // Keeps the answer that these runs give, if it's better. Returns whether it fits in Ints.
-  offer(edit self, runs: [Run], worths: Frozen<Worths>) -> Bool
-
-  // Looks for an answer with smaller shortfalls, by means that suit a large book but prove nothing.
-  guess(edit self, edit budget: Budget)
-
-  // Searches for an answer with smaller shortfalls.
-  refine(edit self, edit budget: Budget) -> Ending
-
-  // Looks for a cheaper answer with the same shortfalls.
-  cheapen(edit self, edit budget: Budget) -> Ending
-}
 
 // The jobs' shortfalls don't depend on one another, so each is refined by itself. Their costs may,
 // since they can share a tool or some stock that's sold, so the question is cheapened as a whole.

@@ -15,8 +15,8 @@ import ./draft { Draft, Run, TooLarge }
 import ./free_circle { Worths }
 import ./greedy
 import ./guess
-import ./inquiry { Question }
 import ./jobs { CostSplit, Job }
+import ./question { Question, undercut }
 import ./rationing { Demand }
 import ./search { Ending }
 import ./straight
@@ -215,7 +215,7 @@ fn Lack.minimize(edit self, aim: Aim, edit budget: Budget) -> Ending {
     budget.spend(2 * @book.sweep())
     (book, finds) = @book_for(aim) else return :overflowed
     start = Draft.of(book, finds + @best.plan.draft.runs) catch TooLarge(_) { none }
-    search.improved(book, start.map(draft => Vetted { ..@best.plan, draft }), edit budget)
+    undercut(book, start.map(draft => Vetted { ..@best.plan, draft }), edit budget)
   } catch Spent(_) {
     return :out_of_budget
   }

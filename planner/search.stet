@@ -1,4 +1,5 @@
-// Finds the cheapest draft by branch and bound.
+// Searches a book for a plan, by branch and bound. It makes no first guess, and knows nothing of
+// jobs.
 //
 // A branch is the linear program with some more constraints. If its solution isn't a real plan, the
 // branch is split by a list of constraints that the solution breaks, and of which every real plan
@@ -13,17 +14,13 @@ import ../linear/budget { Budget, Spent }
 import ../linear/simplex { Tableau }
 import ../linear/sum { Sum, Term }
 import ../linear/whole { Whole, one, zero }
-import ./balance { Totals }
-import ./baseline { Baseline }
+import ./balance
 import ./book { Book, numbers_below }
 import ./deadlock
-import ./draft { Draft, Run, TooLarge }
+import ./draft { Draft, TooLarge }
 import ./free_circle { Worths }
-import ./guess
-import ./jobs
 import ./rounding
 import ./schedule { Group, Turn }
-import ./separately
 import ./vetted { Vetted, cheaper }
 
 pub type Ending =
@@ -37,7 +34,13 @@ pub fn overall(endings: [Ending]) -> Ending {
   if endings.has(:overflowed) { :overflowed } else { :finished }
 }
 
-pub data Outcome { best: Vetted?, ending: Ending, work_left: Int = 0, long_work: Int = 0 }
+pub type Goal = any_plan | cheapest_plan
+
+pub data Outcome {
+  best: Vetted?,
+  ending: Ending,
+  long_work: Int = 0,  // What putting long plans in order was charged.
+}
 
 data Branch {
   constraints: List<Frozen<Sum>>,
@@ -50,8 +53,8 @@ data SlowToOrder {}
 
 type Search {
   budget: Budget,
-  stops_at_first_plan: Bool = false,
-  best: Vetted? = none,
+  goal: Goal,
+  best: Vetted?,
   waiting: Heap<Branch> = Heap(),
   // Most books have no free circle. Then these clear every solution, and none needs a check.
   book_worths: Frozen<Worths>? = none,
@@ -63,62 +66,22 @@ type Search {
   long_circle: LongCircle? = none,       // The first that was too slow.
 }
 
-pub fn cheapest(book: Book, work: Int) -> Outcome {
-  Baseline { best, has_greedy_plan } = Baseline(book)
-  var search = Search { budget: Budget(work), best }
-  if not has_greedy_plan and search.plan_each_job(book) is some(ending) {
-    work_left = if ending is :out_of_budget { 0 } else { search.budget.left }
-    return Outcome { best: search.best, ending, work_left }
-  }
-
-  if search.budget.left > 0 and search.best is some(start) {
-    split = jobs.CostSplit(book)
-    if split.jobs.size > 1 {
-      return separately.cheapest(book, split, start, search.budget.left)
-    }
-  }
-
-  search.run(book)
-}
-
-// Searches on from a known plan, without making a guess.
-pub fn cheaper_than(book: Book, take start: Vetted, work: Int) -> Outcome {
-  var search = Search { budget: Budget(work), best: start }
-  search.run(book)
-}
-
-// Stops at the first plan that it finds. Unlike cheapest, it does nothing that it isn't charged
-// for.
-pub fn any_plan(book: Book, edit budget: Budget) -> Outcome fails Spent {
-  guessed =
-    budget.share(budget.left / 2, (edit share) => guess.greedily_or_by_auction(book, edit share))
-  best = guessed else return first_plan(book, edit budget)
-  Outcome { best, ending: :finished }
-}
-
-// Searches on from any known plan, and is charged for all that it does.
-pub fn improved(book: Book, take start: Vetted?, edit budget: Budget) -> Outcome fails Spent {
-  guessed = guess.greedily(book, edit budget)
-  var search = Search { budget, best: start }
-  search.keep_if_better(guessed)
-  outcome = search.run(book)
+// If it starts from a known plan, it returns that or a cheaper one.
+pub fn run(book: Book, goal: Goal, edit budget: Budget, start: Vetted? = none) -> Outcome {
+  var search = Search { budget, goal, best: start }
+  ending = search.ending_of(book)
   budget = search.budget
-  outcome
-}
 
-// The second search doesn't start from what the first one found. That depends on the budget, so a
-// larger budget could then give a worse plan.
-fn Search.run(edit self, book: Book) -> Outcome {
-  var second = copy self
-  ending = @ending_of(book)
-  is_settled = ending is :finished and (@best is none or not @stops_at_first_plan)
-  if @long_work > 0 and not is_settled {
-    second.budget = Budget(@long_work / 2)
+  // The second search doesn't start from what the first one found. That depends on the budget, so a
+  // larger budget could then give a worse plan.
+  is_settled = ending is :finished and (search.best is none or goal is :cheapest_plan)
+  if search.long_work > 0 and not is_settled {
+    var second = Search { budget: Budget(search.long_work / 2), goal, best: start }
     second.explore_regions(book) catch Spent(_) {}
-    @best = cheaper(@best.take(), second.best)
+    search.best = cheaper(search.best.take(), second.best)
   }
 
-  Outcome { best: @best, ending, work_left: @budget.left, long_work: @long_work }
+  Outcome { best: search.best, ending, long_work: search.long_work }
 }
 
 fn Search.ending_of(edit self, book: Book) -> Ending {
@@ -126,65 +89,6 @@ fn Search.ending_of(edit self, book: Book) -> Ending {
 
   has_overflowed = @oversized.any(cost => cost.is_below(Whole(@best?.draft.cost else return true)))
   if has_overflowed { :overflowed } else { :finished }
-}
-
-// Finds some plan for each job by itself, since a search of them all would meet one job's dead ends
-// again under every choice for the others. Returns an ending if there's no more to search for.
-fn Search.plan_each_job(edit self, book: Book) -> Ending? {
-  all = jobs.split(book)
-
-  // The auctions may do this much before they draw on the budget, so that a plain shortage needs
-  // none.
-  free_work = 1_000_000 + 5 * book.sweep()
-  var bidding = Budget(Int(@budget.left).saturating_add(free_work))
-  var runs = List<Run>(), unplanned = Deque<(Size, Int)>()
-  for at, job in all {
-    match mended_baseline(job.book, edit bidding) {
-      some(found) => runs.append(job.in_whole_book(found.draft.runs))
-      none => unplanned.push_back((at, 100 * job.book.sweep()))
-    }
-
-    if bidding.left == 0 { return :out_of_budget }
-  }
-
-  @budget = Budget(min(@budget.left, bidding.left))
-  if all.size == 1 and not unplanned.is_empty() { return none }
-
-  // The jobs take turns, so that one that never ends can't hide another that's impossible. A turn's
-  // length doesn't depend on the budget, or a larger budget could give a worse plan.
-  while unplanned.pop_front() is some((at, turn)) {
-    work = if unplanned.is_empty() { @budget.left } else { min(turn, @budget.left) }
-    is_last_turn = work == @budget.left
-    outcome = @budget.share(work, (edit share) => first_plan(all[at].book, edit share))
-    if outcome.best is some(found) {
-      runs.append(all[at].in_whole_book(found.draft.runs))
-      continue
-    }
-
-    match outcome.ending {
-      :finished => return :finished
-      :overflowed => return none
-      :out_of_budget if is_last_turn => return :out_of_budget
-      :out_of_budget => unplanned.push_back((at, 2 * turn))
-    }
-  }
-
-  @keep_if_better(baseline.vet(book, runs))
-  none
-}
-
-fn mended_baseline(book: Book, edit budget: Budget) -> Vetted? {
-  Baseline { best, has_greedy_plan } = Baseline(book)
-  if has_greedy_plan { return best }
-  runs = guess.auctioned_runs(book, edit budget) else return best
-  cheaper(best, baseline.vet(book, runs))
-}
-
-fn first_plan(book: Book, edit budget: Budget) -> Outcome {
-  var search = Search { budget, stops_at_first_plan: true }
-  outcome = search.run(book)
-  budget = search.budget
-  outcome
 }
 
 fn Search.keep_if_better(edit self, take candidate: Vetted?) {
@@ -195,7 +99,7 @@ fn Search.keep_if_better(edit self, take candidate: Vetted?) {
 // oversized plan is enough.
 fn Search.cost_to_beat(self) -> Whole? {
   if @best is some(best) {
-    return if @stops_at_first_plan { zero } else { Whole(best.draft.cost) }
+    return if @goal is :any_plan { zero } else { Whole(best.draft.cost) }
   }
 
   if @oversized.is_empty() { none } else { balance.too_much() }

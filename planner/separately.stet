@@ -1,12 +1,70 @@
-// Searches for each job's cheapest plan by itself, so that a small job isn't lost in a large order.
-//
-// A job's search starts from the same plan each time, and a larger budget never offers it less
-// work. So a larger budget never gives a worse plan.
+// Plans each job by itself, so that a small job isn't lost in a large order.
 
+import ../linear/budget { Budget }
+import ./baseline { Baseline }
 import ./book { Book, numbers_below }
+import ./draft { Run }
+import ./guess
 import ./jobs { CostSplit }
 import ./search { Ending, Outcome }
-import ./vetted { Vetted }
+import ./vetted { Vetted, cheaper }
+
+pub type AnyPlan =
+  | found(List<Run>)
+  | impossible
+  | out_of_budget
+  | undecided  // It's left to a search of the whole book.
+
+// A search of all the jobs at once would meet one job's dead ends again under every choice for the
+// others.
+pub fn find_any_plan(book: Book, edit budget: Budget) -> AnyPlan {
+  all = jobs.split(book)
+
+  // The auctions may do this much before they draw on the budget, so that an easy shortage needs
+  // none.
+  free_work = 1_000_000 + 5 * book.sweep()
+  var bidding = Budget(Int(budget.left).saturating_add(free_work))
+  var runs = List<Run>(), unplanned = Deque<(Size, Int)>()
+  for at, job in all {
+    match mended_baseline(job.book, edit bidding) {
+      some(found) => runs.append(job.in_whole_book(found.draft.runs))
+      none => unplanned.push_back((at, 100 * job.book.sweep()))
+    }
+
+    budget = Budget(min(budget.left, bidding.left))
+    if bidding.left == 0 { return :out_of_budget }
+  }
+
+  if all.size == 1 and not unplanned.is_empty() { return :undecided }
+
+  // The jobs take turns, so that one that never ends can't hide another that's impossible. A turn's
+  // length doesn't depend on the budget, or a larger budget could give a worse plan.
+  while unplanned.pop_front() is some((at, turn)) {
+    work = if unplanned.is_empty() { budget.left } else { min(turn, budget.left) }
+    is_last_turn = work == budget.left
+    outcome = budget.share(work, (edit share) => search.run(all[at].book, :any_plan, edit share))
+    if outcome.best is some(found) {
+      runs.append(all[at].in_whole_book(found.draft.runs))
+      continue
+    }
+
+    match outcome.ending {
+      :finished => return :impossible
+      :overflowed => return :undecided
+      :out_of_budget if is_last_turn => return :out_of_budget
+      :out_of_budget => unplanned.push_back((at, 2 * turn))
+    }
+  }
+
+  :found(runs)
+}
+
+fn mended_baseline(book: Book, edit budget: Budget) -> Vetted? {
+  Baseline { best, has_greedy_plan } = Baseline(book)
+  if has_greedy_plan { return best }
+  runs = guess.auctioned_runs(book, edit budget) else return best
+  cheaper(best, baseline.vet(book, runs))
+}
 
 // Every job is offered the first of these before any gets the second, and so on.
 const quick_tries = [10_000, 100_000, 1_000_000]
@@ -16,16 +74,17 @@ data Part {
   start: Vetted,
   best: Vetted,
   ending: Ending = :out_of_budget,
-  paid: Int = 0,
+  paid: Int = 0,  // The most that one of its searches was charged for long plans.
 }
 
-pub fn cheapest(book: Book, split: CostSplit, start: Vetted, work: Int) -> Outcome {
-  var parts = List<Part>(), left = work
+// A job's search starts from the same plan each time, and a larger budget never offers it less
+// work. So a larger budget never gives a worse plan.
+pub fn cheapen(book: Book, split: CostSplit, start: Vetted, edit budget: Budget) -> Outcome {
+  all = split.jobs
+  var parts = List<Part>()
   for at, plan in split.plan_of_each(book, start) {
-    parts.push(Part { sweep: split.jobs[at].book.sweep(), start: plan, best: plan })
-    if plan.draft.cost == 0 or split.jobs[at].book.recipes.is_empty() {
-      parts[at].ending = :finished
-    }
+    parts.push(Part { sweep: all[at].book.sweep(), start: plan, best: plan })
+    if plan.draft.cost == 0 or all[at].book.recipes.is_empty() { parts[at].ending = :finished }
   }
 
   // The dearest go first, in case there isn't enough for them all.
@@ -33,9 +92,10 @@ pub fn cheapest(book: Book, split: CostSplit, start: Vetted, work: Int) -> Outco
     open = open_parts(parts).sorted_by(at => -Int(parts[at].best.draft.cost))
     if open.size == 1 { break }
     for at in open {
-      if 5 * parts[at].sweep <= most {
-        left -= parts[at].search(split.jobs[at].book, min(most, left))
-      }
+      if most < 5 * parts[at].sweep { continue }
+      budget.share(min(most, budget.left), (edit share) => {
+        parts[at].search(all[at].book, edit share)
+      })
     }
   }
 
@@ -44,30 +104,30 @@ pub fn cheapest(book: Book, split: CostSplit, start: Vetted, work: Int) -> Outco
     open = open_parts(parts).sorted_by(at => parts[at].sweep)
     var total = open.sum(at => parts[at].sweep)
     for done, at in open {
-      offered = jobs.portion(left, parts[at].sweep, total, open.size - done)
-      left -= parts[at].search(split.jobs[at].book, offered)
+      offered = jobs.portion(budget.left, parts[at].sweep, total, open.size - done)
+      budget.share(offered, (edit share) => parts[at].search(all[at].book, edit share))
       total -= parts[at].sweep
     }
   }
 
-  best = split.joined(book, parts.map(part => part.best))
+  // Like a single search that runs out, it then leaves nothing for the caller.
   ending = search.overall(parts.map(part => part.ending))
-  Outcome { best, ending, work_left: if ending is :out_of_budget { 0 } else { left } }
+  if ending is :out_of_budget { budget = Budget(0) }
+  Outcome { best: split.joined(book, parts.map(part => part.best)), ending }
 }
 
 fn open_parts(parts: [Part]) -> List<Size> {
   numbers_below(parts.size).filter(at => parts[at].ending is :out_of_budget)
 }
 
-// Returns how much of the work it used. A long plan's steps are only paid for once, or starting
-// again would put it out of reach.
-fn Part.search(edit self, book: Book, work: Int) -> Int {
-  if work == 0 { return 0 }
+// A long plan's steps are only paid for once, or starting again would put it out of reach.
+fn Part.search(edit self, book: Book, edit budget: Budget) {
+  if budget.left == 0 { return }
 
-  outcome = search.cheaper_than(book, @start, work + @paid)
+  budget = Budget(budget.left + @paid)
+  outcome = search.run(book, :cheapest_plan, edit budget, start: @start)
   @paid = max(@paid, outcome.long_work)
   found = outcome.best else panic("it started from a plan")
   if found.draft.cost < @best.draft.cost { @best = found }
   @ending = outcome.ending
-  work - outcome.work_left
 }

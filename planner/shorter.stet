@@ -67,7 +67,12 @@ fn Search.long_when_rounded(edit self, book: Book, tableau: Tableau) -> LongCirc
 // A group that was slow to put in order, each recipe's batches, and what was held before it.
 data LongCircle { group: Group, batches: List<Whole>, held: List<Whole> }
 
-fn LongCircle.new(book: Book, group: Group, take totals: Totals, earlier: [Turn]) -> LongCircle {
+fn LongCircle.new(
+  book: Book,
+  group: Group,
+  take totals: balance.Totals,
+  earlier: [Turn],
+) -> LongCircle {
   for turn in earlier { schedule.step_forward(book, edit totals.held, turn) }
   LongCircle { group, batches: totals.batches, held: totals.held }
 }

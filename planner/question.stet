@@ -1,0 +1,45 @@
+// What `fill` and `lack` have in common.
+
+import ../linear/budget { Budget, Spent }
+import ./answer { Answer }
+import ./book { Book }
+import ./draft { Run }
+import ./free_circle { Worths }
+import ./guess
+import ./jobs { CostSplit, Job }
+import ./search { Ending, Outcome }
+import ./vetted { Vetted, cheaper }
+
+// What I can fill, or what I lack. It always has an answer, and only swaps that for a better one.
+pub trait Question: Owned {
+  book(self) -> read Book
+  answer(self) -> read Answer
+
+  // About how much work it is to go through the question a few times.
+  sweep(self) -> Int
+
+  // The same question about each job.
+  split(self, all: [Job]) -> List<Self>
+
+  // The answer that the jobs' answers add up to, if this is their plan.
+  joined(self, split: CostSplit, answers: [Answer], take plan: Vetted) -> Answer
+
+  // Keeps the answer that these runs give, if it's better. Returns whether it fits in Ints.
+  offer(edit self, runs: [Run], worths: Frozen<Worths>) -> Bool
+
+  // Looks for an answer with smaller shortfalls, by means that suit a large book but prove nothing.
+  guess(edit self, edit budget: Budget)
+
+  // Searches for an answer with smaller shortfalls.
+  refine(edit self, edit budget: Budget) -> Ending
+
+  // Looks for a cheaper answer with the same shortfalls.
+  cheapen(edit self, edit budget: Budget) -> Ending
+}
+
+// Searches for a plan that beats a question's own. That one may have been made with no heed to
+// cost, so the greedy plan is tried first.
+pub fn undercut(book: Book, take own: Vetted?, edit budget: Budget) -> Outcome fails Spent {
+  start = cheaper(own, guess.greedily(book, edit budget))
+  search.run(book, :cheapest_plan, edit budget, start)
+}
