@@ -1,5 +1,4 @@
-// Searches a book for a plan, by branch and bound. It makes no first guess, and knows nothing of
-// jobs.
+// Searches a book for a plan, by branch and bound.
 //
 // A branch is the linear program with some more constraints. If its solution isn't a real plan, the
 // branch is split by a list of constraints that the solution breaks, and of which every real plan
@@ -14,7 +13,7 @@ import ../linear/budget { Budget, Spent }
 import ../linear/simplex { Tableau }
 import ../linear/sum { Sum, Term }
 import ../linear/whole { Whole, one, zero }
-import ./balance
+import ./balance { Totals }
 import ./book { Book, numbers_below }
 import ./deadlock
 import ./draft { Draft, TooLarge }
@@ -51,24 +50,37 @@ data Branch {
 
 data SlowToOrder {}
 
+// A group that was slow to put in order, each recipe's batches, and what was held before it.
+data LongCircle { group: Group, batches: List<Whole>, held: List<Whole> }
+
+fn LongCircle.new(book: Book, group: Group, take totals: Totals, earlier: [Turn]) -> LongCircle {
+  for turn in earlier { schedule.step_forward(book, edit totals.held, turn) }
+  LongCircle { group, batches: totals.batches, held: totals.held }
+}
+
+// What a search has found so far.
 type Search {
   budget: Budget,
   goal: Goal,
   best: Vetted?,
-  waiting: Heap<Branch> = Heap(),
   // Most books have no free circle. Then these clear every solution, and none needs a check.
   book_worths: Frozen<Worths>? = none,
+  oversized: List<Whole> = [],  // The costs of the plans that don't fit in Ints.
+  short_work: Int,              // A plan is long if it takes this much to put in order.
+  long_work: Int = 0,           // What long plans have been charged.
+}
+
+// The branches that grow from one root.
+type Tree {
+  patience: Int,  // The most that putting some batches in order may take.
+  waiting: Heap<Branch> = Heap(),
   next_rounding: Int = Int.max_value(),  // How much of the budget will be left by then.
-  oversized: List<Whole> = [],           // The costs of the plans that don't fit in Ints.
-  short_work: Int = 0,                   // A plan is long if it takes this much to put in order.
-  long_work: Int = 0,                    // What long plans have been charged.
-  patience: Int = Int.max_value(),       // The most that one may take. It's lower in a region.
   long_circle: LongCircle? = none,       // The first that was too slow.
 }
 
 // If it starts from a known plan, it returns that or a cheaper one.
 pub fn run(book: Book, goal: Goal, edit budget: Budget, start: Vetted? = none) -> Outcome {
-  var search = Search { budget, goal, best: start }
+  var search = Search(book, goal, start, budget)
   ending = search.ending_of(book)
   budget = search.budget
 
@@ -76,12 +88,15 @@ pub fn run(book: Book, goal: Goal, edit budget: Budget, start: Vetted? = none) -
   // larger budget could then give a worse plan.
   is_settled = ending is :finished and (search.best is none or goal is :cheapest_plan)
   if search.long_work > 0 and not is_settled {
-    var second = Search { budget: Budget(search.long_work / 2), goal, best: start }
-    second.explore_regions(book) catch Spent(_) {}
-    search.best = cheaper(search.best.take(), second.best)
+    shorter = shorter_plan(book, goal, start, Budget(search.long_work / 2))
+    search.best = cheaper(search.best.take(), shorter)
   }
 
   Outcome { best: search.best, ending, long_work: search.long_work }
+}
+
+fn Search.new(book: Book, goal: Goal, take best: Vetted?, budget: Budget) -> Search {
+  Search { budget, goal, best, short_work: 50 * book.sweep() }
 }
 
 fn Search.ending_of(edit self, book: Book) -> Ending {
@@ -109,19 +124,21 @@ fn Search.can_improve(self, bound: Whole) -> Bool {
   bound.is_below(@cost_to_beat() else return true)
 }
 
+fn Tree.postpone(edit self, take branch: Branch) { @waiting.push(branch, is_sooner) }
+
 fn is_sooner(a: Branch, b: Branch) -> Bool {
   if a.is_slow != b.is_slow { b.is_slow } else { a.bound.is_below(b.bound) }
 }
 
 fn Search.explore(edit self, book: Book) {
-  @branch_from(book, @root(book) else return, Int.max_value())
+  root = @root(book) else return
+  _ = @branch_from(book, root, patience: Int.max_value(), work: Int.max_value())
 }
 
 // The whole book's program, solved. Returns none if it can't beat the best plan.
 fn Search.root(edit self, book: Book) -> Tableau? {
   if not @can_improve(zero) { return none }
 
-  @short_work = 50 * book.sweep()
   if free_circle.find(book, numbers_below(book.recipes.size), edit @budget) is :cleared(worths) {
     @book_worths = worths
   }
@@ -130,27 +147,30 @@ fn Search.root(edit self, book: Book) -> Tableau? {
   if root.solve(@cost_to_beat(), edit @budget) { root } else { none }
 }
 
-// It starts no more branches once it has done this much work.
-fn Search.branch_from(edit self, book: Book, root: Tableau, work: Int) {
+// It starts no more branches once it has done this much work, and returns what's left of the tree.
+fn Search.branch_from(edit self, book: Book, root: Tableau, patience: Int, work: Int) -> Tree {
   last = @budget.left - work
-  @waiting.push(Branch { constraints: [], bound: root.bound() }, is_sooner)
-  while @budget.left >= last and @waiting.pop(is_sooner) is some(branch) {
-    if @can_improve(branch.bound) { @dive(book, root, branch) }
+  var tree = Tree { patience }
+  tree.postpone(Branch { constraints: [], bound: root.bound() })
+  while @budget.left >= last and tree.waiting.pop(is_sooner) is some(branch) {
+    if @can_improve(branch.bound) { @dive(book, edit tree, root, branch) }
   }
+
+  tree
 }
 
 // Follows the first choice of each split, and leaves the others waiting.
-fn Search.dive(edit self, book: Book, take tableau: Tableau, branch: Branch) {
+fn Search.dive(edit self, book: Book, edit tree: Tree, take tableau: Tableau, branch: Branch) {
   var constraints = branch.constraints
   for constraint in constraints { tableau.add(constraint.value, edit @budget) }
   for _ in 0..balance.variable_count(book) + 1 {
     if not tableau.solve(@cost_to_beat(), edit @budget) { return }
-    choices = @split(book, tableau, branch.is_slow) catch e {
+    choices = @split(book, edit tree, tableau, branch.is_slow) catch e {
       match e {
         TooLarge(_) => @split_oversized(book, tableau)
         SlowToOrder(_) => {
-          @try_rounding(book, tableau)
-          @waiting.push(Branch { constraints, bound: tableau.bound(), is_slow: true }, is_sooner)
+          @try_rounding(book, edit tree, tableau)
+          tree.postpone(Branch { constraints, bound: tableau.bound(), is_slow: true })
           return
         }
         Spent(spent) => fail spent
@@ -158,17 +178,23 @@ fn Search.dive(edit self, book: Book, take tableau: Tableau, branch: Branch) {
     }
 
     first = choices.first() else return
-    @try_rounding(book, tableau)
-    @postpone_others(constraints, choices, tableau.bound())
+    @try_rounding(book, edit tree, tableau)
+    @postpone_others(edit tree, constraints, choices, tableau.bound())
     tableau.add(first, edit @budget)
     constraints.push(Frozen.of(first))
   }
 
-  @waiting.push(Branch { constraints, bound: tableau.bound() }, is_sooner)
+  tree.postpone(Branch { constraints, bound: tableau.bound() })
 }
 
 // Returns no choices if the solution is a plan.
-fn Search.split(edit self, book: Book, tableau: Tableau, is_patient: Bool) -> List<Sum> {
+fn Search.split(
+  edit self,
+  book: Book,
+  edit tree: Tree,
+  tableau: Tableau,
+  is_patient: Bool,
+) -> List<Sum> {
   worths = @book_worths
     else match free_circle.find(book, balance.used_recipes(book, tableau), edit @budget) {
       :circle(recipes) => return recipes.map(recipe => sum.at_most(recipe, zero))
@@ -177,7 +203,7 @@ fn Search.split(edit self, book: Book, tableau: Tableau, is_patient: Bool) -> Li
 
   deadlock.tool_split(book, tableau, edit @budget)
     else fraction_split(book, tableau)
-    else @try_solution(book, tableau, worths, is_patient)
+    else @try_solution(book, edit tree, tableau, worths, is_patient)
 }
 
 // Sets aside a plan that doesn't fit in Ints, and keeps the rest of its branch. If only the cost is
@@ -191,6 +217,7 @@ fn Search.split_oversized(edit self, book: Book, tableau: Tableau) -> List<Sum> 
 // Each choice is given the opposites of those before it, so that no plan is searched for twice.
 fn Search.postpone_others(
   edit self,
+  edit tree: Tree,
   take constraints: List<Frozen<Sum>>,
   choices: [Sum],
   bound: Whole,
@@ -199,7 +226,7 @@ fn Search.postpone_others(
     @budget.spend(constraints.size + choices[at].work())
     opposite = choices[at - 1].opposite()
     if opposite != choices[at] { constraints.push(Frozen.of(opposite)) }
-    @waiting.push(Branch { constraints: constraints + [Frozen.of(choices[at])], bound }, is_sooner)
+    tree.postpone(Branch { constraints: constraints + [Frozen.of(choices[at])], bound })
   }
 }
 
@@ -225,21 +252,22 @@ fn fraction_split(book: Book, tableau: Tableau) -> List<Sum>? {
 }
 
 // Rounding goes through the whole book, so it's given only a share of the work.
-fn Search.try_rounding(edit self, book: Book, tableau: Tableau) {
+fn Search.try_rounding(edit self, book: Book, edit tree: Tree, tableau: Tableau) {
   before = @budget.left
-  if before > @next_rounding { return }
+  if before > tree.next_rounding { return }
   {
-    runs = @order(@patience, (edit share) => rounding.runs(book, tableau, edit share))
+    runs = @order(tree.patience, (edit share) => rounding.runs(book, tableau, edit share))
     @keep_if_better(Vetted.of(book, runs, edit @budget))
   } catch TooLarge(_) | SlowToOrder(_) {}
 
-  @next_rounding = @budget.left - 8 * (before - @budget.left)
+  tree.next_rounding = @budget.left - 8 * (before - @budget.left)
 }
 
 // Turns a solution in whole numbers into a plan, or returns the split that rules it out.
 fn Search.try_solution(
   edit self,
   book: Book,
+  edit tree: Tree,
   tableau: Tableau,
   worths: Frozen<Worths>,
   is_patient: Bool,
@@ -251,13 +279,14 @@ fn Search.try_solution(
   for group in schedule.groups(book, balance.used_recipes(book, tableau)) {
     choices = @order_group(
       book,
+      tree,
       group,
       totals.batches,
       edit held,
       edit turns,
       is_patient,
     ) catch SlowToOrder(slow) {
-      if @long_circle is none { @long_circle = LongCircle(book, group, totals, turns) }
+      if tree.long_circle is none { tree.long_circle = LongCircle(book, group, totals, turns) }
       fail slow
     }
 
@@ -273,13 +302,14 @@ fn Search.try_solution(
 fn Search.order_group(
   edit self,
   book: Book,
+  tree: Tree,
   group: Group,
   batches: [Whole],
   edit held: [Whole],
   edit turns: List<Turn>,
   is_patient: Bool,
 ) -> List<Sum>? {
-  eager = @order(@patience, (edit share) => {
+  eager = @order(tree.patience, (edit share) => {
     schedule.eager_order(book, group, batches, edit held, edit share)
   })
 
@@ -290,7 +320,7 @@ fn Search.order_group(
 
   if deadlock.split(book, group, batches, held, edit @budget) is some(choices) { return choices }
 
-  ordering = @order(if is_patient { @patience } else { @short_work }, (edit share) => {
+  ordering = @order(if is_patient { tree.patience } else { @short_work }, (edit share) => {
     schedule.any_order(book, group, batches, edit held, edit share)
   })
 

@@ -19,6 +19,12 @@ type RegionKind = new | repeated | cut_to_fit
 // Among equals the narrowest goes first, so that one plan gets around all of the slow circles.
 fn is_next(a: Region, b: Region) -> Bool { (a.delays, b.limits.size) < (b.delays, a.limits.size) }
 
+fn shorter_plan(book: Book, goal: Goal, start: Vetted?, budget: Budget) -> Vetted? {
+  var search = Search(book, goal, start, budget)
+  search.explore_regions(book) catch Spent(_) {}
+  search.best
+}
+
 fn Search.explore_regions(edit self, book: Book) {
   root = @root(book) else return
   var regions = Heap.of([Region { patience: @short_work }], is_next)
@@ -27,10 +33,9 @@ fn Search.explore_regions(edit self, book: Book) {
     for limit in region.limits { tableau.add(limit.value, edit @budget) }
     if not tableau.solve(@cost_to_beat(), edit @budget) { continue }
 
-    (@patience, @long_circle, @waiting) = (region.patience, none, Heap())
-    @next_rounding = Int.max_value()
-    @branch_from(book, tableau, region.patience.saturating_add(10 * @short_work))
-    if @waiting.peek() is none { continue }
+    work = region.patience.saturating_add(10 * @short_work)
+    var tree = @branch_from(book, tableau, region.patience, work)
+    if tree.waiting.peek() is none { continue }
 
     if region.kind is not :cut_to_fit {
       patience = region.patience.saturating_mul(4)
@@ -40,19 +45,20 @@ fn Search.explore_regions(edit self, book: Book) {
       )
     }
 
-    long = @long_circle.take() else @long_when_rounded(book, tableau) else continue
+    long =
+      tree.long_circle.take() else @long_when_rounded(book, tableau, region.patience) else continue
     for narrower in region.around(book, long, edit @budget) { regions.push(narrower, is_next) }
   }
 }
 
 // In a large book, the search may never get down to whole numbers.
-fn Search.long_when_rounded(edit self, book: Book, tableau: Tableau) -> LongCircle? {
+fn Search.long_when_rounded(edit self, book: Book, tableau: Tableau, patience: Int) -> LongCircle? {
   @budget.spend(book.sweep())
   totals = balance.totals(book, tableau)
 
   var held = copy totals.held, turns = List<Turn>()
   for group in schedule.groups(book, balance.used_recipes(book, tableau)) {
-    order = @order(@patience, (edit share) => {
+    order = @order(patience, (edit share) => {
       schedule.borrowing_order(book, group, totals.batches, edit held, edit share)
     }) catch SlowToOrder(_) | TooLarge(_) {
       return LongCircle(book, group, totals, turns)
@@ -62,19 +68,6 @@ fn Search.long_when_rounded(edit self, book: Book, tableau: Tableau) -> LongCirc
   }
 
   none
-}
-
-// A group that was slow to put in order, each recipe's batches, and what was held before it.
-data LongCircle { group: Group, batches: List<Whole>, held: List<Whole> }
-
-fn LongCircle.new(
-  book: Book,
-  group: Group,
-  take totals: balance.Totals,
-  earlier: [Turn],
-) -> LongCircle {
-  for turn in earlier { schedule.step_forward(book, edit totals.held, turn) }
-  LongCircle { group, batches: totals.batches, held: totals.held }
 }
 
 // The regions that do without one of the circle's recipes, or else go around it less often.
