@@ -50,7 +50,7 @@ fn pursue<Q: Question>(take question: Q, edit budget: Budget) -> (Answer, Bool) 
 
   first_round = 5 * question.sweep()
   var whole = Inquiry(question, first_round, spare_work)
-  while whole.cheapened is :out_of_budget and whole.next_round <= budget.left {
+  while whole.cheapened is :open and whole.next_round <= budget.left {
     whole.run_round(edit budget)
   }
 
@@ -82,7 +82,7 @@ fn pursue_each<Q: Question>(question: Q, split: CostSplit, edit budget: Budget) 
     cost += Int(inquiry.question.answer().plan.draft.cost) - answers[job].plan.draft.cost
     if cost > Int.max_value() { return :too_large(joined(question, split, answers)) }
     answers[job] = inquiry.question.answer()
-    if inquiry.cheapened is :out_of_budget { rota.add(slot_of(job, inquiry)) }
+    if inquiry.cheapened is :open { rota.add(slot_of(job, inquiry)) }
   }
 
   :answered(joined(question, split, answers), inquiries.all(inquiry => inquiry.is_finished()))
@@ -108,7 +108,7 @@ fn slot_of<Q: Question>(job: Size, inquiry: Inquiry<Q>) -> Slot {
     job,
     work: inquiry.next_round,
     cost: inquiry.question.answer().plan.draft.cost,
-    is_refined: inquiry.refined is not :out_of_budget,
+    is_refined: inquiry.refined is not :open,
   }
 }
 

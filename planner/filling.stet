@@ -13,9 +13,10 @@ import ./draft { Draft, Run, TooLarge }
 import ./free_circle { Worths }
 import ./guess
 import ./jobs { CostSplit, Job }
+import ./progress { Progress }
 import ./question { Question, undercut }
 import ./rationing { Demand }
-import ./search { Ending, Outcome }
+import ./search { Outcome }
 import ./straight
 import ./terms { Cost, Order, Quantity }
 import ./tracing
@@ -130,7 +131,7 @@ pub Filling is Question {
     @retrace(before)
   }
 
-  fn refine(edit self, edit budget: Budget) -> Ending {
+  fn refine(edit self, edit budget: Budget) -> Progress {
     before = copy @best.quantities
     budget.share(budget.left / 2, (edit share) => {
       @plan_ideal(edit share) catch Spent(_) {}
@@ -141,20 +142,24 @@ pub Filling is Question {
     }
 
     @retrace(before)
-    if numbers_below(@lines.size).any(at => @might_rise(at)) { return :out_of_budget }
+    if numbers_below(@lines.size).any(at => @might_rise(at)) { return :open }
     if @ceilings.any(ceiling => ceiling.is_for_size) { :overflowed } else { :finished }
   }
 
-  fn cheapen(edit self, edit budget: Budget) -> Ending {
+  fn cheapen(edit self, edit budget: Budget) -> Progress {
     book = wanting(@book, @lines, @best.quantities)
-    outcome = undercut(book, @best.plan, edit budget) catch Spent(_) { return :out_of_budget }
+    outcome = undercut(book, @best.plan, edit budget) catch Spent(_) { return :open }
 
     found = outcome.best else panic("it started from a plan")
     _ = @keep_if_better(found.draft.runs, found.worths)
 
     // The plan may have a total that leaves no room to buy what the lines get.
     is_lost = found.draft.cost < @best.plan.draft.cost
-    if outcome.ending is :finished and is_lost { :overflowed } else { outcome.ending }
+    if outcome.ending is :finished and is_lost {
+      :overflowed
+    } else {
+      Progress.after(outcome.ending)
+    }
   }
 }
 

@@ -9,8 +9,8 @@ import ./book { numbers_below }
 import ./draft { Run }
 import ./free_circle { Worths }
 import ./jobs { Job }
+import ./progress { Progress }
 import ./question { Question }
-import ./search { Ending }
 
 // The jobs' shortfalls don't depend on one another, so each is refined by itself. Their costs may,
 // since they can share a tool or some stock that's sold, so the question is cheapened as a whole.
@@ -18,8 +18,8 @@ pub type Inquiry<Q: Question> {
   pub readonly question: Q,
   pub readonly sweep: Int,
   pub readonly next_round: Int,
-  pub readonly refined: Ending = :out_of_budget,
-  pub readonly cheapened: Ending = :out_of_budget,
+  pub readonly refined: Progress = :open,
+  pub readonly cheapened: Progress = :open,
   first_round: Int,
   spare_work: Int,  // What the first guesses may do between them, beyond what their sizes allow.
   all: List<Job> = [],
@@ -55,11 +55,7 @@ pub fn Inquiry.run_round(edit self, edit budget: Budget) {
 
   work = replace(edit @next_round, @next_round.saturating_mul(2))
   budget.share(work, (edit round) => {
-    if @refined is :out_of_budget {
-      @refine(edit round)
-    } else {
-      @cheapened = @question.cheapen(edit round)
-    }
+    if @refined is :open { @refine(edit round) } else { @cheapened = @question.cheapen(edit round) }
   })
 }
 
@@ -73,7 +69,7 @@ fn Inquiry.refine(edit self, edit round: Budget) {
     match round.share(portion, (edit share) => take_turn(edit @parts[job], edit share)) {
       :finished => {}
       :overflowed => @has_overflowed = true
-      :out_of_budget => still_open.push(job)
+      :open => still_open.push(job)
     }
   }
 
@@ -81,7 +77,7 @@ fn Inquiry.refine(edit self, edit round: Budget) {
   @sum_up()
 
   // It may never finish, and its plan shouldn't be dear on that account.
-  if @refined is :out_of_budget {
+  if @refined is :open {
     _ = round.share(min(for_cost, round.left), (edit share) => @question.cheapen(edit share))
   }
 }
@@ -119,9 +115,9 @@ fn Inquiry.gather(edit self) -> Bool {
 const shortest_turn = 20
 const longest_guess = 500
 
-fn take_turn<Q: Question>(edit part: Q, edit budget: Budget) -> Ending {
+fn take_turn<Q: Question>(edit part: Q, edit budget: Budget) -> Progress {
   if part.answer().is_complete() { return :finished }
-  if budget.left < shortest_turn * part.sweep() { return :out_of_budget }
+  if budget.left < shortest_turn * part.sweep() { return :open }
   if budget.left <= longest_guess * part.sweep() { part.guess(edit budget) }
   part.refine(edit budget)
 }

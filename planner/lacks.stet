@@ -16,9 +16,9 @@ import ./free_circle { Worths }
 import ./greedy
 import ./guess
 import ./jobs { CostSplit, Job }
+import ./progress { Progress }
 import ./question { Question, undercut }
 import ./rationing { Demand }
-import ./search { Ending }
 import ./straight
 import ./terms { Cost, Effort, Quantity, Request }
 import ./vetted { Vetted }
@@ -29,8 +29,13 @@ type Aim = unfindable | effort | cost
 // What one unit on the list counts against, and for how much.
 data Toll { aim: Aim, each: Effort }
 
-// There's a toll for each item, and an ending for the search for each shortfall.
-pub type Lack { book: Book, tolls: List<Toll>, endings: List<Ending>, best: Answer }
+pub type Lack {
+  book: Book,
+  tolls: List<Toll>,  // There's one for each item.
+  best: Answer,
+  unfindable_search: Progress = :open,
+  effort_search: Progress = :open,
+}
 
 // The book has to include the recipes that the stock can't start.
 pub fn Lack.new(take book: Book, request: Request, findable: Map<Text, Effort>) -> Lack {
@@ -51,7 +56,7 @@ fn Lack.of(take book: Book, take tolls: List<Toll>) -> Lack {
     panic("lacking every want always works")
   }
 
-  Lack { book, tolls, endings: [:out_of_budget, :out_of_budget], best }
+  Lack { book, tolls, best }
 }
 
 pub Lack is Question {
@@ -91,21 +96,21 @@ pub Lack is Question {
     @replan(@list(), edit budget) catch _ {}
   }
 
-  fn refine(edit self, edit budget: Budget) -> Ending {
+  fn refine(edit self, edit budget: Budget) -> Progress {
     budget.share(budget.left / 3, (edit share) => {
       @shorten(edit share) catch _ {}
     })
 
-    if @endings[0] is :out_of_budget {
-      @endings[0] =
+    if @unfindable_search is :open {
+      @unfindable_search =
         budget.share(budget.left / 2, (edit share) => @minimize(:unfindable, edit share))
     }
 
-    if @endings[1] is :out_of_budget { @endings[1] = @minimize(:effort, edit budget) }
-    search.overall(@endings)
+    if @effort_search is :open { @effort_search = @minimize(:effort, edit budget) }
+    Progress.of_all([@unfindable_search, @effort_search])
   }
 
-  fn cheapen(edit self, edit budget: Budget) -> Ending { @minimize(:cost, edit budget) }
+  fn cheapen(edit self, edit budget: Budget) -> Progress { @minimize(:cost, edit budget) }
 }
 
 fn Lack.reached(self, aim: Aim) -> Whole {
@@ -208,7 +213,7 @@ fn Lack.consider(edit self, runs: [Run], edit budget: Budget) {
   _ = @keep_if_better(runs, worths)
 }
 
-fn Lack.minimize(edit self, aim: Aim, edit budget: Budget) -> Ending {
+fn Lack.minimize(edit self, aim: Aim, edit budget: Budget) -> Progress {
   if @reached(aim) == zero { return :finished }
 
   outcome = {
@@ -217,16 +222,21 @@ fn Lack.minimize(edit self, aim: Aim, edit budget: Budget) -> Ending {
     start = Draft.of(book, finds + @best.plan.draft.runs) catch TooLarge(_) { none }
     undercut(book, start.map(draft => Vetted { ..@best.plan, draft }), edit budget)
   } catch Spent(_) {
-    return :out_of_budget
+    return :open
   }
 
   found = outcome.best
-    else return if outcome.ending is :finished { :overflowed } else { outcome.ending }
+    else return if outcome.ending is :finished {
+      :overflowed
+    } else {
+      Progress.after(outcome.ending)
+    }
+
   _ = @keep_if_better(found.draft.runs.filter(run => run.recipe < @book.recipes.size), found.worths)
 
   // The plan may fit in Ints at the aim's costs, but not at the real ones.
   is_lost = Whole(found.draft.cost).is_below(@reached(aim))
-  if outcome.ending is :finished and is_lost { :overflowed } else { outcome.ending }
+  if outcome.ending is :finished and is_lost { :overflowed } else { Progress.after(outcome.ending) }
 }
 
 // The book in which a plan's cost is the aim, and the runs that find the best answer's list in it.
@@ -270,7 +280,8 @@ fn Lack.priced(self, price_of: fn(Toll, Item) -> Cost?) -> Book {
 fn Lack.keep_if_better(edit self, runs: [Run], worths: Frozen<Worths>) -> Bool {
   found = with_list(@book, @tolls, runs, worths) catch TooLarge(_) { return false }
   if found.is_better_than(@best) {
-    if found.first_difference(@best) == 0 { @endings[1] = :out_of_budget }
+    // The least effort was only known for as many units that can't be found as there were.
+    if found.shortfalls[Int(Aim.unfindable)] != @reached(:unfindable) { @effort_search = :open }
     @best = found
   }
 

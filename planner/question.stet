@@ -7,7 +7,8 @@ import ./draft { Run }
 import ./free_circle { Worths }
 import ./guess
 import ./jobs { CostSplit, Job }
-import ./search { Ending, Outcome }
+import ./progress { Progress }
+import ./search { Outcome }
 import ./vetted { Vetted, cheaper }
 
 // What I can fill, or what I lack. It always has an answer, and only swaps that for a better one.
@@ -31,10 +32,10 @@ pub trait Question: Owned {
   guess(edit self, edit budget: Budget)
 
   // Searches for an answer with smaller shortfalls.
-  refine(edit self, edit budget: Budget) -> Ending
+  refine(edit self, edit budget: Budget) -> Progress
 
   // Looks for a cheaper answer with the same shortfalls.
-  cheapen(edit self, edit budget: Budget) -> Ending
+  cheapen(edit self, edit budget: Budget) -> Progress
 }
 
 // Searches for a plan that beats a question's own. That one may have been made with no heed to

@@ -27,12 +27,6 @@ pub type Ending =
   | out_of_budget
   | overflowed  // All is searched, but a plan that may be cheaper has numbers that are too large.
 
-// How several searches ended, between them.
-pub fn overall(endings: [Ending]) -> Ending {
-  if endings.has(:out_of_budget) { return :out_of_budget }
-  if endings.has(:overflowed) { :overflowed } else { :finished }
-}
-
 pub type Goal = any_plan | cheapest_plan
 
 pub data Outcome {

@@ -6,7 +6,8 @@ import ./book { Book, numbers_below }
 import ./draft { Run }
 import ./guess
 import ./jobs { CostSplit }
-import ./search { Ending, Outcome }
+import ./progress { Progress }
+import ./search { Outcome }
 import ./vetted { Vetted, cheaper }
 
 pub type AnyPlan =
@@ -73,7 +74,7 @@ data Part {
   sweep: Int,
   start: Vetted,
   best: Vetted,
-  ending: Ending = :out_of_budget,
+  progress: Progress = :open,
   paid: Int = 0,  // The most that one of its searches was charged for long plans.
 }
 
@@ -84,7 +85,7 @@ pub fn cheapen(book: Book, split: CostSplit, start: Vetted, edit budget: Budget)
   var parts = List<Part>()
   for at, plan in split.plan_of_each(book, start) {
     parts.push(Part { sweep: all[at].book.sweep(), start: plan, best: plan })
-    if plan.draft.cost == 0 or all[at].book.recipes.is_empty() { parts[at].ending = :finished }
+    if plan.draft.cost == 0 or all[at].book.recipes.is_empty() { parts[at].progress = :finished }
   }
 
   // The dearest go first, in case there isn't enough for them all.
@@ -111,13 +112,13 @@ pub fn cheapen(book: Book, split: CostSplit, start: Vetted, edit budget: Budget)
   }
 
   // Like a single search that runs out, it then leaves nothing for the caller.
-  ending = search.overall(parts.map(part => part.ending))
+  ending = Progress.of_all(parts.map(part => part.progress)).ending()
   if ending is :out_of_budget { budget = Budget(0) }
   Outcome { best: split.joined(book, parts.map(part => part.best)), ending }
 }
 
 fn open_parts(parts: [Part]) -> List<Size> {
-  numbers_below(parts.size).filter(at => parts[at].ending is :out_of_budget)
+  numbers_below(parts.size).filter(at => parts[at].progress is :open)
 }
 
 // A long plan's steps are only paid for once, or starting again would put it out of reach.
@@ -129,5 +130,5 @@ fn Part.search(edit self, book: Book, edit budget: Budget) {
   @paid = max(@paid, outcome.long_work)
   found = outcome.best else panic("it started from a plan")
   if found.draft.cost < @best.draft.cost { @best = found }
-  @ending = outcome.ending
+  @progress = Progress.after(outcome.ending)
 }
