@@ -18,8 +18,9 @@ type Queue { entries: Heap<Entry> = Heap(), spent: Int = 0 }
 pub type Rota {
   weights: List<Int>,
   rounds_run: List<Int>,
-  queues: [Queue; 2] = [Queue {}, Queue {}],
-  last_queue: Size = 0,
+  by_length: Queue = Queue {},
+  by_portion: Queue = Queue {},
+  was_last_by_length: Bool = true,
 }
 
 pub fn Rota.new(sweeps: [Int]) -> Rota {
@@ -34,32 +35,34 @@ pub fn Rota.new(sweeps: [Int]) -> Rota {
 pub fn Rota.add(edit self, slot: Slot) {
   Slot { job, work, .. } = slot
   entry = Entry { key: (work, -Int(slot.cost)), job, round: @rounds_run[job], work }
-  @queues[0].entries.push(entry, is_sooner)
+  @by_length.entries.push(entry, is_sooner)
 
-  by_portion = (if slot.is_refined { 1 } else { 0 }, work / @weights[job])
-  @queues[1].entries.push(Entry { ..entry, key: by_portion }, is_sooner)
+  key = (if slot.is_refined { 1 } else { 0 }, work / @weights[job])
+  @by_portion.entries.push(Entry { ..entry, key }, is_sooner)
 }
 
 // Takes a round from the queue that will then have had less work.
 pub fn Rota.next(edit self) -> Size? {
-  (short, shared) = (try @first_of(0), try @first_of(1))
-  is_short = short.work - shared.work <= @queues[1].spent - @queues[0].spent
-  (job, queue) = if is_short { (short.job, 0) } else { (shared.job, 1) }
-  @last_queue = queue
+  short = try @by_length.first(@rounds_run)
+  shared = try @by_portion.first(@rounds_run)
+  @was_last_by_length = short.work - shared.work <= @by_portion.spent - @by_length.spent
+  job = if @was_last_by_length { short.job } else { shared.job }
   @rounds_run[job] += 1
   job
 }
 
 // Says how much the last round took, which may be less than it could have.
-pub fn Rota.charge(edit self, work: Int) { @queues[@last_queue].spent += work }
+pub fn Rota.charge(edit self, work: Int) {
+  edit queue = if @was_last_by_length { @by_length } else { @by_portion }
+  queue.spent += work
+}
 
-fn Rota.first_of(edit self, queue: Size) -> Entry? {
-  edit entries = @queues[queue].entries
-  while entries.peek() is some(entry) and entry.round < @rounds_run[entry.job] {
-    _ = entries.pop(is_sooner)
+fn Queue.first(edit self, rounds_run: [Int]) -> Entry? {
+  while @entries.peek() is some(entry) and entry.round < rounds_run[entry.job] {
+    _ = @entries.pop(is_sooner)
   }
 
-  entries.peek()
+  @entries.peek()
 }
 
 fn is_sooner(a: Entry, b: Entry) -> Bool { (a.key, a.job) < (b.key, b.job) }
