@@ -13,6 +13,7 @@ import ./draft { Draft, Run, TooLarge }
 import ./free_circle { Worths }
 import ./guess
 import ./jobs { CostSplit, Job }
+import ./keeper { Keeper }
 import ./progress { Progress }
 import ./question { Question, undercut }
 import ./rationing { Demand }
@@ -89,7 +90,7 @@ fn Filling.of(take book: Book, take lines: List<Demand>, tracing_work: Int) -> F
   Filling { book, lines, ceilings, best, tracing_budget: Budget(tracing_work) }
 }
 
-pub Filling is Question {
+pub Filling is Question, Keeper {
   fn book(self) -> read Book { @book }
   fn answer(self) -> read Answer { @best }
   fn sweep(self) -> Int { @size() }
@@ -121,7 +122,22 @@ pub Filling is Question {
     answer_of(@lines, amounts, plan, answers.any(found => found.is_curtailed))
   }
 
-  fn offer(edit self, runs: [Run], worths: Frozen<Worths>) -> Bool { @keep_if_better(runs, worths) }
+  fn can_supply(self, runs: [Run]) -> Bool {
+    (draft.purchases(@book, runs) is not none) catch TooLarge(_) { false }
+  }
+
+  fn offer(edit self, runs: [Run], worths: Frozen<Worths>) -> Bool {
+    found = handed_out(@book, @lines, runs, worths) catch TooLarge(_) { return false }
+    if found.is_better_than(@best) {
+      if found.first_difference(@best) is some(raised) {
+        for at in raised + 1..@lines.size { @ceilings[at] = Ceiling { most: @lines[at].quantity } }
+      }
+
+      @best = found
+    }
+
+    not found.is_curtailed
+  }
 
   fn guess(edit self, edit budget: Budget) {
     if not replace(edit @has_guessed, true) { return @first_guess(edit budget) }
@@ -151,7 +167,7 @@ pub Filling is Question {
     outcome = undercut(book, @best.plan, edit budget) catch Spent(_) { return :open }
 
     found = outcome.best else panic("it started from a plan")
-    _ = @keep_if_better(found.draft.runs, found.worths)
+    _ = @offer(found.draft.runs, found.worths)
 
     // The plan may have a total that leaves no room to buy what the lines get.
     is_lost = found.draft.cost < @best.plan.draft.cost
@@ -204,7 +220,7 @@ fn Filling.first_guess(edit self, edit budget: Budget) {
     @ceilings[at] = Ceiling { most: traced.amounts[at] }
   }
 
-  @replan() catch Spent(_) {}
+  @replan_traced() catch Spent(_) {}
   if traced.exact_count > 0 { @bid(edit budget) }
 }
 
@@ -215,12 +231,9 @@ fn Filling.consider_traced(edit self, runs: [Run]) {
 }
 
 // Tracing pays no heed to cost, so this plans the same amounts as an ordinary request.
-fn Filling.replan(edit self) {
+fn Filling.replan_traced(edit self) {
   var allowance = Budget(10 * @size())
-  book = wanting(@book, @lines, @best.quantities)
-  simple = straight.straightened(book, [], edit allowance) else book
-  found = guess.greedily_or_by_auction(simple, edit allowance) else return
-  @consider(found.draft.runs, edit allowance)
+  @replan(wanting(@book, @lines, @best.quantities), edit allowance)
 }
 
 fn for_free(take book: Book) -> Book {
@@ -240,7 +253,7 @@ fn Filling.plan_for(self, amounts: [Quantity], edit budget: Budget) -> Outcome f
 
 fn Filling.plan_ideal(edit self, edit budget: Budget) {
   outcome = @plan_for(@ideal else return, edit budget)
-  if outcome.best is some(found) { _ = @keep_if_better(found.draft.runs, found.worths) }
+  if outcome.best is some(found) { _ = @offer(found.draft.runs, found.worths) }
   if outcome.ending is not :out_of_budget { @ideal = none }
 }
 
@@ -302,7 +315,7 @@ fn Filling.serve_after(
   budget.spend(@size())
   book = wanting(@book, @lines, amounts)
   start = Draft.of(book, runs) else panic("the runs give these amounts")
-  @serve(book, start.runs, demands, edit budget)
+  @ration(book, start.runs, demands, edit budget)
 }
 
 // Serving one line at a time wastes some stock, and pays little heed to cost. So this plans all the
@@ -323,20 +336,7 @@ fn Filling.plan_together(edit self, edit budget: Budget) {
   }
 
   found = guess.greedily_or_by_auction(wanting(simple, @lines, amounts), edit budget) else return
-  @serve(wanting(@book, @lines, amounts), found.draft.runs, hopeless, edit budget)
-}
-
-fn Filling.serve(edit self, book: Book, runs: [Run], demands: [Demand], edit budget: Budget) {
-  rationing.propose(book, runs, demands, edit budget, (proposal, edit rest) => {
-    @consider(proposal, edit rest)
-  })
-}
-
-// A guess may use a free circle, or lack something that isn't sold.
-fn Filling.consider(edit self, runs: [Run], edit budget: Budget) {
-  :cleared(worths) = free_circle.find(@book, draft.recipes_of(runs), edit budget) else return
-  is_enough = (draft.purchases(@book, runs) is not none) catch TooLarge(_) { false }
-  if is_enough { _ = @keep_if_better(runs, worths) }
+  @ration(wanting(@book, @lines, amounts), found.draft.runs, hopeless, edit budget)
 }
 
 // Tries for one more, then two more, and so on, but never past halfway to the ceiling. A try that
@@ -387,21 +387,7 @@ fn Filling.adopt(edit self, found: Vetted, amounts: [Quantity], edit budget: Bud
   }
 
   budget.spend(@size())
-  _ = @keep_if_better(runs, found.worths)
-}
-
-// Returns whether the runs' answer fits in Ints.
-fn Filling.keep_if_better(edit self, runs: [Run], worths: Frozen<Worths>) -> Bool {
-  found = handed_out(@book, @lines, runs, worths) catch TooLarge(_) { return false }
-  if found.is_better_than(@best) {
-    if found.first_difference(@best) is some(raised) {
-      for at in raised + 1..@lines.size { @ceilings[at] = Ceiling { most: @lines[at].quantity } }
-    }
-
-    @best = found
-  }
-
-  not found.is_curtailed
+  _ = @offer(runs, found.worths)
 }
 
 // Follows the runs, and gives each line in turn all that's left or can be bought for it. The runs

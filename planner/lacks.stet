@@ -14,8 +14,8 @@ import ./book { Book, Flow, Item, numbers_below }
 import ./draft { Draft, Run, TooLarge }
 import ./free_circle { Worths }
 import ./greedy
-import ./guess
 import ./jobs { CostSplit, Job }
+import ./keeper { Keeper }
 import ./progress { Progress }
 import ./question { Question, undercut }
 import ./rationing { Demand }
@@ -59,7 +59,7 @@ fn Lack.of(take book: Book, take tolls: List<Toll>) -> Lack {
   Lack { book, tolls, best }
 }
 
-pub Lack is Question {
+pub Lack is Question, Keeper {
   fn book(self) -> read Book { @book }
   fn answer(self) -> read Answer { @best }
   fn sweep(self) -> Int { @book.sweep() }
@@ -78,7 +78,19 @@ pub Lack is Question {
     Answer { quantities, plan, shortfalls, is_curtailed: answers.any(found => found.is_curtailed) }
   }
 
-  fn offer(edit self, runs: [Run], worths: Frozen<Worths>) -> Bool { @keep_if_better(runs, worths) }
+  // What can't be bought is listed.
+  fn can_supply(self, _runs: [Run]) -> Bool { true }
+
+  fn offer(edit self, runs: [Run], worths: Frozen<Worths>) -> Bool {
+    found = with_list(@book, @tolls, runs, worths) catch TooLarge(_) { return false }
+    if found.is_better_than(@best) {
+      // The least effort was only known for as many units that can't be found as there were.
+      if found.shortfalls[Int(Aim.unfindable)] != @reached(:unfindable) { @effort_search = :open }
+      @best = found
+    }
+
+    not found.is_curtailed
+  }
 
   fn guess(edit self, edit budget: Budget) {
     @guess_greedily(effort_price, edit budget) catch _ {}
@@ -93,7 +105,7 @@ pub Lack is Question {
     })
 
     // None of those paid any heed to money.
-    @replan(@list(), edit budget) catch _ {}
+    @replan(restocked(@book, @list()), edit budget) catch _ {}
   }
 
   fn refine(edit self, edit budget: Budget) -> Progress {
@@ -148,9 +160,7 @@ fn Lack.do_without(edit self, aim: Aim, edit budget: Budget) {
   })
 
   runs = copy @best.plan.draft.runs
-  rationing.propose(restocked(book, @list()), runs, demands, edit budget, (proposal, edit rest) => {
-    @consider(proposal, edit rest)
-  })
+  @ration(restocked(book, @list()), runs, demands, edit budget)
 }
 
 // Taking back one item at a time can get stuck when stock is tight. So this plans afresh, with only
@@ -164,7 +174,8 @@ fn Lack.plan_together(edit self, edit budget: Budget) {
   })
 
   if not are_spare.has(true) { return }
-  @replan(numbers_below(list.size).filter(at => not are_spare[at]).map(at => list[at]), edit budget)
+  needed = numbers_below(list.size).filter(at => not are_spare[at]).map(at => list[at])
+  @replan(restocked(@book, needed), edit budget)
 }
 
 // Plans afresh with one less of an item on the list, and twice as much less after each success.
@@ -179,19 +190,11 @@ fn Lack.shorten(edit self, edit budget: Budget) {
       fewer = before - min(step, before)
       list = @list()
         .map(entry => if entry.item == item { Demand { ..entry, quantity: fewer } } else { entry })
-      budget.share(budget.left / 4, (edit share) => @replan(list, edit share))
+      budget.share(budget.left / 4, (edit share) => @replan(restocked(@book, list), edit share))
       if @best.quantities[item] >= before { break }
       step = step.saturating_mul(2)
     }
   }
-}
-
-// Plans as for an ordinary request, with this much more in stock.
-fn Lack.replan(edit self, list: [Demand], edit budget: Budget) {
-  book = restocked(@book, list)
-  simple = straight.straightened(book, [], edit budget) else book
-  found = guess.greedily_or_by_auction(simple, edit budget) else return
-  @consider(found.draft.runs, edit budget)
 }
 
 // The best answer's list, with the greatest toll first, and then the fewest units.
@@ -205,12 +208,6 @@ fn Lack.list(self) -> List<Demand> {
 fn restocked(take book: Book, list: [Demand]) -> Book {
   for entry in list { book.items[entry.item].stock += entry.quantity }
   book
-}
-
-// A guess may use a free circle.
-fn Lack.consider(edit self, runs: [Run], edit budget: Budget) {
-  :cleared(worths) = free_circle.find(@book, draft.recipes_of(runs), edit budget) else return
-  _ = @keep_if_better(runs, worths)
 }
 
 fn Lack.minimize(edit self, aim: Aim, edit budget: Budget) -> Progress {
@@ -232,7 +229,7 @@ fn Lack.minimize(edit self, aim: Aim, edit budget: Budget) -> Progress {
       Progress.after(outcome.ending)
     }
 
-  _ = @keep_if_better(found.draft.runs.filter(run => run.recipe < @book.recipes.size), found.worths)
+  _ = @offer(found.draft.runs.filter(run => run.recipe < @book.recipes.size), found.worths)
 
   // The plan may fit in Ints at the aim's costs, but not at the real ones.
   is_lost = Whole(found.draft.cost).is_below(@reached(aim))
@@ -274,18 +271,6 @@ fn Lack.priced(self, price_of: fn(Toll, Item) -> Cost?) -> Book {
   }
 
   book
-}
-
-// Returns whether the runs' answer fits in Ints.
-fn Lack.keep_if_better(edit self, runs: [Run], worths: Frozen<Worths>) -> Bool {
-  found = with_list(@book, @tolls, runs, worths) catch TooLarge(_) { return false }
-  if found.is_better_than(@best) {
-    // The least effort was only known for as many units that can't be found as there were.
-    if found.shortfalls[Int(Aim.unfindable)] != @reached(:unfindable) { @effort_search = :open }
-    @best = found
-  }
-
-  not found.is_curtailed
 }
 
 // Buys what the runs are short of, and lists what can't be bought.

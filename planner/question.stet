@@ -3,17 +3,15 @@
 import ../linear/budget { Budget, Spent }
 import ./answer { Answer }
 import ./book { Book }
-import ./draft { Run }
-import ./free_circle { Worths }
 import ./guess
 import ./jobs { CostSplit, Job }
+import ./keeper { Keeper }
 import ./progress { Progress }
 import ./search { Outcome }
 import ./vetted { Vetted, cheaper }
 
 // What I can fill, or what I lack. It always has an answer, and only swaps that for a better one.
-pub trait Question: Owned {
-  book(self) -> read Book
+pub trait Question: Owned + Keeper {
   answer(self) -> read Answer
 
   // About how much work it is to go through the question a few times.
@@ -24,9 +22,6 @@ pub trait Question: Owned {
 
   // The answer that the jobs' answers add up to, if this is their plan.
   joined(self, split: CostSplit, answers: [Answer], take plan: Vetted) -> Answer
-
-  // Keeps the answer that these runs give, if it's better. Returns whether it fits in Ints.
-  offer(edit self, runs: [Run], worths: Frozen<Worths>) -> Bool
 
   // Looks for an answer with smaller shortfalls, by means that suit a large book but prove nothing.
   guess(edit self, edit budget: Budget)
