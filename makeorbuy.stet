@@ -7,7 +7,8 @@ import ./linear/budget as metered
 import ./planner/asking
 import ./planner/book { Book }
 import ./planner/draft { Run }
-import ./planner/filling { Filling }
+import ./planner/fill/demands
+import ./planner/fill/filling { Filling }
 import ./planner/lacks { Lack }
 import ./planner/ledger
 import ./planner/listing
@@ -81,12 +82,13 @@ pub fn fill(order: Order, budget: Budget = default_budget) -> Filled {
   claim promises.keeps_to_lines(order.lines, result.amounts)
   claim promises.is_sound(order.request(result.amounts), result.plan)
 
-  (book, lines) = filling.without_hopeless_lines(order)
+  (book, lines) = demands.without_hopeless_lines(order)
   var work = metered.Budget(budget)
-  (reply, is_finished) = asking.ask(book, edit work, () => Filling(book, lines))
+  (reply, is_finished) =
+    asking.ask(book, edit work, () => Filling(book, demands.of_lines(book, lines)))
   (amounts, best) = match reply {
     :ordinary(found) => (lines.map(line => line.quantity), found)
-    :answered(found) => (filling.amounts(lines, found), found.plan)
+    :answered(found) => (demands.amounts(lines, found), found.plan)
   }
 
   if not ledger.accepts(order.lines, amounts) { panic("the search proposed bad amounts") }

@@ -5,23 +5,25 @@
 // by serving the lines one at a time. Tracing does that exactly in a plain book, and an auction
 // does better where there are many choices.
 
-import ../linear/budget { Budget, Spent }
-import ../linear/whole { Whole, zero }
-import ./answer { Answer }
-import ./book { Book, numbers_below }
-import ./draft { Draft, Run, TooLarge }
-import ./free_circle { Worths }
-import ./guess
-import ./jobs { CostSplit, Job }
-import ./keeper { Keeper }
-import ./progress { Progress }
-import ./question { Question, undercut }
-import ./rationing { Demand }
-import ./search { Outcome }
-import ./straight
-import ./terms { Cost, Order, Quantity }
-import ./tracing
-import ./vetted { Vetted }
+import ../../linear/budget { Budget, Spent }
+import ../../linear/whole { zero }
+import ../answer { Answer }
+import ../book { Book, numbers_below }
+import ../draft { Draft, Run, TooLarge }
+import ../free_circle { Worths }
+import ../guess
+import ../jobs { CostSplit, Job }
+import ../keeper { Keeper }
+import ../progress { Progress }
+import ../question { Question, undercut }
+import ../rationing { Demand }
+import ../search { Outcome }
+import ../straight
+import ../terms { Cost, Quantity }
+import ../tracing
+import ../vetted { Vetted }
+import ./demands { wanting }
+import ./handout { answer_of, handed_out }
 
 // The most that a line might get, while the earlier ones keep their amounts.
 data Ceiling { most: Int, is_for_size: Bool = false }  // It may be that more only overflows.
@@ -45,40 +47,8 @@ const least_tracing_work = 40_000_000
 // Less is left after the first guess. In a book with many choices, more would only take time.
 const least_retracing_work = 3_000_000
 
-// The order's book and lines, as if it had asked for 0 of each item that there's no way to get.
-pub fn without_hopeless_lines(order: Order) -> (Book, List<terms.Line>) {
-  book = Book(order.request(order.lines.map(line => line.quantity)))
-  hopeless = book.sourceless_items()
-  if hopeless.is_empty() { return (book, order.lines) }
-
-  var lines = copy order.lines
-  for edit line in lines {
-    if hopeless.has(line.item) { line.quantity = 0 }
-  }
-
-  (Book(order.request(lines.map(line => line.quantity))), lines)
-}
-
-// The lines for 0 are left out, since the book may not have their items.
-pub fn Filling.new(book: Book, lines: [terms.Line]) -> Filling {
-  numbers = Map.of(numbers_below(book.items.size), item => (book.items[item].name, item))
-  numbered = lines.filter(line => line.quantity > 0).map(line => Demand {
-    item: numbers[line.item],
-    quantity: line.quantity,
-    is_all_or_nothing: line.is_all_or_nothing,
-  })
-
-  Filling.of(wanting(book, [], []), numbered, least_tracing_work + 5 * book.sweep())
-}
-
-// An answer's amounts, with the lines for 0 put back.
-pub fn amounts(lines: [terms.Line], best: Answer) -> List<Quantity> {
-  var all = List.filled(lines.size, Quantity(0))
-  for at, position in numbers_below(lines.size).filter(line => lines[line].quantity > 0) {
-    all[position] = best.quantities[at]
-  }
-
-  all
+pub fn Filling.new(book: Book, take lines: List<Demand>) -> Filling {
+  Filling.of(wanting(book, [], []), lines, least_tracing_work + 5 * book.sweep())
 }
 
 fn Filling.of(take book: Book, take lines: List<Demand>, tracing_work: Int) -> Filling {
@@ -388,49 +358,4 @@ fn Filling.adopt(edit self, found: Vetted, amounts: [Quantity], edit budget: Bud
 
   budget.spend(@size())
   _ = @offer(runs, found.worths)
-}
-
-// Follows the runs, and gives each line in turn all that's left or can be bought for it. The runs
-// mustn't lack anything that isn't sold.
-fn handed_out(book: Book, lines: [Demand], runs: [Run], worths: Frozen<Worths>) -> Answer
-    fails TooLarge {
-  bought = draft.purchases(book, runs) else panic("the runs are a plan's")
-  var held = draft.holdings_after(book, bought, runs), cost = Int(draft.cost_of(book, runs, bought))
-  var room = draft.room_to_buy(book, bought, runs), amounts = List<Quantity>(), is_curtailed = false
-  for line in lines {
-    price = book.items[line.item].price
-    on_hand = min(held[line.item], line.quantity)
-    affordable =
-      on_hand + answer.affordable(min(line.quantity - on_hand, room[line.item]), price, cost)
-    amount = if line.is_all_or_nothing and affordable < line.quantity { 0 } else { affordable }
-    if price is some(each) and amount > on_hand {
-      cost += (amount - on_hand) * each
-      room[line.item] -= amount - on_hand
-    }
-
-    if price is not none and amount < line.quantity { is_curtailed = true }
-    held[line.item] -= min(amount, on_hand)
-    amounts.push(amount)
-  }
-
-  found =
-    Draft.of(wanting(book, lines, amounts), runs) else panic("the lines only get what's there")
-  answer_of(lines, amounts, Vetted { draft: found, worths }, is_curtailed)
-}
-
-fn answer_of(
-  lines: [Demand],
-  take amounts: List<Quantity>,
-  take plan: Vetted,
-  is_curtailed: Bool,
-) -> Answer {
-  shortfalls = List.filled_by(lines.size, at => Whole(lines[at].quantity - amounts[at]))
-  Answer { quantities: amounts, plan, shortfalls, is_curtailed }
-}
-
-// The book that wants these amounts for the first lines.
-fn wanting(book: Book, lines: [Demand], amounts: [Quantity]) -> Book {
-  var wanted = List.filled(book.items.size, Quantity(0))
-  for at, amount in amounts { wanted[lines[at].item] += amount }
-  book.wanting(wanted)
 }
