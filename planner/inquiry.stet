@@ -36,7 +36,7 @@ pub fn Inquiry.new(take question: Q, first_round: Int, spare_work: Int) -> Inqui
   inquiry
 }
 
-// The first guesses have a budget of their own, so that a plain question needs none.
+// The first guesses have a budget of their own, so that an easy question needs none.
 fn Inquiry.start(edit self, take all: List<Job>) {
   @parts = @question.split(all)
   @open = numbers_below(all.size).filter(job => not @parts[job].answer().is_complete())
@@ -44,7 +44,7 @@ fn Inquiry.start(edit self, take all: List<Job>) {
   for job in @open {
     sweep = @parts[job].sweep()
     var allowance = Budget(min(32 * sweep + @spare_work / @open.size, longest_guess * sweep))
-    @parts[job].guess(edit allowance)
+    @parts[job].guess_first(edit allowance)
   }
 }
 
@@ -118,6 +118,6 @@ const longest_guess = 500
 fn take_turn<Q: Question>(edit part: Q, edit budget: Budget) -> Progress {
   if part.answer().is_complete() { return :finished }
   if budget.left < shortest_turn * part.sweep() { return :open }
-  if budget.left <= longest_guess * part.sweep() { part.guess(edit budget) }
+  if budget.left <= longest_guess * part.sweep() { part.guess_again(edit budget) }
   part.refine(edit budget)
 }

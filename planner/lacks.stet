@@ -92,21 +92,8 @@ pub Lack is Question, Keeper {
     not found.is_curtailed
   }
 
-  fn guess(edit self, edit budget: Budget) {
-    @guess_greedily(effort_price, edit budget) catch _ {}
-    if @reached(:unfindable) != zero {
-      @guess_greedily(dear_price, edit budget) catch _ {}
-    }
-
-    @do_without(:unfindable, edit budget) catch _ {}
-    @do_without(:effort, edit budget) catch _ {}
-    budget.share(budget.left / 3 * 2, (edit share) => {
-      @plan_together(edit share) catch _ {}
-    })
-
-    // None of those paid any heed to money.
-    @replan(restocked(@book, @list()), edit budget) catch _ {}
-  }
+  fn guess_first(edit self, edit budget: Budget) { @guess(edit budget) }
+  fn guess_again(edit self, edit budget: Budget) { @guess(edit budget) }
 
   fn refine(edit self, edit budget: Budget) -> Progress {
     budget.share(budget.left / 3, (edit share) => {
@@ -127,6 +114,22 @@ pub Lack is Question, Keeper {
 
 fn Lack.reached(self, aim: Aim) -> Whole {
   if aim is :cost { Whole(@best.plan.draft.cost) } else { @best.shortfalls[Int(aim)] }
+}
+
+fn Lack.guess(edit self, edit budget: Budget) {
+  @guess_greedily(effort_price, edit budget) catch _ {}
+  if @reached(:unfindable) != zero {
+    @guess_greedily(dear_price, edit budget) catch _ {}
+  }
+
+  @do_without(:unfindable, edit budget) catch _ {}
+  @do_without(:effort, edit budget) catch _ {}
+  budget.share(budget.left / 3 * 2, (edit share) => {
+    @plan_together(edit share) catch _ {}
+  })
+
+  // None of those paid any heed to money.
+  @replan(restocked(@book, @list()), edit budget) catch _ {}
 }
 
 // What can't be found isn't to be had, beyond its stock.

@@ -24,7 +24,11 @@ pub trait Question: Owned + Keeper {
   joined(self, split: CostSplit, answers: [Answer], take plan: Vetted) -> Answer
 
   // Looks for an answer with smaller shortfalls, by means that suit a large book but prove nothing.
-  guess(edit self, edit budget: Budget)
+  // It's called once, before the question is refined.
+  guess_first(edit self, edit budget: Budget)
+
+  // The same, from the answer that it has by now.
+  guess_again(edit self, edit budget: Budget)
 
   // Searches for an answer with smaller shortfalls.
   refine(edit self, edit budget: Budget) -> Progress
