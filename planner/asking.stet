@@ -1,8 +1,9 @@
-// Shares a budget out among the searches that answer a question.
+// Shares a budget out among the searches that answer a question, as budgeting.stet describes.
 
 import ../linear/budget { Budget }
 import ./answer { Answer }
 import ./book { Book }
+import ./budgeting { first_round_sweeps, small_job_work, spare_guessing_work }
 import ./inquiry { Inquiry }
 import ./jobs { CostSplit }
 import ./planning
@@ -33,9 +34,6 @@ pub fn ask<Q: Question>(book: Book, edit budget: Budget, question: fn() -> Q) ->
   (:answered(best), is_finished)
 }
 
-// What the first guesses may do between them, beyond what their sizes allow.
-const spare_work = 1_000_000
-
 // Jobs whose costs don't depend on one another are answered separately, for as long as those costs
 // fit in one Int.
 fn pursue<Q: Question>(take question: Q, edit budget: Budget) -> (Answer, Bool) {
@@ -48,8 +46,8 @@ fn pursue<Q: Question>(take question: Q, edit budget: Budget) -> (Answer, Bool) 
     }
   }
 
-  first_round = 5 * question.sweep()
-  var whole = Inquiry(question, first_round, spare_work)
+  first_round = first_round_sweeps * question.sweep()
+  var whole = Inquiry(question, first_round, spare_guessing_work)
   while whole.cheapened is :open and whole.next_round <= budget.left {
     whole.run_round(edit budget)
   }
@@ -88,16 +86,15 @@ fn pursue_each<Q: Question>(question: Q, split: CostSplit, edit budget: Budget) 
   :answered(joined(question, split, answers), inquiries.all(inquiry => inquiry.is_finished()))
 }
 
-// In a large order, a small job's first round is long enough that it seldom needs a second.
 fn inquiries_into<Q: Question>(question: Q, split: CostSplit) -> List<Inquiry<Q>> {
   parts = question.split(split.jobs)
   short_count = max(parts.count(part => not part.answer().is_complete()), 1)
-  least_sweep = min(question.sweep(), 2000)
+  least_sweep = min(question.sweep(), small_job_work)
 
   var inquiries = List<Inquiry<Q>>()
   for part in take parts {
-    first_round = 5 * max(part.sweep(), least_sweep)
-    inquiries.push(Inquiry(part, first_round, spare_work / short_count))
+    first_round = first_round_sweeps * max(part.sweep(), least_sweep)
+    inquiries.push(Inquiry(part, first_round, spare_guessing_work / short_count))
   }
 
   inquiries

@@ -2,6 +2,7 @@
 
 import ../linear/budget { Budget }
 import ./book { Book }
+import ./budgeting { longest_free_vetting }
 import ./draft { Run, TooLarge }
 import ./greedy
 import ./vetted { Vetted, cheaper }
@@ -17,6 +18,6 @@ pub fn Baseline.new(book: Book) -> Baseline {
 // This has a small budget of its own. If the plan is too large, the search will meet any such plan
 // that matters.
 pub fn vet(book: Book, runs: [Run]) -> Vetted? {
-  var allowance = Budget(100 * book.sweep())
+  var allowance = Budget(longest_free_vetting * book.sweep())
   Vetted.of(book, runs, edit allowance) catch _ { none }
 }

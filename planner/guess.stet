@@ -3,12 +3,13 @@
 import ../linear/budget { Budget, Spent }
 import ./auction
 import ./book { Book }
+import ./budgeting { greedy_charge, longest_auction }
 import ./draft { Run, TooLarge }
 import ./greedy
 import ./vetted { Vetted }
 
 pub fn greedily(book: Book, edit budget: Budget) -> Vetted? fails Spent {
-  budget.spend(2 * book.sweep())
+  budget.spend(greedy_charge * book.sweep())
   Vetted.of(book, greedy.supplied(book, []), edit budget) catch TooLarge(_) { none }
 }
 
@@ -19,11 +20,10 @@ pub fn greedily_or_by_auction(book: Book, edit budget: Budget) -> Vetted? fails 
   Vetted.of(book, try auctioned_runs(book, edit budget), edit budget) catch TooLarge(_) { none }
 }
 
-// For when the greedy plan runs out of stock. An auction that has no plan to find takes all that
-// it's allowed, so that's limited by the book's size.
+// For when the greedy plan runs out of stock.
 pub fn auctioned_runs(book: Book, edit budget: Budget) -> List<Run>? {
   start = greedy.supplied(book, []) catch TooLarge(_) { [] }
-  budget.share(min(budget.left, 100 * book.sweep()), (edit share) => {
+  budget.share(min(budget.left, longest_auction * book.sweep()), (edit share) => {
     some(auction.mended(book, start, edit share)) catch _ { none }
   })
 }

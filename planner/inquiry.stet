@@ -6,6 +6,7 @@
 
 import ../linear/budget { Budget, Spent }
 import ./book { numbers_below }
+import ./budgeting { first_guess_sweeps, gathering_charge, longest_guess, shortest_turn }
 import ./draft { Run }
 import ./free_circle { Worths }
 import ./jobs { Job }
@@ -43,7 +44,8 @@ fn Inquiry.start(edit self, take all: List<Job>) {
   (@all, @has_overflowed) = (all, false)
   for job in @open {
     sweep = @parts[job].sweep()
-    var allowance = Budget(min(32 * sweep + @spare_work / @open.size, longest_guess * sweep))
+    work = first_guess_sweeps * sweep + @spare_work / @open.size
+    var allowance = Budget(min(work, longest_guess * sweep))
     @parts[job].guess_first(edit allowance)
   }
 }
@@ -60,7 +62,7 @@ pub fn Inquiry.run_round(edit self, edit budget: Budget) {
 }
 
 fn Inquiry.refine(edit self, edit round: Budget) {
-  round.spend(2 * @sweep) catch Spent(_) { panic("a round is longer than that") }
+  round.spend(gathering_charge * @sweep) catch Spent(_) { panic("a round is longer than that") }
   for_cost = round.left / 5
   (work, total) = (round.left - for_cost, @open.sum(job => @parts[job].sweep()))
   var still_open = List<Size>()
@@ -109,11 +111,6 @@ fn Inquiry.gather(edit self) -> Bool {
   worths = Worths.of_jobs(@question.book(), @all, @parts.map(part => part.answer().plan.worths))
   @question.offer(runs, Frozen.of(worths))
 }
-
-// These are multiples of a job's sweep. A shorter turn would be spent on setting up, and a longer
-// guess seldom does better.
-const shortest_turn = 20
-const longest_guess = 500
 
 fn take_turn<Q: Question>(edit part: Q, edit budget: Budget) -> Progress {
   if part.answer().is_complete() { return :finished }

@@ -11,6 +11,7 @@ import ../linear/budget { Budget, Spent }
 import ../linear/whole { Whole, zero }
 import ./answer { Answer }
 import ./book { Book, Flow, Item, numbers_below }
+import ./budgeting { aim_book_charge, greedy_charge }
 import ./draft { Draft, Run, TooLarge }
 import ./free_circle { Worths }
 import ./greedy
@@ -143,7 +144,7 @@ fn dear_price(toll: Toll, item: Item) -> Cost? {
 }
 
 fn Lack.guess_greedily(edit self, price_of: fn(Toll, Item) -> Cost?, edit budget: Budget) {
-  budget.spend(2 * @book.sweep())
+  budget.spend(greedy_charge * @book.sweep())
   @consider(greedy.supplied(@priced(price_of), []), edit budget)
 }
 
@@ -217,7 +218,7 @@ fn Lack.minimize(edit self, aim: Aim, edit budget: Budget) -> Progress {
   if @reached(aim) == zero { return :finished }
 
   outcome = {
-    budget.spend(2 * @book.sweep())
+    budget.spend(aim_book_charge * @book.sweep())
     (book, finds) = @book_for(aim) else return :overflowed
     start = Draft.of(book, finds + @best.plan.draft.runs) catch TooLarge(_) { none }
     undercut(book, start.map(draft => Vetted { ..@best.plan, draft }), edit budget)

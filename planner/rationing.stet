@@ -7,6 +7,7 @@
 import ../linear/budget { Budget, Spent }
 import ./auction { Auction }
 import ./book { Book, numbers_below }
+import ./budgeting { longest_auction }
 import ./draft { Run }
 import ./straight
 import ./terms { Quantity }
@@ -96,7 +97,7 @@ fn Ration.new(take book: Book, runs: [Run], edit budget: Budget) -> Ration {
   budget.spend(book.sweep())
   Ration {
     auction: Auction.of_plan(book, runs),
-    most_patience: 100 * book.sweep(),
+    most_patience: longest_auction * book.sweep(),
     bulk: bulk_of(book, runs),
     book,
   }

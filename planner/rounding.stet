@@ -6,13 +6,14 @@ import ../linear/simplex { Tableau }
 import ../linear/whole { Whole, zero }
 import ./balance
 import ./book { Book }
+import ./budgeting { rounding_charge }
 import ./draft { Draft, Run }
 import ./greedy
 import ./schedule { Turn }
 
 // Rounds the batches down, and makes up the difference greedily.
 pub fn runs(book: Book, tableau: Tableau, edit budget: Budget) -> List<Run> {
-  budget.spend(5 * book.sweep())
+  budget.spend(rounding_charge * book.sweep())
   totals = balance.totals(book, tableau)
 
   var held = totals.held, rounded = List<Turn>()

@@ -15,6 +15,7 @@ import ../linear/sum { Sum, Term }
 import ../linear/whole { Whole, one, zero }
 import ./balance { Totals }
 import ./book { Book, numbers_below }
+import ./budgeting { region_branching, shortest_long_plan }
 import ./deadlock
 import ./draft { Draft, TooLarge }
 import ./free_circle { Worths }
@@ -90,7 +91,7 @@ pub fn run(book: Book, goal: Goal, edit budget: Budget, start: Vetted? = none) -
 }
 
 fn Search.new(book: Book, goal: Goal, take best: Vetted?, budget: Budget) -> Search {
-  Search { budget, goal, best, short_work: 50 * book.sweep() }
+  Search { budget, goal, best, short_work: shortest_long_plan * book.sweep() }
 }
 
 fn Search.ending_of(edit self, book: Book) -> Ending {
@@ -245,7 +246,10 @@ fn fraction_split(book: Book, tableau: Tableau) -> List<Sum>? {
   none
 }
 
-// Rounding goes through the whole book, so it's given only a share of the work.
+// Rounding goes through the whole book, so the search does this many times as much before it rounds
+// again.
+const rounding_interval = 8
+
 fn Search.try_rounding(edit self, book: Book, edit tree: Tree, tableau: Tableau) {
   before = @budget.left
   if before > tree.next_rounding { return }
@@ -254,7 +258,7 @@ fn Search.try_rounding(edit self, book: Book, edit tree: Tree, tableau: Tableau)
     @keep_if_better(Vetted.of(book, runs, edit @budget))
   } catch TooLarge(_) | SlowToOrder(_) {}
 
-  tree.next_rounding = @budget.left - 8 * (before - @budget.left)
+  tree.next_rounding = @budget.left - rounding_interval * (before - @budget.left)
 }
 
 // Turns a solution in whole numbers into a plan, or returns the split that rules it out.

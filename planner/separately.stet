@@ -1,8 +1,12 @@
-// Plans each job by itself, so that a small job isn't lost in a large order.
+// Plans each job by itself, so that a small job isn't lost in a large order. budgeting.stet says
+// why its two parts share the budget out differently.
 
 import ../linear/budget { Budget }
 import ./baseline { Baseline }
 import ./book { Book, numbers_below }
+import ./budgeting {
+  first_turn, free_auction_sweeps, free_auction_work, quick_tries_work, shortest_quick_try,
+}
 import ./draft { Run }
 import ./guess
 import ./jobs { CostSplit }
@@ -21,15 +25,13 @@ pub type AnyPlan =
 pub fn find_any_plan(book: Book, edit budget: Budget) -> AnyPlan {
   all = jobs.split(book)
 
-  // The auctions may do this much before they draw on the budget, so that an easy shortage needs
-  // none.
-  free_work = 1_000_000 + 5 * book.sweep()
+  free_work = free_auction_work + free_auction_sweeps * book.sweep()
   var bidding = Budget(Int(budget.left).saturating_add(free_work))
   var runs = List<Run>(), unplanned = Deque<(Size, Int)>()
   for at, job in all {
     match mended_baseline(job.book, edit bidding) {
       some(found) => runs.append(job.in_whole_book(found.draft.runs))
-      none => unplanned.push_back((at, 100 * job.book.sweep()))
+      none => unplanned.push_back((at, first_turn * job.book.sweep()))
     }
 
     budget = Budget(min(budget.left, bidding.left))
@@ -67,9 +69,6 @@ fn mended_baseline(book: Book, edit budget: Budget) -> Vetted? {
   cheaper(best, baseline.vet(book, runs))
 }
 
-// Every job is offered the first of these before any gets the second, and so on.
-const quick_tries = [10_000, 100_000, 1_000_000]
-
 data Part {
   sweep: Int,
   start: Vetted,
@@ -89,11 +88,11 @@ pub fn cheapen(book: Book, split: CostSplit, start: Vetted, edit budget: Budget)
   }
 
   // The dearest go first, in case there isn't enough for them all.
-  for most in quick_tries {
+  for most in quick_tries_work {
     open = open_parts(parts).sorted_by(at => -Int(parts[at].best.draft.cost))
     if open.size == 1 { break }
     for at in open {
-      if most < 5 * parts[at].sweep { continue }
+      if most < shortest_quick_try * parts[at].sweep { continue }
       budget.share(min(most, budget.left), (edit share) => {
         parts[at].search(all[at].book, edit share)
       })

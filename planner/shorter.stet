@@ -27,13 +27,14 @@ fn shorter_plan(book: Book, goal: Goal, start: Vetted?, budget: Budget) -> Vette
 
 fn Search.explore_regions(edit self, book: Book) {
   root = @root(book) else return
+  branching_work = region_branching * book.sweep()
   var regions = Heap.of([Region { patience: @short_work }], is_next)
   while regions.pop(is_next) is some(region) {
     var tableau = copy root
     for limit in region.limits { tableau.add(limit.value, edit @budget) }
     if not tableau.solve(@cost_to_beat(), edit @budget) { continue }
 
-    work = region.patience.saturating_add(10 * @short_work)
+    work = region.patience.saturating_add(branching_work)
     var tree = @branch_from(book, tableau, region.patience, work)
     if tree.waiting.peek() is none { continue }
 

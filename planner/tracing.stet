@@ -8,6 +8,7 @@
 import bitset { BitSet }
 import ../linear/budget { Budget, Spent }
 import ./book { Book, Flow, numbers_below }
+import ./budgeting { ways_charge }
 import ./draft { Run }
 import ./rationing { Demand }
 import ./terms { Quantity }
@@ -26,6 +27,11 @@ pub data Traced {
 fn steps_per_unit(book: Book) -> Int {
   if book.recipes.size <= 25_000 { 4 } else { 1 }
 }
+
+// Trying other ways is only a guess, and could go on for long in a book with many of them. So it
+// gets a small part of the steps, and no more than the book's size warrants.
+const steps_per_shifting_step = 20
+const most_shifting_sweeps = 1000
 
 // The batches that an item asks of each of its ways. The main one covers whatever the others leave.
 data Sourcing { asked: List<Int>, main: Size = 0 }
@@ -59,9 +65,9 @@ type Trace {
 
 // The book's stock has to cover its wants.
 pub fn served(book: Book, demands: [Demand], edit budget: Budget) -> Traced fails Spent {
-  budget.spend(2 * book.sweep())
+  budget.spend(ways_charge * book.sweep())
   most_steps = Int(budget.left).saturating_mul(steps_per_unit(book))
-  shifting_steps = min(most_steps / 20, 1000 * book.sweep())
+  shifting_steps = min(most_steps / steps_per_shifting_step, most_shifting_sweeps * book.sweep())
 
   var trace = Trace(Ways(book), shifting_steps), amounts = List<Quantity>(), exact_count = 0
   is_plain = trace.ways.is_plain()

@@ -4,20 +4,21 @@
 import ../../linear/budget { Budget }
 import ../../linear/whole { zero }
 import ../book { numbers_below }
+import ../budgeting { kept_for_planning_together }
 import ../draft { Draft, Run }
 import ../guess
+import ../keeper { Keeper }
 import ../rationing { Demand }
 import ../straight
 import ../terms { Quantity }
 import ./demands { wanting }
 import ./standing { Standing }
-import ../keeper { Keeper }
 
 // Serves the lines one at a time, from the first that might get more, and then tries them together.
 pub fn bid(edit standing: Standing, edit budget: Budget) {
   first = standing.first_open_line() else return
   (runs, amounts) = (copy standing.best.plan.draft.runs, copy standing.best.quantities[..first + 1])
-  for_together = min(budget.left * 3 / 5, 20 * standing.sweep())
+  for_together = min(budget.left * 3 / 5, kept_for_planning_together * standing.sweep())
   budget.share(budget.left - for_together, (edit share) => {
     serve_after(edit standing, runs, amounts, standing.rest(amounts), edit share) catch _ {}
   })

@@ -13,8 +13,11 @@ import ./traces
 // That's enough to bisect 100 lines of 10,000, even if each one needs all of 6,000 recipes.
 const least_tracing_work = 40_000_000
 
+// A book of any size gets enough more to set a trace up, and to serve its first lines.
+const tracing_sweeps = 5
+
 // What tracing may do for a whole order. Its jobs share that by size.
-pub fn tracing_work(book: Book) -> Int { least_tracing_work + 5 * book.sweep() }
+pub fn tracing_work(book: Book) -> Int { least_tracing_work + tracing_sweeps * book.sweep() }
 
 // Traces as many of the lines as the allowance covers. That also finds out if the book is plain.
 pub fn trace_lines(standing: Standing, edit allowance: Budget) -> Traced {

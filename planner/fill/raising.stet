@@ -4,6 +4,7 @@
 // earlier ones as much as they have. In a large book that seldom ends.
 
 import ../../linear/budget { Budget, Spent }
+import ../budgeting { longest_serving }
 import ../draft { Run }
 import ../guess
 import ../rationing { Demand }
@@ -80,7 +81,7 @@ fn try_serving(
   rest: [Demand],
   edit budget: Budget,
 ) {
-  budget.share(min(budget.left, 200 * (standing.sweep() + runs.size)), (edit share) => {
+  budget.share(min(budget.left, longest_serving * (standing.sweep() + runs.size)), (edit share) => {
     bidding.serve_after(edit standing, runs, amounts, rest, edit share)
   })
 }

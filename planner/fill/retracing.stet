@@ -2,14 +2,16 @@
 
 import ../../linear/budget { Budget, Spent }
 import ../book { numbers_below }
+import ../budgeting { retracing_charge }
 import ../draft { Draft }
 import ../terms { Quantity }
 import ../tracing { Traced }
 import ./standing { Standing }
 import ./traces
 
-// In a book with many choices, more of either would only take time.
+// In a book with many choices, more of any of these would only take time.
 const least_retracing_work = 3_000_000
+const retracing_sweeps = 4
 const most_passes = 3
 
 // All of an order's retracing draws on one allowance, and never on the caller's budget.
@@ -19,7 +21,9 @@ pub const idle_retracer = Retracer { allowance: Budget(0) }
 
 // It gets a part of what the first trace left.
 pub fn Retracer.new(standing: Standing, unused: Budget) -> Retracer {
-  Retracer { allowance: Budget(min(unused.left, least_retracing_work + 4 * standing.sweep())) }
+  Retracer {
+    allowance: Budget(min(unused.left, least_retracing_work + retracing_sweeps * standing.sweep())),
+  }
 }
 
 // Takes the first trace if it beats the best answer. If not, it traces on from where that's ahead.
@@ -51,7 +55,7 @@ fn Retracer.trace_after(
   edit standing: Standing,
   take amounts: List<Quantity>,
 ) -> List<Quantity> {
-  @allowance.spend(3 * standing.sweep())
+  @allowance.spend(retracing_charge * standing.sweep())
   var book = standing.book_for(amounts)
   start = Draft.of(book, standing.best.plan.draft.runs) else panic("the runs give these amounts")
   for item, held in draft.holdings_after(book, start.bought, start.runs) {

@@ -4,9 +4,10 @@
 // of these has a small one of its own.
 
 import ../../linear/budget { Budget, Spent }
+import ../budgeting { trace_follow_up }
 import ../draft { Run }
-import ./standing { Standing }
 import ../keeper { Keeper }
+import ./standing { Standing }
 
 pub fn offer(edit standing: Standing, runs: [Run]) fails Spent {
   var allowance = allowance_for(standing)
@@ -19,4 +20,4 @@ pub fn replan_for_cost(edit standing: Standing) {
   standing.replan(standing.book_for(standing.best.quantities), edit allowance) catch Spent(_) {}
 }
 
-fn allowance_for(standing: Standing) -> Budget { Budget(10 * standing.sweep()) }
+fn allowance_for(standing: Standing) -> Budget { Budget(trace_follow_up * standing.sweep()) }
