@@ -2,7 +2,8 @@
 // README.md, and it takes about eight minutes.
 
 import makeorbuy { Line, Request, fill, items, lack }
-import ./games { order_of, with_rings }
+import ./additions { with_three_gems }
+import ./orders { order_of }
 import ./workshops { Workshop }
 
 data Row {
@@ -20,7 +21,7 @@ fn Row.add(edit self, recipe_count: Size, seed: Int) {
   if fill(order_of(short)).plan.is_finished { @fills_finished += 1 }
   if lack(short).plan.is_finished { @lacks_finished += 1 }
 
-  var request = with_rings(Workshop { ..exact, spare_percent: 20 }.draw(seed))
+  var request = with_three_gems(Workshop { ..exact, spare_percent: 20 }.draw(seed))
   amounts = fill(order_of(request, first: [Line("ring", 1000)])).amounts
   wanted = request.wants.values()
   lost = List.filled_by(wanted.size, at => amounts[at + 1] < wanted[at]).count(is_short => is_short)

@@ -1,11 +1,13 @@
 // Finds the sizes at which the default budget stops being enough. These are the limits in
 // README.md, and it takes about three minutes.
 
-import makeorbuy { Line, Recipe, Request, fill, lack, plan }
+import makeorbuy { Recipe, Request, fill, lack, plan }
 import random
+import ./additions { with_parts }
 import ./assemblies { Assembly, Spare, best_amounts, short_crowns }
 import ./factories { factory }
-import ./games { cakes, order_of, pipes, rings, with_parts }
+import ./orders { order_of }
+import ./samples { cakes, pipes, rings }
 
 // Prints the largest size that works, to within a twentieth, if all the smaller ones do.
 fn measure(what: Str, most: Int, works: fn(Int) -> Bool) {

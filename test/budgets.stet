@@ -5,19 +5,13 @@
 import makeorbuy { Recipe, Request, fill, lack, plan }
 import tasks
 import ../bench/factories { factory }
-import ../bench/games { order_of }
+import ../bench/orders { order_of }
+import ../bench/samples { cakes }
 
 const million = 1_000_000
 
 // Its plan has millions of steps.
-const long = Request(
-  recipes: [
-    Recipe("milk", [("bucket", 1)], [("milk", 1)], cost: 1),
-    Recipe("bake", [("milk", 3)], [("cake", 1), ("bucket", 3)], cost: 1),
-  ],
-  wants: [("cake", million)],
-  stock: [("bucket", 3)],
-)
+const long = cakes(million)
 
 // Melting first gets stuck, so its batches are put in order one by one.
 const slow_to_order = Request(

@@ -3,7 +3,7 @@
 
 import makeorbuy { Cost, Items, Quantity, Recipe, Request, fill, lack, plan }
 import tasks
-import ../bench/games { order_of }
+import ../bench/orders { order_of }
 
 const entries = 100_000
 

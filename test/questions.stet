@@ -3,14 +3,15 @@
 
 import makeorbuy { Line, Request, fill, items, lack }
 import tasks
-import ../bench/games { order_of, with_rings }
+import ../bench/additions { with_three_gems }
+import ../bench/orders { order_of }
 import ../bench/workshops { Workshop }
 
 const limits = tasks.Limits { cpu: :total(20s), memory: 2 << 30 }
 
 fn main() {
   var request =
-    with_rings(Workshop { recipe_count: 80_000, most_wanted: 3, choice: :thriftiest }.draw(1))
+    with_three_gems(Workshop { recipe_count: 80_000, most_wanted: 3, choice: :thriftiest }.draw(1))
   order = order_of(request, first: [Line("ring", 1000)])
   amounts = tasks.isolated(limits: limits, () => fill(order).amounts)
   if amounts[0] != 3 or amounts[1..] != request.wants.values() {

@@ -4,6 +4,7 @@ import makeorbuy { Cost, Effort, Line, Order, Quantity, Recipe, Request, fill, i
 import random
 import sim
 import tasks
+import ../bench/orders { order_of, order_with_lines }
 import ./helpers { summary }
 import ./leaps
 import ./lists
@@ -184,16 +185,16 @@ test "a recipe with thousands of inputs and outputs needs little memory" {
   expect summary(found) == "trade x1"
 }
 
-// A line for each want. The larger ones are split in two.
-fn order_of(request: Request) -> Order {
+// Two lines for each want, which each ask for half of it.
+fn halved_order(request: Request) -> Order {
   lines = request.wants.map((item, wanted) => Line(item, wanted / 2, wanted % 3 == 0))
     + request.wants.map((item, wanted) => Line(item, wanted - wanted / 2))
-  Order { recipes: request.recipes, prices: request.prices, stock: request.stock, lines }
+  order_with_lines(request, lines)
 }
 
 // Returns how many of the two answers are finished.
 fn expect_answers(request: Request, findable: [(Str, Effort)]) -> Int {
-  order = order_of(request)
+  order = halved_order(request)
   (first, filled) = (fill(order, budget: 0), fill(order, budget: 100_000))
   priorities.expect_enough(order, first)
   priorities.expect_enough(order, filled)
@@ -236,5 +237,5 @@ test "a long chain of recipes is traced back and filled without a deep stack" {
   recipes = List.filled_by(30_000, at => Recipe("step", [("{at}", 1)], [("{at + 1}", 1)], cost: 1))
   request = Request(recipes, [("30000", 5)], stock: [("0", 3)])
   expect lack(request, budget: 0).items == items([("0", 2)])
-  expect fill(Order(recipes, [Line("30000", 5)], stock: [("0", 3)])).amounts == [3]
+  expect fill(order_of(request)).amounts == [3]
 }

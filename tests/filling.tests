@@ -3,6 +3,7 @@
 import makeorbuy { Line, Order, Quantity, Recipe, Request, fill, items, plan }
 import sim
 import tasks
+import ../bench/samples { cakes }
 import ./helpers { furniture, nail, nuggets, summary }
 
 // The amounts and the cost of an answer that has to be finished.
@@ -120,12 +121,8 @@ test "lines that each fit in 64 bits, but not together, are filled in order" {
 }
 
 test "a line whose plan would have millions of steps gets thousands" {
-  recipes = [
-    Recipe("milk", [("bucket", 1)], [("milk", 1)], cost: 1),
-    Recipe("bake", [("milk", 3)], [("cake", 1), ("bucket", 3)], cost: 1),
-    Recipe("water", [("bucket", 1), ("seed", 1)], [("rose", 1), ("bucket", 1)]),
-  ]
-
+  water = Recipe("water", [("bucket", 1), ("seed", 1)], [("rose", 1), ("bucket", 1)])
+  recipes = cakes(0).recipes + [water]
   lines = [Line("cake", 1_000_000), Line("rose", 5)]
   filled = fill(Order(recipes, lines, stock: [("bucket", 4), ("seed", 2)]))
   expect filled.amounts[0] > 1000 and filled.amounts[1] == 2 and not filled.plan.is_finished

@@ -3,7 +3,7 @@
 import makeorbuy { Line, Order, Recipe, fill, items }
 import random
 import ../bench/factories { factory }
-import ../bench/games { order_of }
+import ../bench/orders { order_of }
 import ../bench/workshops { Workshop }
 import ./helpers { summary }
 import ./priorities { draw_order }

@@ -2,8 +2,10 @@
 
 import makeorbuy { Plan, Recipe, Request, fill, items, lack, plan }
 import random
+import ../bench/additions { with_parts }
 import ../bench/factories { factory }
-import ../bench/games { handles, order_of, rings, with_parts }
+import ../bench/orders { order_of }
+import ../bench/samples { handles, rings }
 import ../bench/workshops { Workshop }
 import ./helpers { summary }
 import ./worlds { add_job }

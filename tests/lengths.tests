@@ -3,7 +3,8 @@
 import makeorbuy { Recipe, Request, fill, items, lack, plan }
 import random { Rng }
 import ../bench/factories { factory }
-import ../bench/games { cakes, order_of, pipes }
+import ../bench/orders { order_of }
+import ../bench/samples { cakes, pipes }
 import ./jobs { cost_of_job }
 import ./oracle { Tally }
 import ./worlds { Shape, add_job, up_to }

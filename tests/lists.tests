@@ -1,8 +1,8 @@
 // Compares what `lack` says at every budget with a backward search that tries every plan.
 
-import makeorbuy { Effort, Items, Lacking, Quantity, Request, lack, plan }
+import makeorbuy { Effort, Items, Lacking, Request, lack, plan }
 import random { Rng }
-import ../bench/games { with_boxes }
+import ../bench/additions { with_boxes }
 import ../bench/workshops { Workshop }
 import ./oracle { allowed_sets, amount, is_within, item_names }
 import ./worlds { Shape, name, up_to }

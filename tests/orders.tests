@@ -1,8 +1,11 @@
 // What can I fill of an order that's too large for the search to finish?
 
 import makeorbuy { Filled, Line, Order, Quantity, Recipe, Request, fill, plan }
+import ../bench/additions { with_boxes, with_parts, with_three_gems }
 import ../bench/factories { factory }
-import ../bench/games { game, handles, order_of, with_boxes, with_parts, with_rings }
+import ../bench/games { game }
+import ../bench/orders { order_of }
+import ../bench/samples { handles }
 import ../bench/workshops { Choice, Workshop }
 import ./priorities { expect_enough }
 
@@ -49,7 +52,7 @@ test "a hopeless line loses no other, though the stock is tight and they're tied
   set_time_limit(120s)
 
   workshop = Workshop { recipe_count: each(200, 5000), most_wanted: 3, choice: each(Choice.all) }
-  var order = order_of(with_rings(workshop.draw(1)))
+  var order = order_of(with_three_gems(workshop.draw(1)))
   order.lines.insert(each(0, 1, 2) * order.lines.size / 2, Line("ring", 1000))
   expect short_lines(order, fill(order)) == [("ring", 3)]
 }
@@ -65,7 +68,7 @@ test "nor does a last line for as many as possible" {
 test "nor does it leave the rest dearer than the greedy plan" {
   set_time_limit(120s)
 
-  var request = with_rings(factory(each(0..3), 3000, 10, tool_count: 5))
+  var request = with_three_gems(factory(each(0..3), 3000, 10, tool_count: 5))
   order = order_of(request, first: [Line("ring", 1000)])
   filled = fill(order)
   expect short_lines(order, filled) == [("ring", 3)]
@@ -78,14 +81,14 @@ test "circles that no plan may use don't lose an order" {
   set_time_limit(120s)
 
   request = Workshop { recipe_count: each(200, 2000), most_wanted: 3, choice: :thriftiest }.draw(1)
-  order = order_of(with_rings(with_boxes(request, each(9, 10))), first: [Line("ring", 1000)])
+  order = order_of(with_three_gems(with_boxes(request, each(9, 10))), first: [Line("ring", 1000)])
   expect short_lines(order, fill(order)) == [("ring", 3)]
 }
 
 test "a large order still gets what only a circle can give it" {
   set_time_limit(120s)
 
-  var request = with_rings(factory(1, 3000, 10, tool_count: 5))
+  var request = with_three_gems(factory(1, 3000, 10, tool_count: 5))
   request.recipes.push(Recipe("sow", [("seed", 1), ("item 1", 1)], [("plant", 1)]))
   request.recipes.push(Recipe("reap", [("plant", 1)], [("seed", 3)]))
   request.stock["seed"] = 1

@@ -2,7 +2,8 @@
 
 import makeorbuy { Filled, Items, Line, Order, Quantity, Request, fill, plan }
 import random { Rng }
-import ../bench/games { with_boxes }
+import ../bench/additions { with_boxes }
+import ../bench/orders { order_with_lines }
 import ../bench/workshops { Workshop }
 import ./oracle { truth_of }
 import ./worlds { Shape, name, up_to }
@@ -95,7 +96,7 @@ pub fn draw_order(shape: Shape, edit rng: Rng) -> Order {
     Line(name(rng.below(shape.items)), rng.below(shape.most_wanted + 1), rng.below(4) == 0)
   })
 
-  Order { recipes: request.recipes, prices: request.prices, stock: request.stock, lines }
+  order_with_lines(request, lines)
 }
 
 test "no plan gives a line more without giving an earlier line less" {
@@ -126,7 +127,7 @@ test "a few orders that share no items are answered rightly together, at every b
       cost += best[order.lines.size]
     }
 
-    order = Order { recipes: all.recipes, prices: all.prices, stock: all.stock, lines }
+    order = order_with_lines(all, lines)
     tally.compare(order, shortfalls + [cost])
   }
 
@@ -145,7 +146,7 @@ test "hundreds of orders that share no items get what they'd get alone" {
     shortfalls.extend(best[..order.lines.size])
   }
 
-  order = Order { recipes: all.recipes, prices: all.prices, stock: all.stock, lines }
+  order = order_with_lines(all, lines)
   filled = fill(order)
   expect_enough(order, filled)
   expect score(order, filled.amounts, 0) == shortfalls + [i128(0)]
@@ -159,5 +160,5 @@ test "a larger budget is never worse in books that are too large for the oracle"
   var request = workshop.draw(each(0..5)), tally = Tally {}
   if each(false, true) { request = with_boxes(request, 9) }
   lines = request.wants.map((item, wanted) => Line(item, wanted, wanted == 4))
-  tally.compare(Order { recipes: request.recipes, stock: request.stock, lines }, none)
+  tally.compare(order_with_lines(request, lines), none)
 }

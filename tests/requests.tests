@@ -1,8 +1,10 @@
 // What do I lack for a request that's too large for the search to finish?
 
-import makeorbuy { Effort, Items, Recipe, Request, items, lack, plan }
+import makeorbuy { Items, Recipe, Request, items, lack, plan }
+import ../bench/additions { with_boxes, with_parts, with_three_gems }
 import ../bench/factories { factory }
-import ../bench/games { game, handles, with_boxes, with_parts, with_rings }
+import ../bench/games { game }
+import ../bench/samples { handles }
 import ../bench/workshops { Choice, Workshop }
 import ./lists { expect_enough }
 
@@ -36,7 +38,7 @@ test "a missing gem is all that's listed, though the stock is tight and it's tie
   set_time_limit(120s)
 
   workshop = Workshop { recipe_count: each(200, 5000), most_wanted: 3, choice: each(Choice.all) }
-  var request = with_rings(workshop.draw(1))
+  var request = with_three_gems(workshop.draw(1))
   request.wants["ring"] = 4
   request.stock["item 1"] += 1
   expect lack(request, each([], [("wood", 1)], [("gem", 5), ("item 1", 1)])).items.values() == [1]
@@ -76,7 +78,7 @@ test "what can't be found is taken from stock, and stands in for many of what it
 test "a missing gem doesn't leave the rest dearer than the greedy plan" {
   set_time_limit(120s)
 
-  var request = with_rings(factory(each(0..3), 3000, 10, tool_count: 5))
+  var request = with_three_gems(factory(each(0..3), 3000, 10, tool_count: 5))
   request.wants["ring"] = 4
   lacking = lack(request)
   expect lacking.items == items([("gem", 1)])
@@ -89,7 +91,7 @@ test "circles that no plan may use don't lengthen the list" {
   set_time_limit(120s)
 
   workshop = Workshop { recipe_count: each(200, 2000), most_wanted: 3, choice: :thriftiest }
-  var request = with_rings(with_boxes(workshop.draw(1), each(9, 10)))
+  var request = with_three_gems(with_boxes(workshop.draw(1), each(9, 10)))
   request.wants["ring"] = 4
   request.stock["item 1"] += 1
   expect lack(request).items == items([("gem", 1)])

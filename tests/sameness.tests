@@ -1,7 +1,8 @@
 // Requests that mean the same have to get the same answer, down to the steps, at every budget.
 
-import makeorbuy { Effort, Items, Line, NoPlan, Order, Plan, Recipe, Request, fill, lack, plan }
+import makeorbuy { Effort, Items, Line, NoPlan, Plan, Recipe, Request, fill, lack, plan }
 import random { Rng }
+import ../bench/orders { order_with_lines }
 import ./oracle { amount, gains_from_nothing, item_names }
 import ./worlds { Shape }
 
@@ -71,8 +72,8 @@ test "nor do they change what I can fill, or what I lack" (seed: u64) {
   named = findable.first_items(rng.below(4))
   for budget in [0, 10_000, 100_000] {
     expect lack(other, named.reversed(), budget) == lack(request, named, budget)
-    expect fill(Order { recipes: other.recipes, stock: other.stock, lines }, budget)
-      == fill(Order { recipes: request.recipes, stock: request.stock, lines }, budget)
+    expect fill(order_with_lines(other, lines), budget)
+      == fill(order_with_lines(request, lines), budget)
   }
 }
 

@@ -3,8 +3,9 @@
 
 import makeorbuy { Quantity, Recipe, Request, items, plan }
 import random { Rng }
+import ../bench/additions { with_parts }
 import ../bench/factories { factory }
-import ../bench/games { handles, with_parts }
+import ../bench/samples { handles }
 import ./helpers { summary }
 import ./oracle
 import ./worlds { up_to }

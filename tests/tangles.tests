@@ -1,8 +1,9 @@
 // Compares the planner with the oracle at every budget, in worlds that are too large for the model.
 
-import makeorbuy { Items, Recipe, Request, plan }
+import makeorbuy { Items, Request, plan }
 import random
 import ../bench/factories { factory }
+import ../bench/samples { cakes }
 import ./oracle { Tally, Truth, gains_from_nothing, truth_of }
 import ./worlds { Shape, add_job }
 
@@ -186,18 +187,8 @@ test "jobs that each get a plan get one together, even in a large order" {
 }
 
 test "a job that's never settled doesn't hide another that's impossible" {
-  // This circle's plan has millions of steps.
-  long = Request(
-    recipes: [
-      Recipe("milk", [("bucket", 1)], [("milk", 1)], cost: 1),
-      Recipe("bake", [("milk", 3)], [("cake", 1), ("bucket", 3)], cost: 1),
-    ],
-    wants: [("cake", 1_000_000)],
-    stock: [("bucket", 3)],
-  )
-
   var all = Request { wants: Items() }
-  add_job(edit all, 1, long)
+  add_job(edit all, 1, cakes(1_000_000))  // Its plan has millions of steps.
   expect plan(all, budget: 100_000) fails :out_of_budget
 
   add_job(edit all, each(0, 2), Request([], [("moon", 1)]))
