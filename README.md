@@ -279,11 +279,11 @@ these, which share no code with it:
 | Compared with | On | Budgets |
 |-|-|-|
 | A forward search of every holding (tests/model.tests) | 3 items, 4 recipes and quantities up to 3 | One |
-| An exact backward search (tests/oracle.tests) | Those, and tangled circles of up to 7 items and 9 recipes, with batches of dozens or dozens of batches | From 0 up |
+| An exact backward search (tests/support/oracle.tests) | Those, and tangled circles of up to 7 items and 9 recipes, with batches of dozens or dozens of batches | From 0 up |
 | The sum of its answers (tests/tangles.tests) | Dozens of tiny jobs that share no items, as one request of one or two hundred recipes | One |
 | The same sum | Three tangled jobs as one request, of which some may be impossible | From 0 up |
 | Counting every useful number of batches (tests/chains.tests) | Chains of 15 intermediates, or of 8 in batches of dozens | From 0 up |
-| The backward search, and plans of up to three huge steps (tests/leaps.tests) | 4 items and 5 recipes, with numbers up to 2^63 | One |
+| The backward search, and plans of up to three huge steps (tests/support/leaps.tests) | 4 items and 5 recipes, with numbers up to 2^63 | One |
 
 The backward search gives up on under a tenth of the tangled requests, and on more of the huge ones.
 There a plan is still followed, but a wrong "finished" or a wrong refusal could go unseen. Nothing
@@ -313,7 +313,7 @@ These are only tested too, each on drawn cases:
 The order of the steps is only tested. The ledger follows them both as the search found them and as
 they're listed, and it's checked on every call that the cost and the leftovers are the same. Drawn plans
 from all three calls are compared with looking from the top after each step, wherever that doesn't get
-stuck (tests/oracle.tests). Drawn steps, stuck or not, are tested to keep each recipe's total of batches
+stuck (tests/support/oracle.tests). Drawn steps, stuck or not, are tested to keep each recipe's total of batches
 (planner/listing.tests). The order in a stuck plan is tested by a few examples (tests/steps.tests).
 
 For all three, it's also only tested that the search stops at its budget, that a larger budget never gives

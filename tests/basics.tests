@@ -1,7 +1,7 @@
 import makeorbuy { NoPlan, Recipe, Request, items, plan }
-import ./helpers { summary }
+import ./support/answers { summary }
+import ./support/books { saw }
 
-const saw = Recipe("saw", [("log", 1)], [("plank", 4)], cost: 1)
 const split = Recipe("split", [("plank", 2)], [("stick", 4)], cost: 1)
 const join = Recipe("join", [("plank", 2), ("stick", 4)], [("stool", 1)], cost: 3)
 

@@ -3,8 +3,8 @@
 
 import makeorbuy { Cost, Items, Recipe, Request }
 import random { Rng }
-import ./oracle { Tally, Truth, amount, is_within, truth_of }
-import ./worlds { name, up_to }
+import ./support/oracle { Tally, Truth, amount, is_within, truth_of }
+import ./support/worlds { name, up_to }
 
 const mold = "mold"
 

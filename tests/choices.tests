@@ -1,7 +1,6 @@
 import makeorbuy { Recipe, Request, items, plan }
-import ./helpers { summary }
-
-const saw = Recipe("saw", [("log", 1)], [("plank", 4)], cost: 1)
+import ./support/answers { summary }
+import ./support/books { saw }
 
 test "whole batches are made, and the remainder is bought" {
   found = plan(Request([saw], [("plank", 9)], [("log", 8), ("plank", 4)]))

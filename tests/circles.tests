@@ -1,5 +1,5 @@
 import makeorbuy { Recipe, Request, items, plan }
-import ./helpers { summary }
+import ./support/answers { summary }
 
 const sow = Recipe("sow", [("seed", 1)], [("plant", 1)], cost: 1)
 const reap = Recipe("reap", [("plant", 1)], [("seed", 3)], cost: 1)

@@ -5,11 +5,9 @@ import random
 import sim
 import tasks
 import ../bench/orders { order_of, order_with_lines }
-import ./helpers { summary }
-import ./leaps
-import ./lists
-import ./oracle
-import ./priorities
+import ./support/answers { expect_sound_filling, expect_sound_list, summary }
+import ./support/leaps
+import ./support/oracle
 
 const names: List<Text> = ["a", "b", "c", "d"]
 
@@ -196,13 +194,13 @@ fn halved_order(request: Request) -> Order {
 fn expect_answers(request: Request, findable: [(Str, Effort)]) -> Int {
   order = halved_order(request)
   (first, filled) = (fill(order, budget: 0), fill(order, budget: 100_000))
-  priorities.expect_enough(order, first)
-  priorities.expect_enough(order, filled)
+  expect_sound_filling(order, first)
+  expect_sound_filling(order, filled)
   expect filled.amounts >= first.amounts
 
   lacking = lack(request, findable, budget: 100_000)
-  lists.expect_enough(request, lack(request, findable, budget: 0))
-  lists.expect_enough(request, lacking)
+  expect_sound_list(request, lack(request, findable, budget: 0))
+  expect_sound_list(request, lacking)
 
   // If there's a plan, however large, then an answer that falls short isn't the best.
   if oracle.truth_of(request, most_needs: 60) is :least(_)

@@ -4,7 +4,8 @@ import makeorbuy { Line, Order, Quantity, Recipe, Request, fill, items, plan }
 import sim
 import tasks
 import ../bench/samples { cakes }
-import ./helpers { furniture, nail, nuggets, summary }
+import ./support/answers { summary }
+import ./support/books { furniture, nail, nuggets, saw }
 
 // The amounts and the cost of an answer that has to be finished.
 fn best(order: Order) -> (List<Quantity>, Int) {
@@ -53,8 +54,6 @@ test "a line for as many as possible gets them, however many that is" {
   order = Order(furniture, [Line("stool", Int.max_value())], [("board", 0)], [("screw", screws)])
   expect best(order) == ([1 << 48], 200 << 48)
 }
-
-const saw = Recipe("saw", [("log", 1)], [("plank", 4)], cost: 1)
 
 test "lines of planks and of stools share two logs in order, even with a budget of 0" {
   stool = Recipe("stool", [("plank", 2)], [("stool", 1)], cost: 1)

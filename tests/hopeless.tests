@@ -5,9 +5,8 @@ import random
 import ../bench/factories { factory }
 import ../bench/orders { order_of }
 import ../bench/workshops { Workshop }
-import ./helpers { summary }
-import ./priorities { draw_order }
-import ./worlds { up_to }
+import ./support/answers { summary }
+import ./support/worlds { draw_order, up_to }
 
 test "a line gets 0 if its recipes lead back to something that can't be had" {
   recipes = [

@@ -7,8 +7,9 @@ import ../bench/factories { factory }
 import ../bench/orders { order_of }
 import ../bench/samples { handles, rings }
 import ../bench/workshops { Workshop }
-import ./helpers { summary }
-import ./worlds { add_job }
+import ./support/answers { summary }
+import ./support/jobs { add_job, cost_of_job }
+import ./support/worlds
 
 fn expect_cost(request: Request, cost: Int) {
   expect plan(request).cost == cost
@@ -57,23 +58,6 @@ test "steel that two jobs share, and that's also wanted, is counted once by all 
   found = plan_from(each(Call.all), request, makeorbuy.default_budget) else panic("steel is sold")
   expect summary(found) == "buy {bought} steel, bolt x2, hinge x1"
   expect found.leftovers == items([("bolt", 1)]) and found.cost == cost and found.is_finished
-}
-
-// What a plan spends on the items that add_job named for a job.
-pub fn cost_of_job(request: Request, found: Plan, job: Int) -> Int {
-  var cost = 0
-  for item, quantity in found.shopping_list {
-    if item.starts_with("{job}/") { cost += quantity * request.prices[item] }
-  }
-
-  for step in found.steps {
-    recipe = request.recipes[step.recipe]
-    if recipe.outputs.any((item, _) => item.starts_with("{job}/")) {
-      cost += step.batches * recipe.cost
-    }
-  }
-
-  cost
 }
 
 // The first two have a plan, and the others fall short.

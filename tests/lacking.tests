@@ -1,7 +1,7 @@
 // What do I lack?
 
 import makeorbuy { Effort, Items, Recipe, Request, items, lack, plan }
-import ./helpers { furniture, nail, nuggets }
+import ./support/books { furniture, nail, nuggets }
 
 // The list and the cost of an answer that has to be finished.
 fn best(request: Request, findable: [(Str, Effort)] = []) -> (Items, Int) {

@@ -5,9 +5,9 @@ import random { Rng }
 import ../bench/factories { factory }
 import ../bench/orders { order_of }
 import ../bench/samples { cakes, pipes }
-import ./jobs { cost_of_job }
-import ./oracle { Tally }
-import ./worlds { Shape, add_job, up_to }
+import ./support/jobs { add_job, cost_of_job }
+import ./support/oracle { Tally }
+import ./support/worlds { Shape, up_to }
 
 test "pipes are still made when the cheapest plan for them is too long" {
   set_time_limit(120s)

@@ -4,10 +4,12 @@ import makeorbuy { Effort, Items, Lacking, Request, lack, plan }
 import random { Rng }
 import ../bench/additions { with_boxes }
 import ../bench/workshops { Workshop }
-import ./oracle { allowed_sets, amount, is_within, item_names }
-import ./worlds { Shape, name, up_to }
+import ./support/answers { expect_sound_list }
+import ./support/jobs { add_job }
+import ./support/oracle { allowed_sets, amount, is_within, item_names }
+import ./support/worlds { Shape, name, up_to }
 
-pub data Question { request: Request, findable: Map<Text, Effort> = Map() }
+data Question { request: Request, findable: Map<Text, Effort> = Map() }
 
 fn Question.ask(self, budget: Int) -> Lacking {
   lack(@request, @findable.map((item, effort) => (item[..], effort)), budget)
@@ -74,17 +76,6 @@ fn Question.best_score(self) -> Score? {
   scores.min()
 }
 
-// Expects the plan to work from the larger stock, and the list to have nothing that's 0.
-pub fn expect_enough(request: Request, lacking: Lacking) {
-  var stock = copy request.stock
-  for item, quantity in lacking.items {
-    expect quantity > 0
-    stock.get_or_insert(item, 0) += quantity
-  }
-
-  oracle.expect_sound(Request { ..request, stock }, lacking.plan)
-}
-
 data Tally {
   empty: Int = 0,
   findable: Int = 0,
@@ -97,7 +88,7 @@ fn Tally.compare(edit self, question: Question, truth: Score?) {
   var previous: Score? = none
   for budget in worlds.budgets {
     lacking = question.ask(budget)
-    expect_enough(question.request, lacking)
+    expect_sound_list(question.request, lacking)
 
     found = question.score(lacking.items, lacking.plan.cost)
     if previous is some(earlier) { expect found <= earlier }
@@ -118,7 +109,7 @@ fn Tally.compare(edit self, question: Question, truth: Score?) {
 }
 
 // Most of the shape's prices are dropped, and half of the questions name what could be found.
-pub fn draw_question(shape: Shape, edit rng: Rng) -> Question {
+fn draw_question(shape: Shape, edit rng: Rng) -> Question {
   var question = Question { request: shape.draw(edit rng) }
   question.request.prices.retain((_, _) => rng.below(3) == 0)
   for _ in 0..rng.below(2) * up_to(edit rng, 3) {
@@ -151,14 +142,14 @@ test "hundreds of requests that share no items lack what they'd lack alone" {
     question = draw_question(worlds.small_shapes[job % 3], edit rng)
     best = question.best_score() else continue
     (units, effort) = (units + best.0, effort + best.1)
-    worlds.add_job(edit all.request, job, question.request)
+    add_job(edit all.request, job, question.request)
     for item in item_names(question.request) {
       if question.effort_of(item) is some(each) { all.findable["{job}/{item}"] = each }
     }
   }
 
   lacking = all.ask(makeorbuy.default_budget)
-  expect_enough(all.request, lacking)
+  expect_sound_list(all.request, lacking)
   expect all.score(lacking.items, 0) == (units, effort, 0)
 }
 

@@ -2,7 +2,7 @@
 
 import makeorbuy { Plan, Recipe, Request, plan }
 import random
-import ./oracle { Tally, truth_of }
+import ./support/oracle { Tally, truth_of }
 
 const names: List<Text> = ["a", "b", "c"]
 

@@ -7,7 +7,7 @@ import ../bench/games { game }
 import ../bench/orders { order_of }
 import ../bench/samples { handles }
 import ../bench/workshops { Choice, Workshop }
-import ./priorities { expect_enough }
+import ./support/answers { expect_sound_filling }
 
 // The items of the lines that aren't full, and what they get.
 fn short_lines(order: Order, filled: Filled) -> List<(Text, Int)> {
@@ -32,7 +32,7 @@ test "a moon that no recipe makes doesn't lose an order that's scarce" {
   order = order_of(game(240, 40, 40), first: [Line("moon", 1)])
   filled = fill(order, each(0, makeorbuy.default_budget))
   expect short_lines(order, filled) == [("moon", 0)]
-  expect_enough(order, filled)
+  expect_sound_filling(order, filled)
 }
 
 test "with too little stock, the lines that it was meant for are filled first" {

@@ -1,18 +1,14 @@
 // Compares what `fill` says at every budget with asking the oracle about each amount of each line.
 
-import makeorbuy { Filled, Items, Line, Order, Quantity, Request, fill, plan }
-import random { Rng }
+import makeorbuy { Line, Order, Quantity, Request, fill, plan }
+import random
 import ../bench/additions { with_boxes }
 import ../bench/orders { order_with_lines }
 import ../bench/workshops { Workshop }
-import ./oracle { truth_of }
-import ./worlds { Shape, name, up_to }
-
-fn request_for(order: Order, amounts: [Quantity]) -> Request {
-  var wants = Items()
-  for at, amount in amounts { wants.get_or_insert(order.lines[at].item, 0) += amount }
-  Request { recipes: order.recipes, prices: order.prices, stock: order.stock, wants }
-}
+import ./support/answers { expect_sound_filling, request_for }
+import ./support/jobs { add_job }
+import ./support/oracle { truth_of }
+import ./support/worlds { draw_order }
 
 // What each line lacks, and then the cost. The lower list is the better answer.
 fn score(order: Order, amounts: [Quantity], cost: i128) -> List<i128> {
@@ -36,25 +32,6 @@ fn best_score(order: Order) -> List<i128>? {
   score(order, amounts, cost)
 }
 
-// Expects all that holds of an answer whether or not it's finished.
-pub fn expect_enough(order: Order, filled: Filled) {
-  expect filled.amounts.size == order.lines.size
-  oracle.expect_sound(request_for(order, filled.amounts), filled.plan)
-
-  // No line goes short of something that's left over, or that's given to a later line.
-  var spare = copy filled.plan.leftovers
-  for at, line in reverse order.lines {
-    short = line.quantity - filled.amounts[at]
-    if line.is_all_or_nothing {
-      expect short == 0 or (short == line.quantity and oracle.amount(spare, line.item) < short)
-    } else {
-      expect short == 0 or (short > 0 and oracle.amount(spare, line.item) == 0)
-    }
-
-    spare.get_or_insert(line.item, 0) += filled.amounts[at]
-  }
-}
-
 data Tally { full: Int = 0, partial: Int = 0, unfinished: Int = 0, unknown: Int = 0 }
 
 fn Tally.compare(edit self, order: Order, truth: List<i128>?) {
@@ -62,7 +39,7 @@ fn Tally.compare(edit self, order: Order, truth: List<i128>?) {
   var previous: List<i128>? = none
   for budget in worlds.budgets {
     filled = fill(order, budget)
-    expect_enough(order, filled)
+    expect_sound_filling(order, filled)
 
     found = score(order, filled.amounts, filled.plan.cost)
     if previous is some(earlier) { expect found <= earlier }
@@ -87,18 +64,6 @@ fn Tally.compare(edit self, order: Order, truth: List<i128>?) {
   @unfinished += 1
 }
 
-// Half of the shape's prices are dropped, and stock is added, so that many lines get only a part.
-pub fn draw_order(shape: Shape, edit rng: Rng) -> Order {
-  var request = shape.draw(edit rng)
-  request.prices.retain((_, _) => rng.below(2) == 0)
-  request.stock[name(rng.below(shape.items))] = up_to(edit rng, shape.most_wanted)
-  lines = List.filled_by(up_to(edit rng, 4), _ => {
-    Line(name(rng.below(shape.items)), rng.below(shape.most_wanted + 1), rng.below(4) == 0)
-  })
-
-  order_with_lines(request, lines)
-}
-
 test "no plan gives a line more without giving an earlier line less" {
   set_time_limit(120s)
 
@@ -121,7 +86,7 @@ test "a few orders that share no items are answered rightly together, at every b
     for job in 0..3 {
       order = draw_order(worlds.small_shapes[job], edit rng)
       best = best_score(order) else continue
-      worlds.add_job(edit all, job, request_for(order, []))
+      add_job(edit all, job, request_for(order, []))
       lines.append(order.lines.map(line => Line { ..line, item: "{job}/{line.item}" }))
       shortfalls.extend(best[..order.lines.size])
       cost += best[order.lines.size]
@@ -141,14 +106,14 @@ test "hundreds of orders that share no items get what they'd get alone" {
   for job in 0..300 {
     order = draw_order(worlds.small_shapes[job % 3], edit rng)
     best = best_score(order) else continue
-    worlds.add_job(edit all, job, request_for(order, []))
+    add_job(edit all, job, request_for(order, []))
     lines.append(order.lines.map(line => Line { ..line, item: "{job}/{line.item}" }))
     shortfalls.extend(best[..order.lines.size])
   }
 
   order = order_with_lines(all, lines)
   filled = fill(order)
-  expect_enough(order, filled)
+  expect_sound_filling(order, filled)
   expect score(order, filled.amounts, 0) == shortfalls + [i128(0)]
 }
 

@@ -6,7 +6,7 @@ import ../bench/factories { factory }
 import ../bench/games { game }
 import ../bench/samples { handles }
 import ../bench/workshops { Choice, Workshop }
-import ./lists { expect_enough }
+import ./support/answers { expect_sound_list }
 
 test "one handle too many lacks a single piece of wood" {
   set_time_limit(120s)
@@ -31,7 +31,7 @@ test "a moon that no recipe makes is all that a scarce request lacks" {
   request.wants["moon"] = 1
   lacking = lack(request, budget: each(0, makeorbuy.default_budget))
   expect lacking.items == items([("moon", 1)])
-  expect_enough(request, lacking)
+  expect_sound_list(request, lacking)
 }
 
 test "a missing gem is all that's listed, though the stock is tight and it's tied to the rest" {

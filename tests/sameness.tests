@@ -3,8 +3,8 @@
 import makeorbuy { Effort, Items, Line, NoPlan, Plan, Recipe, Request, fill, lack, plan }
 import random { Rng }
 import ../bench/orders { order_with_lines }
-import ./oracle { amount, gains_from_nothing, item_names }
-import ./worlds { Shape }
+import ./support/oracle { amount, gains_from_nothing, item_names }
+import ./support/worlds { Shape }
 
 const shape = Shape {
   items: 8,

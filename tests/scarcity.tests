@@ -3,7 +3,7 @@
 import makeorbuy { Recipe, plan }
 import ../bench/games { game }
 import ../bench/workshops { Choice, Workshop }
-import ./oracle
+import ./support/oracle
 
 test "a player who can buy nothing gets a plan" {
   set_time_limit(120s)

@@ -6,9 +6,9 @@ import random { Rng }
 import ../bench/additions { with_parts }
 import ../bench/factories { factory }
 import ../bench/samples { handles }
-import ./helpers { summary }
-import ./oracle
-import ./worlds { up_to }
+import ./support/answers { summary }
+import ./support/oracle
+import ./support/worlds { up_to }
 
 test "handles are made of ash once the oak runs out" {
   expect 7 <= plan(handles(5), budget: 0).cost <= 10

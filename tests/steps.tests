@@ -1,11 +1,11 @@
 // How a plan's steps are listed. oracle.expect_sound compares every drawn plan with a slow listing.
 
 import makeorbuy { Line, Order, Recipe, Request, default_budget, fill, items, lack, plan }
-import ./helpers { nail, summary }
+import ./support/answers { summary }
+import ./support/books { nail, saw }
 
 const crate = Recipe("crate", [("plank", 6), ("nail", 8)], [("crate", 1)], cost: 1)
 const smelt = Recipe("smelt", [("ore", 2)], [("iron", 1)], cost: 1)
-const saw = Recipe("saw", [("log", 1)], [("plank", 4)], cost: 1)
 const nails = Recipe("nails", [("iron", 1)], [("nail", 8)], cost: 1)
 
 test "the next step is the first recipe that can run, looking from the top each time" {

@@ -4,8 +4,9 @@ import makeorbuy { Items, Request, plan }
 import random
 import ../bench/factories { factory }
 import ../bench/samples { cakes }
-import ./oracle { Tally, Truth, gains_from_nothing, truth_of }
-import ./worlds { Shape, add_job }
+import ./support/jobs { add_job }
+import ./support/oracle { Tally, Truth, gains_from_nothing, truth_of }
+import ./support/worlds { Shape }
 
 const costless = Shape {
   items: 5,

@@ -1,12 +1,9 @@
-import makeorbuy { Cost, Plan, Recipe }
+// Small books that several test files use. Those that bench/ needs too are in bench/samples.stet.
 
-// Such as "buy 1 log, saw x1".
-pub fn summary(plan: Plan) -> Text {
-  purchases = plan.shopping_list.map((item, quantity) => "buy {quantity} {item}").sorted()
-  (purchases + plan.steps.map(step => "{step.name} x{step.batches}")).join(", ")
-}
+import makeorbuy { Cost, Recipe }
 
-// The books of the ticket's cases, which both questions are asked of.
+pub const saw = Recipe("saw", [("log", 1)], [("plank", 4)], cost: 1)
+
 pub const furniture: List<Recipe> = [
   Recipe("shelf", [("screw", 12), ("board", 2)], [("shelf", 1)], cost: 500),
   Recipe("stool", [("screw", 4), ("board", 1)], [("stool", 1)], cost: 200),

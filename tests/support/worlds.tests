@@ -1,7 +1,8 @@
-// Draws requests whose recipes are tangled together at random.
+// Draws requests and orders whose recipes are tangled together at random.
 
-import makeorbuy { Items, Recipe, Request }
+import makeorbuy { Items, Line, Order, Recipe, Request }
 import random { Rng }
+import ../../bench/orders { order_with_lines }
 
 pub data Shape {
   items: Int,
@@ -61,17 +62,14 @@ pub fn Shape.draw(self, edit rng: Rng) -> Request {
   request
 }
 
-fn for_job(job: Int, items: Items) -> Items {
-  Map.of(items.keys(), name => ("{job}/{name}", items[name]))
-}
+// Half of the shape's prices are dropped, and stock is added, so that many lines get only a part.
+pub fn draw_order(shape: Shape, edit rng: Rng) -> Order {
+  var request = shape.draw(edit rng)
+  request.prices.retain((_, _) => rng.below(2) == 0)
+  request.stock[name(rng.below(shape.items))] = up_to(edit rng, shape.most_wanted)
+  lines = List.filled_by(up_to(edit rng, 4), _ => {
+    Line(name(rng.below(shape.items)), rng.below(shape.most_wanted + 1), rng.below(4) == 0)
+  })
 
-// Adds a request whose items are renamed, so that it shares none with the rest.
-pub fn add_job(edit all: Request, job: Int, request: Request) {
-  for name, price in request.prices { all.prices["{job}/{name}"] = price }
-  for name, held in for_job(job, request.stock) { all.stock[name] = held }
-  for name, wanted in for_job(job, request.wants) { all.wants[name] = wanted }
-  for recipe in request.recipes {
-    (inputs, outputs) = (for_job(job, recipe.inputs), for_job(job, recipe.outputs))
-    all.recipes.push(Recipe { ..recipe, inputs, outputs })
-  }
+  order_with_lines(request, lines)
 }
