@@ -278,11 +278,11 @@ these, which share no code with it:
 
 | Compared with | On | Budgets |
 |-|-|-|
-| A forward search of every holding (tests/model.tests) | 3 items, 4 recipes and quantities up to 3 | One |
+| A forward search of every holding (tests/plan_vs_forward_search.tests) | 3 items, 4 recipes and quantities up to 3 | One |
 | An exact backward search (tests/support/oracle.tests) | Those, and tangled circles of up to 7 items and 9 recipes, with batches of dozens or dozens of batches | From 0 up |
-| The sum of its answers (tests/tangles.tests) | Dozens of tiny jobs that share no items, as one request of one or two hundred recipes | One |
+| The sum of its answers (tests/plan_vs_oracle.tests) | Dozens of tiny jobs that share no items, as one request of one or two hundred recipes | One |
 | The same sum | Three tangled jobs as one request, of which some may be impossible | From 0 up |
-| Counting every useful number of batches (tests/chains.tests) | Chains of 15 intermediates, or of 8 in batches of dozens | From 0 up |
+| Counting every useful number of batches (tests/plan_vs_counting_chains.tests) | Chains of 15 intermediates, or of 8 in batches of dozens | From 0 up |
 | The backward search, and plans of up to three huge steps (tests/support/leaps.tests) | 4 items and 5 recipes, with numbers up to 2^63 | One |
 
 The backward search gives up on under a tenth of the tangled requests, and on more of the huge ones.
@@ -290,31 +290,31 @@ There a plan is still followed, but a wrong "finished" or a wrong refusal could 
 independent says what's cheapest among hundreds of recipes that depend on one another.
 
 That scarce stock gets a plan is only tested, on drawn books of 200 to 800 recipes with a fifth to spare
-(tests/scarcity.tests), and on drawn shortages, alone and in orders of 5,000 recipes
-(tests/shortages.tests). Those tests allow no misses.
+(tests/plan_with_nothing_for_sale.tests), and on drawn shortages, alone and in orders of 5,000 recipes
+(tests/plan_when_one_way_runs_out.tests). Those tests allow no misses.
 
 That a finished answer to `fill` or `lack` is the best is only tested. At budgets from 0 up, with up to 8
 items and 6 recipes, `fill` is compared with asking the backward search about each amount of each line
-(tests/priorities.tests), and `lack` with trying every plan (tests/lists.tests). Those tests also compare
+(tests/fill_vs_oracle.tests), and `lack` with trying every plan (tests/lack_vs_every_plan.tests). Those tests also compare
 both with `plan` at half the budget. That they never fail is tested with numbers up to 2^63
-(tests/extremes.tests).
+(tests/all_huge_inputs.tests).
 
-That unfinished answers are of use is tested on some books of up to 80,000 recipes (tests/orders.tests,
-tests/requests.tests, test/questions.stet). But unless the book is plain, an unfinished `fill` can give a
+That unfinished answers are of use is tested on some books of up to 80,000 recipes (tests/fill_large_orders.tests,
+tests/lack_large_requests.tests, test/questions.stet). But unless the book is plain, an unfinished `fill` can give a
 later line what an earlier one needed, so check `plan.is_finished` before you rely on the priorities.
 
 These are only tested too, each on drawn cases:
-- A hopeless line changes nothing else in an answer (tests/hopeless.tests).
+- A hopeless line changes nothing else in an answer (tests/fill_hopeless_lines.tests).
 - A plain book of up to 6,000 recipes gets the amounts of an exact model, and spare recipes don't make them
-  worse (tests/plain.tests).
-- A small job costs the same in an order of 5,000 recipes as it does alone (tests/jobs.tests).
-- Circles that are out of reach don't make a plan dearer than a short one without them (tests/lengths.tests).
+  worse (tests/fill_plain_books.tests).
+- A small job costs the same in an order of 5,000 recipes as it does alone (tests/all_small_jobs_in_large_orders.tests).
+- Circles that are out of reach don't make a plan dearer than a short one without them (tests/plan_with_too_many_steps.tests).
 
 The order of the steps is only tested. The ledger follows them both as the search found them and as
 they're listed, and it's checked on every call that the cost and the leftovers are the same. Drawn plans
 from all three calls are compared with looking from the top after each step, wherever that doesn't get
 stuck (tests/support/oracle.tests). Drawn steps, stuck or not, are tested to keep each recipe's total of batches
-(planner/listing.tests). The order in a stuck plan is tested by a few examples (tests/steps.tests).
+(planner/listing.tests). The order in a stuck plan is tested by a few examples (tests/all_step_order.tests).
 
 For all three, it's also only tested that the search stops at its budget, that a larger budget never gives
 a worse answer, that the order of the items doesn't change the answer, that wide recipes take time and

@@ -1,3 +1,5 @@
+// How far `plan` gets in made-up factories, whose raw items are all sold.
+
 import makeorbuy { plan }
 import ../bench/factories { factory }
 

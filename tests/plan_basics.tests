@@ -1,3 +1,5 @@
+// What `plan` does with stock, whole batches and tools, in books of a few recipes.
+
 import makeorbuy { NoPlan, Recipe, Request, items, plan }
 import ./support/answers { summary }
 import ./support/books { saw }

@@ -1,3 +1,5 @@
+// When `plan` may use a circle of recipes, and how it gets the seed or the tool for one.
+
 import makeorbuy { Recipe, Request, items, plan }
 import ./support/answers { summary }
 

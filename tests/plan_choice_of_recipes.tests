@@ -1,3 +1,5 @@
+// How `plan` chooses among recipes and purchases, and when it says that it finished.
+
 import makeorbuy { Recipe, Request, items, plan }
 import ./support/answers { summary }
 import ./support/books { saw }
