@@ -19,7 +19,7 @@ test "the solution is exact, and the bound is rounded up" {
   expect tableau.scaled_solution(2) == [Whole(8), Whole(6)] and tableau.bound() == Whole(3)
 }
 
-test "it stops at the limit, at a contradiction and at the end of the budget" {
+test "solving stops at the limit, at a contradiction and at the end of the budget" {
   expect solved([1, 1], diet(), Whole(3)) is none and solved([1, 1], diet(), Whole(4)) is not none
   expect solved([1, 1], diet() + [linear([-1, -1], 2)]) is none
   expect solved([1, 1], diet(), work: 30) fails Spent {}
@@ -59,7 +59,7 @@ fn bound_by_corners(cost: [Int], lines: [(Int, Int, Int)]) -> Int? {
   costs.min()
 }
 
-test "it agrees with trying every corner" (
+test "the simplex method agrees with trying every corner" (
   x: Price,
   y: Price,
   rows: [(Factor, Factor, Factor); 4],

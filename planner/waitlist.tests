@@ -4,7 +4,7 @@ fn Crowd.tasks(self) -> List<Size> {
   List.filled_by(64, at => Size(64 * @page + at)).filter(task => (Crowd.of(task).bits & @bits) != 0)
 }
 
-test "it adds and pops the tasks that a look through them all would" {
+test "a waitlist adds and pops the tasks that a look through them all would" {
   var rng = random.new(1)
   spacing = each(1, 3, 100)
   needs = List.filled_by(each(1, 2, 7, 19, 200), at => {

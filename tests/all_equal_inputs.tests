@@ -57,13 +57,15 @@ fn reworded(request: Request, edit rng: Rng) -> Request {
   other
 }
 
-test "neither the order of the items nor a quantity of 0 changes the answer" (seed: u64) {
+test "neither the order of the items nor a quantity of 0 changes the plan" (seed: u64) {
   var rng = random.new(seed)
   request = shape.draw(edit rng)
   expect_same_answers(request, reworded(request, edit rng))
 }
 
-test "nor do they change what I can fill, or what I lack" (seed: u64) {
+test "neither the order of the items nor a quantity of 0 changes what I can fill or what I lack" (
+  seed: u64,
+) {
   var rng = random.new(seed)
   request = Request { ..shape.draw(edit rng), prices: Map() }
   other = reworded(request, edit rng)

@@ -24,7 +24,7 @@ test "rings are made from my gold, though they're ordered with 2,500 parts" {
   expect_cost(with_parts(rings(gold: 4)), 750_010)
 }
 
-test "nor does such an order buy a press to save 1" {
+test "an order of 2,500 parts and a pin doesn't buy a press to save 1" {
   set_time_limit(120s)
 
   recipes = [

@@ -48,7 +48,7 @@ test "with too little stock, the lines that it was meant for are filled first" {
   expect filled.amounts[again.size..].sum() > 0 and short_lines(order, filled).size > 0
 }
 
-test "a hopeless line loses no other, though the stock is tight and they're tied together" {
+test "a line that's short of gems loses no other, though stock is tight and they share an item" {
   set_time_limit(120s)
 
   workshop = Workshop { recipe_count: each(200, 5000), most_wanted: 3, choice: each(Choice.all) }
@@ -57,7 +57,7 @@ test "a hopeless line loses no other, though the stock is tight and they're tied
   expect short_lines(order, fill(order)) == [("ring", 3)]
 }
 
-test "nor does a last line for as many as possible" {
+test "a last line for as many as possible loses no other line" {
   set_time_limit(120s)
 
   request = Workshop { recipe_count: 5000, most_wanted: 3, choice: :thriftiest }.draw(1)
@@ -65,7 +65,7 @@ test "nor does a last line for as many as possible" {
   expect short_lines(order, fill(order)).map(short => short.0) == ["item 2500"]
 }
 
-test "nor does it leave the rest dearer than the greedy plan" {
+test "a line that's short of gems doesn't leave the rest dearer than the greedy plan" {
   set_time_limit(120s)
 
   var request = with_three_gems(factory(each(0..3), 3000, 10, tool_count: 5))
@@ -113,7 +113,7 @@ test "a last line that's too large for 64 bits loses no other" {
   expect filled.amounts[2500] > 1 << 55 and not filled.plan.is_finished
 }
 
-test "nor does a first line for as much as possible of something that's free" {
+test "a first line for as much as possible of something that's free loses no other line" {
   set_time_limit(120s)
 
   var request = with_parts(Request([], [], stock: [("lamp", 1), ("sand", Int.max_value() - 1)]))

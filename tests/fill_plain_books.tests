@@ -27,7 +27,7 @@ test "a line that's one gem short doesn't spoil the lines after it" {
   expect amounts_of(order) == [4, 1000, 1000, 1000, 1000, 1000, 1000, 1000, 1000, 1000, 1000]
 }
 
-test "nor does one whose gems have to be grown in a circle" {
+test "a line whose gems have to be grown in a circle doesn't spoil the lines after it" {
   set_time_limit(120s)
 
   var order = with_crowns(tiers(), gems: 1)
@@ -48,7 +48,7 @@ test "the ore of a deep book goes to the earlier lines" {
   expect amounts_of(order) == [1000, 1000, 1000, 1000, 1000, 1000, 1000, 0, 500, 0]
 }
 
-test "so does scrap that spare recipes can use in its place" {
+test "scrap that spare recipes can use in place of ore goes to the earlier lines" {
   set_time_limit(120s)
 
   var order = tiers()
@@ -79,7 +79,7 @@ test "asking for one machine too many doesn't lose the others" {
   expect amounts_of(machine(5000, ore: 15_000, lines: [Line("machine", 4)])) == [3]
 }
 
-test "spare recipes for a few of its parts make up for missing ore" {
+test "spare recipes for a few of a machine's parts make up for missing ore" {
   set_time_limit(120s)
 
   var order = machine(5000, ore: 14_996, lines: [Line("machine", 4), Line("nail", 9)])
@@ -127,7 +127,7 @@ test "small plain books get the best amounts at any budget" {
   expect partial > 500
 }
 
-test "so do large ones, however their recipes are listed" {
+test "large plain books get the best amounts, however their recipes are listed" {
   set_time_limit(120s)
 
   var rng = random.new(1)
@@ -138,7 +138,7 @@ test "so do large ones, however their recipes are listed" {
   expect fill(order, budget: 0).amounts == best
 }
 
-test "so do books with such prices that only some plans cost less than 64 bits" {
+test "plain books get the best amounts even if only some plans cost less than 64 bits" {
   set_time_limit(120s)
 
   // In the first few, making what's too dear for one line takes the stock that a later one needs.

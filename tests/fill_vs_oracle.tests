@@ -117,7 +117,7 @@ test "hundreds of orders that share no items get what they'd get alone" {
   expect score(order, filled.amounts, 0) == shortfalls + [i128(0)]
 }
 
-test "a larger budget is never worse in books that are too large for the oracle" {
+test "a larger budget never fills an order worse, in books too large for the oracle" {
   set_time_limit(120s)
 
   spare_percent = each(-30, 0)

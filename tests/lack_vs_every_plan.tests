@@ -119,7 +119,7 @@ fn draw_question(shape: Shape, edit rng: Rng) -> Question {
   question
 }
 
-test "no answer is better than a finished one" {
+test "no list of what I lack is better than a finished one" {
   set_time_limit(120s)
 
   shape = each(worlds.small_shapes)
@@ -153,7 +153,7 @@ test "hundreds of requests that share no items lack what they'd lack alone" {
   expect all.score(lacking.items, 0) == (units, effort, 0)
 }
 
-test "a larger budget is never worse in books that are too large for that search" {
+test "a larger budget never gives a worse list, in books too large to try every plan" {
   set_time_limit(120s)
 
   spare_percent = each(-30, 0)

@@ -74,7 +74,7 @@ test "a cheaper plan whose numbers are too large leaves the search unfinished" {
   expect not found.is_finished
 }
 
-test "a dearer plan whose numbers are too large doesn't" {
+test "a dearer plan whose numbers are too large doesn't leave the search unfinished" {
   recipes = [
     Recipe("sift", [("sand", 1 << 62)], [("gold", 4)], cost: 9),
     Recipe("pan", [], [("gold", 3)], cost: 7),

@@ -93,7 +93,7 @@ test "a circle that costs nothing and uses up nothing can't multiply its seed" {
   expect summary(found) == "buy 99 ingot" and found.is_finished
 }
 
-test "either half of such a circle can be used" {
+test "either half of a circle that gains for free can be used by itself" {
   expect summary(plan(Request([shred, fuse], [("nugget", 9)], stock: [("ingot", 1)]))) == "shred x1"
   expect summary(plan(Request([shred, fuse], [("ingot", 1)], stock: [("nugget", 8)]))) == "fuse x1"
 }

@@ -123,14 +123,14 @@ fn tally_of(count: Int, length: Int, most_in_batch: Int, most_wanted: Int) -> Ta
   tally
 }
 
-test "the answers are right for a chain of fifteen" {
+test "plan agrees with counting batches for a chain of fifteen" {
   set_time_limit(120s)
 
   tally = tally_of(200, length: 15, most_in_batch: 4, most_wanted: 10)
   expect tally.cheapest > 170 and tally.impossible > 2 and tally.interim > 200
 }
 
-test "the answers are right for a chain of eight, in batches of dozens" {
+test "plan agrees with counting batches for a chain of eight, in batches of dozens" {
   set_time_limit(120s)
 
   tally = tally_of(200, length: 8, most_in_batch: 48, most_wanted: 150)

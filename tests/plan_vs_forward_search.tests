@@ -161,7 +161,7 @@ fn random_world(edit rng: random.Rng) -> World {
   world
 }
 
-test "the search agrees in tangled worlds, and nearly always finishes" {
+test "plan agrees with the forward search in tangled worlds, and nearly always finishes" {
   set_time_limit(120s)
 
   var rng = random.new(1), unfinished = 0
@@ -172,7 +172,7 @@ test "the search agrees in tangled worlds, and nearly always finishes" {
   expect unfinished <= 10
 }
 
-test "the oracle, which searches backward, agrees with this model" {
+test "the oracle, which searches backward, agrees with the forward search" {
   set_time_limit(120s)
 
   var rng = random.new(3), same = 0
@@ -191,12 +191,12 @@ test "the oracle, which searches backward, agrees with this model" {
   expect same >= 995
 }
 
-test "the answers are right at every budget" (world: World) {
+test "plan agrees with the oracle at every budget, in worlds of three items" (world: World) {
   var tally = Tally {}
   tally.compare(world.request(), truth_of(world.request()))
 }
 
-test "the answers are right at every budget in tangled worlds" {
+test "plan agrees with the oracle at every budget in tangled worlds" {
   set_time_limit(120s)
 
   var rng = random.new(4), tally = Tally {}

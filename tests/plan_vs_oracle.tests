@@ -70,7 +70,7 @@ fn expect_agreement(shape: Shape) {
   expect tally.unfinished < 30 and tally.unknown < 200
 }
 
-test "the answers are right when most recipes cost nothing" {
+test "plan agrees with the oracle when most recipes cost nothing" {
   set_time_limit(120s)
 
   expect_agreement(costless)
@@ -82,19 +82,19 @@ test "the answers are right when most recipes cost nothing" {
     > 1000
 }
 
-test "the answers are right when a batch takes and gives dozens" {
+test "plan agrees with the oracle when a batch takes and gives dozens" {
   set_time_limit(120s)
 
   expect_agreement(large_batches)
 }
 
-test "the answers are right when the wants take dozens of batches" {
+test "plan agrees with the oracle when the wants take dozens of batches" {
   set_time_limit(120s)
 
   expect_agreement(many_batches)
 }
 
-test "the answers are right with seven items and nine recipes" {
+test "plan agrees with the oracle with seven items and nine recipes" {
   set_time_limit(120s)
 
   expect_agreement(many_items)
@@ -120,7 +120,7 @@ fn side_by_side(count: Int, edit rng: random.Rng) -> (Request, i128) {
   (all, total)
 }
 
-test "the answers are right with one or two hundred recipes" {
+test "dozens of tiny jobs side by side cost what the oracle says that they do alone" {
   set_time_limit(120s)
 
   var rng = random.new(1), finished = 0
@@ -137,7 +137,7 @@ test "the answers are right with one or two hundred recipes" {
   expect finished >= 12
 }
 
-test "the answers are right at every budget for a few jobs, of which some may be impossible" {
+test "plan agrees with the oracle at every budget for a few jobs, even impossible ones" {
   set_time_limit(120s)
 
   var rng = random.new(1), tally = Tally {}
@@ -197,7 +197,7 @@ test "a job that's never settled doesn't hide another that's impossible" {
 }
 
 // `stet test --for 5m` keeps trying new seeds.
-test "the answers are right in fresh worlds" (seed: u64) {
+test "plan agrees with the oracle in fresh worlds" (seed: u64) {
   set_time_limit(120s)
 
   for shape in [costless, large_batches, many_batches, many_items] { _ = tally_of(shape, seed, 1) }

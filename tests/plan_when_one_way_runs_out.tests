@@ -28,7 +28,7 @@ test "one small shortage doesn't lose a whole order" {
   expect 150_007 <= plan(with_parts(handles(5))).cost <= 150_010
 }
 
-test "nor does one whose recipes share an input with the rest" {
+test "a small shortage whose recipes share an input with the rest doesn't lose a whole order" {
   set_time_limit(120s)
 
   expect 150_042 <= plan(with_parts(handles(5, steel: 1))).cost <= 150_045
@@ -79,7 +79,7 @@ test "shortages neither lose a large order nor make the rest of it dearer" {
   expect plan(order, budget: 0).cost <= rest + plan(scarce, budget: 0).cost
 }
 
-test "nor is a large order lost if all of its own raw items are scarce" {
+test "a large order gets a plan even if all of its raw items are scarce" {
   set_time_limit(120s)
 
   var order = factory(each(0..3), 3000, each(1, 1000), tool_count: 5)

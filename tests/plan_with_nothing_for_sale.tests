@@ -27,7 +27,7 @@ test "a book gets a plan if its stock is a fifth more than some plan uses" {
   }
 }
 
-test "it still gets one if every item can be packed and unpacked" {
+test "a book with a fifth to spare gets a plan, even if every item can be packed and unpacked" {
   set_time_limit(120s)
 
   workshop = Workshop { recipe_count: 800, most_wanted: 3, choice: :thriftiest }

@@ -15,7 +15,7 @@ test "pipes are still made when the cheapest plan for them is too long" {
   expect plan(pipes(100_000)).cost <= 3_217_750
 }
 
-test "that holds however the book is listed, and whatever sorting gives" {
+test "pipes get a shorter plan however the book is listed, and whatever sorting gives" {
   set_time_limit(120s)
 
   var rng = random.new(1)
@@ -27,7 +27,7 @@ test "that holds however the book is listed, and whatever sorting gives" {
   }
 }
 
-test "a tenth as many still get the cheapest plan" {
+test "10,000 pipes get the cheapest plan, though it's long" {
   set_time_limit(120s)
 
   found = plan(pipes(10_000))
