@@ -14,7 +14,7 @@ const least_retracing_work = 3_000_000
 const retracing_sweeps = 4
 const most_passes = 3
 
-// All of an order's retracing draws on one allowance, and never on the caller's budget.
+// All of a job's retracing draws on one allowance, and never on the caller's budget.
 pub type Retracer { allowance: Budget }
 
 pub const idle_retracer = Retracer { allowance: Budget(0) }
