@@ -102,8 +102,8 @@ only plans of which all this is true (planner/promises.stet):
 - No mix of the plan's costless recipes, in any proportions, gives back all that it takes and more.
   A recipe with no inputs doesn't count toward such a mix, so a circle may gain by using up free water.
 
-It's also checked on every call that `fill` gives no line more than its quantity, and never splits an
-all-or-nothing line.
+It's also checked on every call that `fill` gives no line more than its quantity and never splits an
+all-or-nothing line, and that listing the steps changes neither the cost nor the leftovers.
 
 **These are proved** of any plan that passes (proved.stet):
 - No stock is below zero after any batch.
@@ -140,7 +140,7 @@ tests go.
 |-|-|
 | `:impossible` | The search finished, and no plan gets everything that's wanted. |
 | `:out_of_budget` | The search stopped before it found a plan. There may be one. |
-| `:too_large` | There's a plan, but the search found none that it could return, and each has a cost or a total of some item beyond 64 bits. |
+| `:too_large` | There's a plan, but none whose cost and item totals all fit in 64 bits. |
 
 An item's total is all of it that's in stock, bought and made. A total beyond 64 bits doesn't always mean
 `:too_large`. A plan that never holds it all at once is sometimes returned, and is as sound as any other.
@@ -188,18 +188,15 @@ An order also counts as stuck if a step's batches, or what you'd hold of an item
 If keeping circles together doesn't mend that, all the steps are in the search's order.
 
 ## How far it gets
-The planner starts from a greedy plan, and then runs branch and bound over an exact linear program. On the
-made-up factories in bench/main.stet, the default budget finishes with 150 recipes, improves on the greedy
-plan with 1,500, and only returns the greedy plan with 5,000. Recipes that can't help with the wants are set
-aside first.
+On the made-up factories in bench/main.stet, the default budget finishes with 150 recipes, improves on a
+quick greedy plan with 1,500, and only returns that plan with 5,000. Recipes that can't help don't count.
 
 Those sizes aren't a promise, and a few factories of 50 recipes don't finish. With some tangled circles,
 even of a few recipes, the search never finishes, and may miss every plan. So don't give it a budget that
 you can't wait for.
 
 Listing the steps takes no budget, and about a hundredth of a second for 20,000 of them. The slowest case
-that we know of has 30,000 recipes that all wait for the same two items, which 60,000 later ones give by
-turns (test/crowds.stet). That adds about a second.
+that we know of, with 90,000 recipes, adds about a second (test/crowds.stet).
 
 The limits below are for the default budget. Most are from bench/reach.stet, to within a twentieth.
 
@@ -231,14 +228,12 @@ steps. If the only other plan is long too, `plan` finds it at up to 70,000 steps
 44,000.
 
 ### When stock is scarce
-If the greedy plan runs out of something that isn't sold, finding some plan comes before finding a
-cheaper one. The planner goes on to the item's other ways, and does so for each job by itself where
-jobs compete for nothing. That may take a share of the budget, but an easy shortage is mended even with
-a budget of 0.
+Finding some plan comes before finding a cheaper one, and may take a share of the budget. When the stock for
+one way of making an item runs out, its other ways are tried, and an easy shortage is mended even with a
+budget of 0.
 
-bench/limits.stet draws books that have no circles and nothing for sale, and stocks them from a known
-plan. If that plan picks each item's recipe at random, every book below gets a plan. It's harder if it
-picks the recipe that takes the fewest raw items. Then this many of 20 get one at the default budget:
+bench/limits.stet draws books with no circles and nothing for sale, and stocks them from a known plan. If
+that picks its recipes at random, every book below gets a plan. If it picks the thriftiest, this many of 20 do:
 
 | Stock, beside what the known plan uses | About 200 recipes | 400 | 800 | 5,000 | 80,000 |
 |-|-|-|-|-|-|
@@ -256,12 +251,11 @@ of reach, beyond these sizes:
 | Recipes that share a tool, if an earlier recipe uses it up | 2,500 | 1,700 | 10,000 or more |
 
 ### When an order can't be met
-`fill` and `lack` first give half of the budget to ordinary planning. Then they make a guess, which
-needs no budget and takes time in proportion to the book, and search on from there. Jobs that compete
-for nothing are answered separately, so a small one is still searched in a large order.
+`fill` and `lack` give half of the budget to ordinary planning. Then they make a guess, which needs no
+budget and takes time in proportion to the book, and search on from there.
 
-bench/questions.stet draws the harder kind of book above, and wants from 1 to 3 of half of its items.
-At the default budget, this many of 20 do as follows:
+bench/questions.stet draws the thriftiest kind of book above, and wants from 1 to 3 of half of its items.
+This many of 20 do as follows:
 
 | | About 20 recipes | 40 | 60 | 100 | 800 | 5,000 | 20,000 | 80,000 |
 |-|-|-|-|-|-|-|-|-|
@@ -297,29 +291,14 @@ spare recipes in a drawn book of 2,000, none of 500 orders was worse off than wi
 promise, and in other draws a few were, where the spare recipes recycled a part or had a byproduct.
 
 ## How it's tested
-Each file in tests/ is named for the call that it tests, or `all` for all three, and their helpers are in
-tests/support/. The answers are compared with these slow models, which share no code with the planner:
-
-| Call | Compared with | On | Budgets |
-|-|-|-|-|
-| `plan` | A forward search of every holding | 3 items, 4 recipes and quantities up to 3 | One |
-| `plan` | The oracle, an exact backward search | Those, and tangled circles of up to 7 items and 9 recipes, with batches of dozens or dozens of batches | From 0 up |
-| `plan` | The sum of the oracle's answers | Dozens of tiny jobs that share no items, as one request of one or two hundred recipes | One |
-| `plan` | The same sum | Three tangled jobs as one request, of which some may be impossible | From 0 up |
-| `plan` | Counting every useful number of batches | Chains of 15 intermediates, or of 8 in batches of dozens | From 0 up |
-| `plan` | The oracle, and plans of up to three huge steps | 4 items and 5 recipes, with numbers up to 2^63 | One |
-| `fill` | Asking the oracle about each amount of each line | Up to 8 items and 6 recipes | From 0 up |
-| `fill` | An exact model of plain books | Up to 6,000 recipes | 0, and more in small books |
-| `lack` | Trying every plan | Up to 8 items and 6 recipes | From 0 up |
+Each file in tests/ is named for the call that it tests, or `all` for all three. The answers are compared with
+slow models that share no code with the planner, mostly at budgets from 0 up. The main one, the oracle, is an
+exact search. The models cover `plan` with up to 9 tangled recipes, chains of 15 items and numbers up to
+2^63, the questions with up to 6 recipes, and plain books with up to 6,000.
 
 The oracle gives up on under a tenth of the tangled requests, and on more of the huge ones. There a plan is
 still followed, but a wrong "finished" or a wrong refusal could go unseen. Nothing independent says what's
 cheapest among hundreds of recipes that depend on one another.
 
-The steps of drawn plans are compared with a slow listing, wherever that doesn't get stuck. The order in a
-stuck plan is only tested by a few examples. It's checked on every call that listing the steps changes
-neither the cost nor the leftovers.
-
-Scarce stock, lines that are set aside, small jobs, long plans and the use of unfinished answers are tested
-on drawn cases. The scripts in test/ hold books of up to 80,000 recipes to limits of time and memory, and run
-this page's examples in a project that adds the package.
+The order of the steps is compared with a slow listing, but in a stuck plan it's only tested by a few
+examples. The scripts in test/ hold large books to limits of time and memory, and run this page's examples.
