@@ -233,7 +233,8 @@ one way of making an item runs out, its other ways are tried, and an easy shorta
 budget of 0.
 
 bench/limits.stet draws books with no circles and nothing for sale, and stocks them from a known plan. If
-that picks its recipes at random, every book below gets a plan. If it picks the thriftiest, this many of 20 do:
+that picks its recipes at random, every book below gets a plan. If it picks those that take the fewest raw
+items, this many of 20 do:
 
 | Stock, beside what the known plan uses | About 200 recipes | 400 | 800 | 5,000 | 80,000 |
 |-|-|-|-|-|-|
@@ -252,9 +253,10 @@ of reach, beyond these sizes:
 
 ### When an order can't be met
 `fill` and `lack` give half of the budget to ordinary planning. Then they make a guess, which needs no
-budget and takes time in proportion to the book, and search on from there.
+budget and takes time in proportion to the book, and search on from there. Jobs that compete for nothing
+are answered separately.
 
-bench/questions.stet draws the thriftiest kind of book above, and wants from 1 to 3 of half of its items.
+bench/questions.stet draws the harder kind of book above, and wants from 1 to 3 of half of its items.
 This many of 20 do as follows:
 
 | | About 20 recipes | 40 | 60 | 100 | 800 | 5,000 | 20,000 | 80,000 |
